@@ -1,0 +1,27 @@
+import ./samples { at, between, coffee, day_shift, lunch }
+
+test "breaks may be out of order, touch each other and end the shift" {
+  shift = day_shift(breaks: [coffee(1445, 1500), lunch(1200, 1230), coffee(1145, 1200)])
+  expect of_shift(shift) == [
+    Period { span: between(700, 1145), duty: :on_duty },
+    Period { span: between(1145, 1200), duty: :paid_break },
+    Period { span: between(1200, 1230), duty: :unpaid_break },
+    Period { span: between(1230, 1445), duty: :on_duty },
+    Period { span: between(1445, 1500), duty: :paid_break },
+  ]
+}
+
+test "a break that's off the clock or inside another is refused" {
+  expect of_shift(day_shift(breaks: [lunch(645, 715)])) fails Problem.break_outside_shift(
+    "Ana",
+    at(645),
+  )
+  expect of_shift(day_shift(breaks: [lunch(1445, 1501)])) fails Problem.break_outside_shift(
+    "Ana",
+    at(1445),
+  )
+  expect of_shift(day_shift(breaks: [
+    lunch(1200, 1300),
+    coffee(1215, 1230),
+  ])) fails Problem.breaks_overlap("Ana", at(1215))
+}

@@ -1,0 +1,20 @@
+// A small shop for the tests. Times are written as on a 24-hour clock, so 1530 is half past three,
+// and 3000 is six the next morning.
+import ./sheets { Attention, Break, Shift }
+import ./spans { Span, Time }
+
+pub const minute = 60
+pub const hour = 3600
+
+pub fn at(clock: Int) -> Time { clock / 100 * hour + clock % 100 * minute }
+
+pub fn between(start: Int, end: Int) -> Span { Span { start: at(start), end: at(end) } }
+
+pub fn lunch(start: Int, end: Int) -> Break { Break { span: between(start, end), is_paid: false } }
+
+pub fn coffee(start: Int, end: Int) -> Break { Break { span: between(start, end), is_paid: true } }
+
+// Ana's shift, which is scheduled from 7:00 to 15:00.
+pub fn day_shift(clock_out: Int = 1500, breaks: [Break] = []) -> Shift {
+  Shift { machinist: "Ana", clocked: between(700, clock_out), scheduled_end: at(1500), breaks }
+}

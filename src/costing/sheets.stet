@@ -1,0 +1,44 @@
+// What the foreman supplies. The parts refer to each other by name, and may be in any order.
+import ./spans { Span, Time }
+
+pub type Money = Decimal(2)
+pub type HourlyRate = Money where it >= 0
+pub type Percent = Int where it >= 0
+
+pub const whole_attention = 100
+pub type TendingPercent = Int where 1 <= it <= whole_attention
+
+// An overtime premium of 50 is time and a half.
+pub data Machinist { name: Text, wage: HourlyRate, overtime_premium: Percent = 50 }
+
+pub data Machine { name: Text, rate: HourlyRate }
+
+pub data Job { name: Text, prototype: Text, is_rush: Bool = false }
+
+pub data Break { span: Span, is_paid: Bool }
+
+// `clocked` runs from clocking in to clocking out. Any of it after `scheduled_end` is overtime.
+pub data Shift { machinist: Text, clocked: Span, scheduled_end: Time, breaks: List<Break> = [] }
+
+// How much of the machinist an operation needs while they're on duty.
+pub type Attention = setup | tending(TendingPercent) | unattended
+
+// One span of a job on a machine. The machinist is whoever sets it up, tends it or left it running.
+pub data Operation { job: Text, machine: Text, machinist: Text, span: Span, attention: Attention }
+
+pub data Sheet {
+  machinists: List<Machinist>,
+  machines: List<Machine>,
+  jobs: List<Job>,
+  shifts: List<Shift>,
+  operations: List<Operation>,
+}
+
+pub spec fn Break.unpaid_seconds(self) -> Int {
+  if @is_paid { 0 } else { @span.end - @span.start }
+}
+
+// What the time card says. Claims measure the code against this, and the code can't call it.
+pub spec fn Shift.paid_seconds(self) -> Int {
+  @clocked.end - @clocked.start - @breaks.sum(rest => rest.unpaid_seconds())
+}
