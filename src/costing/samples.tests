@@ -1,6 +1,6 @@
 // A small shop for the tests. Times are written as on a 24-hour clock, so 1530 is half past three,
 // and 3000 is six the next morning.
-import ./sheets { Attention, Break, Shift }
+import ./sheets { Attention, Break, Operation, Shift }
 import ./spans { Span, Time }
 
 pub const minute = 60
@@ -17,4 +17,9 @@ pub fn coffee(start: Int, end: Int) -> Break { Break { span: between(start, end)
 // Ana's shift, which is scheduled from 7:00 to 15:00.
 pub fn day_shift(clock_out: Int = 1500, breaks: [Break] = []) -> Shift {
   Shift { machinist: "Ana", clocked: between(700, clock_out), scheduled_end: at(1500), breaks }
+}
+
+// One of Ana's operations. Each job has a machine of its own.
+pub fn work(job: Str, start: Int, end: Int, attention: Attention) -> Operation {
+  Operation { job, machine: "{job} mill", machinist: "Ana", span: between(start, end), attention }
 }
