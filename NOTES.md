@@ -6,8 +6,9 @@ SPEC.md is a short brief. These are the answers that the program gives today.
 1. **Who pays for attention that no job needs?** A machinist who tends one mill at 25% is 75% idle,
    and the job pays for the 25%. To have the jobs share every second, give each of them 100%.
 2. **When has a rush job "pushed" ordinary work?** Its labor before the shift's end delays the
-   machinist by that long. Any later time on duty with nothing of theirs running makes the delay up.
-   The rush job pays the premium on ordinary overtime up to the delay that's left.
+   machinist by that long, unless they had attention to spare at the time. Any later time on duty
+   with nothing of theirs running makes the delay up. The rush job pays the premium on ordinary
+   overtime up to the delay that's left.
 3. **Can it push work in other ways?** Not today. Holding a machine unattended delays nobody, and a
    delay doesn't pass to another machinist or to a later shift.
 4. **What is overtime?** Paid time after the shift's end. There's no weekly threshold or double time.

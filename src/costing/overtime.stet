@@ -1,0 +1,128 @@
+// Works out which jobs caused a shift's overtime.
+import ./attention
+import ./shares { apportion }
+import ./sheets { whole_attention }
+import ./slices { TimeSlice }
+
+// One job's part in a shift. `worked` is the overtime that the machinist stayed for it, and `delay`
+// is how far a rush job had put them behind when the shift ended.
+data Cause { job: Text, is_rush: Bool, worked: Size, delay: Size }
+
+// `charged` is the overtime whose premium the job pays. It differs from `worked` by what the job
+// pushed past the shift's end, or had pushed there.
+pub data Charge { job: Text, worked: Int, charged: Int }
+
+// `idle` is the overtime in which no job needed the machinist.
+pub data Overtime { charges: List<Charge>, idle: Int }
+
+// Rush work delays the rest of the day while it leaves the machinist no attention to spare.
+fn fall_behind(edit delays: Map<Text, Int>, slice: TimeSlice, rush_jobs: Set<Text>) {
+  if attention.demands(slice).sum() < whole_attention { return }
+
+  for index, seconds in attention.divide(slice).labor {
+    job = slice.operations[index].job
+    if seconds > 0 and rush_jobs.has(job) { delays.get_or_insert(job, 0) += seconds }
+  }
+}
+
+fn catch_up(edit delays: Map<Text, Int>, free_seconds: Int) {
+  behind = delays.values()
+  made_up = apportion(min(free_seconds, behind.sum()), behind)
+  for index, job in delays.keys() { delays[job] -= made_up[index] }
+  delays.retain((_, seconds) => seconds > 0)
+}
+
+// Waiting on a cut doesn't count as a chance to catch up, since the cut may have started late.
+fn delays_at_shift_end(slices: [TimeSlice], rush_jobs: Set<Text>) -> Map<Text, Int> {
+  var delays = Map<Text, Int>()
+  for slice in slices {
+    if slice.is_overtime or slice.period.duty is not :on_duty { continue }
+
+    if slice.operations.is_empty() {
+      catch_up(edit delays, slice.period.span.seconds())
+    } else {
+      fall_behind(edit delays, slice, rush_jobs)
+    }
+  }
+
+  delays
+}
+
+// The jobs that keep a machinist late answer for the whole slice, however little tending they need.
+// Returns the seconds that no job answers for.
+fn stay_late(edit worked: Map<Text, Int>, slice: TimeSlice) -> Int {
+  demands = attention.demands(slice)
+  if demands.sum() == 0 { return slice.period.paid_seconds() }
+
+  for index, seconds in apportion(slice.period.paid_seconds(), demands) {
+    if seconds > 0 {
+      worked.get_or_insert(slice.operations[index].job, 0) += seconds
+    }
+  }
+
+  0
+}
+
+// Moves ordinary overtime to the rush jobs, as far as their delays explain it, and returns the
+// seconds that each job is then charged for.
+fn settle(causes: [Cause]) -> List<Int> {
+  claim result.size == causes.size and result.sum() == causes.sum(cause => cause.worked)
+
+  // An ordinary job never pays for another's overtime. A rush job pays for its own, and for no more
+  // of the others' than it delayed them.
+  claim every i, cause in causes {
+    if cause.is_rush {
+      cause.worked <= result[i] <= cause.worked + cause.delay
+    } else {
+      0 <= result[i] <= cause.worked
+    }
+  }
+
+  // The rush jobs aren't let off: ordinary jobs pay only for what the delays don't explain.
+  claim range_list(0, causes.size).sum(i => if causes[i].is_rush { 0 } else { result[i] }) == max(
+    causes.sum(cause => if cause.is_rush { 0 } else { cause.worked })
+      - causes.sum(cause => if cause.is_rush { cause.delay } else { 0 }),
+    0,
+  )
+
+  ordinary: List<Int> = causes.map(cause => if cause.is_rush { 0 } else { cause.worked })
+  delays: List<Int> = causes.map(cause => if cause.is_rush { cause.delay } else { 0 })
+  pushed = min(ordinary.sum(), delays.sum())
+  relieved = apportion(pushed, ordinary)
+  blamed = apportion(pushed, delays)
+  charged = List.filled_by(causes.size, i => causes[i].worked - relieved[i] + blamed[i])
+  prove range_list(0, causes.size).sum(i => if causes[i].is_rush { 0 } else { charged[i] })
+    == range_list(0, causes.size).sum(i => ordinary[i] - relieved[i])
+  prove range_list(0, causes.size).sum(i => ordinary[i] - relieved[i]) == ordinary.sum() - pushed
+  charged
+}
+
+// The slices are those of one shift, in order.
+pub fn of_shift(slices: [TimeSlice], rush_jobs: Set<Text>) -> Overtime {
+  var worked = Map<Text, Int>(), idle = 0
+  for slice in slices {
+    if slice.is_overtime { idle += stay_late(edit worked, slice) }
+  }
+
+  delays = delays_at_shift_end(slices, rush_jobs)
+  for job, _ in delays {
+    if not worked.has(job) { worked[job] = 0 }
+  }
+
+  causes = worked.map((job, seconds) => Cause {
+    job,
+    is_rush: rush_jobs.has(job),
+    worked: seconds,
+    delay: delays.get(job) else 0,
+  })
+
+  var charges = List<Charge>()
+  for index, charged in settle(causes) {
+    cause = causes[index]
+    if cause.worked > 0 or charged > 0 {
+      charges.push(Charge { job: cause.job, worked: cause.worked, charged })
+    }
+  }
+
+  Overtime { charges, idle }
+}

@@ -1,0 +1,92 @@
+import ./samples { coffee, day_shift, hour, lunch, minute, work }
+import ./sheets { Operation, Shift }
+import ./slices as slicing
+
+// Spool and Drag are the rush jobs.
+fn overtime_in(shift: Shift, operations: [Operation]) -> Overtime {
+  rush_jobs: List<Text> = ["Spool", "Drag"]
+  of_shift(slicing.of_shift(shift, operations), Set.of(rush_jobs))
+}
+
+// The minutes that each job pays for, when Ana stays two hours late.
+fn minutes_charged(operations: [Operation], shift: Shift = day_shift(1700)) -> Text {
+  charges = overtime_in(shift, operations).charges
+  charges.map(charge => "{charge.job} {F64(charge.charged) / 60}").sorted().join(", ")
+}
+
+test "with no rush job, ordinary work pays for its own overtime" {
+  day = [work("Crank", 700, 900, :setup), work("Frame", 900, 1700, :setup)]
+  expect minutes_charged(day) == "Frame 120"
+}
+
+test "a morning's rush job pays for the work that it pushed into the evening" {
+  day = [work("Spool", 700, 1000, :setup), work("Frame", 1000, 1700, :tending(25))]
+  expect minutes_charged(day) == "Frame 0, Spool 120"
+}
+
+test "a rush job pays for no more than the time that it took" {
+  day = [work("Spool", 700, 730, :setup), work("Frame", 730, 1700, :setup)]
+  expect minutes_charged(day) == "Frame 90, Spool 30"
+}
+
+test "free time after a rush job makes up its delay, and free time before it doesn't" {
+  frame = work("Frame", 1100, 1700, :setup)
+  expect minutes_charged([work("Spool", 700, 800, :setup), frame]) == "Frame 120"
+  expect minutes_charged([work("Spool", 940, 1040, :setup), frame]) == "Frame 80, Spool 40"
+  expect minutes_charged([work("Spool", 1000, 1100, :setup), frame]) == "Frame 60, Spool 60"
+}
+
+test "neither a break nor waiting on a cut is a chance to catch up" {
+  day = [
+    work("Spool", 700, 900, :setup),
+    work("Frame", 1000, 1500, :unattended),
+    work("Frame", 1500, 1700, :setup),
+  ]
+  shift = day_shift(1700, [coffee(900, 930), lunch(930, 1000)])
+  expect minutes_charged(day, shift) == "Frame 0, Spool 120"
+}
+
+test "a rush job that left attention to spare pushed nothing" {
+  need: sheets.Attention = each(:unattended, :tending(74))
+  day = [work("Spool", 700, 1500, need), work("Frame", 700, 1700, :tending(25))]
+  expect minutes_charged(day) == "Frame 120"
+}
+
+test "tending a rush job delays a fully occupied machinist by its share" {
+  day = [work("Spool", 700, 800, :tending(75)), work("Frame", 700, 1700, :tending(25))]
+  expect minutes_charged(day) == "Frame 75, Spool 45"
+}
+
+test "a rush job that begins after the shift's end pays only for itself" {
+  day = [work("Spool", 1500, 1600, :setup), work("Frame", 1600, 1700, :setup)]
+  expect minutes_charged(day) == "Frame 60, Spool 60"
+}
+
+test "one rush job doesn't pay for another" {
+  day = [work("Spool", 700, 900, :setup), work("Drag", 900, 1700, :setup)]
+  expect minutes_charged(day) == "Drag 120"
+}
+
+test "rush jobs share the blame by their delays" {
+  day = [
+    work("Spool", 700, 1000, :setup),
+    work("Drag", 1000, 1100, :setup),
+    work("Frame", 1100, 1700, :setup),
+  ]
+  expect minutes_charged(day) == "Drag 30, Frame 0, Spool 90"
+}
+
+test "ordinary jobs share the relief by their overtime" {
+  day = [
+    work("Spool", 700, 800, :setup),
+    work("Frame", 800, 1700, :tending(30)),
+    work("Crank", 800, 1700, :tending(10)),
+  ]
+  expect minutes_charged(day) == "Crank 15, Frame 45, Spool 60"
+}
+
+test "no job pays for overtime in which none needed the machinist" {
+  day = [work("Spool", 700, 1500, :setup), work("Frame", 1500, 3000, :unattended)]
+  shift = day_shift(1700, [coffee(1500, 1515), lunch(1600, 1630)])
+  expect overtime_in(shift, day) == Overtime { charges: [], idle: hour + 30 * minute }
+}
