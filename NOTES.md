@@ -22,3 +22,10 @@ SPEC.md is a short brief. These are the answers that the program gives today.
 5. An ordinary job never pays for another job's overtime.
 6. Every cent of a machinist's pay is charged once: to a job, or else to the shop.
 7. A sheet that can't have happened is refused with the reason, and never costed by a guess.
+
+## Other rules
+- Names are compared exactly, so "Mill 1" and "mill 1" are two machines.
+- A second that won't divide goes to the share with the largest remainder. In a tie within a slice,
+  it goes to the operation that started first, then by the machine's name, and to idle time last.
+- Several rush jobs share pushed overtime by their delays, and the ordinary jobs are relieved of it
+  by their overtime. One rush job never pays for another's overtime.

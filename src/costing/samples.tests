@@ -1,6 +1,6 @@
 // A small shop for the tests. Times are written as on a 24-hour clock, so 1530 is half past three,
 // and 3000 is six the next morning.
-import ./sheets { Attention, Break, Operation, Shift }
+import ./sheets { Attention, Break, Job, Machine, Machinist, Operation, Sheet, Shift }
 import ./spans { Span, Time }
 
 pub const minute = 60
@@ -22,4 +22,24 @@ pub fn day_shift(clock_out: Int = 1500, breaks: [Break] = []) -> Shift {
 // One of Ana's operations. Each job has a machine of its own.
 pub fn work(job: Str, start: Int, end: Int, attention: Attention) -> Operation {
   Operation { job, machine: "{job} mill", machinist: "Ana", span: between(start, end), attention }
+}
+
+// Ana earns a cent a second, and each machine costs a dollar a minute.
+pub fn shop(shifts: [Shift], operations: [Operation]) -> Sheet {
+  jobs: List<Job> = [
+    Job { name: "Spool", prototype: "Tarpon", is_rush: true },
+    Job { name: "Frame", prototype: "Brook" },
+    Job { name: "Crank", prototype: "Brook" },
+  ]
+
+  Sheet {
+    machinists: [
+      Machinist { name: "Ana", wage: 36 },
+      Machinist { name: "Ben", wage: 27.35, overtime_premium: 100 },
+    ],
+    machines: jobs.map(job => Machine { name: "{job.name} mill", rate: 60 }),
+    jobs,
+    shifts,
+    operations,
+  }
 }

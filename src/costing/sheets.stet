@@ -42,3 +42,7 @@ pub spec fn Break.unpaid_seconds(self) -> Int {
 pub spec fn Shift.paid_seconds(self) -> Int {
   @clocked.end - @clocked.start - @breaks.sum(rest => rest.unpaid_seconds())
 }
+
+pub spec fn Sheet.paid_seconds(self, machinist: Str) -> Int {
+  @shifts.filter(shift => shift.machinist == machinist).sum(shift => shift.paid_seconds())
+}

@@ -10,6 +10,20 @@ pub fn Span.seconds(self) -> Int { @end - @start }
 
 pub fn Span.contains(self, other: Span) -> Bool { @start <= other.start and other.end <= @end }
 
+pub fn Span.seconds_shared_with(self, other: Span) -> Int {
+  max(min(@end, other.end) - max(@start, other.start), 0)
+}
+
+// Returns the earliest time that two of the spans cover.
+pub fn first_overlap(spans: [Span]) -> Time? {
+  sorted = spans.sorted_by(span => span.start)
+  for i in 1..sorted.size {
+    if sorted[i].start < sorted[i - 1].end { return sorted[i].start }
+  }
+
+  none
+}
+
 // Returns the pieces in order. The times may be in any order, repeated or outside the span.
 pub fn Span.cut_at(self, times: [Time]) -> List<Span> {
   claim result.sum(piece => piece.seconds()) == @seconds()
