@@ -29,3 +29,5 @@ SPEC.md is a short brief. These are the answers that the program gives today.
   it goes to the operation that started first, then by the machine's name, and to idle time last.
 - Several rush jobs share pushed overtime by their delays, and the ordinary jobs are relieved of it
   by their overtime. One rush job never pays for another's overtime.
+- Money is rounded half up to a cent: a machinist's wages once for the sheet, and their premium once
+  for each shift. Those cents are then shared by seconds.

@@ -1,22 +1,49 @@
-// Adds up where one machinist's paid time went.
+// Adds up where one machinist's paid time went, and what it cost.
 import ./attention
+import ./money
+import ./overtime { Overtime }
 import ./schedules { Schedule }
-import ./sheets { Machinist }
+import ./shares { apportion }
+import ./sheets { Machinist, Money }
 import ./slices { TimeSlice }
+import ./spans { Time }
 
 // What a job took from its machinists. `watched_seconds` is machine time and not labor: it's how
 // long the job ran while someone was tending it.
-pub data Labor { setup_seconds: Int = 0, tending_seconds: Int = 0, watched_seconds: Int = 0 }
+pub data Labor {
+  setup_seconds: Int = 0,
+  tending_seconds: Int = 0,
+  watched_seconds: Int = 0,
+  wages: Money = 0,
+}
 
+// A job's part in the overtime of the shift that was to end at `scheduled_end`. With no job, it's
+// the overtime that was idle, which the shop pays for.
+pub data OvertimeCharge {
+  scheduled_end: Time,
+  job: Text?,
+  worked_seconds: Int,
+  charged_seconds: Int,
+  premium: Money,
+}
+
+// `wages` pays for every second at the plain rate, and `premium` is the extra for overtime.
 pub type Account {
   pub readonly machinist: Machinist,
   pub readonly paid_seconds: Int = 0,
   pub readonly idle_seconds: Int = 0,
   pub readonly jobs: Map<Text, Labor> = Map(),
+  pub readonly wages: Money = 0,
+  pub readonly idle_wages: Money = 0,
+  pub readonly premium: Money = 0,
+  pub readonly overtime: List<OvertimeCharge> = [],
 }
   // Job labor plus idle time equals the paid seconds exactly.
   claim @jobs.values().sum(labor => labor.setup_seconds + labor.tending_seconds) + @idle_seconds
     == @paid_seconds
+  // Every cent is charged once.
+  claim @jobs.values().sum(labor => labor.wages.units) + @idle_wages.units == @wages.units
+  claim @overtime.sum(charge => charge.premium.units) == @premium.units
 
 fn Account.add_slice(edit self, slice: TimeSlice) {
   claim @paid_seconds == old @paid_seconds + slice.period.paid_seconds()
@@ -41,7 +68,45 @@ fn Account.add_slice(edit self, slice: TimeSlice) {
   @paid_seconds += slice.period.paid_seconds()
 }
 
-pub fn of_schedule(schedule: Schedule) -> Account {
+fn Account.add_overtime(edit self, late: Overtime, scheduled_end: Time) {
+  seconds = late.charges.map(charge => charge.charged) + [late.idle]
+  premium = money.price(seconds.sum(), @machinist.wage, @machinist.overtime_premium)
+  cents = apportion(premium.units, seconds)
+
+  @premium = money.add(@premium, premium)
+  for index, charge in late.charges {
+    @overtime.push(OvertimeCharge {
+      scheduled_end,
+      job: charge.job,
+      worked_seconds: charge.worked,
+      charged_seconds: charge.charged,
+      premium: Money.units(cents[index]),
+    })
+  }
+
+  if late.idle > 0 {
+    @overtime.push(OvertimeCharge {
+      scheduled_end,
+      job: none,
+      worked_seconds: late.idle,
+      charged_seconds: late.idle,
+      premium: Money.units(cents[late.charges.size]),
+    })
+  }
+}
+
+// The wages are rounded once and then shared, since rounding each job's part would lose cents.
+fn Account.share_wages(edit self) {
+  wages = money.price(@paid_seconds, @machinist.wage)
+  seconds = @jobs.values().map(labor => labor.setup_seconds + labor.tending_seconds)
+  cents = apportion(wages.units, seconds + [@idle_seconds])
+
+  for index, job in @jobs.keys() { @jobs[job].wages += Money.units(cents[index]) }
+  @idle_wages += Money.units(cents[seconds.size])
+  @wages += wages
+}
+
+pub fn of_schedule(schedule: Schedule, rush_jobs: Set<Text>) -> Account {
   claim if succeeds {
     result.machinist == schedule.machinist
       and result.paid_seconds == schedule.workdays.sum(day => day.shift.paid_seconds())
@@ -49,8 +114,11 @@ pub fn of_schedule(schedule: Schedule) -> Account {
 
   var account = Account { machinist: schedule.machinist }
   for day in schedule.workdays {
-    for slice in slices.of_shift(day.shift, day.operations) { account.add_slice(slice) }
+    sliced = slices.of_shift(day.shift, day.operations)
+    for slice in sliced { account.add_slice(slice) }
+    account.add_overtime(overtime.of_shift(sliced, rush_jobs), day.shift.scheduled_end)
   }
 
+  account.share_wages()
   account
 }

@@ -1,7 +1,10 @@
-import ./samples { coffee, day_shift, hour, lunch, minute, shop, work }
-import ./sheets { Sheet }
+import ./samples { at, between, coffee, day_shift, hour, lunch, minute, shop, work }
+import ./sheets { Sheet, Shift }
 
-fn anas_account(sheet: Sheet) -> Account { of_schedule(schedules.of_sheet(sheet)[0]) }
+fn anas_account(sheet: Sheet) -> Account {
+  rush_jobs: List<Text> = ["Spool"]
+  of_schedule(schedules.of_sheet(sheet)[0], Set.of(rush_jobs))
+}
 
 test "a day is divided into setup, tending and idle time" {
   shift = day_shift(breaks: [coffee(930, 1000), lunch(1200, 1300)])
@@ -25,4 +28,35 @@ test "a day is divided into setup, tending and idle time" {
 test "a machinist with no shift is paid for nothing, whatever they left running" {
   account = anas_account(shop([], [work("Frame", 700, 900, :tending(100))]))
   expect account.paid_seconds == 0 and account.jobs.is_empty()
+}
+
+test "pushed work keeps its wages, and only the premium moves to the rush job" {
+  day = [work("Spool", 700, 900, :setup), work("Frame", 900, 1600, :setup)]
+  account = anas_account(shop([day_shift(1630)], day))
+
+  expect account.wages == 342 and account.premium == 27 and account.idle_wages == 18
+  expect account.jobs["Spool"].wages == 72 and account.jobs["Frame"].wages == 252
+  expect account.overtime.map(charge => "{charge.job else "idle"} {charge.premium}").join(", ")
+    == "Frame 0.00, Spool 18.00, idle 9.00"
+}
+
+test "yesterday's rush job doesn't pay for a call-in that's all overtime" {
+  call_in = Shift { machinist: "Ana", clocked: between(3100, 3300), scheduled_end: at(3100) }
+  days = [work("Spool", 700, 1500, :setup), work("Frame", 3100, 3300, :setup)]
+  expect anas_account(shop([day_shift(), call_in], days)).overtime == [
+    OvertimeCharge {
+      scheduled_end: at(3100),
+      job: "Frame",
+      worked_seconds: 2 * hour,
+      charged_seconds: 2 * hour,
+      premium: 36,
+    },
+  ]
+}
+
+test "a dollar shared three ways loses no cent" {
+  jobs: List<Text> = ["Crank", "Frame", "Spool"]
+  var sheet = shop([day_shift(800)], jobs.map(job => work(job, 700, 800, :tending(50))))
+  sheet.machinists[0].wage = 1
+  expect anas_account(sheet).jobs.values().map(labor => labor.wages.units) == [34, 33, 33]
 }

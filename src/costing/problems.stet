@@ -13,3 +13,4 @@ pub type Problem =
   | setup_outside_shift(machinist: Text, at: Time)
   | setup_inside_break(machinist: Text, at: Time)
   | machine_double_booked(machine: Text, at: Time)
+  | amount_too_large

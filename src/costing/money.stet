@@ -1,0 +1,19 @@
+// Prices time. Rates have no upper limit, so an amount that Money can't hold refuses the sheet.
+import ./problems { Problem }
+import ./sheets { HourlyRate, Money, Percent }
+
+const seconds_per_hour = 3600
+
+// Returns a percentage of what the time costs, to the nearest cent.
+pub fn price(seconds: Int, rate: HourlyRate, percent: Percent = 100) -> Money {
+  scaled = seconds.checked_mul(percent) else fail Problem.amount_too_large
+  rate.mul_div(scaled, seconds_per_hour * 100, :half_up) else fail Problem.amount_too_large
+}
+
+pub fn add(a: Money, b: Money) -> Money { a.checked_add(b) else fail Problem.amount_too_large }
+
+expect price(5400, 27.35) == 41.03
+expect price(3600, 36, percent: 50) == 18
+expect price(7200, Money.units(Int.max_value())) fails Problem.amount_too_large
+expect price(7200, 36, Int.max_value()) fails Problem.amount_too_large
+expect add(Money.units(Int.max_value()), 0.01) fails Problem.amount_too_large
