@@ -31,3 +31,5 @@ SPEC.md is a short brief. These are the answers that the program gives today.
   by their overtime. One rush job never pays for another's overtime.
 - Money is rounded half up to a cent: a machinist's wages once for the sheet, and their premium once
   for each shift. Those cents are then shared by seconds.
+- A machine's rate runs for an operation's whole span, even while a setup pauses for a break, and is
+  rounded to a cent for each operation.

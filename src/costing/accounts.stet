@@ -45,6 +45,17 @@ pub type Account {
   claim @jobs.values().sum(labor => labor.wages.units) + @idle_wages.units == @wages.units
   claim @overtime.sum(charge => charge.premium.units) == @premium.units
 
+pub fn Account.job_seconds(self) -> Int {
+  @jobs.values().sum(labor => labor.setup_seconds + labor.tending_seconds)
+}
+
+pub fn Account.overtime_seconds(self) -> Int { @overtime.sum(charge => charge.worked_seconds) }
+
+// The pay that no job is charged for.
+pub fn Account.idle_cost(self) -> Money {
+  @idle_wages + @overtime.filter(charge => charge.job is none).sum(charge => charge.premium)
+}
+
 fn Account.add_slice(edit self, slice: TimeSlice) {
   claim @paid_seconds == old @paid_seconds + slice.period.paid_seconds()
 

@@ -1,0 +1,45 @@
+import ./problems { Problem }
+import ./samples { day_shift, hour, shop, work }
+import ./sheets { Shift }
+
+test "a prototype adds up its jobs, across machinists and through the night" {
+  shifts: List<Shift> = [day_shift(1700), Shift { ..day_shift(900), machinist: "Ben" }]
+  report = of_sheet(shop(shifts, [
+    work("Spool", 700, 900, :setup),
+    Operation { ..work("Frame", 700, 900, :setup), machinist: "Ben" },
+    work("Frame", 900, 3000, :tending(25)),
+    work("Crank", 2000, 2200, :unattended),
+  ]))
+
+  expect report.prototypes.map(prototype => prototype.name).join(", ") == "Tarpon, Brook"
+  expect report.prototypes[0].cost() == Cost {
+    setup_seconds: 2 * hour,
+    machine_seconds: 2 * hour,
+    wages: 72,
+    premium: 36,
+    machines: 120,
+  }
+
+  expect report.prototypes[1].cost() == Cost {
+    setup_seconds: 2 * hour,
+    tending_seconds: 2 * hour,
+    machine_seconds: 25 * hour,
+    unattended_seconds: 15 * hour,
+    wages: 126.70,
+    machines: 1500,
+  }
+
+  expect report.idle_cost() == 216 and report.total == 2070.70
+}
+
+test "a job with no operations is listed at no cost" {
+  report = of_sheet(shop([], []))
+  expect report.total == 0
+    and report.prototypes[1].jobs.map(line => line.cost) == [Cost {}, Cost {}]
+}
+
+test "costs that only overflow together are refused" {
+  var sheet = shop([], [work("Frame", 700, 800, :unattended), work("Crank", 700, 800, :unattended)])
+  for edit machine in sheet.machines { machine.rate = 50_000_000_000_000_000 }
+  expect of_sheet(sheet) fails Problem.amount_too_large
+}
