@@ -1,0 +1,231 @@
+// Compares the library with a slow model on generated sheets. The model walks through time a tick
+// at a time, and shares none of the library's logic.
+import ./costs { Cost, Report }
+import ./samples { shop }
+import ./sheets { Attention, Break, Operation, Sheet, Shift }
+import ./spans { Span }
+
+const ticks = 24
+
+// Up to three machines need 1 to 12 quarters of a person. A tick of this many seconds divides
+// evenly by all of those, so the model has nothing to round.
+const tick = 27_720
+
+table Person | text: Str {
+  ana        | "Ana"
+  ben        | "Ben"
+}
+
+table Part | text: Str {
+  spool    | "Spool"
+  frame    | "Frame"
+  crank    | "Crank"
+}
+
+table Need | attention: Attention {
+  setup    | :setup
+  quarter  | :tending(25)
+  half     | :tending(50)
+  full     | :tending(100)
+  nobody   | :unattended
+}
+
+// The numbers count ticks, and are brought into range where they're used.
+data Card { person: Person, start: u8, length: u8, regular: u8, breaks: List<(u8, Bool)> }
+data Ticket { person: Person, job: Part, machine: Part, start: u8, length: u8, need: Need }
+
+fn span_of(start: Int, length: Int, unit: Int) -> Span {
+  Span { start: start * unit, end: (start + length) * unit }
+}
+
+fn Card.shift(self, unit: Int) -> Shift {
+  start = Int(@start) % 12
+  length = 12 - Int(@length) % 12
+  Shift {
+    machinist: @person.text,
+    clocked: span_of(start, length, unit),
+    scheduled_end: (start + (Int(@regular) + 4) % 12) * unit,
+    breaks: @breaks.first_items(2).map(((offset, is_paid)) => Break {
+      span: span_of(start + Int(offset) % 12, 1, unit),
+      is_paid,
+    }),
+  }
+}
+
+fn Ticket.operation(self, unit: Int) -> Operation {
+  Operation {
+    job: @job.text,
+    machine: "{@machine.text} mill",
+    machinist: @person.text,
+    span: span_of(Int(@start) % 16, 1 + Int(@length) % 8, unit),
+    attention: @need.attention,
+  }
+}
+
+fn covers(span: Span, time: Int) -> Bool { span.start <= time < span.end }
+
+fn is_on_duty(shift: Shift, time: Int) -> Bool {
+  covers(shift.clocked, time) and not shift.breaks.any(rest => covers(rest.span, time))
+}
+
+fn is_possible(sheet: Sheet, unit: Int) -> Bool {
+  times = List.filled_by(ticks, i => i * unit)
+  for time in times {
+    present = sheet.shifts.filter(shift => covers(shift.clocked, time))
+    running = sheet.operations.filter(operation => covers(operation.span, time))
+    setups = running.filter(operation => operation.attention is :setup)
+    if Set.of(present.map(shift => shift.machinist)).size < present.size { return false }
+    if Set.of(running.map(operation => operation.machine)).size < running.size { return false }
+    if Set.of(setups.map(setup => setup.machinist)).size < setups.size { return false }
+    for shift in sheet.shifts {
+      allowed = if covers(shift.clocked, time) { 1 } else { 0 }
+      if shift.breaks.count(rest => covers(rest.span, time)) > allowed { return false }
+    }
+  }
+
+  sheet.operations.filter(operation => operation.attention is :setup).all(setup => {
+    during = times.filter(time => covers(setup.span, time))
+    sheet.shifts.any(
+      shift => shift.machinist == setup.machinist
+        and during.all(time => covers(shift.clocked, time))
+        and during.any(time => is_on_duty(shift, time))
+    )
+  })
+}
+
+// Takes the longer sheet if it's possible, and otherwise expects the library to refuse it.
+fn extend_if_possible(edit sheet: Sheet, take longer: Sheet, unit: Int) {
+  if is_possible(longer, unit) { sheet = longer } else { expect costs.of_sheet(longer) fails _ }
+}
+
+fn sheet_of(cards: [Card], tickets: [Ticket], unit: Int) -> Sheet {
+  var sheet = shop([], [])
+  for card in cards {
+    extend_if_possible(edit sheet, shop(sheet.shifts + [card.shift(unit)], []), unit)
+  }
+
+  for ticket in tickets {
+    longer = shop(sheet.shifts, sheet.operations + [ticket.operation(unit)])
+    extend_if_possible(edit sheet, longer, unit)
+  }
+
+  sheet
+}
+
+// Seconds for each job. Spool is the only rush job, and `delay` is how far it put the shift behind.
+data Tally {
+  labor: Map<Text, Int> = Map(),
+  watched: Map<Text, Int> = Map(),
+  late: Map<Text, Int> = Map(),
+  delay: Int = 0,
+}
+
+fn tally_of(shift: Shift, operations: [Operation]) -> Tally {
+  var tally = Tally {}
+  for time in 0..ticks * tick by tick {
+    if not is_on_duty(shift, time) { continue }
+
+    running = operations.filter(
+      operation => operation.machinist == shift.machinist and covers(operation.span, time)
+    )
+    has_setup = running.any(operation => operation.attention is :setup)
+    var calls = List<(Text, Int)>()
+    for operation in running {
+      if operation.attention is :setup { calls.push((operation.job, 100)) }
+      if operation.attention is :tending(percent) and not has_setup {
+        calls.push((operation.job, percent))
+        tally.watched.get_or_insert(operation.job, 0) += tick
+      }
+    }
+
+    needed = calls.sum(call => call.1)
+    is_late = time >= shift.scheduled_end
+    if running.is_empty() and not is_late { tally.delay = max(tally.delay - tick, 0) }
+    for (job, percent) in calls {
+      tally.labor.get_or_insert(job, 0) += tick * percent / max(needed, 100)
+      if is_late { tally.late.get_or_insert(job, 0) += tick * percent / needed }
+      if not is_late and job == "Spool" and needed >= 100 { tally.delay += tick * percent / needed }
+    }
+  }
+
+  tally
+}
+
+test "each job's time matches the model" (cards: [Card; 4], tickets: [Ticket; 16]) {
+  sheet = sheet_of(cards, tickets, tick)
+  tallies = sheet.shifts.map(shift => tally_of(shift, sheet.operations))
+  for line in costs.of_sheet(sheet).prototypes.flat_map(prototype => prototype.jobs) {
+    (job, cost) = (line.job.name, line.cost)
+    own = sheet.operations.filter(operation => operation.job == job)
+    cuts = own.filter(operation => operation.attention is not :setup)
+    watched = tallies.sum(tally => tally.watched.get(job) else 0)
+
+    expect cost.setup_seconds + cost.tending_seconds
+      == tallies.sum(tally => tally.labor.get(job) else 0)
+    expect cost.machine_seconds == own.sum(operation => operation.span.end - operation.span.start)
+    expect cost.unattended_seconds == cuts.sum(cut => cut.span.end - cut.span.start) - watched
+    expect cost.machines == sheets.Money(cost.machine_seconds / 60)
+  }
+}
+
+test "a shift's overtime matches the model" (card: Card, tickets: [Ticket; 16]) {
+  sheet = sheet_of([card], tickets.map(ticket => Ticket { ..ticket, person: card.person }), tick)
+  shift = sheet.shifts.first() else return
+  tally = tally_of(shift, sheet.operations)
+  ordinary = (tally.late.get("Frame") else 0) + (tally.late.get("Crank") else 0)
+  pushed = min(ordinary, tally.delay)
+
+  charges = costs.of_sheet(sheet).accounts[Int(card.person)].overtime
+  for part in Part.all {
+    own = charges.filter(charge => charge.job == part.text)
+    worked = tally.late.get(part.text) else 0
+    charged = own.sum(charge => charge.charged_seconds)
+    expect own.sum(charge => charge.worked_seconds) == worked
+    if part is :spool {
+      expect charged == worked + pushed
+    } else if pushed == 0 {
+      expect charged == worked
+    } else {
+      expect pushed * worked / ordinary <= worked - charged <= (pushed * worked).ceil_div(ordinary)
+    }
+  }
+}
+
+// Ticks of a few odd seconds make nearly every share need rounding.
+test "rounding loses no second and no cent, and the sheet's order changes nothing" (
+  cards: [Card; 4],
+  tickets: [Ticket; 16],
+  seconds: u8,
+) {
+  var sheet = sheet_of(cards, tickets, Int(seconds) + 1)
+  report = costs.of_sheet(sheet)
+  totals = report.prototypes.map(prototype => prototype.cost())
+
+  expect totals.sum(cost => cost.setup_seconds + cost.tending_seconds)
+    == report.accounts.sum(account => account.job_seconds())
+  expect totals.sum(cost => cost.wages + cost.premium) + report.idle_cost()
+    == report.accounts.sum(account => account.wages + account.premium)
+  expect totals.sum(cost => cost.total()) + report.idle_cost() == report.total
+
+  sheet.shifts.reverse()
+  sheet.operations.reverse()
+  expect costs.of_sheet(sheet) == report
+}
+
+test "the premium is paid on every paid second after a shift's end" (
+  cards: [Card; 4],
+  tickets: [Ticket; 16],
+) {
+  sheet = sheet_of(cards, tickets, tick)
+  var late = 0
+  for shift in sheet.shifts.filter(shift => shift.machinist == "Ana") {
+    for time in Int(shift.scheduled_end)..ticks * tick by tick {
+      is_unpaid = shift.breaks.any(rest => covers(rest.span, time) and not rest.is_paid)
+      if covers(shift.clocked, time) and not is_unpaid { late += tick }
+    }
+  }
+
+  // Ana's premium is half a cent a second.
+  ana = costs.of_sheet(sheet).accounts[0]
+  expect ana.overtime_seconds() == late and ana.premium.units == late / 2
+}
