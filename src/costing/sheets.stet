@@ -1,4 +1,5 @@
 // What the foreman supplies. The parts refer to each other by name, and may be in any order.
+import json { Json }
 import ./spans { Span, Time }
 
 pub type Money = Decimal(2)
@@ -14,6 +15,7 @@ pub data Machinist { name: Text, wage: HourlyRate, overtime_premium: Percent = 5
 pub data Machine { name: Text, rate: HourlyRate }
 
 pub data Job { name: Text, prototype: Text, is_rush: Bool = false }
+pub Job is Json { is_rush as "rush" }
 
 pub data Break { span: Span, is_paid: Bool }
 

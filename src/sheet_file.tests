@@ -1,0 +1,37 @@
+const example: [u8] = embed "../examples/thursday.json"
+
+// What's wrong with the example after one change.
+fn complaint(from: Str, to: Str) -> Text {
+  _ = read(example.replace(from, to)) catch e { return e.message }
+  "nothing"
+}
+
+test "the example is read, with its defaults" {
+  sheet = read(example).sheet
+  expect sheet.machinists.map(machinist => machinist.overtime_premium) == [50, 100]
+  expect sheet.jobs.map(job => job.is_rush) == [false, false, true]
+  expect sheet.shifts.map(shift => shift.clocked.end - shift.scheduled_end) == [7200, 0]
+  expect sheet.shifts[0].breaks.map(rest => (rest.span.seconds(), rest.is_paid))
+    == [(900, true), (1800, false)]
+  expect sheet.operations[1].attention == :tending(25)
+}
+
+test "a bad time is reported with its place" {
+  expect complaint("Denver", "Boulder") == `"time_zone": must be a name such as America/Denver`
+  expect complaint("01-08 03:30", "01-07 03:30") == `"operations[7].end": must be after the start`
+  expect complaint("09:15", "09:00") == `"shifts[0].breaks[0].end": must be after the start`
+  expect complaint("17:30", "05:30") == `"shifts[0].clock_out": must be after the start`
+  expect complaint("15:30", "03:30") == `"shifts[0].end": can't be before the start`
+  expect complaint("11:00", "11:60").starts_with(`"operations[4].start": must be a date and time`)
+}
+
+test "a shift that ends as it starts is a call-in" {
+  expect complaint("15:30", "07:00") == "nothing"
+}
+
+test "a misspelled field or a number out of range is reported with its place" {
+  expect complaint("rush", "rsuh")
+    == `"jobs[2]": line 15: rsuh isn't allowed here. Did you mean rush?`
+  expect complaint("36.00", each("-1", "36.001")).starts_with(`"machinists[0].wage": `)
+  expect complaint(": 25", each(": 0", ": 101")).starts_with(`"operations[1].attention.tending": `)
+}

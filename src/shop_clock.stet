@@ -1,0 +1,27 @@
+// Converts between the library's seconds and the times on the shop's wall clock.
+import zone { Zone }
+import ./costing/spans { Time }
+
+pub table BadTime | message: Str {
+  unreadable      | "must be a date and time such as 2027-01-07 15:30, in whole seconds"
+  skipped         | "never happened, as the clocks went forward"
+  repeated        | "happened twice, as the clocks went back, so it needs an offset such as -06:00"
+}
+
+pub fn read(text: Str, shop_zone: Zone) -> Time {
+  // A date alone would be taken for midnight.
+  if not text.contains(":") { fail BadTime.unreadable }
+
+  parsed = zone.parse_iso8601(text) else fail BadTime.unreadable
+  if parsed.local_time().time.ms != 0 or parsed.extra_nanos != 0 { fail BadTime.unreadable }
+
+  match parsed.moment_in(shop_zone) {
+    :unique(moment) => Time.of(moment.seconds()) else fail BadTime.unreadable
+    :ambiguous(_, _) => fail BadTime.repeated
+    :skipped(_, _) => fail BadTime.skipped
+  }
+}
+
+pub fn show(time: Time, shop_zone: Zone) -> Text {
+  shop_zone.format("%F %T", Moment.from_seconds(time)).trim_suffix(":00")
+}

@@ -1,0 +1,25 @@
+import tzdata
+
+fn denver() -> Zone {
+  tzdata.load("America/Denver") else panic("Denver has a zone")
+}
+
+test "a time is shown as it was written" {
+  text = each("2027-01-07 15:00", "2027-07-07 00:00:09")
+  expect show(read(text, denver()), denver()) == text
+}
+
+test "the night that the clocks go forward is an hour shorter" {
+  expect read("2027-03-14 06:00", denver()) - read("2027-03-13 22:00", denver()) == 7 * 3600
+  expect read("2027-03-14 02:30", denver()) fails BadTime.skipped
+}
+
+test "a time that the clocks show twice needs an offset" {
+  expect read("2027-11-07 01:30", denver()) fails BadTime.repeated
+  expect read("2027-11-07 01:30-07:00", denver()) - read("2027-11-07 01:30-06:00", denver()) == 3600
+}
+
+test "a time needs a real date, a time of day and whole seconds" {
+  text = each("", "15:30", "2027-01-07", "2027-02-30 07:00", "2027-01-07 07:00:00.5")
+  expect read(text, denver()) fails BadTime.unreadable
+}
