@@ -168,14 +168,13 @@ test "each job's time matches the model" (cards: [Card; 4], tickets: [Ticket; 16
   }
 }
 
-test "a shift's overtime matches the model" (card: Card, tickets: [Ticket; 16]) {
-  sheet = sheet_of([card], tickets.map(ticket => Ticket { ..ticket, person: card.person }), tick)
-  shift = sheet.shifts.first() else return
-  tally = tally_of(shift, sheet.operations)
+// The sheet has one shift.
+fn expect_model_overtime(sheet: Sheet) {
+  tally = tally_of(sheet.shifts[0], sheet.operations)
   ordinary = (tally.late.get("Frame") else 0) + (tally.late.get("Crank") else 0)
   pushed = min(ordinary, tally.delay)
 
-  charges = costs.of_sheet(sheet).accounts[Int(card.person)].overtime
+  charges = costs.of_sheet(sheet).accounts.flat_map(account => account.overtime)
   for part in Part.all {
     own = charges.filter(charge => charge.job == part.text)
     worked = tally.late.get(part.text) else 0
@@ -188,6 +187,34 @@ test "a shift's overtime matches the model" (card: Card, tickets: [Ticket; 16]) 
     } else {
       expect pushed * worked / ordinary <= worked - charged <= (pushed * worked).ceil_div(ordinary)
     }
+  }
+}
+
+test "a shift's overtime matches the model" (card: Card, tickets: [Ticket; 16]) {
+  sheet = sheet_of([card], tickets.map(ticket => Ticket { ..ticket, person: card.person }), tick)
+  if sheet.shifts.size == 1 { expect_model_overtime(sheet) }
+}
+
+// Generated sheets seldom have a delay that's only partly made up, so this tries every short day.
+test "every day of three ticks and two more of overtime matches the model" {
+  choices: List<List<(Part, Need)>> = [
+    [],
+    [(:spool, :setup)],
+    [(:frame, :setup)],
+    [(:frame, :nobody)],
+    [(:spool, :half), (:frame, :half), (:crank, :quarter)],
+  ]
+  shift = Shift { machinist: "Ana", clocked: span_of(0, 5, tick), scheduled_end: 3 * tick }
+  for day in 0..choices.size.pow(5) {
+    var operations = List<Operation>()
+    for start in 0..5 {
+      for (job, need) in choices[day / choices.size.pow(start) % choices.size] {
+        ticket = Ticket { person: :ana, job, machine: job, start: u8(start), length: 0, need }
+        operations.push(ticket.operation(tick))
+      }
+    }
+
+    expect_model_overtime(shop([shift], operations))
   }
 }
 
