@@ -1,0 +1,124 @@
+// Words the library's reports and refusals for the foreman.
+import unicode { Align }
+import zone { Zone }
+import ./costing/accounts { Account, OvertimeCharge }
+import ./costing/costs { Cost, Report }
+import ./costing/problems { Problem }
+import ./costing/sheets { Money }
+import ./shop_clock { show }
+
+fn hours(seconds: Int) -> Text {
+  "{seconds / 3600}:{(seconds / 60 % 60).zero_pad(2)}:{(seconds % 60).zero_pad(2)}"
+}
+
+expect hours(90_061) == "25:01:01"
+
+fn amount(money: Money) -> Text { money.text().with_commas() }
+
+// The first columns hold words, and the rest hold numbers.
+fn aligned(rows: [List<Text>], word_columns: Int) -> Text {
+  alignments =
+    List.filled_by(rows[0].size, i => if i < word_columns { Align.left } else { Align.right })
+  unicode.format_table(rows, alignments)
+}
+
+fn cost_row(name: Str, cost: Cost) -> List<Text> {
+  [
+    name,
+    hours(cost.setup_seconds),
+    hours(cost.tending_seconds),
+    hours(cost.unattended_seconds),
+    amount(cost.wages),
+    amount(cost.premium),
+    amount(cost.machines),
+    amount(cost.total()),
+  ]
+}
+
+fn prototype_table(report: Report) -> Text {
+  var rows: List<List<Text>> = [
+    ["Prototype", "Setup", "Tending", "Unattended", "Labor", "Premium", "Machines", "Total"],
+  ]
+  for prototype in report.prototypes {
+    rows.push(cost_row(prototype.name, prototype.cost()))
+    for line in prototype.jobs {
+      rows.push(
+        cost_row("  {line.job.name}{if line.job.is_rush { " (rush)" } else { "" }}", line.cost)
+      )
+    }
+  }
+
+  rows.push(["Idle time", "", "", "", "", "", "", amount(report.idle_cost())])
+  rows.push(["Whole shop", "", "", "", "", "", "", amount(report.total)])
+  aligned(rows, word_columns: 1)
+}
+
+fn machinist_table(staff: [Account]) -> Text {
+  var rows: List<List<Text>> = [
+    ["Machinist", "On jobs", "Idle", "Paid", "Overtime", "Wages", "Premium"],
+  ]
+  for account in staff {
+    rows.push([
+      account.machinist.name,
+      hours(account.job_seconds()),
+      hours(account.idle_seconds),
+      hours(account.paid_seconds),
+      hours(account.overtime_seconds()),
+      amount(account.wages),
+      amount(account.premium),
+    ])
+  }
+
+  aligned(rows, word_columns: 1)
+}
+
+fn reason(charge: OvertimeCharge) -> Str {
+  if charge.job is none { return "idle" }
+  if charge.charged_seconds > charge.worked_seconds { return "pushed others" }
+  if charge.charged_seconds < charge.worked_seconds { return "was pushed" }
+  "own work"
+}
+
+fn overtime_table(staff: [Account], shop_zone: Zone) -> Text {
+  if staff.all(account => account.overtime.is_empty()) { return "No overtime.\n" }
+
+  var rows: List<List<Text>> = [["Overtime", "After", "Job", "Why", "Worked", "Charged", "Premium"]]
+  for account in staff {
+    for charge in account.overtime {
+      rows.push([
+        account.machinist.name,
+        show(charge.scheduled_end, shop_zone),
+        charge.job else "(shop)",
+        reason(charge),
+        hours(charge.worked_seconds),
+        hours(charge.charged_seconds),
+        amount(charge.premium),
+      ])
+    }
+  }
+
+  aligned(rows, word_columns: 4)
+}
+
+pub fn of_report(report: Report, shop_zone: Zone) -> Text {
+  [
+    prototype_table(report),
+    machinist_table(report.accounts),
+    overtime_table(report.accounts, shop_zone),
+  ].join("\n")
+}
+
+pub fn of_problem(problem: Problem, shop_zone: Zone) -> Text {
+  match problem {
+    :listed_twice(kind, name) => "the {kind.name} \"{name}\" is listed twice"
+    :not_listed(kind, name) => "the {kind.name} \"{name}\" isn't listed"
+    :shifts_overlap(who, at) => "{who} has two shifts at {show(at, shop_zone)}"
+    :breaks_overlap(who, at) => "{who} has two breaks at {show(at, shop_zone)}"
+    :setups_overlap(who, at) => "{who} has two setups at {show(at, shop_zone)}"
+    :machine_double_booked(machine, at) => "{machine} has two operations at {show(at, shop_zone)}"
+    :break_outside_shift(who, at) => "{who}'s break at {show(at, shop_zone)} isn't within its shift"
+    :setup_outside_shift(who, at) => "{who}'s setup at {show(at, shop_zone)} isn't within one shift"
+    :setup_inside_break(who, at) => "{who}'s setup at {show(at, shop_zone)} is all within a break"
+    :amount_too_large => "the costs are too large to count"
+  }
+}
