@@ -1,0 +1,69 @@
+#!/usr/bin/env python3
+"""Costs two large sheets with the built program, $PROGRAM, and checks their totals."""
+import json
+import os
+import subprocess
+from datetime import datetime, timedelta
+
+HOUR = 3600
+
+
+def span(start, end):
+    first_day = datetime(2027, 1, 1)
+    return {
+        "start": str(first_day + timedelta(seconds=start)),
+        "end": str(first_day + timedelta(seconds=end)),
+    }
+
+
+def operation(who, machine, job, attention, start, end):
+    return {"machinist": who, "machine": f"{who} {machine}", "job": job, "attention": attention,
+            **span(start, end)}
+
+
+def report_rows(people, shifts, operations):
+    """Returns the words of each line of the report, by its first word."""
+    sheet = {
+        "time_zone": "UTC",
+        "machinists": [{"name": who, "wage": 36} for who in people],
+        "machines": [{"name": f"{who} {machine}", "rate": 36}
+                     for who in people for machine in ("lathe", "mill")],
+        "jobs": [{"name": "Spool", "prototype": "Tarpon", "rush": True},
+                 {"name": "Frame", "prototype": "Brook"}],
+        "shifts": shifts,
+        "operations": operations,
+    }
+    output = subprocess.check_output([os.environ["PROGRAM"]], input=json.dumps(sheet), text=True)
+    return {words[0]: words[1:] for words in map(str.split, output.splitlines()) if words}
+
+
+def a_thousand_days_of_fifty_machinists():
+    people = [f"P{number}" for number in range(50)]
+    shifts, operations = [], []
+    for day in range(1000):
+        at = lambda hour: (24 * day + hour) * HOUR
+        for who in people:
+            shifts.append({"machinist": who, **span(at(7), at(15)),
+                           "clock_out": span(at(7), at(17))["end"]})
+            operations += [
+                operation(who, "lathe", "Spool", "setup", at(7), at(8)),
+                operation(who, "lathe", "Spool", "unattended", at(8), at(12)),
+                operation(who, "mill", "Frame", "setup", at(8), at(9)),
+                operation(who, "mill", "Frame", {"tending": 25}, at(9), at(28)),
+            ]
+
+    rows = report_rows(people, shifts, operations)
+    assert rows["Tarpon"][3:6] == ["1,800,000.00", "900,000.00", "9,000,000.00"], rows["Tarpon"]
+    assert rows["Brook"][3:6] == ["5,400,000.00", "900,000.00", "36,000,000.00"], rows["Brook"]
+    assert rows["Whole"] == ["shop", "64,800,000.00"], rows["Whole"]
+
+
+def a_shift_with_a_new_operation_every_second():
+    operations = [operation("Ana", "lathe", "Spool", "setup", second, second + 1)
+                  for second in range(24 * HOUR)]
+    rows = report_rows(["Ana"], [{"machinist": "Ana", **span(0, 24 * HOUR)}], operations)
+    assert rows["Ana"] == ["24:00:00", "0:00:00", "24:00:00", "0:00:00", "864.00", "0.00"], rows
+
+
+a_thousand_days_of_fifty_machinists()
+a_shift_with_a_new_operation_every_second()
