@@ -51,6 +51,8 @@ fn delays_at_shift_end(slices: [TimeSlice], rush_jobs: Set<Text>) -> Map<Text, I
 // The jobs that keep a machinist late answer for the whole slice, however little tending they need.
 // Returns the seconds that no job answers for.
 fn stay_late(edit worked: Map<Text, Int>, slice: TimeSlice) -> Int {
+  claim worked.values().sum() + result == (old worked).values().sum() + slice.period.paid_seconds()
+
   demands = attention.demands(slice)
   if demands.sum() == 0 { return slice.period.paid_seconds() }
 
@@ -99,13 +101,29 @@ fn settle(causes: [Cause]) -> List<Int> {
 
 // The slices are those of one shift, in order.
 pub fn of_shift(slices: [TimeSlice], rush_jobs: Set<Text>) -> Overtime {
+  // Every paid second of overtime is charged once.
+  claim result.charges.sum(charge => charge.charged) + result.idle
+    == slices.sum(slice => if slice.is_overtime { slice.period.paid_seconds() } else { 0 })
+
+  // Blame only ever moves from ordinary jobs to rush jobs.
+  claim every charge in result.charges {
+    if rush_jobs.has(charge.job) {
+      charge.charged >= charge.worked
+    } else {
+      0 <= charge.charged <= charge.worked
+    }
+  }
+
   var worked = Map<Text, Int>(), idle = 0
   for slice in slices {
     if slice.is_overtime { idle += stay_late(edit worked, slice) }
   }
 
   delays = delays_at_shift_end(slices, rush_jobs)
+  spec all_worked = worked.values().sum()
   for job, _ in delays {
+    invariant worked.values().sum() == all_worked
+
     if not worked.has(job) { worked[job] = 0 }
   }
 
@@ -117,7 +135,11 @@ pub fn of_shift(slices: [TimeSlice], rush_jobs: Set<Text>) -> Overtime {
   })
 
   var charges = List<Charge>()
-  for index, charged in settle(causes) {
+  prove causes.sum(cause => cause.worked) == all_worked
+  settled = settle(causes)
+  for index, charged in settled {
+    invariant charges.sum(charge => charge.charged) == settled[..index].sum()
+
     cause = causes[index]
     if cause.worked > 0 or charged > 0 {
       charges.push(Charge { job: cause.job, worked: cause.worked, charged })
