@@ -112,12 +112,13 @@ fn sheet_of(cards: [Card], tickets: [Ticket], unit: Int) -> Sheet {
   sheet
 }
 
-// Seconds for each job. Spool is the only rush job, and `delay` is how far it put the shift behind.
+// Seconds for each job. Spool is the only rush job, and `crowding` is its labor in each tick that
+// left no attention to spare, by the tick's time.
 data Tally {
   labor: Map<Text, Int> = Map(),
   watched: Map<Text, Int> = Map(),
   late: Map<Text, Int> = Map(),
-  delay: Int = 0,
+  crowding: Map<Int, Int> = Map(),
 }
 
 fn tally_of(shift: Shift, operations: [Operation]) -> Tally {
@@ -140,11 +141,12 @@ fn tally_of(shift: Shift, operations: [Operation]) -> Tally {
 
     needed = calls.sum(call => call.1)
     is_late = time >= shift.scheduled_end
-    if running.is_empty() and not is_late { tally.delay = max(tally.delay - tick, 0) }
     for (job, percent) in calls {
       tally.labor.get_or_insert(job, 0) += tick * percent / max(needed, 100)
       if is_late { tally.late.get_or_insert(job, 0) += tick * percent / needed }
-      if not is_late and job == "Spool" and needed >= 100 { tally.delay += tick * percent / needed }
+      if job == "Spool" and needed >= 100 {
+        tally.crowding.get_or_insert(time, 0) += tick * percent / needed
+      }
     }
   }
 
@@ -168,11 +170,41 @@ test "each job's time matches the model" (cards: [Card; 4], tickets: [Ticket; 16
   }
 }
 
+fn is_late_job(job: Str, tally: Tally) -> Bool { job != "Spool" and tally.late.has(job) }
+
+// How far Spool had put the shift behind when it ended.
+fn delay_of(shift: Shift, operations: [Operation], tally: Tally) -> Int {
+  own = operations.filter(operation => operation.machinist == shift.machinist)
+  in_the_way = own.filter(
+    operation => own.any(
+      next => is_late_job(next.job, tally)
+        and next.machine == operation.machine
+        and operation.span.end <= next.span.start < shift.clocked.end
+    )
+  )
+
+  var delay = 0
+  for time in 0..Int(shift.scheduled_end) by tick {
+    if not is_on_duty(shift, time) { continue }
+
+    running = own.filter(operation => covers(operation.span, time))
+    if running.any(operation => operation.job == "Spool" and in_the_way.has(operation)) {
+      delay += tick
+    } else if running.is_empty() {
+      delay = max(delay - tick, 0)
+    } else {
+      delay += tally.crowding.get(time) else 0
+    }
+  }
+
+  delay
+}
+
 // The sheet has one shift.
 fn expect_model_overtime(sheet: Sheet) {
   tally = tally_of(sheet.shifts[0], sheet.operations)
   ordinary = (tally.late.get("Frame") else 0) + (tally.late.get("Crank") else 0)
-  pushed = min(ordinary, tally.delay)
+  pushed = min(ordinary, delay_of(sheet.shifts[0], sheet.operations, tally))
 
   charges = costs.of_sheet(sheet).accounts.flat_map(account => account.overtime)
   for part in Part.all {
@@ -193,6 +225,61 @@ fn expect_model_overtime(sheet: Sheet) {
 test "a shift's overtime matches the model" (card: Card, tickets: [Ticket; 16]) {
   sheet = sheet_of([card], tickets.map(ticket => Ticket { ..ticket, person: card.person }), tick)
   if sheet.shifts.size == 1 { expect_model_overtime(sheet) }
+}
+
+// Ana's shift of five ticks and five more of overtime, with short operations on shared machines.
+// Some of them are Ben's, and some start before she clocks in or as she clocks out.
+fn late_day(breaks: [(u8, Bool)], tickets: [Ticket], unit: Int) -> Sheet {
+  shift = Shift {
+    machinist: "Ana",
+    clocked: span_of(1, 10, unit),
+    scheduled_end: 6 * unit,
+    breaks: breaks.first_items(1)
+      .map(((offset, is_paid)) => Break { span: span_of(1 + Int(offset) % 10, 1, unit), is_paid }),
+  }
+
+  var sheet = shop([shift], [])
+  for index, ticket in tickets {
+    person = if index % 3 == 0 { ticket.person } else { Person.ana }
+    short = Ticket { ..ticket, person, start: ticket.start % 12, length: ticket.length % 4 }
+    extend_if_possible(edit sheet, shop([shift], sheet.operations + [short.operation(unit)]), unit)
+  }
+
+  sheet
+}
+
+test "a late day on shared machines matches the model" (
+  breaks: List<(u8, Bool)>,
+  tickets: [Ticket; 16],
+) {
+  // Adding the operations one at a time tries quiet days as well as busy ones.
+  day = late_day(breaks, tickets, tick)
+  for count in 1..=day.operations.size {
+    expect_model_overtime(shop(day.shifts, day.operations[..count]))
+  }
+}
+
+test "a rush job that holds a machine until late work gets it pays, whatever else is running" (
+  need: Need,
+  length: u8,
+  others: [Ticket; 12],
+) {
+  held = 1 + length % 4
+  spool = Ticket {
+    person: :ana,
+    job: :spool,
+    machine: :frame,
+    start: 6 - held,
+    length: held - 1,
+    need,
+  }
+
+  frame = Ticket { ..spool, job: :frame, start: 6, length: 2, need: :setup }
+  day = late_day([], [spool, frame][..] + others[..], tick)
+
+  charges = costs.of_sheet(day).accounts[0].overtime.filter(charge => charge.job == "Spool")
+  expect charges.sum(charge => charge.charged_seconds - charge.worked_seconds)
+    >= min(Int(held), 3) * tick
 }
 
 // Generated sheets seldom have a delay that's only partly made up, so this tries every short day.
