@@ -68,8 +68,24 @@ The rest is idle time, as are paid breaks, and the shop pays for it.
 
 The premium for a slice of overtime goes whole to the jobs that kept the machinist there, by their
 attention, or to the shop if none did. But if a rush job had put the machinist behind by the shift's
-end, it pays the premium on that much of the ordinary jobs' overtime. [NOTES.md](NOTES.md) says how
-that delay is measured.
+end, it pays the premium on that much of the ordinary jobs' overtime.
+
+## When a rush job has "pushed" other work
+"Pushed" is an estimate, since a sheet can't always show who was waiting. It looks only within one
+machinist's shift, and at that machinist's operations: a delay doesn't pass to another machinist or
+to a later shift.
+
+A *late job* is an ordinary job that has overtime worked in the shift. An operation is *in the way*
+if an operation of a late job starts on the same machine at or after its end, and before the
+machinist clocks out. Each rush job has its own delay, and in each second on duty before the shift's
+end:
+
+- If it has an operation in the way, its delay grows by one second, whatever the attention and
+  however many operations it has.
+- Otherwise its delay grows by its labor, unless the machinist had attention to spare.
+- If nothing of the machinist's is running, the second is free, and makes up a second of delay.
+
+Breaks neither add to a delay nor make it up.
 
 ## The library
 Build a `Sheet` (src/costing/sheets.stet) and pass it to `costs.of_sheet`, which returns a `Report`

@@ -2,13 +2,9 @@
 // she stays until 17:00. Spool is the rush job.
 import zone { Zone }
 import ./costing/costs { Report }
-import ./costing/samples { coffee, day_shift, shop, work }
-import ./costing/sheets { Attention, Break, Job, Machine, Operation }
+import ./costing/samples { coffee, day_shift, on, shop }
+import ./costing/sheets { Break, Job, Machine, Operation }
 import ./wording
-
-fn on(machine: Str, job: Str, start: Int, end: Int, attention: Attention) -> Operation {
-  Operation { ..work(job, start, end, attention), machine }
-}
 
 fn frames_late_setup() -> Operation { on("Mill", "Frame", 1500, 1700, :setup) }
 

@@ -1,5 +1,6 @@
 // Works out which jobs caused a shift's overtime.
 import ./attention
+import ./late_work { LateWork }
 import ./shares { apportion }
 import ./sheets { whole_attention }
 import ./slices { TimeSlice }
@@ -15,14 +16,29 @@ pub data Charge { job: Text, worked: Int, charged: Int }
 // `idle` is the overtime in which no job needed the machinist.
 pub data Overtime { charges: List<Charge>, idle: Int }
 
-// Rush work delays the rest of the day while it leaves the machinist no attention to spare.
-fn fall_behind(edit delays: Map<Text, Int>, slice: TimeSlice, rush_jobs: Set<Text>) {
-  if attention.demands(slice).sum() < whole_attention { return }
+// Returns what a slice on duty adds to each rush job's delay. A job that's in the way gains the
+// whole slice, once. Any other gains its labor, if the machinist had no attention to spare.
+fn delays_during(slice: TimeSlice, rush_jobs: Set<Text>, late: LateWork) -> Map<Text, Int> {
+  var in_the_way = Set<Text>(), gains = Map<Text, Int>()
+  for operation in slice.operations {
+    if rush_jobs.has(operation.job) and late.is_in_the_way(operation) {
+      in_the_way.add(operation.job)
+    }
+  }
+
+  is_occupied = attention.demands(slice).sum() >= whole_attention
+  if in_the_way.is_empty() and not is_occupied { return gains }
 
   for index, seconds in attention.divide(slice).labor {
     job = slice.operations[index].job
-    if seconds > 0 and rush_jobs.has(job) { delays.get_or_insert(job, 0) += seconds }
+    if in_the_way.has(job) {
+      gains[job] = slice.period.span.seconds()
+    } else if is_occupied and seconds > 0 and rush_jobs.has(job) {
+      gains.get_or_insert(job, 0) += seconds
+    }
   }
+
+  gains
 }
 
 fn catch_up(edit delays: Map<Text, Int>, free_seconds: Int) {
@@ -33,7 +49,11 @@ fn catch_up(edit delays: Map<Text, Int>, free_seconds: Int) {
 }
 
 // Waiting on a cut doesn't count as a chance to catch up, since the cut may have started late.
-fn delays_at_shift_end(slices: [TimeSlice], rush_jobs: Set<Text>) -> Map<Text, Int> {
+fn delays_at_shift_end(
+  slices: [TimeSlice],
+  rush_jobs: Set<Text>,
+  late: LateWork,
+) -> Map<Text, Int> {
   var delays = Map<Text, Int>()
   for slice in slices {
     if slice.is_overtime or slice.period.duty is not :on_duty { continue }
@@ -41,7 +61,9 @@ fn delays_at_shift_end(slices: [TimeSlice], rush_jobs: Set<Text>) -> Map<Text, I
     if slice.operations.is_empty() {
       catch_up(edit delays, slice.period.span.seconds())
     } else {
-      fall_behind(edit delays, slice, rush_jobs)
+      for job, seconds in delays_during(slice, rush_jobs, late) {
+        delays.get_or_insert(job, 0) += seconds
+      }
     }
   }
 
@@ -119,7 +141,8 @@ pub fn of_shift(slices: [TimeSlice], rush_jobs: Set<Text>) -> Overtime {
     if slice.is_overtime { idle += stay_late(edit worked, slice) }
   }
 
-  delays = delays_at_shift_end(slices, rush_jobs)
+  late_jobs = Set.of(worked.keys().filter(job => not rush_jobs.has(job)))
+  delays = delays_at_shift_end(slices, rush_jobs, LateWork(slices, late_jobs))
   spec all_worked = worked.values().sum()
   for job, _ in delays {
     invariant worked.values().sum() == all_worked

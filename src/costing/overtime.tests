@@ -1,4 +1,4 @@
-import ./samples { coffee, day_shift, hour, lunch, minute, work }
+import ./samples { coffee, day_shift, hour, lunch, minute, on, work }
 import ./sheets { Operation, Shift }
 import ./slices as slicing
 
@@ -46,7 +46,7 @@ test "neither a break nor waiting on a cut is a chance to catch up" {
   expect minutes_charged(day, shift) == "Frame 0, Spool 120"
 }
 
-test "a rush job that left attention to spare pushed nothing" {
+test "a rush job on its own machine that left attention to spare pushed nothing" {
   need: sheets.Attention = each(:unattended, :tending(74))
   day = [work("Spool", 700, 1500, need), work("Frame", 700, 1700, :tending(25))]
   expect minutes_charged(day) == "Frame 120"
@@ -74,6 +74,52 @@ test "rush jobs share the blame by their delays" {
     work("Frame", 1100, 1700, :setup),
   ]
   expect minutes_charged(day) == "Drag 30, Frame 0, Spool 90"
+}
+
+test "each rush job that's in the way gains the whole second, and gains it once" {
+  day = [
+    on("EDM", "Spool", 1430, 1500, :unattended),
+    on("Lathe", "Drag", 1430, 1500, :tending(50)),
+    on("Mill", "Spool", 1430, 1500, :tending(50)),
+    on("EDM", "Frame", 1500, 1530, :setup),
+    on("Lathe", "Frame", 1530, 1600, :setup),
+    on("Mill", "Frame", 1600, 1700, :setup),
+  ]
+  expect minutes_charged(day) == "Drag 30, Frame 60, Spool 30"
+}
+
+test "one rush job's labor still counts while another is in the way" {
+  day = [
+    on("Lathe", "Drag", 1400, 1500, :tending(75)),
+    on("Mill", "Spool", 1400, 1500, :tending(25)),
+    on("Mill", "Frame", 1500, 1700, :setup),
+  ]
+  expect minutes_charged(day) == "Drag 45, Frame 15, Spool 60"
+}
+
+test "a rush job is only in the way of late work that starts after it and before clocking out" {
+  (start, end, charged) = each(
+    (1300, 1400, "Frame 120"),
+    (1500, 1600, "Frame 60, Spool 60"),
+    (1659, 3000, "Frame 60, Spool 60"),
+    (1700, 3000, "Frame 120"),
+  )
+  day = [
+    on("Mill", "Spool", 1400, 1500, :unattended),
+    on("Lathe", "Frame", 1500, 1700, :setup),
+    on("Mill", "Frame", start, end, :unattended),
+  ]
+  expect minutes_charged(day.sorted_by(operation => operation.span.start)) == charged
+}
+
+test "neither a rush job nor a job that only cuts unattended after the shift's end is late" {
+  day = [
+    on("Mill", "Spool", 1400, 1500, :unattended),
+    on("Mill", "Drag", 1500, 1600, :setup),
+    on("Lathe", "Frame", 1600, 1700, :setup),
+    on("Mill", "Crank", 1600, 1700, :unattended),
+  ]
+  expect minutes_charged(day) == "Drag 60, Frame 60"
 }
 
 test "ordinary jobs share the relief by their overtime" {

@@ -24,6 +24,11 @@ pub fn work(job: Str, start: Int, end: Int, attention: Attention) -> Operation {
   Operation { job, machine: "{job} mill", machinist: "Ana", span: between(start, end), attention }
 }
 
+// The same, on a machine that jobs can share.
+pub fn on(machine: Str, job: Str, start: Int, end: Int, attention: Attention) -> Operation {
+  Operation { ..work(job, start, end, attention), machine }
+}
+
 // Ana earns a cent a second, and each machine costs a dollar a minute.
 pub fn shop(shifts: [Shift], operations: [Operation]) -> Sheet {
   jobs: List<Job> = [

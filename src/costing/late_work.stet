@@ -1,0 +1,27 @@
+// Finds a shift's late jobs, and the operations that were in their way.
+import ./sheets { Operation }
+import ./slices { TimeSlice }
+import ./spans { Time }
+
+// `last_starts` has the last time that an operation of a late job started on each machine.
+pub type LateWork { last_starts: Map<Text, Time> }
+
+// The slices are those of one shift, so they hold only its machinist's operations, and none that
+// starts after clocking out. The late jobs are the ordinary ones with overtime worked in it.
+pub fn LateWork.new(slices: [TimeSlice], late_jobs: Set<Text>) -> LateWork {
+  var last_starts = Map<Text, Time>()
+  for slice in slices {
+    for operation in slice.operations {
+      if late_jobs.has(operation.job) {
+        edit last = last_starts.get_or_insert(operation.machine, operation.span.start)
+        last = max(last, operation.span.start)
+      }
+    }
+  }
+
+  LateWork { last_starts }
+}
+
+pub fn LateWork.is_in_the_way(self, operation: Operation) -> Bool {
+  @last_starts.get(operation.machine) is some(start) and operation.span.end <= start
+}
