@@ -65,3 +65,30 @@ test "a rush job isn't in the way of a job that isn't late" {
   ])
   expect overtime_lines(report) == frame_pays
 }
+
+test "free hours make up a delay, though a third job is cutting unattended" {
+  report = report_of([
+    on("Lathe", "Spool", 700, 900, :setup),
+    on("EDM", "Pawl", 700, 1500, :unattended),
+    frames_late_setup(),
+  ])
+  expect overtime_lines(report) == frame_pays
+}
+
+test "nothing is made up while an unattended job is in the way" {
+  report = report_of([
+    on("Lathe", "Spool", 700, 900, :setup),
+    on("Mill", "Pawl", 900, 1500, :unattended),
+    frames_late_setup(),
+  ])
+  expect overtime_lines(report) == spool_pays
+}
+
+test "nothing is made up while the late job itself cuts unattended" {
+  report = report_of([
+    on("Lathe", "Spool", 700, 900, :setup),
+    on("EDM", "Frame", 900, 1500, :unattended),
+    frames_late_setup(),
+  ])
+  expect overtime_lines(report) == spool_pays
+}
