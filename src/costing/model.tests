@@ -2,7 +2,7 @@
 // at a time, and shares none of the library's logic.
 import ./costs { Cost, Report }
 import ./samples { shop }
-import ./sheets { Attention, Break, Operation, Sheet, Shift }
+import ./sheets { Attention, Break, Job, Machine, Operation, Sheet, Shift }
 import ./spans { Span }
 
 const ticks = 24
@@ -188,9 +188,14 @@ fn delay_of(shift: Shift, operations: [Operation], tally: Tally) -> Int {
     if not is_on_duty(shift, time) { continue }
 
     running = own.filter(operation => covers(operation.span, time))
+    is_free = running.all(
+      operation => operation.attention is :unattended
+        and not is_late_job(operation.job, tally)
+        and not in_the_way.has(operation)
+    )
     if running.any(operation => operation.job == "Spool" and in_the_way.has(operation)) {
       delay += tick
-    } else if running.is_empty() {
+    } else if is_free {
       delay = max(delay - tick, 0)
     } else {
       delay += tally.crowding.get(time) else 0
@@ -282,6 +287,37 @@ test "a rush job that holds a machine until late work gets it pays, whatever els
     >= min(Int(held), 3) * tick
 }
 
+// The day begins with two rush jobs, so that free time is shared between delays. Its ticks are a
+// few seconds long, so that those shares need rounding.
+test "a job that only cuts unattended, on a machine of its own, changes nobody's overtime" (
+  breaks: List<(u8, Bool)>,
+  others: [Ticket; 3],
+  seconds: u8,
+  is_rush: Bool,
+  start: u8,
+  length: u8,
+) {
+  unit = Int(seconds) + 1
+  spool = Ticket { person: :ana, job: :spool, machine: :spool, start: 1, length: 0, need: :setup }
+  crank = Ticket { ..spool, job: :crank, machine: :crank, start: 2, length: each(0, 1) }
+  frame = Ticket { ..spool, job: :frame, machine: :frame, start: 6, length: 3 }
+  var day = late_day(breaks, [spool, crank, frame][..] + others[..], unit)
+  for edit job in day.jobs { job.is_rush = job.name != "Frame" }
+  before = costs.of_sheet(day).accounts[0].overtime
+
+  day.jobs.push(Job { name: "Pawl", prototype: "Brook", is_rush })
+  day.machines.push(Machine { name: "EDM", rate: 60 })
+  day.operations.push(Operation {
+    job: "Pawl",
+    machine: "EDM",
+    machinist: "Ana",
+    span: span_of(Int(start) % 8, 1 + Int(length) % 8, unit),
+    attention: :unattended,
+  })
+
+  expect costs.of_sheet(day).accounts[0].overtime == before
+}
+
 // Generated sheets seldom have a delay that's only partly made up, so this tries every short day.
 test "every day of three ticks and two more of overtime matches the model" {
   choices: List<List<(Part, Need)>> = [
@@ -302,6 +338,27 @@ test "every day of three ticks and two more of overtime matches the model" {
     }
 
     expect_model_overtime(shop([shift], operations))
+  }
+}
+
+// Spool puts Ana one tick behind, and Frame keeps her two ticks late, so the charges show whether
+// the tick between them added to the delay, made it up or did neither.
+test "every operation before the shift's end, with every one after it, matches the model" {
+  spool = Ticket { person: :ana, job: :spool, machine: :spool, start: 0, length: 0, need: :setup }
+  frame = Ticket { ..spool, job: :frame, machine: :frame, start: 2, length: 1 }
+  var choices = List<Ticket>()
+  for job in Part.all {
+    for machine in Part.all {
+      for need in Need.all { choices.push(Ticket { ..spool, job, machine, need }) }
+    }
+  }
+
+  shift = Shift { machinist: "Ana", clocked: span_of(0, 5, tick), scheduled_end: 2 * tick }
+  for before in choices {
+    for after in choices {
+      tickets = [spool, Ticket { ..before, start: 1 }, frame, Ticket { ..after, start: 4 }]
+      expect_model_overtime(shop([shift], tickets.map(ticket => ticket.operation(tick))))
+    }
   }
 }
 
