@@ -83,9 +83,10 @@ end:
 - If it has an operation in the way, its delay grows by one second, whatever the attention and
   however many operations it has.
 - Otherwise its delay grows by its labor, unless the machinist had attention to spare.
-- If nothing of the machinist's is running, the second is free, and makes up a second of delay.
 
-Breaks neither add to a delay nor make it up.
+Such a second is *free* if nothing is running, or if the only operations running are marked
+`"unattended"`, aren't a late job's and aren't in the way. Each free second makes up one second of
+earlier delay. Breaks neither add to a delay nor make it up.
 
 ## The library
 Build a `Sheet` (src/costing/sheets.stet) and pass it to `costs.of_sheet`, which returns a `Report`

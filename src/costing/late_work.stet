@@ -1,14 +1,14 @@
-// Finds a shift's late jobs, and the operations that were in their way.
+// Tells which of a shift's operations its late jobs may have been waiting for.
 import ./sheets { Operation }
 import ./slices { TimeSlice }
 import ./spans { Time }
 
 // `last_starts` has the last time that an operation of a late job started on each machine.
-pub type LateWork { last_starts: Map<Text, Time> }
+pub type LateWork { jobs: Set<Text>, last_starts: Map<Text, Time> }
 
 // The slices are those of one shift, so they hold only its machinist's operations, and none that
 // starts after clocking out. The late jobs are the ordinary ones with overtime worked in it.
-pub fn LateWork.new(slices: [TimeSlice], late_jobs: Set<Text>) -> LateWork {
+pub fn LateWork.new(slices: [TimeSlice], take late_jobs: Set<Text>) -> LateWork {
   var last_starts = Map<Text, Time>()
   for slice in slices {
     for operation in slice.operations {
@@ -19,9 +19,20 @@ pub fn LateWork.new(slices: [TimeSlice], late_jobs: Set<Text>) -> LateWork {
     }
   }
 
-  LateWork { last_starts }
+  LateWork { jobs: late_jobs, last_starts }
 }
 
 pub fn LateWork.is_in_the_way(self, operation: Operation) -> Bool {
   @last_starts.get(operation.machine) is some(start) and operation.span.end <= start
+}
+
+// Whether the machinist could have used a slice to get on with late work. Waiting on a late job's
+// own cut isn't such a chance, since the cut may have started late.
+pub fn LateWork.is_free(self, slice: TimeSlice) -> Bool {
+  slice.period.duty is :on_duty
+    and slice.operations.all(
+      operation => operation.attention is :unattended
+        and not @jobs.has(operation.job)
+        and not @is_in_the_way(operation)
+    )
 }

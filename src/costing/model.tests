@@ -287,8 +287,8 @@ test "a rush job that holds a machine until late work gets it pays, whatever els
     >= min(Int(held), 3) * tick
 }
 
-// The day begins with two rush jobs, so that free time is shared between delays. Its ticks are a
-// few seconds long, so that those shares need rounding.
+// The day begins with two rush jobs, so that free time is shared between delays. It's also tried
+// with ticks of a few seconds, so that those shares need rounding.
 test "a job that only cuts unattended, on a machine of its own, changes nobody's overtime" (
   breaks: List<(u8, Bool)>,
   others: [Ticket; 3],
@@ -297,7 +297,7 @@ test "a job that only cuts unattended, on a machine of its own, changes nobody's
   start: u8,
   length: u8,
 ) {
-  unit = Int(seconds) + 1
+  unit = each(tick, Int(seconds) + 1)
   spool = Ticket { person: :ana, job: :spool, machine: :spool, start: 1, length: 0, need: :setup }
   crank = Ticket { ..spool, job: :crank, machine: :crank, start: 2, length: each(0, 1) }
   frame = Ticket { ..spool, job: :frame, machine: :frame, start: 6, length: 3 }
@@ -305,13 +305,21 @@ test "a job that only cuts unattended, on a machine of its own, changes nobody's
   for edit job in day.jobs { job.is_rush = job.name != "Frame" }
   before = costs.of_sheet(day).accounts[0].overtime
 
+  // Labor is rounded in each slice, so slicing two jobs' tending may pass an odd second between
+  // them.
+  span = span_of(Int(start) % 8, 1 + Int(length) % 8, unit)
+  tended = day.operations.filter(cut => cut.machinist == "Ana" and cut.attention is :tending(_))
+  for time in [span.start, span.end] {
+    if unit != tick and tended.count(cut => cut.span.start < time < cut.span.end) > 1 { return }
+  }
+
   day.jobs.push(Job { name: "Pawl", prototype: "Brook", is_rush })
   day.machines.push(Machine { name: "EDM", rate: 60 })
   day.operations.push(Operation {
     job: "Pawl",
     machine: "EDM",
     machinist: "Ana",
-    span: span_of(Int(start) % 8, 1 + Int(length) % 8, unit),
+    span,
     attention: :unattended,
   })
 

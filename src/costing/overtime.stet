@@ -42,31 +42,40 @@ fn delays_during(slice: TimeSlice, rush_jobs: Set<Text>, late: LateWork) -> Map<
 }
 
 fn catch_up(edit delays: Map<Text, Int>, free_seconds: Int) {
+  if free_seconds == 0 { return }
+
   behind = delays.values()
   made_up = apportion(min(free_seconds, behind.sum()), behind)
   for index, job in delays.keys() { delays[job] -= made_up[index] }
   delays.retain((_, seconds) => seconds > 0)
 }
 
-// Waiting on a cut doesn't count as a chance to catch up, since the cut may have started late.
 fn delays_at_shift_end(
   slices: [TimeSlice],
   rush_jobs: Set<Text>,
   late: LateWork,
 ) -> Map<Text, Int> {
-  var delays = Map<Text, Int>()
+  // A free stretch is shared out whole. If each of its slices were rounded, an unrelated cut could
+  // move the blame between rush jobs just by starting or stopping.
+  var delays = Map<Text, Int>(), free_seconds = 0
   for slice in slices {
-    if slice.is_overtime or slice.period.duty is not :on_duty { continue }
+    if slice.is_overtime { continue }
 
-    if slice.operations.is_empty() {
-      catch_up(edit delays, slice.period.span.seconds())
-    } else {
+    if late.is_free(slice) {
+      free_seconds += slice.period.span.seconds()
+      continue
+    }
+
+    catch_up(edit delays, free_seconds)
+    free_seconds = 0
+    if slice.period.duty is :on_duty {
       for job, seconds in delays_during(slice, rush_jobs, late) {
         delays.get_or_insert(job, 0) += seconds
       }
     }
   }
 
+  catch_up(edit delays, free_seconds)
   delays
 }
 

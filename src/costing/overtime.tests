@@ -36,7 +36,7 @@ test "free time after a rush job makes up its delay, and free time before it doe
   expect minutes_charged([work("Spool", 1000, 1100, :setup), frame]) == "Frame 60, Spool 60"
 }
 
-test "neither a break nor waiting on a cut is a chance to catch up" {
+test "neither a break nor waiting on a late job's cut is a chance to catch up" {
   day = [
     work("Spool", 700, 900, :setup),
     work("Frame", 1000, 1500, :unattended),
@@ -44,6 +44,13 @@ test "neither a break nor waiting on a cut is a chance to catch up" {
   ]
   shift = day_shift(1700, [coffee(900, 930), lunch(930, 1000)])
   expect minutes_charged(day, shift) == "Frame 0, Spool 120"
+}
+
+test "a free stretch is shared by the delays, however many unattended cuts slice it" {
+  rush: List<Operation> = [work("Spool", 700, 710, :setup), work("Drag", 710, 810, :setup)]
+  cuts = List.filled_by(each(0, 1, 35), i => work("Crank", 810 + i, 811 + i, :unattended))
+  day = rush + cuts + [work("Frame", 845, 1700, :setup)]
+  expect minutes_charged(day) == "Drag 30, Frame 85, Spool 5"
 }
 
 test "a rush job on its own machine that left attention to spare pushed nothing" {
