@@ -1,5 +1,5 @@
 #!/usr/bin/env python3
-"""Costs two large sheets with the built program, $PROGRAM, and checks their totals."""
+"""Costs three large sheets with the built program, $PROGRAM, and checks their totals."""
 import json
 import os
 import subprocess
@@ -65,5 +65,19 @@ def a_shift_with_a_new_operation_every_second():
     assert rows["Ana"] == ["24:00:00", "0:00:00", "24:00:00", "0:00:00", "864.00", "0.00"], rows
 
 
+def a_rush_job_in_the_way_two_seconds_in_three():
+    end, clock_out = 24 * HOUR, 34 * HOUR
+    operations = [operation("Ana", "mill" if second % 3 < 2 else "lathe", "Spool", "unattended",
+                            second, second + 1) for second in range(end)]
+    operations += [operation("Ana", "mill", "Frame", "setup", second, second + 1)
+                   for second in range(end, clock_out)]
+    shift = {"machinist": "Ana", **span(0, end), "clock_out": span(0, clock_out)["end"]}
+
+    # Spool's 16 hours on the mill are in the way, and its 8 on the lathe leave Ana free.
+    rows = report_rows(["Ana"], [shift], operations)
+    assert (rows["Tarpon"][4], rows["Brook"][4]) == ("144.00", "36.00"), rows
+
+
 a_thousand_days_of_fifty_machinists()
 a_shift_with_a_new_operation_every_second()
+a_rush_job_in_the_way_two_seconds_in_three()
