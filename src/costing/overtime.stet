@@ -16,9 +16,28 @@ pub data Charge { job: Text, worked: Int, charged: Int }
 // `idle` is the overtime in which no job needed the machinist.
 pub data Overtime { charges: List<Charge>, idle: Int }
 
+// How long a job ran in a slice, if the machinist was on duty and the shift hadn't ended.
+spec fn seconds_running(job: Text, slice: TimeSlice) -> Int {
+  counts = slice.period.duty is :on_duty
+    and not slice.is_overtime
+    and slice.operations.any(operation => operation.job == job)
+  if counts { slice.period.span.end - slice.period.span.start } else { 0 }
+}
+
 // Returns what a slice on duty adds to each rush job's delay. A job that's in the way gains the
 // whole slice, once. Any other gains its labor, if the machinist had no attention to spare.
 fn delays_during(slice: TimeSlice, rush_jobs: Set<Text>, late: LateWork) -> Map<Text, Int> {
+  claim every operation in slice.operations {
+    if rush_jobs.has(operation.job) and late.is_in_the_way(operation) {
+      result.get(operation.job) == slice.period.span.seconds()
+    }
+  }
+
+  claim every job, seconds in result {
+    seconds <= slice.period.span.seconds()
+      and slice.operations.any(operation => operation.job == job)
+  }
+
   var in_the_way = Set<Text>(), gains = Map<Text, Int>()
   for operation in slice.operations {
     if rush_jobs.has(operation.job) and late.is_in_the_way(operation) {
@@ -26,10 +45,30 @@ fn delays_during(slice: TimeSlice, rush_jobs: Set<Text>, late: LateWork) -> Map<
     }
   }
 
+  prove every operation in slice.operations {
+    if rush_jobs.has(operation.job) and late.is_in_the_way(operation) {
+      in_the_way.has(operation.job)
+    }
+  }
+
   is_occupied = attention.demands(slice).sum() >= whole_attention
   if in_the_way.is_empty() and not is_occupied { return gains }
 
-  for index, seconds in attention.divide(slice).labor {
+  labor = attention.divide(slice).labor
+  for index, seconds in labor {
+    invariant every operation in slice.operations[..index] {
+      if in_the_way.has(operation.job) { gains.has(operation.job) }
+    }
+
+    invariant every name, gain in gains {
+      slice.operations.any(operation => operation.job == name)
+        and if in_the_way.has(name) {
+          gain == slice.period.span.seconds()
+        } else {
+          gain <= labor[..index].sum()
+        }
+    }
+
     job = slice.operations[index].job
     if in_the_way.has(job) {
       gains[job] = slice.period.span.seconds()
@@ -41,7 +80,17 @@ fn delays_during(slice: TimeSlice, rush_jobs: Set<Text>, late: LateWork) -> Map<
   gains
 }
 
+fn fall_behind(edit delays: Map<Text, Int>, gains: Map<Text, Int>) {
+  claim every job: Text {
+    (delays.get(job) else 0) == ((old delays).get(job) else 0) + (gains.get(job) else 0)
+  }
+
+  for job, seconds in gains { delays.get_or_insert(job, 0) += seconds }
+}
+
 fn catch_up(edit delays: Map<Text, Int>, free_seconds: Int) {
+  claim every job, seconds in delays { (old delays).has(job) and seconds <= (old delays)[job] }
+
   if free_seconds == 0 { return }
 
   behind = delays.values()
@@ -55,10 +104,18 @@ fn delays_at_shift_end(
   rush_jobs: Set<Text>,
   late: LateWork,
 ) -> Map<Text, Int> {
+  claim every job: Text {
+    (result.get(job) else 0) <= slices.sum(slice => seconds_running(job, slice))
+  }
+
   // A free stretch is shared out whole. If each of its slices were rounded, an unrelated cut could
   // move the blame between rush jobs just by starting or stopping.
   var delays = Map<Text, Int>(), free_seconds = 0
-  for slice in slices {
+  for index, slice in slices {
+    invariant every job: Text {
+      (delays.get(job) else 0) <= slices[..index].sum(earlier => seconds_running(job, earlier))
+    }
+
     if slice.is_overtime { continue }
 
     if late.is_free(slice) {
@@ -69,9 +126,7 @@ fn delays_at_shift_end(
     catch_up(edit delays, free_seconds)
     free_seconds = 0
     if slice.period.duty is :on_duty {
-      for job, seconds in delays_during(slice, rush_jobs, late) {
-        delays.get_or_insert(job, 0) += seconds
-      }
+      fall_behind(edit delays, delays_during(slice, rush_jobs, late))
     }
   }
 
@@ -143,6 +198,11 @@ pub fn of_shift(slices: [TimeSlice], rush_jobs: Set<Text>) -> Overtime {
     } else {
       0 <= charge.charged <= charge.worked
     }
+  }
+
+  // No job pays for more of the others' overtime than the time that it ran in the shift.
+  claim every charge in result.charges {
+    charge.charged - charge.worked <= slices.sum(slice => seconds_running(charge.job, slice))
   }
 
   var worked = Map<Text, Int>(), idle = 0
