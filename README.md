@@ -103,6 +103,8 @@ Proved, whenever the library returns an answer:
   more overtime than was counted as its own, and a rush job for no less.
 - Given each job's overtime and delay, rush jobs take over as much ordinary overtime as their delays
   explain, and none takes more than its delay. Measuring that overtime and delay is only tested.
+- Given the late jobs and a shift's slices, the operations found to be in the way are exactly those
+  that the rule above describes. Finding the late jobs is only tested.
 - No job pays for more of other jobs' overtime than the length of the slices that it ran in, on duty
   before the shift's end.
 - The shares of a machinist's wages, and of their premium, add up to the cent.

@@ -9,6 +9,16 @@ pub type LateWork { jobs: Set<Text>, last_starts: Map<Text, Time> }
 // The slices are those of one shift, so they hold only its machinist's operations, and none that
 // starts after clocking out. The late jobs are the ordinary ones with overtime worked in it.
 pub fn LateWork.new(slices: [TimeSlice], take late_jobs: Set<Text>) -> LateWork {
+  claim every operation: Operation {
+    result.is_in_the_way(operation) == any slice in slices {
+      any next in slice.operations {
+        (old late_jobs).has(next.job)
+          and next.machine == operation.machine
+          and next.span.start >= operation.span.end
+      }
+    }
+  }
+
   var last_starts = Map<Text, Time>()
   for slice in slices {
     for operation in slice.operations {
