@@ -1,5 +1,5 @@
-import ./samples { at, between, coffee, day_shift, hour, lunch, minute, shop, work }
-import ./sheets { Sheet, Shift }
+import ./samples { at, between, coffee, day_shift, hour, lunch, minute, on, shop, work }
+import ./sheets { Operation, Sheet, Shift }
 
 fn anas_account(sheet: Sheet) -> Account {
   rush_jobs: List<Text> = ["Spool"]
@@ -59,4 +59,31 @@ test "a dollar shared three ways loses no cent" {
   var sheet = shop([day_shift(800)], jobs.map(job => work(job, 700, 800, :tending(50))))
   sheet.machinists[0].wage = 1
   expect anas_account(sheet).jobs.values().map(labor => labor.wages.units) == [34, 33, 33]
+}
+
+// Who gets the odd second, when two operations share a shift of 61 seconds alike.
+fn job_with_odd_second(operations: [Operation]) -> Text {
+  var shift = day_shift()
+  shift.clocked.end = at(701) + 1
+  jobs = anas_account(shop([shift], operations)).jobs
+  jobs.keys().filter(job => jobs[job].tending_seconds == 31).join(", ")
+}
+
+test "an odd second goes to the operation that started first, whatever the names" {
+  (first, second) = each(("Crank", "Frame"), ("Frame", "Crank"))
+  day = [work(second, 600, 800, :tending(50)), work(first, 559, 900, :tending(50))]
+  expect job_with_odd_second(day) == first and job_with_odd_second(day.reversed()) == first
+}
+
+test "operations that start together get an odd second by their machines' names" {
+  (first, second) = each(("Crank", "Frame"), ("Frame", "Crank"))
+  day = [
+    on("Spool mill", second, 700, 900, :tending(50)),
+    on("Crank mill", first, 700, each(800, 900, 1000), :tending(50)),
+  ]
+  expect job_with_odd_second(day) == first and job_with_odd_second(day.reversed()) == first
+}
+
+test "an odd second goes to a job before idle time" {
+  expect job_with_odd_second([work("Frame", 700, 800, :tending(50))]) == "Frame"
 }
