@@ -29,6 +29,27 @@ test "a shift that ends as it starts is a call-in" {
   expect complaint("15:30", "07:00") == "nothing"
 }
 
+test "a shift can't end even a second before it starts" {
+  expect complaint("15:30", each("06:59:59", "06:59"))
+    == `"shifts[0].end": can't be before the start`
+}
+
+test "every span may last one second, and no less" {
+  (path, end, start, just_before) = each(
+    ("shifts[0].breaks[0].end", "09:15", "09:00", "08:59:59"),
+    ("shifts[1].end", "17:00", "13:00", "12:59:59"),
+    ("operations[5].end", "16:30", "13:00", "12:59:59"),
+    (
+      "shifts[0].clock_out",
+      `out": "2027-01-07 17:30`,
+      `out": "2027-01-07 07:00`,
+      `out": "2027-01-07 06:59:59`,
+    ),
+  )
+  expect complaint(end, "{start}:01") == "nothing"
+  expect complaint(end, each(start, just_before)) == "\"{path}\": must be after the start"
+}
+
 test "a misspelled field or a number out of range is reported with its place" {
   expect complaint("rush", "rsuh")
     == `"jobs[2]": line 15: rsuh isn't allowed here. Did you mean rush?`
