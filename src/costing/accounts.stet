@@ -51,8 +51,14 @@ pub fn Account.job_seconds(self) -> Int {
 
 pub fn Account.overtime_seconds(self) -> Int { @overtime.sum(charge => charge.worked_seconds) }
 
+pub spec fn premium_cents(charges: [OvertimeCharge], job: Text?) -> Int {
+  charges.sum(charge => if charge.job == job { charge.premium.units } else { 0 })
+}
+
 // The pay that no job is charged for.
 pub fn Account.idle_cost(self) -> Money {
+  claim result.units == @idle_wages.units + premium_cents(@overtime, none)
+
   @idle_wages + @overtime.filter(charge => charge.job is none).sum(charge => charge.premium)
 }
 

@@ -1,5 +1,5 @@
 // The library's entry point: `of_sheet` works out what each prototype cost.
-import ./accounts { Account }
+import ./accounts { Account, premium_cents }
 import ./money
 import ./schedules
 import ./sheets { Job, Money, Operation, Sheet }
@@ -16,12 +16,26 @@ pub data Cost {
   machines: Money = 0,
 }
 
-pub fn Cost.total(self) -> Money { @wages + @premium + @machines }
+pub fn Cost.total(self) -> Money {
+  claim result.units == @wages.units + @premium.units + @machines.units
+
+  @wages + @premium + @machines
+}
+
+spec fn Cost.labor_seconds(self) -> Int { @setup_seconds + @tending_seconds }
+
+spec fn Cost.pay_cents(self) -> Int { @wages.units + @premium.units }
 
 pub data JobCost { job: Job, cost: Cost }
 pub data Prototype { name: Text, jobs: List<JobCost> }
 
 pub fn Prototype.cost(self) -> Cost {
+  claim result.setup_seconds == @jobs.sum(line => line.cost.setup_seconds)
+  claim result.tending_seconds == @jobs.sum(line => line.cost.tending_seconds)
+  claim result.wages.units == @jobs.sum(line => line.cost.wages.units)
+  claim result.premium.units == @jobs.sum(line => line.cost.premium.units)
+  claim result.machines.units == @jobs.sum(line => line.cost.machines.units)
+
   costs = @jobs.map(line => line.cost)
   Cost {
     setup_seconds: costs.sum(cost => cost.setup_seconds),
@@ -38,7 +52,23 @@ pub fn Prototype.cost(self) -> Cost {
 pub data Report { prototypes: List<Prototype>, accounts: List<Account>, total: Money }
 
 // The pay that no prototype is charged for.
-pub fn Report.idle_cost(self) -> Money { @accounts.sum(account => account.idle_cost()) }
+pub fn Report.idle_cost(self) -> Money {
+  claim result.units == idle_cents(@accounts)
+
+  @accounts.sum(account => account.idle_cost())
+}
+
+spec fn idle_cents(staff: [Account]) -> Int {
+  staff.sum(account => account.idle_wages.units + premium_cents(account.overtime, none))
+}
+
+spec fn paid_cents(staff: [Account]) -> Int {
+  staff.sum(account => account.wages.units + account.premium.units)
+}
+
+spec fn sum_over_jobs(prototypes: [Prototype], part: fn(Cost) -> Int) -> Int {
+  prototypes.sum(prototype => prototype.jobs.sum(line => part(line.cost)))
+}
 
 fn accounts_for(sheet: Sheet) -> List<Account> {
   claim if succeeds {
@@ -47,6 +77,8 @@ fn accounts_for(sheet: Sheet) -> List<Account> {
         and result[i].paid_seconds == sheet.paid_seconds(machinist.name)
     }
   }
+
+  claim if succeeds { sheet.jobs.all_distinct(job => job.name) }
 
   rush_jobs = Set.of(sheet.jobs.filter(job => job.is_rush).map(job => job.name))
   schedules.of_sheet(sheet).map(schedule => accounts.of_schedule(schedule, rush_jobs))
@@ -60,7 +92,30 @@ fn Cost.charge_machine(edit self, operation: Operation, price: Money) {
 }
 
 fn charge_labor(edit costs: Map<Text, Cost>, account: Account) {
+  claim costs.keys() == (old costs).keys()
+  claim costs.values().sum(cost => cost.pay_cents())
+      + account.idle_wages.units
+      + premium_cents(account.overtime, none)
+    == (old costs).values().sum(cost => cost.pay_cents())
+      + account.wages.units
+      + account.premium.units
+  claim costs.values().sum(cost => cost.labor_seconds()) + account.idle_seconds
+    == (old costs).values().sum(cost => cost.labor_seconds()) + account.paid_seconds
+  claim costs.values().sum(cost => cost.machines.units)
+    == (old costs).values().sum(cost => cost.machines.units)
+
+  spec entries = account.jobs.entry_list()
+  spec var done = 0
   for job, labor in account.jobs {
+    invariant 0 <= done <= entries.size and _rest.entry_list() == entries[done..]
+    invariant costs.values().sum(cost => cost.pay_cents())
+      == (old costs).values().sum(cost => cost.pay_cents())
+        + entries[..done].sum(entry => entry.value.wages.units)
+    invariant costs.values().sum(cost => cost.labor_seconds())
+      == (old costs).values().sum(cost => cost.labor_seconds())
+        + entries[..done].sum(entry => entry.value.setup_seconds + entry.value.tending_seconds)
+
+    spec done += 1
     edit cost = costs[job]
     cost.setup_seconds += labor.setup_seconds
     cost.tending_seconds += labor.tending_seconds
@@ -68,9 +123,28 @@ fn charge_labor(edit costs: Map<Text, Cost>, account: Account) {
     cost.wages += labor.wages
   }
 
-  for charge in account.overtime {
+  spec before = costs.values().sum(cost => cost.pay_cents())
+  for index, charge in account.overtime {
+    invariant costs.values().sum(cost => cost.pay_cents())
+        + premium_cents(account.overtime[..index], none)
+      == before + account.overtime[..index].sum(each => each.premium.units)
+
     if charge.job is some(job) { costs[job].premium += charge.premium }
   }
+}
+
+fn by_prototype(lines: [JobCost]) -> List<Prototype> {
+  claim sum_over_jobs(result, cost => cost.pay_cents()) == lines.sum(line => line.cost.pay_cents())
+  claim sum_over_jobs(result, cost => cost.labor_seconds())
+    == lines.sum(line => line.cost.labor_seconds())
+  claim sum_over_jobs(result, cost => cost.machines.units)
+    == lines.sum(line => line.cost.machines.units)
+
+  groups = lines.group_by(line => line.job.prototype)
+  proof sum_by_groups(lines, line => line.job.prototype, groups, line => line.cost.pay_cents())
+  proof sum_by_groups(lines, line => line.job.prototype, groups, line => line.cost.labor_seconds())
+  proof sum_by_groups(lines, line => line.job.prototype, groups, line => line.cost.machines.units)
+  groups.map((name, jobs) => Prototype { name, jobs })
 }
 
 // Fails with a `problems.Problem` if the sheet can't have happened.
@@ -83,6 +157,18 @@ pub fn of_sheet(sheet: Sheet) -> Report {
             + account.idle_seconds
           == sheet.paid_seconds(account.machinist.name)
     }
+  }
+
+  // The prototypes and the idle time account for every paid second, every cent of pay and the
+  // total.
+  claim if succeeds {
+    sum_over_jobs(result.prototypes, cost => cost.labor_seconds())
+        == result.accounts.sum(account => account.paid_seconds - account.idle_seconds)
+      and sum_over_jobs(result.prototypes, cost => cost.pay_cents()) + idle_cents(result.accounts)
+        == paid_cents(result.accounts)
+      and sum_over_jobs(result.prototypes, cost => cost.machines.units)
+          + paid_cents(result.accounts)
+        == result.total.units
   }
 
   staff = accounts_for(sheet)
@@ -100,13 +186,27 @@ pub fn of_sheet(sheet: Sheet) -> Report {
 
   var costs = Map.of(sheet.jobs, job => (job.name, Cost {}))
   for index, operation in sheet.operations {
+    invariant costs.keys() == sheet.jobs.map(job => job.name)
+    invariant costs.values().sum(cost => cost.pay_cents()) == 0
+    invariant costs.values().sum(cost => cost.labor_seconds()) == 0
+    invariant costs.values().sum(cost => cost.machines.units)
+      == prices[..index].sum(price => price.units)
+
     costs[operation.job].charge_machine(operation, prices[index])
   }
 
-  for account in staff { charge_labor(edit costs, account) }
+  for index, account in staff {
+    invariant costs.keys() == sheet.jobs.map(job => job.name)
+    invariant costs.values().sum(cost => cost.pay_cents()) + idle_cents(staff[..index])
+      == paid_cents(staff[..index])
+    invariant costs.values().sum(cost => cost.labor_seconds())
+      == staff[..index].sum(done => done.paid_seconds - done.idle_seconds)
+    invariant costs.values().sum(cost => cost.machines.units) == prices.sum(price => price.units)
+
+    charge_labor(edit costs, account)
+  }
 
   lines = sheet.jobs.map(job => JobCost { job, cost: costs[job.name] })
-  prototypes =
-    lines.group_by(line => line.job.prototype).map((name, jobs) => Prototype { name, jobs })
-  Report { prototypes, accounts: staff, total }
+  prove lines.map(line => line.cost) == costs.values()
+  Report { prototypes: by_prototype(lines), accounts: staff, total }
 }

@@ -10,8 +10,12 @@ pub data Workday { shift: Shift, operations: List<Operation> }
 pub data Schedule { machinist: Machinist, workdays: List<Workday> }
 
 fn check_names(kind: Kind, listed: [Text], used: [Text]) {
+  claim succeeds == (listed.all_distinct(name => name) and every name in used { listed.has(name) })
+
   var known = Set<Text>()
-  for name in listed {
+  for index, name in listed {
+    invariant every other: Text { known.has(other) == listed[..index].has(other) }
+
     if known.has(name) { fail Problem.listed_twice(kind, name) }
     known.add(name)
   }
@@ -22,6 +26,8 @@ fn check_names(kind: Kind, listed: [Text], used: [Text]) {
 }
 
 fn check_references(sheet: Sheet) {
+  claim if succeeds { sheet.jobs.all_distinct(job => job.name) }
+
   check_names(
     :machinist,
     sheet.machinists.map(machinist => machinist.name),
@@ -98,6 +104,8 @@ pub fn of_sheet(sheet: Sheet) -> List<Schedule> {
           == sheet.paid_seconds(machinist.name)
     }
   }
+
+  claim if succeeds { sheet.jobs.all_distinct(job => job.name) }
 
   check_references(sheet)
   check_bookings(sheet.operations)
