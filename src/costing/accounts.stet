@@ -45,6 +45,8 @@ pub type Account {
   claim @jobs.values().sum(labor => labor.wages.units) + @idle_wages.units == @wages.units
   claim @overtime.sum(charge => charge.premium.units) == @premium.units
 
+pub spec fn Account.labor_on(self, job: Text) -> Labor { @jobs.get(job) else Labor {} }
+
 pub fn Account.job_seconds(self) -> Int {
   @jobs.values().sum(labor => labor.setup_seconds + labor.tending_seconds)
 }

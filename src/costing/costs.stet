@@ -1,5 +1,5 @@
 // The library's entry point: `of_sheet` works out what each prototype cost.
-import ./accounts { Account, premium_cents }
+import ./accounts { Account, Labor, premium_cents }
 import ./money
 import ./schedules
 import ./sheets { Job, Money, Operation, Sheet }
@@ -70,6 +70,14 @@ spec fn sum_over_jobs(prototypes: [Prototype], part: fn(Cost) -> Int) -> Int {
   prototypes.sum(prototype => prototype.jobs.sum(line => part(line.cost)))
 }
 
+// A job's labor and premium are what the machinists' accounts charge to it.
+spec fn Cost.is_charged_by(self, staff: [Account], job: Text) -> Bool {
+  @setup_seconds == staff.sum(account => account.labor_on(job).setup_seconds)
+    and @tending_seconds == staff.sum(account => account.labor_on(job).tending_seconds)
+    and @wages.units == staff.sum(account => account.labor_on(job).wages.units)
+    and @premium.units == staff.sum(account => premium_cents(account.overtime, job))
+}
+
 fn accounts_for(sheet: Sheet) -> List<Account> {
   claim if succeeds {
     result.size == sheet.machinists.size and every i, machinist in sheet.machinists {
@@ -104,6 +112,14 @@ fn charge_labor(edit costs: Map<Text, Cost>, account: Account) {
   claim costs.values().sum(cost => cost.machines.units)
     == (old costs).values().sum(cost => cost.machines.units)
 
+  claim every job, cost in costs {
+    (was, labor) = ((old costs)[job], account.labor_on(job))
+    cost.setup_seconds == was.setup_seconds + labor.setup_seconds
+      and cost.tending_seconds == was.tending_seconds + labor.tending_seconds
+      and cost.wages.units == was.wages.units + labor.wages.units
+      and cost.premium.units == was.premium.units + premium_cents(account.overtime, job)
+  }
+
   spec entries = account.jobs.entry_list()
   spec var done = 0
   for job, labor in account.jobs {
@@ -114,6 +130,14 @@ fn charge_labor(edit costs: Map<Text, Cost>, account: Account) {
     invariant costs.values().sum(cost => cost.labor_seconds())
       == (old costs).values().sum(cost => cost.labor_seconds())
         + entries[..done].sum(entry => entry.value.setup_seconds + entry.value.tending_seconds)
+    invariant every name, now in costs {
+      added = if _rest.has(name) { Labor {} } else { account.labor_on(name) }
+      (old costs).get(name) is some(was)
+        and now.setup_seconds == was.setup_seconds + added.setup_seconds
+        and now.tending_seconds == was.tending_seconds + added.tending_seconds
+        and now.wages.units == was.wages.units + added.wages.units
+        and now.premium == was.premium
+    }
 
     spec done += 1
     edit cost = costs[job]
@@ -123,11 +147,17 @@ fn charge_labor(edit costs: Map<Text, Cost>, account: Account) {
     cost.wages += labor.wages
   }
 
-  spec before = costs.values().sum(cost => cost.pay_cents())
+  spec with_wages = costs
   for index, charge in account.overtime {
     invariant costs.values().sum(cost => cost.pay_cents())
         + premium_cents(account.overtime[..index], none)
-      == before + account.overtime[..index].sum(each => each.premium.units)
+      == with_wages.values().sum(cost => cost.pay_cents())
+        + account.overtime[..index].sum(each => each.premium.units)
+    invariant every name, now in costs {
+      with_wages.get(name) is some(was)
+        and now == Cost { ..was, premium: now.premium }
+        and now.premium.units == was.premium.units + premium_cents(account.overtime[..index], name)
+    }
 
     if charge.job is some(job) { costs[job].premium += charge.premium }
   }
@@ -139,6 +169,14 @@ fn by_prototype(lines: [JobCost]) -> List<Prototype> {
     == lines.sum(line => line.cost.labor_seconds())
   claim sum_over_jobs(result, cost => cost.machines.units)
     == lines.sum(line => line.cost.machines.units)
+
+  claim every prototype in result {
+    every line in prototype.jobs { lines.has(line) and line.job.prototype == prototype.name }
+  }
+
+  claim every line in lines {
+    any prototype in result { prototype.jobs.has(line) }
+  }
 
   groups = lines.group_by(line => line.job.prototype)
   proof sum_by_groups(lines, line => line.job.prototype, groups, line => line.cost.pay_cents())
@@ -171,6 +209,24 @@ pub fn of_sheet(sheet: Sheet) -> Report {
         == result.total.units
   }
 
+  // Each job is listed under its own prototype, with what the accounts charge to it.
+  claim if succeeds {
+    every job in sheet.jobs {
+      any prototype in result.prototypes {
+        any line in prototype.jobs { line.job == job }
+      }
+    }
+  }
+
+  claim if succeeds {
+    every prototype in result.prototypes {
+      every line in prototype.jobs {
+        line.job.prototype == prototype.name
+          and line.cost.is_charged_by(result.accounts, line.job.name)
+      }
+    }
+  }
+
   staff = accounts_for(sheet)
   rates = Map.of(sheet.machines, machine => (machine.name, machine.rate))
   prices = sheet.operations.map(
@@ -191,6 +247,7 @@ pub fn of_sheet(sheet: Sheet) -> Report {
     invariant costs.values().sum(cost => cost.labor_seconds()) == 0
     invariant costs.values().sum(cost => cost.machines.units)
       == prices[..index].sum(price => price.units)
+    invariant every job, cost in costs { cost.is_charged_by([], job) }
 
     costs[operation.job].charge_machine(operation, prices[index])
   }
@@ -202,6 +259,7 @@ pub fn of_sheet(sheet: Sheet) -> Report {
     invariant costs.values().sum(cost => cost.labor_seconds())
       == staff[..index].sum(done => done.paid_seconds - done.idle_seconds)
     invariant costs.values().sum(cost => cost.machines.units) == prices.sum(price => price.units)
+    invariant every job, cost in costs { cost.is_charged_by(staff[..index], job) }
 
     charge_labor(edit costs, account)
   }
