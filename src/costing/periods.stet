@@ -1,7 +1,7 @@
 // Divides a shift into its breaks and the time on duty between them.
 import ./problems { Problem }
 import ./sheets { Shift }
-import ./spans { Span }
+import ./spans { Span, fill }
 
 pub type Duty = on_duty | paid_break | unpaid_break
 
@@ -11,9 +11,34 @@ pub fn Period.paid_seconds(self) -> Int {
   if @duty is :unpaid_break { 0 } else { @span.seconds() }
 }
 
+// The time card agrees with the period's duty, all through it.
+pub spec fn Period.is_true_to(self, shift: Shift) -> Bool {
+  if @duty is :on_duty {
+    return every rest in shift.breaks { not rest.span.overlaps(@span) }
+  }
+
+  any rest in shift.breaks {
+    @span.is_within(rest.span) and rest.is_paid == (@duty is :paid_break)
+  }
+}
+
+pub spec fn duty_changes_at(time: Int, shift: Shift) -> Bool {
+  time == shift.clocked.end or any rest in shift.breaks { rest.span.has_edge(time) }
+}
+
 pub fn of_shift(shift: Shift) -> List<Period> {
   claim if succeeds {
     result.sum(period => period.paid_seconds()) == shift.paid_seconds()
+  }
+
+  claim if succeeds {
+    fill(result.map(period => period.span), shift.clocked.start, shift.clocked.end)
+  }
+
+  claim if succeeds {
+    every period in result {
+      period.is_true_to(shift) and duty_changes_at(period.span.end, shift)
+    }
   }
 
   breaks = shift.breaks.sorted_by(rest => rest.span.start)
@@ -21,6 +46,12 @@ pub fn of_shift(shift: Shift) -> List<Period> {
   for index, rest in breaks {
     invariant periods.sum(period => period.paid_seconds())
       == start - shift.clocked.start - breaks[..index].sum(taken => taken.unpaid_seconds())
+    invariant fill(periods.map(period => period.span), shift.clocked.start, start)
+      and start <= shift.clocked.end
+    invariant every taken in breaks[..index] { taken.span.end <= start }
+    invariant every period in periods {
+      period.is_true_to(shift) and duty_changes_at(period.span.end, shift)
+    }
 
     end = rest.span.start
     if not shift.clocked.contains(rest.span) {

@@ -1,11 +1,12 @@
 // Checks that a sheet could have happened, and sorts it into each machinist's working days.
 import ./problems { Kind, Problem }
 import ./sheets { Machinist, Operation, Sheet, Shift }
-import ./slices { operations_during }
+import ./slices { are_sorted_by_start, operations_during, overlapping }
 import ./spans { Span, first_overlap }
 
-// A shift, and its machinist's operations that overlap it, sorted by their starts.
-pub data Workday { shift: Shift, operations: List<Operation> }
+// A shift, and its machinist's operations that overlap it.
+pub type Workday { pub readonly shift: Shift, pub readonly operations: List<Operation> }
+  claim are_sorted_by_start(@operations)
 
 pub data Schedule { machinist: Machinist, workdays: List<Workday> }
 

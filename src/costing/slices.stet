@@ -1,38 +1,154 @@
 // Slices a shift wherever anything starts or stops.
-import ./periods { Period }
+import ./periods { Period, duty_changes_at }
 import ./sheets { Operation, Shift }
-import ./spans { Span, Time }
+import ./spans { Span, Time, are_in_order, fill, fill_joins }
 
 // A stretch of one machinist's shift in which nothing changes. Each operation lasts all through it.
 pub data TimeSlice { period: Period, is_overtime: Bool, operations: List<Operation> }
 
-// Returns the operations that overlap each span, in one pass over both lists. Both have to be
-// sorted by their starts, and the spans can't overlap each other.
+pub spec fn overlapping(operations: [Operation], span: Span) -> [Operation] {
+  operations.filter(operation => operation.span.overlaps(span))
+}
+
+pub spec fn are_sorted_by_start(operations: [Operation]) -> Bool {
+  every j in 0..operations.size {
+    every i in 0..j { operations[i].span.start <= operations[j].span.start }
+  }
+}
+
+// The slice has just the operations that run in it, and is all on one side of the shift's end.
+pub spec fn TimeSlice.is_true_to(self, scheduled_end: Time, operations: [Operation]) -> Bool {
+  span = @period.span
+  is_permutation(@operations, overlapping(operations, span))
+    and (every operation in @operations { span.is_within(operation.span) })
+    and if @is_overtime { scheduled_end <= span.start } else { span.end <= scheduled_end }
+}
+
+pub spec fn work_changes_at(time: Int, scheduled_end: Time, operations: [Operation]) -> Bool {
+  time == scheduled_end or any operation in operations { operation.span.has_edge(time) }
+}
+
+pub spec fn TimeSlice.is_cut_from(self, shift: Shift, operations: [Operation]) -> Bool {
+  end = @period.span.end
+  @period.is_true_to(shift)
+    and @is_true_to(shift.scheduled_end, operations)
+    and (duty_changes_at(end, shift) or work_changes_at(end, shift.scheduled_end, operations))
+}
+
+// The slices are the whole shift, cut wherever anything starts or stops and nowhere else. This
+// leaves open only the order of each slice's operations.
+pub spec fn are_slices_of(slices: [TimeSlice], shift: Shift, operations: [Operation]) -> Bool {
+  fill(slices.map(slice => slice.period.span), shift.clocked.start, shift.clocked.end)
+    and every slice in slices { slice.is_cut_from(shift, operations) }
+}
+
+// Returns the operations that overlap each span, in one pass over both lists.
 pub fn operations_during(spans: [Span], operations: [Operation]) -> List<List<Operation>> {
+  proved require are_in_order(spans), are_sorted_by_start(operations)
+  claim result.size == spans.size
+  claim every i, span in spans { result[i] == overlapping(operations, span) }
+
   var found = List<List<Operation>>(), active = List<Operation>(), next = 0
-  for span in spans {
+  for index, span in spans {
+    invariant 0 <= next <= operations.size and found.size == index
+    invariant every i in index..spans.size {
+      every started in operations[..next] { started.span.start < spans[i].end }
+    }
+
+    invariant every operation in active { operations[..next].has(operation) }
+
     while next < operations.size and operations[next].span.start < span.end {
+      invariant every i in index..spans.size {
+        overlapping(active, spans[i]) == overlapping(operations[..next], spans[i])
+      }
+
       active.push(operations[next])
       next += 1
     }
 
+    spec started = active
     active.retain(operation => operation.span.end > span.start)
+    prove active == overlapping(started, span) by {
+      filter_same(
+        started,
+        operation => operation.span.end > span.start,
+        operation => operation.span.overlaps(span),
+      )
+    }
+
+    prove active == overlapping(operations, span)
+
+    prove every i in index..spans.size {
+      overlapping(active, spans[i]) == overlapping(started, spans[i])
+    } by {
+      narrowing(started, span, spans[i])
+    }
+
     found.push(active)
   }
 
   found
 }
 
+proof fn narrowing(operations: [Operation], wide: Span, narrow: Span) {
+  require every operation in operations {
+    if operation.span.overlaps(narrow) { operation.span.overlaps(wide) }
+  }
+
+  claim overlapping(overlapping(operations, wide), narrow) == overlapping(operations, narrow)
+
+  if operations.size > 0 { narrowing(operations[..operations.size - 1], wide, narrow) }
+}
+
+// The operations that don't overlap a span have no bearing on the slices within it.
+pub proof fn others_change_nothing(
+  slice: TimeSlice,
+  scheduled_end: Time,
+  nearby: [Operation],
+  all: [Operation],
+  span: Span,
+) {
+  require is_permutation(nearby, overlapping(all, span)), slice.period.span.is_within(span)
+  require slice.is_true_to(scheduled_end, nearby)
+  claim slice.is_true_to(scheduled_end, all)
+  claim if work_changes_at(slice.period.span.end, scheduled_end, nearby) {
+    work_changes_at(slice.period.span.end, scheduled_end, all)
+  }
+}
+
 fn of_period(period: Period, scheduled_end: Time, operations: [Operation]) -> List<TimeSlice> {
+  proved require are_sorted_by_start(operations)
   claim result.sum(slice => slice.period.paid_seconds()) == period.paid_seconds()
+  claim fill(result.map(slice => slice.period.span), period.span.start, period.span.end)
+  claim every slice in result {
+    end = slice.period.span.end
+    slice.period.duty == period.duty
+      and slice.period.span.is_within(period.span)
+      and slice.is_true_to(scheduled_end, operations)
+      and (end == period.span.end or work_changes_at(end, scheduled_end, operations))
+  }
 
   var changes: List<Time> = [scheduled_end]
-  for operation in operations { changes.extend([operation.span.start, operation.span.end]) }
+  for index, operation in operations {
+    invariant every time in changes { work_changes_at(time, scheduled_end, operations) }
+    invariant changes.has(scheduled_end)
+    invariant every done in operations[..index] {
+      changes.has(done.span.start) and changes.has(done.span.end)
+    }
+
+    changes.extend([operation.span.start, operation.span.end])
+  }
 
   pieces = period.span.cut_at(changes)
   active = operations_during(pieces, operations)
   var slices = List<TimeSlice>()
   for index, span in pieces {
+    invariant slices.map(slice => slice.period.span) == pieces[..index]
+    invariant every slice in slices {
+      slice.period.duty == period.duty and slice.is_true_to(scheduled_end, operations)
+    }
+
+    prove every operation in active[index] { span.is_within(operation.span) }
     slices.push(TimeSlice {
       period: Period { ..period, span },
       is_overtime: span.start >= scheduled_end,
@@ -43,8 +159,10 @@ fn of_period(period: Period, scheduled_end: Time, operations: [Operation]) -> Li
   slices
 }
 
-// The operations have to be this machinist's, sorted by their starts.
+// The operations have to be this machinist's.
 pub fn of_shift(shift: Shift, operations: [Operation]) -> List<TimeSlice> {
+  proved require are_sorted_by_start(operations)
+  claim if succeeds { are_slices_of(result, shift, operations) }
   claim if succeeds {
     result.sum(slice => slice.period.paid_seconds()) == shift.paid_seconds()
   }
@@ -53,7 +171,19 @@ pub fn of_shift(shift: Shift, operations: [Operation]) -> List<TimeSlice> {
   active = operations_during(parts.map(period => period.span), operations)
   var slices = List<TimeSlice>()
   for index, period in parts {
-    slices.append(of_period(period, shift.scheduled_end, active[index]))
+    more = of_period(period, shift.scheduled_end, active[index])
+    proof fill_joins(
+      slices.map(slice => slice.period.span),
+      more.map(slice => slice.period.span),
+      shift.clocked.start,
+      period.span.start,
+      period.span.end,
+    )
+    prove every slice in more { slice.is_cut_from(shift, operations) } by {
+      others_change_nothing(slice, shift.scheduled_end, active[index], operations, period.span)
+    }
+
+    slices.append(more)
   }
 
   slices

@@ -14,10 +14,51 @@ pub fn Span.seconds_shared_with(self, other: Span) -> Int {
   max(min(@end, other.end) - max(@start, other.start), 0)
 }
 
+pub spec fn Span.overlaps(self, other: Span) -> Bool { @start < other.end and other.start < @end }
+
+pub spec fn Span.is_within(self, other: Span) -> Bool {
+  other.start <= @start and @end <= other.end
+}
+
+pub spec fn Span.has_edge(self, time: Int) -> Bool { @start == time or @end == time }
+
+pub spec fn are_apart(spans: [Span]) -> Bool {
+  every j in 0..spans.size {
+    every i in 0..j { not spans[i].overlaps(spans[j]) }
+  }
+}
+
+// Each span ends before any later one starts.
+pub spec fn are_in_order(spans: [Span]) -> Bool {
+  every j in 0..spans.size {
+    every i in 0..j { spans[i].end <= spans[j].start }
+  }
+}
+
+// The pieces run from `start` to `end`, with no gap and no overlap.
+pub spec fn fill(pieces: [Span], start: Int, end: Int) -> Bool {
+  if pieces.size == 0 { return start == end }
+
+  pieces[0].start == start
+    and pieces[pieces.size - 1].end == end
+    and are_in_order(pieces)
+    and (every piece in pieces { start <= piece.start and piece.end <= end })
+    and every i in 1..pieces.size { pieces[i - 1].end == pieces[i].start }
+}
+
+pub proof fn fill_joins(first: [Span], second: [Span], start: Int, middle: Int, end: Int) {
+  require fill(first, start, middle), fill(second, middle, end)
+  claim fill(first + second, start, end)
+}
+
 // Returns the earliest time that two of the spans cover.
 pub fn first_overlap(spans: [Span]) -> Time? {
+  claim (result is none) == are_apart(spans)
+
   sorted = spans.sorted_by(span => span.start)
   for i in 1..sorted.size {
+    invariant are_in_order(sorted[..min(i, sorted.size)])
+
     if sorted[i].start < sorted[i - 1].end { return sorted[i].start }
   }
 
@@ -27,9 +68,21 @@ pub fn first_overlap(spans: [Span]) -> Time? {
 // Returns the pieces in order. The times may be in any order, repeated or outside the span.
 pub fn Span.cut_at(self, times: [Time]) -> List<Span> {
   claim result.sum(piece => piece.seconds()) == @seconds()
+  claim fill(result, @start, @end)
+  claim every piece in result {
+    (piece.end == @end or times.has(piece.end))
+      and every time in times { time <= piece.start or piece.end <= time }
+  }
 
   var pieces = List<Span>(), start = @start
-  for cut in times.sorted() {
+  cuts = times.sorted()
+  for index, cut in cuts {
+    invariant fill(pieces, @start, start) and start < @end
+    invariant every time in cuts[..index] { time <= start or @end <= time }
+    invariant every piece in pieces {
+      times.has(piece.end) and every time in cuts { time <= piece.start or piece.end <= time }
+    }
+
     if start < cut < @end {
       pieces.push(Span { start, end: cut })
       start = cut
