@@ -1,14 +1,67 @@
 // Checks that a sheet could have happened, and sorts it into each machinist's working days.
 import ./problems { Kind, Problem }
-import ./sheets { Machinist, Operation, Sheet, Shift }
+import ./sheets { Machinist, Operation, Sheet, Shift, setup_spans }
 import ./slices { are_sorted_by_start, operations_during, overlapping }
-import ./spans { Span, first_overlap }
+import ./spans { Span, are_apart, are_in_order, first_overlap }
 
 // A shift, and its machinist's operations that overlap it.
 pub type Workday { pub readonly shift: Shift, pub readonly operations: List<Operation> }
   claim are_sorted_by_start(@operations)
 
 pub data Schedule { machinist: Machinist, workdays: List<Workday> }
+
+// The workdays are the machinist's shifts, each with the operations that overlap it.
+pub spec fn Schedule.is_made_of(self, shifts: [Shift], operations: [Operation]) -> Bool {
+  is_permutation(@workdays.map(day => day.shift), shifts) and every day in @workdays {
+    is_permutation(day.operations, overlapping(operations, day.shift.clocked))
+  }
+}
+
+spec fn has_known_names(sheet: Sheet) -> Bool {
+  sheet.machinists.all_distinct(machinist => machinist.name)
+    and sheet.machines.all_distinct(machine => machine.name)
+    and sheet.jobs.all_distinct(job => job.name)
+    and (every shift in sheet.shifts {
+      any machinist in sheet.machinists { machinist.name == shift.machinist }
+    })
+    and every operation in sheet.operations {
+      sheet.machinists.any(machinist => machinist.name == operation.machinist)
+        and sheet.machines.any(machine => machine.name == operation.machine)
+        and sheet.jobs.any(job => job.name == operation.job)
+    }
+}
+
+spec fn are_booked_apart(operations: [Operation]) -> Bool {
+  every machine: Text {
+    are_apart(
+      operations.filter(operation => operation.machine == machine).map(operation => operation.span)
+    )
+  }
+}
+
+spec fn can_be_done_in(setup: Span, shift: Shift) -> Bool {
+  setup.is_within(shift.clocked)
+    and shift.breaks.sum(
+      rest => max(min(rest.span.end, setup.end) - max(rest.span.start, setup.start), 0)
+    ) != setup.end - setup.start
+}
+
+spec fn can_be_worked(shifts: [Shift], operations: [Operation]) -> Bool {
+  are_apart(shifts.map(shift => shift.clocked))
+    and are_apart(setup_spans(operations))
+    and every setup in setup_spans(operations) {
+      any shift in shifts { can_be_done_in(setup, shift) }
+    }
+}
+
+// All that makes a sheet possible, apart from where its breaks fall.
+pub spec fn can_be_scheduled(sheet: Sheet) -> Bool {
+  has_known_names(sheet)
+    and are_booked_apart(sheet.operations)
+    and every machinist in sheet.machinists {
+      can_be_worked(sheet.shifts_of(machinist.name), sheet.operations_of(machinist.name))
+    }
+}
 
 fn check_names(kind: Kind, listed: [Text], used: [Text]) {
   claim succeeds == (listed.all_distinct(name => name) and every name in used { listed.has(name) })
@@ -27,7 +80,7 @@ fn check_names(kind: Kind, listed: [Text], used: [Text]) {
 }
 
 fn check_references(sheet: Sheet) {
-  claim if succeeds { sheet.jobs.all_distinct(job => job.name) }
+  claim succeeds == has_known_names(sheet)
 
   check_names(
     :machinist,
@@ -48,6 +101,8 @@ fn check_references(sheet: Sheet) {
 }
 
 fn check_bookings(operations: [Operation]) {
+  claim succeeds == are_booked_apart(operations)
+
   for machine, booked in operations.group_by(operation => operation.machine) {
     if first_overlap(booked.map(operation => operation.span)) is some(at) {
       fail Problem.machine_double_booked(machine, at)
@@ -55,9 +110,14 @@ fn check_bookings(operations: [Operation]) {
   }
 }
 
-// A machine can cut with nobody there, but a setup with nobody there would be unpaid work. The
-// shifts are in order.
+// A machine can cut with nobody there, but a setup with nobody there would be unpaid work.
 fn check_setups(machinist: Str, setups: [Span], shifts: [Shift]) {
+  proved require are_in_order(shifts.map(shift => shift.clocked))
+  claim succeeds
+    == (are_apart(setups) and every setup in setups {
+      any shift in shifts { can_be_done_in(setup, shift) }
+    })
+
   if first_overlap(setups) is some(at) { fail Problem.setups_overlap(machinist, at) }
 
   for setup in setups {
@@ -82,6 +142,9 @@ fn of_machinist(
         == (old shifts).sum(shift => shift.paid_seconds())
   }
 
+  claim if succeeds { result.is_made_of(old shifts, old operations) }
+  claim succeeds == can_be_worked(old shifts, old operations)
+
   shifts.sort_by(shift => shift.clocked.start)
   clocked = shifts.map(shift => shift.clocked)
   if first_overlap(clocked) is some(at) { fail Problem.shifts_overlap(machinist.name, at) }
@@ -92,7 +155,22 @@ fn of_machinist(
   // The machine breaks ties, so that the order of the sheet never decides who gets an odd second.
   operations.sort_by(operation => (operation.span.start, operation.machine[..]))
   active = operations_during(clocked, operations)
+  prove every during in active { are_sorted_by_start(during) }
   workdays = List.filled_by(shifts.size, i => Workday { shift: shifts[i], operations: active[i] })
+  prove workdays.map(day => day.shift) == shifts
+
+  // This step makes the proof of the paid seconds quick and steady.
+  prove workdays.sum(day => day.shift.paid_seconds()) == shifts.sum(shift => shift.paid_seconds())
+  prove every day in workdays {
+    is_permutation(day.operations, overlapping(old operations, day.shift.clocked))
+  } by {
+    permutation_filter(
+      operations,
+      old operations,
+      operation => operation.span.overlaps(day.shift.clocked),
+    )
+  }
+
   Schedule { machinist, workdays }
 }
 
@@ -106,7 +184,13 @@ pub fn of_sheet(sheet: Sheet) -> List<Schedule> {
     }
   }
 
-  claim if succeeds { sheet.jobs.all_distinct(job => job.name) }
+  claim if succeeds {
+    every i, machinist in sheet.machinists {
+      result[i].is_made_of(sheet.shifts_of(machinist.name), sheet.operations_of(machinist.name))
+    }
+  }
+
+  claim succeeds == can_be_scheduled(sheet)
 
   check_references(sheet)
   check_bookings(sheet.operations)
@@ -114,8 +198,19 @@ pub fn of_sheet(sheet: Sheet) -> List<Schedule> {
   shifts = sheet.shifts.group_by(shift => shift.machinist)
   operations = sheet.operations.group_by(operation => operation.machinist)
   var schedules = List<Schedule>()
-  for machinist in sheet.machinists {
+  for index, machinist in sheet.machinists {
+    // This invariant makes the proof quick and steady.
+    invariant schedules.size == index and every i, done in sheet.machinists[..index] {
+      schedules[i].machinist == done
+        and schedules[i].workdays.sum(day => day.shift.paid_seconds())
+          == sheet.paid_seconds(done.name)
+        and schedules[i].is_made_of(sheet.shifts_of(done.name), sheet.operations_of(done.name))
+        and can_be_worked(sheet.shifts_of(done.name), sheet.operations_of(done.name))
+    }
+
     name = machinist.name
+    prove (shifts.get(name) else []) == sheet.shifts_of(name)
+    prove (operations.get(name) else []) == sheet.operations_of(name)
     schedules.push(of_machinist(machinist, shifts.get(name) else [], operations.get(name) else []))
   }
 

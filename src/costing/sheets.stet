@@ -45,6 +45,18 @@ pub spec fn Shift.paid_seconds(self) -> Int {
   @clocked.end - @clocked.start - @breaks.sum(rest => rest.unpaid_seconds())
 }
 
+pub spec fn Sheet.shifts_of(self, machinist: Str) -> [Shift] {
+  @shifts.filter(shift => shift.machinist == machinist)
+}
+
+pub spec fn Sheet.operations_of(self, machinist: Str) -> [Operation] {
+  @operations.filter(operation => operation.machinist == machinist)
+}
+
 pub spec fn Sheet.paid_seconds(self, machinist: Str) -> Int {
-  @shifts.filter(shift => shift.machinist == machinist).sum(shift => shift.paid_seconds())
+  @shifts_of(machinist).sum(shift => shift.paid_seconds())
+}
+
+pub spec fn setup_spans(operations: [Operation]) -> [Span] {
+  operations.filter(operation => operation.attention is :setup).map(setup => setup.span)
 }
