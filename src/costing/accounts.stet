@@ -2,6 +2,7 @@
 import ./attention
 import ./money
 import ./overtime { Overtime }
+import ./periods { has_possible_breaks }
 import ./schedules { Schedule }
 import ./shares { apportion }
 import ./sheets { Machinist, Money }
@@ -130,6 +131,9 @@ pub fn of_schedule(schedule: Schedule, rush_jobs: Set<Text>) -> Account {
     result.machinist == schedule.machinist
       and result.paid_seconds == schedule.workdays.sum(day => day.shift.paid_seconds())
   }
+
+  spec is_possible = every day in schedule.workdays { has_possible_breaks(day.shift) }
+  claim if is_possible { succeeds or fails :amount_too_large } else { fails }
 
   var account = Account { machinist: schedule.machinist }
   for day in schedule.workdays {

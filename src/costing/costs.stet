@@ -1,7 +1,8 @@
 // The library's entry point: `of_sheet` works out what each prototype cost.
 import ./accounts { Account, Labor, premium_cents }
 import ./money
-import ./schedules
+import ./periods { has_possible_breaks }
+import ./schedules { Schedule, can_be_scheduled }
 import ./sheets { Job, Money, Operation, Sheet }
 
 // `machine_seconds` includes setups. `unattended_seconds` is the part of it that was spent cutting
@@ -78,6 +79,31 @@ spec fn Cost.is_charged_by(self, staff: [Account], job: Text) -> Bool {
     and @premium.units == staff.sum(account => premium_cents(account.overtime, job))
 }
 
+spec fn is_possible(sheet: Sheet) -> Bool {
+  can_be_scheduled(sheet) and every shift in sheet.shifts { has_possible_breaks(shift) }
+}
+
+proof fn schedules_have_the_shifts(sheet: Sheet, scheduled: [Schedule]) {
+  require every shift in sheet.shifts {
+    any machinist in sheet.machinists { machinist.name == shift.machinist }
+  }
+
+  require scheduled.size == sheet.machinists.size
+  require every i, machinist in sheet.machinists {
+    is_permutation(scheduled[i].workdays.map(day => day.shift), sheet.shifts_of(machinist.name))
+  }
+
+  claim every schedule in scheduled {
+    every day in schedule.workdays { sheet.shifts.has(day.shift) }
+  }
+
+  claim every shift in sheet.shifts {
+    any schedule in scheduled {
+      any day in schedule.workdays { day.shift == shift }
+    }
+  }
+}
+
 fn accounts_for(sheet: Sheet) -> List<Account> {
   claim if succeeds {
     result.size == sheet.machinists.size and every i, machinist in sheet.machinists {
@@ -86,10 +112,12 @@ fn accounts_for(sheet: Sheet) -> List<Account> {
     }
   }
 
-  claim if succeeds { sheet.jobs.all_distinct(job => job.name) }
+  claim if is_possible(sheet) { succeeds or fails :amount_too_large } else { fails }
 
   rush_jobs = Set.of(sheet.jobs.filter(job => job.is_rush).map(job => job.name))
-  schedules.of_sheet(sheet).map(schedule => accounts.of_schedule(schedule, rush_jobs))
+  scheduled = schedules.of_sheet(sheet)
+  proof schedules_have_the_shifts(sheet, scheduled)
+  scheduled.map(schedule => accounts.of_schedule(schedule, rush_jobs))
 }
 
 // A cut counts as unattended until `charge_labor` takes off the time that it was watched.
@@ -187,6 +215,9 @@ fn by_prototype(lines: [JobCost]) -> List<Prototype> {
 
 // Fails with a `problems.Problem` if the sheet can't have happened.
 pub fn of_sheet(sheet: Sheet) -> Report {
+  // A sheet that can't have happened is refused, and any other is costed unless it overflows.
+  claim if is_possible(sheet) { succeeds or fails :amount_too_large } else { fails }
+
   // Job labor plus idle time equals the seconds on each machinist's time cards.
   claim if succeeds {
     result.accounts.size == sheet.machinists.size and every i, account in result.accounts {

@@ -1,7 +1,7 @@
 // Divides a shift into its breaks and the time on duty between them.
 import ./problems { Problem }
 import ./sheets { Shift }
-import ./spans { Span, fill }
+import ./spans { Span, apart_in_any_order, are_apart, fill }
 
 pub type Duty = on_duty | paid_break | unpaid_break
 
@@ -26,7 +26,13 @@ pub spec fn duty_changes_at(time: Int, shift: Shift) -> Bool {
   time == shift.clocked.end or any rest in shift.breaks { rest.span.has_edge(time) }
 }
 
+pub spec fn has_possible_breaks(shift: Shift) -> Bool {
+  are_apart(shift.breaks.map(rest => rest.span))
+    and every rest in shift.breaks { rest.span.is_within(shift.clocked) }
+}
+
 pub fn of_shift(shift: Shift) -> List<Period> {
+  claim succeeds == has_possible_breaks(shift)
   claim if succeeds {
     result.sum(period => period.paid_seconds()) == shift.paid_seconds()
   }
@@ -42,6 +48,8 @@ pub fn of_shift(shift: Shift) -> List<Period> {
   }
 
   breaks = shift.breaks.sorted_by(rest => rest.span.start)
+  proof permutation_map(breaks, shift.breaks, rest => rest.span)
+  proof apart_in_any_order(breaks.map(rest => rest.span), shift.breaks.map(rest => rest.span))
   var periods = List<Period>(), start = shift.clocked.start
   for index, rest in breaks {
     invariant periods.sum(period => period.paid_seconds())
@@ -53,7 +61,11 @@ pub fn of_shift(shift: Shift) -> List<Period> {
       period.is_true_to(shift) and duty_changes_at(period.span.end, shift)
     }
 
+    invariant are_apart(breaks[..index].map(taken => taken.span))
+    invariant start == if index == 0 { shift.clocked.start } else { breaks[index - 1].span.end }
+
     end = rest.span.start
+    prove shift.breaks.has(rest)
     if not shift.clocked.contains(rest.span) {
       fail Problem.break_outside_shift(shift.machinist, end)
     }

@@ -28,6 +28,11 @@ pub spec fn are_apart(spans: [Span]) -> Bool {
   }
 }
 
+pub proof fn apart_in_any_order(spans: [Span], reordered: [Span]) {
+  require is_permutation(spans, reordered)
+  claim are_apart(spans) == are_apart(reordered)
+}
+
 // Each span ends before any later one starts.
 pub spec fn are_in_order(spans: [Span]) -> Bool {
   every j in 0..spans.size {
