@@ -1,10 +1,42 @@
 // Shares one slice of a machinist's time among the operations that are active in it.
-import ./shares { apportion }
-import ./sheets { Attention, whole_attention }
+import ./shares { Rounding, apportion, share }
+import ./sheets { Attention, Operation, whole_attention }
 import ./slices { TimeSlice }
 
 // `labor` has the seconds for each of the slice's operations, in the same order.
 pub data Division { labor: List<Int>, idle: Int }
+
+// The percentage of the machinist that one of a slice's operations calls for.
+pub spec fn call_of(operation: Operation, slice: TimeSlice) -> Int {
+  claim result >= 0
+
+  if slice.period.duty is not :on_duty { return 0 }
+
+  match operation.attention {
+    :setup => 100
+    :tending(percent) => if slice.operations.any(other => other.attention is :setup) {
+      0
+    } else {
+      percent
+    }
+    :unattended => 0
+  }
+}
+
+pub spec fn all_calls(slice: TimeSlice) -> Int {
+  claim result >= 0
+
+  slice.operations.sum(operation => call_of(operation, slice))
+}
+
+pub spec fn labor_due(operation: Operation, slice: TimeSlice, rounding: Rounding) -> Int {
+  share(
+    slice.period.span.seconds(),
+    call_of(operation, slice),
+    max(all_calls(slice), 100),
+    rounding,
+  )
+}
 
 table percent_needed(attention: Attention, is_setting_up: Bool) -> Int {
   :setup            | _     => whole_attention
@@ -15,6 +47,9 @@ table percent_needed(attention: Attention, is_setting_up: Bool) -> Int {
 
 // Returns each operation's call on the machinist, in percent. They may add up to more than 100.
 pub fn demands(slice: TimeSlice) -> List<Int> {
+  claim result.size == slice.operations.size and result.sum() == all_calls(slice)
+  claim every i, operation in slice.operations { result[i] == call_of(operation, slice) }
+
   if slice.period.duty is not :on_duty { return List.filled(slice.operations.size, 0) }
 
   is_setting_up = slice.operations.any(operation => operation.attention is :setup)
@@ -41,6 +76,11 @@ pub fn divide(slice: TimeSlice) -> Division {
     result.idle == 0 and every i, operation in slice.operations {
       operation.attention is :setup or result.labor[i] == 0
     }
+  }
+
+  // Each operation gets its due, to within the second that's rounded.
+  claim every i, operation in slice.operations {
+    labor_due(operation, slice, :down) <= result.labor[i] <= labor_due(operation, slice, :up)
   }
 
   needed = demands(slice)

@@ -4,8 +4,17 @@ import ./sheets { HourlyRate, Money, Percent }
 
 const seconds_per_hour = 3600
 
+// A percentage of an hourly rate, for that many seconds, rounded half up.
+pub spec fn cents_for(seconds: Int, rate: HourlyRate, percent: Int) -> Int {
+  opaque
+
+  (rate.units * (seconds * percent) + 180_000) / 360_000
+}
+
 // Returns a percentage of what the time costs, to the nearest cent.
 pub fn price(seconds: Int, rate: HourlyRate, percent: Percent = 100) -> Money {
+  claim if succeeds and seconds >= 0 { result.units == cents_for(seconds, rate, percent) }
+
   scaled = seconds.checked_mul(percent) else fail Problem.amount_too_large
   rate.mul_div(scaled, seconds_per_hour * 100, :half_up) else fail Problem.amount_too_large
 }

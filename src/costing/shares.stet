@@ -2,6 +2,28 @@
 
 type Whole = Decimal(0)
 
+pub spec type Rounding = down | up
+
+// The part of the total that's due to one weight, out of weights that add up to `whole`.
+pub spec fn share(total: Int, weight: Int, whole: Int, rounding: Rounding) -> Int {
+  opaque
+
+  claim if total == 0 or weight == 0 or whole == 0 { result == 0 }
+  claim if total >= 0 and weight >= 0 { result >= 0 }
+  claim if weight == whole and whole > 0 { result == total }
+
+  if whole <= 0 { return 0 }
+
+  match rounding {
+    :down => (total * weight).floor_div(whole)
+    :up => (total * weight).ceil_div(whole)
+  }
+}
+
+pub spec fn is_share(part: Int, total: Int, weight: Int, whole: Int) -> Bool {
+  share(total, weight, whole, :down) <= part <= share(total, weight, whole, :up)
+}
+
 // Shares the total in proportion to the weights. What rounding leaves over goes to the largest
 // remainders, and in a tie to the earlier share.
 pub fn apportion(total: Int, weights: [Int]) -> List<Int> {
@@ -15,6 +37,8 @@ pub fn apportion(total: Int, weights: [Int]) -> List<Int> {
   claim if total <= weights.sum() {
     every i in 0..weights.size { result[i] <= weights[i] }
   }
+
+  claim every i in 0..weights.size { is_share(result[i], total, weights[i], weights.sum()) }
 
   if total == 0 { return List.filled(weights.size, 0) }
   parts = Whole.units(total).split_by_weights(weights) else panic("a total needs a weight to go to")
