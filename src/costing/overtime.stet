@@ -1,7 +1,8 @@
 // Works out which jobs caused a shift's overtime.
-import ./attention
+import ./attention { all_calls, call_of }
 import ./late_work { LateWork }
-import ./shares { apportion }
+import ./overtime_rules { idle_overtime, is_overtime_worked, paid_overtime, stay_due }
+import ./shares { apportion, share }
 import ./sheets { whole_attention }
 import ./slices { TimeSlice }
 
@@ -139,16 +140,47 @@ fn delays_at_shift_end(
 fn stay_late(edit worked: Map<Text, Int>, slice: TimeSlice) -> Int {
   claim worked.values().sum() + result == (old worked).values().sum() + slice.period.paid_seconds()
 
+  claim result == if all_calls(slice) == 0 { slice.period.paid_seconds() } else { 0 }
+  claim if every _, seconds in old worked { seconds > 0 } {
+    every _, seconds in worked { seconds > 0 }
+  }
+
+  claim every job: Text {
+    stay_due(job, slice.operations, slice, :down)
+      <= (worked.get(job) else 0) - ((old worked).get(job) else 0)
+      <= stay_due(job, slice.operations, slice, :up)
+  }
+
   demands = attention.demands(slice)
   if demands.sum() == 0 { return slice.period.paid_seconds() }
 
   for index, seconds in apportion(slice.period.paid_seconds(), demands) {
+    invariant every job: Text {
+      stay_due(job, slice.operations[..index], slice, :down)
+        <= (worked.get(job) else 0) - ((old worked).get(job) else 0)
+        <= stay_due(job, slice.operations[..index], slice, :up)
+    }
+
     if seconds > 0 {
       worked.get_or_insert(slice.operations[index].job, 0) += seconds
     }
   }
 
   0
+}
+
+// Returns the overtime that the machinist stayed for each job, and the overtime that was idle.
+fn overtime_worked(slices: [TimeSlice]) -> (Map<Text, Int>, Int) {
+  claim is_overtime_worked(result.0, slices) and result.1 == idle_overtime(slices)
+
+  var worked = Map<Text, Int>(), idle = 0
+  for index, slice in slices {
+    invariant is_overtime_worked(worked, slices[..index]) and idle == idle_overtime(slices[..index])
+
+    if slice.is_overtime { idle += stay_late(edit worked, slice) }
+  }
+
+  (worked, idle)
 }
 
 // Moves ordinary overtime to the rush jobs, as far as their delays explain it, and returns the
@@ -188,8 +220,7 @@ fn settle(causes: [Cause]) -> List<Int> {
 // The slices are those of one shift, in order.
 pub fn of_shift(slices: [TimeSlice], rush_jobs: Set<Text>) -> Overtime {
   // Every paid second of overtime is charged once.
-  claim result.charges.sum(charge => charge.charged) + result.idle
-    == slices.sum(slice => if slice.is_overtime { slice.period.paid_seconds() } else { 0 })
+  claim result.charges.sum(charge => charge.charged) + result.idle == paid_overtime(slices)
 
   // Blame only ever moves from ordinary jobs to rush jobs.
   claim every charge in result.charges {
@@ -205,11 +236,7 @@ pub fn of_shift(slices: [TimeSlice], rush_jobs: Set<Text>) -> Overtime {
     charge.charged - charge.worked <= slices.sum(slice => seconds_running(charge.job, slice))
   }
 
-  var worked = Map<Text, Int>(), idle = 0
-  for slice in slices {
-    if slice.is_overtime { idle += stay_late(edit worked, slice) }
-  }
-
+  var (worked, idle) = overtime_worked(slices)
   late_jobs = Set.of(worked.keys().filter(job => not rush_jobs.has(job)))
   delays = delays_at_shift_end(slices, rush_jobs, LateWork(slices, late_jobs))
   spec all_worked = worked.values().sum()
