@@ -1,8 +1,11 @@
 // Works out which jobs caused a shift's overtime.
 import ./attention { all_calls, call_of }
 import ./late_work { LateWork }
-import ./overtime_rules { idle_overtime, is_overtime_worked, paid_overtime, stay_due }
-import ./shares { apportion, share }
+import ./overtime_rules {
+  Findings, are_delays_left, are_settled, is_overtime_of, crowding, delay_after, delay_gained,
+  idle_overtime, is_overtime_worked, paid_overtime, stay_due,
+}
+import ./shares { apportion, is_share }
 import ./sheets { whole_attention }
 import ./slices { TimeSlice }
 
@@ -39,6 +42,14 @@ fn delays_during(slice: TimeSlice, rush_jobs: Set<Text>, late: LateWork) -> Map<
       and slice.operations.any(operation => operation.job == job)
   }
 
+  claim every job, seconds in result { rush_jobs.has(job) and seconds > 0 }
+  claim every job in rush_jobs {
+    slice.operations.any(operation => operation.job == job and late.is_in_the_way(operation))
+      or crowding(job, slice.operations, slice, :down)
+        <= (result.get(job) else 0)
+        <= crowding(job, slice.operations, slice, :up)
+  }
+
   var in_the_way = Set<Text>(), gains = Map<Text, Int>()
   for operation in slice.operations {
     if rush_jobs.has(operation.job) and late.is_in_the_way(operation) {
@@ -50,6 +61,11 @@ fn delays_during(slice: TimeSlice, rush_jobs: Set<Text>, late: LateWork) -> Map<
     if rush_jobs.has(operation.job) and late.is_in_the_way(operation) {
       in_the_way.has(operation.job)
     }
+  }
+
+  prove every job in in_the_way {
+    rush_jobs.has(job)
+      and slice.operations.any(operation => operation.job == job and late.is_in_the_way(operation))
   }
 
   is_occupied = attention.demands(slice).sum() >= whole_attention
@@ -70,6 +86,14 @@ fn delays_during(slice: TimeSlice, rush_jobs: Set<Text>, late: LateWork) -> Map<
         }
     }
 
+    invariant every name, gain in gains { rush_jobs.has(name) and gain > 0 }
+    invariant every name in rush_jobs {
+      in_the_way.has(name)
+        or crowding(name, slice.operations[..index], slice, :down)
+          <= (gains.get(name) else 0)
+          <= crowding(name, slice.operations[..index], slice, :up)
+    }
+
     job = slice.operations[index].job
     if in_the_way.has(job) {
       gains[job] = slice.period.span.seconds()
@@ -86,28 +110,91 @@ fn fall_behind(edit delays: Map<Text, Int>, gains: Map<Text, Int>) {
     (delays.get(job) else 0) == ((old delays).get(job) else 0) + (gains.get(job) else 0)
   }
 
+  claim every job: Text { delays.has(job) == ((old delays).has(job) or gains.has(job)) }
+
   for job, seconds in gains { delays.get_or_insert(job, 0) += seconds }
 }
 
-fn catch_up(edit delays: Map<Text, Int>, free_seconds: Int) {
-  claim every job, seconds in delays { (old delays).has(job) and seconds <= (old delays)[job] }
+fn catch_up(edit delays: Map<Text, Int>, free_seconds: Size) {
+  proved require every _, seconds in delays { seconds > 0 }
+  claim every job, seconds in delays { (old delays).has(job) and 0 < seconds <= (old delays)[job] }
+  claim delays.values().sum() == max((old delays).values().sum() - free_seconds, 0)
+  claim every job, seconds in old delays { seconds - free_seconds <= (delays.get(job) else 0) }
+
+  // The rush jobs share the free time by their delays.
+  claim every job, seconds in old delays {
+    whole = (old delays).values().sum()
+    is_share(seconds - (delays.get(job) else 0), min(free_seconds, whole), seconds, whole)
+  }
 
   if free_seconds == 0 { return }
 
   behind = delays.values()
   made_up = apportion(min(free_seconds, behind.sum()), behind)
-  for index, job in delays.keys() { delays[job] -= made_up[index] }
+  for index, job in delays.keys() {
+    invariant delays.keys() == (old delays).keys()
+    invariant every i, name in (old delays).keys() {
+      delays.get(name) == behind[i] - if i < index { made_up[i] } else { 0 }
+    }
+
+    invariant delays.values().sum() == behind.sum() - made_up[..index].sum()
+
+    delays[job] -= made_up[index]
+  }
+
+  prove every _, seconds in delays { seconds >= 0 }
   delays.retain((_, seconds) => seconds > 0)
+}
+
+proof fn sum_by_keys(seconds: Map<Text, Int>, jobs: [Text]) {
+  require jobs.all_distinct(job => job)
+  require every job, _ in seconds { jobs.has(job) }
+  claim seconds.values().sum() == jobs.sum(job => seconds.get(job) else 0)
+
+  sum_by_rows_or_columns(
+    seconds.entry_list(),
+    jobs,
+    (entry, job) => if entry.key == job { entry.value } else { 0 },
+    entry => entry.value,
+    job => seconds.get(job) else 0,
+  )
+}
+
+proof fn gains_add_up(
+  before: Map<Text, Int>,
+  after: Map<Text, Int>,
+  slice: TimeSlice,
+  slices: [TimeSlice],
+  rush_jobs: Set<Text>,
+  late_jobs: Set<Text>,
+) {
+  require every job, _ in before { rush_jobs.has(job) }
+  require every job, _ in after { rush_jobs.has(job) }
+  require every job in rush_jobs {
+    delay_gained(job, slice, slices, late_jobs, :down)
+      <= (after.get(job) else 0) - (before.get(job) else 0)
+      <= delay_gained(job, slice, slices, late_jobs, :up)
+  }
+
+  claim rush_jobs.keys().sum(job => delay_gained(job, slice, slices, late_jobs, :down))
+    <= after.values().sum() - before.values().sum()
+    <= rush_jobs.keys().sum(job => delay_gained(job, slice, slices, late_jobs, :up))
+
+  sum_by_keys(before, rush_jobs.keys())
+  sum_by_keys(after, rush_jobs.keys())
 }
 
 fn delays_at_shift_end(
   slices: [TimeSlice],
   rush_jobs: Set<Text>,
-  late: LateWork,
+  late_jobs: Set<Text>,
 ) -> Map<Text, Int> {
+  claim are_delays_left(result, slices, rush_jobs, late_jobs)
   claim every job: Text {
     (result.get(job) else 0) <= slices.sum(slice => seconds_running(job, slice))
   }
+
+  late = LateWork(slices, late_jobs)
 
   // A free stretch is shared out whole. If each of its slices were rounded, an unrelated cut could
   // move the blame between rush jobs just by starting or stopping.
@@ -117,6 +204,17 @@ fn delays_at_shift_end(
       (delays.get(job) else 0) <= slices[..index].sum(earlier => seconds_running(job, earlier))
     }
 
+    invariant free_seconds >= 0
+      and every job, seconds in delays { rush_jobs.has(job) and seconds > 0 }
+    invariant delay_after(index, rush_jobs.keys(), slices, late_jobs, :down)
+      <= max(delays.values().sum() - free_seconds, 0)
+      <= delay_after(index, rush_jobs.keys(), slices, late_jobs, :up)
+    invariant every job in rush_jobs {
+      delay_after(index, [job], slices, late_jobs, :down)
+        <= max((delays.get(job) else 0) - free_seconds, 0)
+    }
+
+    prove late.is_free(slice) == overtime_rules.is_free(slice, slices, late_jobs)
     if slice.is_overtime { continue }
 
     if late.is_free(slice) {
@@ -127,7 +225,9 @@ fn delays_at_shift_end(
     catch_up(edit delays, free_seconds)
     free_seconds = 0
     if slice.period.duty is :on_duty {
+      spec before = delays
       fall_behind(edit delays, delays_during(slice, rush_jobs, late))
+      proof gains_add_up(before, delays, slice, slices, rush_jobs, late_jobs)
     }
   }
 
@@ -205,6 +305,18 @@ fn settle(causes: [Cause]) -> List<Int> {
     0,
   )
 
+  // The rush jobs share the blame by their delays, and the others the relief by their overtime.
+  spec all_ordinary = causes.sum(cause => if cause.is_rush { 0 } else { cause.worked })
+  spec all_delays = causes.sum(cause => if cause.is_rush { cause.delay } else { 0 })
+  claim every i, cause in causes {
+    moved = min(all_ordinary, all_delays)
+    if cause.is_rush {
+      is_share(result[i] - cause.worked, moved, cause.delay, all_delays)
+    } else {
+      is_share(cause.worked - result[i], moved, cause.worked, all_ordinary)
+    }
+  }
+
   ordinary: List<Int> = causes.map(cause => if cause.is_rush { 0 } else { cause.worked })
   delays: List<Int> = causes.map(cause => if cause.is_rush { cause.delay } else { 0 })
   pushed = min(ordinary.sum(), delays.sum())
@@ -217,8 +329,85 @@ fn settle(causes: [Cause]) -> List<Int> {
   charged
 }
 
+// Lists the jobs that worked overtime, and then those that only have a delay.
+fn causes_of(
+  take worked: Map<Text, Int>,
+  delays: Map<Text, Int>,
+  rush_jobs: Set<Text>,
+) -> List<Cause> {
+  claim result.all_distinct(cause => cause.job)
+  claim result.sum(cause => cause.worked) == (old worked).values().sum()
+  claim result.sum(cause => cause.delay) == delays.values().sum()
+  claim every cause in result {
+    cause.is_rush == rush_jobs.has(cause.job)
+      and cause.worked == ((old worked).get(cause.job) else 0)
+      and cause.delay == (delays.get(cause.job) else 0)
+  }
+
+  for job, _ in delays {
+    invariant worked.values().sum() == (old worked).values().sum()
+    invariant every name: Text { (worked.get(name) else 0) == ((old worked).get(name) else 0) }
+
+    if not worked.has(job) { worked[job] = 0 }
+  }
+
+  proof sum_by_keys(delays, worked.keys())
+  worked.map((job, seconds) => Cause {
+    job,
+    is_rush: rush_jobs.has(job),
+    worked: seconds,
+    delay: delays.get(job) else 0,
+  })
+}
+
+fn charges_for(
+  take worked: Map<Text, Int>,
+  delays: Map<Text, Int>,
+  rush_jobs: Set<Text>,
+) -> List<Charge> {
+  proved require every job, _ in delays { rush_jobs.has(job) }
+  claim are_settled(result, old worked, delays, rush_jobs)
+  claim every charge in result {
+    if rush_jobs.has(charge.job) {
+      0 <= charge.charged - charge.worked <= (delays.get(charge.job) else 0)
+    } else {
+      0 <= charge.charged <= charge.worked
+    }
+  }
+
+  causes = causes_of(worked, delays, rush_jobs)
+  prove causes.sum(cause => if cause.is_rush { cause.delay } else { 0 }) == delays.values().sum()
+  settled = settle(causes)
+  var charges = List<Charge>()
+  for index, charged in settled {
+    invariant charges.sum(charge => charge.charged) == settled[..index].sum()
+    invariant charges.sum(charge => charge.worked) == causes[..index].sum(done => done.worked)
+    invariant charges.sum(charge => if rush_jobs.has(charge.job) { 0 } else { charge.worked })
+      == causes[..index].sum(done => if done.is_rush { 0 } else { done.worked })
+    invariant charges.sum(charge => if rush_jobs.has(charge.job) { 0 } else { charge.charged })
+      == range_list(0, index).sum(i => if causes[i].is_rush { 0 } else { settled[i] })
+    invariant charges.all_distinct(charge => charge.job)
+    invariant every charge in charges {
+      any i in 0..index {
+        charge.job == causes[i].job
+          and charge.worked == causes[i].worked
+          and charge.charged == settled[i]
+      }
+    }
+
+    cause = causes[index]
+    if cause.worked > 0 or charged > 0 {
+      charges.push(Charge { job: cause.job, worked: cause.worked, charged })
+    }
+  }
+
+  charges
+}
+
 // The slices are those of one shift, in order.
 pub fn of_shift(slices: [TimeSlice], rush_jobs: Set<Text>) -> Overtime {
+  claim is_overtime_of(result, slices, rush_jobs)
+
   // Every paid second of overtime is charged once.
   claim result.charges.sum(charge => charge.charged) + result.idle == paid_overtime(slices)
 
@@ -236,34 +425,11 @@ pub fn of_shift(slices: [TimeSlice], rush_jobs: Set<Text>) -> Overtime {
     charge.charged - charge.worked <= slices.sum(slice => seconds_running(charge.job, slice))
   }
 
-  var (worked, idle) = overtime_worked(slices)
+  (worked, idle) = overtime_worked(slices)
   late_jobs = Set.of(worked.keys().filter(job => not rush_jobs.has(job)))
-  delays = delays_at_shift_end(slices, rush_jobs, LateWork(slices, late_jobs))
-  spec all_worked = worked.values().sum()
-  for job, _ in delays {
-    invariant worked.values().sum() == all_worked
-
-    if not worked.has(job) { worked[job] = 0 }
-  }
-
-  causes = worked.map((job, seconds) => Cause {
-    job,
-    is_rush: rush_jobs.has(job),
-    worked: seconds,
-    delay: delays.get(job) else 0,
-  })
-
-  var charges = List<Charge>()
-  prove causes.sum(cause => cause.worked) == all_worked
-  settled = settle(causes)
-  for index, charged in settled {
-    invariant charges.sum(charge => charge.charged) == settled[..index].sum()
-
-    cause = causes[index]
-    if cause.worked > 0 or charged > 0 {
-      charges.push(Charge { job: cause.job, worked: cause.worked, charged })
-    }
-  }
-
+  delays = delays_at_shift_end(slices, rush_jobs, late_jobs)
+  spec findings = Findings { worked, late_jobs, delays }
+  charges = charges_for(worked, delays, rush_jobs)
+  prove findings.explain(charges, slices, rush_jobs)
   Overtime { charges, idle }
 }

@@ -1,6 +1,7 @@
 // The README's rules on overtime, written for claims. The code can't call any of this.
-import ./attention { all_calls, call_of }
-import ./shares { Rounding, share }
+import ./attention { all_calls, call_of, labor_due }
+import ./overtime { Charge, Overtime }
+import ./shares { Rounding, is_share, share }
 import ./sheets { Operation }
 import ./slices { TimeSlice }
 
@@ -46,4 +47,146 @@ pub spec fn is_overtime_worked(worked: Map<Text, Int>, slices: [TimeSlice]) -> B
     and every job: Text {
       overtime_due(job, slices, :down) <= (worked.get(job) else 0) <= overtime_due(job, slices, :up)
     }
+}
+
+pub spec fn holds_up(operation: Operation, others: [Operation], late_jobs: Set<Text>) -> Bool {
+  any next in others {
+    late_jobs.has(next.job)
+      and next.machine == operation.machine
+      and next.span.start >= operation.span.end
+  }
+}
+
+pub spec fn is_in_the_way(operation: Operation, slices: [TimeSlice], late_jobs: Set<Text>) -> Bool {
+  any slice in slices { holds_up(operation, slice.operations, late_jobs) }
+}
+
+pub spec fn is_free(slice: TimeSlice, slices: [TimeSlice], late_jobs: Set<Text>) -> Bool {
+  slice.period.duty is :on_duty and every operation in slice.operations {
+    operation.attention is :unattended
+      and not late_jobs.has(operation.job)
+      and not is_in_the_way(operation, slices, late_jobs)
+  }
+}
+
+// The labor that some of a slice's operations give a job, unless there was attention to spare.
+pub spec fn crowding(
+  job: Text,
+  operations: [Operation],
+  slice: TimeSlice,
+  rounding: Rounding,
+) -> Int {
+  if all_calls(slice) < 100 { return 0 }
+
+  operations.sum(operation => if operation.job == job {
+    labor_due(operation, slice, rounding)
+  } else {
+    0
+  })
+}
+
+// What a slice on duty adds to a rush job's delay.
+pub spec fn delay_gained(
+  job: Text,
+  slice: TimeSlice,
+  slices: [TimeSlice],
+  late_jobs: Set<Text>,
+  rounding: Rounding,
+) -> Int {
+  blocks = any operation in slice.operations {
+    operation.job == job and is_in_the_way(operation, slices, late_jobs)
+  }
+
+  if blocks {
+    slice.period.span.seconds()
+  } else {
+    crowding(job, slice.operations, slice, rounding)
+  }
+}
+
+// How far some rush jobs have put the machinist behind after `count` slices, if all of the free
+// time goes to making up for them.
+pub spec fn delay_after(
+  count: Int,
+  jobs: [Text],
+  slices: [TimeSlice],
+  late_jobs: Set<Text>,
+  rounding: Rounding,
+) -> Int {
+  decreases max(count, 0)
+
+  slice = slices.get(count - 1) else return 0
+  before = delay_after(count - 1, jobs, slices, late_jobs, rounding)
+  if slice.is_overtime or slice.period.duty is not :on_duty { return before }
+  if is_free(slice, slices, late_jobs) { return max(before - slice.period.span.seconds(), 0) }
+
+  before + jobs.sum(job => delay_gained(job, slice, slices, late_jobs, rounding))
+}
+
+// The rush jobs' delays add up to what's left at the shift's end. They share the free time, so each
+// has at least the delay that it would have had alone.
+pub spec fn are_delays_left(
+  delays: Map<Text, Int>,
+  slices: [TimeSlice],
+  rush_jobs: Set<Text>,
+  late_jobs: Set<Text>,
+) -> Bool {
+  (every job, seconds in delays { rush_jobs.has(job) and seconds > 0 })
+    and delay_after(slices.size, rush_jobs.keys(), slices, late_jobs, :down)
+      <= delays.values().sum()
+    and delays.values().sum() <= delay_after(slices.size, rush_jobs.keys(), slices, late_jobs, :up)
+    and every job in rush_jobs {
+      delay_after(slices.size, [job], slices, late_jobs, :down) <= (delays.get(job) else 0)
+    }
+}
+
+// The rush jobs take over as much ordinary overtime as their delays explain. They share it by their
+// delays, and the ordinary jobs are relieved of it by their overtime.
+pub spec fn are_settled(
+  charges: [Charge],
+  worked: Map<Text, Int>,
+  delays: Map<Text, Int>,
+  rush_jobs: Set<Text>,
+) -> Bool {
+  ordinary = charges.sum(charge => if rush_jobs.has(charge.job) { 0 } else { charge.worked })
+  behind = delays.values().sum()
+  pushed = min(ordinary, behind)
+
+  charges.all_distinct(charge => charge.job)
+    and charges.sum(charge => charge.worked) == worked.values().sum()
+    and charges.sum(charge => charge.charged) == worked.values().sum()
+    and charges.sum(charge => if rush_jobs.has(charge.job) { 0 } else { charge.charged })
+      == ordinary - pushed
+    and every charge in charges {
+      charge.worked == (worked.get(charge.job) else 0)
+        and if rush_jobs.has(charge.job) {
+          is_share(charge.charged - charge.worked, pushed, delays.get(charge.job) else 0, behind)
+        } else {
+          is_share(charge.worked - charge.charged, pushed, charge.worked, ordinary)
+        }
+    }
+}
+
+// What's worked out on the way to a shift's charges, and isn't kept.
+pub spec data Findings { worked: Map<Text, Int>, late_jobs: Set<Text>, delays: Map<Text, Int> }
+
+pub spec fn Findings.explain(
+  self,
+  charges: [Charge],
+  slices: [TimeSlice],
+  rush_jobs: Set<Text>,
+) -> Bool {
+  is_overtime_worked(@worked, slices)
+    and (every job: Text {
+      @late_jobs.has(job) == (@worked.has(job) and not rush_jobs.has(job))
+    })
+    and are_delays_left(@delays, slices, rush_jobs, @late_jobs)
+    and are_settled(charges, @worked, @delays, rush_jobs)
+}
+
+pub spec fn is_overtime_of(overtime: Overtime, slices: [TimeSlice], rush_jobs: Set<Text>) -> Bool {
+  opaque
+
+  overtime.idle == idle_overtime(slices)
+    and any findings: Findings { findings.explain(overtime.charges, slices, rush_jobs) }
 }
