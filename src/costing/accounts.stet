@@ -1,12 +1,16 @@
 // Adds up where one machinist's paid time went, and what it cost.
+import ./account_rules {
+  Day, History, Work, are_lines_of, has_fair_wages, has_work_of, is_line_of, seconds_of,
+  seconds_charged, work_due, work_due_in,
+}
 import ./attention
 import ./money
 import ./overtime { Overtime }
 import ./periods { has_possible_breaks }
-import ./schedules { Schedule }
+import ./schedules { Schedule, Workday }
 import ./shares { apportion }
 import ./sheets { Machinist, Money }
-import ./slices { TimeSlice }
+import ./slices { TimeSlice, are_slices_of }
 import ./spans { Time }
 
 // What a job took from its machinists. `watched_seconds` is machine time and not labor: it's how
@@ -67,6 +71,17 @@ pub fn Account.idle_cost(self) -> Money {
 
 fn Account.add_slice(edit self, slice: TimeSlice) {
   claim @paid_seconds == old @paid_seconds + slice.period.paid_seconds()
+  claim if every _, labor in old @jobs { labor.wages == 0 } {
+    every _, labor in @jobs { labor.wages == 0 }
+  }
+
+  claim every work: Work {
+    every job: Text {
+      work_due(work, job, slice.operations, slice, :down)
+        <= seconds_charged(@jobs, work, job) - seconds_charged(old @jobs, work, job)
+        <= work_due(work, job, slice.operations, slice, :up)
+    }
+  }
 
   demands = attention.demands(slice)
   division = attention.divide(slice)
@@ -74,6 +89,13 @@ fn Account.add_slice(edit self, slice: TimeSlice) {
     invariant @jobs.values().sum(labor => labor.setup_seconds + labor.tending_seconds)
         + @idle_seconds
       == @paid_seconds + division.labor[..index].sum()
+    invariant every work: Work {
+      every job: Text {
+        work_due(work, job, slice.operations[..index], slice, :down)
+          <= seconds_charged(@jobs, work, job) - seconds_charged(old @jobs, work, job)
+          <= work_due(work, job, slice.operations[..index], slice, :up)
+      }
+    }
 
     edit labor = @jobs.get_or_insert(operation.job, Labor {})
     if operation.attention is :setup {
@@ -88,13 +110,44 @@ fn Account.add_slice(edit self, slice: TimeSlice) {
   @paid_seconds += slice.period.paid_seconds()
 }
 
+fn Account.add_slices(edit self, sliced: [TimeSlice]) {
+  claim @paid_seconds == old @paid_seconds + sliced.sum(slice => slice.period.paid_seconds())
+  claim if every _, labor in old @jobs { labor.wages == 0 } {
+    every _, labor in @jobs { labor.wages == 0 }
+  }
+
+  claim every work: Work {
+    every job: Text {
+      work_due_in(sliced, work, job, :down)
+        <= seconds_charged(@jobs, work, job) - seconds_charged(old @jobs, work, job)
+        <= work_due_in(sliced, work, job, :up)
+    }
+  }
+
+  for slice in sliced { @add_slice(slice) }
+}
+
 fn Account.add_overtime(edit self, late: Overtime, scheduled_end: Time) {
+  claim succeeds or fails :amount_too_large
+  claim if succeeds {
+    (old @overtime).is_prefix_of(@overtime)
+      and are_lines_of(@overtime[(old @overtime).size..], late, scheduled_end, @machinist)
+  }
+
   seconds = late.charges.map(charge => charge.charged) + [late.idle]
   premium = money.price(seconds.sum(), @machinist.wage, @machinist.overtime_premium)
   cents = apportion(premium.units, seconds)
 
   @premium = money.add(@premium, premium)
+  spec first = (old @overtime).size
+  prove seconds.sum() == seconds_of(late)
   for index, charge in late.charges {
+    invariant @overtime.size == first + index and (old @overtime).is_prefix_of(@overtime)
+    invariant @overtime[first..].sum(line => line.premium.units) == cents[..index].sum()
+    invariant every i in 0..index {
+      is_line_of(@overtime[first + i], i, late, scheduled_end, premium.units)
+    }
+
     @overtime.push(OvertimeCharge {
       scheduled_end,
       job: charge.job,
@@ -117,13 +170,38 @@ fn Account.add_overtime(edit self, late: Overtime, scheduled_end: Time) {
 
 // The wages are rounded once and then shared, since rounding each job's part would lose cents.
 fn Account.share_wages(edit self) {
+  proved require @wages == 0, every _, labor in @jobs { labor.wages == 0 }
+  claim succeeds or fails :amount_too_large
+  claim if succeeds { has_fair_wages(self) }
+  claim every work: Work {
+    every job: Text {
+      seconds_charged(@jobs, work, job) == seconds_charged(old @jobs, work, job)
+    }
+  }
+
   wages = money.price(@paid_seconds, @machinist.wage)
   seconds = @jobs.values().map(labor => labor.setup_seconds + labor.tending_seconds)
   cents = apportion(wages.units, seconds + [@idle_seconds])
 
-  for index, job in @jobs.keys() { @jobs[job].wages += Money.units(cents[index]) }
+  for index, job in @jobs.keys() {
+    invariant @jobs.keys() == (old @jobs).keys()
+    invariant every i, name in (old @jobs).keys() {
+      @jobs.get(name) is some(now)
+        and now == Labor { ..(old @jobs).values()[i], wages: now.wages }
+        and now.wages.units == if i < index { cents[i] } else { 0 }
+    }
+
+    @jobs[job].wages += Money.units(cents[index])
+  }
+
   @idle_wages += Money.units(cents[seconds.size])
   @wages += wages
+}
+
+pub spec fn are_days_of(days: [Day], workdays: [Workday]) -> Bool {
+  days.size == workdays.size and every i, day in days {
+    day.shift == workdays[i].shift and are_slices_of(day.slices, day.shift, workdays[i].operations)
+  }
 }
 
 pub fn of_schedule(schedule: Schedule, rush_jobs: Set<Text>) -> Account {
@@ -135,13 +213,40 @@ pub fn of_schedule(schedule: Schedule, rush_jobs: Set<Text>) -> Account {
   spec is_possible = every day in schedule.workdays { has_possible_breaks(day.shift) }
   claim if is_possible { succeeds or fails :amount_too_large } else { fails }
 
+  claim if succeeds {
+    any history: History {
+      identical(history.rush_jobs, rush_jobs)
+        and are_days_of(history.days, schedule.workdays)
+        and history.explains(result)
+    }
+  }
+
   var account = Account { machinist: schedule.machinist }
-  for day in schedule.workdays {
+  spec var days: List<Day> = []
+  for index, day in schedule.workdays {
+    invariant account.paid_seconds
+      == schedule.workdays[..index].sum(done => done.shift.paid_seconds())
+    invariant are_days_of(days, schedule.workdays[..index])
+    invariant account.overtime == days.flat_map(done => done.lines)
+    invariant every done in days { done.follows_rules(schedule.machinist, rush_jobs) }
+
+    prove if is_possible { has_possible_breaks(day.shift) }
     sliced = slices.of_shift(day.shift, day.operations)
-    for slice in sliced { account.add_slice(slice) }
-    account.add_overtime(overtime.of_shift(sliced, rush_jobs), day.shift.scheduled_end)
+    account.add_slices(sliced)
+    late = overtime.of_shift(sliced, rush_jobs)
+    spec first_line = account.overtime.size
+    account.add_overtime(late, day.shift.scheduled_end)
+    spec days = days + [
+      Day {
+        shift: day.shift,
+        slices: sliced,
+        overtime: late,
+        lines: account.overtime[first_line..],
+      },
+    ]
   }
 
   account.share_wages()
+  prove History { days, rush_jobs }.explains(account)
   account
 }

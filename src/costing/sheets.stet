@@ -45,6 +45,10 @@ pub spec fn Shift.paid_seconds(self) -> Int {
   @clocked.end - @clocked.start - @breaks.sum(rest => rest.unpaid_seconds())
 }
 
+pub spec fn Sheet.is_rush(self, name: Text) -> Bool {
+  any job in @jobs { job.name == name and job.is_rush }
+}
+
 pub spec fn Sheet.shifts_of(self, machinist: Str) -> [Shift] {
   @shifts.filter(shift => shift.machinist == machinist)
 }

@@ -1,0 +1,144 @@
+// What a machinist's account has to hold, given their shifts and operations. The code can't call
+// any of this.
+import ./accounts { Account, Labor, OvertimeCharge }
+import ./attention { labor_due }
+import ./money { cents_for }
+import ./overtime { Overtime }
+import ./overtime_rules { is_overtime_of }
+import ./shares { Rounding, is_share }
+import ./sheets { Machinist, Operation, Sheet, Shift }
+import ./slices { TimeSlice, are_slices_of }
+
+pub spec type Work = setup | tending
+
+// The labor of one kind that some of a slice's operations give a job.
+pub spec fn work_due(
+  work: Work,
+  job: Text,
+  operations: [Operation],
+  slice: TimeSlice,
+  rounding: Rounding,
+) -> Int {
+  operations.sum(
+    operation => if operation.job == job and (operation.attention is :setup) == (work is :setup) {
+      labor_due(operation, slice, rounding)
+    } else {
+      0
+    }
+  )
+}
+
+// The line is for the charge at that index, or else for the idle time, and has its share of the
+// cents.
+pub spec fn is_line_of(
+  line: OvertimeCharge,
+  index: Int,
+  overtime: Overtime,
+  scheduled_end: Int,
+  cents: Int,
+) -> Bool {
+  line.scheduled_end == scheduled_end
+    and is_share(line.premium.units, cents, line.charged_seconds, seconds_of(overtime))
+    and if overtime.charges.get(index) is some(charge) {
+      line.job == charge.job
+        and line.worked_seconds == charge.worked
+        and line.charged_seconds == charge.charged
+    } else {
+      line.job is none
+        and line.worked_seconds == overtime.idle
+        and line.charged_seconds == overtime.idle
+    }
+}
+
+pub spec fn seconds_of(overtime: Overtime) -> Int {
+  overtime.charges.sum(charge => charge.charged) + overtime.idle
+}
+
+// A shift's premium is rounded once. It has a line for each charge, and then one for any idle time.
+pub spec fn are_lines_of(
+  lines: [OvertimeCharge],
+  overtime: Overtime,
+  scheduled_end: Int,
+  machinist: Machinist,
+) -> Bool {
+  cents = cents_for(seconds_of(overtime), machinist.wage, machinist.overtime_premium)
+  lines.size == overtime.charges.size + (if overtime.idle > 0 { 1 } else { 0 })
+    and lines.sum(line => line.premium.units) == cents
+    and every i, line in lines { is_line_of(line, i, overtime, scheduled_end, cents) }
+}
+
+// What's worked out for one shift. Of this, an account keeps only the lines.
+pub spec data Day {
+  shift: Shift,
+  slices: List<TimeSlice>,
+  overtime: Overtime,
+  lines: List<OvertimeCharge>,
+}
+
+pub spec fn Day.follows_rules(self, machinist: Machinist, rush_jobs: Set<Text>) -> Bool {
+  opaque
+
+  is_overtime_of(@overtime, @slices, rush_jobs)
+    and are_lines_of(@lines, @overtime, @shift.scheduled_end, machinist)
+}
+
+pub spec fn work_due_in(slices: [TimeSlice], work: Work, job: Text, rounding: Rounding) -> Int {
+  slices.sum(slice => work_due(work, job, slice.operations, slice, rounding))
+}
+
+pub spec fn seconds_charged(jobs: Map<Text, Labor>, work: Work, job: Text) -> Int {
+  labor = jobs.get(job) else return 0
+  match work {
+    :setup => labor.setup_seconds
+    :tending => labor.tending_seconds
+  }
+}
+
+pub spec fn has_work_of(jobs: Map<Text, Labor>, days: [Day], work: Work) -> Bool {
+  every job: Text {
+    days.sum(day => work_due_in(day.slices, work, job, :down))
+      <= seconds_charged(jobs, work, job)
+      <= days.sum(day => work_due_in(day.slices, work, job, :up))
+  }
+}
+
+// The wages are rounded once, and shared by the seconds.
+pub spec fn has_fair_wages(account: Account) -> Bool {
+  account.wages.units == cents_for(account.paid_seconds, account.machinist.wage, 100)
+    and every _, labor in account.jobs {
+      is_share(
+        labor.wages.units,
+        account.wages.units,
+        labor.setup_seconds + labor.tending_seconds,
+        account.paid_seconds,
+      )
+    }
+}
+
+pub spec data History { days: List<Day>, rush_jobs: Set<Text> }
+
+pub spec fn History.is_true_to(self, sheet: Sheet, machinist: Text) -> Bool {
+  (every name: Text { @rush_jobs.has(name) == sheet.is_rush(name) })
+    and is_permutation(@days.map(day => day.shift), sheet.shifts_of(machinist))
+    and every day in @days {
+      are_slices_of(day.slices, day.shift, sheet.operations_of(machinist))
+    }
+}
+
+pub spec fn History.explains(self, account: Account) -> Bool {
+  opaque
+
+  has_work_of(account.jobs, @days, :setup)
+    and has_work_of(account.jobs, @days, :tending)
+    and has_fair_wages(account)
+    and account.overtime == @days.flat_map(day => day.lines)
+    and every day in @days { day.follows_rules(account.machinist, @rush_jobs) }
+}
+
+pub spec fn follows_rules(account: Account, sheet: Sheet) -> Bool {
+  opaque
+
+  any history: History {
+    history.is_true_to(sheet, account.machinist.name) and history.explains(account)
+  }
+}
