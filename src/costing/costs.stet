@@ -1,5 +1,7 @@
 // The library's entry point: `of_sheet` works out what each prototype cost.
-import ./accounts { Account, Labor, premium_cents }
+import ./account_rules { History, follows_rules }
+import ./slices { are_slices_of, others_change_nothing }
+import ./accounts { are_days_of, Account, Labor, premium_cents }
 import ./money
 import ./periods { has_possible_breaks }
 import ./schedules { Schedule, can_be_scheduled }
@@ -104,6 +106,31 @@ proof fn schedules_have_the_shifts(sheet: Sheet, scheduled: [Schedule]) {
   }
 }
 
+proof fn history_is_the_sheets(history: History, schedule: Schedule, sheet: Sheet) {
+  spec name = schedule.machinist.name
+
+  require schedule.is_made_of(sheet.shifts_of(name), sheet.operations_of(name))
+  require are_days_of(history.days, schedule.workdays)
+  require every job: Text { history.rush_jobs.has(job) == sheet.is_rush(job) }
+
+  claim history.is_true_to(sheet, name)
+
+  prove history.days.map(day => day.shift) == schedule.workdays.map(day => day.shift)
+  prove every i, day in history.days {
+    are_slices_of(day.slices, day.shift, sheet.operations_of(name))
+  } by {
+    prove every slice in day.slices { slice.is_cut_from(day.shift, sheet.operations_of(name)) } by {
+      others_change_nothing(
+        slice,
+        day.shift.scheduled_end,
+        schedule.workdays[i].operations,
+        sheet.operations_of(name),
+        day.shift.clocked,
+      )
+    }
+  }
+}
+
 fn accounts_for(sheet: Sheet) -> List<Account> {
   claim if succeeds {
     result.size == sheet.machinists.size and every i, machinist in sheet.machinists {
@@ -113,10 +140,24 @@ fn accounts_for(sheet: Sheet) -> List<Account> {
   }
 
   claim if is_possible(sheet) { succeeds or fails :amount_too_large } else { fails }
+  claim if succeeds {
+    every account in result { follows_rules(account, sheet) }
+  }
 
   rush_jobs = Set.of(sheet.jobs.filter(job => job.is_rush).map(job => job.name))
+  prove every job: Text { rush_jobs.has(job) == sheet.is_rush(job) }
   scheduled = schedules.of_sheet(sheet)
   proof schedules_have_the_shifts(sheet, scheduled)
+  prove every schedule in scheduled {
+    every history: History {
+      if identical(history.rush_jobs, rush_jobs) and are_days_of(history.days, schedule.workdays) {
+        history.is_true_to(sheet, schedule.machinist.name)
+      }
+    }
+  } by {
+    history_is_the_sheets(history, schedule, sheet)
+  }
+
   scheduled.map(schedule => accounts.of_schedule(schedule, rush_jobs))
 }
 
@@ -226,6 +267,11 @@ pub fn of_sheet(sheet: Sheet) -> Report {
             + account.idle_seconds
           == sheet.paid_seconds(account.machinist.name)
     }
+  }
+
+  // Each machinist's labor, overtime and pay are shared as the rules say, for the sheet's slices.
+  claim if succeeds {
+    every account in result.accounts { follows_rules(account, sheet) }
   }
 
   // The prototypes and the idle time account for every paid second, every cent of pay and the
