@@ -1,7 +1,7 @@
 // What a machinist's account has to hold, given their shifts and operations. The code can't call
 // any of this.
 import ./accounts { Account, Labor, OvertimeCharge }
-import ./attention { labor_due }
+import ./attention { call_of, labor_due }
 import ./money { cents_for }
 import ./overtime { Overtime }
 import ./overtime_rules { is_overtime_of }
@@ -102,6 +102,23 @@ pub spec fn has_work_of(jobs: Map<Text, Labor>, days: [Day], work: Work) -> Bool
   }
 }
 
+// How long a job had someone tending it in a slice, however many machines it ran on.
+pub spec fn seconds_tended(job: Text, slice: TimeSlice) -> Int {
+  is_tended = any operation in slice.operations {
+    operation.job == job and operation.attention is :tending(_) and call_of(operation, slice) > 0
+  }
+
+  if is_tended { slice.period.span.seconds() } else { 0 }
+}
+
+// Rounding each of a job's shares up never gives it more than the time that it was tended.
+pub spec fn has_no_extra_tending(jobs: Map<Text, Labor>, days: [Day]) -> Bool {
+  every job: Text {
+    seconds_charged(jobs, :tending, job)
+      <= days.sum(day => day.slices.sum(slice => seconds_tended(job, slice)))
+  }
+}
+
 // The wages are rounded once, and shared by the seconds.
 pub spec fn has_fair_wages(account: Account) -> Bool {
   account.wages.units == cents_for(account.paid_seconds, account.machinist.wage, 100)
@@ -130,6 +147,7 @@ pub spec fn History.explains(self, account: Account) -> Bool {
 
   has_work_of(account.jobs, @days, :setup)
     and has_work_of(account.jobs, @days, :tending)
+    and has_no_extra_tending(account.jobs, @days)
     and has_fair_wages(account)
     and account.overtime == @days.flat_map(day => day.lines)
     and every day in @days { day.follows_rules(account.machinist, @rush_jobs) }

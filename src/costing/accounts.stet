@@ -1,7 +1,7 @@
 // Adds up where one machinist's paid time went, and what it cost.
 import ./account_rules {
-  Day, History, Work, are_lines_of, has_fair_wages, has_work_of, is_line_of, seconds_of,
-  seconds_charged, work_due, work_due_in,
+  Day, History, Work, are_lines_of, has_fair_wages, has_no_extra_tending, has_work_of,
+  seconds_tended, is_line_of, seconds_of, seconds_charged, work_due, work_due_in,
 }
 import ./attention
 import ./money
@@ -83,6 +83,11 @@ fn Account.add_slice(edit self, slice: TimeSlice) {
     }
   }
 
+  claim every job: Text {
+    seconds_charged(@jobs, :tending, job) - seconds_charged(old @jobs, :tending, job)
+      <= seconds_tended(job, slice)
+  }
+
   demands = attention.demands(slice)
   division = attention.divide(slice)
   for index, operation in slice.operations {
@@ -95,6 +100,11 @@ fn Account.add_slice(edit self, slice: TimeSlice) {
           <= seconds_charged(@jobs, work, job) - seconds_charged(old @jobs, work, job)
           <= work_due(work, job, slice.operations[..index], slice, :up)
       }
+    }
+
+    invariant every job: Text {
+      seconds_charged(@jobs, :tending, job) - seconds_charged(old @jobs, :tending, job)
+        <= if seconds_tended(job, slice) > 0 { division.labor[..index].sum() } else { 0 }
     }
 
     edit labor = @jobs.get_or_insert(operation.job, Labor {})
@@ -122,6 +132,11 @@ fn Account.add_slices(edit self, sliced: [TimeSlice]) {
         <= seconds_charged(@jobs, work, job) - seconds_charged(old @jobs, work, job)
         <= work_due_in(sliced, work, job, :up)
     }
+  }
+
+  claim every job: Text {
+    seconds_charged(@jobs, :tending, job) - seconds_charged(old @jobs, :tending, job)
+      <= sliced.sum(slice => seconds_tended(job, slice))
   }
 
   for slice in sliced { @add_slice(slice) }
@@ -227,6 +242,7 @@ pub fn of_schedule(schedule: Schedule, rush_jobs: Set<Text>) -> Account {
     invariant account.paid_seconds
       == schedule.workdays[..index].sum(done => done.shift.paid_seconds())
     invariant are_days_of(days, schedule.workdays[..index])
+    invariant has_no_extra_tending(account.jobs, days)
     invariant account.overtime == days.flat_map(done => done.lines)
     invariant every done in days { done.follows_rules(schedule.machinist, rush_jobs) }
 

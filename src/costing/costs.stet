@@ -4,6 +4,7 @@ import ./slices { are_slices_of, others_change_nothing }
 import ./accounts { are_days_of, Account, Labor, premium_cents }
 import ./money
 import ./periods { has_possible_breaks }
+import ./promises
 import ./schedules { Schedule, can_be_scheduled }
 import ./sheets { Job, Money, Operation, Sheet }
 
@@ -274,6 +275,11 @@ pub fn of_sheet(sheet: Sheet) -> Report {
     every account in result.accounts { follows_rules(account, sheet) }
   }
 
+  // Counted second by second, no job is charged for time that it can't have taken.
+  claim if succeeds {
+    every account in result.accounts { promises.are_kept(account, sheet) }
+  }
+
   // The prototypes and the idle time account for every paid second, every cent of pay and the
   // total.
   claim if succeeds {
@@ -305,6 +311,10 @@ pub fn of_sheet(sheet: Sheet) -> Report {
   }
 
   staff = accounts_for(sheet)
+  prove every account in staff { promises.are_kept(account, sheet) } by {
+    promises.follow_from_rules(account, sheet)
+  }
+
   rates = Map.of(sheet.machines, machine => (machine.name, machine.rate))
   prices = sheet.operations.map(
     operation => money.price(operation.span.seconds(), rates[operation.machine])

@@ -3,7 +3,7 @@ import ./attention { all_calls, call_of }
 import ./late_work { LateWork }
 import ./overtime_rules {
   Findings, are_delays_left, are_settled, is_overtime_of, crowding, delay_after, delay_gained,
-  idle_overtime, is_overtime_worked, paid_overtime, stay_due,
+  idle_overtime, is_overtime_worked, paid_overtime, seconds_running, stay_due,
 }
 import ./shares { apportion, is_share }
 import ./sheets { whole_attention }
@@ -19,14 +19,6 @@ pub data Charge { job: Text, worked: Int, charged: Int }
 
 // `idle` is the overtime in which no job needed the machinist.
 pub data Overtime { charges: List<Charge>, idle: Int }
-
-// How long a job ran in a slice, if the machinist was on duty and the shift hadn't ended.
-spec fn seconds_running(job: Text, slice: TimeSlice) -> Int {
-  counts = slice.period.duty is :on_duty
-    and not slice.is_overtime
-    and slice.operations.any(operation => operation.job == job)
-  if counts { slice.period.span.end - slice.period.span.start } else { 0 }
-}
 
 // Returns what a slice on duty adds to each rush job's delay. A job that's in the way gains the
 // whole slice, once. Any other gains its labor, if the machinist had no attention to spare.

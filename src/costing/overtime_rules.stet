@@ -184,9 +184,25 @@ pub spec fn Findings.explain(
     and are_settled(charges, @worked, @delays, rush_jobs)
 }
 
+// How long a job ran in a slice, if the machinist was on duty and the shift hadn't ended.
+pub spec fn seconds_running(job: Text, slice: TimeSlice) -> Int {
+  counts = slice.period.duty is :on_duty
+    and not slice.is_overtime
+    and slice.operations.any(operation => operation.job == job)
+  if counts { slice.period.span.end - slice.period.span.start } else { 0 }
+}
+
 pub spec fn is_overtime_of(overtime: Overtime, slices: [TimeSlice], rush_jobs: Set<Text>) -> Bool {
   opaque
 
   overtime.idle == idle_overtime(slices)
+    and (every charge in overtime.charges {
+      charge.charged - charge.worked
+        <= if rush_jobs.has(charge.job) {
+          slices.sum(slice => seconds_running(charge.job, slice))
+        } else {
+          0
+        }
+    })
     and any findings: Findings { findings.explain(overtime.charges, slices, rush_jobs) }
 }

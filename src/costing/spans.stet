@@ -14,6 +14,8 @@ pub fn Span.seconds_shared_with(self, other: Span) -> Int {
   max(min(@end, other.end) - max(@start, other.start), 0)
 }
 
+pub spec fn Span.covers(self, time: Int) -> Bool { @start <= time < @end }
+
 pub spec fn Span.overlaps(self, other: Span) -> Bool { @start < other.end and other.start < @end }
 
 pub spec fn Span.is_within(self, other: Span) -> Bool {

@@ -1,0 +1,72 @@
+// The harms that a report must never do, stated second by second from the sheet. They don't depend
+// on how a shift is sliced or shared, so they're also a check on account_rules and overtime_rules.
+part promise_proofs
+
+import ./accounts { Account, OvertimeCharge }
+import ./sheets { Operation, Sheet, Shift }
+
+pub spec type Activity = setting_up(Text) | tending(Text) | running_before_end(Text) | paid_overtime
+
+// The operations are those of the shift's machinist.
+spec fn Activity.happens_at(self, time: Int, shift: Shift, operations: [Operation]) -> Bool {
+  running = operations.filter(operation => operation.span.covers(time))
+  is_on_duty = not shift.breaks.any(rest => rest.span.covers(time))
+  match self {
+    :setting_up(job) => is_on_duty
+      and running.any(operation => operation.job == job and operation.attention is :setup)
+    :tending(job) => is_on_duty
+      and running.any(operation => operation.job == job and operation.attention is :tending(_))
+      and not running.any(operation => operation.attention is :setup)
+    :running_before_end(job) =>
+      is_on_duty and time < shift.scheduled_end and running.any(operation => operation.job == job)
+    :paid_overtime => time >= shift.scheduled_end
+      and not shift.breaks.any(rest => rest.span.covers(time) and not rest.is_paid)
+  }
+}
+
+spec fn Activity.seconds_in(self, shift: Shift, operations: [Operation]) -> Int {
+  range_list(shift.clocked.start, shift.clocked.end)
+    .count(time => @happens_at(time, shift, operations))
+}
+
+spec fn seconds_spent(activity: Activity, machinist: Text, sheet: Sheet) -> Int {
+  sheet.shifts_of(machinist)
+    .sum(shift => activity.seconds_in(shift, sheet.operations_of(machinist)))
+}
+
+spec fn paid_for_others(job: Text, lines: [OvertimeCharge]) -> Int {
+  lines.sum(line => if line.job == job {
+    max(line.charged_seconds - line.worked_seconds, 0)
+  } else {
+    0
+  })
+}
+
+spec fn are_kept_for(job: Text, account: Account, sheet: Sheet) -> Bool {
+  who = account.machinist.name
+  labor = account.labor_on(job)
+
+  // It pays for each second of its setups, in full.
+  has_whole_setups = labor.setup_seconds == seconds_spent(:setting_up(job), who, sheet)
+
+  // It doesn't pay for another job's setup, for unattended running, for a break or for the night.
+  has_no_extra_labor = labor.tending_seconds <= seconds_spent(:tending(job), who, sheet)
+
+  // Only a rush job pays for others' overtime, and for no longer than it ran before a shift's end.
+  most_blame = if sheet.is_rush(job) {
+    seconds_spent(:running_before_end(job), who, sheet)
+  } else {
+    0
+  }
+
+  has_whole_setups and has_no_extra_labor and paid_for_others(job, account.overtime) <= most_blame
+}
+
+pub spec fn are_kept(account: Account, sheet: Sheet) -> Bool {
+  opaque
+
+  // Each paid second after a shift's end is charged once.
+  account.overtime.sum(line => line.charged_seconds)
+      == seconds_spent(:paid_overtime, account.machinist.name, sheet)
+    and every job: Text { are_kept_for(job, account, sheet) }
+}
