@@ -6,7 +6,7 @@ import ./money
 import ./periods { has_possible_breaks }
 import ./promises
 import ./schedules { Schedule, can_be_scheduled }
-import ./sheets { Job, Money, Operation, Sheet }
+import ./sheets { Job, Machine, Money, Operation, Sheet }
 
 // `machine_seconds` includes setups. `unattended_seconds` is the part of it that was spent cutting
 // with nobody tending, whether that was planned or the machinist was away or setting up.
@@ -80,6 +80,30 @@ spec fn Cost.is_charged_by(self, staff: [Account], job: Text) -> Bool {
     and @tending_seconds == staff.sum(account => account.labor_on(job).tending_seconds)
     and @wages.units == staff.sum(account => account.labor_on(job).wages.units)
     and @premium.units == staff.sum(account => premium_cents(account.overtime, job))
+}
+
+// A job's machine time is that of its operations, and each is priced at its own machine's rate.
+spec fn Cost.has_machines_of(
+  self,
+  job: Text,
+  operations: [Operation],
+  machines: [Machine],
+) -> Bool {
+  @machine_seconds == operations.sum(operation => if operation.job == job {
+    operation.span.seconds()
+  } else {
+    0
+  })
+    and @machines.units == operations.sum(operation => if operation.job == job {
+      machine_cents(operation, machines)
+    } else {
+      0
+    })
+}
+
+spec fn machine_cents(operation: Operation, machines: [Machine]) -> Int {
+  used = machines.first_where(machine => machine.name == operation.machine) else return 0
+  money.cents_for(operation.span.end - operation.span.start, used.rate, 100)
 }
 
 spec fn is_possible(sheet: Sheet) -> Bool {
@@ -162,6 +186,19 @@ fn accounts_for(sheet: Sheet) -> List<Account> {
   scheduled.map(schedule => accounts.of_schedule(schedule, rush_jobs))
 }
 
+fn machine_prices(sheet: Sheet) -> List<Money> {
+  proved require sheet.machines.all_distinct(machine => machine.name)
+  claim succeeds or fails :amount_too_large
+  claim if succeeds {
+    result.size == sheet.operations.size and every i, operation in sheet.operations {
+      result[i].units == machine_cents(operation, sheet.machines)
+    }
+  }
+
+  rates = Map.of(sheet.machines, machine => (machine.name, machine.rate))
+  sheet.operations.map(operation => money.price(operation.span.seconds(), rates[operation.machine]))
+}
+
 // A cut counts as unattended until `charge_labor` takes off the time that it was watched.
 fn Cost.charge_machine(edit self, operation: Operation, price: Money) {
   @machines += price
@@ -188,6 +225,8 @@ fn charge_labor(edit costs: Map<Text, Cost>, account: Account) {
       and cost.tending_seconds == was.tending_seconds + labor.tending_seconds
       and cost.wages.units == was.wages.units + labor.wages.units
       and cost.premium.units == was.premium.units + premium_cents(account.overtime, job)
+      and cost.machine_seconds == was.machine_seconds
+      and cost.machines == was.machines
   }
 
   spec entries = account.jobs.entry_list()
@@ -207,6 +246,8 @@ fn charge_labor(edit costs: Map<Text, Cost>, account: Account) {
         and now.tending_seconds == was.tending_seconds + added.tending_seconds
         and now.wages.units == was.wages.units + added.wages.units
         and now.premium == was.premium
+        and now.machine_seconds == was.machine_seconds
+        and now.machines == was.machines
     }
 
     spec done += 1
@@ -292,7 +333,7 @@ pub fn of_sheet(sheet: Sheet) -> Report {
         == result.total.units
   }
 
-  // Each job is listed under its own prototype, with what the accounts charge to it.
+  // Each job is listed under its own prototype, with its machines and what the accounts charge it.
   claim if succeeds {
     every job in sheet.jobs {
       any prototype in result.prototypes {
@@ -306,6 +347,7 @@ pub fn of_sheet(sheet: Sheet) -> Report {
       every line in prototype.jobs {
         line.job.prototype == prototype.name
           and line.cost.is_charged_by(result.accounts, line.job.name)
+          and line.cost.has_machines_of(line.job.name, sheet.operations, sheet.machines)
       }
     }
   }
@@ -315,10 +357,7 @@ pub fn of_sheet(sheet: Sheet) -> Report {
     promises.follow_from_rules(account, sheet)
   }
 
-  rates = Map.of(sheet.machines, machine => (machine.name, machine.rate))
-  prices = sheet.operations.map(
-    operation => money.price(operation.span.seconds(), rates[operation.machine])
-  )
+  prices = machine_prices(sheet)
 
   // Every other amount in the report is a part of this one, so none can overflow if this doesn't.
   var total: Money = 0
@@ -335,6 +374,9 @@ pub fn of_sheet(sheet: Sheet) -> Report {
     invariant costs.values().sum(cost => cost.machines.units)
       == prices[..index].sum(price => price.units)
     invariant every job, cost in costs { cost.is_charged_by([], job) }
+    invariant every job, cost in costs {
+      cost.has_machines_of(job, sheet.operations[..index], sheet.machines)
+    }
 
     costs[operation.job].charge_machine(operation, prices[index])
   }
@@ -347,6 +389,9 @@ pub fn of_sheet(sheet: Sheet) -> Report {
       == staff[..index].sum(done => done.paid_seconds - done.idle_seconds)
     invariant costs.values().sum(cost => cost.machines.units) == prices.sum(price => price.units)
     invariant every job, cost in costs { cost.is_charged_by(staff[..index], job) }
+    invariant every job, cost in costs {
+      cost.has_machines_of(job, sheet.operations, sheet.machines)
+    }
 
     charge_labor(edit costs, account)
   }

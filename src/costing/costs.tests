@@ -1,6 +1,7 @@
 import ./problems { Problem }
-import ./samples { day_shift, hour, shop, work }
+import ./samples { at, day_shift, hour, shop, work }
 import ./sheets { Shift }
+import ./spans { Span }
 
 test "a prototype adds up its jobs, across machinists and through the night" {
   shifts: List<Shift> = [day_shift(1700), Shift { ..day_shift(900), machinist: "Ben" }]
@@ -42,4 +43,19 @@ test "costs that only overflow together are refused" {
   var sheet = shop([], [work("Frame", 700, 800, :unattended), work("Crank", 700, 800, :unattended)])
   for edit machine in sheet.machines { machine.rate = 50_000_000_000_000_000 }
   expect of_sheet(sheet) fails Problem.amount_too_large
+}
+
+test "machine time counts to the second, and the lightest tending still isn't unattended" {
+  span = Span { start: at(1500) - 7, end: at(1500) + 11 }
+  cut = Operation { ..work("Spool", 1400, 1600, :tending(1)), span }
+  expect of_sheet(shop([day_shift()], [cut])).prototypes[0].cost()
+    == Cost { machine_seconds: 18, unattended_seconds: 11, machines: 0.30 }
+}
+
+test "prototypes and their jobs are listed once each, in the sheet's order" {
+  var sheet = shop([], [])
+  sheet.jobs.push(Job { name: "Drag", prototype: "Tarpon" })
+  listed =
+    of_sheet(sheet).prototypes.map(prototype => prototype.jobs.map(line => line.job.name).join(" "))
+  expect listed.join(", ") == "Spool Drag, Frame Crank"
 }

@@ -44,8 +44,6 @@ proof fn nothing_changes_in(
   running = operations.filter(operation => operation.span.covers(time))
   prove every operation in running { slice.operations.has(operation) }
   prove every operation in slice.operations { running.has(operation) }
-  prove (slice.period.duty is :unpaid_break)
-    == shift.breaks.any(rest => rest.span.covers(time) and not rest.is_paid)
 }
 
 proof fn count_by_slices(
