@@ -92,3 +92,10 @@ test "nothing is made up while the late job itself cuts unattended" {
   ])
   expect overtime_lines(report) == spool_pays
 }
+
+test "a single second of pushed work is named as such" {
+  var spool = on("Mill", "Spool", 1459, 1500, :unattended)
+  spool.span.start += 59
+  expect overtime_lines(report_of([spool, frames_late_setup()]))
+    == ["Frame was pushed 2:00:00 1:59:59 36.00", "Spool pushed others 0:00:00 0:00:01 0.00"]
+}

@@ -1,6 +1,7 @@
-import ./samples { coffee, day_shift, hour, lunch, minute, on, work }
-import ./sheets { Operation, Shift }
+import ./samples { at, coffee, day_shift, hour, lunch, minute, on, work }
+import ./sheets { Break, Operation, Shift }
 import ./slices as slicing
+import ./spans { Span }
 
 // Spool and Drag are the rush jobs.
 fn overtime_in(shift: Shift, operations: [Operation]) -> Overtime {
@@ -51,6 +52,29 @@ test "a free stretch is shared by the delays, however many unattended cuts slice
   cuts = List.filled_by(each(0, 1, 35), i => work("Crank", 810 + i, 811 + i, :unattended))
   day = rush + cuts + [work("Frame", 845, 1700, :setup)]
   expect minutes_charged(day) == "Drag 30, Frame 85, Spool 5"
+}
+
+test "free time is shared by the delays as they stand when it comes" {
+  day = [
+    work("Spool", 700, 800, :setup),
+    work("Drag", 830, 930, :setup),
+    work("Frame", 1015, 1700, :setup),
+  ]
+  expect minutes_charged(day) == "Drag 30, Frame 75, Spool 15"
+}
+
+// Shared together, the two free seconds would make up one for each job.
+test "a break ends a free stretch, so each side of it is rounded by itself" {
+  rest = Break { span: Span { start: at(730) + 1, end: at(800) - 1 }, is_paid: each(false, true) }
+  day = [
+    work("Spool", 700, 710, :setup),
+    work("Drag", 710, 730, :setup),
+    work("Frame", 800, 1700, :setup),
+  ]
+  expect overtime_in(day_shift(1700, [rest]), day).charges[1..] == [
+    Charge { job: "Spool", worked: 0, charged: 10 * minute },
+    Charge { job: "Drag", worked: 0, charged: 20 * minute - 2 },
+  ]
 }
 
 test "a rush job on its own machine that left attention to spare pushed nothing" {
