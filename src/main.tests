@@ -23,6 +23,9 @@ test "the report says why each premium is charged" with scenarios {
     lingering =
       run_command("", input: example.replace(`17:00"`, `17:00", "clock_out": "2027-01-07 18:00"`))
     expect lingering.stdout.ends_with("(shop)  idle           1:00:00  1:00:00    28.50\n")
+    expect lingering.stdout.contains(
+      "\nBen        2:48:00  2:12:00   5:00:00   1:00:00  142.50    28.50\n"
+    )
 
     on_time = run_command("", input: example.replace("15:30", "17:30"))
     expect on_time.stdout.ends_with("\nNo overtime.\n")

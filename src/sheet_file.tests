@@ -56,3 +56,23 @@ test "a misspelled field or a number out of range is reported with its place" {
   expect complaint("36.00", each("-1", "36.001")).starts_with(`"machinists[0].wage": `)
   expect complaint(": 25", each(": 0", ": 101")).starts_with(`"operations[1].attention.tending": `)
 }
+
+test "a machinist who clocks out early keeps the scheduled end, and isn't clocked in until then" {
+  shift =
+    read(example.replace(`out": "2027-01-07 17:30`, `out": "2027-01-07 14:30`)).sheet.shifts[0]
+  expect shift.clocked.seconds() == 27_000 and shift.scheduled_end - shift.clocked.end == 3600
+}
+
+test "a number at either end of its range is read" {
+  expect complaint(each("36.00", "55.00", "100"), "0") == "nothing"
+  expect complaint(": 25", each(": 1", ": 100")) == "nothing"
+}
+
+test "a negative rate or premium is refused" {
+  expect complaint("55.00", "-0.01").starts_with(`"machines[1].rate": `)
+  expect complaint("100", "-1").starts_with(`"machinists[1].overtime_premium": `)
+}
+
+test "a break has to say whether it's paid" {
+  expect complaint(`, "paid": true`, "").starts_with(`"shifts[0].breaks[0]`)
+}

@@ -23,3 +23,8 @@ test "a time needs a real date, a time of day and whole seconds" {
   text = each("", "15:30", "2027-01-07", "2027-02-30 07:00", "2027-01-07 07:00:00.5")
   expect read(text, denver()) fails BadTime.unreadable
 }
+
+test "a time is refused if it's a fraction of a millisecond off, or after the year 9999 in UTC" {
+  text = each("2027-01-07 07:00:00.0001", "9999-12-31 17:00")
+  expect read(text, denver()) fails BadTime.unreadable
+}

@@ -29,5 +29,12 @@ expect_text err 'Ana has two setups at 2027-01-07 08:30'
 expect_exit 2 "$PROGRAM" missing
 expect_text err 'no such file or folder'
 
+expect_exit 2 "$PROGRAM" --weekly
+expect_text err 'unknown option --weekly'
+
+# A descriptor that's only open for reading can't be written on any system.
+expect_exit 3 sh -c '"$0" "$1" 1< /dev/null' "$PROGRAM" "$examples/thursday.json"
+expect_text err 'the output is incomplete'
+
 expect_exit 0 "$PROGRAM" --help
 expect_text out usage
