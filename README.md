@@ -53,8 +53,8 @@ needs an offset, as in `2027-11-07 01:30-06:00`. For a call-in that's all overti
 `end` equal to its `start`, and give a `clock_out`.
 
 A sheet is refused if a name is unknown or listed twice, a machine has two operations at once, a
-machinist has two shifts, breaks or setups at once, a break or a setup isn't within one shift, or a
-setup is all within a break.
+machinist has two shifts, breaks or setups at once, a shift ends before it starts, a break or a setup
+isn't within one shift, or a setup is all within a break.
 
 ## How time is shared
 Each shift is sliced wherever anything starts or stops. Each slice is then shared by `attention`:

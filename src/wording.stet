@@ -116,6 +116,8 @@ pub fn of_problem(problem: Problem, shop_zone: Zone) -> Text {
     :breaks_overlap(who, at) => "{who} has two breaks at {show(at, shop_zone)}"
     :setups_overlap(who, at) => "{who} has two setups at {show(at, shop_zone)}"
     :machine_double_booked(machine, at) => "{machine} has two operations at {show(at, shop_zone)}"
+    :shift_ends_before_start(who, at) =>
+      "{who}'s shift at {show(at, shop_zone)} ends before it starts"
     :break_outside_shift(who, at) => "{who}'s break at {show(at, shop_zone)} isn't within its shift"
     :setup_outside_shift(who, at) => "{who}'s setup at {show(at, shop_zone)} isn't within one shift"
     :setup_inside_break(who, at) => "{who}'s setup at {show(at, shop_zone)} is all within a break"

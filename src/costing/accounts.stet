@@ -6,7 +6,7 @@ import ./account_rules {
 import ./attention
 import ./money
 import ./overtime { Overtime }
-import ./periods { has_possible_breaks }
+import ./periods { is_possible_shift }
 import ./schedules { Schedule, Workday }
 import ./shares { apportion }
 import ./sheets { Machinist, Money }
@@ -225,7 +225,7 @@ pub fn of_schedule(schedule: Schedule, rush_jobs: Set<Text>) -> Account {
       and result.paid_seconds == schedule.workdays.sum(day => day.shift.paid_seconds())
   }
 
-  spec is_possible = every day in schedule.workdays { has_possible_breaks(day.shift) }
+  spec is_possible = every day in schedule.workdays { is_possible_shift(day.shift) }
   claim if is_possible { succeeds or fails :amount_too_large } else { fails }
 
   claim if succeeds {
@@ -246,7 +246,7 @@ pub fn of_schedule(schedule: Schedule, rush_jobs: Set<Text>) -> Account {
     invariant account.overtime == days.flat_map(done => done.lines)
     invariant every done in days { done.follows_rules(schedule.machinist, rush_jobs) }
 
-    prove if is_possible { has_possible_breaks(day.shift) }
+    prove if is_possible { is_possible_shift(day.shift) }
     sliced = slices.of_shift(day.shift, day.operations)
     account.add_slices(sliced)
     late = overtime.of_shift(sliced, rush_jobs)

@@ -3,7 +3,7 @@ import ./account_rules { History, follows_rules }
 import ./slices { are_slices_of, others_change_nothing }
 import ./accounts { are_days_of, Account, Labor, premium_cents }
 import ./money
-import ./periods { has_possible_breaks }
+import ./periods { is_possible_shift }
 import ./promises
 import ./schedules { Schedule, can_be_scheduled }
 import ./sheets { Job, Machine, Money, Operation, Sheet }
@@ -107,7 +107,7 @@ spec fn machine_cents(operation: Operation, machines: [Machine]) -> Int {
 }
 
 spec fn is_possible(sheet: Sheet) -> Bool {
-  can_be_scheduled(sheet) and every shift in sheet.shifts { has_possible_breaks(shift) }
+  can_be_scheduled(sheet) and every shift in sheet.shifts { is_possible_shift(shift) }
 }
 
 proof fn schedules_have_the_shifts(sheet: Sheet, scheduled: [Schedule]) {

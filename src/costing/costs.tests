@@ -59,3 +59,8 @@ test "prototypes and their jobs are listed once each, in the sheet's order" {
     of_sheet(sheet).prototypes.map(prototype => prototype.jobs.map(line => line.job.name).join(" "))
   expect listed.join(", ") == "Spool Drag, Frame Crank"
 }
+
+test "a shift that ends before it starts is refused, and not costed as all overtime" {
+  sheet = shop([Shift { ..day_shift(), scheduled_end: at(700) - each(1, 16 * hour) }], [])
+  expect of_sheet(sheet) fails Problem.shift_ends_before_start("Ana", at(700))
+}

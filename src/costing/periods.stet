@@ -26,13 +26,14 @@ pub spec fn duty_changes_at(time: Int, shift: Shift) -> Bool {
   time == shift.clocked.end or any rest in shift.breaks { rest.span.has_edge(time) }
 }
 
-pub spec fn has_possible_breaks(shift: Shift) -> Bool {
-  are_apart(shift.breaks.map(rest => rest.span))
+pub spec fn is_possible_shift(shift: Shift) -> Bool {
+  shift.clocked.start <= shift.scheduled_end
+    and are_apart(shift.breaks.map(rest => rest.span))
     and every rest in shift.breaks { rest.span.is_within(shift.clocked) }
 }
 
 pub fn of_shift(shift: Shift) -> List<Period> {
-  claim succeeds == has_possible_breaks(shift)
+  claim succeeds == is_possible_shift(shift)
   claim if succeeds {
     result.sum(period => period.paid_seconds()) == shift.paid_seconds()
   }
@@ -45,6 +46,11 @@ pub fn of_shift(shift: Shift) -> List<Period> {
     every period in result {
       period.is_true_to(shift) and duty_changes_at(period.span.end, shift)
     }
+  }
+
+  // An end with the wrong date would otherwise make the whole shift overtime.
+  if shift.scheduled_end < shift.clocked.start {
+    fail Problem.shift_ends_before_start(shift.machinist, shift.clocked.start)
   }
 
   breaks = shift.breaks.sorted_by(rest => rest.span.start)

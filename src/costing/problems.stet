@@ -7,6 +7,7 @@ pub type Problem =
   | listed_twice(kind: Kind, name: Text)
   | not_listed(kind: Kind, name: Text)
   | shifts_overlap(machinist: Text, at: Time)
+  | shift_ends_before_start(machinist: Text, at: Time)
   | break_outside_shift(machinist: Text, at: Time)
   | breaks_overlap(machinist: Text, at: Time)
   | setups_overlap(machinist: Text, at: Time)

@@ -6,7 +6,7 @@ import ./account_rules {
 }
 import ./attention { all_calls, call_of }
 import ./overtime_rules { paid_overtime, seconds_running }
-import ./periods { has_possible_breaks }
+import ./periods { is_possible_shift }
 import ./shares { Rounding }
 import ./sheets { Machinist, setup_spans }
 import ./slices { TimeSlice, are_slices_of, overlapping }
@@ -36,7 +36,7 @@ proof fn nothing_changes_in(
   operations: [Operation],
 ) {
   require slice.is_cut_from(shift, operations),
-    has_possible_breaks(shift),
+    is_possible_shift(shift),
     slice.period.span.covers(time)
   claim activity.seconds_in_slice(slice)
     == if activity.happens_at(time, shift, operations) { slice.period.span.seconds() } else { 0 }
@@ -54,7 +54,7 @@ proof fn count_by_slices(
   operations: [Operation],
 ) {
   require are_slices_of(slices, shift, operations),
-    has_possible_breaks(shift),
+    is_possible_shift(shift),
     0 < count <= slices.size
   decreases count
   claim range_list(shift.clocked.start, slices[count - 1].period.span.end)
@@ -77,7 +77,7 @@ proof fn count_by_slices(
 }
 
 proof fn count_by_days(activity: Activity, history: History, who: Text, sheet: Sheet) {
-  require history.is_true_to(sheet, who), every shift in sheet.shifts { has_possible_breaks(shift) }
+  require history.is_true_to(sheet, who), every shift in sheet.shifts { is_possible_shift(shift) }
   claim seconds_spent(activity, who, sheet)
     == history.days.sum(day => day.slices.sum(slice => activity.seconds_in_slice(slice)))
 
@@ -161,7 +161,7 @@ spec fn is_history_of(history: History, account: Account, sheet: Sheet) -> Bool 
   history.is_true_to(sheet, who)
     and history.explains(account)
     and are_apart(setup_spans(sheet.operations_of(who)))
-    and every shift in sheet.shifts { has_possible_breaks(shift) }
+    and every shift in sheet.shifts { is_possible_shift(shift) }
 }
 
 proof fn setups_are_whole(job: Text, history: History, account: Account, sheet: Sheet) {
@@ -288,7 +288,7 @@ pub proof fn follow_from_rules(account: Account, sheet: Sheet) {
 
   require follows_rules(account, sheet)
   require are_apart(setup_spans(sheet.operations_of(who))),
-    every shift in sheet.shifts { has_possible_breaks(shift) }
+    every shift in sheet.shifts { is_possible_shift(shift) }
 
   claim are_kept(account, sheet)
 

@@ -54,7 +54,7 @@ spec fn can_be_worked(shifts: [Shift], operations: [Operation]) -> Bool {
     }
 }
 
-// All that makes a sheet possible, apart from where its breaks fall.
+// All that makes a sheet possible, apart from each shift's own end and breaks.
 pub spec fn can_be_scheduled(sheet: Sheet) -> Bool {
   has_known_names(sheet)
     and are_booked_apart(sheet.operations)

@@ -162,7 +162,7 @@ fn of_period(period: Period, scheduled_end: Time, operations: [Operation]) -> Li
 // The operations have to be this machinist's.
 pub fn of_shift(shift: Shift, operations: [Operation]) -> List<TimeSlice> {
   proved require are_sorted_by_start(operations)
-  claim succeeds == periods.has_possible_breaks(shift)
+  claim succeeds == periods.is_possible_shift(shift)
   claim if succeeds { are_slices_of(result, shift, operations) }
   claim if succeeds {
     result.sum(slice => slice.period.paid_seconds()) == shift.paid_seconds()
