@@ -3,7 +3,7 @@ import ./attention { all_calls, call_of }
 import ./late_work { LateWork }
 import ./overtime_rules {
   Findings, are_delays_left, are_settled, is_overtime_of, crowding, delay_after, delay_gained,
-  idle_overtime, is_overtime_worked, paid_overtime, seconds_running, stay_due,
+  idle_overtime, is_overtime_worked, paid_overtime, most_delay, seconds_running, stay_due,
 }
 import ./shares { apportion, is_share }
 import ./sheets { whole_attention }
@@ -192,6 +192,10 @@ fn delays_at_shift_end(
   // move the blame between rush jobs just by starting or stopping.
   var delays = Map<Text, Int>(), free_seconds = 0
   for index, slice in slices {
+    invariant every job in rush_jobs {
+      (delays.get(job) else 0) <= most_delay(index, job, slices, late_jobs)
+    }
+
     invariant every job: Text {
       (delays.get(job) else 0) <= slices[..index].sum(earlier => seconds_running(job, earlier))
     }

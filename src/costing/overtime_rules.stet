@@ -123,8 +123,19 @@ pub spec fn delay_after(
   before + jobs.sum(job => delay_gained(job, slice, slices, late_jobs, rounding))
 }
 
+// The most delay that a rush job has gained in `count` slices, before any of it is made up.
+pub spec fn most_delay(count: Int, job: Text, slices: [TimeSlice], late_jobs: Set<Text>) -> Int {
+  require 0 <= count <= slices.size
+
+  slices[..count].sum(slice => if slice.is_overtime or slice.period.duty is not :on_duty {
+    0
+  } else {
+    delay_gained(job, slice, slices, late_jobs, :up)
+  })
+}
+
 // The rush jobs' delays add up to what's left at the shift's end. They share the free time, so each
-// has at least the delay that it would have had alone.
+// has at least the delay that it would have had alone, and at most what it gained.
 pub spec fn are_delays_left(
   delays: Map<Text, Int>,
   slices: [TimeSlice],
@@ -136,7 +147,9 @@ pub spec fn are_delays_left(
       <= delays.values().sum()
     and delays.values().sum() <= delay_after(slices.size, rush_jobs.keys(), slices, late_jobs, :up)
     and every job in rush_jobs {
-      delay_after(slices.size, [job], slices, late_jobs, :down) <= (delays.get(job) else 0)
+      delay_after(slices.size, [job], slices, late_jobs, :down)
+        <= (delays.get(job) else 0)
+        <= most_delay(slices.size, job, slices, late_jobs)
     }
 }
 
