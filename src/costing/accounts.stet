@@ -1,7 +1,7 @@
 // Adds up where one machinist's paid time went, and what it cost.
 import ./account_rules {
-  Day, History, Work, are_lines_of, has_fair_wages, has_no_extra_tending, has_work_of,
-  seconds_tended, is_line_of, seconds_of, seconds_charged, work_due, work_due_in,
+  Day, History, Work, are_lines_of, has_fair_wages, has_no_extra_tending, has_work_of, is_line_of,
+  seconds_charged, seconds_of, seconds_tended, work_due, work_due_in,
 }
 import ./attention
 import ./money

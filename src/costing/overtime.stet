@@ -1,9 +1,11 @@
 // Works out which jobs caused a shift's overtime.
+part overtime_proofs
+
 import ./attention { all_calls, call_of }
 import ./late_work { LateWork }
 import ./overtime_rules {
-  Findings, are_delays_left, are_settled, is_overtime_of, crowding, delay_after, delay_gained,
-  idle_overtime, is_overtime_worked, paid_overtime, most_delay, seconds_running, stay_due,
+  Findings, are_delays_left, are_settled, crowding, delay_after, delay_gained, idle_overtime,
+  is_overtime_of, is_overtime_worked, most_delay, paid_overtime, seconds_running, stay_due,
 }
 import ./shares { apportion, is_share }
 import ./sheets { whole_attention }
@@ -136,44 +138,6 @@ fn catch_up(edit delays: Map<Text, Int>, free_seconds: Size) {
 
   prove every _, seconds in delays { seconds >= 0 }
   delays.retain((_, seconds) => seconds > 0)
-}
-
-proof fn sum_by_keys(seconds: Map<Text, Int>, jobs: [Text]) {
-  require jobs.all_distinct(job => job)
-  require every job, _ in seconds { jobs.has(job) }
-  claim seconds.values().sum() == jobs.sum(job => seconds.get(job) else 0)
-
-  sum_by_rows_or_columns(
-    seconds.entry_list(),
-    jobs,
-    (entry, job) => if entry.key == job { entry.value } else { 0 },
-    entry => entry.value,
-    job => seconds.get(job) else 0,
-  )
-}
-
-proof fn gains_add_up(
-  before: Map<Text, Int>,
-  after: Map<Text, Int>,
-  slice: TimeSlice,
-  slices: [TimeSlice],
-  rush_jobs: Set<Text>,
-  late_jobs: Set<Text>,
-) {
-  require every job, _ in before { rush_jobs.has(job) }
-  require every job, _ in after { rush_jobs.has(job) }
-  require every job in rush_jobs {
-    delay_gained(job, slice, slices, late_jobs, :down)
-      <= (after.get(job) else 0) - (before.get(job) else 0)
-      <= delay_gained(job, slice, slices, late_jobs, :up)
-  }
-
-  claim rush_jobs.keys().sum(job => delay_gained(job, slice, slices, late_jobs, :down))
-    <= after.values().sum() - before.values().sum()
-    <= rush_jobs.keys().sum(job => delay_gained(job, slice, slices, late_jobs, :up))
-
-  sum_by_keys(before, rush_jobs.keys())
-  sum_by_keys(after, rush_jobs.keys())
 }
 
 fn delays_at_shift_end(

@@ -1,0 +1,50 @@
+// Lemmas for the claims in costs.stet.
+part of costs
+
+import ./slices { are_slices_of, others_change_nothing }
+
+proof fn schedules_have_the_shifts(sheet: Sheet, scheduled: [Schedule]) {
+  require every shift in sheet.shifts {
+    any machinist in sheet.machinists { machinist.name == shift.machinist }
+  }
+
+  require scheduled.size == sheet.machinists.size
+  require every i, machinist in sheet.machinists {
+    is_permutation(scheduled[i].workdays.map(day => day.shift), sheet.shifts_of(machinist.name))
+  }
+
+  claim every schedule in scheduled {
+    every day in schedule.workdays { sheet.shifts.has(day.shift) }
+  }
+
+  claim every shift in sheet.shifts {
+    any schedule in scheduled {
+      any day in schedule.workdays { day.shift == shift }
+    }
+  }
+}
+
+proof fn history_is_the_sheets(history: History, schedule: Schedule, sheet: Sheet) {
+  spec name = schedule.machinist.name
+
+  require schedule.is_made_of(sheet.shifts_of(name), sheet.operations_of(name))
+  require are_days_of(history.days, schedule.workdays)
+  require every job: Text { history.rush_jobs.has(job) == sheet.is_rush(job) }
+
+  claim history.is_true_to(sheet, name)
+
+  prove history.days.map(day => day.shift) == schedule.workdays.map(day => day.shift)
+  prove every i, day in history.days {
+    are_slices_of(day.slices, day.shift, sheet.operations_of(name))
+  } by {
+    prove every slice in day.slices { slice.is_cut_from(day.shift, sheet.operations_of(name)) } by {
+      others_change_nothing(
+        slice,
+        day.shift.scheduled_end,
+        schedule.workdays[i].operations,
+        sheet.operations_of(name),
+        day.shift.clocked,
+      )
+    }
+  }
+}
