@@ -22,7 +22,7 @@
 - Names are compared exactly, so "Mill 1" and "mill 1" are two machines.
 - A second that won't divide goes to the share with the largest remainder. In a tie within a slice,
   it goes to the operation that started first, then by the machine's name, and to idle time last.
-- Several rush jobs share each unbroken stretch of free time by their delays.
+- Several rush jobs share each unbroken stretch of free time by their delays. A break ends a stretch.
 - Several rush jobs share pushed overtime by their delays, and the ordinary jobs are relieved of it
   by their overtime. One rush job never pays for another's overtime.
 - Money is rounded half up to a cent: a machinist's wages once for the sheet, and their premium once

@@ -94,23 +94,49 @@ or fails with a `Problem`. [examples/library.stet](examples/library.stet) is a s
 from. The library reads no files and no clock.
 
 ## What's proved, and what's tested
-Proved, whenever the library returns an answer:
+These are proved of `costs.of_sheet`, for every sheet, whenever it returns a report or a refusal.
+
+**Time,** counted from the sheet (most of it is stated in src/costing/promises.stet):
 
 - Each machinist's job labor plus idle time equals their clocked seconds less unpaid breaks.
-- Within a slice, an unattended operation gets no labor, and no operation gets any during a break.
-  A setup on duty leaves none for tending or idling. Finding a slice's operations is only tested.
-- Each paid second in a shift's overtime slices is charged once. An ordinary job is charged for no
-  more overtime than was counted as its own, and a rush job for no less.
-- Given each job's overtime and delay, rush jobs take over as much ordinary overtime as their delays
-  explain, and none takes more than its delay. Measuring that overtime and delay is only tested.
-- Given the late jobs and a shift's slices, the operations found to be in the way are exactly those
-  that the rule above describes. Finding the late jobs is only tested.
-- No job pays for more of other jobs' overtime than the length of the slices that it ran in, on duty
-  before the shift's end.
-- The shares of a machinist's wages, and of their premium, add up to the cent.
+- A job's setup time is exactly the seconds that its setups ran while their machinist was on duty.
+- A job's tending time is at most the seconds in which it needed tending and its machinist was on
+  duty and not setting up. So it has none for unattended running, a setup, a break or the night.
+- Each paid second after a shift's end is charged once as overtime.
+- An ordinary job never pays for another's overtime. A rush job pays for no more of others' than the
+  time that it ran while the machinist was on duty before the shift's end.
 
-Only tested: the size of each tending share, where overtime begins, prices, adding shares up by job
-and prototype, which sheets are refused, reading the JSON and printing the report. The tests include
-a slow model of the time rules, run on generated sheets, and a sheet of 200,000 operations.
+**Shares** (account_rules.stet and overtime_rules.stet). Each share is proved to be its exact
+proportion, rounded either down or up. So a sum of shares may be off by a second for each of them.
 
-The ranges of rates and percentages, and amounts too large to count, are checked at run time.
+- Each shift is sliced just where something starts or stops, and each job's labor and overtime
+  worked follow "How time is shared".
+- The late jobs, the operations in the way and the free time are those described above, and the rush
+  jobs' delays add up to the delay that's left at the shift's end. Each has at least the delay that
+  it would have had with all the free time set against it, and at most the delay that it gained.
+- Rush jobs take over as much ordinary overtime as those delays explain. They share it by their
+  delays, and the late jobs are relieved of it by their overtime.
+
+**Money:**
+
+- Wages, each shift's premium and each operation's machine time are priced at the sheet's rates, to
+  the nearest cent. Wages and premiums are shared by the seconds charged, each share to a cent.
+- Each job is listed under its own prototype, with its own labor, premium and machine cost.
+- The prototypes' labor and premiums, with the idle cost, add up to what the machinists are paid.
+  With the machines, they add up to the report's total.
+
+**Refusals:** a sheet with any of the faults listed under "The sheet" is refused. The only refusal
+that another sheet can get is for an amount too large to count.
+
+Only tested:
+
+- Which share gets an odd second or cent, and that the order of shifts and operations doesn't matter.
+- Where each of several rush jobs' delays falls between its two limits. Sharing one free stretch by
+  their delays is proved, but finding those stretches isn't.
+- The Unattended column, the order of jobs and prototypes, and the reason that a refusal gives.
+- Reading the JSON and its times, printing the report, the exit codes and examples/library.stet.
+- That the library finishes without a panic.
+
+The tests include a slow model of the time rules, run on generated sheets, and a sheet of 200,000
+operations. The ranges of times, rates and percentages, that a span ends after it starts, and
+amounts too large to count, are checked at run time.
