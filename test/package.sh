@@ -17,3 +17,12 @@ stet add "$project/src/costing" shoptime/costs
 as_a_user "$project/examples/library.stet" > src/main.stet
 stet run src/main.stet > total
 echo 512.00 | diff - total
+
+# The command builds every part of a sheet, and prints every part of a report and every refusal. So
+# if it compiles here, a user can do all of that too.
+for file in "$project"/src/*.stet; do
+  as_a_user "$file" > "src/$(basename "$file")"
+done
+sed 's/may run nothing/may read args/' package.stet > limits
+mv limits package.stet
+stet check
