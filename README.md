@@ -93,6 +93,13 @@ Build a `Sheet` (src/costing/sheets.stet) and pass it to `costs.of_sheet`, which
 or fails with a `Problem`. [examples/library.stet](examples/library.stet) is a short program to start
 from. The library reads no files and no clock.
 
+To use it in another project, run this there, where DIR is this project's folder:
+
+    stet add DIR/src/costing shoptime/costs
+
+Then import `shoptime/costs`, and its types from `shoptime/costs/sheets`, `spans`, `accounts` and
+`problems`.
+
 ## What's proved, and what's tested
 These are proved of `costs.of_sheet`, for every sheet, whenever it returns a report or a refusal.
 

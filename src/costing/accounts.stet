@@ -1,4 +1,6 @@
 // Adds up where one machinist's paid time went, and what it cost.
+pub module
+
 import ./account_rules {
   Day, History, Work, are_lines_of, has_fair_wages, has_no_extra_tending, has_work_of, is_line_of,
   seconds_charged, seconds_of, seconds_tended, work_due, work_due_in,
@@ -213,13 +215,13 @@ fn Account.share_wages(edit self) {
   @wages += wages
 }
 
-pub spec fn are_days_of(days: [Day], workdays: [Workday]) -> Bool {
+internal spec fn are_days_of(days: [Day], workdays: [Workday]) -> Bool {
   days.size == workdays.size and every i, day in days {
     day.shift == workdays[i].shift and are_slices_of(day.slices, day.shift, workdays[i].operations)
   }
 }
 
-pub fn of_schedule(schedule: Schedule, rush_jobs: Set<Text>) -> Account {
+internal fn of_schedule(schedule: Schedule, rush_jobs: Set<Text>) -> Account {
   claim if succeeds {
     result.machinist == schedule.machinist
       and result.paid_seconds == schedule.workdays.sum(day => day.shift.paid_seconds())

@@ -1,10 +1,13 @@
 // The library's entry point: `of_sheet` works out what each prototype cost.
+pub module
+
 part cost_proofs
 
 import ./account_rules { History, follows_rules }
 import ./accounts { Account, Labor, are_days_of, premium_cents }
 import ./money
 import ./periods { is_possible_shift }
+import ./problems { Problem }
 import ./promises
 import ./schedules { Schedule, can_be_scheduled }
 import ./sheets { Job, Machine, Money, Operation, Sheet }
@@ -251,8 +254,7 @@ fn by_prototype(lines: [JobCost]) -> List<Prototype> {
   groups.map((name, jobs) => Prototype { name, jobs })
 }
 
-// Fails with a `problems.Problem` if the sheet can't have happened.
-pub fn of_sheet(sheet: Sheet) -> Report {
+pub fn of_sheet(sheet: Sheet) -> Report fails Problem {
   // A sheet that can't have happened is refused, and any other is costed unless it overflows.
   claim if is_possible(sheet) { succeeds or fails :amount_too_large } else { fails }
 

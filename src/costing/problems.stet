@@ -1,3 +1,5 @@
+pub module
+
 import ./spans { Time }
 
 pub type Kind = machinist | machine | job

@@ -1,4 +1,6 @@
 // What the foreman supplies. The parts refer to each other by name, and may be in any order.
+pub module
+
 import json { Json }
 import ./spans { Span, Time }
 

@@ -1,4 +1,5 @@
 // Stretches of time, counted in whole seconds.
+pub module
 
 // Seconds since 1970 began in UTC, for the years 0 to 9999.
 pub type Time = Int where -62_167_219_200 <= it <= 253_402_300_799
@@ -59,7 +60,7 @@ pub proof fn fill_joins(first: [Span], second: [Span], start: Int, middle: Int, 
 }
 
 // Returns the earliest time that two of the spans cover.
-pub fn first_overlap(spans: [Span]) -> Time? {
+internal fn first_overlap(spans: [Span]) -> Time? {
   claim (result is none) == are_apart(spans)
 
   sorted = spans.sorted_by(span => span.start)
@@ -73,7 +74,7 @@ pub fn first_overlap(spans: [Span]) -> Time? {
 }
 
 // Returns the pieces in order. The times may be in any order, repeated or outside the span.
-pub fn Span.cut_at(self, times: [Time]) -> List<Span> {
+internal fn Span.cut_at(self, times: [Time]) -> List<Span> {
   claim result.sum(piece => piece.seconds()) == @seconds()
   claim fill(result, @start, @end)
   claim every piece in result {
