@@ -1,5 +1,5 @@
 import ./problems { Problem }
-import ./samples { at, day_shift, hour, shop, work }
+import ./samples { at, day_shift, hour, lunch, shop, work }
 import ./sheets { Shift }
 import ./spans { Span }
 
@@ -63,4 +63,10 @@ test "prototypes and their jobs are listed once each, in the sheet's order" {
 test "a shift that ends before it starts is refused, and not costed as all overtime" {
   sheet = shop([Shift { ..day_shift(), scheduled_end: at(700) - each(1, 16 * hour) }], [])
   expect of_sheet(sheet) fails Problem.shift_ends_before_start("Ana", at(700))
+}
+
+test "a break that's entered twice is refused as that, and not blamed on a setup" {
+  shift = day_shift(breaks: [lunch(1200, 1230), lunch(1200, 1230)])
+  sheet = shop([shift], [work("Frame", 1130, 1230, :setup)])
+  expect of_sheet(sheet) fails Problem.breaks_overlap("Ana", at(1200))
 }
