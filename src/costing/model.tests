@@ -1,7 +1,8 @@
 // Compares the library with a slow model on generated sheets. The model walks through time a tick
 // at a time, and shares none of the library's logic.
 import ./costs { Cost, Report }
-import ./samples { shop }
+import ./problems { Problem }
+import ./samples { shop, work }
 import ./sheets { Attention, Break, Job, Machine, Operation, Sheet, Shift }
 import ./spans { Span }
 
@@ -93,9 +94,59 @@ fn is_possible(sheet: Sheet, unit: Int) -> Bool {
   })
 }
 
+// Whether the sheet has the fault that a refusal names, at the time that it gives.
+fn has_fault(sheet: Sheet, problem: Problem, unit: Int) -> Bool {
+  match problem {
+    :shifts_overlap(who, at) => shifts_by(who, sheet).count(shift => covers(shift.clocked, at)) > 1
+    :breaks_overlap(who, at) =>
+      shifts_by(who, sheet).any(shift => shift.breaks.count(rest => covers(rest.span, at)) > 1)
+    :break_outside_shift(who, at) => shifts_by(who, sheet).any(
+      shift => shift.breaks.any(rest => rest.span.start == at and not is_clocked(rest.span, shift))
+    )
+    :setups_overlap(who, at) => setups_by(who, sheet).count(setup => covers(setup, at)) > 1
+    :setup_outside_shift(who, at) => setups_by(who, sheet).any(
+      setup => setup.start == at
+        and not shifts_by(who, sheet).any(shift => is_clocked(setup, shift))
+    )
+    :setup_inside_break(who, at) => setups_by(who, sheet).any(
+      setup => setup.start == at
+        and shifts_by(who, sheet).any(shift => is_all_break(setup, shift, unit))
+    )
+    :machine_double_booked(machine, at) =>
+      sheet.operations.count(booked => booked.machine == machine and covers(booked.span, at)) > 1
+
+    // No generated sheet has these faults.
+    :listed_twice(_, _) | :not_listed(_, _) | :shift_ends_before_start(_, _) | :amount_too_large =>
+      false
+  }
+}
+
+fn shifts_by(machinist: Str, sheet: Sheet) -> List<Shift> {
+  sheet.shifts.filter(shift => shift.machinist == machinist)
+}
+
+fn setups_by(machinist: Str, sheet: Sheet) -> List<Span> {
+  own = sheet.operations.filter(operation => operation.machinist == machinist)
+  own.filter(operation => operation.attention is :setup).map(setup => setup.span)
+}
+
+fn is_clocked(span: Span, shift: Shift) -> Bool {
+  covers(shift.clocked, span.start) and covers(shift.clocked, span.end - 1)
+}
+
+fn is_all_break(span: Span, shift: Shift, unit: Int) -> Bool {
+  times = List.filled_by(ticks, i => i * unit).filter(time => covers(span, time))
+  times.all(time => shift.breaks.any(rest => covers(rest.span, time)))
+}
+
+fn expect_true_refusal(sheet: Sheet, unit: Int) {
+  expect costs.of_sheet(sheet) fails _
+  _ = costs.of_sheet(sheet) catch problem { expect has_fault(sheet, problem, unit) }
+}
+
 // Takes the longer sheet if it's possible, and otherwise expects the library to refuse it.
 fn extend_if_possible(edit sheet: Sheet, take longer: Sheet, unit: Int) {
-  if is_possible(longer, unit) { sheet = longer } else { expect costs.of_sheet(longer) fails _ }
+  if is_possible(longer, unit) { sheet = longer } else { expect_true_refusal(longer, unit) }
 }
 
 fn sheet_of(cards: [Card], tickets: [Ticket], unit: Int) -> Sheet {
@@ -110,6 +161,19 @@ fn sheet_of(cards: [Card], tickets: [Ticket], unit: Int) -> Sheet {
   }
 
   sheet
+}
+
+// A generated sheet gets its faults one at a time, so this tries them together.
+test "any two breaks and a setup are costed, or refused for a fault that they have" {
+  var choices = List<Span>()
+  for start in 0..6 {
+    for length in 1..=6 - start { choices.push(span_of(start, length, 1)) }
+  }
+
+  breaks = [each(choices), each(choices)].map(span => Break { span, is_paid: false })
+  shift = Shift { machinist: "Ana", clocked: span_of(1, 4, 1), scheduled_end: 5, breaks }
+  sheet = shop([shift], [Operation { ..work("Frame", 0, 1, :setup), span: each(choices) }])
+  if is_possible(sheet, 1) { _ = costs.of_sheet(sheet) } else { expect_true_refusal(sheet, 1) }
 }
 
 // Seconds for each job. Spool is the only rush job, and `crowding` is its labor in each tick that

@@ -40,10 +40,7 @@ spec fn are_booked_apart(operations: [Operation]) -> Bool {
 }
 
 spec fn can_be_done_in(setup: Span, shift: Shift) -> Bool {
-  setup.is_within(shift.clocked)
-    and shift.breaks.sum(
-      rest => max(min(rest.span.end, setup.end) - max(rest.span.start, setup.start), 0)
-    ) != setup.end - setup.start
+  setup.is_within(shift.clocked) and not setup.is_covered_by(shift.breaks.map(rest => rest.span))
 }
 
 spec fn can_be_worked(shifts: [Shift], operations: [Operation]) -> Bool {

@@ -23,6 +23,12 @@ pub spec fn Span.is_within(self, other: Span) -> Bool {
   other.start <= @start and @end <= other.end
 }
 
+pub spec fn Span.is_covered_by(self, others: [Span]) -> Bool {
+  every time in @start..@end {
+    any other in others { other.covers(time) }
+  }
+}
+
 pub spec fn Span.has_edge(self, time: Int) -> Bool { @start == time or @end == time }
 
 pub spec fn are_apart(spans: [Span]) -> Bool {
