@@ -123,8 +123,8 @@ fn check_setups(machinist: Str, setups: [Span], shifts: [Shift]) {
       fail Problem.setup_outside_shift(machinist, setup.start)
     }
 
-    paused = shifts[index].breaks.sum(rest => rest.span.seconds_shared_with(setup))
-    if paused == setup.seconds() { fail Problem.setup_inside_break(machinist, setup.start) }
+    breaks = shifts[index].breaks.map(rest => rest.span)
+    if setup.first_gap(breaks) is none { fail Problem.setup_inside_break(machinist, setup.start) }
   }
 }
 

@@ -79,6 +79,25 @@ internal fn first_overlap(spans: [Span]) -> Time? {
   none
 }
 
+// Returns the span's earliest time that none of the others covers. They may overlap each other.
+internal fn Span.first_gap(self, others: [Span]) -> Time? {
+  claim (result is none) == @is_covered_by(others)
+
+  sorted = others.filter(other => @seconds_shared_with(other) > 0).sorted_by(other => other.start)
+  var gap = @start
+  for index, other in sorted {
+    invariant @start <= gap and every done in sorted[..index] { done.end <= gap }
+    invariant every time in @start..gap {
+      any cover in others { cover.covers(time) }
+    }
+
+    if gap < other.start { break }
+    gap = max(gap, other.end)
+  }
+
+  if gap < @end { gap } else { none }
+}
+
 // Returns the pieces in order. The times may be in any order, repeated or outside the span.
 internal fn Span.cut_at(self, times: [Time]) -> List<Span> {
   claim result.sum(piece => piece.seconds()) == @seconds()
