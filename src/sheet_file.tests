@@ -76,3 +76,11 @@ test "a negative rate or premium is refused" {
 test "a break has to say whether it's paid" {
   expect complaint(`, "paid": true`, "").starts_with(`"shifts[0].breaks[0]`)
 }
+
+test "a shop in New York is offered its own offsets for a time that happened twice" {
+  sheet = example.replace("Denver", "New_York").replace("01-08 03:30", "11-07 01:30")
+  expect read(sheet) fails Unreadable {
+    message: `"operations[7].end": happened twice, as the clocks went back, so it needs an offset: `
+      + "-04:00 for the first time, or -05:00 for the second",
+  }
+}
