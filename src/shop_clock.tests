@@ -28,3 +28,25 @@ test "a time is refused if it's a fraction of a millisecond off, or after the ye
   text = each("2027-01-07 07:00:00.0001", "9999-12-31 17:00")
   expect read(text, denver()) fails BadTime.unreadable
 }
+
+// The offsets that a refusal tells the foreman to add.
+fn offsets_offered(text: Str, shop_zone: Zone) -> List<Text> {
+  _ = read(text, shop_zone) catch e {
+    return e.message.words().filter(word => word.has(':')).map(word => copy word)
+  }
+
+  []
+}
+
+test "in every zone, the offsets offered for a repeated time give its two moments, in order" {
+  shop_zone = tzdata.load(each(tzdata.names())) else panic("a listed zone loads")
+  var change = Moment.from_seconds(read("2027-01-01 00:00Z", shop_zone))
+  for _ in 0..2 {
+    change = shop_zone.next_change(change) else return
+    :ambiguous(first, second) = shop_zone.to_moment(shop_zone.to_local(change)) else continue
+
+    text = shop_zone.format("%F %R", change)
+    expect offsets_offered(text, shop_zone).map(offset => Int(read(text + offset, shop_zone)))
+      == [first.seconds(), second.seconds()]
+  }
+}
