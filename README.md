@@ -49,8 +49,9 @@ left out.
 | `operations` | `job`, `machine`, `machinist`, `start`, `end`, `attention` |
 
 Times are written as `2027-01-07 15:30`, with seconds if you like. A time that the clocks show twice
-needs an offset, as in `2027-11-07 01:30-06:00`. For a call-in that's all overtime, make the shift's
-`end` equal to its `start`, and give a `clock_out`.
+needs an offset, as in Denver's `2027-11-07 01:30-06:00`. If you leave it out, the refusal gives your
+zone's two offsets. For a call-in that's all overtime, make the shift's `end` equal to its `start`,
+and give a `clock_out`.
 
 A sheet is refused if a name is unknown or listed twice, a machine has two operations at once, a
 machinist has two shifts, breaks or setups at once, a shift ends before it starts, a break or a setup

@@ -43,7 +43,7 @@ pub data Unreadable { message: Text }
 // Here and below, `path` says where the value is in the file, for the error message.
 fn read_time(text: Str, shop_zone: Zone, path: Str) -> Time {
   shop_clock.read(text, shop_zone) catch e {
-    fail Unreadable { message: "\"{path}\": {e.message}" }
+    fail Unreadable { message: "\"{path}\": {e.message()}" }
   }
 }
 

@@ -2,10 +2,15 @@
 import zone { Zone }
 import ./costing/spans { Time }
 
-pub table BadTime | message: Str {
-  unreadable      | "must be a date and time such as 2027-01-07 15:30, in whole seconds"
-  skipped         | "never happened, as the clocks went forward"
-  repeated        | "happened twice, as the clocks went back, so it needs an offset such as -06:00"
+pub type BadTime = unreadable | skipped | repeated(first_offset: Text, second_offset: Text)
+
+pub fn BadTime.message(self) -> Text {
+  match self {
+    :unreadable => "must be a date and time such as 2027-01-07 15:30, in whole seconds"
+    :skipped => "never happened, as the clocks went forward"
+    :repeated(first, second) => "happened twice, as the clocks went back, so it needs an offset: "
+      + "{first} for the first time, or {second} for the second"
+  }
 }
 
 pub fn read(text: Str, shop_zone: Zone) -> Time {
@@ -17,7 +22,8 @@ pub fn read(text: Str, shop_zone: Zone) -> Time {
 
   match parsed.moment_in(shop_zone) {
     :unique(moment) => Time.of(moment.seconds()) else fail BadTime.unreadable
-    :ambiguous(_, _) => fail BadTime.repeated
+    :ambiguous(first, second) =>
+      fail BadTime.repeated(shop_zone.format("%:z", first), shop_zone.format("%:z", second))
     :skipped(_, _) => fail BadTime.skipped
   }
 }

@@ -15,7 +15,7 @@ test "the night that the clocks go forward is an hour shorter" {
 }
 
 test "a time that the clocks show twice needs an offset" {
-  expect read("2027-11-07 01:30", denver()) fails BadTime.repeated
+  expect read("2027-11-07 01:30", denver()) fails BadTime.repeated("-06:00", "-07:00")
   expect read("2027-11-07 01:30-07:00", denver()) - read("2027-11-07 01:30-06:00", denver()) == 3600
 }
 
@@ -32,7 +32,7 @@ test "a time is refused if it's a fraction of a millisecond off, or after the ye
 // The offsets that a refusal tells the foreman to add.
 fn offsets_offered(text: Str, shop_zone: Zone) -> List<Text> {
   _ = read(text, shop_zone) catch e {
-    return e.message.words().filter(word => word.has(':')).map(word => copy word)
+    return e.message().words().filter(word => word[0] is '+' | '-').map(word => copy word)
   }
 
   []
