@@ -70,3 +70,11 @@ test "a break that's entered twice is refused as that, and not blamed on a setup
   sheet = shop([shift], [work("Frame", 1130, 1230, :setup)])
   expect of_sheet(sheet) fails Problem.breaks_overlap("Ana", at(1200))
 }
+
+test "a huge premium on a tiny wage is costed, since the amount fits" {
+  (wage, premium): (Money, Money) = each((0, 0), (0.01, 400_000_000_000))
+  var sheet = shop([day_shift(1700)], [])
+  sheet.machinists[0].wage = wage
+  sheet.machinists[0].overtime_premium = 2_000_000_000_000_000
+  expect of_sheet(sheet).accounts[0].premium == premium
+}
