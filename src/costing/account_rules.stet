@@ -132,6 +132,22 @@ pub spec fn has_fair_wages(account: Account) -> Bool {
     }
 }
 
+pub spec fn most_premium(machinist: Machinist, shift: Shift) -> Int {
+  claim result >= 0
+
+  cents_for(shift.clocked.end - shift.clocked.start, machinist.wage, machinist.overtime_premium)
+}
+
+// What the shifts would earn, in cents, if every clocked second were paid as overtime.
+pub spec fn most_pay(machinist: Machinist, shifts: [Shift]) -> Int {
+  opaque
+
+  claim result >= 0
+
+  cents_for(shifts.sum(shift => shift.clocked.end - shift.clocked.start), machinist.wage, 100)
+    + shifts.sum(shift => most_premium(machinist, shift))
+}
+
 pub spec data History { days: List<Day>, rush_jobs: Set<Text> }
 
 pub spec fn History.is_true_to(self, sheet: Sheet, machinist: Text) -> Bool {

@@ -3,7 +3,7 @@ pub module
 
 import ./account_rules {
   Day, History, Work, are_lines_of, has_fair_wages, has_no_extra_tending, has_work_of, is_line_of,
-  seconds_charged, seconds_of, seconds_tended, work_due, work_due_in,
+  most_pay, most_premium, seconds_charged, seconds_of, seconds_tended, work_due, work_due_in,
 }
 import ./attention
 import ./money
@@ -151,6 +151,12 @@ fn Account.add_overtime(edit self, late: Overtime, scheduled_end: Time) {
       and are_lines_of(@overtime[(old @overtime).size..], late, scheduled_end, @machinist)
   }
 
+  spec due = money.cents_for(seconds_of(late), old @machinist.wage, old @machinist.overtime_premium)
+  claim if succeeds { @premium.units == old @premium.units + due }
+  claim if seconds_of(late) >= 0 and old @premium >= 0 {
+    succeeds == money.fits(old @premium.units + due)
+  }
+
   seconds = late.charges.map(charge => charge.charged) + [late.idle]
   premium = money.price(seconds.sum(), @machinist.wage, @machinist.overtime_premium)
   cents = apportion(premium.units, seconds)
@@ -189,6 +195,10 @@ fn Account.add_overtime(edit self, late: Overtime, scheduled_end: Time) {
 fn Account.share_wages(edit self) {
   proved require @wages == 0, every _, labor in @jobs { labor.wages == 0 }
   claim succeeds or fails :amount_too_large
+  claim if @paid_seconds >= 0 {
+    succeeds == money.fits(money.cents_for(@paid_seconds, @machinist.wage, 100))
+  }
+
   claim if succeeds { has_fair_wages(self) }
   claim every work: Work {
     every job: Text {
@@ -230,6 +240,12 @@ internal fn of_schedule(schedule: Schedule, rush_jobs: Set<Text>) -> Account {
   spec is_possible = every day in schedule.workdays { is_possible_shift(day.shift) }
   claim if is_possible { succeeds or fails :amount_too_large } else { fails }
 
+  spec most = most_pay(schedule.machinist, schedule.workdays.map(day => day.shift))
+  claim if is_possible and money.fits(most) { succeeds }
+  claim if succeeds {
+    result.wages >= 0 and result.premium >= 0 and result.wages.units + result.premium.units <= most
+  }
+
   claim if succeeds {
     any history: History {
       identical(history.rush_jobs, rush_jobs)
@@ -247,11 +263,23 @@ internal fn of_schedule(schedule: Schedule, rush_jobs: Set<Text>) -> Account {
     invariant has_no_extra_tending(account.jobs, days)
     invariant account.overtime == days.flat_map(done => done.lines)
     invariant every done in days { done.follows_rules(schedule.machinist, rush_jobs) }
+    invariant 0
+      <= account.paid_seconds
+      <= schedule.workdays[..index].sum(done => done.shift.clocked.end - done.shift.clocked.start)
+    invariant 0
+      <= account.premium.units
+      <= schedule.workdays[..index].sum(done => most_premium(schedule.machinist, done.shift))
 
     prove if is_possible { is_possible_shift(day.shift) }
     sliced = slices.of_shift(day.shift, day.operations)
     account.add_slices(sliced)
     late = overtime.of_shift(sliced, rush_jobs)
+    proof money.longer_costs_no_less(
+      seconds_of(late),
+      day.shift.clocked.seconds(),
+      schedule.machinist.wage,
+      schedule.machinist.overtime_premium,
+    )
     spec first_line = account.overtime.size
     account.add_overtime(late, day.shift.scheduled_end)
     spec days = days + [
@@ -264,6 +292,12 @@ internal fn of_schedule(schedule: Schedule, rush_jobs: Set<Text>) -> Account {
     ]
   }
 
+  proof money.longer_costs_no_less(
+    account.paid_seconds,
+    schedule.workdays.sum(day => day.shift.clocked.end - day.shift.clocked.start),
+    schedule.machinist.wage,
+    100,
+  )
   account.share_wages()
   prove History { days, rush_jobs }.explains(account)
   account

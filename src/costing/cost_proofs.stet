@@ -48,3 +48,14 @@ proof fn history_is_the_sheets(history: History, schedule: Schedule, sheet: Shee
     }
   }
 }
+
+proof fn pay_is_part_of_cost(sheet: Sheet, index: Int, shifts: [Shift]) {
+  require 0 <= index < sheet.machinists.size
+
+  spec machinist = sheet.machinists[index]
+
+  require is_permutation(shifts, sheet.shifts_of(machinist.name))
+
+  claim most_pay(machinist, shifts) == most_pay(machinist, sheet.shifts_of(machinist.name))
+  claim most_pay(machinist, shifts) <= most_cost(sheet)
+}

@@ -3,14 +3,14 @@ pub module
 
 part cost_proofs
 
-import ./account_rules { History, follows_rules }
+import ./account_rules { History, follows_rules, most_pay }
 import ./accounts { Account, Labor, are_days_of, premium_cents }
 import ./money
 import ./periods { is_possible_shift }
 import ./problems { Problem }
 import ./promises
 import ./schedules { Schedule, can_be_scheduled }
-import ./sheets { Job, Machine, Money, Operation, Sheet }
+import ./sheets { Job, Machine, Money, Operation, Sheet, Shift }
 
 // `machine_seconds` includes setups. `unattended_seconds` is the part of it that was spent cutting
 // with nobody tending, whether that was planned or the machinist was away or setting up.
@@ -106,12 +106,20 @@ spec fn Cost.has_machines_of(
 }
 
 spec fn machine_cents(operation: Operation, machines: [Machine]) -> Int {
+  claim result >= 0
+
   used = machines.first_where(machine => machine.name == operation.machine) else return 0
   money.cents_for(operation.span.end - operation.span.start, used.rate, 100)
 }
 
 spec fn is_possible(sheet: Sheet) -> Bool {
   can_be_scheduled(sheet) and every shift in sheet.shifts { is_possible_shift(shift) }
+}
+
+// What the sheet would cost, in cents, if every clocked second were paid as overtime.
+spec fn most_cost(sheet: Sheet) -> Int {
+  sheet.machinists.sum(machinist => most_pay(machinist, sheet.shifts_of(machinist.name)))
+    + sheet.operations.sum(operation => machine_cents(operation, sheet.machines))
 }
 
 fn accounts_for(sheet: Sheet) -> List<Account> {
@@ -125,6 +133,16 @@ fn accounts_for(sheet: Sheet) -> List<Account> {
   claim if is_possible(sheet) { succeeds or fails :amount_too_large } else { fails }
   claim if succeeds {
     every account in result { follows_rules(account, sheet) }
+  }
+
+  claim if is_possible(sheet) and money.fits(most_cost(sheet)) { succeeds }
+  claim if succeeds {
+    every account in result {
+      account.wages >= 0
+        and account.premium >= 0
+        and account.wages.units + account.premium.units
+          <= most_pay(account.machinist, sheet.shifts_of(account.machinist.name))
+    }
   }
 
   rush_jobs = Set.of(sheet.jobs.filter(job => job.is_rush).map(job => job.name))
@@ -141,12 +159,21 @@ fn accounts_for(sheet: Sheet) -> List<Account> {
     history_is_the_sheets(history, schedule, sheet)
   }
 
+  prove every i, schedule in scheduled {
+    most_pay(schedule.machinist, schedule.workdays.map(day => day.shift))
+        == most_pay(schedule.machinist, sheet.shifts_of(schedule.machinist.name))
+      and most_pay(schedule.machinist, schedule.workdays.map(day => day.shift)) <= most_cost(sheet)
+  } by {
+    pay_is_part_of_cost(sheet, i, schedule.workdays.map(day => day.shift))
+  }
+
   scheduled.map(schedule => accounts.of_schedule(schedule, rush_jobs))
 }
 
 fn machine_prices(sheet: Sheet) -> List<Money> {
   proved require sheet.machines.all_distinct(machine => machine.name)
   claim succeeds or fails :amount_too_large
+  claim if money.fits(most_cost(sheet)) { succeeds }
   claim if succeeds {
     result.size == sheet.operations.size and every i, operation in sheet.operations {
       result[i].units == machine_cents(operation, sheet.machines)
@@ -155,6 +182,31 @@ fn machine_prices(sheet: Sheet) -> List<Money> {
 
   rates = Map.of(sheet.machines, machine => (machine.name, machine.rate))
   sheet.operations.map(operation => money.price(operation.span.seconds(), rates[operation.machine]))
+}
+
+fn total_of(prices: [Money], staff: [Account]) -> Money {
+  proved require every price in prices { price >= 0 }
+  proved require every account in staff { account.wages >= 0 and account.premium >= 0 }
+
+  spec cents = prices.sum(price => price.units) + paid_cents(staff)
+  claim if money.fits(cents) { succeeds and result.units == cents } else { fails :amount_too_large }
+
+  var total: Money = 0
+  for index, price in prices {
+    invariant total.units == prices[..index].sum(done => done.units)
+
+    prove prices[..index + 1].sum(done => done.units) <= prices.sum(done => done.units)
+    total = money.add(total, price)
+  }
+
+  for index, account in staff {
+    invariant total.units == prices.sum(price => price.units) + paid_cents(staff[..index])
+
+    prove paid_cents(staff[..index + 1]) <= paid_cents(staff)
+    total = money.add(total, money.add(account.wages, account.premium))
+  }
+
+  total
 }
 
 // A cut counts as unattended until `charge_labor` takes off the time that it was watched.
@@ -257,6 +309,7 @@ fn by_prototype(lines: [JobCost]) -> List<Prototype> {
 pub fn of_sheet(sheet: Sheet) -> Report fails Problem {
   // A sheet that can't have happened is refused, and any other is costed unless it overflows.
   claim if is_possible(sheet) { succeeds or fails :amount_too_large } else { fails }
+  claim if is_possible(sheet) and money.fits(most_cost(sheet)) { succeeds }
 
   // Job labor plus idle time equals the seconds on each machinist's time cards.
   claim if succeeds {
@@ -317,11 +370,8 @@ pub fn of_sheet(sheet: Sheet) -> Report fails Problem {
   prices = machine_prices(sheet)
 
   // Every other amount in the report is a part of this one, so none can overflow if this doesn't.
-  var total: Money = 0
-  for price in prices { total = money.add(total, price) }
-  for account in staff {
-    total = money.add(total, money.add(account.wages, account.premium))
-  }
+  prove prices.sum(price => price.units) + paid_cents(staff) <= most_cost(sheet)
+  total = total_of(prices, staff)
 
   var costs = Map.of(sheet.jobs, job => (job.name, Cost {}))
   for index, operation in sheet.operations {
@@ -355,5 +405,8 @@ pub fn of_sheet(sheet: Sheet) -> Report fails Problem {
 
   lines = sheet.jobs.map(job => JobCost { job, cost: costs[job.name] })
   prove lines.map(line => line.cost) == costs.values()
+  prove lines.sum(line => line.cost.pay_cents()) == costs.values().sum(cost => cost.pay_cents())
+  prove lines.sum(line => line.cost.machines.units)
+    == costs.values().sum(cost => cost.machines.units)
   Report { prototypes: by_prototype(lines), accounts: staff, total }
 }

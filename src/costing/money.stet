@@ -8,12 +8,22 @@ const seconds_per_hour = 3600
 pub spec fn cents_for(seconds: Int, rate: HourlyRate, percent: Int) -> Int {
   opaque
 
+  claim if seconds >= 0 and percent >= 0 { result >= 0 }
+
   (rate.units * (seconds * percent) + 180_000) / 360_000
 }
+
+pub proof fn longer_costs_no_less(short: Int, long: Int, rate: HourlyRate, percent: Int) {
+  require 0 <= short <= long, percent >= 0
+  claim cents_for(short, rate, percent) <= cents_for(long, rate, percent)
+}
+
+pub spec fn fits(cents: Int) -> Bool { cents <= Int.max_value() }
 
 // Returns a percentage of what the time costs, to the nearest cent.
 pub fn price(seconds: Int, rate: HourlyRate, percent: Percent = 100) -> Money {
   claim if succeeds and seconds >= 0 { result.units == cents_for(seconds, rate, percent) }
+  claim if seconds >= 0 { succeeds == fits(cents_for(seconds, rate, percent)) }
 
   scaled = seconds.checked_mul(percent) else fail Problem.amount_too_large
   rate.mul_div(scaled, seconds_per_hour * 100, :half_up) else fail Problem.amount_too_large
