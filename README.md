@@ -134,7 +134,8 @@ proportion, rounded either down or up. So a sum of shares may be off by a second
   With the machines, they add up to the report's total.
 
 **Refusals:** a sheet with any of the faults listed under "The sheet" is refused. The only refusal
-that another sheet can get is for an amount too large to count.
+that another sheet can get is for an amount too large to count. It never gets that if its total would
+be under 92 quadrillion even with every clocked second paid as overtime.
 
 Only tested:
 

@@ -25,8 +25,9 @@ pub fn price(seconds: Int, rate: HourlyRate, percent: Percent = 100) -> Money {
   claim if succeeds and seconds >= 0 { result.units == cents_for(seconds, rate, percent) }
   claim if seconds >= 0 { succeeds == fits(cents_for(seconds, rate, percent)) }
 
-  scaled = seconds.checked_mul(percent) else fail Problem.amount_too_large
-  rate.mul_div(scaled, seconds_per_hour * 100, :half_up) else fail Problem.amount_too_large
+  cents = i128(rate.units).mul_div(i128(seconds) * percent, seconds_per_hour * 100, :half_up)
+    else fail Problem.amount_too_large
+  Money.units(Int.of(cents) else fail Problem.amount_too_large)
 }
 
 pub fn add(a: Money, b: Money) -> Money { a.checked_add(b) else fail Problem.amount_too_large }
