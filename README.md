@@ -114,8 +114,9 @@ These are proved of `costs.of_sheet`, for every sheet, whenever it returns a rep
 - An ordinary job never pays for another's overtime. A rush job pays for no more of others' than the
   time that it ran while the machinist was on duty before the shift's end.
 
-**Shares** (account_rules.stet and overtime_rules.stet). Each share is proved to be its exact
-proportion, rounded either down or up. So a sum of shares may be off by a second for each of them.
+**Shares** (account_rules.stet and overtime_rules.stet). Each job's share is proved to be its exact
+proportion, rounded either down or up, and idle time is what's left. So a sum of shares may be off by
+a second for each of them.
 
 - Each shift is sliced just where something starts or stops, and each job's labor and overtime
   worked follow "How time is shared".

@@ -122,6 +122,9 @@ pub spec fn has_no_extra_tending(jobs: Map<Text, Labor>, days: [Day]) -> Bool {
 // The wages are rounded once, and shared by the seconds.
 pub spec fn has_fair_wages(account: Account) -> Bool {
   account.wages.units == cents_for(account.paid_seconds, account.machinist.wage, 100)
+    and is_share(
+      account.idle_wages.units, account.wages.units, account.idle_seconds, account.paid_seconds,
+    )
     and every _, labor in account.jobs {
       is_share(
         labor.wages.units,
