@@ -32,6 +32,33 @@ test "the report says why each premium is charged" with scenarios {
   })
 }
 
+const two_days: Str = embed "../examples/two_days.json"
+
+test "the report has every job, and every line of each shift's overtime" with scenarios {
+  with_tool(() => {
+    printed = run_command("", input: two_days).stdout
+    expect printed.lines().map(line => line.words().list().join(" ")) == [
+      "Prototype Setup Tending Unattended Labor Premium Machines Total",
+      "Tarpon 2:00:00 0:00:00 0:00:00 72.00 36.00 120.00 228.00",
+      "Spool (rush) 2:00:00 0:00:00 0:00:00 72.00 36.00 120.00 228.00",
+      "Brook 2:30:00 0:00:00 5:00:00 90.00 27.00 450.00 567.00",
+      "Frame 2:30:00 0:00:00 0:00:00 90.00 27.00 150.00 267.00",
+      "Pawl 0:00:00 0:00:00 5:00:00 0.00 0.00 300.00 300.00",
+      "Idle time 531.00",
+      "Whole shop 1,326.00",
+      "",
+      "Machinist On jobs Idle Paid Overtime Wages Premium",
+      "Ana 4:30:00 14:30:00 19:00:00 4:00:00 684.00 72.00",
+      "",
+      "Overtime After Job Why Worked Charged Premium",
+      "Ana 2027-01-07 15:00 Spool pushed others 1:00:00 2:00:00 36.00",
+      "Ana 2027-01-07 15:00 Frame was pushed 1:30:00 0:30:00 9.00",
+      "Ana 2027-01-07 15:00 (shop) idle 0:30:00 0:30:00 9.00",
+      "Ana 2027-01-08 15:00 Frame own work 1:00:00 1:00:00 18.00",
+    ]
+  })
+}
+
 // One change to the example, and why it's then refused.
 const mistakes: List<(Text, Text, Text)> = [
   ("Ben", "Ana", `the machinist "Ana" is listed twice`),
