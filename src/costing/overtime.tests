@@ -3,9 +3,9 @@ import ./sheets { Break, Operation, Shift }
 import ./slices as slicing
 import ./spans { Span }
 
-// Spool and Drag are the rush jobs.
+// Spool, Drag and Bail are the rush jobs.
 fn overtime_in(shift: Shift, operations: [Operation]) -> Overtime {
-  rush_jobs: List<Text> = ["Spool", "Drag"]
+  rush_jobs: List<Text> = ["Spool", "Drag", "Bail"]
   of_shift(slicing.of_shift(shift, operations), Set.of(rush_jobs))
 }
 
@@ -61,6 +61,60 @@ test "free time is shared by the delays as they stand when it comes" {
     work("Frame", 1015, 1700, :setup),
   ]
   expect minutes_charged(day) == "Drag 30, Frame 75, Spool 15"
+}
+
+// What Ana does for one tick before the shift's end. In a free tick, an unrelated job cuts alone.
+type Step = setup(Part) | free | rest
+
+table Part | job: Str {
+  spool    | "Spool"
+  drag     | "Drag"
+  bail     | "Bail"
+  frame    | "Frame"
+}
+
+// Shares a free stretch as NOTES.md says: by the delays, with the odd seconds going to the largest
+// remainders.
+fn make_up(edit delays: Map<Text, Int>, free: Int) {
+  (jobs, behind) = (delays.keys(), delays.values())
+  whole = behind.sum()
+  due = behind.map(seconds => seconds * min(free, whole))
+  for i, job in jobs { delays[job] -= due[i] / whole }
+
+  odd_seconds = due.sum(part => part % whole) / max(whole, 1)
+  by_remainder = List.filled_by(jobs.size, i => i).sorted_by(i => -(due[i] % whole))
+  for i in by_remainder[..odd_seconds] { delays[jobs[i]] -= 1 }
+  delays.retain((_, seconds) => seconds > 0)
+}
+
+test "three rush jobs pay for the delays that each free stretch leaves them" (
+  later: [Step; 8],
+  seconds: u8,
+) {
+  tick = 1 + Int(seconds)
+  steps = [Part.spool, :drag, :bail].map(part => Step.setup(part)) + later[..]
+  var shift = day_shift(1700), day = List<Operation>(), delays = Map<Text, Int>(), free = 0
+  for index, step in steps {
+    start = at(1500) - (steps.size - index) * tick
+    span = Span { start, end: start + tick }
+    if step is :free {
+      day.push(Operation { ..work("Crank", 0, 1, :unattended), span })
+      free += tick
+      continue
+    }
+
+    make_up(edit delays, replace(edit free, 0))
+    if step is :setup(part) {
+      day.push(Operation { ..work(part.job, 0, 1, :setup), span })
+      if part is not :frame { delays.get_or_insert(part.job, 0) += tick }
+    } else {
+      shift.breaks.push(Break { span, is_paid: true })
+    }
+  }
+
+  make_up(edit delays, free)
+  charges = overtime_in(shift, day + [work("Frame", 1500, 1700, :setup)]).charges
+  expect Map.of(charges[1..], charge => (charge.job, charge.charged)) == delays
 }
 
 // Shared together, the two free seconds would make up one for each job.
