@@ -3,7 +3,22 @@
 ## Open questions
 1. **Which late job is relieved, when a rush job was in the way of only one?** All of them, by their
    overtime, since the owner asked that the sharing stay as it was. The rush job pays the same either
-   way, but a late job that never waited for its machine gets part of the relief.
+   way, but a late job that never waited for its machine gets part of the relief. Say that Spool keeps
+   Frame off the Mill for an hour, and Frame and Pawl then each have an hour of overtime, at a
+   premium of 18.00. Each still pays 9.00, and both read "was pushed". Relieving the job that waited
+   first would have Frame pay nothing and Pawl 18.00, which is closer to rule 4.
+2. **Should a fraction of a second carry over to the next slice?** It doesn't, since the spec shares
+   each slice and the owner asked that labor seconds stay as they were. But short slices can all
+   round the same way. Eight hours at 2% is 0:09:36, and becomes 0:00:00 if the machinist also has
+   an unattended cut entered every 20 seconds. Carrying the fractions would keep it at 0:09:36.
+3. **Should an offset that the shop's zone doesn't have be refused?** Any offset is taken as written,
+   so that times can come from a log kept in UTC. So a mistyped one moves the time with no warning,
+   and `07:00-15:30` is read as 07:00 at an offset of -15:30.
+4. **Should tending that's outside all of its machinist's shifts be refused?** It's costed as
+   unattended, like a cut that's left overnight. So a forgotten shift loses its labor with no
+   warning, unless it had a setup.
+5. **May a setup run from one shift straight into the same machinist's next?** It's refused, though
+   it could have happened, and has to be entered as two.
 
 ## Rules that must always hold
 1. Job labor plus idle time equals each machinist's paid seconds exactly.

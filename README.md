@@ -33,7 +33,8 @@ Setup and Tending are the machinist's time, and Labor is what they cost at the p
 Unattended is machine time spent cutting with nobody tending.
 
 With no file, the command reads standard input. It exits with 1 if the sheet is refused, 2 if the
-arguments are wrong or the file can't be read, and 3 if the report can't be written.
+arguments are wrong or the file can't be read, and 3 if the report can't be written. If it's piped to
+a program that stops reading, it exits with 141.
 
 ## The sheet
 A sheet is JSON, like [examples/thursday.json](examples/thursday.json). Fields in brackets may be
@@ -101,6 +102,8 @@ To use it in another project, run this there, where DIR is this project's folder
 Then import `shoptime/costs`, and its types from `shoptime/costs/sheets`, `spans`, `accounts` and
 `problems`.
 
+Time and memory grow with a shift's slices times the machines that its machinist runs at once.
+
 ## What's proved, and what's tested
 These are proved of `costs.of_sheet`, for every sheet, whenever it returns a report or a refusal.
 
@@ -115,8 +118,8 @@ These are proved of `costs.of_sheet`, for every sheet, whenever it returns a rep
   time that it ran while the machinist was on duty before the shift's end.
 
 **Shares** (account_rules.stet and overtime_rules.stet). Each job's share is proved to be its exact
-proportion, rounded either down or up, and idle time is what's left. So a sum of shares may be off by
-a second for each of them.
+proportion, rounded either down or up, and idle time is what's left. So a sum of shares may be off
+by a second for each of them.
 
 - Each shift is sliced just where something starts or stops, and each job's labor and overtime
   worked follow "How time is shared".
@@ -145,6 +148,7 @@ Only tested:
   their delays is proved, but finding those stretches isn't.
 - The Unattended column, the order of jobs and prototypes, and the reason that a refusal gives.
 - Reading the JSON and its times, printing the report, the exit codes and examples/library.stet.
+- That another project can add the library, and reach all of a sheet, a report and a refusal.
 - That the library finishes without a panic.
 
 The tests include a slow model of the time rules, run on generated sheets, and a sheet of 200,000
