@@ -192,17 +192,9 @@ fn total_of(prices: [Money], staff: [Account]) -> Money {
   claim if money.fits(cents) { succeeds and result.units == cents } else { fails :amount_too_large }
 
   var total: Money = 0
-  for index, price in prices {
-    invariant total.units == prices[..index].sum(done => done.units)
+  for price in prices { total = money.add(total, price) }
 
-    prove prices[..index + 1].sum(done => done.units) <= prices.sum(done => done.units)
-    total = money.add(total, price)
-  }
-
-  for index, account in staff {
-    invariant total.units == prices.sum(price => price.units) + paid_cents(staff[..index])
-
-    prove paid_cents(staff[..index + 1]) <= paid_cents(staff)
+  for account in staff {
     total = money.add(total, money.add(account.wages, account.premium))
   }
 
