@@ -112,3 +112,72 @@ test "a reader that goes away ends the tool with 141" with scenarios {
     expect process.wait_for_exit(1m) == 141
   })
 }
+
+// The fields of a span. A time with no date is on 2027-01-07.
+fn times(start: Str, end: Str) -> Text {
+  dated = [start, end].map(time => if time[2] == ':' { "2027-01-07 {time}" } else { copy time })
+  "\"start\": \"{dated[0]}\", \"end\": \"{dated[1]}\""
+}
+
+// Each of `others` is one more field.
+fn anas_shift(start: Str = "07:00", end: Str = "15:00", others: [Text] = []) -> Text {
+  `{"machinist": "Ana", ` + ([times(start, end)] + others).join(", ") + "}"
+}
+
+fn clock_out(time: Str) -> Text { "\"clock_out\": \"2027-01-07 {time}\"" }
+
+fn lunch(start: Str, end: Str) -> Text { `"breaks": [{"paid": false, ` + times(start, end) + "}]" }
+
+// Ana's operation for Frame, on the Mill.
+fn frame(start: Str, end: Str, attention: Str = `{"tending": 100}`) -> Text {
+  `{"job": "Frame", "machine": "Mill", "machinist": "Ana", `
+    + "\"attention\": {attention}, {times(start, end)}}"
+}
+
+fn run_sheet(
+  shifts: [Text],
+  operations: [Text] = [],
+  zone: Str = "America/Denver",
+) -> CommandResult {
+  sheet = """
+    \{
+      "time_zone": "{zone}",
+      "machinists": [\{"name": "Ana", "wage": 36.00}, \{"name": "Ben", "wage": 28.50}],
+      "machines": [\{"name": "Mill", "rate": 55.00}],
+      "jobs": [\{"name": "Frame", "prototype": "Brook"}],
+      "shifts": [{shifts.join(", ")}],
+      "operations": [{operations.join(", ")}]
+    }
+    """
+  run_command("", input: sheet)
+}
+
+// The report's first line that starts with `name`, without the name or the padding.
+fn row(run: CommandResult, name: Str) -> Text? {
+  rows = run.stdout.lines().filter_map(line => line.trim().strip_prefix(name))
+  (try rows.first()).words().list().join(" ")
+}
+
+fn refusal(message: Str) -> CommandResult {
+  CommandResult { exit_code: 1, stderr: "shoptime: {message}\n" }
+}
+
+test "tending on a day when its machinist has no shift is refused" with scenarios {
+  with_tool(() => {
+    (start, end) = ("2027-01-08 07:00", "2027-01-08 15:00")
+    bens_shift = anas_shift(start, end).replace("Ana", "Ben")
+    choices: List<List<Text>> = [[anas_shift()], [], [anas_shift(), bens_shift], [bens_shift]]
+    for shifts in choices {
+      expect run_sheet(shifts, [frame(start, end)])
+        == refusal("Ana's tending at 2027-01-08 07:00 isn't during a shift")
+    }
+  })
+}
+
+test "an unattended cut needs no shift" with scenarios {
+  with_tool(() => {
+    run = run_sheet([anas_shift()], [frame("2027-01-08 07:00", "2027-01-08 15:00", `"unattended"`)])
+    expect row(run, "Frame") == "0:00:00 0:00:00 8:00:00 0.00 0.00 440.00 440.00"
+    expect row(run, "Whole shop") == "728.00"
+  })
+}
