@@ -303,6 +303,13 @@ pub fn of_sheet(sheet: Sheet) -> Report fails Problem {
   claim if is_possible(sheet) { succeeds or fails :amount_too_large } else { fails }
   claim if is_possible(sheet) and money.fits(most_cost(sheet)) { succeeds }
 
+  // A sheet is never costed if someone tends an operation for none of which they were clocked in.
+  claim if succeeds {
+    every operation in sheet.operations {
+      if operation.attention is :tending(_) { promises.has_its_machinist(operation, sheet) }
+    }
+  }
+
   // Job labor plus idle time equals the seconds on each machinist's time cards.
   claim if succeeds {
     result.accounts.size == sheet.machinists.size and every i, account in result.accounts {

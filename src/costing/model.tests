@@ -84,6 +84,10 @@ fn is_possible(sheet: Sheet, unit: Int) -> Bool {
     }
   }
 
+  if sheet.operations.any(operation => is_tended_by_absentee(operation, sheet, unit)) {
+    return false
+  }
+
   sheet.operations.filter(operation => operation.attention is :setup).all(setup => {
     during = times.filter(time => covers(setup.span, time))
     sheet.shifts.any(
@@ -139,6 +143,14 @@ fn is_all_break(span: Span, shift: Shift, unit: Int) -> Bool {
   times.all(time => shift.breaks.any(rest => covers(rest.span, time)))
 }
 
+fn is_tended_by_absentee(operation: Operation, sheet: Sheet, unit: Int) -> Bool {
+  if operation.attention is not :tending(_) { return false }
+
+  shifts = shifts_by(operation.machinist, sheet)
+  times = List.filled_by(ticks, i => i * unit).filter(time => covers(operation.span, time))
+  not times.any(time => shifts.any(shift => covers(shift.clocked, time)))
+}
+
 fn expect_true_refusal(sheet: Sheet, unit: Int) {
   expect costs.of_sheet(sheet) fails _
   _ = costs.of_sheet(sheet) catch problem { expect has_fault(sheet, problem, unit) }
@@ -163,17 +175,36 @@ fn sheet_of(cards: [Card], tickets: [Ticket], unit: Int) -> Sheet {
   sheet
 }
 
-// A generated sheet gets its faults one at a time, so this tries them together.
-test "any two breaks and a setup are costed, or refused for a fault that they have" {
-  var choices = List<Span>()
-  for start in 0..6 {
-    for length in 1..=6 - start { choices.push(span_of(start, length, 1)) }
+fn every_span_until(end: Int) -> List<Span> {
+  var found = List<Span>()
+  for start in 0..end {
+    for length in 1..=end - start { found.push(span_of(start, length, 1)) }
   }
 
+  found
+}
+
+// A generated sheet gets its faults one at a time, so this tries them together.
+test "any two breaks and a setup are costed, or refused for a fault that they have" {
+  choices = every_span_until(6)
   breaks = [each(choices), each(choices)].map(span => Break { span, is_paid: false })
   shift = Shift { machinist: "Ana", clocked: span_of(1, 4, 1), scheduled_end: 5, breaks }
   sheet = shop([shift], [Operation { ..work("Frame", 0, 1, :setup), span: each(choices) }])
   if is_possible(sheet, 1) { _ = costs.of_sheet(sheet) } else { expect_true_refusal(sheet, 1) }
+}
+
+// The cut comes before, between, after and across the shifts, of which one may be Ben's.
+test "any two shifts and a cut are costed, or refused for a fault that they have" {
+  choices = every_span_until(5)
+  shifts = [("Ana", each(choices)), (each("Ana", "Ben"), each(choices))].map(
+    ((machinist, clocked)) => Shift { machinist, clocked, scheduled_end: clocked.start + 2 }
+  )
+  for need in [Need.quarter, :nobody] {
+    for span in choices {
+      sheet = shop(shifts, [Operation { ..work("Frame", 0, 1, need.attention), span }])
+      if is_possible(sheet, 1) { _ = costs.of_sheet(sheet) } else { expect_true_refusal(sheet, 1) }
+    }
+  }
 }
 
 // Seconds for each job. Spool is the only rush job, and `crowding` is its labor in each tick that
@@ -269,7 +300,7 @@ fn delay_of(shift: Shift, operations: [Operation], tally: Tally) -> Int {
   delay
 }
 
-// The sheet has one shift.
+// Only the sheet's first shift has overtime.
 fn expect_model_overtime(sheet: Sheet) {
   tally = tally_of(sheet.shifts[0], sheet.operations)
   ordinary = (tally.late.get("Frame") else 0) + (tally.late.get("Crank") else 0)
@@ -307,11 +338,14 @@ fn late_day(breaks: [(u8, Bool)], tickets: [Ticket], unit: Int) -> Sheet {
       .map(((offset, is_paid)) => Break { span: span_of(1 + Int(offset) % 10, 1, unit), is_paid }),
   }
 
-  var sheet = shop([shift], [])
+  // Ben is clocked in throughout, so that he can tend at any time.
+  bens = Shift { machinist: "Ben", clocked: span_of(0, ticks, unit), scheduled_end: ticks * unit }
+  var sheet = shop([shift, bens], [])
   for index, ticket in tickets {
     person = if index % 3 == 0 { ticket.person } else { Person.ana }
     short = Ticket { ..ticket, person, start: ticket.start % 12, length: ticket.length % 4 }
-    extend_if_possible(edit sheet, shop([shift], sheet.operations + [short.operation(unit)]), unit)
+    longer = shop(sheet.shifts, sheet.operations + [short.operation(unit)])
+    extend_if_possible(edit sheet, longer, unit)
   }
 
   sheet

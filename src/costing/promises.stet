@@ -70,3 +70,11 @@ pub spec fn are_kept(account: Account, sheet: Sheet) -> Bool {
       == seconds_spent(:paid_overtime, account.machinist.name, sheet)
     and every job: Text { are_kept_for(job, account, sheet) }
 }
+
+// The operation's own machinist is clocked in for at least one of its seconds.
+pub spec fn has_its_machinist(operation: Operation, sheet: Sheet) -> Bool {
+  any shift in sheet.shifts {
+    shift.machinist == operation.machinist
+      and any time: Int { operation.span.covers(time) and shift.clocked.covers(time) }
+  }
+}

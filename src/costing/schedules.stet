@@ -1,6 +1,6 @@
 // Checks that a sheet could have happened, and sorts it into each machinist's working days.
 import ./problems { Kind, Problem }
-import ./sheets { Machinist, Operation, Sheet, Shift, setup_spans }
+import ./sheets { Machinist, Operation, Sheet, Shift, setup_spans, tended_spans }
 import ./slices { are_sorted_by_start, operations_during, overlapping }
 import ./spans { Span, are_apart, are_in_order, first_overlap }
 
@@ -46,8 +46,11 @@ spec fn can_be_done_in(setup: Span, shift: Shift) -> Bool {
 spec fn can_be_worked(shifts: [Shift], operations: [Operation]) -> Bool {
   are_apart(shifts.map(shift => shift.clocked))
     and are_apart(setup_spans(operations))
-    and every setup in setup_spans(operations) {
+    and (every setup in setup_spans(operations) {
       any shift in shifts { can_be_done_in(setup, shift) }
+    })
+    and every cut in tended_spans(operations) {
+      any shift in shifts { cut.overlaps(shift.clocked) }
     }
 }
 

@@ -66,3 +66,7 @@ pub spec fn Sheet.paid_seconds(self, machinist: Str) -> Int {
 pub spec fn setup_spans(operations: [Operation]) -> [Span] {
   operations.filter(operation => operation.attention is :setup).map(setup => setup.span)
 }
+
+pub spec fn tended_spans(operations: [Operation]) -> [Span] {
+  operations.filter(operation => operation.attention is :tending(_)).map(cut => cut.span)
+}
