@@ -14,10 +14,7 @@
 3. **Should an offset that the shop's zone doesn't have be refused?** Any offset is taken as written,
    so that times can come from a log kept in UTC. So a mistyped one moves the time with no warning,
    and `07:00-15:30` is read as 07:00 at an offset of -15:30.
-4. **Should tending that's outside all of its machinist's shifts be refused?** It's costed as
-   unattended, like a cut that's left overnight. So a forgotten shift loses its labor with no
-   warning, unless it had a setup.
-5. **May a setup run from one shift straight into the same machinist's next?** It's refused, though
+4. **May a setup run from one shift straight into the same machinist's next?** It's refused, though
    it could have happened, and has to be entered as two.
 
 ## Rules that must always hold
@@ -31,6 +28,8 @@
 6. An ordinary job never pays for another job's overtime.
 7. Every cent of a machinist's pay is charged once: to a job, or else to the shop.
 8. A sheet that can't have happened is refused with the reason, and never costed by a guess.
+9. A sheet is never costed if it has a machinist tending an operation for none of which they were
+   clocked in.
 
 ## Other rules
 - Overtime is paid time after the shift's end. There's no weekly threshold or double time.

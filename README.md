@@ -56,14 +56,16 @@ and give a `clock_out`.
 
 A sheet is refused if a name is unknown or listed twice, a machine has two operations at once, a
 machinist has two shifts, breaks or setups at once, a shift ends before it starts, a break or a setup
-isn't within one shift, or a setup is all within a break.
+isn't within one shift, a setup is all within a break, or a tended operation has no second in common
+with any of its own machinist's shifts. For that, a shift counts from its start until clocking out,
+with its breaks. An operation marked `"unattended"` needs no shift.
 
 ## How time is shared
 Each shift is sliced wherever anything starts or stops. Each slice is then shared by `attention`:
 
 - `"setup"` takes the whole slice, and the machinist's other machines run unattended meanwhile.
 - `{"tending": 25}` takes 25% of it. If the operations need over 100% together, they're scaled down
-  alike. During a break or after clocking out, they run unattended.
+  alike. During a break or outside a shift, they run unattended.
 - `"unattended"` takes none.
 
 The rest is idle time, as are paid breaks, and the shop pays for it.

@@ -181,3 +181,36 @@ test "an unattended cut needs no shift" with scenarios {
     expect row(run, "Whole shop") == "728.00"
   })
 }
+
+test "tending needs one second of a shift, and touching it isn't enough" with scenarios {
+  with_tool(() => {
+    for (start, end) in [("15:00", "17:00"), ("05:00", "07:00")] {
+      expect run_sheet([anas_shift()], [frame(start, end)])
+        == refusal("Ana's tending at 2027-01-07 {start} isn't during a shift")
+    }
+
+    run = run_sheet([anas_shift()], [frame("14:59:59", "17:00")])
+    expect row(run, "Frame") == "0:00:00 0:00:01 2:00:00 0.01 0.00 110.02 110.03"
+  })
+}
+
+test "a machinist can tend until clocking out, whenever the shift was to end" with scenarios {
+  with_tool(() => {
+    expect run_sheet([anas_shift(others: [clock_out("12:00")])], [frame("13:00", "14:00")])
+      == refusal("Ana's tending at 2027-01-07 13:00 isn't during a shift")
+
+    late = run_sheet([anas_shift(others: [clock_out("17:00")])], [frame("15:00", "17:00")])
+    expect row(late, "Frame") == "0:00:00 2:00:00 0:00:00 72.00 36.00 110.00 218.00"
+  })
+}
+
+test "tending may be all within a break, or outlast its shift at both ends" with scenarios {
+  with_tool(() => {
+    at_lunch = run_sheet([anas_shift(others: [lunch("12:00", "12:30")])], [frame("12:00", "12:30")])
+    expect row(at_lunch, "Frame") == "0:00:00 0:00:00 0:30:00 0.00 0.00 27.50 27.50"
+
+    long_cut = frame("2027-01-06 22:00", "2027-01-08 02:00", `{"tending": 50}`)
+    expect row(run_sheet([anas_shift()], [long_cut]), "Frame")
+      == "0:00:00 4:00:00 20:00:00 144.00 0.00 1,540.00 1,684.00"
+  })
+}

@@ -121,6 +121,8 @@ pub fn of_problem(problem: Problem, shop_zone: Zone) -> Text {
     :break_outside_shift(who, at) => "{who}'s break at {show(at, shop_zone)} isn't within its shift"
     :setup_outside_shift(who, at) => "{who}'s setup at {show(at, shop_zone)} isn't within one shift"
     :setup_inside_break(who, at) => "{who}'s setup at {show(at, shop_zone)} is all within a break"
+    :tending_outside_shift(who, at) =>
+      "{who}'s tending at {show(at, shop_zone)} isn't during a shift"
     :amount_too_large => "the costs are too large to count"
   }
 }

@@ -26,7 +26,7 @@ test "a day is divided into setup, tending and idle time" {
 }
 
 test "a machinist with no shift is paid for nothing, whatever they left running" {
-  account = anas_account(shop([], [work("Frame", 700, 900, :tending(100))]))
+  account = anas_account(shop([], [work("Frame", 700, 900, :unattended)]))
   expect account.paid_seconds == 0 and account.jobs.is_empty()
 }
 

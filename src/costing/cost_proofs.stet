@@ -59,3 +59,19 @@ proof fn pay_is_part_of_cost(sheet: Sheet, index: Int, shifts: [Shift]) {
   claim most_pay(machinist, shifts) == most_pay(machinist, sheet.shifts_of(machinist.name))
   claim most_pay(machinist, shifts) <= most_cost(sheet)
 }
+
+proof fn tending_has_its_machinist(sheet: Sheet, operation: Operation) {
+  require can_be_scheduled(sheet), sheet.operations.has(operation)
+  claim if operation.attention is :tending(_) { promises.has_its_machinist(operation, sheet) }
+
+  if operation.attention is :tending(_) {
+    (who, cut) = (operation.machinist, operation.span)
+    prove sheet.operations_of(who).has(operation)
+    prove sheets.tended_spans(sheet.operations_of(who)).has(cut)
+    prove any shift in sheet.shifts_of(who) { cut.overlaps(shift.clocked) }
+    prove any shift in sheet.shifts {
+      first = max(cut.start, shift.clocked.start)
+      shift.machinist == who and cut.covers(first) and shift.clocked.covers(first)
+    }
+  }
+}

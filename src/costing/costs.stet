@@ -366,6 +366,12 @@ pub fn of_sheet(sheet: Sheet) -> Report fails Problem {
     promises.follow_from_rules(account, sheet)
   }
 
+  prove every operation in sheet.operations {
+    if operation.attention is :tending(_) { promises.has_its_machinist(operation, sheet) }
+  } by {
+    tending_has_its_machinist(sheet, operation)
+  }
+
   prices = machine_prices(sheet)
 
   // Every other amount in the report is a part of this one, so none can overflow if this doesn't.

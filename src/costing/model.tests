@@ -116,6 +116,11 @@ fn has_fault(sheet: Sheet, problem: Problem, unit: Int) -> Bool {
       setup => setup.start == at
         and shifts_by(who, sheet).any(shift => is_all_break(setup, shift, unit))
     )
+    :tending_outside_shift(who, at) => sheet.operations.any(
+      cut => cut.machinist == who
+        and cut.span.start == at
+        and is_tended_by_absentee(cut, sheet, unit)
+    )
     :machine_double_booked(machine, at) =>
       sheet.operations.count(booked => booked.machine == machine and covers(booked.span, at)) > 1
 

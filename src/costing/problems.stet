@@ -15,5 +15,6 @@ pub type Problem =
   | setups_overlap(machinist: Text, at: Time)
   | setup_outside_shift(machinist: Text, at: Time)
   | setup_inside_break(machinist: Text, at: Time)
+  | tending_outside_shift(machinist: Text, at: Time)
   | machine_double_booked(machine: Text, at: Time)
   | amount_too_large

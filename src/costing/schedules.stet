@@ -131,6 +131,21 @@ fn check_setups(machinist: Str, setups: [Span], shifts: [Shift]) {
   }
 }
 
+// A tended cut may outlast a shift, but one that meets none has a wrong date or a forgotten shift.
+fn check_tending(machinist: Str, cuts: [Span], shifts: [Shift]) {
+  proved require are_in_order(shifts.map(shift => shift.clocked))
+  claim succeeds == every cut in cuts {
+    any shift in shifts { cut.overlaps(shift.clocked) }
+  }
+
+  for cut in cuts {
+    index = shifts.partition_point(shift => shift.clocked.end <= cut.start)
+    if index == shifts.size or cut.end <= shifts[index].clocked.start {
+      fail Problem.tending_outside_shift(machinist, cut.start)
+    }
+  }
+}
+
 fn of_machinist(
   machinist: Machinist,
   take shifts: List<Shift>,
@@ -151,6 +166,8 @@ fn of_machinist(
 
   setups = operations.filter(operation => operation.attention is :setup)
   check_setups(machinist.name, setups.map(setup => setup.span), shifts)
+  tended = operations.filter(operation => operation.attention is :tending(_))
+  check_tending(machinist.name, tended.map(cut => cut.span), shifts)
 
   // The machine breaks ties, so that the order of the sheet never decides who gets an odd second.
   operations.sort_by(operation => (operation.span.start, operation.machine[..]))

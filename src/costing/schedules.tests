@@ -81,3 +81,21 @@ test "a setup may pause for a break, but can't be done during one" {
     shop([shift], [work("Spool", 1150, 1230, :setup)])
   ) fails Problem.setup_inside_break("Ana", at(1150))
 }
+
+test "a machinist with no shift tends nothing" {
+  sheet = shop([], [work("Frame", 700, 900, :tending(100))])
+  expect of_sheet(sheet) fails Problem.tending_outside_shift("Ana", at(700))
+}
+
+test "the tending that meets no shift is the one that's named" {
+  (start, end) = each((500, 700), (1500, 3100), (3900, 4000))
+  sheet = shop(
+    [next_day(), day_shift()],
+    [
+      work("Frame", 100, 4500, :tending(50)),
+      work("Spool", start, end, :tending(1)),
+      work("Crank", 3200, 3300, :tending(50)),
+    ],
+  )
+  expect of_sheet(sheet) fails Problem.tending_outside_shift("Ana", at(start))
+}
