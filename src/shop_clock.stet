@@ -14,6 +14,13 @@ pub fn BadTime.message(self) -> Text {
 }
 
 pub fn read(text: Str, shop_zone: Zone) -> Time {
+  // Every time that's accepted is in UTC, or is what the shop's clocks showed at that moment.
+  claim if succeeds {
+    zone.parse_iso8601(text) is some(written)
+      and (written.offset == 0
+        or shop_zone.shows(Moment.from_seconds(result), written.local_time()))
+  }
+
   // A date alone would be taken for midnight.
   if not text.contains(":") { fail BadTime.unreadable }
 

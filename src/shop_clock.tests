@@ -50,3 +50,30 @@ test "in every zone, the offsets offered for a repeated time give its two moment
       == [first.seconds(), second.seconds()]
   }
 }
+
+// The start of 2027, and the second on either side of the clocks' next two changes.
+fn telling_moments(shop_zone: Zone) -> List<Moment> {
+  var latest = Moment.from_seconds(read("2027-01-01 00:00Z", shop_zone))
+  var moments: List<Moment> = [latest]
+  for _ in 0..2 {
+    latest = shop_zone.next_change(latest) else break
+    moments.extend([latest - 1s, latest])
+  }
+
+  moments
+}
+
+test "in every zone, a time with an offset is read just if it's in UTC or the clocks showed it" {
+  shop_zone = tzdata.load(each(tzdata.names())) else panic("a listed zone loads")
+  for moment in telling_moments(shop_zone) {
+    on_the_wall = shop_zone.format("%F %T", moment)
+    for quarter_hours in -95..=95 {
+      text = zone.Offset { seconds: quarter_hours * 900, name: "" }.format("%F %T%:z", moment)
+      if quarter_hours == 0 or text.starts_with(on_the_wall) {
+        expect read(text, shop_zone) == moment.seconds()
+      } else {
+        expect read(text, shop_zone) fails _
+      }
+    }
+  }
+}
