@@ -11,10 +11,7 @@
    each slice and the owner asked that labor seconds stay as they were. But short slices can all
    round the same way. Eight hours at 2% is 0:09:36, and becomes 0:00:00 if the machinist also has
    an unattended cut entered every 20 seconds. Carrying the fractions would keep it at 0:09:36.
-3. **Should an offset that the shop's zone doesn't have be refused?** Any offset is taken as written,
-   so that times can come from a log kept in UTC. So a mistyped one moves the time with no warning,
-   and `07:00-15:30` is read as 07:00 at an offset of -15:30.
-4. **May a setup run from one shift straight into the same machinist's next?** It's refused, though
+3. **May a setup run from one shift straight into the same machinist's next?** It's refused, though
    it could have happened, and has to be entered as two.
 
 ## Rules that must always hold
@@ -30,6 +27,7 @@
 8. A sheet that can't have happened is refused with the reason, and never costed by a guess.
 9. A sheet is never costed if it has a machinist tending an operation for none of which they were
    clocked in.
+10. Every time that's accepted is one that the shop's clocks showed, or is in UTC.
 
 ## Other rules
 - Overtime is paid time after the shift's end. There's no weekly threshold or double time.

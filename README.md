@@ -51,8 +51,11 @@ left out.
 
 Times are written as `2027-01-07 15:30`, with seconds if you like. A time that the clocks show twice
 needs an offset, as in Denver's `2027-11-07 01:30-06:00`. If you leave it out, the refusal gives your
-zone's two offsets. For a call-in that's all overtime, make the shift's `end` equal to its `start`,
-and give a `clock_out`.
+zone's two offsets. Any time may have an offset, but it's refused unless that's zero, such as `Z` or
+`+00:00`, or is the one that the shop's zone had at that moment.
+
+For a call-in that's all overtime, make the shift's `end` equal to its `start`, and give a
+`clock_out`.
 
 A sheet is refused if a name is unknown or listed twice, a machine has two operations at once, a
 machinist has two shifts, breaks or setups at once, a shift ends before it starts, a break or a setup
@@ -143,13 +146,18 @@ by a second for each of them.
 that another sheet can get is for an amount too large to count. It never gets that if its total would
 be under 92 quadrillion even with every clocked second paid as overtime.
 
+One thing is proved of the command: each time that `shop_clock.read` accepts was written in UTC, or
+is read as a moment at which the shop's clocks showed it.
+
 Only tested:
 
 - Which share gets an odd second or cent, and that the order of shifts and operations doesn't matter.
 - Where each of several rush jobs' delays falls between its two limits. Sharing one free stretch by
   their delays is proved, but finding those stretches isn't.
 - The Unattended column, the order of jobs and prototypes, and the reason that a refusal gives.
-- Reading the JSON and its times, printing the report, the exit codes and examples/library.stet.
+- That each of a sheet's times goes through that check, that every good time is accepted, and that
+  one in UTC is read as the right moment.
+- Reading the JSON, printing the report, the exit codes and examples/library.stet.
 - That another project can add the library, and reach all of a sheet, a report and a refusal.
 - That the library finishes without a panic.
 

@@ -2,7 +2,11 @@
 import zone { Zone }
 import ./costing/spans { Time }
 
-pub type BadTime = unreadable | skipped | repeated(first_offset: Text, second_offset: Text)
+pub type BadTime =
+  | unreadable
+  | skipped
+  | repeated(first_offset: Text, second_offset: Text)
+  | wrong_offset
 
 pub fn BadTime.message(self) -> Text {
   match self {
@@ -10,6 +14,7 @@ pub fn BadTime.message(self) -> Text {
     :skipped => "never happened, as the clocks went forward"
     :repeated(first, second) => "happened twice, as the clocks went back, so it needs an offset: "
       + "{first} for the first time, or {second} for the second"
+    :wrong_offset => "the offset must be the shop's own at that time, or UTC"
   }
 }
 
@@ -28,7 +33,15 @@ pub fn read(text: Str, shop_zone: Zone) -> Time {
   if parsed.local_time().time.ms != 0 or parsed.extra_nanos != 0 { fail BadTime.unreadable }
 
   match parsed.moment_in(shop_zone) {
-    :unique(moment) => Time.of(moment.seconds()) else fail BadTime.unreadable
+    :unique(moment) => {
+      if parsed.offset is some(offset)
+          and offset != 0
+          and offset != shop_zone.offset_at(moment).seconds {
+        fail BadTime.wrong_offset
+      }
+
+      Time.of(moment.seconds()) else fail BadTime.unreadable
+    }
     :ambiguous(first, second) =>
       fail BadTime.repeated(shop_zone.format("%:z", first), shop_zone.format("%:z", second))
     :skipped(_, _) => fail BadTime.skipped

@@ -72,7 +72,7 @@ test "in every zone, a time with an offset is read just if it's in UTC or the cl
       if quarter_hours == 0 or text.starts_with(on_the_wall) {
         expect read(text, shop_zone) == moment.seconds()
       } else {
-        expect read(text, shop_zone) fails _
+        expect read(text, shop_zone) fails BadTime.wrong_offset
       }
     }
   }
