@@ -55,7 +55,7 @@ zone's two offsets. Any time may have an offset, but it's refused unless that's 
 `+00:00`, or is the one that the shop's zone had at that moment.
 
 For a call-in that's all overtime, make the shift's `end` equal to its `start`, and give a
-`clock_out`.
+`clock_out`. A setup must lie within one shift, so enter it as two where it runs into the next.
 
 A sheet is refused if a name is unknown or listed twice, a machine has two operations at once, a
 machinist has two shifts, breaks or setups at once, a shift ends before it starts, a break or a setup
@@ -72,6 +72,10 @@ Each shift is sliced wherever anything starts or stops. Each slice is then share
 - `"unattended"` takes none.
 
 The rest is idle time, as are paid breaks, and the shop pays for it.
+
+Each slice is rounded to whole seconds by itself, and no fraction carries over. So the rounding of
+very many short slices can add up to minutes in a day. Eight hours at 2% is 0:09:36, but it's 0:00:00
+if the machinist also has an unattended cut entered every 20 seconds.
 
 The premium for a slice of overtime goes whole to the jobs that kept the machinist there, by their
 attention, or to the shop if none did. But if a rush job had put the machinist behind by the shift's
@@ -94,6 +98,8 @@ end:
 Such a second is *free* if nothing is running, or if the only operations running are marked
 `"unattended"`, aren't a late job's and aren't in the way. Each free second makes up one second of
 earlier delay. Breaks neither add to a delay nor make it up.
+
+All late jobs share the relief by their overtime, even if the rush job was in the way of only one.
 
 ## The library
 Build a `Sheet` (src/costing/sheets.stet) and pass it to `costs.of_sheet`, which returns a `Report`
@@ -142,9 +148,10 @@ by a second for each of them.
 - The prototypes' labor and premiums, with the idle cost, add up to what the machinists are paid.
   With the machines, they add up to the report's total.
 
-**Refusals:** a sheet with any of the faults listed under "The sheet" is refused. The only refusal
-that another sheet can get is for an amount too large to count. It never gets that if its total would
-be under 92 quadrillion even with every clocked second paid as overtime.
+**Refusals:** a sheet with any of the faults listed under "The sheet" is refused. So none is costed
+if it has a machinist tending an operation for none of which they were clocked in. The only refusal
+that a sheet without those faults can get is for an amount too large to count. It never gets that if
+its total would be under 92 quadrillion even with every clocked second paid as overtime.
 
 One thing is proved of the command: each time that `shop_clock.read` accepts was written in UTC, or
 is read as a moment at which the shop's clocks showed it.

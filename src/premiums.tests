@@ -99,3 +99,16 @@ test "a single second of pushed work is named as such" {
   expect overtime_lines(report_of([spool, frames_late_setup()]))
     == ["Frame was pushed 2:00:00 1:59:59 36.00", "Spool pushed others 0:00:00 0:00:01 0.00"]
 }
+
+test "all late jobs share the relief, though the rush job was in the way of only one" {
+  report = report_of([
+    on("Mill", "Spool", 1400, 1500, :unattended),
+    on("Mill", "Frame", 1500, 1600, :setup),
+    on("Lathe", "Pawl", 1600, 1700, :setup),
+  ])
+  expect overtime_lines(report) == [
+    "Frame was pushed 1:00:00 0:30:00 9.00",
+    "Pawl was pushed 1:00:00 0:30:00 9.00",
+    "Spool pushed others 0:00:00 1:00:00 18.00",
+  ]
+}

@@ -1,5 +1,6 @@
 import ./samples { at, between, coffee, day_shift, hour, lunch, minute, on, shop, work }
 import ./sheets { Operation, Sheet, Shift }
+import ./spans { Span }
 
 fn anas_account(sheet: Sheet) -> Account {
   rush_jobs: List<Text> = ["Spool"]
@@ -86,4 +87,18 @@ test "operations that start together get an odd second by their machines' names"
 
 test "an odd second goes to a job before idle time" {
   expect job_with_odd_second([work("Frame", 700, 800, :tending(50))]) == "Frame"
+}
+
+test "each slice is rounded by itself, and no fraction of a second carries over" {
+  var day: List<Operation> = [work("Frame", 700, 1500, :tending(2))]
+  expect anas_account(shop([day_shift()], day)).jobs["Frame"].tending_seconds == 9 * minute + 36
+
+  for start in 7 * hour..15 * hour by 20 {
+    day.push(Operation {
+      ..work("Crank", 0, 1, :unattended),
+      span: Span { start, end: start + 20 },
+    })
+  }
+
+  expect anas_account(shop([day_shift()], day)).jobs["Frame"].tending_seconds == 0
 }

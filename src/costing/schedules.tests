@@ -74,6 +74,15 @@ test "a setup lies within one shift" {
   expect of_sheet(sheet) fails Problem.setup_outside_shift("Ana", at(start))
 }
 
+test "a setup that runs straight into the next shift has to be entered as two" {
+  shifts = [day_shift(3100), next_day()]
+  whole = shop(shifts, [work("Spool", 3000, 3200, :setup)])
+  expect of_sheet(whole) fails Problem.setup_outside_shift("Ana", at(3000))
+
+  halves = shop(shifts, [work("Spool", 3000, 3100, :setup), work("Spool", 3100, 3200, :setup)])
+  expect of_sheet(halves)[0].workdays.map(day => day.operations.size) == [1, 1]
+}
+
 test "a setup may pause for a break, but can't be done during one" {
   shift = day_shift(breaks: [coffee(1145, 1200), lunch(1200, 1230)])
   expect of_sheet(shop([shift], [work("Spool", 1150, 1231, :setup)])).size == 2
