@@ -148,10 +148,10 @@ by a second for each of them.
 - The prototypes' labor and premiums, with the idle cost, add up to what the machinists are paid.
   With the machines, they add up to the report's total.
 
-**Refusals:** a sheet with any of the faults listed under "The sheet" is refused. So none is costed
-if it has a machinist tending an operation for none of which they were clocked in. The only refusal
-that a sheet without those faults can get is for an amount too large to count. It never gets that if
-its total would be under 92 quadrillion even with every clocked second paid as overtime.
+**Refusals:** a sheet with any of the faults in the last paragraph of "The sheet" is refused. So none
+is costed if it has a machinist tending an operation for none of which they were clocked in. The only
+refusal that a sheet without those faults can get is for an amount too large to count. It never gets
+that if its total would be under 92 quadrillion even with every clocked second paid as overtime.
 
 One thing is proved of the command: each time that `shop_clock.read` accepts was written in UTC, or
 is read as a moment at which the shop's clocks showed it.
@@ -162,8 +162,8 @@ Only tested:
 - Where each of several rush jobs' delays falls between its two limits. Sharing one free stretch by
   their delays is proved, but finding those stretches isn't.
 - The Unattended column, the order of jobs and prototypes, and the reason that a refusal gives.
-- That each of a sheet's times goes through that check, that every good time is accepted, and that
-  one in UTC is read as the right moment.
+- That each of a sheet's times goes through `shop_clock.read`, that every good time is accepted, and
+  that one in UTC is read as the right moment.
 - Reading the JSON, printing the report, the exit codes and examples/library.stet.
 - That another project can add the library, and reach all of a sheet, a report and a refusal.
 - That the library finishes without a panic.
