@@ -1,9 +1,10 @@
 # Notes
 
 ## Open questions
-1. **Should an offset of `-00:00` be refused?** It's zero, so it's accepted as UTC. But a foreman who
-   types a shift's end as `15:00-00:00`, for a stay until midnight, gets 08:00 in Denver's winter
-   with no warning. Some logs write UTC that way, and refusing it would turn those away.
+1. **Should a week that began before the sheet does be flagged?** Only the sheet's own shifts count,
+   as the owner asked, so a sheet that starts on a Thursday shows too little overtime with no warning.
+2. **Which moment is After, if a limit is reached just as an unpaid break starts?** It's the start of
+   the break, for double time as for the week's hours. No amount depends on it.
 
 ## Rules that must always hold
 1. Job labor plus idle time equals each machinist's paid seconds exactly.
@@ -12,18 +13,32 @@
 4. A rush job pays the overtime premium for ordinary work that it pushed past the shift's end, by
    taking the machinist or by keeping late work off its machine, up to the delay that's left then.
    All late jobs share the relief by their overtime, even if the rush job was in the way of only one,
-   because one machinist's late jobs also wait for each other.
+   because one machinist's late jobs also wait for each other. If the week's hours are reached or
+   double time begins before a shift's end, the first such moment stands for its end, here and below.
 5. A rush job never pays for more of other jobs' overtime than the time during which it was running
-   while the machinist was on duty before the shift's end.
-6. An ordinary job never pays for another job's overtime.
+   while the machinist was on duty between the shift's start and its end.
+6. An ordinary job never pays for another job's overtime: it pays for no more overtime, and no more
+   double time, than was worked for it.
 7. Every cent of a machinist's pay is charged once: to a job, or else to the shop.
 8. A sheet that can't have happened is refused with the reason, and never costed by a guess.
 9. A sheet is never costed if it has a machinist tending an operation for none of which they were
    clocked in.
 10. Every time that's accepted is one that the shop's clocks showed, or is in UTC.
+11. Each paid second is exactly one of straight time, plain overtime or double time, and any premium
+    on it is charged once.
+12. With a workweek, nobody has more straight time in a week than its hours.
 
 ## Other rules
-- Overtime is paid time after the shift's end. There's no weekly threshold or double time.
+- Paid time before a shift's `start` is overtime. It's never pushed, makes no job late, and neither
+  adds to a delay nor makes one up.
+- A shift belongs whole to the week of its clocking in. Overtime doesn't count toward a week's hours.
+- Paid time beyond a shift's first `double_time_after` paid hours is double time. Its premium is 100%,
+  or the machinist's own if that's higher.
+- A late job gives up its double time first, and the rush jobs share it by the seconds that they take
+  over.
+- A machinist who clocks in early may clock out before the shift's `start`. All of that is early.
+- Where an earlier moment stands for a shift's end, the shift isn't sliced at its scheduled `end`.
+- An offset of minus zero, such as `-00:00`, is refused in every zone.
 - Names are compared exactly, so "Mill 1" and "mill 1" are two machines.
 - A setup must lie within one shift, even if the same machinist's next shift starts as that one ends.
 - `24:00` is the midnight that ends a day, and a second written as `:60` starts the next minute.
@@ -33,6 +48,7 @@
 - Several rush jobs share each unbroken stretch of free time by their delays. A break ends a stretch.
 - Several rush jobs share pushed overtime by their delays. One never pays for another's overtime.
 - Money is rounded half up to a cent: a machinist's wages once for the sheet, and their premium once
-  for each shift. Those cents are then shared by seconds.
+  for each shift, early overtime included. Wages are then shared by seconds, and a premium by what
+  each line's seconds are worth.
 - A machine's rate runs for an operation's whole span, even while a setup pauses for a break, and is
   rounded to a cent for each operation.
