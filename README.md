@@ -52,7 +52,8 @@ left out.
 Times are written as `2027-01-07 15:30`, with seconds if you like. A time that the clocks show twice
 needs an offset, as in Denver's `2027-11-07 01:30-06:00`. If you leave it out, the refusal gives your
 zone's two offsets. Any time may have an offset, but it's refused unless that's zero, such as `Z` or
-`+00:00`, or is the one that the shop's zone had at that moment.
+`+00:00`, or is the one that the shop's zone had at that moment. Minus zero, as in `15:00-00:00`, is
+always refused.
 
 For a call-in that's all overtime, make the shift's `end` equal to its `start`, and give a
 `clock_out`. A setup must lie within one shift, so enter it as two where it runs into the next.

@@ -266,3 +266,14 @@ test "a time may be in UTC, or have the shop's own offset" with scenarios {
     expect time_paid("2027-11-06 22:00", "2027-11-07 01:30-07:00") == "4:30:00"
   })
 }
+
+test "an offset of minus zero is refused, even where it's the shop's own" with scenarios {
+  with_tool(() => {
+    for zone in ["America/Denver", "UTC"] {
+      for end in ["15:00-00:00", "15:00-0000", "15:00-00"] {
+        expect run_sheet([anas_shift(end: end)], [], zone)
+          == refusal(`"shifts[0].end": the offset can't be minus zero: write Z for UTC`)
+      }
+    }
+  })
+}

@@ -7,6 +7,7 @@ pub type BadTime =
   | skipped
   | repeated(first_offset: Text, second_offset: Text)
   | wrong_offset
+  | minus_zero
 
 pub fn BadTime.message(self) -> Text {
   match self {
@@ -15,7 +16,15 @@ pub fn BadTime.message(self) -> Text {
     :repeated(first, second) => "happened twice, as the clocks went back, so it needs an offset: "
       + "{first} for the first time, or {second} for the second"
     :wrong_offset => "the offset must be the shop's own at that time, or UTC"
+    :minus_zero => "the offset can't be minus zero: write Z for UTC"
   }
+}
+
+// 15:00-00:00 is more likely a stay until midnight than a time in UTC. The parser drops the sign of
+// a zero, and allows tags in brackets after the offset.
+fn ends_with_minus_zero(text: Str) -> Bool {
+  stamp = text.cut('[').0
+  ["-00:00", "-0000", "-00"].any(offset => stamp.ends_with(offset))
 }
 
 pub fn read(text: Str, shop_zone: Zone) -> Time {
@@ -31,6 +40,7 @@ pub fn read(text: Str, shop_zone: Zone) -> Time {
 
   parsed = zone.parse_iso8601(text) else fail BadTime.unreadable
   if parsed.local_time().time.ms != 0 or parsed.extra_nanos != 0 { fail BadTime.unreadable }
+  if ends_with_minus_zero(text) { fail BadTime.minus_zero }
 
   match parsed.moment_in(shop_zone) {
     :unique(moment) => {

@@ -77,3 +77,18 @@ test "in every zone, a time with an offset is read just if it's in UTC or the cl
     }
   }
 }
+
+test "an offset of minus zero is refused in every zone, however it's written" {
+  shop_zone = tzdata.load(each(tzdata.names())) else panic("a listed zone loads")
+  for zero in ["00:00", "0000", "00", "00:00[UTC]"] {
+    for time in ["2027-01-07 15:00", "2027-01-07T15:00:00 "] {
+      expect read("{time}-{zero}", shop_zone) fails BadTime.minus_zero
+      expect read("{time}+{zero}", shop_zone) == read("2027-01-07 15:00Z", shop_zone)
+    }
+  }
+}
+
+test "an offset of less than an hour west of UTC isn't minus zero" {
+  shop_zone = zone.parse_posix("AAA0:30") else panic("that's a zone")
+  expect read("2027-01-07 15:00-00:30", shop_zone) == read("2027-01-07 15:30Z", shop_zone)
+}
