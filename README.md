@@ -46,7 +46,7 @@ left out.
 | `machinists` | `name`, `wage` for an hour, [`overtime_premium` in percent, 50 by default] |
 | `machines` | `name`, `rate` for an hour |
 | `jobs` | `name`, `prototype`, [`rush`] |
-| `shifts` | `machinist`, `start`, scheduled `end`, [`clock_out` if it differs], [`breaks`, each with `start`, `end` and `paid`] |
+| `shifts` | `machinist`, scheduled `start` and `end`, [`clock_in` and `clock_out` if they differ], [`breaks`, each with `start`, `end` and `paid`] |
 | `operations` | `job`, `machine`, `machinist`, `start`, `end`, `attention` |
 
 Times are written as `2027-01-07 15:30`, with seconds if you like. A time that the clocks show twice
@@ -59,10 +59,17 @@ For a call-in that's all overtime, make the shift's `end` equal to its `start`, 
 `clock_out`. A setup must lie within one shift, so enter it as two where it runs into the next.
 
 A sheet is refused if a name is unknown or listed twice, a machine has two operations at once, a
-machinist has two shifts, breaks or setups at once, a shift ends before it starts, a break or a setup
-isn't within one shift, a setup is all within a break, or a tended operation has no second in common
-with any of its own machinist's shifts. For that, a shift counts from its start until clocking out,
-with its breaks. An operation marked `"unattended"` needs no shift.
+machinist has two shifts, breaks or setups at once, a shift ends before it starts or before clocking
+in, a break or a setup isn't within one shift, a setup is all within a break, or a tended operation
+has no second in common with any of its own machinist's shifts. A shift counts from clocking in until
+clocking out, with its breaks. An operation marked `"unattended"` needs no shift.
+
+## What's overtime
+*Straight time* is paid time that isn't overtime. It runs from a shift's `start` to its `end`.
+
+**Coming in early.** Paid time before `start` is overtime. It's never pushed, makes no job late, and
+neither adds to a delay nor makes one up. It has its own lines in the report, where After is the
+clock-in and Why is `came early`, or `idle` for the shop.
 
 ## How time is shared
 Each shift is sliced wherever anything starts or stops. Each slice is then shared by `attention`:

@@ -124,14 +124,27 @@ fn anas_shift(start: Str = "07:00", end: Str = "15:00", others: [Text] = []) -> 
   `{"machinist": "Ana", ` + ([times(start, end)] + others).join(", ") + "}"
 }
 
+fn clock_in(time: Str) -> Text { "\"clock_in\": \"2027-01-07 {time}\"" }
+
 fn clock_out(time: Str) -> Text { "\"clock_out\": \"2027-01-07 {time}\"" }
 
 fn lunch(start: Str, end: Str) -> Text { `"breaks": [{"paid": false, ` + times(start, end) + "}]" }
 
+fn operation(job: Str, machine: Str, start: Str, end: Str, attention: Str) -> Text {
+  "\{\"job\": \"{job}\", \"machine\": \"{machine}\", \"machinist\": \"Ana\", "
+    + "\"attention\": {attention}, {times(start, end)}}"
+}
+
 // Ana's operation for Frame, on the Mill.
 fn frame(start: Str, end: Str, attention: Str = `{"tending": 100}`) -> Text {
-  `{"job": "Frame", "machine": "Mill", "machinist": "Ana", `
-    + "\"attention\": {attention}, {times(start, end)}}"
+  operation("Frame", "Mill", start, end, attention)
+}
+
+const setup: Str = `"setup"`
+
+// Ana's operation for the rush job Spool, on the Lathe.
+fn spool(start: Str, end: Str, attention: Str = setup) -> Text {
+  operation("Spool", "Lathe", start, end, attention)
 }
 
 fn run_sheet(
@@ -143,8 +156,11 @@ fn run_sheet(
     \{
       "time_zone": "{zone}",
       "machinists": [\{"name": "Ana", "wage": 36.00}, \{"name": "Ben", "wage": 28.50}],
-      "machines": [\{"name": "Mill", "rate": 55.00}],
-      "jobs": [\{"name": "Frame", "prototype": "Brook"}],
+      "machines": [\{"name": "Mill", "rate": 55.00}, \{"name": "Lathe", "rate": 40.00}],
+      "jobs": [
+        \{"name": "Frame", "prototype": "Brook"},
+        \{"name": "Spool", "prototype": "Tarpon", "rush": true}
+      ],
       "shifts": [{shifts.join(", ")}],
       "operations": [{operations.join(", ")}]
     }
@@ -225,6 +241,7 @@ test "an offset that isn't the shop's is refused, on every time in the sheet" wi
     for (field, shift) in [
       ("start", anas_shift("07:00-06:00")),
       ("end", anas_shift(end: "15:00-06:00", others: [clock_out("17:00")])),
+      ("clock_in", anas_shift(others: [clock_in("05:00-06:00")])),
       ("clock_out", anas_shift(others: [clock_out("17:00-06:00")])),
       ("breaks[0].start", anas_shift(others: [lunch("12:00-06:00", "12:30")])),
       ("breaks[0].end", anas_shift(others: [lunch("12:00", "12:30-06:00")])),
@@ -275,5 +292,80 @@ test "an offset of minus zero is refused, even where it's the shop's own" with s
           == refusal(`"shifts[0].end": the offset can't be minus zero: write Z for UTC`)
       }
     }
+  })
+}
+
+// The rows of the table whose heading starts with `title`, without the padding.
+fn table_of(run: CommandResult, title: Str) -> List<Text> {
+  found = run.stdout.split_text("\n\n").first_where(text => text.starts_with(title)) else return []
+  found.lines()[1..].map(line => line.words().list().join(" "))
+}
+
+test "early overtime has its own lines, and adds nothing to a rush job's delay" with scenarios {
+  with_tool(() => {
+    shift = anas_shift(others: [clock_in("05:00"), clock_out("17:00")])
+    run = run_sheet([shift], [spool("05:00", "08:00"), frame("08:00", "17:00")])
+    expect row(run, "Ana") == "12:00:00 0:00:00 12:00:00 4:00:00 432.00 72.00"
+    expect table_of(run, "Overtime") == [
+      "Ana 2027-01-07 05:00 Spool came early 2:00:00 2:00:00 36.00",
+      "Ana 2027-01-07 15:00 Frame was pushed 2:00:00 1:00:00 18.00",
+      "Ana 2027-01-07 15:00 Spool pushed others 0:00:00 1:00:00 18.00",
+    ]
+  })
+}
+
+test "early overtime is never pushed, and the shop pays for what's idle" with scenarios {
+  with_tool(() => {
+    day = [frame("05:30", "07:00", setup), spool("07:00", "15:00", `{"tending": 100}`)]
+    expect table_of(run_sheet([anas_shift(others: [clock_in("05:00")])], day), "Overtime") == [
+      "Ana 2027-01-07 05:00 Frame came early 1:30:00 1:30:00 27.00",
+      "Ana 2027-01-07 05:00 (shop) idle 0:30:00 0:30:00 9.00",
+    ]
+  })
+}
+
+test "pay, breaks, operations and overlaps count from clocking in" with scenarios {
+  with_tool(() => {
+    late = anas_shift(others: [clock_in("08:00")])
+    expect row(run_sheet([late]), "Ana") == "0:00:00 7:00:00 7:00:00 0:00:00 252.00 0.00"
+    expect run_sheet([late], [frame("07:30", "09:00", setup)])
+      == refusal("Ana's setup at 2027-01-07 07:30 isn't within one shift")
+    expect run_sheet([late], [frame("07:00", "08:00")])
+      == refusal("Ana's tending at 2027-01-07 07:00 isn't during a shift")
+    expect run_sheet([anas_shift(others: [clock_in("08:00"), lunch("07:30", "08:30")])])
+      == refusal("Ana's break at 2027-01-07 07:30 isn't within its shift")
+    expect run_sheet([late, anas_shift("01:00", "08:00")]).exit_code == 0
+
+    early = anas_shift(others: [clock_in("05:00"), lunch("06:30", "07:30")])
+    expect row(run_sheet([early]), "Ana") == "0:00:00 9:00:00 9:00:00 1:30:00 324.00 27.00"
+    expect run_sheet([early, anas_shift("01:00", "06:00")])
+      == refusal("Ana has two shifts at 2027-01-07 05:00")
+  })
+}
+
+test "a machinist who comes early may leave before the shift starts" with scenarios {
+  with_tool(() => {
+    for shift in [
+      anas_shift(others: [clock_in("05:00"), clock_out("06:00")]),
+      anas_shift("06:00", "06:00", [clock_in("05:00")]),
+    ] {
+      expect table_of(run_sheet([shift]), "Overtime")
+        == ["Ana 2027-01-07 05:00 (shop) idle 1:00:00 1:00:00 18.00"]
+    }
+  })
+}
+
+test "a clock-in can't be after the end, and must be before clocking out" with scenarios {
+  with_tool(() => {
+    for time in ["15:30", "15:00:01"] {
+      expect run_sheet([anas_shift(others: [clock_in(time), clock_out("17:00")])])
+        == refusal(`"shifts[0].clock_in": can't be after the end`)
+    }
+
+    too_late = refusal(`"shifts[0].clock_in": must be before clocking out`)
+    expect run_sheet([anas_shift(others: [clock_in("15:00")])]) == too_late
+    expect run_sheet([anas_shift(others: [clock_in("05:00"), clock_out("05:00")])]) == too_late
+    expect row(run_sheet([anas_shift(others: [clock_in("15:00"), clock_out("17:00")])]), "Ana")
+      == "0:00:00 2:00:00 2:00:00 2:00:00 72.00 36.00"
   })
 }

@@ -12,6 +12,7 @@ data ShiftEntry {
   machinist: Text,
   start: Text,
   end: Text,
+  clock_in: Text?,
   clock_out: Text?,
   breaks: List<BreakEntry> = [],
 }
@@ -41,39 +42,42 @@ pub data SheetFile { sheet: Sheet, shop_zone: Zone }
 pub data Unreadable { message: Text }
 
 // Here and below, `path` says where the value is in the file, for the error message.
-fn read_time(text: Str, shop_zone: Zone, path: Str) -> Time {
-  shop_clock.read(text, shop_zone) catch e {
-    fail Unreadable { message: "\"{path}\": {e.message()}" }
-  }
+fn bad_value(path: Str, reason: Str) -> Unreadable {
+  Unreadable { message: "\"{path}\": {reason}" }
 }
 
-fn read_span(
-  start_text: Str,
-  end_text: Str,
-  shop_zone: Zone,
-  path: Str,
-  end_field: Str = "end",
-) -> Span {
-  start = read_time(start_text, shop_zone, "{path}.start")
-  end = read_time(end_text, shop_zone, "{path}.{end_field}")
-  if end <= start {
-    fail Unreadable { message: "\"{path}.{end_field}\": must be after the start" }
-  }
+fn read_time(text: Str, shop_zone: Zone, path: Str) -> Time {
+  shop_clock.read(text, shop_zone) catch e { fail bad_value(path, e.message()) }
+}
 
+fn read_span(start_text: Str, end_text: Str, shop_zone: Zone, path: Str) -> Span {
+  start = read_time(start_text, shop_zone, "{path}.start")
+  end = read_time(end_text, shop_zone, "{path}.end")
+  if end <= start { fail bad_value("{path}.end", "must be after the start") }
   Span { start, end }
 }
 
 fn ShiftEntry.shift(self, shop_zone: Zone, path: Str) -> Shift {
-  clocked = if @clock_out is some(clock_out) {
-    read_span(@start, clock_out, shop_zone, path, end_field: "clock_out")
-  } else {
-    read_span(@start, @end, shop_zone, path)
+  start = read_time(@start, shop_zone, "{path}.start")
+  out_path = if @clock_out is none { "{path}.end" } else { "{path}.clock_out" }
+  clock_out = read_time(@clock_out else @end, shop_zone, out_path)
+  if @clock_in is none and clock_out <= start {
+    fail bad_value(out_path, "must be after the start")
   }
 
   // A night shift whose end was given the wrong date would otherwise be all overtime.
-  scheduled_end = read_time(@end, shop_zone, "{path}.end")
-  if scheduled_end < clocked.start {
-    fail Unreadable { message: "\"{path}.end\": can't be before the start" }
+  end = read_time(@end, shop_zone, "{path}.end")
+  if end < start { fail bad_value("{path}.end", "can't be before the start") }
+
+  clock_in = if @clock_in is some(text) {
+    read_time(text, shop_zone, "{path}.clock_in")
+  } else {
+    start
+  }
+
+  if end < clock_in { fail bad_value("{path}.clock_in", "can't be after the end") }
+  if clock_out <= clock_in {
+    fail bad_value("{path}.clock_in", "must be before clocking out")
   }
 
   var breaks = List<Break>()
@@ -82,7 +86,13 @@ fn ShiftEntry.shift(self, shop_zone: Zone, path: Str) -> Shift {
     breaks.push(Break { span, is_paid: entry.paid })
   }
 
-  Shift { machinist: @machinist, clocked, scheduled_end, breaks }
+  Shift {
+    machinist: @machinist,
+    clocked: Span { start: clock_in, end: clock_out },
+    scheduled_start: start,
+    scheduled_end: end,
+    breaks,
+  }
 }
 
 fn OperationEntry.operation(self, shop_zone: Zone, path: Str) -> Operation {

@@ -74,6 +74,7 @@ fn machinist_table(staff: [Account]) -> Text {
 
 fn reason(charge: OvertimeCharge) -> Str {
   if charge.job is none { return "idle" }
+  if charge.is_early { return "came early" }
   if charge.charged_seconds > charge.worked_seconds { return "pushed others" }
   if charge.charged_seconds < charge.worked_seconds { return "was pushed" }
   "own work"
@@ -87,7 +88,7 @@ fn overtime_table(staff: [Account], shop_zone: Zone) -> Text {
     for charge in account.overtime {
       rows.push([
         account.machinist.name,
-        show(charge.scheduled_end, shop_zone),
+        show(charge.after, shop_zone),
         charge.job else "(shop)",
         reason(charge),
         hours(charge.worked_seconds),
@@ -118,6 +119,8 @@ pub fn of_problem(problem: Problem, shop_zone: Zone) -> Text {
     :machine_double_booked(machine, at) => "{machine} has two operations at {show(at, shop_zone)}"
     :shift_ends_before_start(who, at) =>
       "{who}'s shift at {show(at, shop_zone)} ends before it starts"
+    :clock_in_after_end(who, at) =>
+      "{who} clocks in at {show(at, shop_zone)}, after the shift's end"
     :break_outside_shift(who, at) => "{who}'s break at {show(at, shop_zone)} isn't within its shift"
     :setup_outside_shift(who, at) => "{who}'s setup at {show(at, shop_zone)} isn't within one shift"
     :setup_inside_break(who, at) => "{who}'s setup at {show(at, shop_zone)} is all within a break"

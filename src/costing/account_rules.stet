@@ -5,9 +5,11 @@ import ./attention { call_of, labor_due }
 import ./money { cents_for }
 import ./overtime { Overtime }
 import ./overtime_rules { is_overtime_of }
+import ./pay_rules { are_thresholds_of }
 import ./shares { Rounding, is_share }
 import ./sheets { Machinist, Operation, Sheet, Shift }
 import ./slices { TimeSlice, are_slices_of }
+import ./thresholds { Thresholds }
 
 pub spec type Work = setup | tending
 
@@ -28,58 +30,85 @@ pub spec fn work_due(
   )
 }
 
-// The line is for the charge at that index, or else for the idle time, and has its share of the
-// cents.
-pub spec fn is_line_of(
-  line: OvertimeCharge,
-  index: Int,
-  overtime: Overtime,
-  scheduled_end: Int,
-  cents: Int,
-) -> Bool {
-  line.scheduled_end == scheduled_end
-    and is_share(line.premium.units, cents, line.charged_seconds, seconds_of(overtime))
-    and if overtime.charges.get(index) is some(charge) {
-      line.job == charge.job
-        and line.worked_seconds == charge.worked
-        and line.charged_seconds == charge.charged
-    } else {
-      line.job is none
-        and line.worked_seconds == overtime.idle
-        and line.charged_seconds == overtime.idle
-    }
+// The line is for the charge at that index, or else for the idle time.
+pub spec fn is_line_of(line: OvertimeCharge, index: Int, overtime: Overtime) -> Bool {
+  if overtime.charges.get(index) is some(charge) {
+    line.job == charge.job
+      and line.worked_seconds == charge.worked
+      and line.charged_seconds == charge.charged
+  } else {
+    line.job is none
+      and line.worked_seconds == overtime.idle
+      and line.charged_seconds == overtime.idle
+  }
 }
 
 pub spec fn seconds_of(overtime: Overtime) -> Int {
   overtime.charges.sum(charge => charge.charged) + overtime.idle
 }
 
-// A shift's premium is rounded once. It has a line for each charge, and then one for any idle time.
+// There's a line for each charge, and then one for any idle time.
 pub spec fn are_lines_of(
   lines: [OvertimeCharge],
   overtime: Overtime,
-  scheduled_end: Int,
+  shift: Shift,
+  after: Int,
+  is_early: Bool,
+) -> Bool {
+  lines.size == overtime.charges.size + (if overtime.idle > 0 { 1 } else { 0 })
+    and every i, line in lines {
+      is_line_of(line, i, overtime)
+        and line.scheduled_end == shift.scheduled_end
+        and line.after == after
+        and line.is_early == is_early
+    }
+}
+
+pub spec fn premium_due(lines: [OvertimeCharge], machinist: Machinist) -> Int {
+  cents_for(lines.sum(line => line.charged_seconds), machinist.wage, machinist.overtime_premium)
+}
+
+// A shift's premium is rounded once, and each of its lines gets its share of the cents.
+pub spec fn are_priced(
+  lines: [OvertimeCharge],
+  unpriced: [OvertimeCharge],
   machinist: Machinist,
 ) -> Bool {
-  cents = cents_for(seconds_of(overtime), machinist.wage, machinist.overtime_premium)
-  lines.size == overtime.charges.size + (if overtime.idle > 0 { 1 } else { 0 })
+  cents = premium_due(unpriced, machinist)
+  whole = unpriced.sum(line => line.charged_seconds)
+  lines.size == unpriced.size
     and lines.sum(line => line.premium.units) == cents
-    and every i, line in lines { is_line_of(line, i, overtime, scheduled_end, cents) }
+    and every i, line in lines {
+      line == OvertimeCharge { ..unpriced[i], premium: line.premium }
+        and is_share(line.premium.units, cents, line.charged_seconds, whole)
+    }
 }
 
 // What's worked out for one shift. Of this, an account keeps only the lines.
 pub spec data Day {
   shift: Shift,
+  thresholds: Thresholds,
   slices: List<TimeSlice>,
-  overtime: Overtime,
+  early: Overtime,
+  late: Overtime,
+  early_lines: List<OvertimeCharge>,
+  late_lines: List<OvertimeCharge>,
   lines: List<OvertimeCharge>,
 }
 
 pub spec fn Day.follows_rules(self, machinist: Machinist, rush_jobs: Set<Text>) -> Bool {
   opaque
 
-  is_overtime_of(@overtime, @slices, rush_jobs)
-    and are_lines_of(@lines, @overtime, @shift.scheduled_end, machinist)
+  is_overtime_of(@early, @slices, :early, rush_jobs)
+    and is_overtime_of(@late, @slices, :late, rush_jobs)
+    and are_lines_of(@early_lines, @early, @shift, @shift.clocked.start, is_early: true)
+    and are_lines_of(@late_lines, @late, @shift, @thresholds.end, is_early: false)
+    and are_priced(@lines, @early_lines + @late_lines, machinist)
+}
+
+pub spec fn Day.is_true_to(self, sheet: Sheet) -> Bool {
+  are_thresholds_of(@thresholds, @shift)
+    and are_slices_of(@slices, @shift, @thresholds, sheet.operations_of(@shift.machinist))
 }
 
 pub spec fn work_due_in(slices: [TimeSlice], work: Work, job: Text, rounding: Rounding) -> Int {
@@ -156,9 +185,7 @@ pub spec data History { days: List<Day>, rush_jobs: Set<Text> }
 pub spec fn History.is_true_to(self, sheet: Sheet, machinist: Text) -> Bool {
   (every name: Text { @rush_jobs.has(name) == sheet.is_rush(name) })
     and is_permutation(@days.map(day => day.shift), sheet.shifts_of(machinist))
-    and every day in @days {
-      are_slices_of(day.slices, day.shift, sheet.operations_of(machinist))
-    }
+    and every day in @days { day.is_true_to(sheet) }
 }
 
 pub spec fn History.explains(self, account: Account) -> Bool {

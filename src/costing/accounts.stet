@@ -2,18 +2,21 @@
 pub module
 
 import ./account_rules {
-  Day, History, Work, are_lines_of, has_fair_wages, has_no_extra_tending, has_work_of, is_line_of,
-  most_pay, most_premium, seconds_charged, seconds_of, seconds_tended, work_due, work_due_in,
+  Day, History, Work, are_lines_of, has_fair_wages, has_no_extra_tending, has_work_of, are_priced,
+  premium_due, most_pay, most_premium, seconds_charged, seconds_of, seconds_tended, work_due,
+  work_due_in,
 }
 import ./attention
 import ./money
 import ./overtime { Overtime }
+import ./pay_rules { are_thresholds_of }
 import ./periods { is_possible_shift }
 import ./schedules { Schedule, Workday }
 import ./shares { apportion }
-import ./sheets { Machinist, Money }
+import ./sheets { Machinist, Money, Shift }
 import ./slices { TimeSlice, are_slices_of }
 import ./spans { Time }
+import ./thresholds
 
 // What a job took from its machinists. `watched_seconds` is machine time and not labor: it's how
 // long the job ran while someone was tending it.
@@ -25,13 +28,16 @@ pub data Labor {
 }
 
 // A job's part in the overtime of the shift that was to end at `scheduled_end`. With no job, it's
-// the overtime that was idle, which the shop pays for.
+// the overtime that was idle, which the shop pays for. Early overtime was worked `after` clocking
+// in, and the rest `after` the shift's end.
 pub data OvertimeCharge {
   scheduled_end: Time,
+  after: Time,
+  is_early: Bool = false,
   job: Text?,
   worked_seconds: Int,
   charged_seconds: Int,
-  premium: Money,
+  premium: Money = 0,
 }
 
 // `wages` pays for every second at the plain rate, and `premium` is the extra for overtime.
@@ -144,50 +150,51 @@ fn Account.add_slices(edit self, sliced: [TimeSlice]) {
   for slice in sliced { @add_slice(slice) }
 }
 
-fn Account.add_overtime(edit self, late: Overtime, scheduled_end: Time) {
+// The lines have no premium yet.
+fn lines_of(overtime: Overtime, shift: Shift, after: Time, is_early: Bool) -> List<OvertimeCharge> {
+  claim are_lines_of(result, overtime, shift, after, is_early)
+
+  idle = OvertimeCharge {
+    scheduled_end: shift.scheduled_end,
+    after,
+    is_early,
+    job: none,
+    worked_seconds: overtime.idle,
+    charged_seconds: overtime.idle,
+  }
+
+  var lines = overtime.charges.map(charge => OvertimeCharge {
+    ..idle,
+    job: charge.job,
+    worked_seconds: charge.worked,
+    charged_seconds: charge.charged,
+  })
+
+  if overtime.idle > 0 { lines.push(idle) }
+  lines
+}
+
+// Prices all the lines of one shift together, so that its premium is rounded once.
+fn Account.add_overtime(edit self, lines: [OvertimeCharge]) {
   claim succeeds or fails :amount_too_large
   claim if succeeds {
     (old @overtime).is_prefix_of(@overtime)
-      and are_lines_of(@overtime[(old @overtime).size..], late, scheduled_end, @machinist)
+      and are_priced(@overtime[(old @overtime).size..], lines, @machinist)
   }
 
-  spec due = money.cents_for(seconds_of(late), old @machinist.wage, old @machinist.overtime_premium)
+  spec due = premium_due(lines, old @machinist)
   claim if succeeds { @premium.units == old @premium.units + due }
-  claim if seconds_of(late) >= 0 and old @premium >= 0 {
+  claim if lines.sum(line => line.charged_seconds) >= 0 and old @premium >= 0 {
     succeeds == money.fits(old @premium.units + due)
   }
 
-  seconds = late.charges.map(charge => charge.charged) + [late.idle]
+  seconds = lines.map(line => line.charged_seconds)
   premium = money.price(seconds.sum(), @machinist.wage, @machinist.overtime_premium)
   cents = apportion(premium.units, seconds)
 
   @premium = money.add(@premium, premium)
-  spec first = (old @overtime).size
-  prove seconds.sum() == seconds_of(late)
-  for index, charge in late.charges {
-    invariant @overtime.size == first + index and (old @overtime).is_prefix_of(@overtime)
-    invariant @overtime[first..].sum(line => line.premium.units) == cents[..index].sum()
-    invariant every i in 0..index {
-      is_line_of(@overtime[first + i], i, late, scheduled_end, premium.units)
-    }
-
-    @overtime.push(OvertimeCharge {
-      scheduled_end,
-      job: charge.job,
-      worked_seconds: charge.worked,
-      charged_seconds: charge.charged,
-      premium: Money.units(cents[index]),
-    })
-  }
-
-  if late.idle > 0 {
-    @overtime.push(OvertimeCharge {
-      scheduled_end,
-      job: none,
-      worked_seconds: late.idle,
-      charged_seconds: late.idle,
-      premium: Money.units(cents[late.charges.size]),
-    })
+  for index, line in lines {
+    @overtime.push(OvertimeCharge { ..line, premium: Money.units(cents[index]) })
   }
 }
 
@@ -227,7 +234,9 @@ fn Account.share_wages(edit self) {
 
 internal spec fn are_days_of(days: [Day], workdays: [Workday]) -> Bool {
   days.size == workdays.size and every i, day in days {
-    day.shift == workdays[i].shift and are_slices_of(day.slices, day.shift, workdays[i].operations)
+    day.shift == workdays[i].shift
+      and are_thresholds_of(day.thresholds, day.shift)
+      and are_slices_of(day.slices, day.shift, day.thresholds, workdays[i].operations)
   }
 }
 
@@ -271,22 +280,31 @@ internal fn of_schedule(schedule: Schedule, rush_jobs: Set<Text>) -> Account {
       <= schedule.workdays[..index].sum(done => most_premium(schedule.machinist, done.shift))
 
     prove if is_possible { is_possible_shift(day.shift) }
-    sliced = slices.of_shift(day.shift, day.operations)
+    limits = thresholds.of_shift(day.shift)
+    sliced = slices.of_shift(day.shift, limits, day.operations)
     account.add_slices(sliced)
-    late = overtime.of_shift(sliced, rush_jobs)
+    early = overtime.of_shift(sliced, :early, rush_jobs)
+    late = overtime.of_shift(sliced, :late, rush_jobs)
+    early_lines = lines_of(early, day.shift, day.shift.clocked.start, is_early: true)
+    late_lines = lines_of(late, day.shift, limits.end, is_early: false)
     proof money.longer_costs_no_less(
-      seconds_of(late),
+      seconds_of(early) + seconds_of(late),
       day.shift.clocked.seconds(),
       schedule.machinist.wage,
       schedule.machinist.overtime_premium,
     )
+    spec unpriced = (early_lines, late_lines)
     spec first_line = account.overtime.size
-    account.add_overtime(late, day.shift.scheduled_end)
+    account.add_overtime(early_lines + late_lines)
     spec days = days + [
       Day {
         shift: day.shift,
+        thresholds: limits,
         slices: sliced,
-        overtime: late,
+        early,
+        late,
+        early_lines: unpriced.0,
+        late_lines: unpriced.1,
         lines: account.overtime[first_line..],
       },
     ]

@@ -47,6 +47,7 @@ test "yesterday's rush job doesn't pay for a call-in that's all overtime" {
   expect anas_account(shop([day_shift(), call_in], days)).overtime == [
     OvertimeCharge {
       scheduled_end: at(3100),
+      after: at(3100),
       job: "Frame",
       worked_seconds: 2 * hour,
       charged_seconds: 2 * hour,

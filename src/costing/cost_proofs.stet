@@ -35,12 +35,14 @@ proof fn history_is_the_sheets(history: History, schedule: Schedule, sheet: Shee
 
   prove history.days.map(day => day.shift) == schedule.workdays.map(day => day.shift)
   prove every i, day in history.days {
-    are_slices_of(day.slices, day.shift, sheet.operations_of(name))
+    are_slices_of(day.slices, day.shift, day.thresholds, sheet.operations_of(name))
   } by {
-    prove every slice in day.slices { slice.is_cut_from(day.shift, sheet.operations_of(name)) } by {
+    prove every slice in day.slices {
+      slice.is_cut_from(day.shift, day.thresholds, sheet.operations_of(name))
+    } by {
       others_change_nothing(
         slice,
-        day.shift.scheduled_end,
+        day.thresholds,
         schedule.workdays[i].operations,
         sheet.operations_of(name),
         day.shift.clocked,

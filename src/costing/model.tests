@@ -125,8 +125,11 @@ fn has_fault(sheet: Sheet, problem: Problem, unit: Int) -> Bool {
       sheet.operations.count(booked => booked.machine == machine and covers(booked.span, at)) > 1
 
     // No generated sheet has these faults.
-    :listed_twice(_, _) | :not_listed(_, _) | :shift_ends_before_start(_, _) | :amount_too_large =>
-      false
+    :listed_twice(_, _)
+      | :not_listed(_, _)
+      | :shift_ends_before_start(_, _)
+      | :clock_in_after_end(_, _)
+      | :amount_too_large => false
   }
 }
 

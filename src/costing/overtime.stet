@@ -10,6 +10,7 @@ import ./overtime_rules {
 import ./shares { apportion, is_share }
 import ./sheets { whole_attention }
 import ./slices { TimeSlice }
+import ./thresholds { Stage }
 
 // One job's part in a shift. `worked` is the overtime that the machinist stayed for it, and `delay`
 // is how far a rush job had put them behind when the shift ended.
@@ -175,7 +176,7 @@ fn delays_at_shift_end(
     }
 
     prove late.is_free(slice) == overtime_rules.is_free(slice, slices, late_jobs)
-    if slice.is_overtime { continue }
+    if slice.stage is not :straight { continue }
 
     if late.is_free(slice) {
       free_seconds += slice.period.span.seconds()
@@ -230,14 +231,15 @@ fn stay_late(edit worked: Map<Text, Int>, slice: TimeSlice) -> Int {
 }
 
 // Returns the overtime that the machinist stayed for each job, and the overtime that was idle.
-fn overtime_worked(slices: [TimeSlice]) -> (Map<Text, Int>, Int) {
-  claim is_overtime_worked(result.0, slices) and result.1 == idle_overtime(slices)
+fn overtime_worked(slices: [TimeSlice], stage: Stage) -> (Map<Text, Int>, Int) {
+  claim is_overtime_worked(result.0, slices, stage) and result.1 == idle_overtime(slices, stage)
 
   var worked = Map<Text, Int>(), idle = 0
   for index, slice in slices {
-    invariant is_overtime_worked(worked, slices[..index]) and idle == idle_overtime(slices[..index])
+    invariant is_overtime_worked(worked, slices[..index], stage)
+      and idle == idle_overtime(slices[..index], stage)
 
-    if slice.is_overtime { idle += stay_late(edit worked, slice) }
+    if slice.stage == stage { idle += stay_late(edit worked, slice) }
   }
 
   (worked, idle)
@@ -364,12 +366,13 @@ fn charges_for(
   charges
 }
 
-// The slices are those of one shift, in order.
-pub fn of_shift(slices: [TimeSlice], rush_jobs: Set<Text>) -> Overtime {
-  claim is_overtime_of(result, slices, rush_jobs)
+// Returns a shift's early overtime or its late overtime. The slices are the whole shift's, in
+// order.
+pub fn of_shift(slices: [TimeSlice], stage: Stage, rush_jobs: Set<Text>) -> Overtime {
+  claim is_overtime_of(result, slices, stage, rush_jobs)
 
   // Every paid second of overtime is charged once.
-  claim result.charges.sum(charge => charge.charged) + result.idle == paid_overtime(slices)
+  claim result.charges.sum(charge => charge.charged) + result.idle == paid_overtime(slices, stage)
 
   // Blame only ever moves from ordinary jobs to rush jobs.
   claim every charge in result.charges {
@@ -385,11 +388,21 @@ pub fn of_shift(slices: [TimeSlice], rush_jobs: Set<Text>) -> Overtime {
     charge.charged - charge.worked <= slices.sum(slice => seconds_running(charge.job, slice))
   }
 
-  (worked, idle) = overtime_worked(slices)
+  // Early overtime is never pushed.
+  claim if stage is :early {
+    every charge in result.charges { charge.charged == charge.worked }
+  }
+
+  (worked, idle) = overtime_worked(slices, stage)
   late_jobs = Set.of(worked.keys().filter(job => not rush_jobs.has(job)))
-  delays = delays_at_shift_end(slices, rush_jobs, late_jobs)
+  delays = if stage is :late {
+    delays_at_shift_end(slices, rush_jobs, late_jobs)
+  } else {
+    Map<Text, Int>()
+  }
+
   spec findings = Findings { worked, late_jobs, delays }
   charges = charges_for(worked, delays, rush_jobs)
-  prove findings.explain(charges, slices, rush_jobs)
+  prove findings.explain(charges, slices, stage, rush_jobs)
   Overtime { charges, idle }
 }

@@ -1,4 +1,4 @@
-import ./samples { at, coffee, day_shift, hour, lunch, minute, on, work }
+import ./samples { at, coffee, day_shift, early_shift, hour, lunch, minute, on, work }
 import ./sheets { Break, Operation, Shift }
 import ./slices as slicing
 import ./spans { Span }
@@ -6,7 +6,11 @@ import ./spans { Span }
 // Spool, Drag and Bail are the rush jobs.
 fn overtime_in(shift: Shift, operations: [Operation]) -> Overtime {
   rush_jobs: List<Text> = ["Spool", "Drag", "Bail"]
-  of_shift(slicing.of_shift(shift, operations), Set.of(rush_jobs))
+  of_shift(
+    slicing.of_shift(shift, thresholds.of_shift(shift), operations),
+    :late,
+    Set.of(rush_jobs),
+  )
 }
 
 // The minutes that each job pays for, when Ana stays two hours late.
@@ -220,4 +224,14 @@ test "no job pays for overtime in which none needed the machinist" {
   day = [work("Spool", 700, 1500, :setup), work("Frame", 1500, 3000, :unattended)]
   shift = day_shift(1700, [coffee(1500, 1515), lunch(1600, 1630)])
   expect overtime_in(shift, day) == Overtime { charges: [], idle: hour + 30 * minute }
+}
+
+test "a job that only had early overtime isn't late, so a rush job isn't in its way" {
+  day = [
+    on("Mill", "Crank", 500, 700, :setup),
+    on("Mill", "Spool", 1300, 1400, :unattended),
+    on("Mill", "Crank", 1400, 1500, :tending(10)),
+    on("Lathe", "Frame", 1500, 1700, :setup),
+  ]
+  expect minutes_charged(day, early_shift(500, 1700)) == "Frame 120"
 }

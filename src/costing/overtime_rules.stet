@@ -4,6 +4,7 @@ import ./overtime { Charge, Overtime }
 import ./shares { Rounding, is_share, share }
 import ./sheets { Operation }
 import ./slices { TimeSlice }
+import ./thresholds { Stage }
 
 // What some of a slice's operations give a job, when the whole slice is shared by attention.
 pub spec fn stay_due(
@@ -19,33 +20,35 @@ pub spec fn stay_due(
   })
 }
 
-pub spec fn overtime_due(job: Text, slices: [TimeSlice], rounding: Rounding) -> Int {
-  slices.sum(slice => if slice.is_overtime {
+pub spec fn overtime_due(job: Text, slices: [TimeSlice], stage: Stage, rounding: Rounding) -> Int {
+  slices.sum(slice => if slice.stage == stage {
     stay_due(job, slice.operations, slice, rounding)
   } else {
     0
   })
 }
 
-pub spec fn idle_overtime(slices: [TimeSlice]) -> Int {
-  slices.sum(slice => if slice.is_overtime and all_calls(slice) == 0 {
+pub spec fn idle_overtime(slices: [TimeSlice], stage: Stage) -> Int {
+  slices.sum(slice => if slice.stage == stage and all_calls(slice) == 0 {
     slice.period.paid_seconds()
   } else {
     0
   })
 }
 
-pub spec fn paid_overtime(slices: [TimeSlice]) -> Int {
-  slices.sum(slice => if slice.is_overtime { slice.period.paid_seconds() } else { 0 })
+pub spec fn paid_overtime(slices: [TimeSlice], stage: Stage) -> Int {
+  slices.sum(slice => if slice.stage == stage { slice.period.paid_seconds() } else { 0 })
 }
 
 // `worked` has the overtime that the machinist stayed for each job, and only the jobs that have
 // some.
-pub spec fn is_overtime_worked(worked: Map<Text, Int>, slices: [TimeSlice]) -> Bool {
-  worked.values().sum() == paid_overtime(slices) - idle_overtime(slices)
+pub spec fn is_overtime_worked(worked: Map<Text, Int>, slices: [TimeSlice], stage: Stage) -> Bool {
+  worked.values().sum() == paid_overtime(slices, stage) - idle_overtime(slices, stage)
     and (every _, seconds in worked { seconds > 0 })
     and every job: Text {
-      overtime_due(job, slices, :down) <= (worked.get(job) else 0) <= overtime_due(job, slices, :up)
+      overtime_due(job, slices, stage, :down)
+        <= (worked.get(job) else 0)
+        <= overtime_due(job, slices, stage, :up)
     }
 }
 
@@ -117,7 +120,7 @@ pub spec fn delay_after(
 
   slice = slices.get(count - 1) else return 0
   before = delay_after(count - 1, jobs, slices, late_jobs, rounding)
-  if slice.is_overtime or slice.period.duty is not :on_duty { return before }
+  if slice.stage is not :straight or slice.period.duty is not :on_duty { return before }
   if is_free(slice, slices, late_jobs) { return max(before - slice.period.span.seconds(), 0) }
 
   before + jobs.sum(job => delay_gained(job, slice, slices, late_jobs, rounding))
@@ -127,11 +130,13 @@ pub spec fn delay_after(
 pub spec fn most_delay(count: Int, job: Text, slices: [TimeSlice], late_jobs: Set<Text>) -> Int {
   require 0 <= count <= slices.size
 
-  slices[..count].sum(slice => if slice.is_overtime or slice.period.duty is not :on_duty {
-    0
-  } else {
-    delay_gained(job, slice, slices, late_jobs, :up)
-  })
+  slices[..count].sum(
+    slice => if slice.stage is not :straight or slice.period.duty is not :on_duty {
+      0
+    } else {
+      delay_gained(job, slice, slices, late_jobs, :up)
+    }
+  )
 }
 
 // The rush jobs' delays add up to what's left at the shift's end. They share the free time, so each
@@ -187,35 +192,45 @@ pub spec fn Findings.explain(
   self,
   charges: [Charge],
   slices: [TimeSlice],
+  stage: Stage,
   rush_jobs: Set<Text>,
 ) -> Bool {
-  is_overtime_worked(@worked, slices)
+  is_overtime_worked(@worked, slices, stage)
     and (every job: Text {
       @late_jobs.has(job) == (@worked.has(job) and not rush_jobs.has(job))
     })
-    and are_delays_left(@delays, slices, rush_jobs, @late_jobs)
+    and (if stage is :late {
+      are_delays_left(@delays, slices, rush_jobs, @late_jobs)
+    } else {
+      @delays.is_empty()
+    })
     and are_settled(charges, @worked, @delays, rush_jobs)
 }
 
-// How long a job ran in a slice, if the machinist was on duty and the shift hadn't ended.
+// How long a job ran in a slice, if the machinist was on duty in straight time.
 pub spec fn seconds_running(job: Text, slice: TimeSlice) -> Int {
   counts = slice.period.duty is :on_duty
-    and not slice.is_overtime
+    and slice.stage is :straight
     and slice.operations.any(operation => operation.job == job)
   if counts { slice.period.span.end - slice.period.span.start } else { 0 }
 }
 
-pub spec fn is_overtime_of(overtime: Overtime, slices: [TimeSlice], rush_jobs: Set<Text>) -> Bool {
+pub spec fn is_overtime_of(
+  overtime: Overtime,
+  slices: [TimeSlice],
+  stage: Stage,
+  rush_jobs: Set<Text>,
+) -> Bool {
   opaque
 
-  overtime.idle == idle_overtime(slices)
+  overtime.idle == idle_overtime(slices, stage)
     and (every charge in overtime.charges {
       charge.charged - charge.worked
-        <= if rush_jobs.has(charge.job) {
+        <= if stage is :late and rush_jobs.has(charge.job) {
           slices.sum(slice => seconds_running(charge.job, slice))
         } else {
           0
         }
     })
-    and any findings: Findings { findings.explain(overtime.charges, slices, rush_jobs) }
+    and any findings: Findings { findings.explain(overtime.charges, slices, stage, rush_jobs) }
 }

@@ -28,6 +28,7 @@ pub spec fn duty_changes_at(time: Int, shift: Shift) -> Bool {
 
 pub spec fn is_possible_shift(shift: Shift) -> Bool {
   shift.clocked.start <= shift.scheduled_end
+    and (if shift.scheduled_start is some(start) { start <= shift.scheduled_end })
     and are_apart(shift.breaks.map(rest => rest.span))
     and every rest in shift.breaks { rest.span.is_within(shift.clocked) }
 }
@@ -49,8 +50,12 @@ pub fn of_shift(shift: Shift) -> List<Period> {
   }
 
   // An end with the wrong date would otherwise make the whole shift overtime.
+  if shift.scheduled_end < shift.start() {
+    fail Problem.shift_ends_before_start(shift.machinist, shift.start())
+  }
+
   if shift.scheduled_end < shift.clocked.start {
-    fail Problem.shift_ends_before_start(shift.machinist, shift.clocked.start)
+    fail Problem.clock_in_after_end(shift.machinist, shift.clocked.start)
   }
 
   breaks = shift.breaks.sorted_by(rest => rest.span.start)

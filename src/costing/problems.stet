@@ -10,6 +10,7 @@ pub type Problem =
   | not_listed(kind: Kind, name: Text)
   | shifts_overlap(machinist: Text, at: Time)
   | shift_ends_before_start(machinist: Text, at: Time)
+  | clock_in_after_end(machinist: Text, at: Time)
   | break_outside_shift(machinist: Text, at: Time)
   | breaks_overlap(machinist: Text, at: Time)
   | setups_overlap(machinist: Text, at: Time)

@@ -23,8 +23,8 @@ spec fn Activity.seconds_in_slice(self, slice: TimeSlice) -> Int {
       0
     }
     :tending(job) => seconds_tended(job, slice)
-    :running_before_end(job) => seconds_running(job, slice)
-    :paid_overtime => if slice.is_overtime { slice.period.paid_seconds() } else { 0 }
+    :running_in_straight_time(job) => seconds_running(job, slice)
+    :paid_overtime => if slice.stage is not :straight { slice.period.paid_seconds() } else { 0 }
   }
 }
 
@@ -32,48 +32,38 @@ proof fn nothing_changes_in(
   slice: TimeSlice,
   activity: Activity,
   time: Int,
-  shift: Shift,
-  operations: [Operation],
+  day: Day,
+  sheet: Sheet,
 ) {
-  require slice.is_cut_from(shift, operations),
-    is_possible_shift(shift),
-    slice.period.span.covers(time)
+  require day.is_true_to(sheet), is_possible_shift(day.shift)
+  require day.slices.has(slice), slice.period.span.covers(time)
   claim activity.seconds_in_slice(slice)
-    == if activity.happens_at(time, shift, operations) { slice.period.span.seconds() } else { 0 }
+    == if activity.happens_at(time, day.shift, sheet) { slice.period.span.seconds() } else { 0 }
 
-  running = operations.filter(operation => operation.span.covers(time))
+  running =
+    sheet.operations_of(day.shift.machinist).filter(operation => operation.span.covers(time))
   prove every operation in running { slice.operations.has(operation) }
   prove every operation in slice.operations { running.has(operation) }
 }
 
-proof fn count_by_slices(
-  count: Int,
-  slices: [TimeSlice],
-  activity: Activity,
-  shift: Shift,
-  operations: [Operation],
-) {
-  require are_slices_of(slices, shift, operations),
-    is_possible_shift(shift),
-    0 < count <= slices.size
+proof fn count_by_slices(count: Int, activity: Activity, day: Day, sheet: Sheet) {
+  require day.is_true_to(sheet), is_possible_shift(day.shift), 0 < count <= day.slices.size
   decreases count
-  claim range_list(shift.clocked.start, slices[count - 1].period.span.end)
-      .count(time => activity.happens_at(time, shift, operations))
-    == slices[..count].sum(slice => activity.seconds_in_slice(slice))
+  claim range_list(day.shift.clocked.start, day.slices[count - 1].period.span.end)
+      .count(time => activity.happens_at(time, day.shift, sheet))
+    == day.slices[..count].sum(slice => activity.seconds_in_slice(slice))
 
-  last = slices[count - 1]
+  last = day.slices[count - 1]
   span = last.period.span
   prove every time in span.start..span.end {
-    activity.happens_at(time, shift, operations) == (activity.seconds_in_slice(last) > 0)
+    activity.happens_at(time, day.shift, sheet) == (activity.seconds_in_slice(last) > 0)
   } by {
-    nothing_changes_in(last, activity, time, shift, operations)
+    nothing_changes_in(last, activity, time, day, sheet)
   }
 
-  prove range_list(span.start, span.end).count(time => activity.happens_at(time, shift, operations))
+  prove range_list(span.start, span.end).count(time => activity.happens_at(time, day.shift, sheet))
     == activity.seconds_in_slice(last)
-  if count > 1 {
-    count_by_slices(count - 1, slices, activity, shift, operations)
-  }
+  if count > 1 { count_by_slices(count - 1, activity, day, sheet) }
 }
 
 proof fn count_by_days(activity: Activity, history: History, who: Text, sheet: Sheet) {
@@ -81,22 +71,22 @@ proof fn count_by_days(activity: Activity, history: History, who: Text, sheet: S
   claim seconds_spent(activity, who, sheet)
     == history.days.sum(day => day.slices.sum(slice => activity.seconds_in_slice(slice)))
 
-  operations = sheet.operations_of(who)
   permutation_sum(
     history.days.map(day => day.shift),
     sheet.shifts_of(who),
-    shift => activity.seconds_in(shift, operations),
+    shift => activity.seconds_in(shift, sheet),
   )
   prove every day in history.days {
-    activity.seconds_in(day.shift, operations)
+    activity.seconds_in(day.shift, sheet)
       == day.slices.sum(slice => activity.seconds_in_slice(slice))
   } by {
-    count_by_slices(day.slices.size, day.slices, activity, day.shift, operations)
+    count_by_slices(day.slices.size, activity, day, sheet)
   }
 }
 
-proof fn one_setup_at_a_time(slice: TimeSlice, shift: Shift, operations: [Operation]) {
-  require slice.is_cut_from(shift, operations), are_apart(setup_spans(operations))
+proof fn one_setup_at_a_time(slice: TimeSlice, day: Day, operations: [Operation]) {
+  require slice.is_cut_from(day.shift, day.thresholds, operations),
+    are_apart(setup_spans(operations))
   claim slice.operations.count(operation => operation.attention is :setup) <= 1
 
   span = slice.period.span
@@ -127,7 +117,8 @@ proof fn setups_take_their_slices(
   operations: [Operation],
   rounding: Rounding,
 ) {
-  require are_slices_of(day.slices, day.shift, operations), are_apart(setup_spans(operations))
+  require are_slices_of(day.slices, day.shift, day.thresholds, operations),
+    are_apart(setup_spans(operations))
   claim work_due_in(day.slices, :setup, job, rounding)
     == day.slices.sum(slice => Activity.setting_up(job).seconds_in_slice(slice))
 
@@ -135,7 +126,7 @@ proof fn setups_take_their_slices(
     work_due(:setup, job, slice.operations, slice, rounding)
       == Activity.setting_up(job).seconds_in_slice(slice)
   } by {
-    one_setup_at_a_time(slice, day.shift, operations)
+    one_setup_at_a_time(slice, day, operations)
     setup_takes_the_slice(job, slice, rounding)
   }
 }
@@ -145,7 +136,7 @@ proof fn blame_is_limited(job: Text, day: Day, machinist: Machinist, rush_jobs: 
   claim paid_for_others(job, day.lines)
     <= if rush_jobs.has(job) { day.slices.sum(slice => seconds_running(job, slice)) } else { 0 }
 
-  prove day.overtime.charges.all_distinct(charge => charge.job)
+  prove day.late.charges.all_distinct(charge => charge.job)
 
   if day.lines.find_where(line => line.job == job) is some(at) {
     prove every i, line in day.lines { i == at or line.job != job }
@@ -214,9 +205,13 @@ proof fn all_blame_is_limited(job: Text, history: History, account: Account, she
   require is_history_of(history, account, sheet)
 
   claim paid_for_others(job, account.overtime)
-    <= if sheet.is_rush(job) { seconds_spent(:running_before_end(job), who, sheet) } else { 0 }
+    <= if sheet.is_rush(job) {
+      seconds_spent(:running_in_straight_time(job), who, sheet)
+    } else {
+      0
+    }
 
-  count_by_days(:running_before_end(job), history, who, sheet)
+  count_by_days(:running_in_straight_time(job), history, who, sheet)
   sum_by_days(history.days, line => if line.job == job {
     max(line.charged_seconds - line.worked_seconds, 0)
   } else {
@@ -226,7 +221,7 @@ proof fn all_blame_is_limited(job: Text, history: History, account: Account, she
   prove every day in history.days {
     paid_for_others(job, day.lines)
       <= if sheet.is_rush(job) {
-        day.slices.sum(slice => Activity.running_before_end(job).seconds_in_slice(slice))
+        day.slices.sum(slice => Activity.running_in_straight_time(job).seconds_in_slice(slice))
       } else {
         0
       }
@@ -244,7 +239,9 @@ proof fn all_blame_is_limited(job: Text, history: History, account: Account, she
     sum_le(
       history.days,
       day => paid_for_others(job, day.lines),
-      day => day.slices.sum(slice => Activity.running_before_end(job).seconds_in_slice(slice)),
+      day => day.slices.sum(
+        slice => Activity.running_in_straight_time(job).seconds_in_slice(slice)
+      ),
     )
   } else {
     sum_le(history.days, day => paid_for_others(job, day.lines), _ => 0)
@@ -276,11 +273,8 @@ proof fn kept_by(history: History, account: Account, sheet: Sheet) {
 
 proof fn all_overtime_is_charged(day: Day, machinist: Machinist, rush_jobs: Set<Text>) {
   require day.follows_rules(machinist, rush_jobs)
-  claim day.lines.sum(line => line.charged_seconds) == paid_overtime(day.slices)
-
-  charges = day.overtime.charges
-  prove day.lines[..charges.size].map(line => line.charged_seconds)
-    == charges.map(charge => charge.charged)
+  claim day.lines.sum(line => line.charged_seconds)
+    == paid_overtime(day.slices, :early) + paid_overtime(day.slices, :late)
 }
 
 pub proof fn follow_from_rules(account: Account, sheet: Sheet) {

@@ -3,13 +3,17 @@
 part promise_proofs
 
 import ./accounts { Account, OvertimeCharge }
+import ./pay_rules { is_paid_at, is_straight_at }
 import ./sheets { Operation, Sheet, Shift }
 
-pub spec type Activity = setting_up(Text) | tending(Text) | running_before_end(Text) | paid_overtime
+pub spec type Activity =
+  | setting_up(Text)
+  | tending(Text)
+  | running_in_straight_time(Text)
+  | paid_overtime
 
-// The operations are those of the shift's machinist.
-spec fn Activity.happens_at(self, time: Int, shift: Shift, operations: [Operation]) -> Bool {
-  running = operations.filter(operation => operation.span.covers(time))
+spec fn Activity.happens_at(self, time: Int, shift: Shift, sheet: Sheet) -> Bool {
+  running = sheet.operations_of(shift.machinist).filter(operation => operation.span.covers(time))
   is_on_duty = not shift.breaks.any(rest => rest.span.covers(time))
   match self {
     :setting_up(job) => is_on_duty
@@ -17,21 +21,18 @@ spec fn Activity.happens_at(self, time: Int, shift: Shift, operations: [Operatio
     :tending(job) => is_on_duty
       and running.any(operation => operation.job == job and operation.attention is :tending(_))
       and not running.any(operation => operation.attention is :setup)
-    :running_before_end(job) =>
-      is_on_duty and time < shift.scheduled_end and running.any(operation => operation.job == job)
-    :paid_overtime => time >= shift.scheduled_end
-      and not shift.breaks.any(rest => rest.span.covers(time) and not rest.is_paid)
+    :running_in_straight_time(job) =>
+      is_on_duty and is_straight_at(time, shift) and running.any(operation => operation.job == job)
+    :paid_overtime => is_paid_at(time, shift) and not is_straight_at(time, shift)
   }
 }
 
-spec fn Activity.seconds_in(self, shift: Shift, operations: [Operation]) -> Int {
-  range_list(shift.clocked.start, shift.clocked.end)
-    .count(time => @happens_at(time, shift, operations))
+spec fn Activity.seconds_in(self, shift: Shift, sheet: Sheet) -> Int {
+  range_list(shift.clocked.start, shift.clocked.end).count(time => @happens_at(time, shift, sheet))
 }
 
 spec fn seconds_spent(activity: Activity, machinist: Text, sheet: Sheet) -> Int {
-  sheet.shifts_of(machinist)
-    .sum(shift => activity.seconds_in(shift, sheet.operations_of(machinist)))
+  sheet.shifts_of(machinist).sum(shift => activity.seconds_in(shift, sheet))
 }
 
 spec fn paid_for_others(job: Text, lines: [OvertimeCharge]) -> Int {
@@ -52,9 +53,9 @@ spec fn are_kept_for(job: Text, account: Account, sheet: Sheet) -> Bool {
   // It doesn't pay for another job's setup, for unattended running, for a break or for the night.
   has_no_extra_labor = labor.tending_seconds <= seconds_spent(:tending(job), who, sheet)
 
-  // Only a rush job pays for others' overtime, and for no longer than it ran before a shift's end.
+  // Only a rush job pays for others' overtime, and for no longer than it ran in straight time.
   most_blame = if sheet.is_rush(job) {
-    seconds_spent(:running_before_end(job), who, sheet)
+    seconds_spent(:running_in_straight_time(job), who, sheet)
   } else {
     0
   }
@@ -65,7 +66,7 @@ spec fn are_kept_for(job: Text, account: Account, sheet: Sheet) -> Bool {
 pub spec fn are_kept(account: Account, sheet: Sheet) -> Bool {
   opaque
 
-  // Each paid second after a shift's end is charged once.
+  // Each paid second that isn't straight time is charged once.
   account.overtime.sum(line => line.charged_seconds)
       == seconds_spent(:paid_overtime, account.machinist.name, sheet)
     and every job: Text { are_kept_for(job, account, sheet) }

@@ -19,6 +19,15 @@ pub fn day_shift(clock_out: Int = 1500, breaks: [Break] = []) -> Shift {
   Shift { machinist: "Ana", clocked: between(700, clock_out), scheduled_end: at(1500), breaks }
 }
 
+// The same shift, with another time of clocking in.
+pub fn early_shift(clock_in: Int, clock_out: Int = 1500, breaks: [Break] = []) -> Shift {
+  Shift {
+    ..day_shift(breaks: breaks),
+    clocked: between(clock_in, clock_out),
+    scheduled_start: at(700),
+  }
+}
+
 // One of Ana's operations. Each job has a machine of its own.
 pub fn work(job: Str, start: Int, end: Int, attention: Attention) -> Operation {
   Operation { job, machine: "{job} mill", machinist: "Ana", span: between(start, end), attention }

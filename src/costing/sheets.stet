@@ -21,8 +21,17 @@ pub Job is Json { is_rush as "rush" }
 
 pub data Break { span: Span, is_paid: Bool }
 
-// `clocked` runs from clocking in to clocking out. Any of it after `scheduled_end` is overtime.
-pub data Shift { machinist: Text, clocked: Span, scheduled_end: Time, breaks: List<Break> = [] }
+// `clocked` runs from clocking in to clocking out. Any of it before the shift's start or after its
+// end is overtime. With no `scheduled_start`, the shift starts at clocking in.
+pub data Shift {
+  machinist: Text,
+  clocked: Span,
+  scheduled_start: Time? = none,
+  scheduled_end: Time,
+  breaks: List<Break> = [],
+}
+
+pub fn Shift.start(self) -> Time { @scheduled_start else @clocked.start }
 
 // How much of the machinist an operation needs while they're on duty.
 pub type Attention = setup | tending(TendingPercent) | unattended

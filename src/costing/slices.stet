@@ -2,9 +2,10 @@
 import ./periods { Period, duty_changes_at }
 import ./sheets { Operation, Shift }
 import ./spans { Span, Time, are_in_order, fill, fill_joins }
+import ./thresholds { Stage, Thresholds }
 
 // A stretch of one machinist's shift in which nothing changes. Each operation lasts all through it.
-pub data TimeSlice { period: Period, is_overtime: Bool, operations: List<Operation> }
+pub data TimeSlice { period: Period, stage: Stage, operations: List<Operation> }
 
 pub spec fn overlapping(operations: [Operation], span: Span) -> [Operation] {
   operations.filter(operation => operation.span.overlaps(span))
@@ -16,30 +17,46 @@ pub spec fn are_sorted_by_start(operations: [Operation]) -> Bool {
   }
 }
 
-// The slice has just the operations that run in it, and is all on one side of the shift's end.
-pub spec fn TimeSlice.is_true_to(self, scheduled_end: Time, operations: [Operation]) -> Bool {
+// The slice has just the operations that run in it, and is all in one stage of the shift.
+pub spec fn TimeSlice.is_true_to(self, thresholds: Thresholds, operations: [Operation]) -> Bool {
   span = @period.span
   is_permutation(@operations, overlapping(operations, span))
     and (every operation in @operations { span.is_within(operation.span) })
-    and if @is_overtime { scheduled_end <= span.start } else { span.end <= scheduled_end }
+    and match @stage {
+      :early => span.end <= thresholds.start
+      :straight => thresholds.start <= span.start and span.end <= thresholds.end
+      :late => thresholds.start <= span.start and thresholds.end <= span.start
+    }
 }
 
-pub spec fn work_changes_at(time: Int, scheduled_end: Time, operations: [Operation]) -> Bool {
-  time == scheduled_end or any operation in operations { operation.span.has_edge(time) }
+pub spec fn work_changes_at(time: Int, thresholds: Thresholds, operations: [Operation]) -> Bool {
+  time == thresholds.start
+    or time == thresholds.end
+    or any operation in operations { operation.span.has_edge(time) }
 }
 
-pub spec fn TimeSlice.is_cut_from(self, shift: Shift, operations: [Operation]) -> Bool {
+pub spec fn TimeSlice.is_cut_from(
+  self,
+  shift: Shift,
+  thresholds: Thresholds,
+  operations: [Operation],
+) -> Bool {
   end = @period.span.end
   @period.is_true_to(shift)
-    and @is_true_to(shift.scheduled_end, operations)
-    and (duty_changes_at(end, shift) or work_changes_at(end, shift.scheduled_end, operations))
+    and @is_true_to(thresholds, operations)
+    and (duty_changes_at(end, shift) or work_changes_at(end, thresholds, operations))
 }
 
 // The slices are the whole shift, cut wherever anything starts or stops and nowhere else. This
 // leaves open only the order of each slice's operations.
-pub spec fn are_slices_of(slices: [TimeSlice], shift: Shift, operations: [Operation]) -> Bool {
+pub spec fn are_slices_of(
+  slices: [TimeSlice],
+  shift: Shift,
+  thresholds: Thresholds,
+  operations: [Operation],
+) -> Bool {
   fill(slices.map(slice => slice.period.span), shift.clocked.start, shift.clocked.end)
-    and every slice in slices { slice.is_cut_from(shift, operations) }
+    and every slice in slices { slice.is_cut_from(shift, thresholds, operations) }
 }
 
 // Returns the operations that overlap each span, in one pass over both lists.
@@ -103,20 +120,20 @@ proof fn narrowing(operations: [Operation], wide: Span, narrow: Span) {
 // The operations that don't overlap a span have no bearing on the slices within it.
 pub proof fn others_change_nothing(
   slice: TimeSlice,
-  scheduled_end: Time,
+  thresholds: Thresholds,
   nearby: [Operation],
   all: [Operation],
   span: Span,
 ) {
   require is_permutation(nearby, overlapping(all, span)), slice.period.span.is_within(span)
-  require slice.is_true_to(scheduled_end, nearby)
-  claim slice.is_true_to(scheduled_end, all)
-  claim if work_changes_at(slice.period.span.end, scheduled_end, nearby) {
-    work_changes_at(slice.period.span.end, scheduled_end, all)
+  require slice.is_true_to(thresholds, nearby)
+  claim slice.is_true_to(thresholds, all)
+  claim if work_changes_at(slice.period.span.end, thresholds, nearby) {
+    work_changes_at(slice.period.span.end, thresholds, all)
   }
 }
 
-fn of_period(period: Period, scheduled_end: Time, operations: [Operation]) -> List<TimeSlice> {
+fn of_period(period: Period, thresholds: Thresholds, operations: [Operation]) -> List<TimeSlice> {
   proved require are_sorted_by_start(operations)
   claim result.sum(slice => slice.period.paid_seconds()) == period.paid_seconds()
   claim fill(result.map(slice => slice.period.span), period.span.start, period.span.end)
@@ -124,14 +141,14 @@ fn of_period(period: Period, scheduled_end: Time, operations: [Operation]) -> Li
     end = slice.period.span.end
     slice.period.duty == period.duty
       and slice.period.span.is_within(period.span)
-      and slice.is_true_to(scheduled_end, operations)
-      and (end == period.span.end or work_changes_at(end, scheduled_end, operations))
+      and slice.is_true_to(thresholds, operations)
+      and (end == period.span.end or work_changes_at(end, thresholds, operations))
   }
 
-  var changes: List<Time> = [scheduled_end]
+  var changes: List<Time> = [thresholds.start, thresholds.end]
   for index, operation in operations {
-    invariant every time in changes { work_changes_at(time, scheduled_end, operations) }
-    invariant changes.has(scheduled_end)
+    invariant every time in changes { work_changes_at(time, thresholds, operations) }
+    invariant changes.has(thresholds.start) and changes.has(thresholds.end)
     invariant every done in operations[..index] {
       changes.has(done.span.start) and changes.has(done.span.end)
     }
@@ -145,13 +162,13 @@ fn of_period(period: Period, scheduled_end: Time, operations: [Operation]) -> Li
   for index, span in pieces {
     invariant slices.map(slice => slice.period.span) == pieces[..index]
     invariant every slice in slices {
-      slice.period.duty == period.duty and slice.is_true_to(scheduled_end, operations)
+      slice.period.duty == period.duty and slice.is_true_to(thresholds, operations)
     }
 
     prove every operation in active[index] { span.is_within(operation.span) }
     slices.push(TimeSlice {
       period: Period { ..period, span },
-      is_overtime: span.start >= scheduled_end,
+      stage: thresholds.stage_at(span.start),
       operations: active[index],
     })
   }
@@ -160,10 +177,10 @@ fn of_period(period: Period, scheduled_end: Time, operations: [Operation]) -> Li
 }
 
 // The operations have to be this machinist's.
-pub fn of_shift(shift: Shift, operations: [Operation]) -> List<TimeSlice> {
+pub fn of_shift(shift: Shift, thresholds: Thresholds, operations: [Operation]) -> List<TimeSlice> {
   proved require are_sorted_by_start(operations)
   claim succeeds == periods.is_possible_shift(shift)
-  claim if succeeds { are_slices_of(result, shift, operations) }
+  claim if succeeds { are_slices_of(result, shift, thresholds, operations) }
   claim if succeeds {
     result.sum(slice => slice.period.paid_seconds()) == shift.paid_seconds()
   }
@@ -172,7 +189,7 @@ pub fn of_shift(shift: Shift, operations: [Operation]) -> List<TimeSlice> {
   active = operations_during(parts.map(period => period.span), operations)
   var slices = List<TimeSlice>()
   for index, period in parts {
-    more = of_period(period, shift.scheduled_end, active[index])
+    more = of_period(period, thresholds, active[index])
     proof fill_joins(
       slices.map(slice => slice.period.span),
       more.map(slice => slice.period.span),
@@ -180,8 +197,8 @@ pub fn of_shift(shift: Shift, operations: [Operation]) -> List<TimeSlice> {
       period.span.start,
       period.span.end,
     )
-    prove every slice in more { slice.is_cut_from(shift, operations) } by {
-      others_change_nothing(slice, shift.scheduled_end, active[index], operations, period.span)
+    prove every slice in more { slice.is_cut_from(shift, thresholds, operations) } by {
+      others_change_nothing(slice, thresholds, active[index], operations, period.span)
     }
 
     slices.append(more)
