@@ -43,6 +43,7 @@ left out.
 | Key | What it holds |
 |-|-|
 | `time_zone` | The shop's zone, such as `America/Denver` |
+| [`double_time_after`] | The paid hours in a shift after which double time begins |
 | `machinists` | `name`, `wage` for an hour, [`overtime_premium` in percent, 50 by default] |
 | `machines` | `name`, `rate` for an hour |
 | `jobs` | `name`, `prototype`, [`rush`] |
@@ -70,6 +71,13 @@ clocking out, with its breaks. An operation marked `"unattended"` needs no shift
 **Coming in early.** Paid time before `start` is overtime. It's never pushed, makes no job late, and
 neither adds to a delay nor makes one up. It has its own lines in the report, where After is the
 clock-in and Why is `came early`, or `idle` for the shop.
+
+**Double time.** With `"double_time_after": 12`, paid time beyond a shift's first 12 paid hours, early
+ones included, is overtime at a premium of 100%, or the machinist's own if that's higher. Premiums
+never stack. The report's Double column then shows how much of Charged is double time.
+
+If double time begins before a shift's `end`, that moment stands for its end in every rule below, and
+is the report's After. It's never put before `start` or clocking in.
 
 ## How time is shared
 Each shift is sliced wherever anything starts or stops. Each slice is then shared by `attention`:
@@ -108,6 +116,8 @@ Such a second is *free* if nothing is running, or if the only operations running
 earlier delay. Breaks neither add to a delay nor make it up.
 
 All late jobs share the relief by their overtime, even if the rush job was in the way of only one.
+Each gives up its double time first, and the rush jobs share those double seconds by the seconds that
+they take over.
 
 ## The library
 Build a `Sheet` (src/costing/sheets.stet) and pass it to `costs.of_sheet`, which returns a `Report`

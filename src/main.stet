@@ -27,7 +27,7 @@ fn main() -> u8 {
     return complain(1, wording.of_problem(e, file.shop_zone))
   }
 
-  output = wording.of_report(report, file.shop_zone)
+  output = wording.of_report(report, file.shop_zone, file.sheet.policy)
   io.with_stdout(add => add(output)) catch e { return complain(3, "the output is incomplete: {e}") }
 
   0

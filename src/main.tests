@@ -147,18 +147,30 @@ fn spool(start: Str, end: Str, attention: Str = setup) -> Text {
   operation("Spool", "Lathe", start, end, attention)
 }
 
+// Each of `policy` is one more field.
 fn run_sheet(
   shifts: [Text],
   operations: [Text] = [],
   zone: Str = "America/Denver",
+  policy: [Str] = [],
+  premium: Int = 50,
 ) -> CommandResult {
   sheet = """
     \{
-      "time_zone": "{zone}",
-      "machinists": [\{"name": "Ana", "wage": 36.00}, \{"name": "Ben", "wage": 28.50}],
-      "machines": [\{"name": "Mill", "rate": 55.00}, \{"name": "Lathe", "rate": 40.00}],
+      "time_zone": "{zone}", {policy.map(field => "{field},").join(" ")}
+      "machinists": [
+        \{"name": "Ana", "wage": 36.00, "overtime_premium": {premium}},
+        \{"name": "Ben", "wage": 28.50}
+      ],
+      "machines": [
+        \{"name": "Mill", "rate": 55.00},
+        \{"name": "Lathe", "rate": 40.00},
+        \{"name": "EDM", "rate": 70.00}
+      ],
       "jobs": [
         \{"name": "Frame", "prototype": "Brook"},
+        \{"name": "Pawl", "prototype": "Brook"},
+        \{"name": "Drag", "prototype": "Tarpon", "rush": true},
         \{"name": "Spool", "prototype": "Tarpon", "rush": true}
       ],
       "shifts": [{shifts.join(", ")}],
@@ -367,5 +379,82 @@ test "a clock-in can't be after the end, and must be before clocking out" with s
     expect run_sheet([anas_shift(others: [clock_in("05:00"), clock_out("05:00")])]) == too_late
     expect row(run_sheet([anas_shift(others: [clock_in("15:00"), clock_out("17:00")])]), "Ana")
       == "0:00:00 2:00:00 2:00:00 2:00:00 72.00 36.00"
+  })
+}
+
+const double_time: Str = `"double_time_after": 12`
+
+// Ana's usual shift, when she stays until 21:00 and has double time from 19:00.
+fn long_day(operations: [Text]) -> CommandResult {
+  run_sheet([anas_shift(others: [clock_out("21:00")])], operations, policy: [double_time])
+}
+
+test "a late job gives up its double time first" with scenarios {
+  with_tool(() => {
+    run = long_day([spool("07:00", "10:00"), frame("10:00", "21:00")])
+    expect row(run, "Ana") == "14:00:00 0:00:00 14:00:00 6:00:00 504.00 144.00"
+    expect row(run, "Overtime") == "After Job Why Worked Charged Double Premium"
+    expect table_of(run, "Overtime") == [
+      "Ana 2027-01-07 15:00 Frame was pushed 6:00:00 3:00:00 0:00:00 54.00",
+      "Ana 2027-01-07 15:00 Spool pushed others 0:00:00 3:00:00 2:00:00 90.00",
+    ]
+  })
+}
+
+test "rush jobs share double time by the seconds that they take over" with scenarios {
+  with_tool(() => {
+    drag = operation("Drag", "Lathe", "09:00", "10:00", setup)
+    run = long_day([spool("07:00", "09:00"), drag, frame("10:00", "21:00")])
+    expect table_of(run, "Overtime") == [
+      "Ana 2027-01-07 15:00 Frame was pushed 6:00:00 3:00:00 0:00:00 54.00",
+      "Ana 2027-01-07 15:00 Spool pushed others 0:00:00 2:00:00 1:20:00 60.00",
+      "Ana 2027-01-07 15:00 Drag pushed others 0:00:00 1:00:00 0:40:00 30.00",
+    ]
+  })
+}
+
+test "a late job gives up no more double time than it's relieved of" with scenarios {
+  with_tool(() => {
+    pawl = operation("Pawl", "EDM", "19:00", "21:00", setup)
+    run = long_day([spool("07:00", "10:00"), frame("10:00", "19:00"), pawl])
+    expect table_of(run, "Overtime") == [
+      "Ana 2027-01-07 15:00 Frame was pushed 4:00:00 2:00:00 0:00:00 36.00",
+      "Ana 2027-01-07 15:00 Pawl was pushed 2:00:00 1:00:00 1:00:00 36.00",
+      "Ana 2027-01-07 15:00 Spool pushed others 0:00:00 3:00:00 1:00:00 72.00",
+    ]
+  })
+}
+
+test "double time is paid at 100% or the machinist's own premium, and never both" with scenarios {
+  with_tool(() => {
+    shift = anas_shift("05:00", "19:00", [lunch("12:00", "12:30")])
+    for (premium, cost) in [(0, "54.00"), (50, "54.00"), (100, "54.00"), (150, "81.00")] {
+      expect table_of(run_sheet([shift], policy: [double_time], premium: premium), "Overtime")
+        == ["Ana 2027-01-07 17:30 (shop) idle 1:30:00 1:30:00 1:30:00 {cost}"]
+    }
+  })
+}
+
+test "early hours count toward double time" with scenarios {
+  with_tool(() => {
+    shift = anas_shift(others: [clock_in("05:00"), clock_out("18:00")])
+    expect table_of(run_sheet([shift], policy: [double_time]), "Overtime") == [
+      "Ana 2027-01-07 05:00 (shop) idle 2:00:00 2:00:00 0:00:00 36.00",
+      "Ana 2027-01-07 15:00 (shop) idle 3:00:00 3:00:00 1:00:00 72.00",
+    ]
+  })
+}
+
+test "double time begins after 0.01 to 168 hours, with two decimals at most" with scenarios {
+  with_tool(() => {
+    for hours in ["0", "-1", "168.01", "12.125", `"twelve"`] {
+      run = run_sheet([anas_shift()], policy: [double_time.replace("12", hours)])
+      expect run.exit_code == 1 and run.stdout.is_empty()
+      expect run.stderr.starts_with(`shoptime: "double_time_after": `)
+    }
+
+    expect table_of(run_sheet([anas_shift()], policy: [`"double_time_after": 0.01`]), "Overtime")
+      == ["Ana 2027-01-07 07:00:36 (shop) idle 7:59:24 7:59:24 7:59:24 287.64"]
+    expect row(run_sheet([anas_shift()], policy: [`"double_time_after": 168`]), "No") == "overtime."
   })
 }

@@ -3,7 +3,7 @@
 import zone { Zone }
 import ./costing/costs { Report }
 import ./costing/samples { coffee, day_shift, on, shop }
-import ./costing/sheets { Break, Job, Machine, Operation }
+import ./costing/sheets { Break, Job, Machine, Operation, Policy }
 import ./wording
 
 fn frames_late_setup() -> Operation { on("Mill", "Frame", 1500, 1700, :setup) }
@@ -17,7 +17,7 @@ fn report_of(day: [Operation], breaks: [Break] = []) -> Report {
 
 // Each line has the job, why it's charged, the time worked, the time charged and the premium.
 fn overtime_lines(report: Report) -> List<Text> {
-  printed = wording.of_report(report, Zone.new_utc())
+  printed = wording.of_report(report, Zone.new_utc(), Policy {})
   printed.lines().filter_map(line => (try line.cut_text(" 15:00 ").1).words().list().join(" "))
 }
 

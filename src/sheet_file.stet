@@ -2,7 +2,9 @@
 import json { Json }
 import tzdata
 import zone { Zone }
-import ./costing/sheets { Attention, Break, Job, Machine, Machinist, Operation, Sheet, Shift }
+import ./costing/sheets {
+  Attention, Break, Hours, Job, Machine, Machinist, Operation, Policy, Sheet, Shift,
+}
 import ./costing/spans { Span, Time }
 import ./shop_clock
 
@@ -28,6 +30,7 @@ data OperationEntry {
 
 data Entries {
   time_zone: Text,
+  double_time_after: Hours?,
   machinists: List<Machinist>,
   machines: List<Machine>,
   jobs: List<Job>,
@@ -117,6 +120,7 @@ pub fn read(source: [u8]) -> SheetFile {
     jobs: entries.jobs,
     shifts,
     operations,
+    policy: Policy { double_time_after: entries.double_time_after },
   }
 
   SheetFile { sheet, shop_zone }

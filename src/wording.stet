@@ -4,7 +4,7 @@ import zone { Zone }
 import ./costing/accounts { Account, OvertimeCharge }
 import ./costing/costs { Cost, Report }
 import ./costing/problems { Problem }
-import ./costing/sheets { Money }
+import ./costing/sheets { Money, Policy }
 import ./shop_clock { show }
 
 fn hours(seconds: Int) -> Text {
@@ -80,10 +80,12 @@ fn reason(charge: OvertimeCharge) -> Str {
   "own work"
 }
 
-fn overtime_table(staff: [Account], shop_zone: Zone) -> Text {
+fn overtime_table(staff: [Account], shop_zone: Zone, policy: Policy) -> Text {
   if staff.all(account => account.overtime.is_empty()) { return "No overtime.\n" }
 
-  var rows: List<List<Text>> = [["Overtime", "After", "Job", "Why", "Worked", "Charged", "Premium"]]
+  var rows: List<List<Text>> = [
+    ["Overtime", "After", "Job", "Why", "Worked", "Charged", "Double", "Premium"],
+  ]
   for account in staff {
     for charge in account.overtime {
       rows.push([
@@ -93,19 +95,25 @@ fn overtime_table(staff: [Account], shop_zone: Zone) -> Text {
         reason(charge),
         hours(charge.worked_seconds),
         hours(charge.charged_seconds),
+        hours(charge.double_seconds),
         amount(charge.premium),
       ])
     }
   }
 
+  if policy.double_time_after is none {
+    double_column = rows[0].size - 2
+    for edit row in rows { _ = row.remove(double_column) }
+  }
+
   aligned(rows, word_columns: 4)
 }
 
-pub fn of_report(report: Report, shop_zone: Zone) -> Text {
+pub fn of_report(report: Report, shop_zone: Zone, policy: Policy) -> Text {
   [
     prototype_table(report),
     machinist_table(report.accounts),
-    overtime_table(report.accounts, shop_zone),
+    overtime_table(report.accounts, shop_zone, policy),
   ].join("\n")
 }
 

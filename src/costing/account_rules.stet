@@ -2,12 +2,12 @@
 // any of this.
 import ./accounts { Account, Labor, OvertimeCharge }
 import ./attention { call_of, labor_due }
-import ./money { cents_for }
+import ./money { cents_for, worth }
 import ./overtime { Overtime }
 import ./overtime_rules { is_overtime_of }
 import ./pay_rules { are_thresholds_of }
 import ./shares { Rounding, is_share }
-import ./sheets { Machinist, Operation, Sheet, Shift }
+import ./sheets { Machinist, Operation, Policy, Sheet, Shift }
 import ./slices { TimeSlice, are_slices_of }
 import ./thresholds { Thresholds }
 
@@ -36,10 +36,12 @@ pub spec fn is_line_of(line: OvertimeCharge, index: Int, overtime: Overtime) -> 
     line.job == charge.job
       and line.worked_seconds == charge.worked
       and line.charged_seconds == charge.charged
+      and line.double_seconds == charge.double
   } else {
     line.job is none
       and line.worked_seconds == overtime.idle
       and line.charged_seconds == overtime.idle
+      and line.double_seconds == overtime.idle_double
   }
 }
 
@@ -64,23 +66,27 @@ pub spec fn are_lines_of(
     }
 }
 
-pub spec fn premium_due(lines: [OvertimeCharge], machinist: Machinist) -> Int {
-  cents_for(lines.sum(line => line.charged_seconds), machinist.wage, machinist.overtime_premium)
+pub spec fn worth_of(line: OvertimeCharge, machinist: Machinist) -> Int {
+  worth(line.charged_seconds, line.double_seconds, machinist.overtime_premium)
 }
 
-// A shift's premium is rounded once, and each of its lines gets its share of the cents.
+pub spec fn premium_due(lines: [OvertimeCharge], machinist: Machinist) -> Int {
+  cents_for(lines.sum(line => worth_of(line, machinist)), machinist.wage, 1)
+}
+
+// A shift's premium is rounded once, and shared by what each line's seconds are worth.
 pub spec fn are_priced(
   lines: [OvertimeCharge],
   unpriced: [OvertimeCharge],
   machinist: Machinist,
 ) -> Bool {
   cents = premium_due(unpriced, machinist)
-  whole = unpriced.sum(line => line.charged_seconds)
+  whole = unpriced.sum(line => worth_of(line, machinist))
   lines.size == unpriced.size
     and lines.sum(line => line.premium.units) == cents
     and every i, line in lines {
       line == OvertimeCharge { ..unpriced[i], premium: line.premium }
-        and is_share(line.premium.units, cents, line.charged_seconds, whole)
+        and is_share(line.premium.units, cents, worth_of(line, machinist), whole)
     }
 }
 
@@ -107,7 +113,7 @@ pub spec fn Day.follows_rules(self, machinist: Machinist, rush_jobs: Set<Text>) 
 }
 
 pub spec fn Day.is_true_to(self, sheet: Sheet) -> Bool {
-  are_thresholds_of(@thresholds, @shift)
+  are_thresholds_of(@thresholds, @shift, sheet.policy)
     and are_slices_of(@slices, @shift, @thresholds, sheet.operations_of(@shift.machinist))
 }
 
@@ -164,20 +170,21 @@ pub spec fn has_fair_wages(account: Account) -> Bool {
     }
 }
 
-pub spec fn most_premium(machinist: Machinist, shift: Shift) -> Int {
+pub spec fn most_premium(machinist: Machinist, shift: Shift, policy: Policy) -> Int {
   claim result >= 0
 
-  cents_for(shift.clocked.end - shift.clocked.start, machinist.wage, machinist.overtime_premium)
+  percent = max(machinist.overtime_premium, if policy.double_time_after is none { 0 } else { 100 })
+  cents_for(shift.clocked.end - shift.clocked.start, machinist.wage, percent)
 }
 
-// What the shifts would earn, in cents, if every clocked second were paid as overtime.
-pub spec fn most_pay(machinist: Machinist, shifts: [Shift]) -> Int {
+// What the shifts would earn, in cents, if every clocked second were paid at the highest premium.
+pub spec fn most_pay(machinist: Machinist, shifts: [Shift], policy: Policy) -> Int {
   opaque
 
   claim result >= 0
 
   cents_for(shifts.sum(shift => shift.clocked.end - shift.clocked.start), machinist.wage, 100)
-    + shifts.sum(shift => most_premium(machinist, shift))
+    + shifts.sum(shift => most_premium(machinist, shift, policy))
 }
 
 pub spec data History { days: List<Day>, rush_jobs: Set<Text> }

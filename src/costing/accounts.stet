@@ -13,7 +13,7 @@ import ./pay_rules { are_thresholds_of }
 import ./periods { is_possible_shift }
 import ./schedules { Schedule, Workday }
 import ./shares { apportion }
-import ./sheets { Machinist, Money, Shift }
+import ./sheets { Machinist, Money, Policy, Shift }
 import ./slices { TimeSlice, are_slices_of }
 import ./spans { Time }
 import ./thresholds
@@ -29,7 +29,8 @@ pub data Labor {
 
 // A job's part in the overtime of the shift that was to end at `scheduled_end`. With no job, it's
 // the overtime that was idle, which the shop pays for. Early overtime was worked `after` clocking
-// in, and the rest `after` the shift's end.
+// in, and the rest `after` the moment that stands for the shift's end. `double_seconds` is the part
+// of `charged_seconds` that's double time.
 pub data OvertimeCharge {
   scheduled_end: Time,
   after: Time,
@@ -37,6 +38,7 @@ pub data OvertimeCharge {
   job: Text?,
   worked_seconds: Int,
   charged_seconds: Int,
+  double_seconds: Int = 0,
   premium: Money = 0,
 }
 
@@ -161,6 +163,7 @@ fn lines_of(overtime: Overtime, shift: Shift, after: Time, is_early: Bool) -> Li
     job: none,
     worked_seconds: overtime.idle,
     charged_seconds: overtime.idle,
+    double_seconds: overtime.idle_double,
   }
 
   var lines = overtime.charges.map(charge => OvertimeCharge {
@@ -168,6 +171,7 @@ fn lines_of(overtime: Overtime, shift: Shift, after: Time, is_early: Bool) -> Li
     job: charge.job,
     worked_seconds: charge.worked,
     charged_seconds: charge.charged,
+    double_seconds: charge.double,
   })
 
   if overtime.idle > 0 { lines.push(idle) }
@@ -188,9 +192,13 @@ fn Account.add_overtime(edit self, lines: [OvertimeCharge]) {
     succeeds == money.fits(old @premium.units + due)
   }
 
-  seconds = lines.map(line => line.charged_seconds)
-  premium = money.price(seconds.sum(), @machinist.wage, @machinist.overtime_premium)
-  cents = apportion(premium.units, seconds)
+  percent = @machinist.overtime_premium
+  seconds = lines.sum(line => line.charged_seconds)
+  double = lines.sum(line => line.double_seconds)
+  premium = money.premium(seconds, double, @machinist.wage, percent)
+  weights =
+    lines.map(line => money.premium_weight(line.charged_seconds, line.double_seconds, percent))
+  cents = apportion(premium.units, weights)
 
   @premium = money.add(@premium, premium)
   for index, line in lines {
@@ -232,15 +240,15 @@ fn Account.share_wages(edit self) {
   @wages += wages
 }
 
-internal spec fn are_days_of(days: [Day], workdays: [Workday]) -> Bool {
+internal spec fn are_days_of(days: [Day], workdays: [Workday], policy: Policy) -> Bool {
   days.size == workdays.size and every i, day in days {
     day.shift == workdays[i].shift
-      and are_thresholds_of(day.thresholds, day.shift)
+      and are_thresholds_of(day.thresholds, day.shift, policy)
       and are_slices_of(day.slices, day.shift, day.thresholds, workdays[i].operations)
   }
 }
 
-internal fn of_schedule(schedule: Schedule, rush_jobs: Set<Text>) -> Account {
+internal fn of_schedule(schedule: Schedule, rush_jobs: Set<Text>, policy: Policy) -> Account {
   claim if succeeds {
     result.machinist == schedule.machinist
       and result.paid_seconds == schedule.workdays.sum(day => day.shift.paid_seconds())
@@ -249,7 +257,7 @@ internal fn of_schedule(schedule: Schedule, rush_jobs: Set<Text>) -> Account {
   spec is_possible = every day in schedule.workdays { is_possible_shift(day.shift) }
   claim if is_possible { succeeds or fails :amount_too_large } else { fails }
 
-  spec most = most_pay(schedule.machinist, schedule.workdays.map(day => day.shift))
+  spec most = most_pay(schedule.machinist, schedule.workdays.map(day => day.shift), policy)
   claim if is_possible and money.fits(most) { succeeds }
   claim if succeeds {
     result.wages >= 0 and result.premium >= 0 and result.wages.units + result.premium.units <= most
@@ -258,7 +266,7 @@ internal fn of_schedule(schedule: Schedule, rush_jobs: Set<Text>) -> Account {
   claim if succeeds {
     any history: History {
       identical(history.rush_jobs, rush_jobs)
-        and are_days_of(history.days, schedule.workdays)
+        and are_days_of(history.days, schedule.workdays, policy)
         and history.explains(result)
     }
   }
@@ -268,7 +276,7 @@ internal fn of_schedule(schedule: Schedule, rush_jobs: Set<Text>) -> Account {
   for index, day in schedule.workdays {
     invariant account.paid_seconds
       == schedule.workdays[..index].sum(done => done.shift.paid_seconds())
-    invariant are_days_of(days, schedule.workdays[..index])
+    invariant are_days_of(days, schedule.workdays[..index], policy)
     invariant has_no_extra_tending(account.jobs, days)
     invariant account.overtime == days.flat_map(done => done.lines)
     invariant every done in days { done.follows_rules(schedule.machinist, rush_jobs) }
@@ -277,10 +285,12 @@ internal fn of_schedule(schedule: Schedule, rush_jobs: Set<Text>) -> Account {
       <= schedule.workdays[..index].sum(done => done.shift.clocked.end - done.shift.clocked.start)
     invariant 0
       <= account.premium.units
-      <= schedule.workdays[..index].sum(done => most_premium(schedule.machinist, done.shift))
+      <= schedule.workdays[..index].sum(
+        done => most_premium(schedule.machinist, done.shift, policy)
+      )
 
     prove if is_possible { is_possible_shift(day.shift) }
-    limits = thresholds.of_shift(day.shift)
+    limits = thresholds.of_shift(day.shift, policy)
     sliced = slices.of_shift(day.shift, limits, day.operations)
     account.add_slices(sliced)
     early = overtime.of_shift(sliced, :early, rush_jobs)

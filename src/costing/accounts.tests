@@ -4,7 +4,7 @@ import ./spans { Span }
 
 fn anas_account(sheet: Sheet) -> Account {
   rush_jobs: List<Text> = ["Spool"]
-  of_schedule(schedules.of_sheet(sheet)[0], Set.of(rush_jobs))
+  of_schedule(schedules.of_sheet(sheet)[0], Set.of(rush_jobs), sheet.policy)
 }
 
 test "a day is divided into setup, tending and idle time" {

@@ -5,7 +5,7 @@ import ./spans { Span }
 fn divided(seconds: Int, needs: [Attention], duty: Duty = :on_duty) -> Division {
   period = Period { span: Span { start: 0, end: seconds }, duty }
   operations = needs.map(attention => work("Spool", 0, 2400, attention))
-  divide(TimeSlice { period, stage: :straight, operations })
+  divide(TimeSlice { period, stage: :straight, is_double: false, operations })
 }
 
 test "setting up a lathe takes the whole slice while two mills cut" {

@@ -28,7 +28,7 @@ proof fn history_is_the_sheets(history: History, schedule: Schedule, sheet: Shee
   spec name = schedule.machinist.name
 
   require schedule.is_made_of(sheet.shifts_of(name), sheet.operations_of(name))
-  require are_days_of(history.days, schedule.workdays)
+  require are_days_of(history.days, schedule.workdays, sheet.policy)
   require every job: Text { history.rush_jobs.has(job) == sheet.is_rush(job) }
 
   claim history.is_true_to(sheet, name)
@@ -58,8 +58,9 @@ proof fn pay_is_part_of_cost(sheet: Sheet, index: Int, shifts: [Shift]) {
 
   require is_permutation(shifts, sheet.shifts_of(machinist.name))
 
-  claim most_pay(machinist, shifts) == most_pay(machinist, sheet.shifts_of(machinist.name))
-  claim most_pay(machinist, shifts) <= most_cost(sheet)
+  claim most_pay(machinist, shifts, sheet.policy)
+    == most_pay(machinist, sheet.shifts_of(machinist.name), sheet.policy)
+  claim most_pay(machinist, shifts, sheet.policy) <= most_cost(sheet)
 }
 
 proof fn tending_has_its_machinist(sheet: Sheet, operation: Operation) {

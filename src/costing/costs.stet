@@ -116,10 +116,11 @@ spec fn is_possible(sheet: Sheet) -> Bool {
   can_be_scheduled(sheet) and every shift in sheet.shifts { is_possible_shift(shift) }
 }
 
-// What the sheet would cost, in cents, if every clocked second were paid as overtime.
+// What the sheet would cost, in cents, if every clocked second were paid at the highest premium.
 spec fn most_cost(sheet: Sheet) -> Int {
-  sheet.machinists.sum(machinist => most_pay(machinist, sheet.shifts_of(machinist.name)))
-    + sheet.operations.sum(operation => machine_cents(operation, sheet.machines))
+  sheet.machinists.sum(
+    machinist => most_pay(machinist, sheet.shifts_of(machinist.name), sheet.policy)
+  ) + sheet.operations.sum(operation => machine_cents(operation, sheet.machines))
 }
 
 fn accounts_for(sheet: Sheet) -> List<Account> {
@@ -141,7 +142,7 @@ fn accounts_for(sheet: Sheet) -> List<Account> {
       account.wages >= 0
         and account.premium >= 0
         and account.wages.units + account.premium.units
-          <= most_pay(account.machinist, sheet.shifts_of(account.machinist.name))
+          <= most_pay(account.machinist, sheet.shifts_of(account.machinist.name), sheet.policy)
     }
   }
 
@@ -151,7 +152,8 @@ fn accounts_for(sheet: Sheet) -> List<Account> {
   proof schedules_have_the_shifts(sheet, scheduled)
   prove every schedule in scheduled {
     every history: History {
-      if identical(history.rush_jobs, rush_jobs) and are_days_of(history.days, schedule.workdays) {
+      if identical(history.rush_jobs, rush_jobs)
+          and are_days_of(history.days, schedule.workdays, sheet.policy) {
         history.is_true_to(sheet, schedule.machinist.name)
       }
     }
@@ -160,14 +162,15 @@ fn accounts_for(sheet: Sheet) -> List<Account> {
   }
 
   prove every i, schedule in scheduled {
-    most_pay(schedule.machinist, schedule.workdays.map(day => day.shift))
-        == most_pay(schedule.machinist, sheet.shifts_of(schedule.machinist.name))
-      and most_pay(schedule.machinist, schedule.workdays.map(day => day.shift)) <= most_cost(sheet)
+    most_pay(schedule.machinist, schedule.workdays.map(day => day.shift), sheet.policy)
+        == most_pay(schedule.machinist, sheet.shifts_of(schedule.machinist.name), sheet.policy)
+      and most_pay(schedule.machinist, schedule.workdays.map(day => day.shift), sheet.policy)
+        <= most_cost(sheet)
   } by {
     pay_is_part_of_cost(sheet, i, schedule.workdays.map(day => day.shift))
   }
 
-  scheduled.map(schedule => accounts.of_schedule(schedule, rush_jobs))
+  scheduled.map(schedule => accounts.of_schedule(schedule, rush_jobs, sheet.policy))
 }
 
 fn machine_prices(sheet: Sheet) -> List<Money> {

@@ -5,7 +5,8 @@ import ./attention { all_calls, call_of }
 import ./late_work { LateWork }
 import ./overtime_rules {
   Findings, are_delays_left, are_settled, crowding, delay_after, delay_gained, idle_overtime,
-  is_overtime_of, is_overtime_worked, most_delay, paid_overtime, seconds_running, stay_due,
+  is_double_settled, is_overtime_of, is_overtime_worked, most_delay, paid_overtime, seconds_running,
+  stay_due,
 }
 import ./shares { apportion, is_share }
 import ./sheets { whole_attention }
@@ -17,11 +18,12 @@ import ./thresholds { Stage }
 data Cause { job: Text, is_rush: Bool, worked: Size, delay: Size }
 
 // `charged` is the overtime whose premium the job pays. It differs from `worked` by what the job
-// pushed past the shift's end, or had pushed there.
-pub data Charge { job: Text, worked: Int, charged: Int }
+// pushed past the shift's end, or had pushed there. `double` is the part of `charged` that's double
+// time.
+pub data Charge { job: Text, worked: Int, charged: Int, double: Int = 0 }
 
-// `idle` is the overtime in which no job needed the machinist.
-pub data Overtime { charges: List<Charge>, idle: Int }
+// `idle` is the overtime in which no job needed the machinist, and it includes `idle_double`.
+pub data Overtime { charges: List<Charge>, idle: Int, idle_double: Int = 0 }
 
 // Returns what a slice on duty adds to each rush job's delay. A job that's in the way gains the
 // whole slice, once. Any other gains its labor, if the machinist had no attention to spare.
@@ -100,14 +102,15 @@ fn delays_during(slice: TimeSlice, rush_jobs: Set<Text>, late: LateWork) -> Map<
   gains
 }
 
-fn fall_behind(edit delays: Map<Text, Int>, gains: Map<Text, Int>) {
+fn add_seconds(edit totals: Map<Text, Int>, more: Map<Text, Int>) {
   claim every job: Text {
-    (delays.get(job) else 0) == ((old delays).get(job) else 0) + (gains.get(job) else 0)
+    (totals.get(job) else 0) == ((old totals).get(job) else 0) + (more.get(job) else 0)
   }
 
-  claim every job: Text { delays.has(job) == ((old delays).has(job) or gains.has(job)) }
+  claim every job: Text { totals.has(job) == ((old totals).has(job) or more.has(job)) }
+  claim totals.values().sum() == (old totals).values().sum() + more.values().sum()
 
-  for job, seconds in gains { delays.get_or_insert(job, 0) += seconds }
+  for job, seconds in more { totals.get_or_insert(job, 0) += seconds }
 }
 
 fn catch_up(edit delays: Map<Text, Int>, free_seconds: Size) {
@@ -187,7 +190,7 @@ fn delays_at_shift_end(
     free_seconds = 0
     if slice.period.duty is :on_duty {
       spec before = delays
-      fall_behind(edit delays, delays_during(slice, rush_jobs, late))
+      add_seconds(edit delays, delays_during(slice, rush_jobs, late))
       proof gains_add_up(before, delays, slice, slices, rush_jobs, late_jobs)
     }
   }
@@ -230,16 +233,19 @@ fn stay_late(edit worked: Map<Text, Int>, slice: TimeSlice) -> Int {
   0
 }
 
-// Returns the overtime that the machinist stayed for each job, and the overtime that was idle.
-fn overtime_worked(slices: [TimeSlice], stage: Stage) -> (Map<Text, Int>, Int) {
-  claim is_overtime_worked(result.0, slices, stage) and result.1 == idle_overtime(slices, stage)
+// Returns the overtime of one kind that the machinist worked for each job, and what was idle.
+fn overtime_worked(slices: [TimeSlice], stage: Stage, is_double: Bool) -> (Map<Text, Int>, Int) {
+  claim is_overtime_worked(result.0, slices, stage, is_double)
+  claim result.1 == idle_overtime(slices, stage, is_double)
 
   var worked = Map<Text, Int>(), idle = 0
   for index, slice in slices {
-    invariant is_overtime_worked(worked, slices[..index], stage)
-      and idle == idle_overtime(slices[..index], stage)
+    invariant is_overtime_worked(worked, slices[..index], stage, is_double)
+      and idle == idle_overtime(slices[..index], stage, is_double)
 
-    if slice.stage == stage { idle += stay_late(edit worked, slice) }
+    if slice.stage == stage and slice.is_double == is_double {
+      idle += stay_late(edit worked, slice)
+    }
   }
 
   (worked, idle)
@@ -366,13 +372,31 @@ fn charges_for(
   charges
 }
 
+// Each late job gives up its double time first, and the rush jobs share those seconds by the
+// seconds that they take over. `double` has the double time that was worked for each job.
+fn settle_double(edit charges: List<Charge>, double: Map<Text, Int>) {
+  claim is_double_settled(charges, double)
+
+  if double.is_empty() { return }
+
+  worked = charges.map(charge => double.get(charge.job) else 0)
+  relieved = charges.map(charge => max(charge.worked - charge.charged, 0))
+  given_up = List.filled_by(charges.size, i => min(relieved[i], worked[i]))
+  blamed = apportion(given_up.sum(), charges.map(charge => max(charge.charged - charge.worked, 0)))
+  for i, edit charge in charges { charge.double = worked[i] - given_up[i] + blamed[i] }
+}
+
 // Returns a shift's early overtime or its late overtime. The slices are the whole shift's, in
 // order.
 pub fn of_shift(slices: [TimeSlice], stage: Stage, rush_jobs: Set<Text>) -> Overtime {
   claim is_overtime_of(result, slices, stage, rush_jobs)
 
   // Every paid second of overtime is charged once.
-  claim result.charges.sum(charge => charge.charged) + result.idle == paid_overtime(slices, stage)
+  claim result.charges.sum(charge => charge.charged) + result.idle
+    == paid_overtime(slices, stage, is_double: false)
+      + paid_overtime(slices, stage, is_double: true)
+  claim result.charges.sum(charge => charge.double) + result.idle_double
+    == paid_overtime(slices, stage, is_double: true)
 
   // Blame only ever moves from ordinary jobs to rush jobs.
   claim every charge in result.charges {
@@ -393,7 +417,12 @@ pub fn of_shift(slices: [TimeSlice], stage: Stage, rush_jobs: Set<Text>) -> Over
     every charge in result.charges { charge.charged == charge.worked }
   }
 
-  (worked, idle) = overtime_worked(slices, stage)
+  (plain, idle_plain) = overtime_worked(slices, stage, is_double: false)
+  (double, idle_double) = overtime_worked(slices, stage, is_double: true)
+  spec only_plain = plain
+  var worked = plain
+  add_seconds(edit worked, double)
+
   late_jobs = Set.of(worked.keys().filter(job => not rush_jobs.has(job)))
   delays = if stage is :late {
     delays_at_shift_end(slices, rush_jobs, late_jobs)
@@ -401,8 +430,9 @@ pub fn of_shift(slices: [TimeSlice], stage: Stage, rush_jobs: Set<Text>) -> Over
     Map<Text, Int>()
   }
 
-  spec findings = Findings { worked, late_jobs, delays }
-  charges = charges_for(worked, delays, rush_jobs)
+  spec findings = Findings { plain: only_plain, double, worked, late_jobs, delays }
+  var charges = charges_for(worked, delays, rush_jobs)
+  settle_double(edit charges, double)
   prove findings.explain(charges, slices, stage, rush_jobs)
-  Overtime { charges, idle }
+  Overtime { charges, idle: idle_plain + idle_double, idle_double }
 }

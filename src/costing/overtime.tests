@@ -1,13 +1,13 @@
 import ./samples { at, coffee, day_shift, early_shift, hour, lunch, minute, on, work }
-import ./sheets { Break, Operation, Shift }
+import ./sheets { Break, Operation, Policy, Shift }
 import ./slices as slicing
 import ./spans { Span }
 
 // Spool, Drag and Bail are the rush jobs.
-fn overtime_in(shift: Shift, operations: [Operation]) -> Overtime {
+fn overtime_in(shift: Shift, operations: [Operation], policy: Policy = Policy {}) -> Overtime {
   rush_jobs: List<Text> = ["Spool", "Drag", "Bail"]
   of_shift(
-    slicing.of_shift(shift, thresholds.of_shift(shift), operations),
+    slicing.of_shift(shift, thresholds.of_shift(shift, policy), operations),
     :late,
     Set.of(rush_jobs),
   )

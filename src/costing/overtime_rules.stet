@@ -20,35 +20,56 @@ pub spec fn stay_due(
   })
 }
 
-pub spec fn overtime_due(job: Text, slices: [TimeSlice], stage: Stage, rounding: Rounding) -> Int {
-  slices.sum(slice => if slice.stage == stage {
+// A slice's kind is its stage, and whether it's double time.
+pub spec fn is_of_kind(slice: TimeSlice, stage: Stage, is_double: Bool) -> Bool {
+  slice.stage == stage and slice.is_double == is_double
+}
+
+pub spec fn overtime_due(
+  job: Text,
+  slices: [TimeSlice],
+  stage: Stage,
+  is_double: Bool,
+  rounding: Rounding,
+) -> Int {
+  slices.sum(slice => if is_of_kind(slice, stage, is_double) {
     stay_due(job, slice.operations, slice, rounding)
   } else {
     0
   })
 }
 
-pub spec fn idle_overtime(slices: [TimeSlice], stage: Stage) -> Int {
-  slices.sum(slice => if slice.stage == stage and all_calls(slice) == 0 {
+pub spec fn idle_overtime(slices: [TimeSlice], stage: Stage, is_double: Bool) -> Int {
+  slices.sum(slice => if is_of_kind(slice, stage, is_double) and all_calls(slice) == 0 {
     slice.period.paid_seconds()
   } else {
     0
   })
 }
 
-pub spec fn paid_overtime(slices: [TimeSlice], stage: Stage) -> Int {
-  slices.sum(slice => if slice.stage == stage { slice.period.paid_seconds() } else { 0 })
+pub spec fn paid_overtime(slices: [TimeSlice], stage: Stage, is_double: Bool) -> Int {
+  slices.sum(slice => if is_of_kind(slice, stage, is_double) {
+    slice.period.paid_seconds()
+  } else {
+    0
+  })
 }
 
-// `worked` has the overtime that the machinist stayed for each job, and only the jobs that have
-// some.
-pub spec fn is_overtime_worked(worked: Map<Text, Int>, slices: [TimeSlice], stage: Stage) -> Bool {
-  worked.values().sum() == paid_overtime(slices, stage) - idle_overtime(slices, stage)
+// `worked` has the overtime of one kind that the machinist worked for each job, and only the jobs
+// that have some.
+pub spec fn is_overtime_worked(
+  worked: Map<Text, Int>,
+  slices: [TimeSlice],
+  stage: Stage,
+  is_double: Bool,
+) -> Bool {
+  worked.values().sum()
+      == paid_overtime(slices, stage, is_double) - idle_overtime(slices, stage, is_double)
     and (every _, seconds in worked { seconds > 0 })
     and every job: Text {
-      overtime_due(job, slices, stage, :down)
+      overtime_due(job, slices, stage, is_double, :down)
         <= (worked.get(job) else 0)
-        <= overtime_due(job, slices, stage, :up)
+        <= overtime_due(job, slices, stage, is_double, :up)
     }
 }
 
@@ -185,8 +206,34 @@ pub spec fn are_settled(
     }
 }
 
+// The double time that a job gives up with the overtime that it's relieved of.
+pub spec fn double_given_up(charge: Charge, double: Map<Text, Int>) -> Int {
+  min(max(charge.worked - charge.charged, 0), double.get(charge.job) else 0)
+}
+
+pub spec fn taken_over(charge: Charge) -> Int { max(charge.charged - charge.worked, 0) }
+
+// Each late job gives up its double time first, and the rush jobs share those seconds by the
+// seconds that they take over. `double` has the double time that was worked for each job.
+pub spec fn is_double_settled(charges: [Charge], double: Map<Text, Int>) -> Bool {
+  given_up = charges.sum(charge => double_given_up(charge, double))
+  pushed = charges.sum(charge => taken_over(charge))
+
+  charges.sum(charge => charge.double) == double.values().sum() and every charge in charges {
+    kept = (double.get(charge.job) else 0) - double_given_up(charge, double)
+    0 <= charge.double <= charge.charged
+      and is_share(charge.double - kept, given_up, taken_over(charge), pushed)
+  }
+}
+
 // What's worked out on the way to a shift's charges, and isn't kept.
-pub spec data Findings { worked: Map<Text, Int>, late_jobs: Set<Text>, delays: Map<Text, Int> }
+pub spec data Findings {
+  plain: Map<Text, Int>,
+  double: Map<Text, Int>,
+  worked: Map<Text, Int>,
+  late_jobs: Set<Text>,
+  delays: Map<Text, Int>,
+}
 
 pub spec fn Findings.explain(
   self,
@@ -195,9 +242,12 @@ pub spec fn Findings.explain(
   stage: Stage,
   rush_jobs: Set<Text>,
 ) -> Bool {
-  is_overtime_worked(@worked, slices, stage)
+  is_overtime_worked(@plain, slices, stage, is_double: false)
+    and is_overtime_worked(@double, slices, stage, is_double: true)
+    and @worked.values().sum() == @plain.values().sum() + @double.values().sum()
     and (every job: Text {
-      @late_jobs.has(job) == (@worked.has(job) and not rush_jobs.has(job))
+      (@worked.get(job) else 0) == (@plain.get(job) else 0) + (@double.get(job) else 0)
+        and @late_jobs.has(job) == ((@worked.get(job) else 0) > 0 and not rush_jobs.has(job))
     })
     and (if stage is :late {
       are_delays_left(@delays, slices, rush_jobs, @late_jobs)
@@ -205,6 +255,7 @@ pub spec fn Findings.explain(
       @delays.is_empty()
     })
     and are_settled(charges, @worked, @delays, rush_jobs)
+    and is_double_settled(charges, @double)
 }
 
 // How long a job ran in a slice, if the machinist was on duty in straight time.
@@ -223,7 +274,8 @@ pub spec fn is_overtime_of(
 ) -> Bool {
   opaque
 
-  overtime.idle == idle_overtime(slices, stage)
+  overtime.idle_double == idle_overtime(slices, stage, is_double: true)
+    and overtime.idle == overtime.idle_double + idle_overtime(slices, stage, is_double: false)
     and (every charge in overtime.charges {
       charge.charged - charge.worked
         <= if stage is :late and rush_jobs.has(charge.job) {

@@ -24,6 +24,11 @@ spec fn Activity.seconds_in_slice(self, slice: TimeSlice) -> Int {
     }
     :tending(job) => seconds_tended(job, slice)
     :running_in_straight_time(job) => seconds_running(job, slice)
+    :paid_double => if slice.stage is not :straight and slice.is_double {
+      slice.period.paid_seconds()
+    } else {
+      0
+    }
     :paid_overtime => if slice.stage is not :straight { slice.period.paid_seconds() } else { 0 }
   }
 }
@@ -274,7 +279,7 @@ proof fn kept_by(history: History, account: Account, sheet: Sheet) {
 proof fn all_overtime_is_charged(day: Day, machinist: Machinist, rush_jobs: Set<Text>) {
   require day.follows_rules(machinist, rush_jobs)
   claim day.lines.sum(line => line.charged_seconds)
-    == paid_overtime(day.slices, :early) + paid_overtime(day.slices, :late)
+    == day.slices.sum(slice => Activity.paid_overtime.seconds_in_slice(slice))
 }
 
 pub proof fn follow_from_rules(account: Account, sheet: Sheet) {

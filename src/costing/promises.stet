@@ -3,7 +3,7 @@
 part promise_proofs
 
 import ./accounts { Account, OvertimeCharge }
-import ./pay_rules { is_paid_at, is_straight_at }
+import ./pay_rules { is_double_at, is_paid_at, is_straight_at }
 import ./sheets { Operation, Sheet, Shift }
 
 pub spec type Activity =
@@ -11,6 +11,7 @@ pub spec type Activity =
   | tending(Text)
   | running_in_straight_time(Text)
   | paid_overtime
+  | paid_double
 
 spec fn Activity.happens_at(self, time: Int, shift: Shift, sheet: Sheet) -> Bool {
   running = sheet.operations_of(shift.machinist).filter(operation => operation.span.covers(time))
@@ -21,9 +22,11 @@ spec fn Activity.happens_at(self, time: Int, shift: Shift, sheet: Sheet) -> Bool
     :tending(job) => is_on_duty
       and running.any(operation => operation.job == job and operation.attention is :tending(_))
       and not running.any(operation => operation.attention is :setup)
-    :running_in_straight_time(job) =>
-      is_on_duty and is_straight_at(time, shift) and running.any(operation => operation.job == job)
-    :paid_overtime => is_paid_at(time, shift) and not is_straight_at(time, shift)
+    :running_in_straight_time(job) => is_on_duty
+      and is_straight_at(time, shift, sheet.policy)
+      and running.any(operation => operation.job == job)
+    :paid_overtime => is_paid_at(time, shift) and not is_straight_at(time, shift, sheet.policy)
+    :paid_double => is_paid_at(time, shift) and is_double_at(time, shift, sheet.policy)
   }
 }
 
@@ -66,9 +69,11 @@ spec fn are_kept_for(job: Text, account: Account, sheet: Sheet) -> Bool {
 pub spec fn are_kept(account: Account, sheet: Sheet) -> Bool {
   opaque
 
-  // Each paid second that isn't straight time is charged once.
+  // Each paid second that isn't straight time is charged once, and as double time just if it is.
   account.overtime.sum(line => line.charged_seconds)
       == seconds_spent(:paid_overtime, account.machinist.name, sheet)
+    and account.overtime.sum(line => line.double_seconds)
+      == seconds_spent(:paid_double, account.machinist.name, sheet)
     and every job: Text { are_kept_for(job, account, sheet) }
 }
 

@@ -39,12 +39,22 @@ pub type Attention = setup | tending(TendingPercent) | unattended
 // One span of a job on a machine. The machinist is whoever sets it up, tends it or left it running.
 pub data Operation { job: Text, machine: Text, machinist: Text, span: Span, attention: Attention }
 
+pub type Hours = Decimal(2) where 0.01 <= it <= 168
+
+pub const seconds_per_hour = 3600
+
+pub fn seconds_in(hours: Hours) -> Int { hours.units * seconds_per_hour / 100 }
+
+// The shop's optional rules on overtime. `double_time_after` counts a shift's paid hours.
+pub data Policy { double_time_after: Hours? = none }
+
 pub data Sheet {
   machinists: List<Machinist>,
   machines: List<Machine>,
   jobs: List<Job>,
   shifts: List<Shift>,
   operations: List<Operation>,
+  policy: Policy = Policy {},
 }
 
 pub spec fn Break.unpaid_seconds(self) -> Int {

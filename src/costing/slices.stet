@@ -5,7 +5,7 @@ import ./spans { Span, Time, are_in_order, fill, fill_joins }
 import ./thresholds { Stage, Thresholds }
 
 // A stretch of one machinist's shift in which nothing changes. Each operation lasts all through it.
-pub data TimeSlice { period: Period, stage: Stage, operations: List<Operation> }
+pub data TimeSlice { period: Period, stage: Stage, is_double: Bool, operations: List<Operation> }
 
 pub spec fn overlapping(operations: [Operation], span: Span) -> [Operation] {
   operations.filter(operation => operation.span.overlaps(span))
@@ -17,11 +17,16 @@ pub spec fn are_sorted_by_start(operations: [Operation]) -> Bool {
   }
 }
 
-// The slice has just the operations that run in it, and is all in one stage of the shift.
+// The slice has just the operations that run in it, and is all on one side of each threshold.
 pub spec fn TimeSlice.is_true_to(self, thresholds: Thresholds, operations: [Operation]) -> Bool {
   span = @period.span
   is_permutation(@operations, overlapping(operations, span))
     and (every operation in @operations { span.is_within(operation.span) })
+    and (if @is_double {
+      thresholds.double_from <= span.start
+    } else {
+      span.end <= thresholds.double_from
+    })
     and match @stage {
       :early => span.end <= thresholds.start
       :straight => thresholds.start <= span.start and span.end <= thresholds.end
@@ -32,6 +37,7 @@ pub spec fn TimeSlice.is_true_to(self, thresholds: Thresholds, operations: [Oper
 pub spec fn work_changes_at(time: Int, thresholds: Thresholds, operations: [Operation]) -> Bool {
   time == thresholds.start
     or time == thresholds.end
+    or time == thresholds.double_from
     or any operation in operations { operation.span.has_edge(time) }
 }
 
@@ -145,10 +151,12 @@ fn of_period(period: Period, thresholds: Thresholds, operations: [Operation]) ->
       and (end == period.span.end or work_changes_at(end, thresholds, operations))
   }
 
-  var changes: List<Time> = [thresholds.start, thresholds.end]
+  var changes: List<Time> = [thresholds.start, thresholds.end, thresholds.double_from]
   for index, operation in operations {
     invariant every time in changes { work_changes_at(time, thresholds, operations) }
-    invariant changes.has(thresholds.start) and changes.has(thresholds.end)
+    invariant changes.has(thresholds.start)
+      and changes.has(thresholds.end)
+      and changes.has(thresholds.double_from)
     invariant every done in operations[..index] {
       changes.has(done.span.start) and changes.has(done.span.end)
     }
@@ -169,6 +177,7 @@ fn of_period(period: Period, thresholds: Thresholds, operations: [Operation]) ->
     slices.push(TimeSlice {
       period: Period { ..period, span },
       stage: thresholds.stage_at(span.start),
+      is_double: span.start >= thresholds.double_from,
       operations: active[index],
     })
   }

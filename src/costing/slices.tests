@@ -1,7 +1,8 @@
 import ./samples { between, day_shift, early_shift, lunch, work }
+import ./sheets { Policy }
 
-fn slices_of(shift: Shift, operations: [Operation]) -> List<TimeSlice> {
-  of_shift(shift, thresholds.of_shift(shift), operations)
+fn slices_of(shift: Shift, operations: [Operation], policy: Policy = Policy {}) -> List<TimeSlice> {
+  of_shift(shift, thresholds.of_shift(shift, policy), operations)
 }
 
 test "a shift is sliced at each operation, each break and its scheduled end" {
@@ -31,4 +32,10 @@ test "clocking out early ends the shift" {
 test "a shift is sliced at its start, if the machinist clocked in before it" {
   expect slices_of(early_shift(500), []).map(slice => (slice.period.span, slice.stage))
     == [(between(500, 700), :early), (between(700, 1500), :straight)]
+}
+
+test "double time that begins before the shift's end stands for that end" {
+  slices = slices_of(day_shift(1700), [], Policy { double_time_after: 7.5 })
+  expect slices.map(slice => (slice.period.span, slice.stage, slice.is_double))
+    == [(between(700, 1430), :straight, false), (between(1430, 1700), :late, true)]
 }

@@ -1,21 +1,50 @@
 // Finds the moments at which a shift's pay changes.
-import ./pay_rules
-import ./periods
-import ./sheets { Shift }
+import ./pay_rules { are_thresholds_of, paid_between }
+import ./periods { is_possible_shift }
+import ./sheets { Policy, Shift, seconds_in }
 import ./spans { Time }
 
 // The time before a shift's straight time and after it is overtime.
 pub type Stage = early | straight | late
 
-// Straight time runs from `start` to `end`, as far as the machinist is clocked in and paid.
-pub data Thresholds { start: Time, end: Time }
+// Straight time runs from `start` to `end`, as far as the machinist is clocked in and paid. That
+// `end` stands for the shift's own. A shift with no double time has `double_from` at clocking out.
+pub data Thresholds { start: Time, end: Time, double_from: Time }
 
 pub fn Thresholds.stage_at(self, time: Time) -> Stage {
   if time < @start { :early } else if time < @end { :straight } else { :late }
 }
 
-pub fn of_shift(shift: Shift) -> Thresholds {
-  claim if periods.is_possible_shift(shift) { pay_rules.are_thresholds_of(result, shift) }
+// Returns the first moment at which that many seconds have been paid since `start`, or else the
+// time of clocking out.
+fn time_when_paid(seconds: Int, start: Time, shift: Shift) -> Time {
+  claim succeeds == is_possible_shift(shift)
+  claim if succeeds and seconds > 0 {
+    every time in shift.clocked.start..shift.clocked.end {
+      (result <= time) == (paid_between(start, time, shift) >= seconds)
+    }
+  }
 
-  Thresholds { start: max(shift.start(), shift.clocked.start), end: shift.scheduled_end }
+  var left = seconds
+  for period in periods.of_shift(shift) {
+    from = max(period.span.start, start)
+    if period.duty is :unpaid_break or period.span.end <= from { continue }
+    if left <= period.span.end - from { return from + left }
+    left -= period.span.end - from
+  }
+
+  shift.clocked.end
+}
+
+pub fn of_shift(shift: Shift, policy: Policy) -> Thresholds {
+  claim if is_possible_shift(shift) { succeeds and are_thresholds_of(result, shift, policy) }
+
+  double_from = if policy.double_time_after is some(hours) {
+    time_when_paid(seconds_in(hours), shift.clocked.start, shift)
+  } else {
+    shift.clocked.end
+  }
+
+  start = max(shift.start(), shift.clocked.start)
+  Thresholds { start, end: max(min(shift.scheduled_end, double_from), start), double_from }
 }
