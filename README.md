@@ -124,12 +124,16 @@ Build a `Sheet` (src/costing/sheets.stet) and pass it to `costs.of_sheet`, which
 or fails with a `Problem`. [examples/library.stet](examples/library.stet) is a short program to start
 from. The library reads no files and no clock.
 
+A sheet's `policy` holds `double_time_after` and the `workweek`. The library has no calendar, so a
+`Workweek` lists its `weeks` as spans, earliest first and not overlapping. A sheet is refused if
+anyone clocks in outside them. Each account then has its own `weeks`.
+
 To use it in another project, run this there, where DIR is this project's folder:
 
     stet add DIR/src/costing shoptime/costs
 
-Then import `shoptime/costs`, and its types from `shoptime/costs/sheets`, `spans`, `accounts` and
-`problems`.
+Then import `shoptime/costs`, and its types from `shoptime/costs/sheets`, `spans`, `accounts`,
+`payroll` and `problems`.
 
 Time and memory grow with a shift's slices times the machines that its machinist runs at once.
 

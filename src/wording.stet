@@ -129,6 +129,7 @@ pub fn of_problem(problem: Problem, shop_zone: Zone) -> Text {
       "{who}'s shift at {show(at, shop_zone)} ends before it starts"
     :clock_in_after_end(who, at) =>
       "{who} clocks in at {show(at, shop_zone)}, after the shift's end"
+    :shift_outside_weeks(who, at) => "{who}'s shift at {show(at, shop_zone)} isn't in any week"
     :break_outside_shift(who, at) => "{who}'s break at {show(at, shop_zone)} isn't within its shift"
     :setup_outside_shift(who, at) => "{who}'s setup at {show(at, shop_zone)} isn't within one shift"
     :setup_inside_break(who, at) => "{who}'s setup at {show(at, shop_zone)} is all within a break"

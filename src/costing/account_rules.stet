@@ -5,7 +5,7 @@ import ./attention { call_of, labor_due }
 import ./money { cents_for, worth }
 import ./overtime { Overtime }
 import ./overtime_rules { is_overtime_of }
-import ./pay_rules { are_thresholds_of }
+import ./pay_rules { are_thresholds_of, earlier_in_week }
 import ./shares { Rounding, is_share }
 import ./sheets { Machinist, Operation, Policy, Sheet, Shift }
 import ./slices { TimeSlice, are_slices_of }
@@ -113,7 +113,8 @@ pub spec fn Day.follows_rules(self, machinist: Machinist, rush_jobs: Set<Text>) 
 }
 
 pub spec fn Day.is_true_to(self, sheet: Sheet) -> Bool {
-  are_thresholds_of(@thresholds, @shift, sheet.policy)
+  earlier = earlier_in_week(@shift, sheet.shifts_of(@shift.machinist), sheet.policy)
+  are_thresholds_of(@thresholds, @shift, sheet.policy, earlier)
     and are_slices_of(@slices, @shift, @thresholds, sheet.operations_of(@shift.machinist))
 }
 

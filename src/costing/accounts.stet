@@ -9,14 +9,14 @@ import ./account_rules {
 import ./attention
 import ./money
 import ./overtime { Overtime }
-import ./pay_rules { are_thresholds_of }
+import ./pay_rules { are_thresholds_of, are_weeks_of, earlier_in_week, has_a_week }
+import ./payroll { PaidTime }
 import ./periods { is_possible_shift }
 import ./schedules { Schedule, Workday }
 import ./shares { apportion }
 import ./sheets { Machinist, Money, Policy, Shift }
 import ./slices { TimeSlice, are_slices_of }
-import ./spans { Time }
-import ./thresholds
+import ./spans { Span, Time }
 
 // What a job took from its machinists. `watched_seconds` is machine time and not labor: it's how
 // long the job ran while someone was tending it.
@@ -42,7 +42,8 @@ pub data OvertimeCharge {
   premium: Money = 0,
 }
 
-// `wages` pays for every second at the plain rate, and `premium` is the extra for overtime.
+// `wages` pays for every second at the plain rate, and `premium` is the extra for overtime. With a
+// workweek, `weeks` has each week in which the machinist clocked in, earliest first.
 pub type Account {
   pub readonly machinist: Machinist,
   pub readonly paid_seconds: Int = 0,
@@ -52,6 +53,7 @@ pub type Account {
   pub readonly idle_wages: Money = 0,
   pub readonly premium: Money = 0,
   pub readonly overtime: List<OvertimeCharge> = [],
+  pub readonly weeks: Map<Span, PaidTime> = Map(),
 }
   // Job labor plus idle time equals the paid seconds exactly.
   claim @jobs.values().sum(labor => labor.setup_seconds + labor.tending_seconds) + @idle_seconds
@@ -240,10 +242,20 @@ fn Account.share_wages(edit self) {
   @wages += wages
 }
 
-internal spec fn are_days_of(days: [Day], workdays: [Workday], policy: Policy) -> Bool {
+internal spec fn are_days_of(
+  days: [Day],
+  workdays: [Workday],
+  shifts: [Shift],
+  policy: Policy,
+) -> Bool {
   days.size == workdays.size and every i, day in days {
     day.shift == workdays[i].shift
-      and are_thresholds_of(day.thresholds, day.shift, policy)
+      and are_thresholds_of(
+        day.thresholds,
+        day.shift,
+        policy,
+        earlier_in_week(day.shift, shifts, policy),
+      )
       and are_slices_of(day.slices, day.shift, day.thresholds, workdays[i].operations)
   }
 }
@@ -254,10 +266,16 @@ internal fn of_schedule(schedule: Schedule, rush_jobs: Set<Text>, policy: Policy
       and result.paid_seconds == schedule.workdays.sum(day => day.shift.paid_seconds())
   }
 
-  spec is_possible = every day in schedule.workdays { is_possible_shift(day.shift) }
+  spec shifts = schedule.workdays.map(day => day.shift)
+  spec is_possible = every day in schedule.workdays {
+    is_possible_shift(day.shift) and has_a_week(day.shift, policy)
+  }
+
   claim if is_possible { succeeds or fails :amount_too_large } else { fails }
 
-  spec most = most_pay(schedule.machinist, schedule.workdays.map(day => day.shift), policy)
+  claim if succeeds { are_weeks_of(result.weeks, shifts, policy) }
+
+  spec most = most_pay(schedule.machinist, shifts, policy)
   claim if is_possible and money.fits(most) { succeeds }
   claim if succeeds {
     result.wages >= 0 and result.premium >= 0 and result.wages.units + result.premium.units <= most
@@ -266,17 +284,18 @@ internal fn of_schedule(schedule: Schedule, rush_jobs: Set<Text>, policy: Policy
   claim if succeeds {
     any history: History {
       identical(history.rush_jobs, rush_jobs)
-        and are_days_of(history.days, schedule.workdays, policy)
+        and are_days_of(history.days, schedule.workdays, shifts, policy)
         and history.explains(result)
     }
   }
 
-  var account = Account { machinist: schedule.machinist }
+  counted = payroll.of_workdays(schedule.workdays, policy)
+  var account = Account { machinist: schedule.machinist, weeks: take counted.weeks }
   spec var days: List<Day> = []
   for index, day in schedule.workdays {
     invariant account.paid_seconds
       == schedule.workdays[..index].sum(done => done.shift.paid_seconds())
-    invariant are_days_of(days, schedule.workdays[..index], policy)
+    invariant are_days_of(days, schedule.workdays[..index], shifts, policy)
     invariant has_no_extra_tending(account.jobs, days)
     invariant account.overtime == days.flat_map(done => done.lines)
     invariant every done in days { done.follows_rules(schedule.machinist, rush_jobs) }
@@ -290,7 +309,7 @@ internal fn of_schedule(schedule: Schedule, rush_jobs: Set<Text>, policy: Policy
       )
 
     prove if is_possible { is_possible_shift(day.shift) }
-    limits = thresholds.of_shift(day.shift, policy)
+    limits = counted.thresholds[index]
     sliced = slices.of_shift(day.shift, limits, day.operations)
     account.add_slices(sliced)
     early = overtime.of_shift(sliced, :early, rush_jobs)

@@ -28,7 +28,12 @@ proof fn history_is_the_sheets(history: History, schedule: Schedule, sheet: Shee
   spec name = schedule.machinist.name
 
   require schedule.is_made_of(sheet.shifts_of(name), sheet.operations_of(name))
-  require are_days_of(history.days, schedule.workdays, sheet.policy)
+  require are_days_of(
+    history.days,
+    schedule.workdays,
+    schedule.workdays.map(day => day.shift),
+    sheet.policy,
+  )
   require every job: Text { history.rush_jobs.has(job) == sheet.is_rush(job) }
 
   claim history.is_true_to(sheet, name)

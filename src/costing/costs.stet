@@ -6,6 +6,7 @@ part cost_proofs
 import ./account_rules { History, follows_rules, most_pay }
 import ./accounts { Account, Labor, are_days_of, premium_cents }
 import ./money
+import ./pay_rules { are_weeks_of, has_a_week }
 import ./periods { is_possible_shift }
 import ./problems { Problem }
 import ./promises
@@ -113,7 +114,8 @@ spec fn machine_cents(operation: Operation, machines: [Machine]) -> Int {
 }
 
 spec fn is_possible(sheet: Sheet) -> Bool {
-  can_be_scheduled(sheet) and every shift in sheet.shifts { is_possible_shift(shift) }
+  can_be_scheduled(sheet)
+    and every shift in sheet.shifts { is_possible_shift(shift) and has_a_week(shift, sheet.policy) }
 }
 
 // What the sheet would cost, in cents, if every clocked second were paid at the highest premium.
@@ -133,7 +135,10 @@ fn accounts_for(sheet: Sheet) -> List<Account> {
 
   claim if is_possible(sheet) { succeeds or fails :amount_too_large } else { fails }
   claim if succeeds {
-    every account in result { follows_rules(account, sheet) }
+    every account in result {
+      follows_rules(account, sheet)
+        and are_weeks_of(account.weeks, sheet.shifts_of(account.machinist.name), sheet.policy)
+    }
   }
 
   claim if is_possible(sheet) and money.fits(most_cost(sheet)) { succeeds }
@@ -153,7 +158,12 @@ fn accounts_for(sheet: Sheet) -> List<Account> {
   prove every schedule in scheduled {
     every history: History {
       if identical(history.rush_jobs, rush_jobs)
-          and are_days_of(history.days, schedule.workdays, sheet.policy) {
+          and are_days_of(
+            history.days,
+            schedule.workdays,
+            schedule.workdays.map(day => day.shift),
+            sheet.policy,
+          ) {
         history.is_true_to(sheet, schedule.machinist.name)
       }
     }
@@ -326,6 +336,14 @@ pub fn of_sheet(sheet: Sheet) -> Report fails Problem {
   // Each machinist's labor, overtime and pay are shared as the rules say, for the sheet's slices.
   claim if succeeds {
     every account in result.accounts { follows_rules(account, sheet) }
+  }
+
+  // Each week has the straight time, overtime and double time of the shifts clocked in during it,
+  // and no more straight time than its hours.
+  claim if succeeds {
+    every account in result.accounts {
+      are_weeks_of(account.weeks, sheet.shifts_of(account.machinist.name), sheet.policy)
+    }
   }
 
   // Counted second by second, no job is charged for time that it can't have taken.

@@ -129,6 +129,7 @@ fn has_fault(sheet: Sheet, problem: Problem, unit: Int) -> Bool {
       | :not_listed(_, _)
       | :shift_ends_before_start(_, _)
       | :clock_in_after_end(_, _)
+      | :shift_outside_weeks(_, _)
       | :amount_too_large => false
   }
 }

@@ -1,6 +1,8 @@
 // The README's rules on how each second is paid, written for claims. The code can't call any of
 // this.
+import ./payroll { PaidTime }
 import ./sheets { Policy, Shift }
+import ./spans { Span }
 import ./thresholds { Thresholds }
 
 pub spec fn is_paid_at(time: Int, shift: Shift) -> Bool {
@@ -17,16 +19,100 @@ pub spec fn is_double_at(time: Int, shift: Shift, policy: Policy) -> Bool {
     and paid_between(shift.clocked.start, time, shift) >= 36 * hours.units
 }
 
-pub spec fn is_straight_at(time: Int, shift: Shift, policy: Policy) -> Bool {
+// Regular time is what would be straight time if the week had no limit.
+pub spec fn is_regular_at(time: Int, shift: Shift, policy: Policy) -> Bool {
   (shift.scheduled_start else shift.clocked.start) <= time < shift.scheduled_end
     and not is_double_at(time, shift, policy)
 }
 
-pub spec fn are_thresholds_of(thresholds: Thresholds, shift: Shift, policy: Policy) -> Bool {
+pub spec fn regular_seconds(shift: Shift, policy: Policy) -> Int {
+  range_list(shift.clocked.start, shift.clocked.end)
+    .count(time => is_paid_at(time, shift) and is_regular_at(time, shift, policy))
+}
+
+pub spec fn has_a_week(shift: Shift, policy: Policy) -> Bool {
+  workweek = policy.workweek else return true
+  any week in workweek.weeks { week.covers(shift.clocked.start) }
+}
+
+pub spec fn share_a_week(one: Shift, other: Shift, policy: Policy) -> Bool {
+  policy.workweek is some(workweek) and any week in workweek.weeks {
+    week.covers(one.clocked.start) and week.covers(other.clocked.start)
+  }
+}
+
+// The regular time of those shifts that came before this one in its week.
+pub spec fn earlier_in_week(shift: Shift, shifts: [Shift], policy: Policy) -> Int {
+  shifts.sum(
+    other => if other.clocked.start < shift.clocked.start and share_a_week(other, shift, policy) {
+      regular_seconds(other, policy)
+    } else {
+      0
+    }
+  )
+}
+
+// `earlier` is the regular time that the machinist already had in the shift's week.
+pub spec fn is_straight_at(time: Int, shift: Shift, policy: Policy, earlier: Int) -> Bool {
+  start = max(shift.scheduled_start else shift.clocked.start, shift.clocked.start)
+  is_regular_at(time, shift, policy)
+    and if policy.workweek is some(workweek) {
+      earlier + paid_between(start, time, shift) < 36 * workweek.hours.units
+    } else {
+      true
+    }
+}
+
+pub spec type Pay = straight | overtime | double
+
+// The shifts are all those of this shift's machinist.
+pub spec fn pay_at(time: Int, shift: Shift, shifts: [Shift], policy: Policy) -> Pay {
+  if is_double_at(time, shift, policy) { return :double }
+  if is_straight_at(time, shift, policy, earlier_in_week(shift, shifts, policy)) {
+    :straight
+  } else {
+    :overtime
+  }
+}
+
+pub spec fn seconds_paid_as(pay: Pay, shift: Shift, shifts: [Shift], policy: Policy) -> Int {
+  range_list(shift.clocked.start, shift.clocked.end)
+    .count(time => is_paid_at(time, shift) and pay_at(time, shift, shifts, policy) == pay)
+}
+
+pub spec fn seconds_in_week(pay: Pay, week: Span, shifts: [Shift], policy: Policy) -> Int {
+  shifts.sum(shift => if week.covers(shift.clocked.start) {
+    seconds_paid_as(pay, shift, shifts, policy)
+  } else {
+    0
+  })
+}
+
+// There's a row for just the weeks that have a shift, and none is over the week's hours.
+pub spec fn are_weeks_of(rows: Map<Span, PaidTime>, shifts: [Shift], policy: Policy) -> Bool {
+  workweek = policy.workweek else return rows.is_empty()
+  (every week: Span {
+    rows.has(week)
+      == (workweek.weeks.has(week) and any shift in shifts { week.covers(shift.clocked.start) })
+  })
+    and every week, row in rows {
+      row.straight_seconds == seconds_in_week(:straight, week, shifts, policy)
+        and row.overtime_seconds == seconds_in_week(:overtime, week, shifts, policy)
+        and row.double_seconds == seconds_in_week(:double, week, shifts, policy)
+        and row.straight_seconds <= 36 * workweek.hours.units
+    }
+}
+
+pub spec fn are_thresholds_of(
+  thresholds: Thresholds,
+  shift: Shift,
+  policy: Policy,
+  earlier: Int,
+) -> Bool {
   thresholds.start == max(shift.scheduled_start else shift.clocked.start, shift.clocked.start)
     and thresholds.start <= thresholds.end
     and every time in shift.clocked.start..shift.clocked.end {
-      (thresholds.start <= time < thresholds.end) == is_straight_at(time, shift, policy)
+      (thresholds.start <= time < thresholds.end) == is_straight_at(time, shift, policy, earlier)
         and (thresholds.double_from <= time) == is_double_at(time, shift, policy)
     }
 }

@@ -11,6 +11,7 @@ pub type Problem =
   | shifts_overlap(machinist: Text, at: Time)
   | shift_ends_before_start(machinist: Text, at: Time)
   | clock_in_after_end(machinist: Text, at: Time)
+  | shift_outside_weeks(machinist: Text, at: Time)
   | break_outside_shift(machinist: Text, at: Time)
   | breaks_overlap(machinist: Text, at: Time)
   | setups_overlap(machinist: Text, at: Time)

@@ -3,7 +3,7 @@
 part promise_proofs
 
 import ./accounts { Account, OvertimeCharge }
-import ./pay_rules { is_double_at, is_paid_at, is_straight_at }
+import ./pay_rules { is_paid_at, pay_at }
 import ./sheets { Operation, Sheet, Shift }
 
 pub spec type Activity =
@@ -16,17 +16,17 @@ pub spec type Activity =
 spec fn Activity.happens_at(self, time: Int, shift: Shift, sheet: Sheet) -> Bool {
   running = sheet.operations_of(shift.machinist).filter(operation => operation.span.covers(time))
   is_on_duty = not shift.breaks.any(rest => rest.span.covers(time))
+  pay = pay_at(time, shift, sheet.shifts_of(shift.machinist), sheet.policy)
   match self {
     :setting_up(job) => is_on_duty
       and running.any(operation => operation.job == job and operation.attention is :setup)
     :tending(job) => is_on_duty
       and running.any(operation => operation.job == job and operation.attention is :tending(_))
       and not running.any(operation => operation.attention is :setup)
-    :running_in_straight_time(job) => is_on_duty
-      and is_straight_at(time, shift, sheet.policy)
-      and running.any(operation => operation.job == job)
-    :paid_overtime => is_paid_at(time, shift) and not is_straight_at(time, shift, sheet.policy)
-    :paid_double => is_paid_at(time, shift) and is_double_at(time, shift, sheet.policy)
+    :running_in_straight_time(job) =>
+      is_on_duty and pay is :straight and running.any(operation => operation.job == job)
+    :paid_overtime => is_paid_at(time, shift) and pay is not :straight
+    :paid_double => is_paid_at(time, shift) and pay is :double
   }
 }
 

@@ -45,8 +45,13 @@ pub const seconds_per_hour = 3600
 
 pub fn seconds_in(hours: Hours) -> Int { hours.units * seconds_per_hour / 100 }
 
+// The library has no calendar, so `weeks` says when each week begins and ends, earliest first. It
+// needs only those in which someone clocks in. `hours` is the most straight time in a week.
+pub data Workweek { hours: Hours, weeks: List<Span> }
+  where every i in 1..weeks.size { weeks[i - 1].end <= weeks[i].start }
+
 // The shop's optional rules on overtime. `double_time_after` counts a shift's paid hours.
-pub data Policy { double_time_after: Hours? = none }
+pub data Policy { workweek: Workweek? = none, double_time_after: Hours? = none }
 
 pub data Sheet {
   machinists: List<Machinist>,

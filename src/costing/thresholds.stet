@@ -36,8 +36,11 @@ fn time_when_paid(seconds: Int, start: Time, shift: Shift) -> Time {
   shift.clocked.end
 }
 
-pub fn of_shift(shift: Shift, policy: Policy) -> Thresholds {
-  claim if is_possible_shift(shift) { succeeds and are_thresholds_of(result, shift, policy) }
+// `earlier` is the straight time that the machinist already has in the shift's week.
+pub fn of_shift(shift: Shift, policy: Policy, earlier: Int = 0) -> Thresholds {
+  claim if is_possible_shift(shift) {
+    succeeds and are_thresholds_of(result, shift, policy, earlier)
+  }
 
   double_from = if policy.double_time_after is some(hours) {
     time_when_paid(seconds_in(hours), shift.clocked.start, shift)
@@ -46,5 +49,11 @@ pub fn of_shift(shift: Shift, policy: Policy) -> Thresholds {
   }
 
   start = max(shift.start(), shift.clocked.start)
-  Thresholds { start, end: max(min(shift.scheduled_end, double_from), start), double_from }
+  var end = min(shift.scheduled_end, double_from)
+  if policy.workweek is some(workweek) {
+    left = seconds_in(workweek.hours) - earlier
+    end = if left > 0 { min(end, time_when_paid(left, start, shift)) } else { start }
+  }
+
+  Thresholds { start, end: max(end, start), double_from }
 }

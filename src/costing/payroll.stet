@@ -1,0 +1,79 @@
+// Counts a machinist's straight time week by week, since that can bring a shift's end forward.
+pub module
+
+import ./pay_rules { are_thresholds_of, are_weeks_of, earlier_in_week, has_a_week }
+import ./periods { is_possible_shift }
+import ./problems { Problem }
+import ./schedules { Workday }
+import ./sheets { Policy, Shift, Workweek }
+import ./spans { Span, Time, are_in_order }
+import ./thresholds { Thresholds }
+
+// Each paid second is in just one of these, so `overtime_seconds` leaves out double time.
+pub data PaidTime { straight_seconds: Int = 0, overtime_seconds: Int = 0, double_seconds: Int = 0 }
+
+// `thresholds` has one item for each shift, in the same order.
+internal data Payroll { thresholds: List<Thresholds> = [], weeks: Map<Span, PaidTime> = Map() }
+
+fn week_of(shift: Shift, workweek: Workweek) -> Span {
+  claim succeeds == any week in workweek.weeks { week.covers(shift.clocked.start) }
+  claim if succeeds {
+    workweek.weeks.has(result) and result.covers(shift.clocked.start)
+  }
+
+  clock_in = shift.clocked.start
+  index = workweek.weeks.partition_point(week => week.end <= clock_in)
+  if index == workweek.weeks.size or clock_in < workweek.weeks[index].start {
+    fail Problem.shift_outside_weeks(shift.machinist, clock_in)
+  }
+
+  workweek.weeks[index]
+}
+
+fn seconds_between(start: Time, end: Time, span: Span) -> Int {
+  max(min(span.end, end) - max(span.start, start), 0)
+}
+
+fn PaidTime.add_shift(edit self, shift: Shift, limits: Thresholds) {
+  claim succeeds == is_possible_shift(shift)
+
+  for period in periods.of_shift(shift) {
+    if period.duty is :unpaid_break { continue }
+
+    straight = seconds_between(limits.start, limits.end, period.span)
+    double = seconds_between(limits.double_from, period.span.end, period.span)
+    @straight_seconds += straight
+    @overtime_seconds += period.span.seconds() - straight - double
+    @double_seconds += double
+  }
+}
+
+// The workdays are one machinist's, earliest first.
+internal fn of_workdays(workdays: [Workday], policy: Policy) -> Payroll {
+  spec shifts = workdays.map(day => day.shift)
+
+  proved require are_in_order(shifts.map(shift => shift.clocked))
+  claim if every shift in shifts { is_possible_shift(shift) } {
+    succeeds == every shift in shifts { has_a_week(shift, policy) }
+  }
+
+  claim if succeeds { result.thresholds.size == shifts.size }
+  claim if succeeds and every shift in shifts { is_possible_shift(shift) } {
+    are_weeks_of(result.weeks, shifts, policy) and every i, shift in shifts {
+      are_thresholds_of(result.thresholds[i], shift, policy, earlier_in_week(shift, shifts, policy))
+    }
+  }
+
+  workweek = policy.workweek
+    else return Payroll { thresholds: workdays.map(day => thresholds.of_shift(day.shift, policy)) }
+
+  var payroll = Payroll {}
+  for day in workdays {
+    edit week = payroll.weeks.get_or_insert(week_of(day.shift, workweek), PaidTime {})
+    limits = thresholds.of_shift(day.shift, policy, week.straight_seconds)
+    week.add_shift(day.shift, limits)
+    payroll.thresholds.push(limits)
+  }
+
+  payroll
+}

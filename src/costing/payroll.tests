@@ -1,0 +1,70 @@
+import ./costs
+import ./samples { at, between, day_shift, early_shift, hour, lunch, shop }
+import ./sheets { Hours, Sheet }
+
+// Weeks are short here: each has two days, and the first begins at 0:00.
+const first_week = Span { start: 0, end: 48 * hour }
+const second_week = Span { start: 48 * hour, end: 96 * hour }
+
+fn shift_from(start: Int, end: Int) -> Shift {
+  Shift { machinist: "Ana", clocked: between(start, end), scheduled_end: at(end) }
+}
+
+fn with_weeks_of(hours: Hours, shifts: [Shift]) -> Sheet {
+  workweek = Workweek { hours, weeks: [first_week, second_week] }
+  Sheet { ..shop(shifts, []), policy: Policy { workweek } }
+}
+
+// The week and its hours of straight time, overtime and double time, for each of Ana's rows.
+fn anas_weeks(sheet: Sheet) -> List<(Span, F64, F64, F64)> {
+  costs.of_sheet(sheet).accounts[0].weeks.map(
+    (week, paid) => (
+      week,
+      F64(paid.straight_seconds) / 3600,
+      F64(paid.overtime_seconds) / 3600,
+      F64(paid.double_seconds) / 3600,
+    )
+  )
+}
+
+test "straight time stops at the week's hours, and starts again in the next week" {
+  shifts = [shift_from(5500, 6300), shift_from(3100, 3900), day_shift()]
+  sheet = with_weeks_of(10, shifts)
+  expect anas_weeks(sheet) == [(first_week, 10.0, 6.0, 0.0), (second_week, 8.0, 0.0, 0.0)]
+  expect costs.of_sheet(sheet).accounts[0].overtime.map(line => (line.after, line.scheduled_end))
+    == [(at(3300), at(3900))]
+}
+
+test "early, late and double time don't count toward the week's hours" {
+  var sheet = with_weeks_of(16, [early_shift(500, 2000), shift_from(3100, 3900)])
+  sheet.policy.double_time_after = 12
+  expect anas_weeks(sheet) == [(first_week, 16.0, 4.0, 3.0)]
+}
+
+test "a shift belongs whole to the week of its clocking in" {
+  expect anas_weeks(with_weeks_of(10, [day_shift(), shift_from(4759, 5559)]))
+    == [(first_week, 10.0, 6.0, 0.0)]
+  expect anas_weeks(with_weeks_of(10, [shift_from(4800, 5600)])) == [(second_week, 8.0, 0.0, 0.0)]
+}
+
+test "each machinist has their own hours" {
+  bens = Shift { ..shift_from(100, 900), machinist: "Ben" }
+  expect anas_weeks(with_weeks_of(8, [bens, day_shift()])) == [(first_week, 8.0, 0.0, 0.0)]
+}
+
+test "in a week that's already full, a shift ends as it starts, even if that's in a break" {
+  second = Shift { ..shift_from(3100, 3900), breaks: [lunch(3100, 3130)] }
+  expect costs.of_sheet(with_weeks_of(8, [day_shift(), second])).accounts[0].overtime[0].after
+    == at(3100)
+}
+
+test "a shift in a week that the caller left out is refused" {
+  start = each(-100, 9600)
+  expect costs.of_sheet(with_weeks_of(40, [
+    shift_from(start, start + 800),
+  ])) fails Problem.shift_outside_weeks("Ana", at(start))
+}
+
+test "with no workweek, an account has no weeks" {
+  expect anas_weeks(shop([day_shift()], [])).is_empty()
+}
