@@ -32,6 +32,7 @@
 - Paid time before a shift's `start` is overtime. It's never pushed, makes no job late, and neither
   adds to a delay nor makes one up.
 - A shift belongs whole to the week of its clocking in. Overtime doesn't count toward a week's hours.
+- A week that runs past either end of the years 0 to 9999 is cut short there.
 - Paid time beyond a shift's first `double_time_after` paid hours is double time. Its premium is 100%,
   or the machinist's own if that's higher.
 - A late job gives up its double time first, and the rush jobs share it by the seconds that they take

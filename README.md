@@ -43,6 +43,7 @@ left out.
 | Key | What it holds |
 |-|-|
 | `time_zone` | The shop's zone, such as `America/Denver` |
+| [`workweek`] | The day that it `starts`, such as `Monday`, and its `hours` of straight time |
 | [`double_time_after`] | The paid hours in a shift after which double time begins |
 | `machinists` | `name`, `wage` for an hour, [`overtime_premium` in percent, 50 by default] |
 | `machines` | `name`, `rate` for an hour |
@@ -72,15 +73,33 @@ clocking out, with its breaks. An operation marked `"unattended"` needs no shift
 neither adds to a delay nor makes one up. It has its own lines in the report, where After is the
 clock-in and Why is `came early`, or `idle` for the shop.
 
+**The week.** With `"workweek": {"starts": "Monday", "hours": 40}`, once a machinist has 40 hours of
+straight time in a week, the rest is overtime. Overtime doesn't count toward those hours. Weeks begin
+when that day does, by the shop's clocks, and a shift belongs whole to the week of its clocking in.
+The report then ends with a row for each machinist and each week in which they have a shift. Its
+Overtime leaves out double time, which the machinists' table includes.
+
+```text
+Payroll  Week of     Straight  Overtime   Double
+Ana      2027-01-04  40:00:00   8:00:00  0:00:00
+```
+
 **Double time.** With `"double_time_after": 12`, paid time beyond a shift's first 12 paid hours, early
 ones included, is overtime at a premium of 100%, or the machinist's own if that's higher. Premiums
 never stack. The report's Double column then shows how much of Charged is double time.
 
-If double time begins before a shift's `end`, that moment stands for its end in every rule below, and
-is the report's After. It's never put before `start` or clocking in.
+Both numbers run from 0.01 to 168, with two decimals at most. If the week's hours are reached or
+double time begins before a shift's `end`, the first such moment stands for its end in every rule
+below, and is the report's After. It's never put before `start` or clocking in.
+
+There are two limits:
+
+- Only the sheet's own shifts count toward a week, so give it whole weeks.
+- A delay still doesn't pass to a later shift. Monday's rush job doesn't pay for Saturday's overtime.
 
 ## How time is shared
-Each shift is sliced wherever anything starts or stops. Each slice is then shared by `attention`:
+Each shift is sliced wherever anything starts or stops, including its straight time and its double
+time. Each slice is then shared by `attention`:
 
 - `"setup"` takes the whole slice, and the machinist's other machines run unattended meanwhile.
 - `{"tending": 25}` takes 25% of it. If the operations need over 100% together, they're scaled down
@@ -102,10 +121,10 @@ end, it pays the premium on that much of the ordinary jobs' overtime.
 machinist's shift, and at that machinist's operations: a delay doesn't pass to another machinist or
 to a later shift.
 
-A *late job* is an ordinary job that has overtime worked in the shift. An operation is *in the way*
-if an operation of a late job starts on the same machine at or after its end, and before the
-machinist clocks out. Each rush job has its own delay, and in each second on duty before the shift's
-end:
+A *late job* is an ordinary job that has overtime worked after the shift's end. An operation is *in
+the way* if an operation of a late job starts on the same machine at or after its end, and before the
+machinist clocks out. Each rush job has its own delay, and in each second on duty between the
+shift's start and its end:
 
 - If it has an operation in the way, its delay grows by one second, whatever the attention and
   however many operations it has.

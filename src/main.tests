@@ -386,7 +386,7 @@ const double_time: Str = `"double_time_after": 12`
 
 // Ana's usual shift, when she stays until 21:00 and has double time from 19:00.
 fn long_day(operations: [Text]) -> CommandResult {
-  run_sheet([anas_shift(others: [clock_out("21:00")])], operations, policy: [double_time])
+  run_sheet([anas_shift(others: [clock_out("21:00")])], operations, policy: [workweek, double_time])
 }
 
 test "a late job gives up its double time first" with scenarios {
@@ -456,5 +456,137 @@ test "double time begins after 0.01 to 168 hours, with two decimals at most" wit
     expect table_of(run_sheet([anas_shift()], policy: [`"double_time_after": 0.01`]), "Overtime")
       == ["Ana 2027-01-07 07:00:36 (shop) idle 7:59:24 7:59:24 7:59:24 287.64"]
     expect row(run_sheet([anas_shift()], policy: [`"double_time_after": 168`]), "No") == "overtime."
+  })
+}
+
+const workweek: Str = `"workweek": {"starts": "Monday", "hours": 40}`
+
+// Ana's shifts from Monday 2027-01-04 on, each like the one given for Thursday.
+fn days_like(shift: Str, count: Int) -> List<Text> {
+  List.filled_by(count, i => shift.replace("01-07", "01-{(4 + i).zero_pad(2)}"))
+}
+
+fn run_six_days(week: Str) -> CommandResult {
+  saturday = frame("2027-01-09 07:00", "2027-01-09 15:00", `{"tending": 50}`)
+  run_sheet(days_like(anas_shift(), 6), [saturday], policy: [week])
+}
+
+test "a sixth day is all overtime, and the last table shows the week" with scenarios {
+  with_tool(() => {
+    run = run_six_days(workweek)
+    expect table_of(run, "Overtime")
+      == ["Ana 2027-01-09 07:00 Frame own work 8:00:00 8:00:00 144.00"]
+    expect run.stdout.ends_with(
+      "144.00\n\n"
+        + "Payroll  Week of     Straight  Overtime   Double\n"
+        + "Ana      2027-01-04  40:00:00   8:00:00  0:00:00\n"
+    )
+  })
+}
+
+test "a week may start on any day" with scenarios {
+  with_tool(() => {
+    run = run_six_days(workweek.replace("Monday", "Saturday"))
+    expect run.stdout.contains("\nNo overtime.\n\nPayroll")
+    expect table_of(run, "Payroll")
+      == ["Ana 2027-01-02 40:00:00 0:00:00 0:00:00", "Ana 2027-01-09 8:00:00 0:00:00 0:00:00"]
+
+    for index, day in [
+      "Friday", "Saturday", "Sunday", "Monday", "Tuesday", "Wednesday", "Thursday",
+    ] {
+      expect table_of(
+        run_sheet([anas_shift()], policy: [workweek.replace("Monday", day)]),
+        "Payroll",
+      ) == ["Ana 2027-01-0{index + 1} 8:00:00 0:00:00 0:00:00"]
+    }
+  })
+}
+
+test "Monday's overtime doesn't bring Friday's end forward" with scenarios {
+  with_tool(() => {
+    monday = days_like(anas_shift(others: [clock_out("17:00")]), 1)
+    run = run_sheet(monday + days_like(anas_shift(), 5)[1..], policy: [workweek])
+    expect table_of(run, "Payroll") == ["Ana 2027-01-04 40:00:00 2:00:00 0:00:00"]
+    expect table_of(run, "Overtime") == ["Ana 2027-01-04 15:00 (shop) idle 2:00:00 2:00:00 36.00"]
+  })
+}
+
+test "a rush job pushes work past the moment when the week's hours are reached" with scenarios {
+  with_tool(() => {
+    breaks = `"breaks": [{"paid": true, `
+      + times("09:00", "09:15")
+      + `}, {"paid": false, `
+      + times("12:00", "12:30")
+      + "}]"
+    shifts = days_like(anas_shift(end: "16:30", others: [breaks]), 4)
+      + [anas_shift("2027-01-08 07:00", "2027-01-08 15:00")]
+    friday = [
+      spool("2027-01-08 07:00", "2027-01-08 10:00"),
+      frame("2027-01-08 10:00", "2027-01-08 15:00"),
+    ]
+    expect table_of(run_sheet(shifts, friday, policy: [workweek]), "Overtime") == [
+      "Ana 2027-01-08 11:00 Frame was pushed 4:00:00 1:00:00 18.00",
+      "Ana 2027-01-08 11:00 Spool pushed others 0:00:00 3:00:00 54.00",
+    ]
+
+    shorter = run_sheet(shifts, friday, policy: [workweek.replace("40", "37.5")])
+    expect table_of(shorter, "Overtime") == [
+      "Ana 2027-01-08 08:30 Spool pushed others 1:30:00 3:00:00 54.00",
+      "Ana 2027-01-08 08:30 Frame was pushed 5:00:00 3:30:00 63.00",
+    ]
+  })
+}
+
+test "the week's overtime leaves out double time" with scenarios {
+  with_tool(() => {
+    expect table_of(long_day([spool("07:00", "10:00"), frame("10:00", "21:00")]), "Payroll")
+      == ["Ana 2027-01-04 8:00:00 4:00:00 2:00:00"]
+  })
+}
+
+test "a week begins by the shop's clocks, and a shift is in that of its clock-in" with scenarios {
+  with_tool(() => {
+    (start, end) = ("2027-03-15 00:00", "2027-03-15 08:00")
+    expect table_of(run_sheet([anas_shift(start, end)], policy: [workweek]), "Payroll")
+      == ["Ana 2027-03-15 8:00:00 0:00:00 0:00:00"]
+
+    early = anas_shift(start, end, [`"clock_in": "2027-03-14 23:30"`])
+    expect table_of(run_sheet([early], policy: [workweek]), "Payroll")
+      == ["Ana 2027-03-08 8:00:00 0:30:00 0:00:00"]
+  })
+}
+
+test "payroll lists the machinists in the sheet's order, and their weeks by date" with scenarios {
+  with_tool(() => {
+    shifts = [
+      anas_shift().replace("Ana", "Ben"),
+      anas_shift().replace("01-07", "02-07"),
+      anas_shift().replace("01-07", "01-17"),
+    ]
+    expect table_of(run_sheet(shifts, policy: [workweek]), "Payroll") == [
+      "Ana 2027-01-11 8:00:00 0:00:00 0:00:00",
+      "Ana 2027-02-01 8:00:00 0:00:00 0:00:00",
+      "Ben 2027-01-04 8:00:00 0:00:00 0:00:00",
+    ]
+    expect run_sheet([], policy: [workweek]).stdout
+      .ends_with("\nPayroll  Week of  Straight  Overtime  Double\n")
+  })
+}
+
+test "a workweek needs a day's full name, and 0.01 to 168 hours" with scenarios {
+  with_tool(() => {
+    expect run_sheet([anas_shift()], policy: [workweek.replace("Monday", "Mon")])
+      == refusal(`"workweek.starts": must be a day's full name, such as Monday`)
+
+    for hours in ["0", "168.01", "37.125"] {
+      run = run_sheet([anas_shift()], policy: [workweek.replace("40", hours)])
+      expect run.exit_code == 1 and run.stdout.is_empty()
+      expect run.stderr.starts_with(`shoptime: "workweek.hours": `)
+    }
+
+    for (hours, paid) in [("0.01", "0:00:36 7:59:24"), ("168", "8:00:00 0:00:00")] {
+      expect table_of(run_sheet([anas_shift()], policy: [workweek.replace("40", hours)]), "Payroll")
+        == ["Ana 2027-01-04 {paid} 0:00:00"]
+    }
   })
 }

@@ -3,7 +3,7 @@ import json { Json }
 import tzdata
 import zone { Zone }
 import ./costing/sheets {
-  Attention, Break, Hours, Job, Machine, Machinist, Operation, Policy, Sheet, Shift,
+  Attention, Break, Hours, Job, Machine, Machinist, Operation, Policy, Sheet, Shift, Workweek,
 }
 import ./costing/spans { Span, Time }
 import ./shop_clock
@@ -28,8 +28,11 @@ data OperationEntry {
   attention: Attention,
 }
 
+data WorkweekEntry { starts: Text, hours: Hours }
+
 data Entries {
   time_zone: Text,
+  workweek: WorkweekEntry?,
   double_time_after: Hours?,
   machinists: List<Machinist>,
   machines: List<Machine>,
@@ -103,6 +106,17 @@ fn OperationEntry.operation(self, shop_zone: Zone, path: Str) -> Operation {
   Operation { job: @job, machine: @machine, machinist: @machinist, span, attention: @attention }
 }
 
+const day_names: [Str; 7] = [
+  "Monday", "Tuesday", "Wednesday", "Thursday", "Friday", "Saturday", "Sunday",
+]
+
+fn WorkweekEntry.workweek(self, shifts: [Shift], shop_zone: Zone) -> Workweek {
+  index = day_names.find(@starts)
+    else fail bad_value("workweek.starts", "must be a day's full name, such as Monday")
+  weeks = Set.of(shifts.map(shift => shop_clock.week_of(shift.clocked.start, index + 1, shop_zone)))
+  Workweek { hours: @hours, weeks: weeks.keys().sorted_by(week => week.start) }
+}
+
 pub fn read(source: [u8]) -> SheetFile {
   entries = json.decode_strict<Entries>(source) catch e { fail Unreadable { message: "{e}" } }
   shop_zone = tzdata.load(entries.time_zone)
@@ -114,13 +128,14 @@ pub fn read(source: [u8]) -> SheetFile {
     operations.push(entry.operation(shop_zone, "operations[{index}]"))
   }
 
+  workweek = entries.workweek.map(entry => entry.workweek(shifts, shop_zone))
   sheet = Sheet {
     machinists: entries.machinists,
     machines: entries.machines,
     jobs: entries.jobs,
     shifts,
     operations,
-    policy: Policy { double_time_after: entries.double_time_after },
+    policy: Policy { workweek, double_time_after: entries.double_time_after },
   }
 
   SheetFile { sheet, shop_zone }

@@ -1,6 +1,7 @@
 // Converts between the library's seconds and the times on the shop's wall clock.
+import time { Date, DayNumber }
 import zone { Zone }
-import ./costing/spans { Time }
+import ./costing/spans { Span, Time }
 
 pub type BadTime =
   | unreadable
@@ -58,6 +59,28 @@ pub fn read(text: Str, shop_zone: Zone) -> Time {
   }
 }
 
-pub fn show(time: Time, shop_zone: Zone) -> Text {
-  shop_zone.format("%F %T", Moment.from_seconds(time)).trim_suffix(":00")
+pub fn show(at: Time, shop_zone: Zone) -> Text {
+  shop_zone.format("%F %T", Moment.from_seconds(at)).trim_suffix(":00")
+}
+
+pub fn date_of(at: Time, shop_zone: Zone) -> Date {
+  shop_zone.to_local(Moment.from_seconds(at)).date
+}
+
+// A week that runs past either end of the years 0 to 9999 is cut short there.
+fn start_of_day(day: Int, shop_zone: Zone) -> Time {
+  limit: Time = if day <= 0 { time.min_millis / 1000 } else { time.max_millis / 1000 }
+  number = DayNumber.of(day) else return limit
+  Time.of(shop_zone.start_of_day(Date.from_day_number(number)).seconds()) else limit
+}
+
+// Returns the week that a time is in, if weeks begin on `first_day`, where 1 is Monday.
+pub fn week_of(at: Time, first_day: Int, shop_zone: Zone) -> Span {
+  date = date_of(at, shop_zone)
+  var day: Int = date.day_number() - (date.weekday() - first_day).floor_mod(7)
+
+  // The date can mislead, as when the clocks go back past midnight after a week has begun.
+  if at < start_of_day(day, shop_zone) { day -= 7 }
+  if at >= start_of_day(day + 7, shop_zone) { day += 7 }
+  Span { start: start_of_day(day, shop_zone), end: start_of_day(day + 7, shop_zone) }
 }

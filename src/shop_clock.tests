@@ -92,3 +92,37 @@ test "an offset of less than an hour west of UTC isn't minus zero" {
   shop_zone = zone.parse_posix("AAA0:30") else panic("that's a zone")
   expect read("2027-01-07 15:00-00:30", shop_zone) == read("2027-01-07 15:30Z", shop_zone)
 }
+
+test "a week runs from midnight to midnight, however the clocks change in it" {
+  (start, end) =
+    each(("2027-03-08 00:00", "2027-03-15 00:00"), ("2027-11-01 00:00", "2027-11-08 00:00"))
+  week = Span { start: read(start, denver()), end: read(end, denver()) }
+  expect week_of(each(week.start, week.end - 1), 1, denver()) == week
+}
+
+test "a week that has begun doesn't stop when the clocks go back to the day before" {
+  st_johns = tzdata.load("America/St_Johns") else panic("St John's has a zone")
+  expect week_of(read("2010-11-06 23:30-03:30", st_johns), 7, st_johns).start
+    == read("2010-11-07 00:00-02:30", st_johns)
+}
+
+test "in every zone, a time's week has that time in it, and begins as its first day does" {
+  shop_zone = tzdata.load(each(tzdata.names())) else panic("a listed zone loads")
+  for moment in telling_moments(shop_zone) {
+    for index, name in ["Mon", "Tue", "Wed", "Thu", "Fri", "Sat", "Sun"] {
+      week = week_of(moment.seconds(), index + 1, shop_zone)
+      expect week.start <= moment.seconds() < week.end and 166 <= week.seconds() / 3600 <= 170
+      for edge in [week.start, week.end] {
+        expect shop_zone.format("%a", Moment.from_seconds(edge)) == name
+        expect shop_zone.format("%a", Moment.from_seconds(edge - 1)) != name
+      }
+    }
+  }
+}
+
+test "the calendar's first and last times have a week" {
+  shop_zone = tzdata.load(each("UTC", "America/Denver", "Asia/Tokyo")) else panic("it has a zone")
+  at = read(each("0000-01-01 00:00Z", "9999-12-31 23:59:58Z"), shop_zone)
+  week = week_of(at, each(1..8), shop_zone)
+  expect week.start <= at < week.end
+}

@@ -5,7 +5,7 @@ import ./costing/accounts { Account, OvertimeCharge }
 import ./costing/costs { Cost, Report }
 import ./costing/problems { Problem }
 import ./costing/sheets { Money, Policy }
-import ./shop_clock { show }
+import ./shop_clock { date_of, show }
 
 fn hours(seconds: Int) -> Text {
   "{seconds / 3600}:{(seconds / 60 % 60).zero_pad(2)}:{(seconds % 60).zero_pad(2)}"
@@ -109,12 +109,31 @@ fn overtime_table(staff: [Account], shop_zone: Zone, policy: Policy) -> Text {
   aligned(rows, word_columns: 4)
 }
 
+fn payroll_table(staff: [Account], shop_zone: Zone) -> Text {
+  var rows: List<List<Text>> = [["Payroll", "Week of", "Straight", "Overtime", "Double"]]
+  for account in staff {
+    for week, paid in account.weeks {
+      rows.push([
+        account.machinist.name,
+        "{date_of(week.start, shop_zone)}",
+        hours(paid.straight_seconds),
+        hours(paid.overtime_seconds),
+        hours(paid.double_seconds),
+      ])
+    }
+  }
+
+  aligned(rows, word_columns: 2)
+}
+
 pub fn of_report(report: Report, shop_zone: Zone, policy: Policy) -> Text {
-  [
+  var tables: List<Text> = [
     prototype_table(report),
     machinist_table(report.accounts),
     overtime_table(report.accounts, shop_zone, policy),
-  ].join("\n")
+  ]
+  if policy.workweek is not none { tables.push(payroll_table(report.accounts, shop_zone)) }
+  tables.join("\n")
 }
 
 pub fn of_problem(problem: Problem, shop_zone: Zone) -> Text {
