@@ -1,9 +1,11 @@
 // Compares the library with a slow model on generated sheets. The model walks through time a tick
 // at a time, and shares none of the library's logic.
+import ./accounts { OvertimeCharge }
 import ./costs { Cost, Report }
+import ./payroll { PaidTime }
 import ./problems { Problem }
 import ./samples { shop, work }
-import ./sheets { Attention, Break, Job, Machine, Operation, Sheet, Shift }
+import ./sheets { Attention, Break, Hours, Job, Machine, Operation, Policy, Sheet, Shift, Workweek }
 import ./spans { Span }
 
 const ticks = 24
@@ -221,6 +223,7 @@ test "any two shifts and a cut are costed, or refused for a fault that they have
 data Tally {
   labor: Map<Text, Int> = Map(),
   watched: Map<Text, Int> = Map(),
+  early: Map<Text, Int> = Map(),
   late: Map<Text, Int> = Map(),
   crowding: Map<Int, Int> = Map(),
 }
@@ -244,9 +247,11 @@ fn tally_of(shift: Shift, operations: [Operation]) -> Tally {
     }
 
     needed = calls.sum(call => call.1)
+    is_early = shift.scheduled_start is some(start) and time < start
     is_late = time >= shift.scheduled_end
     for (job, percent) in calls {
       tally.labor.get_or_insert(job, 0) += tick * percent / max(needed, 100)
+      if is_early { tally.early.get_or_insert(job, 0) += tick * percent / needed }
       if is_late { tally.late.get_or_insert(job, 0) += tick * percent / needed }
       if job == "Spool" and needed >= 100 {
         tally.crowding.get_or_insert(time, 0) += tick * percent / needed
@@ -288,7 +293,7 @@ fn delay_of(shift: Shift, operations: [Operation], tally: Tally) -> Int {
   )
 
   var delay = 0
-  for time in 0..Int(shift.scheduled_end) by tick {
+  for time in Int(shift.scheduled_start else 0)..Int(shift.scheduled_end) by tick {
     if not is_on_duty(shift, time) { continue }
 
     running = own.filter(operation => covers(operation.span, time))
@@ -514,4 +519,174 @@ test "the premium is paid on every paid second after a shift's end" (
   // Ana's premium is half a cent a second.
   ana = costs.of_sheet(sheet).accounts[0]
   expect ana.overtime_seconds() == late and ana.premium.units == late / 2
+}
+
+// A shift in one of three days of eight ticks. The machinist may come early or late, and leave
+// before the start or after the end.
+data Day { clock_in: u8, start: u8, end: u8, clock_out: u8, rest: (u8, Bool)? }
+
+fn Day.shift(self, first_tick: Int) -> Shift {
+  (clock_in, start) = (Int(@clock_in) % 3, Int(@start) % 4)
+  longest = 8 - clock_in
+  length = longest - if @clock_out % 2 == 0 { 0 } else { Int(@clock_out) / 2 % longest }
+  var shift = Shift {
+    machinist: "Ana",
+    clocked: span_of(first_tick + clock_in, length, tick),
+    scheduled_start: (first_tick + start) * tick,
+    scheduled_end: (first_tick + max(clock_in, start) + (Int(@end) + 3) % 6) * tick,
+  }
+
+  if @rest is some((offset, is_paid)) {
+    span = span_of(first_tick + clock_in + Int(offset) % length, 1, tick)
+    shift.breaks.push(Break { span, is_paid })
+  }
+
+  shift
+}
+
+// The limits count ticks. The second week begins at `new_week`, which may be within a shift.
+data Rules { week: Int?, double_after: Int?, new_week: Int }
+
+fn hours_of(count: Int) -> Hours { Hours.units(count * tick / 36) }
+
+fn Rules.weeks(self) -> List<Span> {
+  [span_of(@new_week - ticks, ticks, tick), span_of(@new_week, ticks, tick)]
+}
+
+fn Rules.policy(self) -> Policy {
+  Policy {
+    workweek: @week.map(count => Workweek { hours: hours_of(count), weeks: @weeks() }),
+    double_time_after: @double_after.map(count => hours_of(count)),
+  }
+}
+
+// The ticks that a shift pays a premium on, by their times, and the moment that stands for its end.
+data Premiums { early: List<Int> = [], late: List<Int> = [], double: List<Int> = [], end: Int }
+
+// Walks through a shift as payroll would, and adds its ticks to those of its week.
+fn walk(shift: Shift, rules: Rules, edit week: PaidTime) -> Premiums {
+  start = max(shift.scheduled_start else 0, shift.clocked.start)
+  var found = Premiums { end: shift.scheduled_end }, paid = 0
+  for time in Int(shift.clocked.start)..Int(shift.clocked.end) by tick {
+    is_double = rules.double_after is some(count) and paid >= count
+    is_full = rules.week is some(count) and week.straight_seconds >= count * tick
+    if is_double or is_full { found.end = min(found.end, max(time, start)) }
+    if shift.breaks.any(rest => covers(rest.span, time) and not rest.is_paid) { continue }
+
+    paid += 1
+    if time < start { found.early.push(time) } else if time >= found.end { found.late.push(time) }
+    if is_double {
+      found.double.push(time)
+      week.double_seconds += tick
+    } else if start <= time < found.end {
+      week.straight_seconds += tick
+    } else {
+      week.overtime_seconds += tick
+    }
+  }
+
+  found
+}
+
+// The line of a job, or of the shop, as its seconds worked, charged and double.
+fn line_for(job: Text?, lines: [OvertimeCharge]) -> (Int, Int, Int) {
+  expect lines.count(line => line.job == job) <= 1
+  line = lines.first_where(line => line.job == job) else return (0, 0, 0)
+  (line.worked_seconds, line.charged_seconds, line.double_seconds)
+}
+
+// `double` is the part of `worked` that's double time.
+fn expect_lines(
+  lines: [OvertimeCharge],
+  worked: Map<Text, Int>,
+  double: Map<Text, Int>,
+  delay: Int,
+) {
+  ordinary = (worked.get("Frame") else 0) + (worked.get("Crank") else 0)
+  pushed = min(ordinary, delay)
+  var given_up = 0
+  for job in [Part.frame, :crank].map(part => part.text) {
+    (own, own_double) = (worked.get(job) else 0, double.get(job) else 0)
+    relief = own - line_for(job, lines).1
+    expect pushed * own / max(ordinary, 1) <= relief <= (pushed * own).ceil_div(max(ordinary, 1))
+    expect line_for(job, lines) == (own, own - relief, max(own_double - relief, 0))
+    given_up += min(relief, own_double)
+  }
+
+  rush = worked.get("Spool") else 0
+  expect line_for("Spool", lines) == (rush, rush + pushed, (double.get("Spool") else 0) + given_up)
+}
+
+fn expect_premiums(
+  lines: [OvertimeCharge],
+  shift: Shift,
+  operations: [Operation],
+  found: Premiums,
+) {
+  ended = Shift { ..shift, scheduled_end: found.end }
+  tally = tally_of(ended, operations)
+  double = if found.double.first() is some(start) {
+    tally_of(Shift { ..ended, clocked: Span { ..shift.clocked, start } }, operations)
+  } else {
+    Tally {}
+  }
+
+  (early, late) = (lines.filter(line => line.is_early), lines.filter(line => not line.is_early))
+  expect lines == early + late
+  expect early.all(line => line.after == shift.clocked.start)
+  expect late.all(line => line.after == found.end)
+  expect_lines(early, tally.early, double.early, delay: 0)
+  expect_lines(late, tally.late, double.late, delay_of(ended, operations, tally))
+
+  // The shop pays for the rest.
+  for (own, times) in [(early, found.early), (late, found.late)] {
+    expect own.sum(line => line.charged_seconds) == times.size * tick
+    expect own.sum(line => line.double_seconds)
+      == times.count(time => found.double.has(time)) * tick
+  }
+
+  // Ana's premium is half a cent a second, and a cent for double time.
+  expect 2 * lines.sum(line => line.premium.units)
+    == (found.early.size + found.late.size + found.double.size) * tick
+  for line in lines {
+    expect (2 * line.premium.units - line.charged_seconds - line.double_seconds).abs() <= 1
+  }
+}
+
+test "early hours, weeks and double time match the model" (
+  days: [Day; 3],
+  tickets: [Ticket; 24],
+  week: u8,
+  double_after: u8,
+  new_week: u8,
+) {
+  var sheet = shop(List.filled_by(days.size, i => days[i].shift(8 * i)), [])
+  for index, ticket in tickets {
+    span = span_of((index + Int(ticket.start)) % (ticks - 2), 1 + Int(ticket.length) % 3, tick)
+    operation = Operation { ..ticket.operation(tick), machinist: "Ana", span }
+    extend_if_possible(edit sheet, shop(sheet.shifts, sheet.operations + [operation]), tick)
+  }
+
+  rules = Rules {
+    week: each(none, 1 + Int(week) % 10),
+    double_after: each(none, 1 + Int(double_after) % 7),
+    new_week: ticks - Int(new_week) % ticks,
+  }
+
+  sheet.policy = rules.policy()
+  ana = costs.of_sheet(sheet).accounts[0]
+  var weeks = Map<Span, PaidTime>(), rest = ana.overtime[..]
+  for shift in sheet.shifts {
+    span =
+      rules.weeks().first_where(own => covers(own, shift.clocked.start)) else panic("it has a week")
+    edit paid = weeks.get_or_insert(span, PaidTime {})
+    found = walk(shift, rules, edit paid)
+    lines = ana.overtime.filter(line => covers(shift.clocked, line.after))
+    expect_premiums(lines, shift, sheet.operations, found)
+    expect rest.first_items(lines.size) == lines
+    rest = rest[lines.size..]
+  }
+
+  expect rest.is_empty()
+  expect ana.weeks.entry_list() == if rules.week is none { [] } else { weeks.entry_list() }
 }
