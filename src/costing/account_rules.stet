@@ -58,6 +58,9 @@ pub spec fn are_lines_of(
   is_early: Bool,
 ) -> Bool {
   lines.size == overtime.charges.size + (if overtime.idle > 0 { 1 } else { 0 })
+    and lines.sum(line => line.charged_seconds) == seconds_of(overtime)
+    and lines.sum(line => line.double_seconds)
+      == overtime.charges.sum(charge => charge.double) + overtime.idle_double
     and every i, line in lines {
       is_line_of(line, i, overtime)
         and line.scheduled_end == shift.scheduled_end
@@ -80,6 +83,8 @@ pub spec fn are_priced(
   unpriced: [OvertimeCharge],
   machinist: Machinist,
 ) -> Bool {
+  opaque
+
   cents = premium_due(unpriced, machinist)
   whole = unpriced.sum(line => worth_of(line, machinist))
   lines.size == unpriced.size
@@ -202,6 +207,8 @@ pub spec fn History.explains(self, account: Account) -> Bool {
   has_work_of(account.jobs, @days, :setup)
     and has_work_of(account.jobs, @days, :tending)
     and has_no_extra_tending(account.jobs, @days)
+    and account.paid_seconds
+      == @days.sum(day => day.slices.sum(slice => slice.period.paid_seconds()))
     and has_fair_wages(account)
     and account.overtime == @days.flat_map(day => day.lines)
     and every day in @days { day.follows_rules(account.machinist, @rush_jobs) }

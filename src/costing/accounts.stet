@@ -1,6 +1,8 @@
 // Adds up where one machinist's paid time went, and what it cost.
 pub module
 
+part account_proofs
+
 import ./account_rules {
   Day, History, Work, are_lines_of, has_fair_wages, has_no_extra_tending, has_work_of, are_priced,
   premium_due, most_pay, most_premium, seconds_charged, seconds_of, seconds_tended, work_due,
@@ -16,7 +18,7 @@ import ./schedules { Schedule, Workday }
 import ./shares { apportion }
 import ./sheets { Machinist, Money, Policy, Shift }
 import ./slices { TimeSlice, are_slices_of }
-import ./spans { Span, Time }
+import ./spans { Span, Time, are_in_order }
 
 // What a job took from its machinists. `watched_seconds` is machine time and not labor: it's how
 // long the job ran while someone was tending it.
@@ -156,6 +158,7 @@ fn Account.add_slices(edit self, sliced: [TimeSlice]) {
 
 // The lines have no premium yet.
 fn lines_of(overtime: Overtime, shift: Shift, after: Time, is_early: Bool) -> List<OvertimeCharge> {
+  proved require 0 <= overtime.idle_double <= overtime.idle
   claim are_lines_of(result, overtime, shift, after, is_early)
 
   idle = OvertimeCharge {
@@ -182,6 +185,7 @@ fn lines_of(overtime: Overtime, shift: Shift, after: Time, is_early: Bool) -> Li
 
 // Prices all the lines of one shift together, so that its premium is rounded once.
 fn Account.add_overtime(edit self, lines: [OvertimeCharge]) {
+  proved require every line in lines { 0 <= line.double_seconds <= line.charged_seconds }
   claim succeeds or fails :amount_too_large
   claim if succeeds {
     (old @overtime).is_prefix_of(@overtime)
@@ -190,9 +194,7 @@ fn Account.add_overtime(edit self, lines: [OvertimeCharge]) {
 
   spec due = premium_due(lines, old @machinist)
   claim if succeeds { @premium.units == old @premium.units + due }
-  claim if lines.sum(line => line.charged_seconds) >= 0 and old @premium >= 0 {
-    succeeds == money.fits(old @premium.units + due)
-  }
+  claim if old @premium >= 0 { succeeds == money.fits(old @premium.units + due) }
 
   percent = @machinist.overtime_premium
   seconds = lines.sum(line => line.charged_seconds)
@@ -201,9 +203,18 @@ fn Account.add_overtime(edit self, lines: [OvertimeCharge]) {
   weights =
     lines.map(line => money.premium_weight(line.charged_seconds, line.double_seconds, percent))
   cents = apportion(premium.units, weights)
+  proof worth_adds_up(lines, @machinist)
+  proof shared_by_worth(cents, weights, premium.units, lines, @machinist)
 
   @premium = money.add(@premium, premium)
+  spec first = (old @overtime).size
   for index, line in lines {
+    invariant @overtime.size == first + index and (old @overtime).is_prefix_of(@overtime)
+    invariant @overtime[first..].sum(done => done.premium.units) == cents[..index].sum()
+    invariant every i in 0..index {
+      @overtime[first + i] == OvertimeCharge { ..lines[i], premium: Money.units(cents[i]) }
+    }
+
     @overtime.push(OvertimeCharge { ..line, premium: Money.units(cents[index]) })
   }
 }
@@ -267,6 +278,8 @@ internal fn of_schedule(schedule: Schedule, rush_jobs: Set<Text>, policy: Policy
   }
 
   spec shifts = schedule.workdays.map(day => day.shift)
+  proved require are_in_order(shifts.map(shift => shift.clocked))
+
   spec is_possible = every day in schedule.workdays {
     is_possible_shift(day.shift) and has_a_week(day.shift, policy)
   }
@@ -296,6 +309,9 @@ internal fn of_schedule(schedule: Schedule, rush_jobs: Set<Text>, policy: Policy
     invariant account.paid_seconds
       == schedule.workdays[..index].sum(done => done.shift.paid_seconds())
     invariant are_days_of(days, schedule.workdays[..index], shifts, policy)
+    invariant account.paid_seconds
+      == days.sum(done => done.slices.sum(slice => slice.period.paid_seconds()))
+    invariant has_work_of(account.jobs, days, :setup) and has_work_of(account.jobs, days, :tending)
     invariant has_no_extra_tending(account.jobs, days)
     invariant account.overtime == days.flat_map(done => done.lines)
     invariant every done in days { done.follows_rules(schedule.machinist, rush_jobs) }
@@ -312,17 +328,29 @@ internal fn of_schedule(schedule: Schedule, rush_jobs: Set<Text>, policy: Policy
     limits = counted.thresholds[index]
     sliced = slices.of_shift(day.shift, limits, day.operations)
     account.add_slices(sliced)
+    proof overtime_is_limited(
+      sliced,
+      day.shift,
+      limits,
+      day.operations,
+      policy,
+      earlier_in_week(day.shift, shifts, policy),
+    )
     early = overtime.of_shift(sliced, :early, rush_jobs)
     late = overtime.of_shift(sliced, :late, rush_jobs)
     early_lines = lines_of(early, day.shift, day.shift.clocked.start, is_early: true)
     late_lines = lines_of(late, day.shift, limits.end, is_early: false)
-    proof money.longer_costs_no_less(
-      seconds_of(early) + seconds_of(late),
-      day.shift.clocked.seconds(),
-      schedule.machinist.wage,
-      schedule.machinist.overtime_premium,
-    )
     spec unpriced = (early_lines, late_lines)
+    prove day.shift.paid_seconds() <= day.shift.clocked.end - day.shift.clocked.start
+    prove (early_lines + late_lines).sum(line => line.charged_seconds)
+      == seconds_of(early) + seconds_of(late)
+    proof premium_is_limited(early_lines + late_lines, day.shift, schedule.machinist, policy)
+    prove schedule.workdays[..index].sum(
+      done => most_premium(schedule.machinist, done.shift, policy)
+    ) + most_premium(schedule.machinist, day.shift, policy) <= most by {
+      premiums_are_part_of_pay(schedule, index, policy)
+    }
+
     spec first_line = account.overtime.size
     account.add_overtime(early_lines + late_lines)
     spec days = days + [

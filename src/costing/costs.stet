@@ -7,11 +7,13 @@ import ./account_rules { History, follows_rules, most_pay }
 import ./accounts { Account, Labor, are_days_of, premium_cents }
 import ./money
 import ./pay_rules { are_weeks_of, has_a_week }
+import ./payroll { PaidTime }
 import ./periods { is_possible_shift }
 import ./problems { Problem }
 import ./promises
 import ./schedules { Schedule, can_be_scheduled }
 import ./sheets { Job, Machine, Money, Operation, Sheet, Shift }
+import ./spans { Span }
 
 // `machine_seconds` includes setups. `unattended_seconds` is the part of it that was spent cutting
 // with nobody tending, whether that was planned or the machinist was away or setting up.
@@ -178,6 +180,21 @@ fn accounts_for(sheet: Sheet) -> List<Account> {
         <= most_cost(sheet)
   } by {
     pay_is_part_of_cost(sheet, i, schedule.workdays.map(day => day.shift))
+  }
+
+  prove every schedule in scheduled {
+    every rows: Map<Span, PaidTime> {
+      if are_weeks_of(rows, schedule.workdays.map(day => day.shift), sheet.policy) {
+        are_weeks_of(rows, sheet.shifts_of(schedule.machinist.name), sheet.policy)
+      }
+    }
+  } by {
+    pay_rules.weeks_in_any_order(
+      rows,
+      schedule.workdays.map(day => day.shift),
+      sheet.shifts_of(schedule.machinist.name),
+      sheet.policy,
+    )
   }
 
   scheduled.map(schedule => accounts.of_schedule(schedule, rush_jobs, sheet.policy))

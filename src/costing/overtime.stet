@@ -5,8 +5,8 @@ import ./attention { all_calls, call_of }
 import ./late_work { LateWork }
 import ./overtime_rules {
   Findings, are_delays_left, are_settled, crowding, delay_after, delay_gained, idle_overtime,
-  is_double_settled, is_overtime_of, is_overtime_worked, most_delay, paid_overtime, seconds_running,
-  stay_due,
+  double_given_up, is_double_settled, taken_over, is_overtime_of, is_overtime_worked, most_delay,
+  paid_overtime, seconds_needed, seconds_running, stay_due,
 }
 import ./shares { apportion, is_share }
 import ./sheets { whole_attention }
@@ -215,10 +215,20 @@ fn stay_late(edit worked: Map<Text, Int>, slice: TimeSlice) -> Int {
       <= stay_due(job, slice.operations, slice, :up)
   }
 
+  claim every job: Text {
+    (worked.get(job) else 0) - ((old worked).get(job) else 0) <= seconds_needed(job, slice)
+  }
+
   demands = attention.demands(slice)
   if demands.sum() == 0 { return slice.period.paid_seconds() }
 
-  for index, seconds in apportion(slice.period.paid_seconds(), demands) {
+  parts = apportion(slice.period.paid_seconds(), demands)
+  for index, seconds in parts {
+    invariant every job: Text {
+      (worked.get(job) else 0) - ((old worked).get(job) else 0)
+        <= if seconds_needed(job, slice) > 0 { parts[..index].sum() } else { 0 }
+    }
+
     invariant every job: Text {
       stay_due(job, slice.operations[..index], slice, :down)
         <= (worked.get(job) else 0) - ((old worked).get(job) else 0)
@@ -306,6 +316,8 @@ fn causes_of(
   claim result.all_distinct(cause => cause.job)
   claim result.sum(cause => cause.worked) == (old worked).values().sum()
   claim result.sum(cause => cause.delay) == delays.values().sum()
+  claim every job, _ in old worked { result.map(cause => cause.job).has(job) }
+
   claim every cause in result {
     cause.is_rush == rush_jobs.has(cause.job)
       and cause.worked == ((old worked).get(cause.job) else 0)
@@ -315,6 +327,8 @@ fn causes_of(
   for job, _ in delays {
     invariant worked.values().sum() == (old worked).values().sum()
     invariant every name: Text { (worked.get(name) else 0) == ((old worked).get(name) else 0) }
+
+    invariant every name, _ in old worked { worked.has(name) }
 
     if not worked.has(job) { worked[job] = 0 }
   }
@@ -335,6 +349,13 @@ fn charges_for(
 ) -> List<Charge> {
   proved require every job, _ in delays { rush_jobs.has(job) }
   claim are_settled(result, old worked, delays, rush_jobs)
+  claim every charge in result { charge.double == 0 }
+  claim every job, seconds in old worked {
+    if seconds > 0 {
+      any charge in result { charge.job == job }
+    }
+  }
+
   claim every charge in result {
     if rush_jobs.has(charge.job) {
       0 <= charge.charged - charge.worked <= (delays.get(charge.job) else 0)
@@ -355,6 +376,12 @@ fn charges_for(
     invariant charges.sum(charge => if rush_jobs.has(charge.job) { 0 } else { charge.charged })
       == range_list(0, index).sum(i => if causes[i].is_rush { 0 } else { settled[i] })
     invariant charges.all_distinct(charge => charge.job)
+    invariant every done in causes[..index] {
+      if done.worked > 0 {
+        any charge in charges { charge.job == done.job }
+      }
+    }
+
     invariant every charge in charges {
       any i in 0..index {
         charge.job == causes[i].job
@@ -375,15 +402,36 @@ fn charges_for(
 // Each late job gives up its double time first, and the rush jobs share those seconds by the
 // seconds that they take over. `double` has the double time that was worked for each job.
 fn settle_double(edit charges: List<Charge>, double: Map<Text, Int>) {
+  proved require charges.all_distinct(charge => charge.job)
+  proved require charges.sum(charge => charge.charged) == charges.sum(charge => charge.worked)
+  proved require every job, _ in double {
+    any charge in charges { charge.job == job }
+  }
+
+  proved require every charge in charges {
+    charge.double == 0
+      and charge.charged >= 0
+      and 0 <= (double.get(charge.job) else 0) <= charge.worked
+  }
+
   claim is_double_settled(charges, double)
+  claim differ_only_in_double(charges, old charges)
 
   if double.is_empty() { return }
 
+  proof as_much_taken_as_given(charges)
   worked = charges.map(charge => double.get(charge.job) else 0)
   relieved = charges.map(charge => max(charge.worked - charge.charged, 0))
   given_up = List.filled_by(charges.size, i => min(relieved[i], worked[i]))
+  prove given_up.sum() <= relieved.sum()
+  prove relieved.sum() == charges.map(charge => max(charge.charged - charge.worked, 0)).sum()
   blamed = apportion(given_up.sum(), charges.map(charge => max(charge.charged - charge.worked, 0)))
-  for i, edit charge in charges { charge.double = worked[i] - given_up[i] + blamed[i] }
+  charges = List.filled_by(charges.size, i => Charge {
+    ..charges[i],
+    double: worked[i] - given_up[i] + blamed[i],
+  })
+
+  proof double_is_settled(charges, old charges, double, given_up, blamed)
 }
 
 // Returns a shift's early overtime or its late overtime. The slices are the whole shift's, in
@@ -412,6 +460,9 @@ pub fn of_shift(slices: [TimeSlice], stage: Stage, rush_jobs: Set<Text>) -> Over
     charge.charged - charge.worked <= slices.sum(slice => seconds_running(charge.job, slice))
   }
 
+  claim every charge in result.charges { 0 <= charge.double <= charge.charged }
+  claim 0 <= result.idle_double <= result.idle
+
   // Early overtime is never pushed.
   claim if stage is :early {
     every charge in result.charges { charge.charged == charge.worked }
@@ -432,7 +483,9 @@ pub fn of_shift(slices: [TimeSlice], stage: Stage, rush_jobs: Set<Text>) -> Over
 
   spec findings = Findings { plain: only_plain, double, worked, late_jobs, delays }
   var charges = charges_for(worked, delays, rush_jobs)
+  spec settled = charges
   settle_double(edit charges, double)
+  proof still_settled(charges, settled, findings.worked, delays, rush_jobs)
   prove findings.explain(charges, slices, stage, rush_jobs)
   Overtime { charges, idle: idle_plain + idle_double, idle_double }
 }

@@ -55,6 +55,25 @@ pub spec fn paid_overtime(slices: [TimeSlice], stage: Stage, is_double: Bool) ->
   })
 }
 
+// How long a job called for the machinist in a slice, however many machines it ran on.
+pub spec fn seconds_needed(job: Text, slice: TimeSlice) -> Int {
+  is_needed = any operation in slice.operations {
+    operation.job == job and call_of(operation, slice) > 0
+  }
+
+  if is_needed { slice.period.span.end - slice.period.span.start } else { 0 }
+}
+
+pub spec fn overtime_needed(job: Text, slices: [TimeSlice], stage: Stage, is_double: Bool) -> Int {
+  claim result >= 0
+
+  slices.sum(slice => if is_of_kind(slice, stage, is_double) {
+    seconds_needed(job, slice)
+  } else {
+    0
+  })
+}
+
 // `worked` has the overtime of one kind that the machinist worked for each job, and only the jobs
 // that have some.
 pub spec fn is_overtime_worked(
@@ -66,6 +85,9 @@ pub spec fn is_overtime_worked(
   worked.values().sum()
       == paid_overtime(slices, stage, is_double) - idle_overtime(slices, stage, is_double)
     and (every _, seconds in worked { seconds > 0 })
+    and (every job: Text {
+      (worked.get(job) else 0) <= overtime_needed(job, slices, stage, is_double)
+    })
     and every job: Text {
       overtime_due(job, slices, stage, is_double, :down)
         <= (worked.get(job) else 0)
@@ -283,6 +305,11 @@ pub spec fn is_overtime_of(
         } else {
           0
         }
+    })
+    and (every charge in overtime.charges {
+      double = overtime_needed(charge.job, slices, stage, is_double: true)
+      plain = overtime_needed(charge.job, slices, stage, is_double: false)
+      rush_jobs.has(charge.job) or (charge.double <= double and charge.charged <= plain + double)
     })
     and any findings: Findings { findings.explain(overtime.charges, slices, stage, rush_jobs) }
 }

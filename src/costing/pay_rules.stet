@@ -1,5 +1,7 @@
 // The README's rules on how each second is paid, written for claims. The code can't call any of
 // this.
+part pay_proofs
+
 import ./payroll { PaidTime }
 import ./sheets { Policy, Shift }
 import ./spans { Span }
@@ -90,6 +92,8 @@ pub spec fn seconds_in_week(pay: Pay, week: Span, shifts: [Shift], policy: Polic
 
 // There's a row for just the weeks that have a shift, and none is over the week's hours.
 pub spec fn are_weeks_of(rows: Map<Span, PaidTime>, shifts: [Shift], policy: Policy) -> Bool {
+  opaque
+
   workweek = policy.workweek else return rows.is_empty()
   (every week: Span {
     rows.has(week)

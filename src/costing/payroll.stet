@@ -1,7 +1,10 @@
 // Counts a machinist's straight time week by week, since that can bring a shift's end forward.
 pub module
 
-import ./pay_rules { are_thresholds_of, are_weeks_of, earlier_in_week, has_a_week }
+import ./pay_rules {
+  are_thresholds_of, are_weeks_of, earlier_in_week, has_a_week, paid_between, regular_in_week,
+  seconds_paid_as, Pay,
+}
 import ./periods { is_possible_shift }
 import ./problems { Problem }
 import ./schedules { Workday }
@@ -21,6 +24,7 @@ fn week_of(shift: Shift, workweek: Workweek) -> Span {
     workweek.weeks.has(result) and result.covers(shift.clocked.start)
   }
 
+  proof pay_rules.weeks_are_in_order(workweek, workweek.weeks.size)
   clock_in = shift.clocked.start
   index = workweek.weeks.partition_point(week => week.end <= clock_in)
   if index == workweek.weeks.size or clock_in < workweek.weeks[index].start {
@@ -34,10 +38,34 @@ fn seconds_between(start: Time, end: Time, span: Span) -> Int {
   max(min(span.end, end) - max(span.start, start), 0)
 }
 
+spec fn has_gained(
+  now: PaidTime,
+  was: PaidTime,
+  until: Int,
+  shift: Shift,
+  limits: Thresholds,
+) -> Bool {
+  straight = now.straight_seconds - was.straight_seconds
+  double = now.double_seconds - was.double_seconds
+  straight == paid_between(limits.start, min(until, limits.end), shift)
+    and double == paid_between(limits.double_from, until, shift)
+    and straight + double + now.overtime_seconds - was.overtime_seconds
+      == paid_between(shift.clocked.start, until, shift)
+}
+
 fn PaidTime.add_shift(edit self, shift: Shift, limits: Thresholds) {
   claim succeeds == is_possible_shift(shift)
+  claim if succeeds { has_gained(self, old self, shift.clocked.end, shift, limits) }
 
-  for period in periods.of_shift(shift) {
+  parts = periods.of_shift(shift)
+  for index, period in parts {
+    spec reached = if index == 0 { shift.clocked.start } else { parts[index - 1].span.end }
+
+    invariant has_gained(self, old self, reached, shift, limits)
+
+    proof pay_rules.paid_in_period(limits.start, min(limits.end, period.span.end), period, shift)
+    proof pay_rules.paid_in_period(limits.double_from, period.span.end, period, shift)
+    proof pay_rules.paid_in_period(shift.clocked.start, period.span.end, period, shift)
     if period.duty is :unpaid_break { continue }
 
     straight = seconds_between(limits.start, limits.end, period.span)
@@ -46,6 +74,28 @@ fn PaidTime.add_shift(edit self, shift: Shift, limits: Thresholds) {
     @overtime_seconds += period.span.seconds() - straight - double
     @double_seconds += double
   }
+}
+
+spec fn done_in_week(pay: Pay, week: Span, done: [Shift], shifts: [Shift], policy: Policy) -> Int {
+  done.sum(shift => if week.covers(shift.clocked.start) {
+    seconds_paid_as(pay, shift, shifts, policy)
+  } else {
+    0
+  })
+}
+
+spec fn is_row_after(
+  row: PaidTime,
+  week: Span,
+  done: [Shift],
+  shifts: [Shift],
+  policy: Policy,
+  workweek: Workweek,
+) -> Bool {
+  row.straight_seconds == done_in_week(:straight, week, done, shifts, policy)
+    and row.overtime_seconds == done_in_week(:overtime, week, done, shifts, policy)
+    and row.double_seconds == done_in_week(:double, week, done, shifts, policy)
+    and row.straight_seconds == min(regular_in_week(week, done, policy), 36 * workweek.hours.units)
 }
 
 // The workdays are one machinist's, earliest first.
@@ -57,7 +107,10 @@ internal fn of_workdays(workdays: [Workday], policy: Policy) -> Payroll {
     succeeds == every shift in shifts { has_a_week(shift, policy) }
   }
 
-  claim if succeeds { result.thresholds.size == shifts.size }
+  claim if succeeds {
+    result.thresholds.size == shifts.size and every shift in shifts { has_a_week(shift, policy) }
+  }
+
   claim if succeeds and every shift in shifts { is_possible_shift(shift) } {
     are_weeks_of(result.weeks, shifts, policy) and every i, shift in shifts {
       are_thresholds_of(result.thresholds[i], shift, policy, earlier_in_week(shift, shifts, policy))
@@ -68,10 +121,41 @@ internal fn of_workdays(workdays: [Workday], policy: Policy) -> Payroll {
     else return Payroll { thresholds: workdays.map(day => thresholds.of_shift(day.shift, policy)) }
 
   var payroll = Payroll {}
-  for day in workdays {
-    edit week = payroll.weeks.get_or_insert(week_of(day.shift, workweek), PaidTime {})
+  proof pay_rules.weeks_are_in_order(workweek, workweek.weeks.size)
+  for index, day in workdays {
+    invariant payroll.thresholds.size == index and every i, shift in shifts[..index] {
+      has_a_week(shift, policy)
+        and are_thresholds_of(
+          payroll.thresholds[i],
+          shift,
+          policy,
+          earlier_in_week(shift, shifts, policy),
+        )
+    }
+
+    invariant every span: Span {
+      payroll.weeks.has(span)
+        == (workweek.weeks.has(span)
+          and any shift in shifts[..index] { span.covers(shift.clocked.start) })
+    }
+
+    invariant every span in workweek.weeks {
+      is_row_after(
+        payroll.weeks.get(span) else PaidTime {},
+        span,
+        shifts[..index],
+        shifts,
+        policy,
+        workweek,
+      )
+    }
+
+    own = week_of(day.shift, workweek)
+    proof pay_rules.earlier_come_first(index, own, shifts, policy, workweek)
+    edit week = payroll.weeks.get_or_insert(own, PaidTime {})
     limits = thresholds.of_shift(day.shift, policy, week.straight_seconds)
     week.add_shift(day.shift, limits)
+    proof pay_rules.counts_of_shift(limits, day.shift, shifts, policy, workweek)
     payroll.thresholds.push(limits)
   }
 

@@ -2,15 +2,20 @@
 part of promises
 
 import ./account_rules {
-  Day, History, follows_rules, has_no_extra_tending, seconds_tended, work_due, work_due_in,
+  Day, History, follows_rules, has_no_extra_tending, seconds_of, seconds_tended, work_due,
+  work_due_in,
 }
 import ./attention { all_calls, call_of }
-import ./overtime_rules { paid_overtime, seconds_running }
+import ./overtime { Overtime }
+import ./overtime_rules {
+  is_overtime_of, overtime_needed, paid_overtime, seconds_needed, seconds_running,
+}
 import ./periods { is_possible_shift }
 import ./shares { Rounding }
 import ./sheets { Machinist, setup_spans }
 import ./slices { TimeSlice, are_slices_of, overlapping }
 import ./spans { are_apart, fill }
+import ./thresholds { Stage }
 
 spec fn Activity.seconds_in_slice(self, slice: TimeSlice) -> Int {
   match self {
@@ -24,13 +29,26 @@ spec fn Activity.seconds_in_slice(self, slice: TimeSlice) -> Int {
     }
     :tending(job) => seconds_tended(job, slice)
     :running_in_straight_time(job) => seconds_running(job, slice)
-    :paid_double => if slice.stage is not :straight and slice.is_double {
-      slice.period.paid_seconds()
+    :needed_in_overtime(job) => if slice.stage is :straight {
+      0
+    } else {
+      seconds_needed(job, slice)
+    }
+    :needed_in_double_time(job) => if pay_in(slice) is :double {
+      seconds_needed(job, slice)
     } else {
       0
     }
-    :paid_overtime => if slice.stage is not :straight { slice.period.paid_seconds() } else { 0 }
+    :paid_as(kind) => if pay_in(slice) == kind { slice.period.paid_seconds() } else { 0 }
   }
+}
+
+spec fn pay_in(slice: TimeSlice) -> Pay {
+  if slice.stage is :straight { :straight } else if slice.is_double { :double } else { :overtime }
+}
+
+spec fn Activity.seconds_in_slices(self, slices: [TimeSlice]) -> Int {
+  slices.sum(slice => @seconds_in_slice(slice))
 }
 
 proof fn nothing_changes_in(
@@ -49,6 +67,7 @@ proof fn nothing_changes_in(
     sheet.operations_of(day.shift.machinist).filter(operation => operation.span.covers(time))
   prove every operation in running { slice.operations.has(operation) }
   prove every operation in slice.operations { running.has(operation) }
+  prove pay_in(slice) == pay_at(time, day.shift, sheet.shifts_of(day.shift.machinist), sheet.policy)
 }
 
 proof fn count_by_slices(count: Int, activity: Activity, day: Day, sheet: Sheet) {
@@ -74,7 +93,7 @@ proof fn count_by_slices(count: Int, activity: Activity, day: Day, sheet: Sheet)
 proof fn count_by_days(activity: Activity, history: History, who: Text, sheet: Sheet) {
   require history.is_true_to(sheet, who), every shift in sheet.shifts { is_possible_shift(shift) }
   claim seconds_spent(activity, who, sheet)
-    == history.days.sum(day => day.slices.sum(slice => activity.seconds_in_slice(slice)))
+    == history.days.sum(day => activity.seconds_in_slices(day.slices))
 
   permutation_sum(
     history.days.map(day => day.shift),
@@ -136,16 +155,97 @@ proof fn setups_take_their_slices(
   }
 }
 
-proof fn blame_is_limited(job: Text, day: Day, machinist: Machinist, rush_jobs: Set<Text>) {
-  require day.follows_rules(machinist, rush_jobs)
-  claim paid_for_others(job, day.lines)
-    <= if rush_jobs.has(job) { day.slices.sum(slice => seconds_running(job, slice)) } else { 0 }
-
-  prove day.late.charges.all_distinct(charge => charge.job)
-
-  if day.lines.find_where(line => line.job == job) is some(at) {
-    prove every i, line in day.lines { i == at or line.job != job }
+// The activity whose seconds a job never pays for more than.
+spec fn Part.limit(self, job: Text) -> Activity {
+  match self {
+    :whole => :needed_in_overtime(job)
+    :double => :needed_in_double_time(job)
+    :for_others => :running_in_straight_time(job)
   }
+}
+
+proof fn stage_is_limited(
+  job: Text,
+  day: Day,
+  stage: Stage,
+  machinist: Machinist,
+  rush_jobs: Set<Text>,
+) {
+  spec lines = if stage is :early { day.early_lines } else { day.late_lines }
+  spec double = overtime_needed(job, day.slices, stage, is_double: true)
+  spec plain = overtime_needed(job, day.slices, stage, is_double: false)
+
+  require day.follows_rules(machinist, rush_jobs), stage is not :straight
+
+  claim Part.for_others.paid_by(job, lines)
+    <= if stage is :late and rush_jobs.has(job) {
+      day.slices.sum(slice => seconds_running(job, slice))
+    } else {
+      0
+    }
+
+  claim rush_jobs.has(job)
+    or (Part.double.paid_by(job, lines) <= double
+      and Part.whole.paid_by(job, lines) <= plain + double)
+
+  overtime = if stage is :early { day.early } else { day.late }
+  prove overtime.charges.all_distinct(charge => charge.job)
+
+  if lines.find_where(line => line.job == job) is some(at) {
+    prove every i, line in lines { i == at or line.job != job }
+  }
+}
+
+proof fn pricing_keeps_seconds(
+  job: Text,
+  part: Part,
+  day: Day,
+  machinist: Machinist,
+  rush_jobs: Set<Text>,
+) {
+  require day.follows_rules(machinist, rush_jobs)
+  claim part.paid_by(job, day.lines)
+    == part.paid_by(job, day.early_lines) + part.paid_by(job, day.late_lines)
+
+  prove day.lines.map(line => if line.job == job { part.of(line) } else { 0 })
+    == (day.early_lines + day.late_lines).map(line => if line.job == job {
+      part.of(line)
+    } else {
+      0
+    })
+}
+
+proof fn day_is_limited(
+  job: Text,
+  part: Part,
+  day: Day,
+  machinist: Machinist,
+  rush_jobs: Set<Text>,
+) {
+  require day.follows_rules(machinist, rush_jobs), part is :for_others or not rush_jobs.has(job)
+  claim part.paid_by(job, day.lines)
+    <= if part is :for_others and not rush_jobs.has(job) {
+      0
+    } else {
+      part.limit(job).seconds_in_slices(day.slices)
+    }
+
+  pricing_keeps_seconds(job, part, day, machinist, rush_jobs)
+  stage_is_limited(job, day, :early, machinist, rush_jobs)
+  stage_is_limited(job, day, :late, machinist, rush_jobs)
+  needed_by_stages(job, day.slices)
+}
+
+proof fn needed_by_stages(job: Text, slices: [TimeSlice]) {
+  spec double =
+    overtime_needed(job, slices, :early, true) + overtime_needed(job, slices, :late, true)
+  spec plain =
+    overtime_needed(job, slices, :early, false) + overtime_needed(job, slices, :late, false)
+
+  claim Activity.needed_in_double_time(job).seconds_in_slices(slices) == double
+  claim Activity.needed_in_overtime(job).seconds_in_slices(slices) == plain + double
+
+  if slices.size > 0 { needed_by_stages(job, slices[..slices.size - 1]) }
 }
 
 proof fn sum_by_days(days: [Day], part: fn(OvertimeCharge) -> Int) {
@@ -204,82 +304,152 @@ proof fn tending_is_limited(job: Text, history: History, account: Account, sheet
   )
 }
 
-proof fn all_blame_is_limited(job: Text, history: History, account: Account, sheet: Sheet) {
+proof fn charges_are_limited(
+  job: Text,
+  part: Part,
+  history: History,
+  account: Account,
+  sheet: Sheet,
+) {
   spec who = account.machinist.name
+  spec is_never_paid = part is :for_others and not sheet.is_rush(job)
 
-  require is_history_of(history, account, sheet)
+  require is_history_of(history, account, sheet), part is :for_others or not sheet.is_rush(job)
 
-  claim paid_for_others(job, account.overtime)
-    <= if sheet.is_rush(job) {
-      seconds_spent(:running_in_straight_time(job), who, sheet)
-    } else {
-      0
-    }
+  claim part.paid_by(job, account.overtime)
+    <= if is_never_paid { 0 } else { seconds_spent(part.limit(job), who, sheet) }
 
-  count_by_days(:running_in_straight_time(job), history, who, sheet)
-  sum_by_days(history.days, line => if line.job == job {
-    max(line.charged_seconds - line.worked_seconds, 0)
-  } else {
-    0
-  })
+  count_by_days(part.limit(job), history, who, sheet)
+  sum_by_days(history.days, line => if line.job == job { part.of(line) } else { 0 })
 
   prove every day in history.days {
-    paid_for_others(job, day.lines)
-      <= if sheet.is_rush(job) {
-        day.slices.sum(slice => Activity.running_in_straight_time(job).seconds_in_slice(slice))
-      } else {
-        0
-      }
+    part.paid_by(job, day.lines)
+      <= if is_never_paid { 0 } else { part.limit(job).seconds_in_slices(day.slices) }
   } by {
-    blame_is_limited(job, day, account.machinist, history.rush_jobs)
+    day_is_limited(job, part, day, account.machinist, history.rush_jobs)
   }
 
   prove account.overtime == history.days.flat_map(day => day.lines) by {
     unfold history.explains(account)
   }
 
-  prove paid_for_others(job, account.overtime)
-    == history.days.sum(day => paid_for_others(job, day.lines))
-  if sheet.is_rush(job) {
+  prove part.paid_by(job, account.overtime) == history.days.sum(day => part.paid_by(job, day.lines))
+  if is_never_paid {
+    sum_le(history.days, day => part.paid_by(job, day.lines), _ => 0)
+  } else {
     sum_le(
       history.days,
-      day => paid_for_others(job, day.lines),
-      day => day.slices.sum(
-        slice => Activity.running_in_straight_time(job).seconds_in_slice(slice)
-      ),
+      day => part.paid_by(job, day.lines),
+      day => part.limit(job).seconds_in_slices(day.slices),
     )
-  } else {
-    sum_le(history.days, day => paid_for_others(job, day.lines), _ => 0)
   }
 }
 
-proof fn kept_by(history: History, account: Account, sheet: Sheet) {
+proof fn paid_by_stages(slices: [TimeSlice]) {
+  spec double = paid_overtime(slices, :early, true) + paid_overtime(slices, :late, true)
+  spec plain = paid_overtime(slices, :early, false) + paid_overtime(slices, :late, false)
+
+  claim Activity.paid_as(:double).seconds_in_slices(slices) == double
+  claim Activity.paid_as(:overtime).seconds_in_slices(slices) == plain
+  claim Activity.paid_as(:straight).seconds_in_slices(slices) + plain + double
+    == slices.sum(slice => slice.period.paid_seconds())
+
+  if slices.size > 0 { paid_by_stages(slices[..slices.size - 1]) }
+}
+
+proof fn day_is_paid_once(day: Day, machinist: Machinist, rush_jobs: Set<Text>) {
+  spec charged = day.lines.sum(line => line.charged_seconds)
+  spec double = day.lines.sum(line => line.double_seconds)
+
+  require day.follows_rules(machinist, rush_jobs)
+
+  claim day.slices.sum(slice => slice.period.paid_seconds()) - charged
+    == Activity.paid_as(:straight).seconds_in_slices(day.slices)
+  claim charged - double == Activity.paid_as(:overtime).seconds_in_slices(day.slices)
+  claim double == Activity.paid_as(:double).seconds_in_slices(day.slices)
+
+  unpriced = day.early_lines + day.late_lines
+  prove day.lines.map(line => line.charged_seconds) == unpriced.map(line => line.charged_seconds)
+  prove day.lines.map(line => line.double_seconds) == unpriced.map(line => line.double_seconds)
+  paid_by_stages(day.slices)
+  stage_is_charged(day.early, day.slices, :early, rush_jobs)
+  stage_is_charged(day.late, day.slices, :late, rush_jobs)
+  sum_join(day.early_lines, day.late_lines, line => line.charged_seconds)
+  sum_join(day.early_lines, day.late_lines, line => line.double_seconds)
+  prove charged == unpriced.sum(line => line.charged_seconds)
+  prove double == unpriced.sum(line => line.double_seconds)
+  prove day.early_lines.sum(line => line.charged_seconds) == seconds_of(day.early)
+  prove day.late_lines.sum(line => line.charged_seconds) == seconds_of(day.late)
+}
+
+proof fn stage_is_charged(
+  overtime: Overtime,
+  slices: [TimeSlice],
+  stage: Stage,
+  rush_jobs: Set<Text>,
+) {
+  spec double = paid_overtime(slices, stage, true)
+
+  require is_overtime_of(overtime, slices, stage, rush_jobs)
+
+  claim seconds_of(overtime) == paid_overtime(slices, stage, false) + double
+  claim overtime.charges.sum(charge => charge.double) + overtime.idle_double == double
+}
+
+proof fn all_is_paid_once(history: History, account: Account, sheet: Sheet) {
   spec who = account.machinist.name
 
   require is_history_of(history, account, sheet)
 
+  claim is_each_second_paid_once(account, sheet)
+
+  count_by_days(:paid_as(:straight), history, who, sheet)
+  count_by_days(:paid_as(:overtime), history, who, sheet)
+  count_by_days(:paid_as(:double), history, who, sheet)
+  sum_by_days(history.days, line => line.charged_seconds)
+  sum_by_days(history.days, line => line.double_seconds)
+  prove account.overtime == history.days.flat_map(day => day.lines)
+      and account.paid_seconds
+        == history.days.sum(day => day.slices.sum(slice => slice.period.paid_seconds())) by {
+    unfold history.explains(account)
+  }
+
+  days_are_paid_once(history.days, account.machinist, history.rush_jobs)
+}
+
+proof fn days_are_paid_once(days: [Day], machinist: Machinist, rush_jobs: Set<Text>) {
+  spec charged = days.sum(day => day.lines.sum(line => line.charged_seconds))
+  spec double = days.sum(day => day.lines.sum(line => line.double_seconds))
+
+  require every day in days { day.follows_rules(machinist, rush_jobs) }
+
+  claim days.sum(day => day.slices.sum(slice => slice.period.paid_seconds())) - charged
+    == days.sum(day => Activity.paid_as(:straight).seconds_in_slices(day.slices))
+  claim charged - double
+    == days.sum(day => Activity.paid_as(:overtime).seconds_in_slices(day.slices))
+  claim double == days.sum(day => Activity.paid_as(:double).seconds_in_slices(day.slices))
+
+  if days.last() is some(last) {
+    day_is_paid_once(last, machinist, rush_jobs)
+    days_are_paid_once(days[..days.size - 1], machinist, rush_jobs)
+  }
+}
+
+proof fn kept_by(history: History, account: Account, sheet: Sheet) {
+  require is_history_of(history, account, sheet)
   claim are_kept(account, sheet)
 
   prove every job: Text { are_kept_for(job, account, sheet) } by {
     setups_are_whole(job, history, account, sheet)
     tending_is_limited(job, history, account, sheet)
-    all_blame_is_limited(job, history, account, sheet)
+    charges_are_limited(job, :for_others, history, account, sheet)
+    if not sheet.is_rush(job) {
+      charges_are_limited(job, :whole, history, account, sheet)
+      charges_are_limited(job, :double, history, account, sheet)
+    }
   }
 
-  count_by_days(:paid_overtime, history, who, sheet)
-  sum_by_days(history.days, line => line.charged_seconds)
-  prove every day in history.days {
-    day.lines.sum(line => line.charged_seconds)
-      == day.slices.sum(slice => Activity.paid_overtime.seconds_in_slice(slice))
-  } by {
-    all_overtime_is_charged(day, account.machinist, history.rush_jobs)
-  }
-}
-
-proof fn all_overtime_is_charged(day: Day, machinist: Machinist, rush_jobs: Set<Text>) {
-  require day.follows_rules(machinist, rush_jobs)
-  claim day.lines.sum(line => line.charged_seconds)
-    == day.slices.sum(slice => Activity.paid_overtime.seconds_in_slice(slice))
+  all_is_paid_once(history, account, sheet)
 }
 
 pub proof fn follow_from_rules(account: Account, sheet: Sheet) {

@@ -3,31 +3,41 @@
 part promise_proofs
 
 import ./accounts { Account, OvertimeCharge }
-import ./pay_rules { is_paid_at, pay_at }
+import ./pay_rules { Pay, is_paid_at, pay_at }
 import ./sheets { Operation, Sheet, Shift }
 
 pub spec type Activity =
   | setting_up(Text)
   | tending(Text)
   | running_in_straight_time(Text)
-  | paid_overtime
-  | paid_double
+  | needed_in_overtime(Text)
+  | needed_in_double_time(Text)
+  | paid_as(Pay)
 
 spec fn Activity.happens_at(self, time: Int, shift: Shift, sheet: Sheet) -> Bool {
   running = sheet.operations_of(shift.machinist).filter(operation => operation.span.covers(time))
   is_on_duty = not shift.breaks.any(rest => rest.span.covers(time))
   pay = pay_at(time, shift, sheet.shifts_of(shift.machinist), sheet.policy)
   match self {
-    :setting_up(job) => is_on_duty
-      and running.any(operation => operation.job == job and operation.attention is :setup)
-    :tending(job) => is_on_duty
-      and running.any(operation => operation.job == job and operation.attention is :tending(_))
-      and not running.any(operation => operation.attention is :setup)
+    :setting_up(job) => is_on_duty and is_set_up(job, running)
+    :tending(job) => is_on_duty and is_tended(job, running)
     :running_in_straight_time(job) =>
       is_on_duty and pay is :straight and running.any(operation => operation.job == job)
-    :paid_overtime => is_paid_at(time, shift) and pay is not :straight
-    :paid_double => is_paid_at(time, shift) and pay is :double
+    :needed_in_overtime(job) =>
+      is_on_duty and pay is not :straight and (is_set_up(job, running) or is_tended(job, running))
+    :needed_in_double_time(job) =>
+      is_on_duty and pay is :double and (is_set_up(job, running) or is_tended(job, running))
+    :paid_as(kind) => is_paid_at(time, shift) and pay == kind
   }
+}
+
+spec fn is_set_up(job: Text, running: [Operation]) -> Bool {
+  running.any(operation => operation.job == job and operation.attention is :setup)
+}
+
+spec fn is_tended(job: Text, running: [Operation]) -> Bool {
+  running.any(operation => operation.job == job and operation.attention is :tending(_))
+    and not running.any(operation => operation.attention is :setup)
 }
 
 spec fn Activity.seconds_in(self, shift: Shift, sheet: Sheet) -> Int {
@@ -38,12 +48,19 @@ spec fn seconds_spent(activity: Activity, machinist: Text, sheet: Sheet) -> Int 
   sheet.shifts_of(machinist).sum(shift => activity.seconds_in(shift, sheet))
 }
 
-spec fn paid_for_others(job: Text, lines: [OvertimeCharge]) -> Int {
-  lines.sum(line => if line.job == job {
-    max(line.charged_seconds - line.worked_seconds, 0)
-  } else {
-    0
-  })
+// A part of what a line is charged for.
+spec type Part = whole | double | for_others
+
+spec fn Part.of(self, line: OvertimeCharge) -> Int {
+  match self {
+    :whole => line.charged_seconds
+    :double => line.double_seconds
+    :for_others => max(line.charged_seconds - line.worked_seconds, 0)
+  }
+}
+
+spec fn Part.paid_by(self, job: Text, lines: [OvertimeCharge]) -> Int {
+  lines.sum(line => if line.job == job { @of(line) } else { 0 })
 }
 
 spec fn are_kept_for(job: Text, account: Account, sheet: Sheet) -> Bool {
@@ -63,18 +80,35 @@ spec fn are_kept_for(job: Text, account: Account, sheet: Sheet) -> Bool {
     0
   }
 
-  has_whole_setups and has_no_extra_labor and paid_for_others(job, account.overtime) <= most_blame
+  // An ordinary job pays for no more overtime, or double time, than it had the machinist for.
+  has_only_its_own = sheet.is_rush(job)
+    or (Part.whole.paid_by(job, account.overtime)
+        <= seconds_spent(:needed_in_overtime(job), who, sheet)
+      and Part.double.paid_by(job, account.overtime)
+        <= seconds_spent(:needed_in_double_time(job), who, sheet))
+
+  has_whole_setups
+    and has_no_extra_labor
+    and Part.for_others.paid_by(job, account.overtime) <= most_blame
+    and has_only_its_own
+}
+
+// Each paid second is straight time, plain overtime or double time, and a premium on it is charged
+// once.
+spec fn is_each_second_paid_once(account: Account, sheet: Sheet) -> Bool {
+  who = account.machinist.name
+  charged = account.overtime.sum(line => line.charged_seconds)
+  double = account.overtime.sum(line => line.double_seconds)
+
+  account.paid_seconds - charged == seconds_spent(:paid_as(:straight), who, sheet)
+    and charged - double == seconds_spent(:paid_as(:overtime), who, sheet)
+    and double == seconds_spent(:paid_as(:double), who, sheet)
 }
 
 pub spec fn are_kept(account: Account, sheet: Sheet) -> Bool {
   opaque
 
-  // Each paid second that isn't straight time is charged once, and as double time just if it is.
-  account.overtime.sum(line => line.charged_seconds)
-      == seconds_spent(:paid_overtime, account.machinist.name, sheet)
-    and account.overtime.sum(line => line.double_seconds)
-      == seconds_spent(:paid_double, account.machinist.name, sheet)
-    and every job: Text { are_kept_for(job, account, sheet) }
+  is_each_second_paid_once(account, sheet) and every job: Text { are_kept_for(job, account, sheet) }
 }
 
 // The operation's own machinist is clocked in for at least one of its seconds.

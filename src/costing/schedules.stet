@@ -10,11 +10,13 @@ pub type Workday { pub readonly shift: Shift, pub readonly operations: List<Oper
 
 pub data Schedule { machinist: Machinist, workdays: List<Workday> }
 
-// The workdays are the machinist's shifts, each with the operations that overlap it.
+// The workdays are the machinist's shifts in order, each with the operations that overlap it.
 pub spec fn Schedule.is_made_of(self, shifts: [Shift], operations: [Operation]) -> Bool {
-  is_permutation(@workdays.map(day => day.shift), shifts) and every day in @workdays {
-    is_permutation(day.operations, overlapping(operations, day.shift.clocked))
-  }
+  is_permutation(@workdays.map(day => day.shift), shifts)
+    and are_in_order(@workdays.map(day => day.shift).map(shift => shift.clocked))
+    and every day in @workdays {
+      is_permutation(day.operations, overlapping(operations, day.shift.clocked))
+    }
 }
 
 spec fn has_known_names(sheet: Sheet) -> Bool {

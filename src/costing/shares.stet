@@ -24,6 +24,12 @@ pub spec fn is_share(part: Int, total: Int, weight: Int, whole: Int) -> Bool {
   share(total, weight, whole, :down) <= part <= share(total, weight, whole, :up)
 }
 
+pub proof fn scaling_changes_nothing(total: Int, weight: Int, whole: Int, scale: Int) {
+  require scale > 0
+  claim share(total, weight * scale, whole * scale, :down) == share(total, weight, whole, :down)
+  claim share(total, weight * scale, whole * scale, :up) == share(total, weight, whole, :up)
+}
+
 // Shares the total in proportion to the weights. What rounding leaves over goes to the largest
 // remainders, and in a tie to the earlier share.
 pub fn apportion(total: Int, weights: [Int]) -> List<Int> {

@@ -25,8 +25,36 @@ fn time_when_paid(seconds: Int, start: Time, shift: Shift) -> Time {
     }
   }
 
+  prove every later: Int {
+    every sooner: Int {
+      if sooner <= later {
+        paid_between(start, sooner, shift) <= paid_between(start, later, shift)
+      }
+    }
+  } by {
+    pay_rules.paid_grows(start, sooner, later, shift)
+  }
+
   var left = seconds
-  for period in periods.of_shift(shift) {
+  parts = periods.of_shift(shift)
+  for index, period in parts {
+    spec reached = if index == 0 { shift.clocked.start } else { parts[index - 1].span.end }
+
+    invariant left == seconds - paid_between(start, reached, shift) and (seconds <= 0 or left > 0)
+
+    prove every time in period.span.start..=period.span.end {
+      paid_between(start, time, shift)
+        == seconds
+          - left
+          + if period.duty is :unpaid_break {
+            0
+          } else {
+            max(time - max(period.span.start, start), 0)
+          }
+    } by {
+      pay_rules.paid_in_period(start, time, period, shift)
+    }
+
     from = max(period.span.start, start)
     if period.duty is :unpaid_break or period.span.end <= from { continue }
     if left <= period.span.end - from { return from + left }

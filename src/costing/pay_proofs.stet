@@ -1,0 +1,223 @@
+// Lemmas on counting paid seconds, for the claims in thresholds.stet and payroll.stet.
+part of pay_rules
+
+import ./periods { Period, is_possible_shift }
+import ./sheets { Workweek }
+import ./spans { are_in_order }
+
+pub proof fn paid_grows(start: Int, sooner: Int, later: Int, shift: Shift) {
+  require sooner <= later
+  claim paid_between(start, later, shift)
+    == paid_between(start, sooner, shift) + paid_between(max(start, sooner), later, shift)
+}
+
+pub proof fn paid_in_period(start: Int, end: Int, period: Period, shift: Shift) {
+  spec span = period.span
+
+  require is_possible_shift(shift), period.is_true_to(shift), span.is_within(shift.clocked)
+  require end <= span.end
+
+  claim paid_between(start, end, shift)
+    == paid_between(start, min(span.start, end), shift)
+      + if period.duty is :unpaid_break { 0 } else { max(end - max(span.start, start), 0) }
+
+  prove every time in span.start..span.end {
+    is_paid_at(time, shift) == (period.duty is not :unpaid_break)
+  }
+
+  paid_grows(start, min(span.start, end), end, shift)
+}
+
+proof fn counts_until(
+  end: Int,
+  thresholds: Thresholds,
+  shift: Shift,
+  shifts: [Shift],
+  policy: Policy,
+) {
+  require are_thresholds_of(thresholds, shift, policy, earlier_in_week(shift, shifts, policy))
+  require shift.clocked.start <= end <= shift.clocked.end
+  decreases end - shift.clocked.start
+  claim paid_as_until(end, :straight, shift, shifts, policy)
+    == paid_between(thresholds.start, min(end, thresholds.end), shift)
+  claim paid_as_until(end, :double, shift, shifts, policy)
+    == paid_between(thresholds.double_from, end, shift)
+  claim paid_as_until(end, :straight, shift, shifts, policy)
+      + paid_as_until(end, :overtime, shift, shifts, policy)
+      + paid_as_until(end, :double, shift, shifts, policy)
+    == paid_between(shift.clocked.start, end, shift)
+
+  if end > shift.clocked.start {
+    counts_until(end - 1, thresholds, shift, shifts, policy)
+    paid_grows(thresholds.start, end - 1, end, shift)
+    paid_grows(thresholds.double_from, end - 1, end, shift)
+    paid_grows(shift.clocked.start, end - 1, end, shift)
+  }
+}
+
+spec fn paid_as_until(end: Int, pay: Pay, shift: Shift, shifts: [Shift], policy: Policy) -> Int {
+  range_list(shift.clocked.start, end)
+    .count(time => is_paid_at(time, shift) and pay_at(time, shift, shifts, policy) == pay)
+}
+
+spec fn regular_until(end: Int, shift: Shift, policy: Policy) -> Int {
+  range_list(shift.clocked.start, end)
+    .count(time => is_paid_at(time, shift) and is_regular_at(time, shift, policy))
+}
+
+// Regular time is unbroken, so all that was paid since the shift's start is regular too.
+proof fn regular_since_start(end: Int, shift: Shift, policy: Policy) {
+  spec start = max(shift.scheduled_start else shift.clocked.start, shift.clocked.start)
+
+  require shift.clocked.start <= end, end <= start or is_regular_at(end, shift, policy)
+  decreases end - shift.clocked.start
+
+  claim regular_until(end, shift, policy) == paid_between(start, end, shift)
+
+  if end > shift.clocked.start {
+    paid_grows(shift.clocked.start, end - 1, end, shift)
+    paid_grows(start, end - 1, end, shift)
+    regular_since_start(end - 1, shift, policy)
+  }
+}
+
+proof fn straight_until(
+  end: Int,
+  shift: Shift,
+  shifts: [Shift],
+  policy: Policy,
+  workweek: Workweek,
+) {
+  require policy.workweek == workweek, shift.clocked.start <= end
+  decreases end - shift.clocked.start
+  claim paid_as_until(end, :straight, shift, shifts, policy) == min(
+    regular_until(end, shift, policy),
+    max(36 * workweek.hours.units - earlier_in_week(shift, shifts, policy), 0),
+  )
+
+  if end > shift.clocked.start {
+    straight_until(end - 1, shift, shifts, policy, workweek)
+    if is_regular_at(end - 1, shift, policy) { regular_since_start(end - 1, shift, policy) }
+  }
+}
+
+// A shift's thresholds divide its paid time as the rules do, and its straight time is as much of
+// its regular time as the week has room for.
+pub proof fn counts_of_shift(
+  thresholds: Thresholds,
+  shift: Shift,
+  shifts: [Shift],
+  policy: Policy,
+  workweek: Workweek,
+) {
+  spec earlier = earlier_in_week(shift, shifts, policy)
+  spec end = shift.clocked.end
+  spec straight = seconds_paid_as(:straight, shift, shifts, policy)
+  spec double = seconds_paid_as(:double, shift, shifts, policy)
+
+  require policy.workweek == workweek, are_thresholds_of(thresholds, shift, policy, earlier)
+
+  claim straight == paid_between(thresholds.start, min(end, thresholds.end), shift)
+  claim double == paid_between(thresholds.double_from, end, shift)
+  claim straight + seconds_paid_as(:overtime, shift, shifts, policy) + double
+    == paid_between(shift.clocked.start, end, shift)
+  claim straight == min(regular_seconds(shift, policy), max(36 * workweek.hours.units - earlier, 0))
+
+  counts_until(end, thresholds, shift, shifts, policy)
+  straight_until(end, shift, shifts, policy, workweek)
+}
+
+pub proof fn weeks_are_in_order(workweek: Workweek, count: Int) {
+  require 0 <= count <= workweek.weeks.size
+  decreases count
+  claim are_in_order(workweek.weeks[..count])
+
+  if count > 0 { weeks_are_in_order(workweek, count - 1) }
+}
+
+pub spec fn regular_in_week(week: Span, shifts: [Shift], policy: Policy) -> Int {
+  shifts.sum(shift => if week.covers(shift.clocked.start) {
+    regular_seconds(shift, policy)
+  } else {
+    0
+  })
+}
+
+pub proof fn earlier_come_first(
+  index: Int,
+  week: Span,
+  shifts: [Shift],
+  policy: Policy,
+  workweek: Workweek,
+) {
+  require policy.workweek == workweek, are_in_order(shifts.map(shift => shift.clocked))
+  require 0 <= index < shifts.size,
+    workweek.weeks.has(week),
+    week.covers(shifts[index].clocked.start)
+  claim earlier_in_week(shifts[index], shifts, policy)
+    == regular_in_week(week, shifts[..index], policy)
+
+  weeks_are_in_order(workweek, workweek.weeks.size)
+  shift = shifts[index]
+  prove every other in shifts {
+    share_a_week(other, shift, policy) == week.covers(other.clocked.start)
+  }
+
+  prove every other in shifts[..index] { other.clocked.start < shift.clocked.start }
+  prove every other in shifts[index..] { other.clocked.start >= shift.clocked.start }
+  prove earlier_in_week(shift, shifts[index..], policy) == 0
+  prove earlier_in_week(shift, shifts[..index], policy)
+    == regular_in_week(week, shifts[..index], policy)
+  prove shifts == shifts[..index] + shifts[index..]
+}
+
+pub proof fn earlier_in_any_order(
+  shift: Shift,
+  shifts: [Shift],
+  reordered: [Shift],
+  policy: Policy,
+) {
+  require is_permutation(shifts, reordered)
+  claim earlier_in_week(shift, shifts, policy) == earlier_in_week(shift, reordered, policy)
+}
+
+proof fn week_in_any_order(
+  pay: Pay,
+  week: Span,
+  shifts: [Shift],
+  reordered: [Shift],
+  policy: Policy,
+) {
+  require is_permutation(shifts, reordered)
+  claim seconds_in_week(pay, week, shifts, policy) == seconds_in_week(pay, week, reordered, policy)
+
+  prove every shift in shifts {
+    seconds_paid_as(pay, shift, shifts, policy) == seconds_paid_as(pay, shift, reordered, policy)
+  } by {
+    earlier_in_any_order(shift, shifts, reordered, policy)
+  }
+
+  permutation_sum(shifts, reordered, shift => if week.covers(shift.clocked.start) {
+    seconds_paid_as(pay, shift, reordered, policy)
+  } else {
+    0
+  })
+}
+
+pub proof fn weeks_in_any_order(
+  rows: Map<Span, PaidTime>,
+  shifts: [Shift],
+  reordered: [Shift],
+  policy: Policy,
+) {
+  require is_permutation(shifts, reordered), are_weeks_of(rows, shifts, policy)
+  claim are_weeks_of(rows, reordered, policy)
+
+  prove every week: Span {
+    every pay: Pay {
+      seconds_in_week(pay, week, shifts, policy) == seconds_in_week(pay, week, reordered, policy)
+    }
+  } by {
+    week_in_any_order(pay, week, shifts, reordered, policy)
+  }
+}
