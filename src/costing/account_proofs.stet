@@ -35,9 +35,7 @@ proof fn shared_by_worth(
 
   claim every i, line in lines { is_share(cents[i], total, worth_of(line, machinist), whole) }
 
-  prove lines.map(line => worth_of(line, machinist)) == weights.map(weight => weight * scale)
   sum_scaled(weights, scale, weight => weight, weight => weight * scale)
-  prove whole == weights.sum() * scale
   prove every i, line in lines { is_share(cents[i], total, worth_of(line, machinist), whole) } by {
     shares.scaling_changes_nothing(total, weights[i], weights.sum(), scale)
   }
@@ -61,7 +59,6 @@ proof fn overtime_is_limited(
   claim 0 <= plain + double <= paid
   claim if policy.double_time_after is none { double == 0 }
 
-  prove every slice in sliced { shift.clocked.covers(slice.period.span.start) }
   if policy.double_time_after is none {
     prove every slice in sliced { not slice.is_double }
   }
@@ -82,15 +79,6 @@ proof fn premium_is_limited(
   claim 0 <= premium_due(lines, machinist) <= most_premium(machinist, shift, policy)
 
   worth_adds_up(lines, machinist)
-  percent = max(machinist.overtime_premium, if policy.double_time_after is none { 0 } else { 100 })
-  worth = money.worth(seconds, double, machinist.overtime_premium)
-  prove 0 <= worth <= seconds * percent <= (shift.clocked.end - shift.clocked.start) * percent
-  money.longer_costs_no_less(
-    worth,
-    (shift.clocked.end - shift.clocked.start) * percent,
-    machinist.wage,
-    1,
-  )
 }
 
 proof fn premiums_are_part_of_pay(schedule: Schedule, index: Int, policy: Policy) {

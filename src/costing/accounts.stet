@@ -4,8 +4,8 @@ pub module
 part account_proofs
 
 import ./account_rules {
-  Day, History, Work, are_lines_of, has_fair_wages, has_no_extra_tending, has_work_of, are_priced,
-  premium_due, most_pay, most_premium, seconds_charged, seconds_of, seconds_tended, work_due,
+  Day, History, Work, are_lines_of, are_priced, has_fair_wages, has_no_extra_tending, has_work_of,
+  most_pay, most_premium, premium_due, seconds_charged, seconds_of, seconds_tended, work_due,
   work_due_in,
 }
 import ./attention

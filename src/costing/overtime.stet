@@ -4,9 +4,9 @@ part overtime_proofs
 import ./attention { all_calls, call_of }
 import ./late_work { LateWork }
 import ./overtime_rules {
-  Findings, are_delays_left, are_settled, crowding, delay_after, delay_gained, idle_overtime,
-  double_given_up, is_double_settled, taken_over, is_overtime_of, is_overtime_worked, most_delay,
-  paid_overtime, seconds_needed, seconds_running, stay_due,
+  Findings, are_delays_left, are_settled, crowding, delay_after, delay_gained, double_given_up,
+  idle_overtime, is_double_settled, is_overtime_of, is_overtime_worked, most_delay, paid_overtime,
+  seconds_needed, seconds_running, stay_due, taken_over,
 }
 import ./shares { apportion, is_share }
 import ./sheets { whole_attention }

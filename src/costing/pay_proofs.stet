@@ -5,7 +5,7 @@ import ./periods { Period, is_possible_shift }
 import ./sheets { Workweek }
 import ./spans { are_in_order }
 
-pub proof fn paid_grows(start: Int, sooner: Int, later: Int, shift: Shift) {
+proof fn paid_grows(start: Int, sooner: Int, later: Int, shift: Shift) {
   require sooner <= later
   claim paid_between(start, later, shift)
     == paid_between(start, sooner, shift) + paid_between(max(start, sooner), later, shift)
@@ -24,8 +24,6 @@ pub proof fn paid_in_period(start: Int, end: Int, period: Period, shift: Shift) 
   prove every time in span.start..span.end {
     is_paid_at(time, shift) == (period.duty is not :unpaid_break)
   }
-
-  paid_grows(start, min(span.start, end), end, shift)
 }
 
 proof fn counts_until(
@@ -74,11 +72,7 @@ proof fn regular_since_start(end: Int, shift: Shift, policy: Policy) {
 
   claim regular_until(end, shift, policy) == paid_between(start, end, shift)
 
-  if end > shift.clocked.start {
-    paid_grows(shift.clocked.start, end - 1, end, shift)
-    paid_grows(start, end - 1, end, shift)
-    regular_since_start(end - 1, shift, policy)
-  }
+  if end > shift.clocked.start { regular_since_start(end - 1, shift, policy) }
 }
 
 proof fn straight_until(
@@ -157,28 +151,7 @@ pub proof fn earlier_come_first(
   claim earlier_in_week(shifts[index], shifts, policy)
     == regular_in_week(week, shifts[..index], policy)
 
-  weeks_are_in_order(workweek, workweek.weeks.size)
-  shift = shifts[index]
-  prove every other in shifts {
-    share_a_week(other, shift, policy) == week.covers(other.clocked.start)
-  }
-
-  prove every other in shifts[..index] { other.clocked.start < shift.clocked.start }
-  prove every other in shifts[index..] { other.clocked.start >= shift.clocked.start }
-  prove earlier_in_week(shift, shifts[index..], policy) == 0
-  prove earlier_in_week(shift, shifts[..index], policy)
-    == regular_in_week(week, shifts[..index], policy)
-  prove shifts == shifts[..index] + shifts[index..]
-}
-
-pub proof fn earlier_in_any_order(
-  shift: Shift,
-  shifts: [Shift],
-  reordered: [Shift],
-  policy: Policy,
-) {
-  require is_permutation(shifts, reordered)
-  claim earlier_in_week(shift, shifts, policy) == earlier_in_week(shift, reordered, policy)
+  prove earlier_in_week(shifts[index], shifts[index..], policy) == 0
 }
 
 proof fn week_in_any_order(
@@ -193,15 +166,7 @@ proof fn week_in_any_order(
 
   prove every shift in shifts {
     seconds_paid_as(pay, shift, shifts, policy) == seconds_paid_as(pay, shift, reordered, policy)
-  } by {
-    earlier_in_any_order(shift, shifts, reordered, policy)
   }
-
-  permutation_sum(shifts, reordered, shift => if week.covers(shift.clocked.start) {
-    seconds_paid_as(pay, shift, reordered, policy)
-  } else {
-    0
-  })
 }
 
 pub proof fn weeks_in_any_order(

@@ -16,6 +16,7 @@ pub spec fn paid_between(start: Int, end: Int, shift: Shift) -> Int {
   range_list(start, end).count(time => is_paid_at(time, shift))
 }
 
+// Hours are counted in hundredths, of 36 seconds each.
 pub spec fn is_double_at(time: Int, shift: Shift, policy: Policy) -> Bool {
   policy.double_time_after is some(hours)
     and paid_between(shift.clocked.start, time, shift) >= 36 * hours.units

@@ -1,9 +1,11 @@
 // Counts a machinist's straight time week by week, since that can bring a shift's end forward.
 pub module
 
+part payroll_proofs
+
 import ./pay_rules {
-  are_thresholds_of, are_weeks_of, earlier_in_week, has_a_week, paid_between, regular_in_week,
-  seconds_paid_as, Pay,
+  Pay, are_thresholds_of, are_weeks_of, earlier_in_week, has_a_week, paid_between, regular_in_week,
+  seconds_paid_as,
 }
 import ./periods { is_possible_shift }
 import ./problems { Problem }
@@ -24,7 +26,6 @@ fn week_of(shift: Shift, workweek: Workweek) -> Span {
     workweek.weeks.has(result) and result.covers(shift.clocked.start)
   }
 
-  proof pay_rules.weeks_are_in_order(workweek, workweek.weeks.size)
   clock_in = shift.clocked.start
   index = workweek.weeks.partition_point(week => week.end <= clock_in)
   if index == workweek.weeks.size or clock_in < workweek.weeks[index].start {
@@ -38,21 +39,6 @@ fn seconds_between(start: Time, end: Time, span: Span) -> Int {
   max(min(span.end, end) - max(span.start, start), 0)
 }
 
-spec fn has_gained(
-  now: PaidTime,
-  was: PaidTime,
-  until: Int,
-  shift: Shift,
-  limits: Thresholds,
-) -> Bool {
-  straight = now.straight_seconds - was.straight_seconds
-  double = now.double_seconds - was.double_seconds
-  straight == paid_between(limits.start, min(until, limits.end), shift)
-    and double == paid_between(limits.double_from, until, shift)
-    and straight + double + now.overtime_seconds - was.overtime_seconds
-      == paid_between(shift.clocked.start, until, shift)
-}
-
 fn PaidTime.add_shift(edit self, shift: Shift, limits: Thresholds) {
   claim succeeds == is_possible_shift(shift)
   claim if succeeds { has_gained(self, old self, shift.clocked.end, shift, limits) }
@@ -63,6 +49,7 @@ fn PaidTime.add_shift(edit self, shift: Shift, limits: Thresholds) {
 
     invariant has_gained(self, old self, reached, shift, limits)
 
+    // The period adds to the straight time, to the double time and to all that's paid.
     proof pay_rules.paid_in_period(limits.start, min(limits.end, period.span.end), period, shift)
     proof pay_rules.paid_in_period(limits.double_from, period.span.end, period, shift)
     proof pay_rules.paid_in_period(shift.clocked.start, period.span.end, period, shift)
@@ -74,28 +61,6 @@ fn PaidTime.add_shift(edit self, shift: Shift, limits: Thresholds) {
     @overtime_seconds += period.span.seconds() - straight - double
     @double_seconds += double
   }
-}
-
-spec fn done_in_week(pay: Pay, week: Span, done: [Shift], shifts: [Shift], policy: Policy) -> Int {
-  done.sum(shift => if week.covers(shift.clocked.start) {
-    seconds_paid_as(pay, shift, shifts, policy)
-  } else {
-    0
-  })
-}
-
-spec fn is_row_after(
-  row: PaidTime,
-  week: Span,
-  done: [Shift],
-  shifts: [Shift],
-  policy: Policy,
-  workweek: Workweek,
-) -> Bool {
-  row.straight_seconds == done_in_week(:straight, week, done, shifts, policy)
-    and row.overtime_seconds == done_in_week(:overtime, week, done, shifts, policy)
-    and row.double_seconds == done_in_week(:double, week, done, shifts, policy)
-    and row.straight_seconds == min(regular_in_week(week, done, policy), 36 * workweek.hours.units)
 }
 
 // The workdays are one machinist's, earliest first.

@@ -370,16 +370,11 @@ proof fn day_is_paid_once(day: Day, machinist: Machinist, rush_jobs: Set<Text>) 
 
   unpriced = day.early_lines + day.late_lines
   prove day.lines.map(line => line.charged_seconds) == unpriced.map(line => line.charged_seconds)
-  prove day.lines.map(line => line.double_seconds) == unpriced.map(line => line.double_seconds)
   paid_by_stages(day.slices)
   stage_is_charged(day.early, day.slices, :early, rush_jobs)
   stage_is_charged(day.late, day.slices, :late, rush_jobs)
   sum_join(day.early_lines, day.late_lines, line => line.charged_seconds)
   sum_join(day.early_lines, day.late_lines, line => line.double_seconds)
-  prove charged == unpriced.sum(line => line.charged_seconds)
-  prove double == unpriced.sum(line => line.double_seconds)
-  prove day.early_lines.sum(line => line.charged_seconds) == seconds_of(day.early)
-  prove day.late_lines.sum(line => line.charged_seconds) == seconds_of(day.late)
 }
 
 proof fn stage_is_charged(
@@ -403,17 +398,12 @@ proof fn all_is_paid_once(history: History, account: Account, sheet: Sheet) {
 
   claim is_each_second_paid_once(account, sheet)
 
+  // Each kind of pay is counted by slices, and then matched with the lines a day at a time.
   count_by_days(:paid_as(:straight), history, who, sheet)
   count_by_days(:paid_as(:overtime), history, who, sheet)
   count_by_days(:paid_as(:double), history, who, sheet)
   sum_by_days(history.days, line => line.charged_seconds)
   sum_by_days(history.days, line => line.double_seconds)
-  prove account.overtime == history.days.flat_map(day => day.lines)
-      and account.paid_seconds
-        == history.days.sum(day => day.slices.sum(slice => slice.period.paid_seconds())) by {
-    unfold history.explains(account)
-  }
-
   days_are_paid_once(history.days, account.machinist, history.rush_jobs)
 }
 

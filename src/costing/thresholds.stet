@@ -25,14 +25,13 @@ fn time_when_paid(seconds: Int, start: Time, shift: Shift) -> Time {
     }
   }
 
+  // Once the seconds have been paid, they stay paid.
   prove every later: Int {
     every sooner: Int {
       if sooner <= later {
         paid_between(start, sooner, shift) <= paid_between(start, later, shift)
       }
     }
-  } by {
-    pay_rules.paid_grows(start, sooner, later, shift)
   }
 
   var left = seconds
