@@ -1,5 +1,5 @@
 #!/usr/bin/env python3
-"""Costs three large sheets with the built program, $PROGRAM, and checks their totals."""
+"""Costs five large sheets with the built program, $PROGRAM, and checks their totals."""
 import json
 import os
 import subprocess
@@ -21,8 +21,8 @@ def operation(who, machine, job, attention, start, end):
             **span(start, end)}
 
 
-def report_rows(people, shifts, operations):
-    """Returns the words of each line of the report, by its first word."""
+def report_rows(people, shifts, operations, **policy):
+    """Returns the words of the report's last line that starts with each word."""
     sheet = {
         "time_zone": "UTC",
         "machinists": [{"name": who, "wage": 36} for who in people],
@@ -32,6 +32,7 @@ def report_rows(people, shifts, operations):
                  {"name": "Frame", "prototype": "Brook"}],
         "shifts": shifts,
         "operations": operations,
+        **policy,
     }
     output = subprocess.check_output([os.environ["PROGRAM"]], input=json.dumps(sheet), text=True)
     return {words[0]: words[1:] for words in map(str.split, output.splitlines()) if words}
@@ -78,6 +79,37 @@ def a_rush_job_in_the_way_two_seconds_in_three():
     assert (rows["Tarpon"][4], rows["Brook"][4]) == ("144.00", "36.00"), rows
 
 
+def a_hundred_and_fifty_long_weeks_of_fifty_machinists():
+    people = [f"P{number}" for number in range(50)]
+    shifts, operations = [], []
+    for day in range(150 * 7):
+        at = lambda hour: (24 * day + hour) * HOUR
+        for who in people:
+            clocked = span(at(5), at(19))
+            shifts.append({"machinist": who, **span(at(7), at(15)),
+                           "clock_in": clocked["start"], "clock_out": clocked["end"]})
+            operations += [operation(who, "lathe", "Spool", "setup", at(7), at(8)),
+                           operation(who, "mill", "Frame", "setup", at(8), at(19))]
+
+    rows = report_rows(people, shifts, operations, double_time_after=12,
+                       workweek={"starts": "Friday", "hours": 40})
+    assert rows["P49"] == ["2029-11-09", "40:00:00", "44:00:00", "14:00:00"], rows["P49"]
+
+    # Each week, Spool takes over five double hours and works two plain ones. Frame has the other
+    # nine double hours, and 28 plain ones.
+    assert (rows["Tarpon"][4], rows["Brook"][4]) == ("1,620,000.00", "6,210,000.00"), rows
+
+
+def a_shift_with_an_unpaid_break_every_other_second():
+    breaks = [{"paid": False, **span(second, second + 1)} for second in range(1, 48 * HOUR, 2)]
+    shift = {"machinist": "Ana", **span(0, 48 * HOUR), "breaks": breaks}
+    rows = report_rows(["Ana"], [shift], [], double_time_after=20,
+                       workweek={"starts": "Monday", "hours": 15})
+    assert rows["Ana"] == ["2026-12-28", "15:00:00", "5:00:00", "4:00:00"], rows
+
+
 a_thousand_days_of_fifty_machinists()
 a_shift_with_a_new_operation_every_second()
 a_rush_job_in_the_way_two_seconds_in_three()
+a_hundred_and_fifty_long_weeks_of_fifty_machinists()
+a_shift_with_an_unpaid_break_every_other_second()
