@@ -57,6 +57,9 @@ zone's two offsets. Any time may have an offset, but it's refused unless that's 
 `+00:00`, or is the one that the shop's zone had at that moment. Minus zero, as in `15:00-00:00`, is
 always refused.
 
+A `clock_in` can't be after `end`, and must be before clocking out. Pay, breaks, operations and
+overlaps count from it.
+
 For a call-in that's all overtime, make the shift's `end` equal to its `start`, and give a
 `clock_out`. A setup must lie within one shift, so enter it as two where it runs into the next.
 
@@ -114,7 +117,8 @@ if the machinist also has an unattended cut entered every 20 seconds.
 
 The premium for a slice of overtime goes whole to the jobs that kept the machinist there, by their
 attention, or to the shop if none did. But if a rush job had put the machinist behind by the shift's
-end, it pays the premium on that much of the ordinary jobs' overtime.
+end, it pays the premium on that much of the ordinary jobs' late overtime. A shift's premium is
+rounded once, and shared by what each line's seconds are worth.
 
 ## When a rush job has "pushed" other work
 "Pushed" is an estimate, since a sheet can't always show who was waiting. It looks only within one
@@ -145,7 +149,8 @@ from. The library reads no files and no clock.
 
 A sheet's `policy` holds `double_time_after` and the `workweek`. The library has no calendar, so a
 `Workweek` lists its `weeks` as spans, earliest first and not overlapping. A sheet is refused if
-anyone clocks in outside them. Each account then has its own `weeks`.
+anyone clocks in outside them. Each account's `weeks` has its rows of the Payroll table. A `Shift`
+has a `scheduled_start` if that differs from clocking in.
 
 To use it in another project, run this there, where DIR is this project's folder:
 
@@ -165,9 +170,15 @@ These are proved of `costs.of_sheet`, for every sheet, whenever it returns a rep
 - A job's setup time is exactly the seconds that its setups ran while their machinist was on duty.
 - A job's tending time is at most the seconds in which it needed tending and its machinist was on
   duty and not setting up. So it has none for unattended running, a setup, a break or the night.
-- Each paid second after a shift's end is charged once as overtime.
-- An ordinary job never pays for another's overtime. A rush job pays for no more of others' than the
-  time that it ran while the machinist was on duty before the shift's end.
+- Each paid second is exactly one of straight time, plain overtime or double time, as "What's
+  overtime" says (pay_rules.stet). Each second of overtime is charged once, and the seconds charged
+  as double time add up to the double time.
+- With a workweek, an account has just the weeks in which its machinist clocked in, each with those
+  shifts' straight time, plain overtime and double time. None has more straight time than its hours.
+- An ordinary job never pays for another's overtime. It pays for no more overtime, and no more double
+  time, than the seconds of each in which it was being set up or tended.
+- A rush job pays for no more of others' overtime than the time that it ran while the machinist was
+  on duty in straight time.
 
 **Shares** (account_rules.stet and overtime_rules.stet). Each job's share is proved to be its exact
 proportion, rounded either down or up, and idle time is what's left. So a sum of shares may be off
@@ -179,20 +190,24 @@ by a second for each of them.
   jobs' delays add up to the delay that's left at the shift's end. Each has at least the delay that
   it would have had with all the free time set against it, and at most the delay that it gained.
 - Rush jobs take over as much ordinary overtime as those delays explain. They share it by their
-  delays, and the late jobs are relieved of it by their overtime.
+  delays, and the late jobs are relieved of it by their overtime. Early overtime is never pushed.
+- Each late job gives up its double time first, and the rush jobs share that by the seconds that they
+  take over.
 
 **Money:**
 
 - Wages, each shift's premium and each operation's machine time are priced at the sheet's rates, to
-  the nearest cent. Wages and premiums are shared by the seconds charged, each share to a cent.
+  the nearest cent. Wages are shared by the seconds charged, and a shift's premium by what each
+  line's seconds are worth, each share to a cent.
 - Each job is listed under its own prototype, with its own labor, premium and machine cost.
 - The prototypes' labor and premiums, with the idle cost, add up to what the machinists are paid.
   With the machines, they add up to the report's total.
 
 **Refusals:** a sheet with any of the faults in the last paragraph of "The sheet" is refused. So none
-is costed if it has a machinist tending an operation for none of which they were clocked in. The only
-refusal that a sheet without those faults can get is for an amount too large to count. It never gets
-that if its total would be under 92 quadrillion even with every clocked second paid as overtime.
+is costed if it has a machinist tending an operation for none of which they were clocked in. A sheet is
+also refused if it has a workweek and a shift in none of its weeks. The only other refusal is for an
+amount too large to count. A sheet never gets that if its total would be under 92 quadrillion even
+with every clocked second paid at its machinist's highest premium.
 
 One thing is proved of the command: each time that `shop_clock.read` accepts was written in UTC, or
 is read as a moment at which the shop's clocks showed it.
@@ -202,13 +217,14 @@ Only tested:
 - Which share gets an odd second or cent, and that the order of shifts and operations doesn't matter.
 - Where each of several rush jobs' delays falls between its two limits. Sharing one free stretch by
   their delays is proved, but finding those stretches isn't.
-- The Unattended column, the order of jobs and prototypes, and the reason that a refusal gives.
+- The Unattended column, the order of jobs, prototypes and weeks, and the reason that a refusal gives.
 - That each of a sheet's times goes through `shop_clock.read`, that every good time is accepted, and
   that one in UTC is read as the right moment.
+- That minus zero is refused, and that the command's weeks begin when the shop's clocks say.
 - Reading the JSON, printing the report, the exit codes and examples/library.stet.
 - That another project can add the library, and reach all of a sheet, a report and a refusal.
 - That the library finishes without a panic.
 
 The tests include a slow model of the time rules, run on generated sheets, and a sheet of 200,000
-operations. The ranges of times, rates and percentages, that a span ends after it starts, and
-amounts too large to count, are checked at run time.
+operations. The ranges of times, hours, rates and percentages, that a span ends after it starts, that
+a workweek's weeks are in order, and amounts too large to count, are checked at run time.

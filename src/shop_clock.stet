@@ -25,7 +25,7 @@ pub fn BadTime.message(self) -> Text {
 // a zero, and allows tags in brackets after the offset.
 fn ends_with_minus_zero(text: Str) -> Bool {
   stamp = text.cut('[').0
-  ["-00:00", "-0000", "-00"].any(offset => stamp.ends_with(offset))
+  stamp.ends_with("-00:00") or stamp.ends_with("-0000") or stamp.ends_with("-00")
 }
 
 pub fn read(text: Str, shop_zone: Zone) -> Time {

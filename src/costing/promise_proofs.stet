@@ -68,6 +68,18 @@ proof fn nothing_changes_in(
   prove every operation in running { slice.operations.has(operation) }
   prove every operation in slice.operations { running.has(operation) }
   prove pay_in(slice) == pay_at(time, day.shift, sheet.shifts_of(day.shift.machinist), sheet.policy)
+
+  // These steps make the proof quick and steady.
+  prove (slice.period.duty is :on_duty) == not day.shift.breaks.any(rest => rest.span.covers(time))
+  prove is_paid_at(time, day.shift) == (slice.period.duty is not :unpaid_break)
+  prove activity.seconds_in_slice(slice)
+      == if activity.happens_at(time, day.shift, sheet) {
+        slice.period.span.seconds()
+      } else {
+        0
+      } by {
+    cases activity
+  }
 }
 
 proof fn count_by_slices(count: Int, activity: Activity, day: Day, sheet: Sheet) {
