@@ -83,27 +83,26 @@ fn reason(charge: OvertimeCharge) -> Str {
 fn overtime_table(staff: [Account], shop_zone: Zone, policy: Policy) -> Text {
   if staff.all(account => account.overtime.is_empty()) { return "No overtime.\n" }
 
-  var rows: List<List<Text>> = [
-    ["Overtime", "After", "Job", "Why", "Worked", "Charged", "Double", "Premium"],
-  ]
+  has_double = policy.double_time_after is not none
+  var heading: List<Text> = ["Overtime", "After", "Job", "Why", "Worked", "Charged", "Premium"]
+  double_column = heading.size - 1
+  if has_double { heading.insert(double_column, "Double") }
+
+  var rows: List<List<Text>> = [heading]
   for account in staff {
     for charge in account.overtime {
-      rows.push([
+      var row: List<Text> = [
         account.machinist.name,
         show(charge.after, shop_zone),
         charge.job else "(shop)",
         reason(charge),
         hours(charge.worked_seconds),
         hours(charge.charged_seconds),
-        hours(charge.double_seconds),
         amount(charge.premium),
-      ])
+      ]
+      if has_double { row.insert(double_column, hours(charge.double_seconds)) }
+      rows.push(row)
     }
-  }
-
-  if policy.double_time_after is none {
-    double_column = rows[0].size - 2
-    for edit row in rows { _ = row.remove(double_column) }
   }
 
   aligned(rows, word_columns: 4)

@@ -184,15 +184,15 @@ fn lines_of(overtime: Overtime, shift: Shift, after: Time, is_early: Bool) -> Li
 }
 
 // Prices all the lines of one shift together, so that its premium is rounded once.
-fn Account.add_overtime(edit self, lines: [OvertimeCharge]) {
+fn Account.add_overtime(edit self, take lines: List<OvertimeCharge>) {
   proved require every line in lines { 0 <= line.double_seconds <= line.charged_seconds }
   claim succeeds or fails :amount_too_large
   claim if succeeds {
     (old @overtime).is_prefix_of(@overtime)
-      and are_priced(@overtime[(old @overtime).size..], lines, @machinist)
+      and are_priced(@overtime[(old @overtime).size..], old lines, @machinist)
   }
 
-  spec due = premium_due(lines, old @machinist)
+  spec due = premium_due(old lines, old @machinist)
   claim if succeeds { @premium.units == old @premium.units + due }
   claim if old @premium >= 0 { succeeds == money.fits(old @premium.units + due) }
 
@@ -208,11 +208,11 @@ fn Account.add_overtime(edit self, lines: [OvertimeCharge]) {
 
   @premium = money.add(@premium, premium)
   spec first = (old @overtime).size
-  for index, line in lines {
+  for index, line in take lines {
     invariant @overtime.size == first + index and (old @overtime).is_prefix_of(@overtime)
     invariant @overtime[first..].sum(done => done.premium.units) == cents[..index].sum()
     invariant every i in 0..index {
-      @overtime[first + i] == OvertimeCharge { ..lines[i], premium: Money.units(cents[i]) }
+      @overtime[first + i] == OvertimeCharge { ..(old lines)[i], premium: Money.units(cents[i]) }
     }
 
     @overtime.push(OvertimeCharge { ..line, premium: Money.units(cents[index]) })
