@@ -2,9 +2,10 @@
 
 ## Open questions
 1. **Should a week that began before the sheet does be flagged?** Only the sheet's own shifts count,
-   as the owner asked, so a sheet that starts on a Thursday shows too little overtime with no warning.
-2. **Which moment is After, if a limit is reached just as an unpaid break starts?** It's the start of
-   the break, for double time as for the week's hours. No amount depends on it.
+   as the owner asked, so a sheet that starts on a Thursday shows too little overtime with no
+   warning.
+2. **Which moment is After, if a limit is reached just as an unpaid break starts?** It's the start
+   of the break, for double time as for the week's hours. No amount depends on it.
 
 ## Rules that must always hold
 1. Job labor plus idle time equals each machinist's paid seconds exactly.
@@ -12,9 +13,10 @@
 3. Unattended running carries no labor, and nor does a break or the night after clocking out.
 4. A rush job pays the overtime premium for ordinary work that it pushed past the shift's end, by
    taking the machinist or by keeping late work off its machine, up to the delay that's left then.
-   All late jobs share the relief by their overtime, even if the rush job was in the way of only one,
-   because one machinist's late jobs also wait for each other. If the week's hours are reached or
-   double time begins before a shift's end, the first such moment stands for its end, here and below.
+   All late jobs share the relief by their overtime, even if the rush job was in the way of only
+   one, because one machinist's late jobs also wait for each other. If the week's hours are reached
+   or double time begins before a shift's end, the first such moment stands for its end, here and
+   below.
 5. A rush job never pays for more of other jobs' overtime than the time during which it was running
    while the machinist was on duty between the shift's start and its end.
 6. An ordinary job never pays for another job's overtime: it pays for no more overtime, and no more
@@ -29,17 +31,9 @@
 12. With a workweek, nobody has more straight time in a week than its hours.
 
 ## Other rules
-- Paid time before a shift's `start` is overtime. It's never pushed, makes no job late, and neither
-  adds to a delay nor makes one up.
-- A shift belongs whole to the week of its clocking in. Overtime doesn't count toward a week's hours.
 - A week that runs past either end of the years 0 to 9999 is cut short there.
-- Paid time beyond a shift's first `double_time_after` paid hours is double time. Its premium is 100%,
-  or the machinist's own if that's higher.
-- A late job gives up its double time first, and the rush jobs share it by the seconds that they take
-  over.
 - A machinist who clocks in early may clock out before the shift's `start`. All of that is early.
 - Where an earlier moment stands for a shift's end, the shift isn't sliced at its scheduled `end`.
-- An offset of minus zero, such as `-00:00`, is refused in every zone.
 - Names are compared exactly, so "Mill 1" and "mill 1" are two machines.
 - A setup must lie within one shift, even if the same machinist's next shift starts as that one ends.
 - `24:00` is the midnight that ends a day, and a second written as `:60` starts the next minute.

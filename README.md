@@ -66,8 +66,8 @@ For a call-in that's all overtime, make the shift's `end` equal to its `start`, 
 A sheet is refused if a name is unknown or listed twice, a machine has two operations at once, a
 machinist has two shifts, breaks or setups at once, a shift ends before it starts or before clocking
 in, a break or a setup isn't within one shift, a setup is all within a break, or a tended operation
-has no second in common with any of its own machinist's shifts. A shift counts from clocking in until
-clocking out, with its breaks. An operation marked `"unattended"` needs no shift.
+has no second in common with any of its own machinist's shifts. A shift counts from clocking in
+until clocking out, with its breaks. An operation marked `"unattended"` needs no shift.
 
 ## What's overtime
 *Straight time* is paid time that isn't overtime. It runs from a shift's `start` to its `end`.
@@ -77,19 +77,19 @@ neither adds to a delay nor makes one up. It has its own lines in the report, wh
 clock-in and Why is `came early`, or `idle` for the shop.
 
 **The week.** With `"workweek": {"starts": "Monday", "hours": 40}`, once a machinist has 40 hours of
-straight time in a week, the rest is overtime. Overtime doesn't count toward those hours. Weeks begin
-when that day does, by the shop's clocks, and a shift belongs whole to the week of its clocking in.
-The report then ends with a row for each machinist and each week in which they have a shift. Its
-Overtime leaves out double time, which the machinists' table includes.
+straight time in a week, the rest is overtime. Overtime doesn't count toward those hours. Weeks
+begin when that day does, by the shop's clocks, and a shift belongs whole to the week of its
+clocking in. The report then ends with a row for each machinist and each week in which they have a
+shift. Its Overtime leaves out double time, which the machinists' table includes.
 
 ```text
 Payroll  Week of     Straight  Overtime   Double
 Ana      2027-01-04  40:00:00   8:00:00  0:00:00
 ```
 
-**Double time.** With `"double_time_after": 12`, paid time beyond a shift's first 12 paid hours, early
-ones included, is overtime at a premium of 100%, or the machinist's own if that's higher. Premiums
-never stack. The report's Double column then shows how much of Charged is double time.
+**Double time.** With `"double_time_after": 12`, paid time beyond a shift's first 12 paid hours,
+early ones included, is overtime at a premium of 100%, or the machinist's own if that's higher.
+Premiums never stack. The report's Double column then shows how much of Charged is double time.
 
 Both numbers run from 0.01 to 168, with two decimals at most. If the week's hours are reached or
 double time begins before a shift's `end`, the first such moment stands for its end in every rule
@@ -98,7 +98,8 @@ below, and is the report's After. It's never put before `start` or clocking in.
 There are two limits:
 
 - Only the sheet's own shifts count toward a week, so give it whole weeks.
-- A delay still doesn't pass to a later shift. Monday's rush job doesn't pay for Saturday's overtime.
+- A delay still doesn't pass to a later shift. Monday's rush job doesn't pay for Saturday's
+  overtime.
 
 ## How time is shared
 Each shift is sliced wherever anything starts or stops, including its straight time and its double
@@ -126,8 +127,8 @@ machinist's shift, and at that machinist's operations: a delay doesn't pass to a
 to a later shift.
 
 A *late job* is an ordinary job that has overtime worked after the shift's end. An operation is *in
-the way* if an operation of a late job starts on the same machine at or after its end, and before the
-machinist clocks out. Each rush job has its own delay, and in each second on duty between the
+the way* if an operation of a late job starts on the same machine at or after its end, and before
+the machinist clocks out. Each rush job has its own delay, and in each second on duty between the
 shift's start and its end:
 
 - If it has an operation in the way, its delay grows by one second, whatever the attention and
@@ -139,8 +140,8 @@ Such a second is *free* if nothing is running, or if the only operations running
 earlier delay. Breaks neither add to a delay nor make it up.
 
 All late jobs share the relief by their overtime, even if the rush job was in the way of only one.
-Each gives up its double time first, and the rush jobs share those double seconds by the seconds that
-they take over.
+Each gives up its double time first, and the rush jobs share those double seconds by the seconds
+that they take over.
 
 ## The library
 Build a `Sheet` (src/costing/sheets.stet) and pass it to `costs.of_sheet`, which returns a `Report`
@@ -175,8 +176,8 @@ These are proved of `costs.of_sheet`, for every sheet, whenever it returns a rep
   as double time add up to the double time.
 - With a workweek, an account has just the weeks in which its machinist clocked in, each with those
   shifts' straight time, plain overtime and double time. None has more straight time than its hours.
-- An ordinary job never pays for another's overtime. It pays for no more overtime, and no more double
-  time, than the seconds of each in which it was being set up or tended.
+- An ordinary job never pays for another's overtime. It pays for no more overtime, and no more
+  double time, than the seconds of each in which it was being set up or tended.
 - A rush job pays for no more of others' overtime than the time that it ran while the machinist was
   on duty in straight time.
 
@@ -191,8 +192,8 @@ by a second for each of them.
   it would have had with all the free time set against it, and at most the delay that it gained.
 - Rush jobs take over as much ordinary overtime as those delays explain. They share it by their
   delays, and the late jobs are relieved of it by their overtime. Early overtime is never pushed.
-- Each late job gives up its double time first, and the rush jobs share that by the seconds that they
-  take over.
+- Each late job gives up its double time first, and the rush jobs share that by the seconds that
+  they take over.
 
 **Money:**
 
@@ -203,11 +204,11 @@ by a second for each of them.
 - The prototypes' labor and premiums, with the idle cost, add up to what the machinists are paid.
   With the machines, they add up to the report's total.
 
-**Refusals:** a sheet with any of the faults in the last paragraph of "The sheet" is refused. So none
-is costed if it has a machinist tending an operation for none of which they were clocked in. A sheet is
-also refused if it has a workweek and a shift in none of its weeks. The only other refusal is for an
-amount too large to count. A sheet never gets that if its total would be under 92 quadrillion even
-with every clocked second paid at its machinist's highest premium.
+**Refusals:** a sheet with any of the faults in the last paragraph of "The sheet" is refused. So
+none is costed if it has a machinist tending an operation for none of which they were clocked in. A
+sheet is also refused if it has a workweek and a shift in none of its weeks. The only other refusal
+is for an amount too large to count. A sheet never gets that if its total would be under 92
+quadrillion even with every clocked second paid at its machinist's highest premium.
 
 One thing is proved of the command: each time that `shop_clock.read` accepts was written in UTC, or
 is read as a moment at which the shop's clocks showed it.
@@ -217,7 +218,8 @@ Only tested:
 - Which share gets an odd second or cent, and that the order of shifts and operations doesn't matter.
 - Where each of several rush jobs' delays falls between its two limits. Sharing one free stretch by
   their delays is proved, but finding those stretches isn't.
-- The Unattended column, the order of jobs, prototypes and weeks, and the reason that a refusal gives.
+- The Unattended column, the order of jobs, prototypes and weeks, and the reason that a refusal
+  gives.
 - That each of a sheet's times goes through `shop_clock.read`, that every good time is accepted, and
   that one in UTC is read as the right moment.
 - That minus zero is refused, and that the command's weeks begin when the shop's clocks say.
@@ -226,5 +228,5 @@ Only tested:
 - That the library finishes without a panic.
 
 The tests include a slow model of the time rules, run on generated sheets, and a sheet of 200,000
-operations. The ranges of times, hours, rates and percentages, that a span ends after it starts, that
-a workweek's weeks are in order, and amounts too large to count, are checked at run time.
+operations. The ranges of times, hours, rates and percentages, that a span ends after it starts,
+that a workweek's weeks are in order, and amounts too large to count, are checked at run time.
