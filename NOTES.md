@@ -1,11 +1,14 @@
 # Notes
 
 ## Open questions
-1. **Should a week that began before the sheet does be flagged?** Only the sheet's own shifts count,
-   as the owner asked, so a sheet that starts on a Thursday shows too little overtime with no
-   warning.
-2. **Which moment is After, if a limit is reached just as an unpaid break starts?** It's the start
-   of the break, for double time as for the week's hours. No amount depends on it.
+1. **Can anyone work in the minutes that the grace adds?** The ticket only speaks of those that it
+   drops. Someone who punches at 07:03 and 14:56 is paid for seven minutes off the clock. By rules 3
+   and 9 they're idle, like a paid break: the shop pays, and tending in them is Unattended. As
+   without the grace, a setup or a break that reaches into them is refused, such as a setup entered
+   from 07:00, and so is tending that lies only in them.
+2. **Does the grace move "clocks out" in the rule on what's in the way?** It doesn't: a late job's
+   operation counts if it starts before the punch. That only matters where an earlier moment stands
+   for the shift's end.
 
 ## Rules that must always hold
 1. Job labor plus idle time equals each machinist's paid seconds exactly.
@@ -29,8 +32,19 @@
 11. Each paid second is exactly one of straight time, plain overtime or double time, and any premium
     on it is charged once.
 12. With a workweek, nobody has more straight time in a week than its hours.
+13. Where the grace covers both of a shift's punches, it's paid from `start` to `end` exactly, less
+    the unpaid breaks in that time.
+14. A sheet with no grace is paid by its punches, and has the report that it had before there was one.
+15. Minutes that the grace drops carry no labor or premium, and nobody is paid for two shifts at once.
 
 ## Other rules
+- `grace_minutes` is a whole number from 0 to 30, and 0 by default. A punch within that many minutes
+  of its scheduled time is paid as on time, if the machinist was clocked in for some second between
+  `start` and `end`.
+- The week's hours and double time count paid time, and a shift is in the week in which its pay begins.
+- Two shifts whose punches overlap are refused, even if the grace drops the minutes that they share.
+- A sheet that starts in midweek gets no warning.
+- If a limit is reached just as an unpaid break starts, After is the break's start.
 - A week that runs past either end of the years 0 to 9999 is cut short there.
 - A machinist who clocks in early may clock out before the shift's `start`. All of that is early.
 - Where an earlier moment stands for a shift's end, the shift isn't sliced at its scheduled `end`.
