@@ -50,8 +50,29 @@ pub fn seconds_in(hours: Hours) -> Int { hours.units * seconds_per_hour / 100 }
 pub data Workweek { hours: Hours, weeks: List<Span> }
   where every i in 1..weeks.size { weeks[i - 1].end <= weeks[i].start }
 
-// The shop's optional rules on overtime. `double_time_after` counts a shift's paid hours.
-pub data Policy { workweek: Workweek? = none, double_time_after: Hours? = none }
+pub type GraceMinutes = Int where 0 <= it <= 30
+
+// The shop's optional rules on pay. `double_time_after` counts a shift's paid hours. A punch within
+// `grace_minutes` of its scheduled time is paid as if it were on time.
+pub data Policy {
+  workweek: Workweek? = none,
+  double_time_after: Hours? = none,
+  grace_minutes: GraceMinutes = 0,
+}
+
+fn Policy.time_counted(self, punch: Time, scheduled: Time) -> Time {
+  if (punch - scheduled).abs() <= @grace_minutes * 60 { scheduled } else { punch }
+}
+
+// When the shift's pay begins and ends, with its breaks left in.
+pub fn Shift.paid_span(self, policy: Policy) -> Span {
+  if min(@clocked.end, @scheduled_end) <= max(@clocked.start, @start()) { return @clocked }
+
+  Span {
+    start: policy.time_counted(@clocked.start, @start()),
+    end: policy.time_counted(@clocked.end, @scheduled_end),
+  }
+}
 
 pub data Sheet {
   machinists: List<Machinist>,
