@@ -3,7 +3,8 @@ import json { Json }
 import tzdata
 import zone { Zone }
 import ./costing/sheets {
-  Attention, Break, Hours, Job, Machine, Machinist, Operation, Policy, Sheet, Shift, Workweek,
+  Attention, Break, GraceMinutes, Hours, Job, Machine, Machinist, Operation, Policy, Sheet, Shift,
+  Workweek,
 }
 import ./costing/spans { Span, Time }
 import ./shop_clock
@@ -34,6 +35,7 @@ data Entries {
   time_zone: Text,
   workweek: WorkweekEntry?,
   double_time_after: Hours?,
+  grace_minutes: GraceMinutes = 0,
   machinists: List<Machinist>,
   machines: List<Machine>,
   jobs: List<Job>,
@@ -135,7 +137,11 @@ pub fn read(source: [u8]) -> SheetFile {
     jobs: entries.jobs,
     shifts,
     operations,
-    policy: Policy { workweek, double_time_after: entries.double_time_after },
+    policy: Policy {
+      workweek,
+      double_time_after: entries.double_time_after,
+      grace_minutes: entries.grace_minutes,
+    },
   }
 
   SheetFile { sheet, shop_zone }

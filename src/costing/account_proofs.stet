@@ -53,7 +53,7 @@ proof fn overtime_is_limited(
   spec plain = paid_overtime(sliced, :early, false) + paid_overtime(sliced, :late, false)
   spec paid = sliced.sum(slice => slice.period.paid_seconds())
 
-  require are_slices_of(sliced, shift, limits, operations),
+  require are_slices_of(sliced, shift, policy, limits, operations),
     are_thresholds_of(limits, shift, policy, earlier)
 
   claim 0 <= plain + double <= paid
@@ -73,7 +73,7 @@ proof fn premium_is_limited(
   spec seconds = lines.sum(line => line.charged_seconds)
   spec double = lines.sum(line => line.double_seconds)
 
-  require 0 <= double <= seconds <= shift.clocked.end - shift.clocked.start
+  require 0 <= double <= seconds <= shift.paid_span(policy).seconds()
   require double == 0 or policy.double_time_after is not none
 
   claim 0 <= premium_due(lines, machinist) <= most_premium(machinist, shift, policy)

@@ -8,7 +8,7 @@ import ./overtime_rules { is_overtime_of }
 import ./pay_rules { are_thresholds_of, earlier_in_week }
 import ./shares { Rounding, is_share }
 import ./sheets { Machinist, Operation, Policy, Sheet, Shift }
-import ./slices { TimeSlice, are_slices_of }
+import ./slices { TimeSlice, are_slices_of, overlapping }
 import ./thresholds { Thresholds }
 
 pub spec type Work = setup | tending
@@ -117,10 +117,14 @@ pub spec fn Day.follows_rules(self, machinist: Machinist, rush_jobs: Set<Text>) 
     and are_priced(@lines, @early_lines + @late_lines, machinist)
 }
 
+pub spec fn operations_in(shift: Shift, sheet: Sheet) -> [Operation] {
+  overlapping(sheet.operations_of(shift.machinist), shift.clocked)
+}
+
 pub spec fn Day.is_true_to(self, sheet: Sheet) -> Bool {
   earlier = earlier_in_week(@shift, sheet.shifts_of(@shift.machinist), sheet.policy)
   are_thresholds_of(@thresholds, @shift, sheet.policy, earlier)
-    and are_slices_of(@slices, @shift, @thresholds, sheet.operations_of(@shift.machinist))
+    and are_slices_of(@slices, @shift, sheet.policy, @thresholds, operations_in(@shift, sheet))
 }
 
 pub spec fn work_due_in(slices: [TimeSlice], work: Work, job: Text, rounding: Rounding) -> Int {
@@ -180,16 +184,16 @@ pub spec fn most_premium(machinist: Machinist, shift: Shift, policy: Policy) -> 
   claim result >= 0
 
   percent = max(machinist.overtime_premium, if policy.double_time_after is none { 0 } else { 100 })
-  cents_for(shift.clocked.end - shift.clocked.start, machinist.wage, percent)
+  cents_for(shift.paid_span(policy).seconds(), machinist.wage, percent)
 }
 
-// What the shifts would earn, in cents, if every clocked second were paid at the highest premium.
+// What the shifts would earn, in cents, if all of each paid span were at the highest premium.
 pub spec fn most_pay(machinist: Machinist, shifts: [Shift], policy: Policy) -> Int {
   opaque
 
   claim result >= 0
 
-  cents_for(shifts.sum(shift => shift.clocked.end - shift.clocked.start), machinist.wage, 100)
+  cents_for(shifts.sum(shift => shift.paid_span(policy).seconds()), machinist.wage, 100)
     + shifts.sum(shift => most_premium(machinist, shift, policy))
 }
 

@@ -267,14 +267,14 @@ internal spec fn are_days_of(
         policy,
         earlier_in_week(day.shift, shifts, policy),
       )
-      and are_slices_of(day.slices, day.shift, day.thresholds, workdays[i].operations)
+      and are_slices_of(day.slices, day.shift, policy, day.thresholds, workdays[i].operations)
   }
 }
 
 internal fn of_schedule(schedule: Schedule, rush_jobs: Set<Text>, policy: Policy) -> Account {
   claim if succeeds {
     result.machinist == schedule.machinist
-      and result.paid_seconds == schedule.workdays.sum(day => day.shift.paid_seconds())
+      and result.paid_seconds == schedule.workdays.sum(day => day.shift.paid_seconds(policy))
   }
 
   spec shifts = schedule.workdays.map(day => day.shift)
@@ -307,7 +307,7 @@ internal fn of_schedule(schedule: Schedule, rush_jobs: Set<Text>, policy: Policy
   spec var days: List<Day> = []
   for index, day in schedule.workdays {
     invariant account.paid_seconds
-      == schedule.workdays[..index].sum(done => done.shift.paid_seconds())
+      == schedule.workdays[..index].sum(done => done.shift.paid_seconds(policy))
     invariant are_days_of(days, schedule.workdays[..index], shifts, policy)
     invariant account.paid_seconds
       == days.sum(done => done.slices.sum(slice => slice.period.paid_seconds()))
@@ -317,7 +317,7 @@ internal fn of_schedule(schedule: Schedule, rush_jobs: Set<Text>, policy: Policy
     invariant every done in days { done.follows_rules(schedule.machinist, rush_jobs) }
     invariant 0
       <= account.paid_seconds
-      <= schedule.workdays[..index].sum(done => done.shift.clocked.end - done.shift.clocked.start)
+      <= schedule.workdays[..index].sum(done => done.shift.paid_span(policy).seconds())
     invariant 0
       <= account.premium.units
       <= schedule.workdays[..index].sum(
@@ -326,7 +326,7 @@ internal fn of_schedule(schedule: Schedule, rush_jobs: Set<Text>, policy: Policy
 
     prove if is_possible { is_possible_shift(day.shift) }
     limits = counted.thresholds[index]
-    sliced = slices.of_shift(day.shift, limits, day.operations)
+    sliced = slices.of_shift(day.shift, policy, limits, day.operations)
     account.add_slices(sliced)
     proof overtime_is_limited(
       sliced,
@@ -341,7 +341,7 @@ internal fn of_schedule(schedule: Schedule, rush_jobs: Set<Text>, policy: Policy
     early_lines = lines_of(early, day.shift, day.shift.clocked.start, is_early: true)
     late_lines = lines_of(late, day.shift, limits.end, is_early: false)
     spec unpriced = (early_lines, late_lines)
-    prove day.shift.paid_seconds() <= day.shift.clocked.end - day.shift.clocked.start
+    prove day.shift.paid_seconds(policy) <= day.shift.paid_span(policy).seconds()
     prove (early_lines + late_lines).sum(line => line.charged_seconds)
       == seconds_of(early) + seconds_of(late)
     proof premium_is_limited(early_lines + late_lines, day.shift, schedule.machinist, policy)
@@ -369,7 +369,7 @@ internal fn of_schedule(schedule: Schedule, rush_jobs: Set<Text>, policy: Policy
 
   proof money.longer_costs_no_less(
     account.paid_seconds,
-    schedule.workdays.sum(day => day.shift.clocked.end - day.shift.clocked.start),
+    schedule.workdays.sum(day => day.shift.paid_span(policy).seconds()),
     schedule.machinist.wage,
     100,
   )

@@ -1,7 +1,8 @@
 // Lemmas for the claims in costs.stet.
 part of costs
 
-import ./slices { are_slices_of, others_change_nothing }
+import ./account_rules { operations_in }
+import ./slices { are_slices_of, order_changes_nothing }
 
 proof fn schedules_have_the_shifts(sheet: Sheet, scheduled: [Schedule]) {
   require every shift in sheet.shifts {
@@ -40,17 +41,22 @@ proof fn history_is_the_sheets(history: History, schedule: Schedule, sheet: Shee
 
   prove history.days.map(day => day.shift) == schedule.workdays.map(day => day.shift)
   prove every i, day in history.days {
-    are_slices_of(day.slices, day.shift, day.thresholds, sheet.operations_of(name))
+    are_slices_of(
+      day.slices,
+      day.shift,
+      sheet.policy,
+      day.thresholds,
+      operations_in(day.shift, sheet),
+    )
   } by {
     prove every slice in day.slices {
-      slice.is_cut_from(day.shift, day.thresholds, sheet.operations_of(name))
+      slice.is_cut_from(day.shift, sheet.policy, day.thresholds, operations_in(day.shift, sheet))
     } by {
-      others_change_nothing(
+      order_changes_nothing(
         slice,
         day.thresholds,
         schedule.workdays[i].operations,
-        sheet.operations_of(name),
-        day.shift.clocked,
+        operations_in(day.shift, sheet),
       )
     }
   }

@@ -120,7 +120,7 @@ spec fn is_possible(sheet: Sheet) -> Bool {
     and every shift in sheet.shifts { is_possible_shift(shift) and has_a_week(shift, sheet.policy) }
 }
 
-// What the sheet would cost, in cents, if every clocked second were paid at the highest premium.
+// What the sheet would cost, in cents, if all of each paid span were at the highest premium.
 spec fn most_cost(sheet: Sheet) -> Int {
   sheet.machinists.sum(
     machinist => most_pay(machinist, sheet.shifts_of(machinist.name), sheet.policy)

@@ -7,7 +7,7 @@ import ./spans { Span }
 fn overtime_in(shift: Shift, operations: [Operation], policy: Policy = Policy {}) -> Overtime {
   rush_jobs: List<Text> = ["Spool", "Drag", "Bail"]
   of_shift(
-    slicing.of_shift(shift, thresholds.of_shift(shift, policy), operations),
+    slicing.of_shift(shift, policy, thresholds.of_shift(shift, policy), operations),
     :late,
     Set.of(rush_jobs),
   )

@@ -5,24 +5,27 @@ import ./periods { Period, is_possible_shift }
 import ./sheets { Workweek }
 import ./spans { are_in_order }
 
-proof fn paid_grows(start: Int, sooner: Int, later: Int, shift: Shift) {
+proof fn paid_grows(start: Int, sooner: Int, later: Int, shift: Shift, policy: Policy) {
   require sooner <= later
-  claim paid_between(start, later, shift)
-    == paid_between(start, sooner, shift) + paid_between(max(start, sooner), later, shift)
+  claim paid_between(start, later, shift, policy)
+    == paid_between(start, sooner, shift, policy)
+      + paid_between(max(start, sooner), later, shift, policy)
 }
 
-pub proof fn paid_in_period(start: Int, end: Int, period: Period, shift: Shift) {
+pub proof fn paid_in_period(start: Int, end: Int, period: Period, shift: Shift, policy: Policy) {
   spec span = period.span
 
-  require is_possible_shift(shift), period.is_true_to(shift), span.is_within(shift.clocked)
+  require is_possible_shift(shift),
+    period.is_true_to(shift, policy),
+    span.is_within(shift.extent(policy))
   require end <= span.end
 
-  claim paid_between(start, end, shift)
-    == paid_between(start, min(span.start, end), shift)
+  claim paid_between(start, end, shift, policy)
+    == paid_between(start, min(span.start, end), shift, policy)
       + if period.duty is :unpaid_break { 0 } else { max(end - max(span.start, start), 0) }
 
   prove every time in span.start..span.end {
-    is_paid_at(time, shift) == (period.duty is not :unpaid_break)
+    is_paid_at(time, shift, policy) == (period.duty is not :unpaid_break)
   }
 }
 
@@ -34,45 +37,45 @@ proof fn counts_until(
   policy: Policy,
 ) {
   require are_thresholds_of(thresholds, shift, policy, earlier_in_week(shift, shifts, policy))
-  require shift.clocked.start <= end <= shift.clocked.end
-  decreases end - shift.clocked.start
+  require shift.extent(policy).start <= end <= shift.extent(policy).end
+  decreases end - shift.extent(policy).start
   claim paid_as_until(end, :straight, shift, shifts, policy)
-    == paid_between(thresholds.start, min(end, thresholds.end), shift)
+    == paid_between(thresholds.start, min(end, thresholds.end), shift, policy)
   claim paid_as_until(end, :double, shift, shifts, policy)
-    == paid_between(thresholds.double_from, end, shift)
+    == paid_between(thresholds.double_from, end, shift, policy)
   claim paid_as_until(end, :straight, shift, shifts, policy)
       + paid_as_until(end, :overtime, shift, shifts, policy)
       + paid_as_until(end, :double, shift, shifts, policy)
-    == paid_between(shift.clocked.start, end, shift)
+    == paid_between(shift.extent(policy).start, end, shift, policy)
 
-  if end > shift.clocked.start {
+  if end > shift.extent(policy).start {
     counts_until(end - 1, thresholds, shift, shifts, policy)
-    paid_grows(thresholds.start, end - 1, end, shift)
-    paid_grows(thresholds.double_from, end - 1, end, shift)
-    paid_grows(shift.clocked.start, end - 1, end, shift)
+    paid_grows(thresholds.start, end - 1, end, shift, policy)
+    paid_grows(thresholds.double_from, end - 1, end, shift, policy)
+    paid_grows(shift.extent(policy).start, end - 1, end, shift, policy)
   }
 }
 
 spec fn paid_as_until(end: Int, pay: Pay, shift: Shift, shifts: [Shift], policy: Policy) -> Int {
-  range_list(shift.clocked.start, end)
-    .count(time => is_paid_at(time, shift) and pay_at(time, shift, shifts, policy) == pay)
+  range_list(shift.extent(policy).start, end)
+    .count(time => is_paid_at(time, shift, policy) and pay_at(time, shift, shifts, policy) == pay)
 }
 
 spec fn regular_until(end: Int, shift: Shift, policy: Policy) -> Int {
-  range_list(shift.clocked.start, end)
-    .count(time => is_paid_at(time, shift) and is_regular_at(time, shift, policy))
+  range_list(shift.extent(policy).start, end)
+    .count(time => is_paid_at(time, shift, policy) and is_regular_at(time, shift, policy))
 }
 
 // Regular time is unbroken, so all that was paid since the shift's start is regular too.
 proof fn regular_since_start(end: Int, shift: Shift, policy: Policy) {
-  spec start = max(shift.scheduled_start else shift.clocked.start, shift.clocked.start)
+  spec start = max(shift.scheduled_start else shift.clocked.start, shift.paid_span(policy).start)
 
-  require shift.clocked.start <= end, end <= start or is_regular_at(end, shift, policy)
-  decreases end - shift.clocked.start
+  require shift.extent(policy).start <= end, end <= start or is_regular_at(end, shift, policy)
+  decreases end - shift.extent(policy).start
 
-  claim regular_until(end, shift, policy) == paid_between(start, end, shift)
+  claim regular_until(end, shift, policy) == paid_between(start, end, shift, policy)
 
-  if end > shift.clocked.start { regular_since_start(end - 1, shift, policy) }
+  if end > shift.extent(policy).start { regular_since_start(end - 1, shift, policy) }
 }
 
 proof fn straight_until(
@@ -82,14 +85,14 @@ proof fn straight_until(
   policy: Policy,
   workweek: Workweek,
 ) {
-  require policy.workweek == workweek, shift.clocked.start <= end
-  decreases end - shift.clocked.start
+  require policy.workweek == workweek, shift.extent(policy).start <= end
+  decreases end - shift.extent(policy).start
   claim paid_as_until(end, :straight, shift, shifts, policy) == min(
     regular_until(end, shift, policy),
     max(36 * workweek.hours.units - earlier_in_week(shift, shifts, policy), 0),
   )
 
-  if end > shift.clocked.start {
+  if end > shift.extent(policy).start {
     straight_until(end - 1, shift, shifts, policy, workweek)
     if is_regular_at(end - 1, shift, policy) { regular_since_start(end - 1, shift, policy) }
   }
@@ -105,16 +108,16 @@ pub proof fn counts_of_shift(
   workweek: Workweek,
 ) {
   spec earlier = earlier_in_week(shift, shifts, policy)
-  spec end = shift.clocked.end
+  spec end = shift.extent(policy).end
   spec straight = seconds_paid_as(:straight, shift, shifts, policy)
   spec double = seconds_paid_as(:double, shift, shifts, policy)
 
   require policy.workweek == workweek, are_thresholds_of(thresholds, shift, policy, earlier)
 
-  claim straight == paid_between(thresholds.start, min(end, thresholds.end), shift)
-  claim double == paid_between(thresholds.double_from, end, shift)
+  claim straight == paid_between(thresholds.start, min(end, thresholds.end), shift, policy)
+  claim double == paid_between(thresholds.double_from, end, shift, policy)
   claim straight + seconds_paid_as(:overtime, shift, shifts, policy) + double
-    == paid_between(shift.clocked.start, end, shift)
+    == paid_between(shift.extent(policy).start, end, shift, policy)
   claim straight == min(regular_seconds(shift, policy), max(36 * workweek.hours.units - earlier, 0))
 
   counts_until(end, thresholds, shift, shifts, policy)

@@ -7,19 +7,19 @@ import ./sheets { Policy, Shift }
 import ./spans { Span }
 import ./thresholds { Thresholds }
 
-pub spec fn is_paid_at(time: Int, shift: Shift) -> Bool {
-  shift.clocked.covers(time)
+pub spec fn is_paid_at(time: Int, shift: Shift, policy: Policy) -> Bool {
+  shift.paid_span(policy).covers(time)
     and not any rest in shift.breaks { rest.span.covers(time) and not rest.is_paid }
 }
 
-pub spec fn paid_between(start: Int, end: Int, shift: Shift) -> Int {
-  range_list(start, end).count(time => is_paid_at(time, shift))
+pub spec fn paid_between(start: Int, end: Int, shift: Shift, policy: Policy) -> Int {
+  range_list(start, end).count(time => is_paid_at(time, shift, policy))
 }
 
 // Hours are counted in hundredths, of 36 seconds each.
 pub spec fn is_double_at(time: Int, shift: Shift, policy: Policy) -> Bool {
   policy.double_time_after is some(hours)
-    and paid_between(shift.clocked.start, time, shift) >= 36 * hours.units
+    and paid_between(shift.extent(policy).start, time, shift, policy) >= 36 * hours.units
 }
 
 // Regular time is what would be straight time if the week had no limit.
@@ -29,8 +29,8 @@ pub spec fn is_regular_at(time: Int, shift: Shift, policy: Policy) -> Bool {
 }
 
 pub spec fn regular_seconds(shift: Shift, policy: Policy) -> Int {
-  range_list(shift.clocked.start, shift.clocked.end)
-    .count(time => is_paid_at(time, shift) and is_regular_at(time, shift, policy))
+  range_list(shift.extent(policy).start, shift.extent(policy).end)
+    .count(time => is_paid_at(time, shift, policy) and is_regular_at(time, shift, policy))
 }
 
 pub spec fn has_a_week(shift: Shift, policy: Policy) -> Bool {
@@ -57,10 +57,10 @@ pub spec fn earlier_in_week(shift: Shift, shifts: [Shift], policy: Policy) -> In
 
 // `earlier` is the regular time that the machinist already had in the shift's week.
 pub spec fn is_straight_at(time: Int, shift: Shift, policy: Policy, earlier: Int) -> Bool {
-  start = max(shift.scheduled_start else shift.clocked.start, shift.clocked.start)
+  start = max(shift.scheduled_start else shift.clocked.start, shift.paid_span(policy).start)
   is_regular_at(time, shift, policy)
     and if policy.workweek is some(workweek) {
-      earlier + paid_between(start, time, shift) < 36 * workweek.hours.units
+      earlier + paid_between(start, time, shift, policy) < 36 * workweek.hours.units
     } else {
       true
     }
@@ -79,8 +79,8 @@ pub spec fn pay_at(time: Int, shift: Shift, shifts: [Shift], policy: Policy) -> 
 }
 
 pub spec fn seconds_paid_as(pay: Pay, shift: Shift, shifts: [Shift], policy: Policy) -> Int {
-  range_list(shift.clocked.start, shift.clocked.end)
-    .count(time => is_paid_at(time, shift) and pay_at(time, shift, shifts, policy) == pay)
+  range_list(shift.extent(policy).start, shift.extent(policy).end)
+    .count(time => is_paid_at(time, shift, policy) and pay_at(time, shift, shifts, policy) == pay)
 }
 
 pub spec fn seconds_in_week(pay: Pay, week: Span, shifts: [Shift], policy: Policy) -> Int {
@@ -114,9 +114,10 @@ pub spec fn are_thresholds_of(
   policy: Policy,
   earlier: Int,
 ) -> Bool {
-  thresholds.start == max(shift.scheduled_start else shift.clocked.start, shift.clocked.start)
+  thresholds.start
+      == max(shift.scheduled_start else shift.clocked.start, shift.paid_span(policy).start)
     and thresholds.start <= thresholds.end
-    and every time in shift.clocked.start..shift.clocked.end {
+    and every time in shift.extent(policy).start..shift.extent(policy).end {
       (thresholds.start <= time < thresholds.end) == is_straight_at(time, shift, policy, earlier)
         and (thresholds.double_from <= time) == is_double_at(time, shift, policy)
     }

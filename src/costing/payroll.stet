@@ -39,20 +39,34 @@ fn seconds_between(start: Time, end: Time, span: Span) -> Int {
   max(min(span.end, end) - max(span.start, start), 0)
 }
 
-fn PaidTime.add_shift(edit self, shift: Shift, limits: Thresholds) {
+fn PaidTime.add_shift(edit self, shift: Shift, limits: Thresholds, policy: Policy) {
   claim succeeds == is_possible_shift(shift)
-  claim if succeeds { has_gained(self, old self, shift.clocked.end, shift, limits) }
+  claim if succeeds {
+    has_gained(self, old self, shift.extent(policy).end, shift, limits, policy)
+  }
 
-  parts = periods.of_shift(shift)
+  parts = periods.of_shift(shift, policy)
   for index, period in parts {
-    spec reached = if index == 0 { shift.clocked.start } else { parts[index - 1].span.end }
+    spec reached = if index == 0 { shift.extent(policy).start } else { parts[index - 1].span.end }
 
-    invariant has_gained(self, old self, reached, shift, limits)
+    invariant has_gained(self, old self, reached, shift, limits, policy)
 
     // The period adds to the straight time, to the double time and to all that's paid.
-    proof pay_rules.paid_in_period(limits.start, min(limits.end, period.span.end), period, shift)
-    proof pay_rules.paid_in_period(limits.double_from, period.span.end, period, shift)
-    proof pay_rules.paid_in_period(shift.clocked.start, period.span.end, period, shift)
+    proof pay_rules.paid_in_period(
+      limits.start,
+      min(limits.end, period.span.end),
+      period,
+      shift,
+      policy,
+    )
+    proof pay_rules.paid_in_period(limits.double_from, period.span.end, period, shift, policy)
+    proof pay_rules.paid_in_period(
+      shift.extent(policy).start,
+      period.span.end,
+      period,
+      shift,
+      policy,
+    )
     if period.duty is :unpaid_break { continue }
 
     straight = seconds_between(limits.start, limits.end, period.span)
@@ -119,7 +133,7 @@ internal fn of_workdays(workdays: [Workday], policy: Policy) -> Payroll {
     proof pay_rules.earlier_come_first(index, own, shifts, policy, workweek)
     edit week = payroll.weeks.get_or_insert(own, PaidTime {})
     limits = thresholds.of_shift(day.shift, policy, week.straight_seconds)
-    week.add_shift(day.shift, limits)
+    week.add_shift(day.shift, limits, policy)
     proof pay_rules.counts_of_shift(limits, day.shift, shifts, policy, workweek)
     payroll.thresholds.push(limits)
   }

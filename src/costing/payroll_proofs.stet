@@ -8,13 +8,14 @@ spec fn has_gained(
   until: Int,
   shift: Shift,
   limits: Thresholds,
+  policy: Policy,
 ) -> Bool {
   straight = now.straight_seconds - was.straight_seconds
   double = now.double_seconds - was.double_seconds
-  straight == paid_between(limits.start, min(until, limits.end), shift)
-    and double == paid_between(limits.double_from, until, shift)
+  straight == paid_between(limits.start, min(until, limits.end), shift, policy)
+    and double == paid_between(limits.double_from, until, shift, policy)
     and straight + double + now.overtime_seconds - was.overtime_seconds
-      == paid_between(shift.clocked.start, until, shift)
+      == paid_between(shift.extent(policy).start, until, shift, policy)
 }
 
 spec fn done_in_week(pay: Pay, week: Span, done: [Shift], shifts: [Shift], policy: Policy) -> Int {

@@ -1,8 +1,10 @@
 // Divides a shift into its breaks and the time on duty between them.
 import ./problems { Problem }
-import ./sheets { Shift }
+import ./sheets { Policy, Shift }
 import ./spans { Span, apart_in_any_order, are_apart, fill }
 
+// Minutes that the grace adds count as a paid break, since the machinist isn't there, and those
+// that it drops count as an unpaid one.
 pub type Duty = on_duty | paid_break | unpaid_break
 
 pub data Period { span: Span, duty: Duty }
@@ -12,7 +14,13 @@ pub fn Period.paid_seconds(self) -> Int {
 }
 
 // The time card agrees with the period's duty, all through it.
-pub spec fn Period.is_true_to(self, shift: Shift) -> Bool {
+pub spec fn Period.is_true_to(self, shift: Shift, policy: Policy) -> Bool {
+  paid = shift.paid_span(policy)
+  if not @span.is_within(paid) { return @duty is :unpaid_break and not @span.overlaps(paid) }
+  if not @span.is_within(shift.clocked) {
+    return @duty is :paid_break and not @span.overlaps(shift.clocked)
+  }
+
   if @duty is :on_duty {
     return every rest in shift.breaks { not rest.span.overlaps(@span) }
   }
@@ -22,8 +30,10 @@ pub spec fn Period.is_true_to(self, shift: Shift) -> Bool {
   }
 }
 
-pub spec fn duty_changes_at(time: Int, shift: Shift) -> Bool {
-  time == shift.clocked.end or any rest in shift.breaks { rest.span.has_edge(time) }
+pub spec fn duty_changes_at(time: Int, shift: Shift, policy: Policy) -> Bool {
+  shift.clocked.has_edge(time)
+    or shift.paid_span(policy).has_edge(time)
+    or any rest in shift.breaks { rest.span.has_edge(time) }
 }
 
 pub spec fn is_possible_shift(shift: Shift) -> Bool {
@@ -33,19 +43,34 @@ pub spec fn is_possible_shift(shift: Shift) -> Bool {
     and every rest in shift.breaks { rest.span.is_within(shift.clocked) }
 }
 
-pub fn of_shift(shift: Shift) -> List<Period> {
+// Adds time on the clock, of which any that's outside `paid` is dropped.
+fn add_clocked(edit periods: List<Period>, span: Span, duty: Duty, paid: Span) {
+  if paid.contains(span) {
+    periods.push(Period { span, duty })
+    return
+  }
+
+  for piece in span.cut_at([paid.start, paid.end]) {
+    periods.push(Period {
+      span: piece,
+      duty: if paid.contains(piece) { duty } else { :unpaid_break },
+    })
+  }
+}
+
+pub fn of_shift(shift: Shift, policy: Policy) -> List<Period> {
   claim succeeds == is_possible_shift(shift)
   claim if succeeds {
-    result.sum(period => period.paid_seconds()) == shift.paid_seconds()
+    result.sum(period => period.paid_seconds()) == shift.paid_seconds(policy)
   }
 
   claim if succeeds {
-    fill(result.map(period => period.span), shift.clocked.start, shift.clocked.end)
+    fill(result.map(period => period.span), shift.extent(policy).start, shift.extent(policy).end)
   }
 
   claim if succeeds {
     every period in result {
-      period.is_true_to(shift) and duty_changes_at(period.span.end, shift)
+      period.is_true_to(shift, policy) and duty_changes_at(period.span.end, shift, policy)
     }
   }
 
@@ -61,15 +86,21 @@ pub fn of_shift(shift: Shift) -> List<Period> {
   breaks = shift.breaks.sorted_by(rest => rest.span.start)
   proof permutation_map(breaks, shift.breaks, rest => rest.span)
   proof apart_in_any_order(breaks.map(rest => rest.span), shift.breaks.map(rest => rest.span))
+  paid = shift.paid_span(policy)
   var periods = List<Period>(), start = shift.clocked.start
+  if paid.start < start {
+    periods.push(Period { span: Span { start: paid.start, end: start }, duty: :paid_break })
+  }
+
   for index, rest in breaks {
     invariant periods.sum(period => period.paid_seconds())
-      == start - shift.clocked.start - breaks[..index].sum(taken => taken.unpaid_seconds())
-    invariant fill(periods.map(period => period.span), shift.clocked.start, start)
+      == max(min(start, paid.end) - paid.start, 0)
+        - breaks[..index].sum(taken => taken.unpaid_seconds(paid))
+    invariant fill(periods.map(period => period.span), shift.extent(policy).start, start)
       and start <= shift.clocked.end
     invariant every taken in breaks[..index] { taken.span.end <= start }
     invariant every period in periods {
-      period.is_true_to(shift) and duty_changes_at(period.span.end, shift)
+      period.is_true_to(shift, policy) and duty_changes_at(period.span.end, shift, policy)
     }
 
     invariant are_apart(breaks[..index].map(taken => taken.span))
@@ -84,19 +115,21 @@ pub fn of_shift(shift: Shift) -> List<Period> {
     if end < start { fail Problem.breaks_overlap(shift.machinist, end) }
 
     if start < end {
-      periods.push(Period { span: Span { start, end }, duty: :on_duty })
+      add_clocked(edit periods, Span { start, end }, :on_duty, paid)
     }
 
-    periods.push(Period {
-      span: rest.span,
-      duty: if rest.is_paid { :paid_break } else { :unpaid_break },
-    })
-
+    duty: Duty = if rest.is_paid { :paid_break } else { :unpaid_break }
+    add_clocked(edit periods, rest.span, duty, paid)
     start = rest.span.end
   }
 
-  if start < shift.clocked.end {
-    periods.push(Period { span: Span { start, end: shift.clocked.end }, duty: :on_duty })
+  clock_out = shift.clocked.end
+  if start < clock_out {
+    add_clocked(edit periods, Span { start, end: clock_out }, :on_duty, paid)
+  }
+
+  if clock_out < paid.end {
+    periods.push(Period { span: Span { start: clock_out, end: paid.end }, duty: :paid_break })
   }
 
   periods

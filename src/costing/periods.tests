@@ -1,8 +1,8 @@
-import ./samples { at, between, coffee, day_shift, lunch }
+import ./samples { at, between, coffee, day_shift, early_shift, lunch }
 
 test "breaks may be out of order, touch each other and end the shift" {
   shift = day_shift(breaks: [coffee(1445, 1500), lunch(1200, 1230), coffee(1145, 1200)])
-  expect of_shift(shift) == [
+  expect of_shift(shift, Policy {}) == [
     Period { span: between(700, 1145), duty: :on_duty },
     Period { span: between(1145, 1200), duty: :paid_break },
     Period { span: between(1200, 1230), duty: :unpaid_break },
@@ -12,16 +12,35 @@ test "breaks may be out of order, touch each other and end the shift" {
 }
 
 test "a break that's off the clock or inside another is refused" {
-  expect of_shift(day_shift(breaks: [lunch(645, 715)])) fails Problem.break_outside_shift(
-    "Ana",
-    at(645),
-  )
-  expect of_shift(day_shift(breaks: [lunch(1445, 1501)])) fails Problem.break_outside_shift(
-    "Ana",
-    at(1445),
-  )
-  expect of_shift(day_shift(breaks: [
-    lunch(1200, 1300),
-    coffee(1215, 1230),
-  ])) fails Problem.breaks_overlap("Ana", at(1215))
+  expect of_shift(
+    day_shift(breaks: [lunch(645, 715)]),
+    Policy {},
+  ) fails Problem.break_outside_shift("Ana", at(645))
+  expect of_shift(
+    day_shift(breaks: [lunch(1445, 1501)]),
+    Policy {},
+  ) fails Problem.break_outside_shift("Ana", at(1445))
+  expect of_shift(
+    day_shift(breaks: [lunch(1200, 1300), coffee(1215, 1230)]),
+    Policy {},
+  ) fails Problem.breaks_overlap("Ana", at(1215))
+}
+
+test "minutes that the grace drops are unpaid, even in a paid break" {
+  shift = early_shift(654, 1504, [coffee(656, 710)])
+  expect of_shift(shift, Policy { grace_minutes: 7 }) == [
+    Period { span: between(654, 656), duty: :unpaid_break },
+    Period { span: between(656, 700), duty: :unpaid_break },
+    Period { span: between(700, 710), duty: :paid_break },
+    Period { span: between(710, 1500), duty: :on_duty },
+    Period { span: between(1500, 1504), duty: :unpaid_break },
+  ]
+}
+
+test "minutes that the grace adds are paid, and not on duty" {
+  expect of_shift(early_shift(703, 1456), Policy { grace_minutes: 7 }) == [
+    Period { span: between(700, 703), duty: :paid_break },
+    Period { span: between(703, 1456), duty: :on_duty },
+    Period { span: between(1456, 1500), duty: :paid_break },
+  ]
 }

@@ -2,8 +2,8 @@
 part of promises
 
 import ./account_rules {
-  Day, History, follows_rules, has_no_extra_tending, seconds_of, seconds_tended, work_due,
-  work_due_in,
+  Day, History, follows_rules, has_no_extra_tending, operations_in, seconds_of, seconds_tended,
+  work_due, work_due_in,
 }
 import ./attention { all_calls, call_of }
 import ./overtime { Overtime }
@@ -12,7 +12,7 @@ import ./overtime_rules {
 }
 import ./periods { is_possible_shift }
 import ./shares { Rounding }
-import ./sheets { Machinist, setup_spans }
+import ./sheets { Machinist, Policy, setup_spans }
 import ./slices { TimeSlice, are_slices_of, overlapping }
 import ./spans { are_apart, fill }
 import ./thresholds { Stage }
@@ -65,13 +65,19 @@ proof fn nothing_changes_in(
 
   running =
     sheet.operations_of(day.shift.machinist).filter(operation => operation.span.covers(time))
-  prove every operation in running { slice.operations.has(operation) }
+  prove if day.shift.clocked.covers(time) {
+    every operation in running { slice.operations.has(operation) }
+  }
+
   prove every operation in slice.operations { running.has(operation) }
   prove pay_in(slice) == pay_at(time, day.shift, sheet.shifts_of(day.shift.machinist), sheet.policy)
 
   // These steps make the proof quick and steady.
-  prove (slice.period.duty is :on_duty) == not day.shift.breaks.any(rest => rest.span.covers(time))
-  prove is_paid_at(time, day.shift) == (slice.period.duty is not :unpaid_break)
+  prove (slice.period.duty is :on_duty)
+    == (day.shift.clocked.covers(time)
+      and day.shift.paid_span(sheet.policy).covers(time)
+      and not day.shift.breaks.any(rest => rest.span.covers(time)))
+  prove is_paid_at(time, day.shift, sheet.policy) == (slice.period.duty is not :unpaid_break)
   prove activity.seconds_in_slice(slice)
       == if activity.happens_at(time, day.shift, sheet) {
         slice.period.span.seconds()
@@ -85,7 +91,7 @@ proof fn nothing_changes_in(
 proof fn count_by_slices(count: Int, activity: Activity, day: Day, sheet: Sheet) {
   require day.is_true_to(sheet), is_possible_shift(day.shift), 0 < count <= day.slices.size
   decreases count
-  claim range_list(day.shift.clocked.start, day.slices[count - 1].period.span.end)
+  claim range_list(day.shift.extent(sheet.policy).start, day.slices[count - 1].period.span.end)
       .count(time => activity.happens_at(time, day.shift, sheet))
     == day.slices[..count].sum(slice => activity.seconds_in_slice(slice))
 
@@ -121,8 +127,7 @@ proof fn count_by_days(activity: Activity, history: History, who: Text, sheet: S
 }
 
 proof fn one_setup_at_a_time(slice: TimeSlice, day: Day, operations: [Operation]) {
-  require slice.is_cut_from(day.shift, day.thresholds, operations),
-    are_apart(setup_spans(operations))
+  require slice.is_true_to(day.thresholds, operations), are_apart(setup_spans(operations))
   claim slice.operations.count(operation => operation.attention is :setup) <= 1
 
   span = slice.period.span
@@ -150,10 +155,11 @@ proof fn setup_takes_the_slice(job: Text, slice: TimeSlice, rounding: Rounding) 
 proof fn setups_take_their_slices(
   job: Text,
   day: Day,
+  policy: Policy,
   operations: [Operation],
   rounding: Rounding,
 ) {
-  require are_slices_of(day.slices, day.shift, day.thresholds, operations),
+  require are_slices_of(day.slices, day.shift, policy, day.thresholds, operations),
     are_apart(setup_spans(operations))
   claim work_due_in(day.slices, :setup, job, rounding)
     == day.slices.sum(slice => Activity.setting_up(job).seconds_in_slice(slice))
@@ -286,7 +292,7 @@ proof fn setups_are_whole(job: Text, history: History, account: Account, sheet: 
         == day.slices.sum(slice => Activity.setting_up(job).seconds_in_slice(slice))
     }
   } by {
-    setups_take_their_slices(job, day, sheet.operations_of(who), rounding)
+    setups_take_their_slices(job, day, sheet.policy, operations_in(day.shift, sheet), rounding)
   }
 
   prove every rounding: Rounding {

@@ -16,7 +16,9 @@ pub spec type Activity =
 
 spec fn Activity.happens_at(self, time: Int, shift: Shift, sheet: Sheet) -> Bool {
   running = sheet.operations_of(shift.machinist).filter(operation => operation.span.covers(time))
-  is_on_duty = not shift.breaks.any(rest => rest.span.covers(time))
+  is_on_duty = shift.clocked.covers(time)
+    and shift.paid_span(sheet.policy).covers(time)
+    and not shift.breaks.any(rest => rest.span.covers(time))
   pay = pay_at(time, shift, sheet.shifts_of(shift.machinist), sheet.policy)
   match self {
     :setting_up(job) => is_on_duty and is_set_up(job, running)
@@ -27,7 +29,7 @@ spec fn Activity.happens_at(self, time: Int, shift: Shift, sheet: Sheet) -> Bool
       is_on_duty and pay is not :straight and (is_set_up(job, running) or is_tended(job, running))
     :needed_in_double_time(job) =>
       is_on_duty and pay is :double and (is_set_up(job, running) or is_tended(job, running))
-    :paid_as(kind) => is_paid_at(time, shift) and pay == kind
+    :paid_as(kind) => is_paid_at(time, shift, sheet.policy) and pay == kind
   }
 }
 
@@ -41,7 +43,8 @@ spec fn is_tended(job: Text, running: [Operation]) -> Bool {
 }
 
 spec fn Activity.seconds_in(self, shift: Shift, sheet: Sheet) -> Int {
-  range_list(shift.clocked.start, shift.clocked.end).count(time => @happens_at(time, shift, sheet))
+  extent = shift.extent(sheet.policy)
+  range_list(extent.start, extent.end).count(time => @happens_at(time, shift, sheet))
 }
 
 spec fn seconds_spent(activity: Activity, machinist: Text, sheet: Sheet) -> Int {

@@ -1,6 +1,6 @@
 // Checks that a sheet could have happened, and sorts it into each machinist's working days.
 import ./problems { Kind, Problem }
-import ./sheets { Machinist, Operation, Sheet, Shift, setup_spans, tended_spans }
+import ./sheets { Machinist, Operation, Policy, Sheet, Shift, setup_spans, tended_spans }
 import ./slices { are_sorted_by_start, operations_during, overlapping }
 import ./spans { Span, are_apart, are_in_order, first_overlap }
 
@@ -152,11 +152,12 @@ fn of_machinist(
   machinist: Machinist,
   take shifts: List<Shift>,
   take operations: List<Operation>,
+  policy: Policy,
 ) -> Schedule {
   claim if succeeds {
     result.machinist == machinist
-      and result.workdays.sum(day => day.shift.paid_seconds())
-        == (old shifts).sum(shift => shift.paid_seconds())
+      and result.workdays.sum(day => day.shift.paid_seconds(policy))
+        == (old shifts).sum(shift => shift.paid_seconds(policy))
   }
 
   claim if succeeds { result.is_made_of(old shifts, old operations) }
@@ -179,7 +180,8 @@ fn of_machinist(
   prove workdays.map(day => day.shift) == shifts
 
   // This step makes the proof of the paid seconds quick and steady.
-  prove workdays.sum(day => day.shift.paid_seconds()) == shifts.sum(shift => shift.paid_seconds())
+  prove workdays.sum(day => day.shift.paid_seconds(policy))
+    == shifts.sum(shift => shift.paid_seconds(policy))
   prove every day in workdays {
     is_permutation(day.operations, overlapping(old operations, day.shift.clocked))
   } by {
@@ -198,7 +200,7 @@ pub fn of_sheet(sheet: Sheet) -> List<Schedule> {
   claim if succeeds {
     result.size == sheet.machinists.size and every i, machinist in sheet.machinists {
       result[i].machinist == machinist
-        and result[i].workdays.sum(day => day.shift.paid_seconds())
+        and result[i].workdays.sum(day => day.shift.paid_seconds(sheet.policy))
           == sheet.paid_seconds(machinist.name)
     }
   }
@@ -221,7 +223,7 @@ pub fn of_sheet(sheet: Sheet) -> List<Schedule> {
     // This invariant makes the proof quick and steady.
     invariant schedules.size == index and every i, done in sheet.machinists[..index] {
       schedules[i].machinist == done
-        and schedules[i].workdays.sum(day => day.shift.paid_seconds())
+        and schedules[i].workdays.sum(day => day.shift.paid_seconds(sheet.policy))
           == sheet.paid_seconds(done.name)
         and schedules[i].is_made_of(sheet.shifts_of(done.name), sheet.operations_of(done.name))
         and can_be_worked(sheet.shifts_of(done.name), sheet.operations_of(done.name))
@@ -230,7 +232,9 @@ pub fn of_sheet(sheet: Sheet) -> List<Schedule> {
     name = machinist.name
     prove (shifts.get(name) else []) == sheet.shifts_of(name)
     prove (operations.get(name) else []) == sheet.operations_of(name)
-    schedules.push(of_machinist(machinist, shifts.get(name) else [], operations.get(name) else []))
+    schedules.push(
+      of_machinist(machinist, shifts.get(name) else [], operations.get(name) else [], sheet.policy)
+    )
   }
 
   schedules

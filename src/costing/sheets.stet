@@ -74,6 +74,12 @@ pub fn Shift.paid_span(self, policy: Policy) -> Span {
   }
 }
 
+// All the time that's on the clock or in the paid span.
+pub fn Shift.extent(self, policy: Policy) -> Span {
+  paid = @paid_span(policy)
+  Span { start: min(@clocked.start, paid.start), end: max(@clocked.end, paid.end) }
+}
+
 pub data Sheet {
   machinists: List<Machinist>,
   machines: List<Machine>,
@@ -83,13 +89,18 @@ pub data Sheet {
   policy: Policy = Policy {},
 }
 
-pub spec fn Break.unpaid_seconds(self) -> Int {
-  if @is_paid { 0 } else { @span.end - @span.start }
+pub spec fn Break.unpaid_seconds(self, within: Span) -> Int {
+  if @is_paid {
+    0
+  } else {
+    max(min(@span.end, within.end) - max(@span.start, within.start), 0)
+  }
 }
 
 // What the time card says. Claims measure the code against this, and the code can't call it.
-pub spec fn Shift.paid_seconds(self) -> Int {
-  @clocked.end - @clocked.start - @breaks.sum(rest => rest.unpaid_seconds())
+pub spec fn Shift.paid_seconds(self, policy: Policy) -> Int {
+  paid = @paid_span(policy)
+  paid.end - paid.start - @breaks.sum(rest => rest.unpaid_seconds(paid))
 }
 
 pub spec fn Sheet.is_rush(self, name: Text) -> Bool {
@@ -105,7 +116,7 @@ pub spec fn Sheet.operations_of(self, machinist: Str) -> [Operation] {
 }
 
 pub spec fn Sheet.paid_seconds(self, machinist: Str) -> Int {
-  @shifts_of(machinist).sum(shift => shift.paid_seconds())
+  @shifts_of(machinist).sum(shift => shift.paid_seconds(@policy))
 }
 
 pub spec fn setup_spans(operations: [Operation]) -> [Span] {

@@ -1,6 +1,6 @@
 // Slices a shift wherever anything starts or stops.
 import ./periods { Period, duty_changes_at }
-import ./sheets { Operation, Shift }
+import ./sheets { Operation, Policy, Shift }
 import ./spans { Span, Time, are_in_order, fill, fill_joins }
 import ./thresholds { Stage, Thresholds }
 
@@ -44,13 +44,14 @@ pub spec fn work_changes_at(time: Int, thresholds: Thresholds, operations: [Oper
 pub spec fn TimeSlice.is_cut_from(
   self,
   shift: Shift,
+  policy: Policy,
   thresholds: Thresholds,
   operations: [Operation],
 ) -> Bool {
   end = @period.span.end
-  @period.is_true_to(shift)
+  @period.is_true_to(shift, policy)
     and @is_true_to(thresholds, operations)
-    and (duty_changes_at(end, shift) or work_changes_at(end, thresholds, operations))
+    and (duty_changes_at(end, shift, policy) or work_changes_at(end, thresholds, operations))
 }
 
 // The slices are the whole shift, cut wherever anything starts or stops and nowhere else. This
@@ -58,11 +59,12 @@ pub spec fn TimeSlice.is_cut_from(
 pub spec fn are_slices_of(
   slices: [TimeSlice],
   shift: Shift,
+  policy: Policy,
   thresholds: Thresholds,
   operations: [Operation],
 ) -> Bool {
-  fill(slices.map(slice => slice.period.span), shift.clocked.start, shift.clocked.end)
-    and every slice in slices { slice.is_cut_from(shift, thresholds, operations) }
+  fill(slices.map(slice => slice.period.span), shift.extent(policy).start, shift.extent(policy).end)
+    and every slice in slices { slice.is_cut_from(shift, policy, thresholds, operations) }
 }
 
 // Returns the operations that overlap each span, in one pass over both lists.
@@ -124,7 +126,7 @@ proof fn narrowing(operations: [Operation], wide: Span, narrow: Span) {
 }
 
 // The operations that don't overlap a span have no bearing on the slices within it.
-pub proof fn others_change_nothing(
+proof fn others_change_nothing(
   slice: TimeSlice,
   thresholds: Thresholds,
   nearby: [Operation],
@@ -136,6 +138,19 @@ pub proof fn others_change_nothing(
   claim slice.is_true_to(thresholds, all)
   claim if work_changes_at(slice.period.span.end, thresholds, nearby) {
     work_changes_at(slice.period.span.end, thresholds, all)
+  }
+}
+
+pub proof fn order_changes_nothing(
+  slice: TimeSlice,
+  thresholds: Thresholds,
+  operations: [Operation],
+  reordered: [Operation],
+) {
+  require is_permutation(operations, reordered), slice.is_true_to(thresholds, operations)
+  claim slice.is_true_to(thresholds, reordered)
+  claim if work_changes_at(slice.period.span.end, thresholds, operations) {
+    work_changes_at(slice.period.span.end, thresholds, reordered)
   }
 }
 
@@ -185,16 +200,21 @@ fn of_period(period: Period, thresholds: Thresholds, operations: [Operation]) ->
   slices
 }
 
-// The operations have to be this machinist's.
-pub fn of_shift(shift: Shift, thresholds: Thresholds, operations: [Operation]) -> List<TimeSlice> {
+// The operations have to be this machinist's, and to overlap their time on the clock.
+pub fn of_shift(
+  shift: Shift,
+  policy: Policy,
+  thresholds: Thresholds,
+  operations: [Operation],
+) -> List<TimeSlice> {
   proved require are_sorted_by_start(operations)
   claim succeeds == periods.is_possible_shift(shift)
-  claim if succeeds { are_slices_of(result, shift, thresholds, operations) }
+  claim if succeeds { are_slices_of(result, shift, policy, thresholds, operations) }
   claim if succeeds {
-    result.sum(slice => slice.period.paid_seconds()) == shift.paid_seconds()
+    result.sum(slice => slice.period.paid_seconds()) == shift.paid_seconds(policy)
   }
 
-  parts = periods.of_shift(shift)
+  parts = periods.of_shift(shift, policy)
   active = operations_during(parts.map(period => period.span), operations)
   var slices = List<TimeSlice>()
   for index, period in parts {
@@ -202,11 +222,11 @@ pub fn of_shift(shift: Shift, thresholds: Thresholds, operations: [Operation]) -
     proof fill_joins(
       slices.map(slice => slice.period.span),
       more.map(slice => slice.period.span),
-      shift.clocked.start,
+      shift.extent(policy).start,
       period.span.start,
       period.span.end,
     )
-    prove every slice in more { slice.is_cut_from(shift, thresholds, operations) } by {
+    prove every slice in more { slice.is_cut_from(shift, policy, thresholds, operations) } by {
       others_change_nothing(slice, thresholds, active[index], operations, period.span)
     }
 

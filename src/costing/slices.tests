@@ -2,7 +2,7 @@ import ./samples { between, day_shift, early_shift, lunch, work }
 import ./sheets { Policy }
 
 fn slices_of(shift: Shift, operations: [Operation], policy: Policy = Policy {}) -> List<TimeSlice> {
-  of_shift(shift, thresholds.of_shift(shift, policy), operations)
+  of_shift(shift, policy, thresholds.of_shift(shift, policy), operations)
 }
 
 test "a shift is sliced at each operation, each break and its scheduled end" {

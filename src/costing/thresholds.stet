@@ -7,8 +7,8 @@ import ./spans { Time }
 // The time before a shift's straight time and after it is overtime.
 pub type Stage = early | straight | late
 
-// Straight time runs from `start` to `end`, as far as the machinist is clocked in and paid. That
-// `end` stands for the shift's own. A shift with no double time has `double_from` at clocking out.
+// Straight time runs from `start` to `end`, as far as the machinist is paid. That `end` stands for
+// the shift's own. A shift with no double time has `double_from` at the end of its extent.
 pub data Thresholds { start: Time, end: Time, double_from: Time }
 
 pub fn Thresholds.stage_at(self, time: Time) -> Stage {
@@ -16,12 +16,12 @@ pub fn Thresholds.stage_at(self, time: Time) -> Stage {
 }
 
 // Returns the first moment at which that many seconds have been paid since `start`, or else the
-// time of clocking out.
-fn time_when_paid(seconds: Int, start: Time, shift: Shift) -> Time {
+// end of the shift's extent.
+fn time_when_paid(seconds: Int, start: Time, shift: Shift, policy: Policy) -> Time {
   claim succeeds == is_possible_shift(shift)
   claim if succeeds and seconds > 0 {
-    every time in shift.clocked.start..shift.clocked.end {
-      (result <= time) == (paid_between(start, time, shift) >= seconds)
+    every time in shift.extent(policy).start..shift.extent(policy).end {
+      (result <= time) == (paid_between(start, time, shift, policy) >= seconds)
     }
   }
 
@@ -29,20 +29,21 @@ fn time_when_paid(seconds: Int, start: Time, shift: Shift) -> Time {
   prove every later: Int {
     every sooner: Int {
       if sooner <= later {
-        paid_between(start, sooner, shift) <= paid_between(start, later, shift)
+        paid_between(start, sooner, shift, policy) <= paid_between(start, later, shift, policy)
       }
     }
   }
 
   var left = seconds
-  parts = periods.of_shift(shift)
+  parts = periods.of_shift(shift, policy)
   for index, period in parts {
-    spec reached = if index == 0 { shift.clocked.start } else { parts[index - 1].span.end }
+    spec reached = if index == 0 { shift.extent(policy).start } else { parts[index - 1].span.end }
 
-    invariant left == seconds - paid_between(start, reached, shift) and (seconds <= 0 or left > 0)
+    invariant left == seconds - paid_between(start, reached, shift, policy)
+      and (seconds <= 0 or left > 0)
 
     prove every time in period.span.start..=period.span.end {
-      paid_between(start, time, shift)
+      paid_between(start, time, shift, policy)
         == seconds
           - left
           + if period.duty is :unpaid_break {
@@ -51,7 +52,7 @@ fn time_when_paid(seconds: Int, start: Time, shift: Shift) -> Time {
             max(time - max(period.span.start, start), 0)
           }
     } by {
-      pay_rules.paid_in_period(start, time, period, shift)
+      pay_rules.paid_in_period(start, time, period, shift, policy)
     }
 
     from = max(period.span.start, start)
@@ -60,7 +61,7 @@ fn time_when_paid(seconds: Int, start: Time, shift: Shift) -> Time {
     left -= period.span.end - from
   }
 
-  shift.clocked.end
+  shift.extent(policy).end
 }
 
 // `earlier` is the straight time that the machinist already has in the shift's week.
@@ -70,16 +71,16 @@ pub fn of_shift(shift: Shift, policy: Policy, earlier: Int = 0) -> Thresholds {
   }
 
   double_from = if policy.double_time_after is some(hours) {
-    time_when_paid(seconds_in(hours), shift.clocked.start, shift)
+    time_when_paid(seconds_in(hours), shift.extent(policy).start, shift, policy)
   } else {
-    shift.clocked.end
+    shift.extent(policy).end
   }
 
-  start = max(shift.start(), shift.clocked.start)
+  start = max(shift.start(), shift.paid_span(policy).start)
   var end = min(shift.scheduled_end, double_from)
   if policy.workweek is some(workweek) {
     left = seconds_in(workweek.hours) - earlier
-    end = if left > 0 { min(end, time_when_paid(left, start, shift)) } else { start }
+    end = if left > 0 { min(end, time_when_paid(left, start, shift, policy)) } else { start }
   }
 
   Thresholds { start, end: max(end, start), double_from }
