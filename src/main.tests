@@ -724,3 +724,28 @@ test "the grace is a whole number of minutes from 0 to 30" with scenarios {
       == "0:00:00 8:00:00 8:00:00 0:00:00 288.00 0.00"
   })
 }
+
+test "the week's hours count the time that's paid" with scenarios {
+  with_tool(() => {
+    weekdays = days_like(punched("07:05", "15:00"), 5)
+    for (first, last) in [("06:56", "11:06"), ("07:04", "10:54")] {
+      saturday = anas_shift("07:00", "11:00", [clock_in(first), clock_out(last)])
+      run = run_sheet(weekdays + [saturday.replace("01-07", "01-09")], policy: [grace, workweek])
+      expect table_of(run, "Payroll") == ["Ana 2027-01-04 40:00:00 4:00:00 0:00:00"]
+      expect table_of(run, "Overtime") == ["Ana 2027-01-09 07:00 (shop) idle 4:00:00 4:00:00 72.00"]
+    }
+  })
+}
+
+test "a shift belongs to the week in which its pay begins" with scenarios {
+  with_tool(() => {
+    monday = anas_shift("2027-01-11 00:00", "2027-01-11 08:00", [`"clock_in": "2027-01-10 23:55"`])
+    run = run_sheet([monday], policy: [grace, workweek])
+    expect table_of(run, "Payroll") == ["Ana 2027-01-11 8:00:00 0:00:00 0:00:00"]
+    expect run.stdout.contains("\nNo overtime.\n")
+
+    sunday = anas_shift("2027-01-10 23:58", "2027-01-11 07:58", [`"clock_in": "2027-01-11 00:03"`])
+    expect table_of(run_sheet([sunday], policy: [grace, workweek]), "Payroll")
+      == ["Ana 2027-01-04 8:00:00 0:00:00 0:00:00"]
+  })
+}

@@ -133,7 +133,7 @@ pub proof fn weeks_are_in_order(workweek: Workweek, count: Int) {
 }
 
 pub spec fn regular_in_week(week: Span, shifts: [Shift], policy: Policy) -> Int {
-  shifts.sum(shift => if week.covers(shift.clocked.start) {
+  shifts.sum(shift => if week.covers(shift.paid_span(policy).start) {
     regular_seconds(shift, policy)
   } else {
     0
@@ -150,7 +150,7 @@ pub proof fn earlier_come_first(
   require policy.workweek == workweek, are_in_order(shifts.map(shift => shift.clocked))
   require 0 <= index < shifts.size,
     workweek.weeks.has(week),
-    week.covers(shifts[index].clocked.start)
+    week.covers(shifts[index].paid_span(policy).start)
   claim earlier_in_week(shifts[index], shifts, policy)
     == regular_in_week(week, shifts[..index], policy)
 

@@ -20,16 +20,16 @@ pub data PaidTime { straight_seconds: Int = 0, overtime_seconds: Int = 0, double
 // `thresholds` has one item for each shift, in the same order.
 internal data Payroll { thresholds: List<Thresholds> = [], weeks: Map<Span, PaidTime> = Map() }
 
-fn week_of(shift: Shift, workweek: Workweek) -> Span {
-  claim succeeds == any week in workweek.weeks { week.covers(shift.clocked.start) }
+fn week_of(shift: Shift, policy: Policy, workweek: Workweek) -> Span {
+  claim succeeds == any week in workweek.weeks { week.covers(shift.paid_span(policy).start) }
   claim if succeeds {
-    workweek.weeks.has(result) and result.covers(shift.clocked.start)
+    workweek.weeks.has(result) and result.covers(shift.paid_span(policy).start)
   }
 
-  clock_in = shift.clocked.start
-  index = workweek.weeks.partition_point(week => week.end <= clock_in)
-  if index == workweek.weeks.size or clock_in < workweek.weeks[index].start {
-    fail Problem.shift_outside_weeks(shift.machinist, clock_in)
+  start = shift.paid_span(policy).start
+  index = workweek.weeks.partition_point(week => week.end <= start)
+  if index == workweek.weeks.size or start < workweek.weeks[index].start {
+    fail Problem.shift_outside_weeks(shift.machinist, start)
   }
 
   workweek.weeks[index]
@@ -115,7 +115,7 @@ internal fn of_workdays(workdays: [Workday], policy: Policy) -> Payroll {
     invariant every span: Span {
       payroll.weeks.has(span)
         == (workweek.weeks.has(span)
-          and any shift in shifts[..index] { span.covers(shift.clocked.start) })
+          and any shift in shifts[..index] { span.covers(shift.paid_span(policy).start) })
     }
 
     invariant every span in workweek.weeks {
@@ -129,7 +129,7 @@ internal fn of_workdays(workdays: [Workday], policy: Policy) -> Payroll {
       )
     }
 
-    own = week_of(day.shift, workweek)
+    own = week_of(day.shift, policy, workweek)
     proof pay_rules.earlier_come_first(index, own, shifts, policy, workweek)
     edit week = payroll.weeks.get_or_insert(own, PaidTime {})
     limits = thresholds.of_shift(day.shift, policy, week.straight_seconds)

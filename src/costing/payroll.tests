@@ -68,3 +68,17 @@ test "a shift in a week that the caller left out is refused" {
 test "with no workweek, an account has no weeks" {
   expect anas_weeks(shop([day_shift()], [])).is_empty()
 }
+
+test "the caller lists the week in which pay begins, and needn't list that of the punch" {
+  var sheet = with_weeks_of(40, [Shift { ..shift_from(-5, 800), scheduled_start: 0 }])
+  sheet.policy.grace_minutes = 7
+  expect anas_weeks(sheet) == [(first_week, 8.0, 0.0, 0.0)]
+
+  sheet.shifts = [Shift { ..shift_from(0, 800), scheduled_start: at(-5) }]
+  expect costs.of_sheet(sheet) fails Problem.shift_outside_weeks("Ana", at(-5))
+}
+
+test "a week's hours that are reached as an unpaid break starts end the shift then" {
+  sheet = with_weeks_of(5, [day_shift(breaks: [lunch(1200, 1230)])])
+  expect costs.of_sheet(sheet).accounts[0].overtime[0].after == at(1200)
+}
