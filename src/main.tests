@@ -749,3 +749,29 @@ test "a shift belongs to the week in which its pay begins" with scenarios {
       == ["Ana 2027-01-04 8:00:00 0:00:00 0:00:00"]
   })
 }
+
+test "the grace never pays for two shifts at once" with scenarios {
+  with_tool(() => {
+    first = punched("07:00", "14:55")
+    for second in [
+      anas_shift("14:58", "18:00"),
+      anas_shift("14:58", "18:00", [clock_in("15:02")]),
+    ] {
+      expect run_sheet([second, first]).exit_code == 0
+      expect run_sheet([second, first], policy: [grace])
+        == refusal("Ana has two shifts at 2027-01-07 14:58")
+    }
+  })
+}
+
+test "minutes that one shift drops may be added to the next, but not clocked in both"
+    with scenarios {
+  with_tool(() => {
+    first = punched("07:00", "15:04")
+    second = anas_shift("15:00", "18:00", [clock_in("15:05")])
+    run = run_sheet([first, second], [frame("14:00", "16:00")], policy: [grace])
+    expect row(run, "Ana") == "1:55:00 9:05:00 11:00:00 0:00:00 396.00 0.00"
+    expect run_sheet([first, anas_shift("15:00", "18:00")], policy: [grace])
+      == refusal("Ana has two shifts at 2027-01-07 15:00")
+  })
+}

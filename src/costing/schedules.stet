@@ -45,8 +45,9 @@ spec fn can_be_done_in(setup: Span, shift: Shift) -> Bool {
   setup.is_within(shift.clocked) and not setup.is_covered_by(shift.breaks.map(rest => rest.span))
 }
 
-spec fn can_be_worked(shifts: [Shift], operations: [Operation]) -> Bool {
+spec fn can_be_worked(shifts: [Shift], operations: [Operation], policy: Policy) -> Bool {
   are_apart(shifts.map(shift => shift.clocked))
+    and are_apart(shifts.map(shift => shift.paid_span(policy)))
     and are_apart(setup_spans(operations))
     and (every setup in setup_spans(operations) {
       any shift in shifts { can_be_done_in(setup, shift) }
@@ -61,7 +62,11 @@ pub spec fn can_be_scheduled(sheet: Sheet) -> Bool {
   has_known_names(sheet)
     and are_booked_apart(sheet.operations)
     and every machinist in sheet.machinists {
-      can_be_worked(sheet.shifts_of(machinist.name), sheet.operations_of(machinist.name))
+      can_be_worked(
+        sheet.shifts_of(machinist.name),
+        sheet.operations_of(machinist.name),
+        sheet.policy,
+      )
     }
 }
 
@@ -161,11 +166,15 @@ fn of_machinist(
   }
 
   claim if succeeds { result.is_made_of(old shifts, old operations) }
-  claim succeeds == can_be_worked(old shifts, old operations)
+  claim succeeds == can_be_worked(old shifts, old operations, policy)
 
   shifts.sort_by(shift => shift.clocked.start)
   clocked = shifts.map(shift => shift.clocked)
   if first_overlap(clocked) is some(at) { fail Problem.shifts_overlap(machinist.name, at) }
+
+  // The grace can stretch a shift into another, though their punches are apart.
+  paid = shifts.map(shift => shift.paid_span(policy))
+  if first_overlap(paid) is some(at) { fail Problem.shifts_overlap(machinist.name, at) }
 
   setups = operations.filter(operation => operation.attention is :setup)
   check_setups(machinist.name, setups.map(setup => setup.span), shifts)
@@ -226,7 +235,7 @@ pub fn of_sheet(sheet: Sheet) -> List<Schedule> {
         and schedules[i].workdays.sum(day => day.shift.paid_seconds(sheet.policy))
           == sheet.paid_seconds(done.name)
         and schedules[i].is_made_of(sheet.shifts_of(done.name), sheet.operations_of(done.name))
-        and can_be_worked(sheet.shifts_of(done.name), sheet.operations_of(done.name))
+        and can_be_worked(sheet.shifts_of(done.name), sheet.operations_of(done.name), sheet.policy)
     }
 
     name = machinist.name
