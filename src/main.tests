@@ -775,3 +775,22 @@ test "minutes that one shift drops may be added to the next, but not clocked in 
       == refusal("Ana has two shifts at 2027-01-07 15:00")
   })
 }
+
+test "a rush job is in the way of late work that starts before the punch" with scenarios {
+  with_tool(() => {
+    held = spool("07:00", "14:00", `"unattended"`)
+    policy = [grace, workweek.replace("40", "7")]
+    for (last, next, line) in [
+      ("15:05", "15:02", "Spool pushed others 0:00:00 0:30:00 9.00"),
+      ("14:55", "14:58", "Frame own work 0:30:00 0:30:00 9.00"),
+    ] {
+      day = [
+        held,
+        frame("14:00", "14:30"),
+        operation("Frame", "Lathe", next, "18:00", `"unattended"`),
+      ]
+      run = run_sheet([punched("07:00", last)], day, policy: policy)
+      expect table_of(run, "Overtime").has("Ana 2027-01-07 14:00 {line}")
+    }
+  })
+}

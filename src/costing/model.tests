@@ -1,6 +1,6 @@
 // Compares the library with a slow model on generated sheets. The model walks through time a tick
 // at a time, and shares none of the library's logic.
-import ./accounts { OvertimeCharge }
+import ./accounts { Labor, OvertimeCharge }
 import ./costs { Cost, Report }
 import ./payroll { PaidTime }
 import ./problems { Problem }
@@ -71,6 +71,26 @@ fn is_on_duty(shift: Shift, time: Int) -> Bool {
   covers(shift.clocked, time) and not shift.breaks.any(rest => covers(rest.span, time))
 }
 
+fn time_paid(shift: Shift, grace_minutes: Int, unit: Int) -> Span {
+  (start, end) = (shift.scheduled_start else shift.clocked.start, shift.scheduled_end)
+  var was_there = false
+  for time in Int(start)..Int(end) by unit { was_there = was_there or covers(shift.clocked, time) }
+
+  grace = if was_there { grace_minutes * 60 } else { 0 }
+  (clock_in, clock_out) = (shift.clocked.start, shift.clocked.end)
+  Span {
+    start: if start - grace <= clock_in <= start + grace { start } else { clock_in },
+    end: if end - grace <= clock_out <= end + grace { end } else { clock_out },
+  }
+}
+
+fn is_paid_twice(who: Str, time: Int, sheet: Sheet, unit: Int) -> Bool {
+  sheet.shifts.count(
+    shift => shift.machinist == who
+      and covers(time_paid(shift, sheet.policy.grace_minutes, unit), time)
+  ) > 1
+}
+
 fn is_possible(sheet: Sheet, unit: Int) -> Bool {
   times = List.filled_by(ticks, i => i * unit)
   for time in times {
@@ -80,6 +100,7 @@ fn is_possible(sheet: Sheet, unit: Int) -> Bool {
     if Set.of(present.map(shift => shift.machinist)).size < present.size { return false }
     if Set.of(running.map(operation => operation.machine)).size < running.size { return false }
     if Set.of(setups.map(setup => setup.machinist)).size < setups.size { return false }
+    if Person.all.any(person => is_paid_twice(person.text, time, sheet, unit)) { return false }
     for shift in sheet.shifts {
       allowed = if covers(shift.clocked, time) { 1 } else { 0 }
       if shift.breaks.count(rest => covers(rest.span, time)) > allowed { return false }
@@ -104,6 +125,7 @@ fn is_possible(sheet: Sheet, unit: Int) -> Bool {
 fn has_fault(sheet: Sheet, problem: Problem, unit: Int) -> Bool {
   match problem {
     :shifts_overlap(who, at) => shifts_by(who, sheet).count(shift => covers(shift.clocked, at)) > 1
+      or is_paid_twice(who, at, sheet, unit)
     :breaks_overlap(who, at) =>
       shifts_by(who, sheet).any(shift => shift.breaks.count(rest => covers(rest.span, at)) > 1)
     :break_outside_shift(who, at) => shifts_by(who, sheet).any(
@@ -218,6 +240,23 @@ test "any two shifts and a cut are costed, or refused for a fault that they have
   }
 }
 
+test "with a grace, any two shifts are costed, or refused for a fault that they have" {
+  choices = every_span_until(4).map(span => span_of(span.start, span.seconds(), 60))
+  shifts = choices.flat_map(
+    clocked => choices.filter(due => clocked.start <= due.end).map(due => Shift {
+      machinist: "Ana",
+      clocked,
+      scheduled_start: due.start,
+      scheduled_end: due.end,
+    })
+  )
+  (first, policy) = (each(shifts), Policy { grace_minutes: each(1, 2) })
+  for second in shifts {
+    sheet = Sheet { ..shop([first, second], []), policy }
+    if is_possible(sheet, 60) { _ = costs.of_sheet(sheet) } else { expect_true_refusal(sheet, 60) }
+  }
+}
+
 // Seconds for each job. Spool is the only rush job, and `crowding` is its labor in each tick that
 // left no attention to spare, by the tick's time.
 data Tally {
@@ -228,9 +267,9 @@ data Tally {
   crowding: Map<Int, Int> = Map(),
 }
 
-fn tally_of(shift: Shift, operations: [Operation]) -> Tally {
+fn tally_of(shift: Shift, operations: [Operation], unit: Int = tick) -> Tally {
   var tally = Tally {}
-  for time in 0..ticks * tick by tick {
+  for time in 0..ticks * unit by unit {
     if not is_on_duty(shift, time) { continue }
 
     running = operations.filter(
@@ -242,7 +281,7 @@ fn tally_of(shift: Shift, operations: [Operation]) -> Tally {
       if operation.attention is :setup { calls.push((operation.job, 100)) }
       if operation.attention is :tending(percent) and not has_setup {
         calls.push((operation.job, percent))
-        tally.watched.get_or_insert(operation.job, 0) += tick
+        tally.watched.get_or_insert(operation.job, 0) += unit
       }
     }
 
@@ -250,11 +289,11 @@ fn tally_of(shift: Shift, operations: [Operation]) -> Tally {
     is_early = shift.scheduled_start is some(start) and time < start
     is_late = time >= shift.scheduled_end
     for (job, percent) in calls {
-      tally.labor.get_or_insert(job, 0) += tick * percent / max(needed, 100)
-      if is_early { tally.early.get_or_insert(job, 0) += tick * percent / needed }
-      if is_late { tally.late.get_or_insert(job, 0) += tick * percent / needed }
+      tally.labor.get_or_insert(job, 0) += unit * percent / max(needed, 100)
+      if is_early { tally.early.get_or_insert(job, 0) += unit * percent / needed }
+      if is_late { tally.late.get_or_insert(job, 0) += unit * percent / needed }
       if job == "Spool" and needed >= 100 {
-        tally.crowding.get_or_insert(time, 0) += tick * percent / needed
+        tally.crowding.get_or_insert(time, 0) += unit * percent / needed
       }
     }
   }
@@ -282,7 +321,7 @@ test "each job's time matches the model" (cards: [Card; 4], tickets: [Ticket; 16
 fn is_late_job(job: Str, tally: Tally) -> Bool { job != "Spool" and tally.late.has(job) }
 
 // How far Spool had put the shift behind when it ended.
-fn delay_of(shift: Shift, operations: [Operation], tally: Tally) -> Int {
+fn delay_of(shift: Shift, operations: [Operation], tally: Tally, unit: Int = tick) -> Int {
   own = operations.filter(operation => operation.machinist == shift.machinist)
   in_the_way = own.filter(
     operation => own.any(
@@ -293,7 +332,7 @@ fn delay_of(shift: Shift, operations: [Operation], tally: Tally) -> Int {
   )
 
   var delay = 0
-  for time in Int(shift.scheduled_start else 0)..Int(shift.scheduled_end) by tick {
+  for time in Int(shift.scheduled_start else 0)..Int(shift.scheduled_end) by unit {
     if not is_on_duty(shift, time) { continue }
 
     running = own.filter(operation => covers(operation.span, time))
@@ -303,9 +342,9 @@ fn delay_of(shift: Shift, operations: [Operation], tally: Tally) -> Int {
         and not in_the_way.has(operation)
     )
     if running.any(operation => operation.job == "Spool" and in_the_way.has(operation)) {
-      delay += tick
+      delay += unit
     } else if is_free {
-      delay = max(delay - tick, 0)
+      delay = max(delay - unit, 0)
     } else {
       delay += tally.crowding.get(time) else 0
     }
@@ -525,38 +564,40 @@ test "the premium is paid on every paid second after a shift's end" (
 // before the start or after the end.
 data Day { clock_in: u8, start: u8, end: u8, clock_out: u8, rest: (u8, Bool)? }
 
-fn Day.shift(self, first_tick: Int) -> Shift {
+fn Day.shift(self, first_tick: Int, unit: Int) -> Shift {
   (clock_in, start) = (Int(@clock_in) % 3, Int(@start) % 4)
   longest = 8 - clock_in
   length = longest - if @clock_out % 2 == 0 { 0 } else { Int(@clock_out) / 2 % longest }
   var shift = Shift {
     machinist: "Ana",
-    clocked: span_of(first_tick + clock_in, length, tick),
-    scheduled_start: (first_tick + start) * tick,
-    scheduled_end: (first_tick + max(clock_in, start) + (Int(@end) + 3) % 6) * tick,
+    clocked: span_of(first_tick + clock_in, length, unit),
+    scheduled_start: (first_tick + start) * unit,
+    scheduled_end: (first_tick + max(clock_in, start) + (Int(@end) + 3) % 6) * unit,
   }
 
   if @rest is some((offset, is_paid)) {
-    span = span_of(first_tick + clock_in + Int(offset) % length, 1, tick)
+    span = span_of(first_tick + clock_in + Int(offset) % length, 1, unit)
     shift.breaks.push(Break { span, is_paid })
   }
 
   shift
 }
 
-// The limits count ticks. The second week begins at `new_week`, which may be within a shift.
-data Rules { week: Int?, double_after: Int?, new_week: Int }
+// The limits count ticks, of `unit` seconds each. The second week begins at `new_week`, which may
+// be within a shift.
+data Rules { week: Int?, double_after: Int?, new_week: Int, grace_minutes: Int, unit: Int }
 
-fn hours_of(count: Int) -> Hours { Hours.units(count * tick / 36) }
+fn Rules.hours_of(self, count: Int) -> Hours { Hours.units(count * @unit / 36) }
 
 fn Rules.weeks(self) -> List<Span> {
-  [span_of(@new_week - ticks, ticks, tick), span_of(@new_week, ticks, tick)]
+  [span_of(@new_week - ticks, ticks, @unit), span_of(@new_week, ticks, @unit)]
 }
 
 fn Rules.policy(self) -> Policy {
   Policy {
-    workweek: @week.map(count => Workweek { hours: hours_of(count), weeks: @weeks() }),
-    double_time_after: @double_after.map(count => hours_of(count)),
+    workweek: @week.map(count => Workweek { hours: @hours_of(count), weeks: @weeks() }),
+    double_time_after: @double_after.map(count => @hours_of(count)),
+    grace_minutes: @grace_minutes,
   }
 }
 
@@ -565,11 +606,12 @@ data Premiums { early: List<Int> = [], late: List<Int> = [], double: List<Int> =
 
 // Walks through a shift as payroll would, and adds its ticks to those of its week.
 fn walk(shift: Shift, rules: Rules, edit week: PaidTime) -> Premiums {
-  start = max(shift.scheduled_start else 0, shift.clocked.start)
+  (unit, pay) = (rules.unit, time_paid(shift, rules.grace_minutes, rules.unit))
+  start = max(shift.scheduled_start else 0, pay.start)
   var found = Premiums { end: shift.scheduled_end }, paid = 0
-  for time in Int(shift.clocked.start)..Int(shift.clocked.end) by tick {
+  for time in Int(pay.start)..Int(pay.end) by unit {
     is_double = rules.double_after is some(count) and paid >= count
-    is_full = rules.week is some(count) and week.straight_seconds >= count * tick
+    is_full = rules.week is some(count) and week.straight_seconds >= count * unit
     if is_double or is_full { found.end = min(found.end, max(time, start)) }
     if shift.breaks.any(rest => covers(rest.span, time) and not rest.is_paid) { continue }
 
@@ -577,11 +619,11 @@ fn walk(shift: Shift, rules: Rules, edit week: PaidTime) -> Premiums {
     if time < start { found.early.push(time) } else if time >= found.end { found.late.push(time) }
     if is_double {
       found.double.push(time)
-      week.double_seconds += tick
+      week.double_seconds += unit
     } else if start <= time < found.end {
-      week.straight_seconds += tick
+      week.straight_seconds += unit
     } else {
-      week.overtime_seconds += tick
+      week.overtime_seconds += unit
     }
   }
 
@@ -617,16 +659,26 @@ fn expect_lines(
   expect line_for("Spool", lines) == (rush, rush + pushed, (double.get("Spool") else 0) + given_up)
 }
 
+// Labor needs the machinist to be both clocked in and paid.
+fn as_worked(shift: Shift, pay: Span) -> Shift {
+  (start, end) = (max(shift.clocked.start, pay.start), min(shift.clocked.end, pay.end))
+  Shift { ..shift, clocked: Span { start, end } }
+}
+
 fn expect_premiums(
   lines: [OvertimeCharge],
   shift: Shift,
   operations: [Operation],
   found: Premiums,
+  pay: Span,
+  unit: Int,
 ) {
   ended = Shift { ..shift, scheduled_end: found.end }
-  tally = tally_of(ended, operations)
-  double = if found.double.first() is some(start) {
-    tally_of(Shift { ..ended, clocked: Span { ..shift.clocked, start } }, operations)
+  worked = as_worked(ended, pay)
+  tally = tally_of(worked, operations, unit)
+  double = if found.double.first() is some(start) and start < worked.clocked.end {
+    clocked = Span { ..worked.clocked, start: max(start, worked.clocked.start) }
+    tally_of(Shift { ..ended, clocked }, operations, unit)
   } else {
     Tally {}
   }
@@ -636,57 +688,95 @@ fn expect_premiums(
   expect early.all(line => line.after == shift.clocked.start)
   expect late.all(line => line.after == found.end)
   expect_lines(early, tally.early, double.early, delay: 0)
-  expect_lines(late, tally.late, double.late, delay_of(ended, operations, tally))
+  expect_lines(late, tally.late, double.late, delay_of(ended, operations, tally, unit))
 
   // The shop pays for the rest.
   for (own, times) in [(early, found.early), (late, found.late)] {
-    expect own.sum(line => line.charged_seconds) == times.size * tick
+    expect own.sum(line => line.charged_seconds) == times.size * unit
     expect own.sum(line => line.double_seconds)
-      == times.count(time => found.double.has(time)) * tick
+      == times.count(time => found.double.has(time)) * unit
   }
 
   // Ana's premium is half a cent a second, and a cent for double time.
   expect 2 * lines.sum(line => line.premium.units)
-    == (found.early.size + found.late.size + found.double.size) * tick
+    == (found.early.size + found.late.size + found.double.size) * unit
   for line in lines {
     expect (2 * line.premium.units - line.charged_seconds - line.double_seconds).abs() <= 1
   }
 }
 
-test "early hours, weeks and double time match the model" (
-  days: [Day; 3],
-  tickets: [Ticket; 24],
-  week: u8,
-  double_after: u8,
-  new_week: u8,
+fn expect_model_pay(
+  days: [Day],
+  tickets: [Ticket],
+  limits: (u8, u8, u8),
+  grace_minutes: Int,
+  unit: Int,
 ) {
-  var sheet = shop(List.filled_by(days.size, i => days[i].shift(8 * i)), [])
+  var sheet = shop(List.filled_by(days.size, i => days[i].shift(8 * i, unit)), [])
   for index, ticket in tickets {
-    span = span_of((index + Int(ticket.start)) % (ticks - 2), 1 + Int(ticket.length) % 3, tick)
-    operation = Operation { ..ticket.operation(tick), machinist: "Ana", span }
-    extend_if_possible(edit sheet, shop(sheet.shifts, sheet.operations + [operation]), tick)
+    span = span_of((index + Int(ticket.start)) % (ticks - 2), 1 + Int(ticket.length) % 3, unit)
+    operation = Operation { ..ticket.operation(unit), machinist: "Ana", span }
+    extend_if_possible(edit sheet, shop(sheet.shifts, sheet.operations + [operation]), unit)
   }
 
+  (week, double_after, new_week) = limits
   rules = Rules {
     week: each(none, 1 + Int(week) % 10),
     double_after: each(none, 1 + Int(double_after) % 7),
     new_week: ticks - Int(new_week) % ticks,
+    grace_minutes,
+    unit,
   }
 
   sheet.policy = rules.policy()
   ana = costs.of_sheet(sheet).accounts[0]
   var weeks = Map<Span, PaidTime>(), rest = ana.overtime[..]
   for shift in sheet.shifts {
-    span =
-      rules.weeks().first_where(own => covers(own, shift.clocked.start)) else panic("it has a week")
+    pay = time_paid(shift, grace_minutes, unit)
+    span = rules.weeks().first_where(own => covers(own, pay.start)) else panic("it has a week")
     edit paid = weeks.get_or_insert(span, PaidTime {})
     found = walk(shift, rules, edit paid)
-    lines = ana.overtime.filter(line => covers(shift.clocked, line.after))
-    expect_premiums(lines, shift, sheet.operations, found)
+    lines = ana.overtime.filter(line => covers(pay, line.after))
+    expect_premiums(lines, shift, sheet.operations, found, pay, unit)
     expect rest.first_items(lines.size) == lines
     rest = rest[lines.size..]
   }
 
   expect rest.is_empty()
+  expect ana.paid_seconds
+    == weeks.values().sum(row => row.straight_seconds + row.overtime_seconds + row.double_seconds)
+  tallies = sheet.shifts.map(
+    shift => tally_of(
+      as_worked(shift, time_paid(shift, grace_minutes, unit)),
+      sheet.operations,
+      unit,
+    )
+  )
+  for job in Part.all.map(part => part.text) {
+    labor = ana.jobs.get(job) else Labor {}
+    expect labor.setup_seconds + labor.tending_seconds
+      == tallies.sum(tally => tally.labor.get(job) else 0)
+    expect labor.watched_seconds == tallies.sum(tally => tally.watched.get(job) else 0)
+  }
+
   expect ana.weeks.entry_list() == if rules.week is none { [] } else { weeks.entry_list() }
+}
+
+test "early hours, weeks and double time match the model" (
+  days: [Day; 3],
+  tickets: [Ticket; 24],
+  limits: (u8, u8, u8),
+) {
+  expect_model_pay(days, tickets, limits, grace_minutes: 0, unit: tick)
+}
+
+// The usual tick is longer than any grace. One of six minutes divides evenly if nothing needs less
+// than half a person.
+test "the grace matches the model" (days: [Day; 3], tickets: [Ticket; 24], limits: (u8, u8, u8)) {
+  halves = tickets.map(ticket => Ticket {
+    ..ticket,
+    need: if ticket.need is :quarter { :half } else { ticket.need },
+  })
+
+  expect_model_pay(days, halves, limits, grace_minutes: each(6, 17, 30), unit: 360)
 }
