@@ -13,7 +13,7 @@ import ./problems { Problem }
 import ./promises
 import ./schedules { Schedule, can_be_scheduled }
 import ./sheets { Job, Machine, Money, Operation, Sheet, Shift }
-import ./spans { Span }
+import ./spans { Span, are_apart }
 
 // `machine_seconds` includes setups. `unattended_seconds` is the part of it that was spent cutting
 // with nobody tending, whether that was planned or the machinist was away or setting up.
@@ -337,6 +337,13 @@ pub fn of_sheet(sheet: Sheet) -> Report fails Problem {
   claim if succeeds {
     every operation in sheet.operations {
       if operation.attention is :tending(_) { promises.has_its_machinist(operation, sheet) }
+    }
+  }
+
+  // Nobody is paid for two shifts at once.
+  claim if succeeds {
+    every machinist in sheet.machinists {
+      are_apart(sheet.shifts_of(machinist.name).map(shift => shift.paid_span(sheet.policy)))
     }
   }
 

@@ -43,14 +43,58 @@ pub spec fn is_possible_shift(shift: Shift) -> Bool {
     and every rest in shift.breaks { rest.span.is_within(shift.clocked) }
 }
 
+spec fn Period.is_part_of(self, whole: Span, duty: Duty, paid: Span) -> Bool {
+  @span.is_within(whole)
+    and (@span.end == whole.end or paid.has_edge(@span.end))
+    and if @span.is_within(paid) {
+      @duty == duty
+    } else {
+      @duty is :unpaid_break and not @span.overlaps(paid)
+    }
+}
+
 // Adds time on the clock, of which any that's outside `paid` is dropped.
 fn add_clocked(edit periods: List<Period>, span: Span, duty: Duty, paid: Span) {
+  claim periods.sum(period => period.paid_seconds())
+    == (old periods).sum(period => period.paid_seconds())
+      + if duty is :unpaid_break { 0 } else { span.seconds_shared_with(paid) }
+  claim every start: Int {
+    if fill((old periods).map(period => period.span), start, span.start) {
+      fill(periods.map(period => period.span), start, span.end)
+    }
+  }
+
+  claim every period in periods {
+    (old periods).has(period) or period.is_part_of(span, duty, paid)
+  }
+
   if paid.contains(span) {
     periods.push(Period { span, duty })
     return
   }
 
-  for piece in span.cut_at([paid.start, paid.end]) {
+  pieces = span.cut_at([paid.start, paid.end])
+  for index, piece in pieces {
+    spec reached = if index == 0 { span.start } else { pieces[index - 1].end }
+
+    invariant periods.sum(period => period.paid_seconds())
+      == (old periods).sum(period => period.paid_seconds())
+        + if duty is :unpaid_break {
+          0
+        } else {
+          max(min(reached, paid.end) - max(span.start, paid.start), 0)
+        }
+
+    invariant every start: Int {
+      if fill((old periods).map(period => period.span), start, span.start) {
+        fill(periods.map(period => period.span), start, reached)
+      }
+    }
+
+    invariant every period in periods {
+      (old periods).has(period) or period.is_part_of(span, duty, paid)
+    }
+
     periods.push(Period {
       span: piece,
       duty: if paid.contains(piece) { duty } else { :unpaid_break },

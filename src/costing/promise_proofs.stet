@@ -2,8 +2,8 @@
 part of promises
 
 import ./account_rules {
-  Day, History, follows_rules, has_no_extra_tending, operations_in, seconds_of, seconds_tended,
-  work_due, work_due_in,
+  Day, History, follows_rules, has_no_extra_tending, seconds_of, seconds_tended, work_due,
+  work_due_in,
 }
 import ./attention { all_calls, call_of }
 import ./overtime { Overtime }
@@ -14,7 +14,7 @@ import ./periods { is_possible_shift }
 import ./shares { Rounding }
 import ./sheets { Machinist, Policy, setup_spans }
 import ./slices { TimeSlice, are_slices_of, overlapping }
-import ./spans { are_apart, fill }
+import ./spans { Span, are_apart, fill }
 import ./thresholds { Stage }
 
 spec fn Activity.seconds_in_slice(self, slice: TimeSlice) -> Int {
@@ -126,19 +126,43 @@ proof fn count_by_days(activity: Activity, history: History, who: Text, sheet: S
   }
 }
 
+proof fn fewer_setups_nearby(operations: [Operation], span: Span, time: Int) {
+  claim setup_spans(overlapping(operations, span)).count(setup => setup.covers(time))
+    <= setup_spans(operations).count(setup => setup.covers(time))
+
+  if operations.size > 0 {
+    fewer_setups_nearby(operations[..operations.size - 1], span, time)
+  }
+}
+
+proof fn setups_cover_the_start(operations: [Operation], span: Span) {
+  require every operation in overlapping(operations, span) { operation.span.covers(span.start) }
+  claim overlapping(operations, span).count(operation => operation.attention is :setup)
+    <= setup_spans(operations).count(setup => setup.covers(span.start))
+
+  if operations.size > 0 {
+    setups_cover_the_start(operations[..operations.size - 1], span)
+  }
+}
+
 proof fn one_setup_at_a_time(slice: TimeSlice, day: Day, operations: [Operation]) {
-  require slice.is_true_to(day.thresholds, operations), are_apart(setup_spans(operations))
+  spec nearby = overlapping(operations, day.shift.clocked)
+
+  require slice.is_true_to(day.thresholds, nearby), are_apart(setup_spans(operations))
+
   claim slice.operations.count(operation => operation.attention is :setup) <= 1
 
   span = slice.period.span
   permutation_filter(
     slice.operations,
-    overlapping(operations, span),
+    overlapping(nearby, span),
     operation => operation.attention is :setup,
   )
-  prove every operation in overlapping(operations, span) { operation.span.covers(span.start) }
+  prove every operation in overlapping(nearby, span) { operation.span.covers(span.start) }
 
   prove setup_spans(operations).count(setup => setup.covers(span.start)) <= 1
+  fewer_setups_nearby(operations, day.shift.clocked, span.start)
+  setups_cover_the_start(nearby, span)
 }
 
 proof fn setup_takes_the_slice(job: Text, slice: TimeSlice, rounding: Rounding) {
@@ -159,7 +183,13 @@ proof fn setups_take_their_slices(
   operations: [Operation],
   rounding: Rounding,
 ) {
-  require are_slices_of(day.slices, day.shift, policy, day.thresholds, operations),
+  require are_slices_of(
+    day.slices,
+    day.shift,
+    policy,
+    day.thresholds,
+    overlapping(operations, day.shift.clocked),
+  ),
     are_apart(setup_spans(operations))
   claim work_due_in(day.slices, :setup, job, rounding)
     == day.slices.sum(slice => Activity.setting_up(job).seconds_in_slice(slice))
@@ -292,7 +322,7 @@ proof fn setups_are_whole(job: Text, history: History, account: Account, sheet: 
         == day.slices.sum(slice => Activity.setting_up(job).seconds_in_slice(slice))
     }
   } by {
-    setups_take_their_slices(job, day, sheet.policy, operations_in(day.shift, sheet), rounding)
+    setups_take_their_slices(job, day, sheet.policy, sheet.operations_of(who), rounding)
   }
 
   prove every rounding: Rounding {

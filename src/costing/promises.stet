@@ -4,7 +4,7 @@ part promise_proofs
 
 import ./accounts { Account, OvertimeCharge }
 import ./pay_rules { Pay, is_paid_at, pay_at }
-import ./sheets { Operation, Sheet, Shift }
+import ./sheets { Operation, Policy, Sheet, Shift }
 
 pub spec type Activity =
   | setting_up(Text)
@@ -119,5 +119,17 @@ pub spec fn has_its_machinist(operation: Operation, sheet: Sheet) -> Bool {
   any shift in sheet.shifts {
     shift.machinist == operation.machinist
       and any time: Int { operation.span.covers(time) and shift.clocked.covers(time) }
+  }
+}
+
+// Where the grace covers both of a shift's punches, it's paid from its start to its end exactly,
+// less the unpaid breaks in that time.
+pub proof fn on_time_is_paid_as_scheduled(shift: Shift, policy: Policy) {
+  require shift.has_grace_for(shift.clocked.start, shift.start(), policy)
+  require shift.has_grace_for(shift.clocked.end, shift.scheduled_end, policy)
+  claim every time: Int {
+    (shift.extent(policy).covers(time) and is_paid_at(time, shift, policy))
+      == (shift.start() <= time < shift.scheduled_end
+        and every rest in shift.breaks { rest.is_paid or not rest.span.covers(time) })
   }
 }

@@ -2,7 +2,7 @@
 import ./problems { Kind, Problem }
 import ./sheets { Machinist, Operation, Policy, Sheet, Shift, setup_spans, tended_spans }
 import ./slices { are_sorted_by_start, operations_during, overlapping }
-import ./spans { Span, are_apart, are_in_order, first_overlap }
+import ./spans { Span, apart_in_any_order, are_apart, are_in_order, first_overlap }
 
 // A shift, and its machinist's operations that overlap it.
 pub type Workday { pub readonly shift: Shift, pub readonly operations: List<Operation> }
@@ -174,6 +174,8 @@ fn of_machinist(
 
   // The grace can stretch a shift into another, though their punches are apart.
   paid = shifts.map(shift => shift.paid_span(policy))
+  proof permutation_map(shifts, old shifts, shift => shift.paid_span(policy))
+  proof apart_in_any_order(paid, (old shifts).map(shift => shift.paid_span(policy)))
   if first_overlap(paid) is some(at) { fail Problem.shifts_overlap(machinist.name, at) }
 
   setups = operations.filter(operation => operation.attention is :setup)

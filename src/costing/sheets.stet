@@ -64,8 +64,35 @@ fn Policy.time_counted(self, punch: Time, scheduled: Time) -> Time {
   if (punch - scheduled).abs() <= @grace_minutes * 60 { scheduled } else { punch }
 }
 
+// The punch is near enough, and the machinist was clocked in for some scheduled second.
+pub spec fn Shift.has_grace_for(self, punch: Int, scheduled: Int, policy: Policy) -> Bool {
+  -60 * policy.grace_minutes <= punch - scheduled <= 60 * policy.grace_minutes
+    and @start() < @scheduled_end
+    and @start() < @clocked.end
+    and @clocked.start < @scheduled_end
+}
+
 // When the shift's pay begins and ends, with its breaks left in.
 pub fn Shift.paid_span(self, policy: Policy) -> Span {
+  claim result.start
+    == if @has_grace_for(@clocked.start, @start(), policy) { @start() } else { @clocked.start }
+  claim result.end
+    == if @has_grace_for(@clocked.end, @scheduled_end, policy) {
+      @scheduled_end
+    } else {
+      @clocked.end
+    }
+
+  // With no grace, pay goes by the punches.
+  claim if policy.grace_minutes == 0 { result == @clocked }
+
+  // Nobody loses a scheduled second that they were there for, or gains one that wasn't scheduled.
+  claim every time: Int {
+    if result.covers(time) != @clocked.covers(time) {
+      result.covers(time) == (@start() <= time < @scheduled_end)
+    }
+  }
+
   if min(@clocked.end, @scheduled_end) <= max(@clocked.start, @start()) { return @clocked }
 
   Span {

@@ -216,8 +216,16 @@ pub fn of_shift(
 
   parts = periods.of_shift(shift, policy)
   active = operations_during(parts.map(period => period.span), operations)
+  prove every during in active { are_sorted_by_start(during) }
   var slices = List<TimeSlice>()
   for index, period in parts {
+    spec reached = if index == 0 { shift.extent(policy).start } else { parts[index - 1].span.end }
+
+    invariant fill(slices.map(slice => slice.period.span), shift.extent(policy).start, reached)
+    invariant slices.sum(slice => slice.period.paid_seconds())
+      == parts[..index].sum(done => done.paid_seconds())
+    invariant every slice in slices { slice.is_cut_from(shift, policy, thresholds, operations) }
+
     more = of_period(period, thresholds, active[index])
     proof fill_joins(
       slices.map(slice => slice.period.span),
