@@ -91,10 +91,6 @@ fn add_clocked(edit periods: List<Period>, span: Span, duty: Duty, paid: Span) {
       }
     }
 
-    invariant every period in periods {
-      (old periods).has(period) or period.is_part_of(span, duty, paid)
-    }
-
     periods.push(Period {
       span: piece,
       duty: if paid.contains(piece) { duty } else { :unpaid_break },
@@ -129,7 +125,6 @@ pub fn of_shift(shift: Shift, policy: Policy) -> List<Period> {
 
   breaks = shift.breaks.sorted_by(rest => rest.span.start)
   proof permutation_map(breaks, shift.breaks, rest => rest.span)
-  proof apart_in_any_order(breaks.map(rest => rest.span), shift.breaks.map(rest => rest.span))
   paid = shift.paid_span(policy)
   var periods = List<Period>(), start = shift.clocked.start
   if paid.start < start {

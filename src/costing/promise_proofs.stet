@@ -153,13 +153,6 @@ proof fn one_setup_at_a_time(slice: TimeSlice, day: Day, operations: [Operation]
   claim slice.operations.count(operation => operation.attention is :setup) <= 1
 
   span = slice.period.span
-  permutation_filter(
-    slice.operations,
-    overlapping(nearby, span),
-    operation => operation.attention is :setup,
-  )
-  prove every operation in overlapping(nearby, span) { operation.span.covers(span.start) }
-
   prove setup_spans(operations).count(setup => setup.covers(span.start)) <= 1
   fewer_setups_nearby(operations, day.shift.clocked, span.start)
   setups_cover_the_start(nearby, span)

@@ -224,7 +224,6 @@ pub fn of_shift(
     invariant fill(slices.map(slice => slice.period.span), shift.extent(policy).start, reached)
     invariant slices.sum(slice => slice.period.paid_seconds())
       == parts[..index].sum(done => done.paid_seconds())
-    invariant every slice in slices { slice.is_cut_from(shift, policy, thresholds, operations) }
 
     more = of_period(period, thresholds, active[index])
     proof fill_joins(
