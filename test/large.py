@@ -1,5 +1,5 @@
 #!/usr/bin/env python3
-"""Costs five large sheets with the built program, $PROGRAM, and checks their totals."""
+"""Costs six large sheets with the built program, $PROGRAM, and checks their totals."""
 import json
 import os
 import subprocess
@@ -108,8 +108,28 @@ def a_shift_with_an_unpaid_break_every_other_second():
     assert rows["Ana"] == ["2026-12-28", "15:00:00", "5:00:00", "4:00:00"], rows
 
 
+def a_hundred_and_fifty_weeks_of_punches_within_the_grace():
+    people = [f"P{number}" for number in range(50)]
+    shifts, operations = [], []
+    for day in range(150 * 7):
+        at = lambda hour: (24 * day + hour) * HOUR
+        for who in people:
+            clocked = span(at(6.5), at(14.5))
+            shifts.append({"machinist": who, **span(at(7), at(15)),
+                           "clock_in": clocked["start"], "clock_out": clocked["end"]})
+            operations.append(operation(who, "mill", "Frame", {"tending": 100}, at(6), at(16)))
+
+    # Each day's first half hour is dropped, and its last is added as idle time.
+    rows = report_rows(people, shifts, operations, grace_minutes=30,
+                       workweek={"starts": "Friday", "hours": 40})
+    assert rows["P49"] == ["2029-11-09", "40:00:00", "16:00:00", "0:00:00"], rows["P49"]
+    assert rows["Brook"][3:5] == ["14,175,000.00", "2,025,000.00"], rows["Brook"]
+    assert rows["Idle"] == ["time", "1,080,000.00"], rows["Idle"]
+
+
 a_thousand_days_of_fifty_machinists()
 a_shift_with_a_new_operation_every_second()
 a_rush_job_in_the_way_two_seconds_in_three()
 a_hundred_and_fifty_long_weeks_of_fifty_machinists()
 a_shift_with_an_unpaid_break_every_other_second()
+a_hundred_and_fifty_weeks_of_punches_within_the_grace()
