@@ -34,17 +34,13 @@
 12. With a workweek, nobody has more straight time in a week than its hours.
 13. Where the grace covers both of a shift's punches, it's paid from `start` to `end` exactly, less
     the unpaid breaks in that time.
-14. A sheet with no grace is paid by its punches, and has the report that it had before there was one.
-15. Minutes that the grace drops carry no labor or premium, and nobody is paid for two shifts at once.
+14. A sheet with no grace is paid by its punches, and has the report that it had before there was
+    one.
+15. Minutes that the grace drops carry no labor or premium, and nobody is paid for two shifts at
+    once.
 
 ## Other rules
-- `grace_minutes` is a whole number from 0 to 30, and 0 by default. A punch within that many minutes
-  of its scheduled time is paid as on time, if the machinist was clocked in for some second between
-  `start` and `end`.
-- The week's hours and double time count paid time, and a shift is in the week in which its pay begins.
 - Two shifts whose punches overlap are refused, even if the grace drops the minutes that they share.
-- A sheet that starts in midweek gets no warning.
-- If a limit is reached just as an unpaid break starts, After is the break's start.
 - A week that runs past either end of the years 0 to 9999 is cut short there.
 - A machinist who clocks in early may clock out before the shift's `start`. All of that is early.
 - Where an earlier moment stands for a shift's end, the shift isn't sliced at its scheduled `end`.

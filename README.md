@@ -45,6 +45,7 @@ left out.
 | `time_zone` | The shop's zone, such as `America/Denver` |
 | [`workweek`] | The day that it `starts`, such as `Monday`, and its `hours` of straight time |
 | [`double_time_after`] | The paid hours in a shift after which double time begins |
+| [`grace_minutes`] | How far from its scheduled time a punch is still on time: a whole number from 0, the default, to 30 |
 | `machinists` | `name`, `wage` for an hour, [`overtime_premium` in percent, 50 by default] |
 | `machines` | `name`, `rate` for an hour |
 | `jobs` | `name`, `prototype`, [`rush`] |
@@ -58,16 +59,32 @@ zone's two offsets. Any time may have an offset, but it's refused unless that's 
 always refused.
 
 A `clock_in` can't be after `end`, and must be before clocking out. Pay, breaks, operations and
-overlaps count from it.
+overlaps count from it, though a grace may move the pay.
 
 For a call-in that's all overtime, make the shift's `end` equal to its `start`, and give a
 `clock_out`. A setup must lie within one shift, so enter it as two where it runs into the next.
 
 A sheet is refused if a name is unknown or listed twice, a machine has two operations at once, a
-machinist has two shifts, breaks or setups at once, a shift ends before it starts or before clocking
-in, a break or a setup isn't within one shift, a setup is all within a break, or a tended operation
-has no second in common with any of its own machinist's shifts. A shift counts from clocking in
-until clocking out, with its breaks. An operation marked `"unattended"` needs no shift.
+machinist has two shifts, breaks or setups at once, the grace would pay for two shifts at once, a
+shift ends before it starts or before clocking in, a break or a setup isn't within one shift, a
+setup is all within a break, or a tended operation has no second in common with any of its own
+machinist's shifts. A shift counts from clocking in until clocking out, with its breaks. An
+operation marked `"unattended"` needs no shift.
+
+## Grace at the time clock
+With `"grace_minutes": 7`, pay runs from `start` if the clock-in is within seven minutes of it,
+before or after, and until `end` if the clock-out is within seven of that. A second more, and the
+punch counts in full. Each punch is judged by itself, against the scheduled time, even where an
+earlier moment stands for the end. A shift gets no grace unless its machinist was clocked in for
+some second between `start` and `end`, so a call-in gets none.
+
+- Minutes that are *dropped* are like an unpaid break. They carry no labor or premium, but
+  operations and breaks may lie in them.
+- Minutes that are *added* are like a paid break: they're idle, since nobody was clocked in. A setup
+  or a break can't reach into them, and tending can't lie only in them.
+
+Tending in either shows as Unattended, and machines cost the same. The week's hours and double time
+count the time that's paid.
 
 ## What's overtime
 *Straight time* is paid time that isn't overtime. It runs from a shift's `start` to its `end`.
@@ -78,8 +95,8 @@ clock-in and Why is `came early`, or `idle` for the shop.
 
 **The week.** With `"workweek": {"starts": "Monday", "hours": 40}`, once a machinist has 40 hours of
 straight time in a week, the rest is overtime. Overtime doesn't count toward those hours. Weeks
-begin when that day does, by the shop's clocks, and a shift belongs whole to the week of its
-clocking in. The report then ends with a row for each machinist and each week in which they have a
+begin when that day does, by the shop's clocks, and a shift belongs whole to the week in which its
+pay begins. The report then ends with a row for each machinist and each week in which they have a
 shift. Its Overtime leaves out double time, which the machinists' table includes.
 
 ```text
@@ -93,11 +110,13 @@ Premiums never stack. The report's Double column then shows how much of Charged 
 
 Both numbers run from 0.01 to 168, with two decimals at most. If the week's hours are reached or
 double time begins before a shift's `end`, the first such moment stands for its end in every rule
-below, and is the report's After. It's never put before `start` or clocking in.
+below, and is the report's After. It's never put before `start`, or before pay begins. If a limit is
+reached just as an unpaid break starts, After is the break's start.
 
 There are two limits:
 
-- Only the sheet's own shifts count toward a week, so give it whole weeks.
+- Only the sheet's own shifts count toward a week, so give it whole weeks. One that starts in
+  midweek gets no warning.
 - A delay still doesn't pass to a later shift. Monday's rush job doesn't pay for Saturday's
   overtime.
 
@@ -148,10 +167,11 @@ Build a `Sheet` (src/costing/sheets.stet) and pass it to `costs.of_sheet`, which
 or fails with a `Problem`. [examples/library.stet](examples/library.stet) is a short program to start
 from. The library reads no files and no clock.
 
-A sheet's `policy` holds `double_time_after` and the `workweek`. The library has no calendar, so a
-`Workweek` lists its `weeks` as spans, earliest first and not overlapping. A sheet is refused if
-anyone clocks in outside them. Each account's `weeks` has its rows of the Payroll table. A `Shift`
-has a `scheduled_start` if that differs from clocking in.
+A sheet's `policy` holds `grace_minutes`, `double_time_after` and the `workweek`. The library has no
+calendar, so a `Workweek` lists its `weeks` as spans, earliest first and not overlapping. A sheet is
+refused if a shift's pay begins outside them, and `Shift.paid_span` says when that is. Each
+account's `weeks` has its rows of the Payroll table. A `Shift` has a `scheduled_start` if that
+differs from clocking in.
 
 To use it in another project, run this there, where DIR is this project's folder:
 
@@ -167,14 +187,19 @@ These are proved of `costs.of_sheet`, for every sheet, whenever it returns a rep
 
 **Time,** counted from the sheet (most of it is stated in src/costing/promises.stet):
 
-- Each machinist's job labor plus idle time equals their clocked seconds less unpaid breaks.
+- Each machinist's job labor plus idle time equals their clocked seconds, as the grace counts them,
+  less unpaid breaks.
+- Where the grace covers both of a shift's punches, it's paid from `start` to `end` exactly, less
+  the unpaid breaks in that time. With no grace, it's paid by its punches.
+- The grace never drops a second between `start` and `end`, or adds one outside them, and nobody is
+  paid for two shifts at once. No job has labor in minutes that it drops or adds.
 - A job's setup time is exactly the seconds that its setups ran while their machinist was on duty.
 - A job's tending time is at most the seconds in which it needed tending and its machinist was on
   duty and not setting up. So it has none for unattended running, a setup, a break or the night.
 - Each paid second is exactly one of straight time, plain overtime or double time, as "What's
   overtime" says (pay_rules.stet). Each second of overtime is charged once, and the seconds charged
   as double time add up to the double time.
-- With a workweek, an account has just the weeks in which its machinist clocked in, each with those
+- With a workweek, an account has just the weeks in which a shift's pay began, each with those
   shifts' straight time, plain overtime and double time. None has more straight time than its hours.
 - An ordinary job never pays for another's overtime. It pays for no more overtime, and no more
   double time, than the seconds of each in which it was being set up or tended.
@@ -208,7 +233,8 @@ by a second for each of them.
 none is costed if it has a machinist tending an operation for none of which they were clocked in. A
 sheet is also refused if it has a workweek and a shift in none of its weeks. The only other refusal
 is for an amount too large to count. A sheet never gets that if its total would be under 92
-quadrillion even with every clocked second paid at its machinist's highest premium.
+quadrillion even with every clocked second, as the grace counts them, paid at its machinist's
+highest premium.
 
 One thing is proved of the command: each time that `shop_clock.read` accepts was written in UTC, or
 is read as a moment at which the shop's clocks showed it.
@@ -223,10 +249,12 @@ Only tested:
 - That each of a sheet's times goes through `shop_clock.read`, that every good time is accepted, and
   that one in UTC is read as the right moment.
 - That minus zero is refused, and that the command's weeks begin when the shop's clocks say.
+- That a sheet with no grace has the same report as before there was one.
 - Reading the JSON, printing the report, the exit codes and examples/library.stet.
 - That another project can add the library, and reach all of a sheet, a report and a refusal.
 - That the library finishes without a panic.
 
 The tests include a slow model of the time rules, run on generated sheets, and a sheet of 200,000
-operations. The ranges of times, hours, rates and percentages, that a span ends after it starts,
-that a workweek's weeks are in order, and amounts too large to count, are checked at run time.
+operations. The ranges of times, hours, the grace, rates and percentages, that a span ends after it
+starts, that a workweek's weeks are in order, and amounts too large to count, are checked at run
+time.

@@ -362,7 +362,7 @@ pub fn of_sheet(sheet: Sheet) -> Report fails Problem {
     every account in result.accounts { follows_rules(account, sheet) }
   }
 
-  // Each week has the straight time, overtime and double time of the shifts clocked in during it,
+  // Each week has the straight time, overtime and double time of the shifts whose pay began in it,
   // and no more straight time than its hours.
   claim if succeeds {
     every account in result.accounts {
