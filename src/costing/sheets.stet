@@ -103,6 +103,10 @@ pub fn Shift.paid_span(self, policy: Policy) -> Span {
 
 // All the time that's on the clock or in the paid span.
 pub fn Shift.extent(self, policy: Policy) -> Span {
+  claim every time: Int {
+    result.covers(time) == (@clocked.covers(time) or @paid_span(policy).covers(time))
+  }
+
   paid = @paid_span(policy)
   Span { start: min(@clocked.start, paid.start), end: max(@clocked.end, paid.end) }
 }
