@@ -183,12 +183,13 @@ Then import `shoptime/costs`, and its types from `shoptime/costs/sheets`, `spans
 Time and memory grow with a shift's slices times the machines that its machinist runs at once.
 
 ## What's proved, and what's tested
-These are proved of `costs.of_sheet`, for every sheet, whenever it returns a report or a refusal.
+These are proved of `costs.of_sheet`, for every sheet, whenever it returns a report or a refusal. A
+machinist is *on duty* while clocked in, except on a break or in minutes that the grace drops.
 
 **Time,** counted from the sheet (most of it is stated in src/costing/promises.stet):
 
-- Each machinist's job labor plus idle time equals their clocked seconds, as the grace counts them,
-  less unpaid breaks.
+- Each machinist's job labor plus idle time equals their paid time. That's the time between their
+  punches, once the grace has moved them, less unpaid breaks.
 - Where the grace covers both of a shift's punches, it's paid from `start` to `end` exactly, less
   the unpaid breaks in that time. With no grace, it's paid by its punches.
 - The grace never drops a second between `start` and `end`, or adds one outside them, and nobody is
@@ -199,8 +200,9 @@ These are proved of `costs.of_sheet`, for every sheet, whenever it returns a rep
 - Each paid second is exactly one of straight time, plain overtime or double time, as "What's
   overtime" says (pay_rules.stet). Each second of overtime is charged once, and the seconds charged
   as double time add up to the double time.
-- With a workweek, an account has just the weeks in which a shift's pay began, each with those
-  shifts' straight time, plain overtime and double time. None has more straight time than its hours.
+- With a workweek, a machinist has a Payroll row for just the weeks in which a shift's pay began,
+  with those shifts' straight time, plain overtime and double time. No row has more straight time
+  than the week's hours.
 - An ordinary job never pays for another's overtime. It pays for no more overtime, and no more
   double time, than the seconds of each in which it was being set up or tended.
 - A rush job pays for no more of others' overtime than the time that it ran while the machinist was
@@ -237,15 +239,17 @@ quadrillion even with every clocked second, as the grace counts them, paid at it
 highest premium.
 
 One thing is proved of the command: each time that `shop_clock.read` accepts was written in UTC, or
-is read as a moment at which the shop's clocks showed it.
+is read as a moment at which the shop's clocks showed it. That goes by the time zone rules built into
+the program, which won't know of a later change in the law.
 
 Only tested:
 
 - Which share gets an odd second or cent, and that the order of shifts and operations doesn't matter.
 - Where each of several rush jobs' delays falls between its two limits. Sharing one free stretch by
   their delays is proved, but finding those stretches isn't.
-- The Unattended column, the order of jobs, prototypes and weeks, and the reason that a refusal
-  gives.
+- The Unattended column, and adding up the machinists' On jobs and Overtime columns.
+- That each prototype is listed just once, and the order of jobs, prototypes and weeks.
+- The reason that a refusal gives.
 - That each of a sheet's times goes through `shop_clock.read`, that every good time is accepted, and
   that one in UTC is read as the right moment.
 - That minus zero is refused, and that the command's weeks begin when the shop's clocks say.
@@ -255,6 +259,9 @@ Only tested:
 - That the library finishes without a panic.
 
 The tests include a slow model of the time rules, run on generated sheets, and a sheet of 200,000
-operations. The ranges of times, hours, the grace, rates and percentages, that a span ends after it
-starts, that a workweek's weeks are in order, and amounts too large to count, are checked at run
-time.
+operations.
+
+Some things are checked as a sheet is built: the ranges of times, hours, the grace, rates and
+percentages, that a span ends after it starts, and that a workweek's weeks are in order. The command
+refuses a bad value and names its field. A program that uses the library has to check its own values
+first, since building a sheet with a bad one is a panic, and not a `Problem`.
