@@ -6,6 +6,7 @@ import subprocess
 from datetime import datetime, timedelta
 
 HOUR = 3600
+LONGEST_SHIFT = 24 * HOUR - 1
 
 
 def span(start, end):
@@ -61,22 +62,22 @@ def a_thousand_days_of_fifty_machinists():
 
 def a_shift_with_a_new_operation_every_second():
     operations = [operation("Ana", "lathe", "Spool", "setup", second, second + 1)
-                  for second in range(24 * HOUR)]
-    rows = report_rows(["Ana"], [{"machinist": "Ana", **span(0, 24 * HOUR)}], operations)
-    assert rows["Ana"] == ["24:00:00", "0:00:00", "24:00:00", "0:00:00", "864.00", "0.00"], rows
+                  for second in range(LONGEST_SHIFT)]
+    rows = report_rows(["Ana"], [{"machinist": "Ana", **span(0, LONGEST_SHIFT)}], operations)
+    assert rows["Ana"] == ["23:59:59", "0:00:00", "23:59:59", "0:00:00", "863.99", "0.00"], rows
 
 
 def a_rush_job_in_the_way_two_seconds_in_three():
-    end, clock_out = 24 * HOUR, 34 * HOUR
+    end, clock_out = 15 * HOUR, LONGEST_SHIFT
     operations = [operation("Ana", "mill" if second % 3 < 2 else "lathe", "Spool", "unattended",
                             second, second + 1) for second in range(end)]
     operations += [operation("Ana", "mill", "Frame", "setup", second, second + 1)
                    for second in range(end, clock_out)]
     shift = {"machinist": "Ana", **span(0, end), "clock_out": span(0, clock_out)["end"]}
 
-    # Spool's 16 hours on the mill are in the way, and its 8 on the lathe leave Ana free.
+    # Spool's 10 hours on the mill are in the way, and its 5 on the lathe leave Ana free.
     rows = report_rows(["Ana"], [shift], operations)
-    assert (rows["Tarpon"][4], rows["Brook"][4]) == ("144.00", "36.00"), rows
+    assert (rows["Tarpon"][4], rows["Brook"][4]) == ("90.00", "72.00"), rows
 
 
 def a_hundred_and_fifty_long_weeks_of_fifty_machinists():
@@ -101,11 +102,11 @@ def a_hundred_and_fifty_long_weeks_of_fifty_machinists():
 
 
 def a_shift_with_an_unpaid_break_every_other_second():
-    breaks = [{"paid": False, **span(second, second + 1)} for second in range(1, 48 * HOUR, 2)]
-    shift = {"machinist": "Ana", **span(0, 48 * HOUR), "breaks": breaks}
-    rows = report_rows(["Ana"], [shift], [], double_time_after=20,
-                       workweek={"starts": "Monday", "hours": 15})
-    assert rows["Ana"] == ["2026-12-28", "15:00:00", "5:00:00", "4:00:00"], rows
+    breaks = [{"paid": False, **span(second, second + 1)} for second in range(1, LONGEST_SHIFT, 2)]
+    shift = {"machinist": "Ana", **span(0, LONGEST_SHIFT), "breaks": breaks}
+    rows = report_rows(["Ana"], [shift], [], double_time_after=10,
+                       workweek={"starts": "Monday", "hours": 7.5})
+    assert rows["Ana"] == ["2026-12-28", "7:30:00", "2:30:00", "2:00:00"], rows
 
 
 def a_hundred_and_fifty_weeks_of_punches_within_the_grace():

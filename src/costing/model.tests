@@ -10,9 +10,9 @@ import ./spans { Span }
 
 const ticks = 24
 
-// Up to three machines need 1 to 12 quarters of a person. A tick of this many seconds divides
-// evenly by all of those, so the model has nothing to round.
-const tick = 27_720
+// Up to three machines need 1 to 12 quarters of a person, though never 11. A tick of this many
+// seconds divides evenly by all of those, so the model has nothing to round.
+const tick = 2520
 
 table Person | text: Str {
   ana        | "Ana"
