@@ -113,10 +113,14 @@ test "a reader that goes away ends the tool with 141" with scenarios {
   })
 }
 
-// The fields of a span. A time with no date is on 2027-01-07.
+// A time with no date is on 2027-01-07.
+fn dated(time: Str) -> Text {
+  if time[2] == ':' { "2027-01-07 {time}" } else { time }
+}
+
+// The fields of a span.
 fn times(start: Str, end: Str) -> Text {
-  dated = [start, end].map(time => if time[2] == ':' { "2027-01-07 {time}" } else { copy time })
-  "\"start\": \"{dated[0]}\", \"end\": \"{dated[1]}\""
+  "\"start\": \"{dated(start)}\", \"end\": \"{dated(end)}\""
 }
 
 // Each of `others` is one more field.
@@ -124,9 +128,9 @@ fn anas_shift(start: Str = "07:00", end: Str = "15:00", others: [Text] = []) -> 
   `{"machinist": "Ana", ` + ([times(start, end)] + others).join(", ") + "}"
 }
 
-fn clock_in(time: Str) -> Text { "\"clock_in\": \"2027-01-07 {time}\"" }
+fn clock_in(time: Str) -> Text { "\"clock_in\": \"{dated(time)}\"" }
 
-fn clock_out(time: Str) -> Text { "\"clock_out\": \"2027-01-07 {time}\"" }
+fn clock_out(time: Str) -> Text { "\"clock_out\": \"{dated(time)}\"" }
 
 fn lunch(start: Str, end: Str) -> Text { `"breaks": [{"paid": false, ` + times(start, end) + "}]" }
 
@@ -792,5 +796,36 @@ test "a rush job is in the way of late work that starts before the punch" with s
       run = run_sheet([punched("07:00", last)], day, policy: policy)
       expect table_of(run, "Overtime").has("Ana 2027-01-07 14:00 {line}")
     }
+  })
+}
+
+fn too_long(start: Str) -> CommandResult {
+  refusal("Ana's shift at {dated(start)} has times that are 24 hours or more apart")
+}
+
+test "a shift with a mistyped date is refused" with scenarios {
+  with_tool(() => {
+    for (start, shift) in [
+      ("07:00", punched("2027-01-06 06:58", "15:02")),
+      ("07:00", anas_shift("07:00", "2027-01-08 15:00", [clock_out("19:00")])),
+      ("07:00", punched("2027-01-06 06:58", "2027-01-06 15:02")),
+      ("18:00", anas_shift("18:00", "2027-01-08 18:00", [clock_out("20:00")])),
+    ] {
+      expect run_sheet([shift], policy: [grace]) == too_long(start)
+      expect run_sheet([shift]) == too_long(start)
+    }
+  })
+}
+
+test "a shift may last a second less than 24 hours, in elapsed time" with scenarios {
+  with_tool(() => {
+    longest = run_sheet([punched("07:00", "2027-01-08 06:59:59")], policy: [grace])
+    expect row(longest, "Ana") == "0:00:00 23:59:59 23:59:59 15:59:59 863.99 288.00"
+    expect run_sheet([punched("07:00", "2027-01-08 07:00")], policy: [grace]) == too_long("07:00")
+
+    expect run_sheet([anas_shift("2027-11-06 07:00", "2027-11-07 06:00")], policy: [grace])
+      == too_long("2027-11-06 07:00")
+    spring = run_sheet([anas_shift("2027-03-13 07:00", "2027-03-14 07:00")], policy: [grace])
+    expect row(spring, "Ana") == "0:00:00 23:00:00 23:00:00 0:00:00 828.00 0.00"
   })
 }
