@@ -829,3 +829,16 @@ test "a shift may last a second less than 24 hours, in elapsed time" with scenar
     expect row(spring, "Ana") == "0:00:00 23:00:00 23:00:00 0:00:00 828.00 0.00"
   })
 }
+
+// A wrong date can also put the times out of order, overlap another shift or strand the setup.
+test "any two times that are 24 hours apart get that reason, before any other" with scenarios {
+  with_tool(() => {
+    usual = [7, 15, 7, each(15, 19)]
+    hours = usual.map(hour => hour + 24 * each(6, 7, 8))
+    written = hours.map(hour => "2027-01-0{hour / 24} {(hour % 24).zero_pad(2)}:00")
+    shift = anas_shift(written[0], written[1], [clock_in(written[2]), clock_out(written[3])])
+    shifts = days_like(anas_shift(), 3) + [shift]
+    run = run_sheet(shifts, [frame("08:00", "09:00", setup)], policy: [grace, workweek])
+    expect (run == too_long(written[0])) == hours.any(one => hours.any(other => one - other >= 24))
+  })
+}

@@ -340,6 +340,14 @@ pub fn of_sheet(sheet: Sheet) -> Report fails Problem {
     }
   }
 
+  // A sheet is never costed if two of one shift's four times are 24 hours or more apart, and so no
+  // shift is paid for that long.
+  claim if succeeds {
+    every shift in sheet.shifts {
+      not shift.has_times_a_day_apart() and shift.paid_span(sheet.policy).seconds() < 86_400
+    }
+  }
+
   // Nobody is paid for two shifts at once.
   claim if succeeds {
     every machinist in sheet.machinists {

@@ -33,6 +33,13 @@ pub data Shift {
 
 pub fn Shift.start(self) -> Time { @scheduled_start else @clocked.start }
 
+pub spec fn Shift.has_times_a_day_apart(self) -> Bool {
+  times = [@start(), @scheduled_end, @clocked.start, @clocked.end]
+  any one in times {
+    any other in times { one - other >= 86_400 }
+  }
+}
+
 // How much of the machinist an operation needs while they're on duty.
 pub type Attention = setup | tending(TendingPercent) | unattended
 
