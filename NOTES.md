@@ -34,12 +34,14 @@
 12. With a workweek, nobody has more straight time in a week than its hours.
 13. Where the grace covers both of a shift's punches, it's paid from `start` to `end` exactly, less
     the unpaid breaks in that time.
-14. A sheet with no grace is paid by its punches, and has the report that it had before there was
-    one.
+14. A sheet with no grace is paid by its punches.
 15. Minutes that the grace drops carry no labor or premium, and nobody is paid for two shifts at
     once.
+16. No sheet is costed if two of one shift's four times are 24 hours or more apart.
 
 ## Other rules
+- A shift with times 24 hours apart is refused for that, even if they're also out of order or it
+  overlaps another shift.
 - Two shifts whose punches overlap are refused, even if the grace drops the minutes that they share.
 - A week that runs past either end of the years 0 to 9999 is cut short there.
 - A machinist who clocks in early may clock out before the shift's `start`. All of that is early.

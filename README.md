@@ -58,6 +58,9 @@ zone's two offsets. Any time may have an offset, but it's refused unless that's 
 `+00:00`, or is the one that the shop's zone had at that moment. Minus zero, as in `15:00-00:00`, is
 always refused.
 
+A shift's `start`, `end`, `clock_in` and `clock_out` must all be less than 24 hours apart, in elapsed
+time, which catches most mistyped dates. Enter longer work as several shifts.
+
 A `clock_in` can't be after `end`, and must be before clocking out. Pay, breaks, operations and
 overlaps count from it, though a grace may move the pay.
 
@@ -66,10 +69,10 @@ For a call-in that's all overtime, make the shift's `end` equal to its `start`, 
 
 A sheet is refused if a name is unknown or listed twice, a machine has two operations at once, a
 machinist has two shifts, breaks or setups at once, the grace would pay for two shifts at once, a
-shift ends before it starts or before clocking in, a break or a setup isn't within one shift, a
-setup is all within a break, or a tended operation has no second in common with any of its own
-machinist's shifts. A shift counts from clocking in until clocking out, with its breaks. An
-operation marked `"unattended"` needs no shift.
+shift has two times that are 24 hours or more apart, a shift ends before it starts or before
+clocking in, a break or a setup isn't within one shift, a setup is all within a break, or a tended
+operation has no second in common with any of its own machinist's shifts. A shift counts from
+clocking in until clocking out, with its breaks. An operation marked `"unattended"` needs no shift.
 
 ## Grace at the time clock
 With `"grace_minutes": 7`, pay runs from `start` if the clock-in is within seven minutes of it,
@@ -253,7 +256,6 @@ Only tested:
 - That each of a sheet's times goes through `shop_clock.read`, that every good time is accepted, and
   that one in UTC is read as the right moment.
 - That minus zero is refused, and that the command's weeks begin when the shop's clocks say.
-- That a sheet with no grace has the same report as before there was one.
 - Reading the JSON, printing the report, the exit codes and examples/library.stet.
 - That another project can add the library, and reach all of a sheet, a report and a refusal.
 - That the library finishes without a panic.

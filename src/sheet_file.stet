@@ -4,10 +4,11 @@ import tzdata
 import zone { Zone }
 import ./costing/sheets {
   Attention, Break, GraceMinutes, Hours, Job, Machine, Machinist, Operation, Policy, Sheet, Shift,
-  Workweek,
+  Workweek, are_within_a_day,
 }
 import ./costing/spans { Span, Time }
 import ./shop_clock
+import ./wording
 
 data BreakEntry { start: Text, end: Text, paid: Bool }
 
@@ -69,20 +70,24 @@ fn ShiftEntry.shift(self, shop_zone: Zone, path: Str) -> Shift {
   start = read_time(@start, shop_zone, "{path}.start")
   out_path = if @clock_out is none { "{path}.end" } else { "{path}.clock_out" }
   clock_out = read_time(@clock_out else @end, shop_zone, out_path)
-  if @clock_in is none and clock_out <= start {
-    fail bad_value(out_path, "must be after the start")
-  }
-
-  // A night shift whose end was given the wrong date would otherwise be all overtime.
   end = read_time(@end, shop_zone, "{path}.end")
-  if end < start { fail bad_value("{path}.end", "can't be before the start") }
-
   clock_in = if @clock_in is some(text) {
     read_time(text, shop_zone, "{path}.clock_in")
   } else {
     start
   }
 
+  // The library checks this too, but it never sees a shift whose wrong date puts it out of order.
+  if not are_within_a_day(start, end, clock_in, clock_out) {
+    fail Unreadable { message: wording.of_problem(:shift_too_long(@machinist, start), shop_zone) }
+  }
+
+  if @clock_in is none and clock_out <= start {
+    fail bad_value(out_path, "must be after the start")
+  }
+
+  // A night shift whose end was given the wrong date would otherwise be all overtime.
+  if end < start { fail bad_value("{path}.end", "can't be before the start") }
   if end < clock_in { fail bad_value("{path}.clock_in", "can't be after the end") }
   if clock_out <= clock_in {
     fail bad_value("{path}.clock_in", "must be before clocking out")

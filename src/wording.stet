@@ -143,6 +143,8 @@ pub fn of_problem(problem: Problem, shop_zone: Zone) -> Text {
     :breaks_overlap(who, at) => "{who} has two breaks at {show(at, shop_zone)}"
     :setups_overlap(who, at) => "{who} has two setups at {show(at, shop_zone)}"
     :machine_double_booked(machine, at) => "{machine} has two operations at {show(at, shop_zone)}"
+    :shift_too_long(who, at) =>
+      "{who}'s shift at {show(at, shop_zone)} has times that are 24 hours or more apart"
     :shift_ends_before_start(who, at) =>
       "{who}'s shift at {show(at, shop_zone)} ends before it starts"
     :clock_in_after_end(who, at) =>

@@ -61,8 +61,11 @@ test "prototypes and their jobs are listed once each, in the sheet's order" {
 }
 
 test "a shift that ends before it starts is refused, and not costed as all overtime" {
-  sheet = shop([Shift { ..day_shift(), scheduled_end: at(700) - each(1, 16 * hour) }], [])
+  sheet = shop([Shift { ..day_shift(), scheduled_end: at(700) - each(1, 16 * hour - 1) }], [])
   expect of_sheet(sheet) fails Problem.shift_ends_before_start("Ana", at(700))
+
+  a_day_out = Shift { ..day_shift(), scheduled_end: at(700) - 16 * hour }
+  expect of_sheet(shop([a_day_out], [])) fails Problem.shift_too_long("Ana", at(700))
 }
 
 test "a break that's entered twice is refused as that, and not blamed on a setup" {
@@ -96,4 +99,9 @@ test "a shift's early and late overtime are rounded together" {
   // Each second's premium is half a cent.
   lines = of_sheet(shop([shift], [])).accounts[0].overtime
   expect lines.map(line => (line.is_early, line.premium.units)) == [(true, 1), (false, 0)]
+}
+
+test "a wrong date is refused as that, and not blamed on the shift that it runs into" {
+  mistyped = Shift { ..day_shift(3900), scheduled_start: at(3100), scheduled_end: at(3900) }
+  expect of_sheet(shop([day_shift(), mistyped], [])) fails Problem.shift_too_long("Ana", at(3100))
 }

@@ -151,6 +151,7 @@ fn has_fault(sheet: Sheet, problem: Problem, unit: Int) -> Bool {
     // No generated sheet has these faults.
     :listed_twice(_, _)
       | :not_listed(_, _)
+      | :shift_too_long(_, _)
       | :shift_ends_before_start(_, _)
       | :clock_in_after_end(_, _)
       | :shift_outside_weeks(_, _)

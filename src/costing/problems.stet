@@ -9,6 +9,7 @@ pub type Problem =
   | listed_twice(kind: Kind, name: Text)
   | not_listed(kind: Kind, name: Text)
   | shifts_overlap(machinist: Text, at: Time)
+  | shift_too_long(machinist: Text, at: Time)
   | shift_ends_before_start(machinist: Text, at: Time)
   | clock_in_after_end(machinist: Text, at: Time)
   | shift_outside_weeks(machinist: Text, at: Time)

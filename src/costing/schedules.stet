@@ -1,6 +1,8 @@
 // Checks that a sheet could have happened, and sorts it into each machinist's working days.
 import ./problems { Kind, Problem }
-import ./sheets { Machinist, Operation, Policy, Sheet, Shift, setup_spans, tended_spans }
+import ./sheets {
+  Machinist, Operation, Policy, Sheet, Shift, are_within_a_day, setup_spans, tended_spans,
+}
 import ./slices { are_sorted_by_start, operations_during, overlapping }
 import ./spans { Span, apart_in_any_order, are_apart, are_in_order, first_overlap }
 
@@ -60,6 +62,7 @@ spec fn can_be_worked(shifts: [Shift], operations: [Operation], policy: Policy) 
 // All that makes a sheet possible, apart from each shift's own end and breaks.
 pub spec fn can_be_scheduled(sheet: Sheet) -> Bool {
   has_known_names(sheet)
+    and (every shift in sheet.shifts { not shift.has_times_a_day_apart() })
     and are_booked_apart(sheet.operations)
     and every machinist in sheet.machinists {
       can_be_worked(
@@ -105,6 +108,17 @@ fn check_references(sheet: Sheet) {
     sheet.jobs.map(job => job.name),
     sheet.operations.map(operation => operation.job),
   )
+}
+
+fn check_dates(shifts: [Shift]) {
+  claim succeeds == every shift in shifts { not shift.has_times_a_day_apart() }
+
+  for shift in shifts {
+    (start, clocked) = (shift.start(), shift.clocked)
+    if not are_within_a_day(start, shift.scheduled_end, clocked.start, clocked.end) {
+      fail Problem.shift_too_long(shift.machinist, start)
+    }
+  }
 }
 
 fn check_bookings(operations: [Operation]) {
@@ -225,6 +239,9 @@ pub fn of_sheet(sheet: Sheet) -> List<Schedule> {
   claim succeeds == can_be_scheduled(sheet)
 
   check_references(sheet)
+
+  // A wrong date can cause any of the later faults, so it's looked for first.
+  check_dates(sheet.shifts)
   check_bookings(sheet.operations)
 
   shifts = sheet.shifts.group_by(shift => shift.machinist)

@@ -4,6 +4,10 @@ fn next_day() -> Shift {
   Shift { machinist: "Ana", clocked: between(3100, 3900), scheduled_end: at(3900) }
 }
 
+fn night(clock_out: Int) -> Shift {
+  Shift { machinist: "Ana", clocked: between(2300, clock_out), scheduled_end: at(3000) }
+}
+
 test "each shift gets its own machinist's operations, and an overnight run is in both days" {
   overnight = work("Frame", 1400, 3200, :tending(10))
   morning = work("Spool", 700, 800, :setup)
@@ -47,11 +51,8 @@ test "a stranger's shift is refused" {
 }
 
 test "shifts may touch but not overlap" {
-  expect of_sheet(shop([next_day(), day_shift(3100)], []))[0].workdays.size == 2
-  expect of_sheet(shop([next_day(), day_shift(3101)], [])) fails Problem.shifts_overlap(
-    "Ana",
-    at(3100),
-  )
+  expect of_sheet(shop([next_day(), night(3100)], []))[0].workdays.size == 2
+  expect of_sheet(shop([next_day(), night(3101)], [])) fails Problem.shifts_overlap("Ana", at(3100))
 }
 
 test "a machine runs one operation at a time, whoever started it" {
@@ -75,7 +76,7 @@ test "a setup lies within one shift" {
 }
 
 test "a setup that runs straight into the next shift has to be entered as two" {
-  shifts = [day_shift(3100), next_day()]
+  shifts = [night(3100), next_day()]
   whole = shop(shifts, [work("Spool", 3000, 3200, :setup)])
   expect of_sheet(whole) fails Problem.setup_outside_shift("Ana", at(3000))
 

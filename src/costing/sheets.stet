@@ -33,6 +33,13 @@ pub data Shift {
 
 pub fn Shift.start(self) -> Time { @scheduled_start else @clocked.start }
 
+// Times that are 24 hours or more apart can't be one shift's, so one of them has the wrong date.
+pub fn are_within_a_day(start: Time, end: Time, clock_in: Time, clock_out: Time) -> Bool {
+  earliest = min(min(start, end), min(clock_in, clock_out))
+  latest = max(max(start, end), max(clock_in, clock_out))
+  latest - earliest < 24 * seconds_per_hour
+}
+
 pub spec fn Shift.has_times_a_day_apart(self) -> Bool {
   times = [@start(), @scheduled_end, @clocked.start, @clocked.end]
   any one in times {
