@@ -548,7 +548,7 @@ test "the week's overtime leaves out double time" with scenarios {
   })
 }
 
-test "a week begins by the shop's clocks, and a shift is in that of its clock-in" with scenarios {
+test "a week begins by the shop's clocks, and a shift is in that of its start" with scenarios {
   with_tool(() => {
     (start, end) = ("2027-03-15 00:00", "2027-03-15 08:00")
     expect table_of(run_sheet([anas_shift(start, end)], policy: [workweek]), "Payroll")
@@ -556,7 +556,7 @@ test "a week begins by the shop's clocks, and a shift is in that of its clock-in
 
     early = anas_shift(start, end, [`"clock_in": "2027-03-14 23:30"`])
     expect table_of(run_sheet([early], policy: [workweek]), "Payroll")
-      == ["Ana 2027-03-08 8:00:00 0:30:00 0:00:00"]
+      == ["Ana 2027-03-15 8:00:00 0:30:00 0:00:00"]
   })
 }
 
@@ -741,7 +741,7 @@ test "the week's hours count the time that's paid" with scenarios {
   })
 }
 
-test "a shift belongs to the week in which its pay begins" with scenarios {
+test "a punch within the grace leaves a shift in the week of its start" with scenarios {
   with_tool(() => {
     monday = anas_shift("2027-01-11 00:00", "2027-01-11 08:00", [`"clock_in": "2027-01-10 23:55"`])
     run = run_sheet([monday], policy: [grace, workweek])
@@ -840,5 +840,42 @@ test "any two times that are 24 hours apart get that reason, before any other" w
     shifts = days_like(anas_shift(), 3) + [shift]
     run = run_sheet(shifts, [frame("08:00", "09:00", setup)], policy: [grace, workweek])
     expect (run == too_long(written[0])) == hours.any(one => hours.any(other => one - other >= 24))
+  })
+}
+
+fn january(day: Int, time: Str) -> Text { "2027-01-{day.zero_pad(2)} {time}" }
+
+test "clocking in on Sunday leaves Monday's shift in its own week" with scenarios {
+  with_tool(() => {
+    monday =
+      anas_shift(january(11, "00:00"), january(11, "08:00"), [clock_in(january(10, "23:52"))])
+    others = [4, 5, 6, 7, 8, 12, 13, 14, 15, 16].map(
+      day => anas_shift(january(day, "00:00"), january(day, "08:00"))
+    )
+
+    two_weeks = run_sheet([monday] + others[..9], policy: [grace, workweek])
+    expect table_of(two_weeks, "Payroll")
+      == ["Ana 2027-01-04 40:00:00 0:00:00 0:00:00", "Ana 2027-01-11 40:00:00 0:08:00 0:00:00"]
+    expect table_of(two_weeks, "Overtime")
+      == ["Ana 2027-01-10 23:52 (shop) idle 0:08:00 0:08:00 2.40"]
+
+    six_days = run_sheet([monday] + others[5..], policy: [grace, workweek])
+    expect table_of(six_days, "Payroll") == ["Ana 2027-01-11 40:00:00 8:08:00 0:00:00"]
+    expect row(six_days, "Ana") == "0:00:00 48:08:00 48:08:00 8:08:00 1,732.80 146.40"
+  })
+}
+
+test "clocking in on Monday leaves Sunday's shift in its own week" with scenarios {
+  with_tool(() => {
+    sunday =
+      anas_shift(january(10, "23:30"), january(11, "07:30"), [clock_in(january(11, "00:05"))])
+    others = [6, 7, 8, 9, 13, 14, 15, 16, 17].map(
+      day => anas_shift(january(day, "23:30"), january(day + 1, "07:30"))
+    )
+
+    run = run_sheet([sunday] + others, policy: [workweek])
+    expect run.stdout.contains("\nNo overtime.\n")
+    expect table_of(run, "Payroll")
+      == ["Ana 2027-01-04 39:25:00 0:00:00 0:00:00", "Ana 2027-01-11 40:00:00 0:00:00 0:00:00"]
   })
 }
