@@ -370,8 +370,8 @@ pub fn of_sheet(sheet: Sheet) -> Report fails Problem {
     every account in result.accounts { follows_rules(account, sheet) }
   }
 
-  // Each week has the straight time, overtime and double time of the shifts whose pay began in it,
-  // and no more straight time than its hours.
+  // Each week has the straight time, overtime and double time of the shifts that were to start in
+  // it, whatever their punches, and no more straight time than its hours.
   claim if succeeds {
     every account in result.accounts {
       are_weeks_of(account.weeks, sheet.shifts_of(account.machinist.name), sheet.policy)

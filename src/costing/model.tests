@@ -734,7 +734,8 @@ fn expect_model_pay(
   var weeks = Map<Span, PaidTime>(), rest = ana.overtime[..]
   for shift in sheet.shifts {
     pay = time_paid(shift, grace_minutes, unit)
-    span = rules.weeks().first_where(own => covers(own, pay.start)) else panic("it has a week")
+    start = shift.scheduled_start else panic("it has a start")
+    span = rules.weeks().first_where(own => covers(own, start)) else panic("it has a week")
     edit paid = weeks.get_or_insert(span, PaidTime {})
     found = walk(shift, rules, edit paid)
     lines = ana.overtime.filter(line => covers(pay, line.after))

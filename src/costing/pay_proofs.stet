@@ -133,11 +133,7 @@ pub proof fn weeks_are_in_order(workweek: Workweek, count: Int) {
 }
 
 pub spec fn regular_in_week(week: Span, shifts: [Shift], policy: Policy) -> Int {
-  shifts.sum(shift => if week.covers(shift.paid_span(policy).start) {
-    regular_seconds(shift, policy)
-  } else {
-    0
-  })
+  shifts.sum(shift => if week.covers(shift.start()) { regular_seconds(shift, policy) } else { 0 })
 }
 
 pub proof fn earlier_come_first(
@@ -148,9 +144,7 @@ pub proof fn earlier_come_first(
   workweek: Workweek,
 ) {
   require policy.workweek == workweek, are_in_order(shifts.map(shift => shift.clocked))
-  require 0 <= index < shifts.size,
-    workweek.weeks.has(week),
-    week.covers(shifts[index].paid_span(policy).start)
+  require 0 <= index < shifts.size, workweek.weeks.has(week), week.covers(shifts[index].start())
   claim earlier_in_week(shifts[index], shifts, policy)
     == regular_in_week(week, shifts[..index], policy)
 

@@ -35,13 +35,12 @@ pub spec fn regular_seconds(shift: Shift, policy: Policy) -> Int {
 
 pub spec fn has_a_week(shift: Shift, policy: Policy) -> Bool {
   workweek = policy.workweek else return true
-  any week in workweek.weeks { week.covers(shift.paid_span(policy).start) }
+  any week in workweek.weeks { week.covers(shift.start()) }
 }
 
 pub spec fn share_a_week(one: Shift, other: Shift, policy: Policy) -> Bool {
-  policy.workweek is some(workweek) and any week in workweek.weeks {
-    week.covers(one.paid_span(policy).start) and week.covers(other.paid_span(policy).start)
-  }
+  policy.workweek is some(workweek)
+    and any week in workweek.weeks { week.covers(one.start()) and week.covers(other.start()) }
 }
 
 // The regular time of those shifts that came before this one in its week.
@@ -84,7 +83,7 @@ pub spec fn seconds_paid_as(pay: Pay, shift: Shift, shifts: [Shift], policy: Pol
 }
 
 pub spec fn seconds_in_week(pay: Pay, week: Span, shifts: [Shift], policy: Policy) -> Int {
-  shifts.sum(shift => if week.covers(shift.paid_span(policy).start) {
+  shifts.sum(shift => if week.covers(shift.start()) {
     seconds_paid_as(pay, shift, shifts, policy)
   } else {
     0
@@ -98,8 +97,7 @@ pub spec fn are_weeks_of(rows: Map<Span, PaidTime>, shifts: [Shift], policy: Pol
   workweek = policy.workweek else return rows.is_empty()
   (every week: Span {
     rows.has(week)
-      == (workweek.weeks.has(week)
-        and any shift in shifts { week.covers(shift.paid_span(policy).start) })
+      == (workweek.weeks.has(week) and any shift in shifts { week.covers(shift.start()) })
   })
     and every week, row in rows {
       row.straight_seconds == seconds_in_week(:straight, week, shifts, policy)

@@ -82,3 +82,17 @@ test "a week's hours that are reached as an unpaid break starts end the shift th
   sheet = with_weeks_of(5, [day_shift(breaks: [lunch(1200, 1230)])])
   expect costs.of_sheet(sheet).accounts[0].overtime[0].after == at(1200)
 }
+
+// The shifts may be worked in either order, and on either side of the week's end.
+test "whatever the punches, each shift is in the row of its start, and the rows are by date" {
+  (one, other) = (each(4400, 4700, 4800, 5100), each(4000, 4500, 4900, 5200))
+  sunday = Shift {
+    ..shift_from(4700, 5500),
+    clocked: between(one, one + 100),
+    scheduled_start: at(4700),
+  }
+
+  monday = Shift { ..sunday, clocked: between(other, other + 200), scheduled_start: at(4800) }
+  rows = anas_weeks(with_weeks_of(40, [monday, sunday]))
+  expect rows.map(row => (row.0, row.1 + row.2)) == [(first_week, 1.0), (second_week, 2.0)]
+}

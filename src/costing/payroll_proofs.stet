@@ -19,7 +19,7 @@ spec fn has_gained(
 }
 
 spec fn done_in_week(pay: Pay, week: Span, done: [Shift], shifts: [Shift], policy: Policy) -> Int {
-  done.sum(shift => if week.covers(shift.paid_span(policy).start) {
+  done.sum(shift => if week.covers(shift.start()) {
     seconds_paid_as(pay, shift, shifts, policy)
   } else {
     0
