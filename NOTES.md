@@ -38,11 +38,13 @@
 15. Minutes that the grace drops carry no labor or premium, and nobody is paid for two shifts at
     once.
 16. No sheet is costed if two of one shift's four times are 24 hours or more apart.
+17. No punch changes the week that a shift belongs to.
 
 ## Other rules
 - A shift with times 24 hours apart is refused for that, even if they're also out of order or it
   overlaps another shift.
 - Two shifts whose punches overlap are refused, even if the grace drops the minutes that they share.
+- A week's shifts use up its hours in the order in which they were worked, whatever their `start`.
 - A week that runs past either end of the years 0 to 9999 is cut short there.
 - A machinist who clocks in early may clock out before the shift's `start`. All of that is early.
 - Where an earlier moment stands for a shift's end, the shift isn't sliced at its scheduled `end`.

@@ -98,9 +98,10 @@ clock-in and Why is `came early`, or `idle` for the shop.
 
 **The week.** With `"workweek": {"starts": "Monday", "hours": 40}`, once a machinist has 40 hours of
 straight time in a week, the rest is overtime. Overtime doesn't count toward those hours. Weeks
-begin when that day does, by the shop's clocks, and a shift belongs whole to the week in which its
-pay begins. The report then ends with a row for each machinist and each week in which they have a
-shift. Its Overtime leaves out double time, which the machinists' table includes.
+begin when that day does, by the shop's clocks, and a shift belongs whole, early time included, to
+the week that holds its scheduled `start`. The report then ends with a row for each machinist and
+each week in which they have a shift, earliest first. Its Overtime leaves out double time, which the
+machinists' table includes.
 
 ```text
 Payroll  Week of     Straight  Overtime   Double
@@ -172,9 +173,9 @@ from. The library reads no files and no clock.
 
 A sheet's `policy` holds `grace_minutes`, `double_time_after` and the `workweek`. The library has no
 calendar, so a `Workweek` lists its `weeks` as spans, earliest first and not overlapping. A sheet is
-refused if a shift's pay begins outside them, and `Shift.paid_span` says when that is. Each
-account's `weeks` has its rows of the Payroll table. A `Shift` has a `scheduled_start` if that
-differs from clocking in.
+refused if a shift's scheduled start is outside them. Each account's `weeks` has its rows of the
+Payroll table. A `Shift` has a `scheduled_start` if that differs from clocking in. With none, it's
+scheduled to start at the punch.
 
 To use it in another project, run this there, where DIR is this project's folder:
 
@@ -203,9 +204,9 @@ machinist is *on duty* while clocked in, except on a break or in minutes that th
 - Each paid second is exactly one of straight time, plain overtime or double time, as "What's
   overtime" says (pay_rules.stet). Each second of overtime is charged once, and the seconds charged
   as double time add up to the double time.
-- With a workweek, a machinist has a Payroll row for just the weeks in which a shift's pay began,
-  with those shifts' straight time, plain overtime and double time. No row has more straight time
-  than the week's hours.
+- With a workweek, a machinist has a Payroll row for just the weeks that hold a shift's `start`,
+  whatever the punches, with those shifts' straight time, plain overtime and double time. No row has
+  more straight time than the week's hours.
 - An ordinary job never pays for another's overtime. It pays for no more overtime, and no more
   double time, than the seconds of each in which it was being set up or tended.
 - A rush job pays for no more of others' overtime than the time that it ran while the machinist was

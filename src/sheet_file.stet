@@ -117,10 +117,10 @@ const day_names: [Str; 7] = [
   "Monday", "Tuesday", "Wednesday", "Thursday", "Friday", "Saturday", "Sunday",
 ]
 
-fn WorkweekEntry.workweek(self, pay_starts: [Time], shop_zone: Zone) -> Workweek {
+fn WorkweekEntry.workweek(self, shifts: [Shift], shop_zone: Zone) -> Workweek {
   index = day_names.find(@starts)
     else fail bad_value("workweek.starts", "must be a day's full name, such as Monday")
-  weeks = Set.of(pay_starts.map(start => shop_clock.week_of(start, index + 1, shop_zone)))
+  weeks = Set.of(shifts.map(shift => shop_clock.week_of(shift.start(), index + 1, shop_zone)))
   Workweek { hours: @hours, weeks: weeks.keys().sorted_by(week => week.start) }
 }
 
@@ -140,9 +140,7 @@ pub fn read(source: [u8]) -> SheetFile {
     grace_minutes: entries.grace_minutes,
   }
 
-  if entries.workweek is some(entry) {
-    policy.workweek = entry.workweek(shifts.map(shift => shift.paid_span(policy).start), shop_zone)
-  }
+  if entries.workweek is some(entry) { policy.workweek = entry.workweek(shifts, shop_zone) }
 
   sheet = Sheet {
     machinists: entries.machinists,

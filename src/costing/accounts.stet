@@ -45,7 +45,7 @@ pub data OvertimeCharge {
 }
 
 // `wages` pays for every second at the plain rate, and `premium` is the extra for overtime. With a
-// workweek, `weeks` has each week in which a shift's pay began, earliest first.
+// workweek, `weeks` has each week that holds a shift's start, earliest first.
 pub type Account {
   pub readonly machinist: Machinist,
   pub readonly paid_seconds: Int = 0,

@@ -20,19 +20,39 @@ pub data PaidTime { straight_seconds: Int = 0, overtime_seconds: Int = 0, double
 // `thresholds` has one item for each shift, in the same order.
 internal data Payroll { thresholds: List<Thresholds> = [], weeks: Map<Span, PaidTime> = Map() }
 
-fn week_of(shift: Shift, policy: Policy, workweek: Workweek) -> Span {
-  claim succeeds == any week in workweek.weeks { week.covers(shift.paid_span(policy).start) }
-  claim if succeeds {
-    workweek.weeks.has(result) and result.covers(shift.paid_span(policy).start)
-  }
+fn week_of(shift: Shift, workweek: Workweek) -> Span {
+  claim succeeds == any week in workweek.weeks { week.covers(shift.start()) }
+  claim if succeeds { workweek.weeks.has(result) and result.covers(shift.start()) }
 
-  start = shift.paid_span(policy).start
+  start = shift.start()
   index = workweek.weeks.partition_point(week => week.end <= start)
   if index == workweek.weeks.size or start < workweek.weeks[index].start {
     fail Problem.shift_outside_weeks(shift.machinist, start)
   }
 
   workweek.weeks[index]
+}
+
+// The weeks need sorting, since a shift may be worked before one that belongs to an earlier week.
+fn empty_weeks(workdays: [Workday], workweek: Workweek) -> Map<Span, PaidTime> {
+  claim succeeds == every day in workdays {
+    any week in workweek.weeks { week.covers(day.shift.start()) }
+  }
+
+  claim if succeeds {
+    every week: Span {
+      result.has(week)
+        == (workweek.weeks.has(week) and any day in workdays { week.covers(day.shift.start()) })
+    }
+  }
+
+  claim if succeeds {
+    every _, row in result { row == PaidTime {} }
+  }
+
+  proof pay_rules.weeks_are_in_order(workweek, workweek.weeks.size)
+  weeks = workdays.map(day => week_of(day.shift, workweek))
+  Map.of(weeks.sorted_by(week => week.start), week => (week, PaidTime {}))
 }
 
 fn seconds_between(start: Time, end: Time, span: Span) -> Int {
@@ -90,7 +110,7 @@ internal fn of_workdays(workdays: [Workday], policy: Policy) -> Payroll {
     result.thresholds.size == shifts.size and every shift in shifts { has_a_week(shift, policy) }
   }
 
-  claim if succeeds and every shift in shifts { is_possible_shift(shift) } {
+  claim if succeeds {
     are_weeks_of(result.weeks, shifts, policy) and every i, shift in shifts {
       are_thresholds_of(result.thresholds[i], shift, policy, earlier_in_week(shift, shifts, policy))
     }
@@ -99,7 +119,7 @@ internal fn of_workdays(workdays: [Workday], policy: Policy) -> Payroll {
   workweek = policy.workweek
     else return Payroll { thresholds: workdays.map(day => thresholds.of_shift(day.shift, policy)) }
 
-  var payroll = Payroll {}
+  var payroll = Payroll { weeks: empty_weeks(workdays, workweek) }
   proof pay_rules.weeks_are_in_order(workweek, workweek.weeks.size)
   for index, day in workdays {
     invariant payroll.thresholds.size == index and every i, shift in shifts[..index] {
@@ -114,8 +134,7 @@ internal fn of_workdays(workdays: [Workday], policy: Policy) -> Payroll {
 
     invariant every span: Span {
       payroll.weeks.has(span)
-        == (workweek.weeks.has(span)
-          and any shift in shifts[..index] { span.covers(shift.paid_span(policy).start) })
+        == (workweek.weeks.has(span) and any shift in shifts { span.covers(shift.start()) })
     }
 
     invariant every span in workweek.weeks {
@@ -129,9 +148,9 @@ internal fn of_workdays(workdays: [Workday], policy: Policy) -> Payroll {
       )
     }
 
-    own = week_of(day.shift, policy, workweek)
+    own = week_of(day.shift, workweek)
     proof pay_rules.earlier_come_first(index, own, shifts, policy, workweek)
-    edit week = payroll.weeks.get_or_insert(own, PaidTime {})
+    edit week = payroll.weeks[own]
     limits = thresholds.of_shift(day.shift, policy, week.straight_seconds)
     week.add_shift(day.shift, limits, policy)
     proof pay_rules.counts_of_shift(limits, day.shift, shifts, policy, workweek)

@@ -41,7 +41,7 @@ test "early, late and double time don't count toward the week's hours" {
   expect anas_weeks(sheet) == [(first_week, 16.0, 4.0, 3.0)]
 }
 
-test "a shift belongs whole to the week of its clocking in" {
+test "a shift belongs whole to the week of its start" {
   expect anas_weeks(with_weeks_of(10, [day_shift(), shift_from(4759, 5559)]))
     == [(first_week, 10.0, 6.0, 0.0)]
   expect anas_weeks(with_weeks_of(10, [shift_from(4800, 5600)])) == [(second_week, 8.0, 0.0, 0.0)]
@@ -69,8 +69,10 @@ test "with no workweek, an account has no weeks" {
   expect anas_weeks(shop([day_shift()], [])).is_empty()
 }
 
-test "the caller lists the week in which pay begins, and needn't list that of the punch" {
+test "the caller lists the week of the start, and needn't list that of the punch" {
   var sheet = with_weeks_of(40, [Shift { ..shift_from(-5, 800), scheduled_start: 0 }])
+  expect anas_weeks(sheet) == [(first_week, 8.0, 5.0 / 60.0, 0.0)]
+
   sheet.policy.grace_minutes = 7
   expect anas_weeks(sheet) == [(first_week, 8.0, 0.0, 0.0)]
 

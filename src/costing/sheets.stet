@@ -60,7 +60,7 @@ pub const seconds_per_hour = 3600
 pub fn seconds_in(hours: Hours) -> Int { hours.units * seconds_per_hour / 100 }
 
 // The library has no calendar, so `weeks` says when each week begins and ends, earliest first. It
-// needs only those in which a shift's pay begins. `hours` is the most straight time in a week.
+// needs only those that hold a shift's `start`. `hours` is the most straight time in a week.
 pub data Workweek { hours: Hours, weeks: List<Span> }
   where every i in 1..weeks.size { weeks[i - 1].end <= weeks[i].start }
 
