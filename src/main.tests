@@ -879,3 +879,38 @@ test "clocking in on Monday leaves Sunday's shift in its own week" with scenario
       == ["Ana 2027-01-04 39:25:00 0:00:00 0:00:00", "Ana 2027-01-11 40:00:00 0:00:00 0:00:00"]
   })
 }
+
+test "double time counts on into a shift whose pay begins within an hour" with scenarios {
+  with_tool(() => {
+    from_eight = "20:00 (shop) idle 3:00:00 3:00:00 3:00:00 108.00"
+    for (last, second, line) in [
+      ("15:00", anas_shift("15:00", "23:00"), "19:00 (shop) idle 4:00:00 4:00:00 4:00:00 144.00"),
+      ("15:00", anas_shift("16:00", "23:00"), from_eight),
+      ("15:00", anas_shift("16:00", "23:00", [clock_in("16:05")]), from_eight),
+      (
+        "15:05",
+        anas_shift("15:05", "15:05", [clock_out("21:05")]),
+        "15:05 (shop) idle 6:00:00 6:00:00 2:00:00 144.00",
+      ),
+    ] {
+      run = run_sheet([punched("07:00", last), second], policy: [grace, double_time])
+      expect table_of(run, "Overtime") == ["Ana 2027-01-07 {line}"]
+    }
+
+    rested =
+      run_sheet([anas_shift(), anas_shift("16:00:01", "23:00")], policy: [grace, double_time])
+    expect rested.stdout.ends_with("\nNo overtime.\n")
+  })
+}
+
+test "double time counts on through three shifts, but a delay stays in its own" with scenarios {
+  with_tool(() => {
+    shifts = [anas_shift(), anas_shift("15:00", "23:00"), anas_shift("23:00", january(8, "01:00"))]
+    day = [spool("07:00", "09:00"), spool("15:00", "16:00"), frame("09:00", january(8, "01:00"))]
+    expect table_of(run_sheet(shifts, day, policy: [grace, double_time]), "Overtime") == [
+      "Ana 2027-01-07 19:00 Frame was pushed 4:00:00 3:00:00 3:00:00 108.00",
+      "Ana 2027-01-07 19:00 Spool pushed others 0:00:00 1:00:00 1:00:00 36.00",
+      "Ana 2027-01-07 23:00 Frame own work 2:00:00 2:00:00 2:00:00 72.00",
+    ]
+  })
+}
