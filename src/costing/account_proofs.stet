@@ -46,15 +46,15 @@ proof fn overtime_is_limited(
   shift: Shift,
   limits: Thresholds,
   operations: [Operation],
+  shifts: [Shift],
   policy: Policy,
-  earlier: Int,
 ) {
   spec double = paid_overtime(sliced, :early, true) + paid_overtime(sliced, :late, true)
   spec plain = paid_overtime(sliced, :early, false) + paid_overtime(sliced, :late, false)
   spec paid = sliced.sum(slice => slice.period.paid_seconds())
 
   require are_slices_of(sliced, shift, policy, limits, operations),
-    are_thresholds_of(limits, shift, policy, earlier)
+    are_thresholds_among(limits, shift, shifts, policy)
 
   claim 0 <= plain + double <= paid
   claim if policy.double_time_after is none { double == 0 }

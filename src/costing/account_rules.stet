@@ -5,7 +5,7 @@ import ./attention { call_of, labor_due }
 import ./money { cents_for, worth }
 import ./overtime { Overtime }
 import ./overtime_rules { is_overtime_of }
-import ./pay_rules { are_thresholds_of, earlier_in_week }
+import ./pay_rules { are_thresholds_among }
 import ./shares { Rounding, is_share }
 import ./sheets { Machinist, Operation, Policy, Sheet, Shift }
 import ./slices { TimeSlice, are_slices_of, overlapping }
@@ -122,8 +122,7 @@ pub spec fn operations_in(shift: Shift, sheet: Sheet) -> [Operation] {
 }
 
 pub spec fn Day.is_true_to(self, sheet: Sheet) -> Bool {
-  earlier = earlier_in_week(@shift, sheet.shifts_of(@shift.machinist), sheet.policy)
-  are_thresholds_of(@thresholds, @shift, sheet.policy, earlier)
+  are_thresholds_among(@thresholds, @shift, sheet.shifts_of(@shift.machinist), sheet.policy)
     and are_slices_of(@slices, @shift, sheet.policy, @thresholds, operations_in(@shift, sheet))
 }
 

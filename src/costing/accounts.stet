@@ -11,7 +11,7 @@ import ./account_rules {
 import ./attention
 import ./money
 import ./overtime { Overtime }
-import ./pay_rules { are_thresholds_of, are_weeks_of, earlier_in_week, has_a_week }
+import ./pay_rules { are_thresholds_among, are_weeks_of, has_a_week }
 import ./payroll { PaidTime }
 import ./periods { is_possible_shift }
 import ./schedules { Schedule, Workday }
@@ -261,12 +261,7 @@ internal spec fn are_days_of(
 ) -> Bool {
   days.size == workdays.size and every i, day in days {
     day.shift == workdays[i].shift
-      and are_thresholds_of(
-        day.thresholds,
-        day.shift,
-        policy,
-        earlier_in_week(day.shift, shifts, policy),
-      )
+      and are_thresholds_among(day.thresholds, day.shift, shifts, policy)
       and are_slices_of(day.slices, day.shift, policy, day.thresholds, workdays[i].operations)
   }
 }
@@ -328,14 +323,7 @@ internal fn of_schedule(schedule: Schedule, rush_jobs: Set<Text>, policy: Policy
     limits = counted.thresholds[index]
     sliced = slices.of_shift(day.shift, policy, limits, day.operations)
     account.add_slices(sliced)
-    proof overtime_is_limited(
-      sliced,
-      day.shift,
-      limits,
-      day.operations,
-      policy,
-      earlier_in_week(day.shift, shifts, policy),
-    )
+    proof overtime_is_limited(sliced, day.shift, limits, day.operations, shifts, policy)
     early = overtime.of_shift(sliced, :early, rush_jobs)
     late = overtime.of_shift(sliced, :late, rush_jobs)
     early_lines = lines_of(early, day.shift, day.shift.clocked.start, is_early: true)

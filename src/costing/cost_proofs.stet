@@ -40,6 +40,17 @@ proof fn history_is_the_sheets(history: History, schedule: Schedule, sheet: Shee
   claim history.is_true_to(sheet, name)
 
   prove history.days.map(day => day.shift) == schedule.workdays.map(day => day.shift)
+  prove every day in history.days {
+    pay_rules.are_thresholds_among(day.thresholds, day.shift, sheet.shifts_of(name), sheet.policy)
+  } by {
+    pay_rules.counts_in_any_order(
+      day.shift,
+      schedule.workdays.map(workday => workday.shift),
+      sheet.shifts_of(name),
+      sheet.policy,
+    )
+  }
+
   prove every i, day in history.days {
     are_slices_of(
       day.slices,

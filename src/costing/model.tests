@@ -605,18 +605,24 @@ fn Rules.policy(self) -> Policy {
 // The ticks that a shift pays a premium on, by their times, and the moment that stands for its end.
 data Premiums { early: List<Int> = [], late: List<Int> = [], double: List<Int> = [], end: Int }
 
-// Walks through a shift as payroll would, and adds its ticks to those of its week.
-fn walk(shift: Shift, rules: Rules, edit week: PaidTime) -> Premiums {
+// The ticks that count toward double time, and when the last shift's pay ended.
+data Run { paid: Int = 0, end: Int = 0 }
+
+// Walks through a shift as payroll would, and adds its ticks to those of its week and its run.
+fn walk(shift: Shift, rules: Rules, edit week: PaidTime, edit run: Run) -> Premiums {
   (unit, pay) = (rules.unit, time_paid(shift, rules.grace_minutes, rules.unit))
   start = max(shift.scheduled_start else 0, pay.start)
-  var found = Premiums { end: shift.scheduled_end }, paid = 0
+  if pay.start > run.end + 3600 { run.paid = 0 }
+  run.end = pay.end
+
+  var found = Premiums { end: shift.scheduled_end }
   for time in Int(pay.start)..Int(pay.end) by unit {
-    is_double = rules.double_after is some(count) and paid >= count
+    is_double = rules.double_after is some(count) and run.paid >= count
     is_full = rules.week is some(count) and week.straight_seconds >= count * unit
     if is_double or is_full { found.end = min(found.end, max(time, start)) }
     if shift.breaks.any(rest => covers(rest.span, time) and not rest.is_paid) { continue }
 
-    paid += 1
+    run.paid += 1
     if time < start { found.early.push(time) } else if time >= found.end { found.late.push(time) }
     if is_double {
       found.double.push(time)
@@ -731,13 +737,13 @@ fn expect_model_pay(
 
   sheet.policy = rules.policy()
   ana = costs.of_sheet(sheet).accounts[0]
-  var weeks = Map<Span, PaidTime>(), rest = ana.overtime[..]
+  var weeks = Map<Span, PaidTime>(), run = Run {}, rest = ana.overtime[..]
   for shift in sheet.shifts {
     pay = time_paid(shift, grace_minutes, unit)
     start = shift.scheduled_start else panic("it has a start")
     span = rules.weeks().first_where(own => covers(own, start)) else panic("it has a week")
     edit paid = weeks.get_or_insert(span, PaidTime {})
-    found = walk(shift, rules, edit paid)
+    found = walk(shift, rules, edit paid, edit run)
     lines = ana.overtime.filter(line => covers(pay, line.after))
     expect_premiums(lines, shift, sheet.operations, found, pay, unit)
     expect rest.first_items(lines.size) == lines
@@ -772,13 +778,14 @@ test "early hours, weeks and double time match the model" (
   expect_model_pay(days, tickets, limits, grace_minutes: 0, unit: tick)
 }
 
-// The usual tick is longer than any grace. One of six minutes divides evenly if nothing needs less
-// than half a person.
+// The usual tick is longer than any grace. Those of 6 and 30 minutes divide evenly if nothing needs
+// less than half a person. With the longer, the grace can decide whether a gap is over an hour.
 test "the grace matches the model" (days: [Day; 3], tickets: [Ticket; 24], limits: (u8, u8, u8)) {
   halves = tickets.map(ticket => Ticket {
     ..ticket,
     need: if ticket.need is :quarter { :half } else { ticket.need },
   })
 
-  expect_model_pay(days, halves, limits, grace_minutes: each(6, 17, 30), unit: 360)
+  (grace_minutes, unit) = each((6, 360), (17, 360), (30, 360), (30, 1800))
+  expect_model_pay(days, halves, limits, grace_minutes, unit)
 }

@@ -36,7 +36,7 @@ proof fn counts_until(
   shifts: [Shift],
   policy: Policy,
 ) {
-  require are_thresholds_of(thresholds, shift, policy, earlier_in_week(shift, shifts, policy))
+  require are_thresholds_among(thresholds, shift, shifts, policy)
   require shift.extent(policy).start <= end <= shift.extent(policy).end
   decreases end - shift.extent(policy).start
   claim paid_as_until(end, :straight, shift, shifts, policy)
@@ -61,21 +61,22 @@ spec fn paid_as_until(end: Int, pay: Pay, shift: Shift, shifts: [Shift], policy:
     .count(time => is_paid_at(time, shift, policy) and pay_at(time, shift, shifts, policy) == pay)
 }
 
-spec fn regular_until(end: Int, shift: Shift, policy: Policy) -> Int {
+spec fn regular_until(end: Int, shift: Shift, policy: Policy, carried: Int) -> Int {
   range_list(shift.extent(policy).start, end)
-    .count(time => is_paid_at(time, shift, policy) and is_regular_at(time, shift, policy))
+    .count(time => is_paid_at(time, shift, policy) and is_regular_at(time, shift, policy, carried))
 }
 
 // Regular time is unbroken, so all that was paid since the shift's start is regular too.
-proof fn regular_since_start(end: Int, shift: Shift, policy: Policy) {
+proof fn regular_since_start(end: Int, shift: Shift, policy: Policy, carried: Int) {
   spec start = max(shift.scheduled_start else shift.clocked.start, shift.paid_span(policy).start)
 
-  require shift.extent(policy).start <= end, end <= start or is_regular_at(end, shift, policy)
+  require shift.extent(policy).start <= end,
+    end <= start or is_regular_at(end, shift, policy, carried)
   decreases end - shift.extent(policy).start
 
-  claim regular_until(end, shift, policy) == paid_between(start, end, shift, policy)
+  claim regular_until(end, shift, policy, carried) == paid_between(start, end, shift, policy)
 
-  if end > shift.extent(policy).start { regular_since_start(end - 1, shift, policy) }
+  if end > shift.extent(policy).start { regular_since_start(end - 1, shift, policy, carried) }
 }
 
 proof fn straight_until(
@@ -85,16 +86,21 @@ proof fn straight_until(
   policy: Policy,
   workweek: Workweek,
 ) {
+  spec carried = carried_into(shift, shifts, policy)
+
   require policy.workweek == workweek, shift.extent(policy).start <= end
   decreases end - shift.extent(policy).start
+
   claim paid_as_until(end, :straight, shift, shifts, policy) == min(
-    regular_until(end, shift, policy),
+    regular_until(end, shift, policy, carried),
     max(36 * workweek.hours.units - earlier_in_week(shift, shifts, policy), 0),
   )
 
   if end > shift.extent(policy).start {
     straight_until(end - 1, shift, shifts, policy, workweek)
-    if is_regular_at(end - 1, shift, policy) { regular_since_start(end - 1, shift, policy) }
+    if is_regular_at(end - 1, shift, policy, carried) {
+      regular_since_start(end - 1, shift, policy, carried)
+    }
   }
 }
 
@@ -112,13 +118,14 @@ pub proof fn counts_of_shift(
   spec straight = seconds_paid_as(:straight, shift, shifts, policy)
   spec double = seconds_paid_as(:double, shift, shifts, policy)
 
-  require policy.workweek == workweek, are_thresholds_of(thresholds, shift, policy, earlier)
+  require policy.workweek == workweek, are_thresholds_among(thresholds, shift, shifts, policy)
 
   claim straight == paid_between(thresholds.start, min(end, thresholds.end), shift, policy)
   claim double == paid_between(thresholds.double_from, end, shift, policy)
   claim straight + seconds_paid_as(:overtime, shift, shifts, policy) + double
     == paid_between(shift.extent(policy).start, end, shift, policy)
-  claim straight == min(regular_seconds(shift, policy), max(36 * workweek.hours.units - earlier, 0))
+  claim straight
+    == min(regular_seconds(shift, shifts, policy), max(36 * workweek.hours.units - earlier, 0))
 
   counts_until(end, thresholds, shift, shifts, policy)
   straight_until(end, shift, shifts, policy, workweek)
@@ -132,8 +139,12 @@ pub proof fn weeks_are_in_order(workweek: Workweek, count: Int) {
   if count > 0 { weeks_are_in_order(workweek, count - 1) }
 }
 
-pub spec fn regular_in_week(week: Span, shifts: [Shift], policy: Policy) -> Int {
-  shifts.sum(shift => if week.covers(shift.start()) { regular_seconds(shift, policy) } else { 0 })
+pub spec fn regular_in_week(week: Span, done: [Shift], shifts: [Shift], policy: Policy) -> Int {
+  done.sum(shift => if week.covers(shift.start()) {
+    regular_seconds(shift, shifts, policy)
+  } else {
+    0
+  })
 }
 
 pub proof fn earlier_come_first(
@@ -146,9 +157,41 @@ pub proof fn earlier_come_first(
   require policy.workweek == workweek, are_in_order(shifts.map(shift => shift.clocked))
   require 0 <= index < shifts.size, workweek.weeks.has(week), week.covers(shifts[index].start())
   claim earlier_in_week(shifts[index], shifts, policy)
-    == regular_in_week(week, shifts[..index], policy)
+    == regular_in_week(week, shifts[..index], shifts, policy)
 
-  prove earlier_in_week(shifts[index], shifts[index..], policy) == 0
+  prove every other in shifts[index..] { not is_before(other, shifts[index]) }
+}
+
+proof fn carried_in_any_order(shift: Shift, shifts: [Shift], reordered: [Shift], policy: Policy) {
+  require is_permutation(shifts, reordered)
+  claim carried_into(shift, shifts, policy) == carried_into(shift, reordered, policy)
+
+  prove every other: Shift { shifts.has(other) == reordered.has(other) }
+  prove every other: Shift {
+    continues_a_run(other, shifts, policy) == continues_a_run(other, reordered, policy)
+  }
+
+  prove every other: Shift {
+    runs_into(other, shift, shifts, policy) == runs_into(other, shift, reordered, policy)
+  }
+}
+
+pub proof fn counts_in_any_order(
+  shift: Shift,
+  shifts: [Shift],
+  reordered: [Shift],
+  policy: Policy,
+) {
+  require is_permutation(shifts, reordered)
+  claim carried_into(shift, shifts, policy) == carried_into(shift, reordered, policy)
+  claim earlier_in_week(shift, shifts, policy) == earlier_in_week(shift, reordered, policy)
+
+  carried_in_any_order(shift, shifts, reordered, policy)
+  prove every other: Shift {
+    regular_seconds(other, shifts, policy) == regular_seconds(other, reordered, policy)
+  } by {
+    carried_in_any_order(other, shifts, reordered, policy)
+  }
 }
 
 proof fn week_in_any_order(
@@ -163,6 +206,8 @@ proof fn week_in_any_order(
 
   prove every shift in shifts {
     seconds_paid_as(pay, shift, shifts, policy) == seconds_paid_as(pay, shift, reordered, policy)
+  } by {
+    counts_in_any_order(shift, shifts, reordered, policy)
   }
 }
 

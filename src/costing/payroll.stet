@@ -4,7 +4,7 @@ pub module
 part payroll_proofs
 
 import ./pay_rules {
-  Pay, are_thresholds_of, are_weeks_of, earlier_in_week, has_a_week, paid_between, regular_in_week,
+  Pay, are_thresholds_among, are_weeks_of, has_a_week, paid_between, regular_in_week,
   seconds_paid_as,
 }
 import ./periods { is_possible_shift }
@@ -112,7 +112,7 @@ internal fn of_workdays(workdays: [Workday], policy: Policy) -> Payroll {
 
   claim if succeeds {
     are_weeks_of(result.weeks, shifts, policy) and every i, shift in shifts {
-      are_thresholds_of(result.thresholds[i], shift, policy, earlier_in_week(shift, shifts, policy))
+      are_thresholds_among(result.thresholds[i], shift, shifts, policy)
     }
   }
 
@@ -124,12 +124,7 @@ internal fn of_workdays(workdays: [Workday], policy: Policy) -> Payroll {
   for index, day in workdays {
     invariant payroll.thresholds.size == index and every i, shift in shifts[..index] {
       has_a_week(shift, policy)
-        and are_thresholds_of(
-          payroll.thresholds[i],
-          shift,
-          policy,
-          earlier_in_week(shift, shifts, policy),
-        )
+        and are_thresholds_among(payroll.thresholds[i], shift, shifts, policy)
     }
 
     invariant every span: Span {

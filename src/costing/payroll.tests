@@ -98,3 +98,34 @@ test "whatever the punches, each shift is in the row of its start, and the rows 
   rows = anas_weeks(with_weeks_of(40, [monday, sunday]))
   expect rows.map(row => (row.0, row.1 + row.2)) == [(first_week, 1.0), (second_week, 2.0)]
 }
+
+// A shift's hours, whether it's a call-in, and the seconds of rest before it.
+data Stint { hours: u8, is_call_in: Bool, gap: u16 }
+
+test "however a run is cut into shifts, its double time is all that's beyond its first hours" (
+  stints: [Stint; 6],
+  limit: u8,
+) {
+  var sheet = with_weeks_of(each(5, 40), []), time = 40 * hour, paid = 0
+  for stint in stints {
+    (start, hours) = (time + hour - Int(stint.gap) % (hour + 1), 1 + Int(stint.hours) % 8)
+    time = start + hours * hour
+    paid += hours
+    sheet.shifts.insert(0, Shift {
+      machinist: "Ana",
+      clocked: Span { start, end: time },
+      scheduled_end: if stint.is_call_in { start } else { time },
+    })
+  }
+
+  first_hours = 1 + Int(limit) % 30
+  sheet.policy.double_time_after = Hours(first_hours)
+  expect anas_weeks(sheet).sum(row => row.3) == F64(max(paid - first_hours, 0))
+}
+
+test "another machinist's shift neither adds to a run nor bridges a gap" {
+  bens = Shift { ..shift_from(1500, 1700), machinist: "Ben" }
+  var sheet = with_weeks_of(40, [day_shift(), bens, shift_from(1700, 2500)])
+  sheet.policy.double_time_after = 8
+  expect anas_weeks(sheet) == [(first_week, 16.0, 0.0, 0.0)]
+}

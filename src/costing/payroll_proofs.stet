@@ -38,5 +38,6 @@ spec fn is_row_after(
   row.straight_seconds == done_in_week(:straight, week, done, shifts, policy)
     and row.overtime_seconds == done_in_week(:overtime, week, done, shifts, policy)
     and row.double_seconds == done_in_week(:double, week, done, shifts, policy)
-    and row.straight_seconds == min(regular_in_week(week, done, policy), 36 * workweek.hours.units)
+    and row.straight_seconds
+      == min(regular_in_week(week, done, shifts, policy), 36 * workweek.hours.units)
 }

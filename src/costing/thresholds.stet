@@ -67,7 +67,9 @@ fn time_when_paid(seconds: Int, start: Time, shift: Shift, policy: Policy) -> Ti
 // `earlier` is the straight time that the machinist already has in the shift's week.
 pub fn of_shift(shift: Shift, policy: Policy, earlier: Int = 0) -> Thresholds {
   claim if is_possible_shift(shift) { succeeds }
-  claim if succeeds { are_thresholds_of(result, shift, policy, earlier) }
+  claim if succeeds {
+    are_thresholds_of(result, shift, policy, earlier, carried: 0)
+  }
 
   double_from = if policy.double_time_after is some(hours) {
     time_when_paid(seconds_in(hours), shift.extent(policy).start, shift, policy)
