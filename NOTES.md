@@ -9,6 +9,9 @@
 2. **Does the grace move "clocks out" in the rule on what's in the way?** It doesn't: a late job's
    operation counts if it starts before the punch. That only matters where an earlier moment stands
    for the shift's end.
+3. **Does an unpaid break at a shift's very start or end widen the gap between two shifts?** It
+   doesn't: the gap runs between the punches, once the grace has moved them. So if Ana's shift ends
+   with an unpaid hour from 14:00 to 15:00, the count toward double time goes on into one at 15:30.
 
 ## Rules that must always hold
 1. Job labor plus idle time equals each machinist's paid seconds exactly.
@@ -39,6 +42,8 @@
     once.
 16. No sheet is costed if two of one shift's four times are 24 hours or more apart.
 17. No punch changes the week that a shift belongs to.
+18. In a run of shifts whose pay is at most an hour apart, double time is exactly the paid time
+    beyond the run's first `double_time_after` hours.
 
 ## Other rules
 - A shift with times 24 hours apart is refused for that, even if they're also out of order or it

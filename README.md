@@ -44,7 +44,7 @@ left out.
 |-|-|
 | `time_zone` | The shop's zone, such as `America/Denver` |
 | [`workweek`] | The day that it `starts`, such as `Monday`, and its `hours` of straight time |
-| [`double_time_after`] | The paid hours in a shift after which double time begins |
+| [`double_time_after`] | The paid hours in a run of shifts after which double time begins |
 | [`grace_minutes`] | How far from its scheduled time a punch is still on time: a whole number from 0, the default, to 30 |
 | `machinists` | `name`, `wage` for an hour, [`overtime_premium` in percent, 50 by default] |
 | `machines` | `name`, `rate` for an hour |
@@ -108,14 +108,18 @@ Payroll  Week of     Straight  Overtime   Double
 Ana      2027-01-04  40:00:00   8:00:00  0:00:00
 ```
 
-**Double time.** With `"double_time_after": 12`, paid time beyond a shift's first 12 paid hours,
+**Double time.** With `"double_time_after": 12`, paid time beyond a run's first 12 paid hours,
 early ones included, is overtime at a premium of 100%, or the machinist's own if that's higher.
 Premiums never stack. The report's Double column then shows how much of Charged is double time.
 
-Both numbers run from 0.01 to 168, with two decimals at most. If the week's hours are reached or
-double time begins before a shift's `end`, the first such moment stands for its end in every rule
-below, and is the report's After. It's never put before `start`, or before pay begins. If a limit is
-reached just as an unpaid break starts, After is the break's start.
+A *run* is one or more of a machinist's shifts, call-ins included, where each one's pay begins at
+most an hour after the last one's ended. It may cross a week's end, and its gaps aren't paid or
+counted. In all else they remain separate shifts.
+
+The week's `hours` and `double_time_after` go from 0.01 to 168, with two decimals at most. If the
+week's hours are reached or double time begins before a shift's `end`, the first such moment stands
+for its end in every rule below, and is the report's After. It's never put before `start`, or before
+pay begins. If a limit is reached just as an unpaid break starts, After is the break's start.
 
 There are two limits:
 
@@ -202,8 +206,9 @@ machinist is *on duty* while clocked in, except on a break or in minutes that th
 - A job's tending time is at most the seconds in which it needed tending and its machinist was on
   duty and not setting up. So it has none for unattended running, a setup, a break or the night.
 - Each paid second is exactly one of straight time, plain overtime or double time, as "What's
-  overtime" says (pay_rules.stet). Each second of overtime is charged once, and the seconds charged
-  as double time add up to the double time.
+  overtime" says (pay_rules.stet). It's double time just when its run has already been paid for
+  `double_time_after` hours. Each second of overtime is charged once, and the seconds charged as
+  double time add up to the double time.
 - With a workweek, a machinist has a Payroll row for just the weeks that hold a shift's `start`,
   whatever the punches, with those shifts' straight time, plain overtime and double time. No row has
   more straight time than the week's hours.

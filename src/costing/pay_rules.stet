@@ -167,6 +167,8 @@ pub spec fn are_thresholds_among(
   shifts: [Shift],
   policy: Policy,
 ) -> Bool {
+  opaque
+
   earlier = earlier_in_week(shift, shifts, policy)
   are_thresholds_of(thresholds, shift, policy, earlier, carried_into(shift, shifts, policy))
 }

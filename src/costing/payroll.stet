@@ -9,6 +9,7 @@ import ./pay_rules {
 }
 import ./periods { is_possible_shift }
 import ./problems { Problem }
+import ./runs
 import ./schedules { Workday }
 import ./sheets { Policy, Shift, Workweek }
 import ./spans { Span, Time, are_in_order }
@@ -116,8 +117,13 @@ internal fn of_workdays(workdays: [Workday], policy: Policy) -> Payroll {
     }
   }
 
-  workweek = policy.workweek
-    else return Payroll { thresholds: workdays.map(day => thresholds.of_shift(day.shift, policy)) }
+  carried = runs.carried_seconds(workdays, policy)
+  workweek = policy.workweek else return Payroll {
+    thresholds: List.filled_by(
+      workdays.size,
+      i => thresholds.of_shift(workdays[i].shift, policy, earlier: 0, carried: carried[i]),
+    ),
+  }
 
   var payroll = Payroll { weeks: empty_weeks(workdays, workweek) }
   proof pay_rules.weeks_are_in_order(workweek, workweek.weeks.size)
@@ -146,7 +152,7 @@ internal fn of_workdays(workdays: [Workday], policy: Policy) -> Payroll {
     own = week_of(day.shift, workweek)
     proof pay_rules.earlier_come_first(index, own, shifts, policy, workweek)
     edit week = payroll.weeks[own]
-    limits = thresholds.of_shift(day.shift, policy, week.straight_seconds)
+    limits = thresholds.of_shift(day.shift, policy, week.straight_seconds, carried[index])
     week.add_shift(day.shift, limits, policy)
     proof pay_rules.counts_of_shift(limits, day.shift, shifts, policy, workweek)
     payroll.thresholds.push(limits)

@@ -129,3 +129,9 @@ test "another machinist's shift neither adds to a run nor bridges a gap" {
   sheet.policy.double_time_after = 8
   expect anas_weeks(sheet) == [(first_week, 16.0, 0.0, 0.0)]
 }
+
+test "an unpaid break that ends a shift isn't counted, and doesn't widen the gap after it" {
+  var sheet = with_weeks_of(40, [day_shift(breaks: [lunch(1400, 1500)]), shift_from(1530, 2330)])
+  sheet.policy.double_time_after = 12
+  expect anas_weeks(sheet) == [(first_week, 12.0, 0.0, 3.0)]
+}

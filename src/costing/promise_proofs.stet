@@ -51,6 +51,13 @@ spec fn Activity.seconds_in_slices(self, slices: [TimeSlice]) -> Int {
   slices.sum(slice => @seconds_in_slice(slice))
 }
 
+proof fn pay_is_the_slices(slice: TimeSlice, time: Int, day: Day, sheet: Sheet) {
+  require day.is_true_to(sheet), day.slices.has(slice), slice.period.span.covers(time)
+  claim pay_in(slice) == pay_at(time, day.shift, sheet.shifts_of(day.shift.machinist), sheet.policy)
+
+  prove day.shift.extent(sheet.policy).covers(time)
+}
+
 proof fn nothing_changes_in(
   slice: TimeSlice,
   activity: Activity,
@@ -70,7 +77,7 @@ proof fn nothing_changes_in(
   }
 
   prove every operation in slice.operations { running.has(operation) }
-  prove pay_in(slice) == pay_at(time, day.shift, sheet.shifts_of(day.shift.machinist), sheet.policy)
+  pay_is_the_slices(slice, time, day, sheet)
 
   // These steps make the proof quick and steady.
   prove (slice.period.duty is :on_duty)

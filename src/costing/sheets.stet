@@ -66,8 +66,9 @@ pub data Workweek { hours: Hours, weeks: List<Span> }
 
 pub type GraceMinutes = Int where 0 <= it <= 30
 
-// The shop's optional rules on pay. `double_time_after` counts a shift's paid hours. A punch within
-// `grace_minutes` of its scheduled time is paid as if it were on time.
+// The shop's optional rules on pay. `double_time_after` counts the paid hours in a run of shifts
+// whose pay is at most an hour apart. A punch within `grace_minutes` of its scheduled time is paid
+// as if it were on time.
 pub data Policy {
   workweek: Workweek? = none,
   double_time_after: Hours? = none,

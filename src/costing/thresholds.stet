@@ -64,15 +64,15 @@ fn time_when_paid(seconds: Int, start: Time, shift: Shift, policy: Policy) -> Ti
   shift.extent(policy).end
 }
 
-// `earlier` is the straight time that the machinist already has in the shift's week.
-pub fn of_shift(shift: Shift, policy: Policy, earlier: Int = 0) -> Thresholds {
+// `earlier` is the straight time that the machinist already has in the shift's week, and `carried`
+// is the paid time that they already have in its run.
+pub fn of_shift(shift: Shift, policy: Policy, earlier: Int = 0, carried: Int = 0) -> Thresholds {
   claim if is_possible_shift(shift) { succeeds }
-  claim if succeeds {
-    are_thresholds_of(result, shift, policy, earlier, carried: 0)
-  }
+  claim if succeeds { are_thresholds_of(result, shift, policy, earlier, carried) }
 
   double_from = if policy.double_time_after is some(hours) {
-    time_when_paid(seconds_in(hours), shift.extent(policy).start, shift, policy)
+    (left, first) = (seconds_in(hours) - carried, shift.extent(policy).start)
+    if left > 0 { time_when_paid(left, first, shift, policy) } else { first }
   } else {
     shift.extent(policy).end
   }
