@@ -914,3 +914,19 @@ test "double time counts on through three shifts, but a delay stays in its own" 
     ]
   })
 }
+
+test "a call-in that's punched late is paid from the punch, as overtime" with scenarios {
+  with_tool(() => {
+    call_in = anas_shift("18:00", "18:00", [clock_in("18:02"), clock_out("20:00")])
+    run = run_sheet([call_in], [frame("18:02", "20:00", setup)], policy: [grace])
+    expect row(run, "Ana") == "1:58:00 0:00:00 1:58:00 1:58:00 70.80 35.40"
+    expect table_of(run, "Overtime")
+      == ["Ana 2027-01-07 18:02 Frame own work 1:58:00 1:58:00 35.40"]
+    expect run_sheet([call_in], [frame("18:02", "20:00", setup)]) == run
+
+    expect run_sheet([call_in], [frame("18:00", "20:00", setup)], policy: [grace])
+      == refusal("Ana's setup at 2027-01-07 18:00 isn't within one shift")
+    expect run_sheet([punched("15:30", "17:00")], policy: [grace])
+      == refusal(`"shifts[0].clock_in": can't be after the end`)
+  })
+}
