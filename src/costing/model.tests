@@ -562,18 +562,19 @@ test "the premium is paid on every paid second after a shift's end" (
 }
 
 // A shift in one of three days of eight ticks. The machinist may come early or late, and leave
-// before the start or after the end.
+// before the start or after the end. Some shifts are call-ins, which end as they start.
 data Day { clock_in: u8, start: u8, end: u8, clock_out: u8, rest: (u8, Bool)? }
 
 fn Day.shift(self, first_tick: Int, unit: Int) -> Shift {
   (clock_in, start) = (Int(@clock_in) % 3, Int(@start) % 4)
+  end = if @end % 7 == 6 { start } else { max(clock_in, start) + (Int(@end) + 3) % 6 }
   longest = 8 - clock_in
   length = longest - if @clock_out % 2 == 0 { 0 } else { Int(@clock_out) / 2 % longest }
   var shift = Shift {
     machinist: "Ana",
     clocked: span_of(first_tick + clock_in, length, unit),
     scheduled_start: (first_tick + start) * unit,
-    scheduled_end: (first_tick + max(clock_in, start) + (Int(@end) + 3) % 6) * unit,
+    scheduled_end: (first_tick + end) * unit,
   }
 
   if @rest is some((offset, is_paid)) {
@@ -615,7 +616,7 @@ fn walk(shift: Shift, rules: Rules, edit week: PaidTime, edit run: Run) -> Premi
   if pay.start > run.end + 3600 { run.paid = 0 }
   run.end = pay.end
 
-  var found = Premiums { end: shift.scheduled_end }
+  var found = Premiums { end: max(shift.scheduled_end, start) }
   for time in Int(pay.start)..Int(pay.end) by unit {
     is_double = rules.double_after is some(count) and run.paid >= count
     is_full = rules.week is some(count) and week.straight_seconds >= count * unit

@@ -37,7 +37,7 @@ pub spec fn duty_changes_at(time: Int, shift: Shift, policy: Policy) -> Bool {
 }
 
 pub spec fn is_possible_shift(shift: Shift) -> Bool {
-  shift.clocked.start <= shift.scheduled_end
+  (shift.clocked.start <= shift.scheduled_end or shift.start() == shift.scheduled_end)
     and (if shift.scheduled_start is some(start) { start <= shift.scheduled_end })
     and are_apart(shift.breaks.map(rest => rest.span))
     and every rest in shift.breaks { rest.span.is_within(shift.clocked) }

@@ -133,3 +133,10 @@ pub proof fn on_time_is_paid_as_scheduled(shift: Shift, policy: Policy) {
         and every rest in shift.breaks { rest.is_paid or not rest.span.covers(time) })
   }
 }
+
+// A call-in is paid by its punches, however late they are, and none of it is straight time.
+pub proof fn call_in_is_all_overtime(shift: Shift, shifts: [Shift], policy: Policy) {
+  require shift.start() == shift.scheduled_end
+  claim shift.paid_span(policy) == shift.clocked
+  claim every time: Int { pay_at(time, shift, shifts, policy) is not :straight }
+}
