@@ -61,18 +61,20 @@ always refused.
 A shift's `start`, `end`, `clock_in` and `clock_out` must all be less than 24 hours apart, in elapsed
 time, which catches most mistyped dates. Enter longer work as several shifts.
 
-A `clock_in` can't be after `end`, and must be before clocking out. Pay, breaks, operations and
-overlaps count from it, though a grace may move the pay.
+A `clock_in` must be before clocking out, and can't be after `end` except on a call-in. Pay, breaks,
+operations and overlaps count from it, though a grace may move the pay.
 
 For a call-in that's all overtime, make the shift's `end` equal to its `start`, and give a
-`clock_out`. A setup must lie within one shift, so enter it as two where it runs into the next.
+`clock_out`. It's paid from its clock-in, early or late. A setup must lie within one shift, so enter
+it as two where it runs into the next.
 
 A sheet is refused if a name is unknown or listed twice, a machine has two operations at once, a
 machinist has two shifts, breaks or setups at once, the grace would pay for two shifts at once, a
-shift has two times that are 24 hours or more apart, a shift ends before it starts or before
-clocking in, a break or a setup isn't within one shift, a setup is all within a break, or a tended
-operation has no second in common with any of its own machinist's shifts. A shift counts from
-clocking in until clocking out, with its breaks. An operation marked `"unattended"` needs no shift.
+shift has two times that are 24 hours or more apart, a shift ends before it starts, one that isn't a
+call-in ends before clocking in, a break or a setup isn't within one shift, a setup is all within a
+break, or a tended operation has no second in common with any of its own machinist's shifts. A shift
+counts from clocking in until clocking out, with its breaks. An operation marked `"unattended"`
+needs no shift.
 
 ## Grace at the time clock
 With `"grace_minutes": 7`, pay runs from `start` if the clock-in is within seven minutes of it,
@@ -199,7 +201,8 @@ machinist is *on duty* while clocked in, except on a break or in minutes that th
 - Each machinist's job labor plus idle time equals their paid time. That's the time between their
   punches, once the grace has moved them, less unpaid breaks.
 - Where the grace covers both of a shift's punches, it's paid from `start` to `end` exactly, less
-  the unpaid breaks in that time. With no grace, it's paid by its punches.
+  the unpaid breaks in that time. With no grace, it's paid by its punches. So is a call-in, and none
+  of that is straight time.
 - The grace never drops a second between `start` and `end`, or adds one outside them, and nobody is
   paid for two shifts at once. No job has labor in minutes that it drops or adds.
 - A job's setup time is exactly the seconds that its setups ran while their machinist was on duty.

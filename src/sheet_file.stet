@@ -88,7 +88,7 @@ fn ShiftEntry.shift(self, shop_zone: Zone, path: Str) -> Shift {
 
   // A night shift whose end was given the wrong date would otherwise be all overtime.
   if end < start { fail bad_value("{path}.end", "can't be before the start") }
-  if end < clock_in { fail bad_value("{path}.clock_in", "can't be after the end") }
+  if start < end < clock_in { fail bad_value("{path}.clock_in", "can't be after the end") }
   if clock_out <= clock_in {
     fail bad_value("{path}.clock_in", "must be before clocking out")
   }

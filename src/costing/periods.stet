@@ -119,7 +119,8 @@ pub fn of_shift(shift: Shift, policy: Policy) -> List<Period> {
     fail Problem.shift_ends_before_start(shift.machinist, shift.start())
   }
 
-  if shift.scheduled_end < shift.clocked.start {
+  // A call-in ends as it starts, so any late punch is after its end.
+  if shift.start() < shift.scheduled_end < shift.clocked.start {
     fail Problem.clock_in_after_end(shift.machinist, shift.clocked.start)
   }
 
