@@ -930,3 +930,13 @@ test "a call-in that's punched late is paid from the punch, as overtime" with sc
       == refusal(`"shifts[0].clock_in": can't be after the end`)
   })
 }
+
+test "tending with no percentage is refused, and shown the right form" with scenarios {
+  with_tool(() => {
+    expect run_sheet([anas_shift()], [frame("07:00", "15:00", `"tending"`)], policy: [grace])
+      == refusal(
+        `"operations[0].attention": `
+          + `must be "setup", "unattended" or a percentage, as in {"tending": 25}`
+      )
+  })
+}
