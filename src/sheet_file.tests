@@ -84,3 +84,15 @@ test "a shop in New York is offered its own offsets for a time that happened twi
       + "-04:00 for the first time, or -05:00 for the second",
   }
 }
+
+test "an attention of any wrong shape is told what it must be" {
+  name = each(`"setup"`, `"tending"`, `"unattended"`, `"tend"`)
+  value = each("25", "null", "true", `"25"`, "[]", "[25]", `{}`, `25, "setup": 1`)
+  written = each("{name}", "[{name}]", "\{{name}: {value}}", "null", "25", "\{}")
+  reason = complaint(`{"tending": 25}`, written)
+  if written is `"setup"` | `"unattended"` | `{"tending": 25}` {
+    expect reason == "nothing"
+  } else {
+    expect reason.starts_with(`"operations[1].attention`) and reason.contains("must be")
+  }
+}
