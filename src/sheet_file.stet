@@ -124,8 +124,22 @@ fn WorkweekEntry.workweek(self, shifts: [Shift], shop_zone: Zone) -> Workweek {
   Workweek { hours: @hours, weeks: weeks.keys().sorted_by(week => week.start) }
 }
 
+// The JSON reader's reasons don't always say what an attention must be, as for a bare "tending".
+fn bad_json(error: json.Error) -> Unreadable {
+  if error.path.cut_text(".attention") is (operation, some(_))
+      and error.cause is :invalid
+      and not "{error.reason}".contains("must be") {
+    return bad_value(
+      "{operation}.attention",
+      `must be "setup", "unattended" or a percentage, as in {"tending": 25}`,
+    )
+  }
+
+  Unreadable { message: "{error}" }
+}
+
 pub fn read(source: [u8]) -> SheetFile {
-  entries = json.decode_strict<Entries>(source) catch e { fail Unreadable { message: "{e}" } }
+  entries = json.decode_strict<Entries>(source) catch e { fail bad_json(e) }
   shop_zone = tzdata.load(entries.time_zone)
     else fail Unreadable { message: `"time_zone": must be a name such as America/Denver` }
 

@@ -96,3 +96,8 @@ test "an attention of any wrong shape is told what it must be" {
     expect reason.starts_with(`"operations[1].attention`) and reason.contains("must be")
   }
 }
+
+test "an attention that's repeated or out of range is refused for that" {
+  expect complaint(`25}`, `25}, "attention": "setup"`) == `"operations[1].attention": appears twice`
+  expect complaint(`25}`, `0}`) == `"operations[1].attention.tending": must be 1 to 100`
+}
