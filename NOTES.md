@@ -1,15 +1,7 @@
 # Notes
 
 ## Open questions
-1. **Can anyone work in the minutes that the grace adds?** The ticket only speaks of those that it
-   drops. Someone who punches at 07:03 and 14:56 is paid for seven minutes off the clock. By rules 3
-   and 9 they're idle, like a paid break: the shop pays, and tending in them is Unattended. As
-   without the grace, a setup or a break that reaches into them is refused, such as a setup entered
-   from 07:00, and so is tending that lies only in them.
-2. **Does the grace move "clocks out" in the rule on what's in the way?** It doesn't: a late job's
-   operation counts if it starts before the punch. That only matters where an earlier moment stands
-   for the shift's end.
-3. **Does an unpaid break at a shift's very start or end widen the gap between two shifts?** It
+1. **Does an unpaid break at a shift's very start or end widen the gap between two shifts?** It
    doesn't: the gap runs between the punches, once the grace has moved them. So if Ana's shift ends
    with an unpaid hour from 14:00 to 15:00, the count toward double time goes on into one at 15:30.
 
@@ -64,5 +56,4 @@
 - Money is rounded half up to a cent: a machinist's wages once for the sheet, and their premium once
   for each shift, early overtime included. Wages are then shared by seconds, and a premium by what
   each line's seconds are worth.
-- A machine's rate runs for an operation's whole span, even while a setup pauses for a break, and is
-  rounded to a cent for each operation.
+- A machine's rate runs for an operation's whole span, even while a setup pauses for a break.

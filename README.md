@@ -68,6 +68,13 @@ For a call-in that's all overtime, make the shift's `end` equal to its `start`, 
 `clock_out`. It's paid from its clock-in, early or late. A setup must lie within one shift, so enter
 it as two where it runs into the next.
 
+Four things to watch for:
+
+- An operation has no longest length, so a mistyped date there may get no warning.
+- Prototypes' names are compared exactly, spaces included.
+- A zone such as `MST` has no summer time.
+- Machine cost is rounded for each operation, which can add up over many short ones.
+
 A sheet is refused if a name is unknown or listed twice, a machine has two operations at once, a
 machinist has two shifts, breaks or setups at once, the grace would pay for two shifts at once, a
 shift has two times that are 24 hours or more apart, a shift ends before it starts, one that isn't a
@@ -84,7 +91,7 @@ earlier moment stands for the end. A shift gets no grace unless its machinist wa
 some second between `start` and `end`, so a call-in gets none.
 
 - Minutes that are *dropped* are like an unpaid break. They carry no labor or premium, but
-  operations and breaks may lie in them.
+  operations and breaks may lie in them. They stay dropped even if a call-in follows at once.
 - Minutes that are *added* are like a paid break: they're idle, since nobody was clocked in. A setup
   or a break can't reach into them, and tending can't lie only in them.
 
@@ -157,8 +164,8 @@ to a later shift.
 
 A *late job* is an ordinary job that has overtime worked after the shift's end. An operation is *in
 the way* if an operation of a late job starts on the same machine at or after its end, and before
-the machinist clocks out. Each rush job has its own delay, and in each second on duty between the
-shift's start and its end:
+the machinist clocks out, by the punch and not the grace. Each rush job has its own delay, and in
+each second on duty between the shift's start and its end:
 
 - If it has an operation in the way, its delay grows by one second, whatever the attention and
   however many operations it has.
@@ -244,11 +251,11 @@ by a second for each of them.
   With the machines, they add up to the report's total.
 
 **Refusals:** a sheet with any of the faults in the last paragraph of "The sheet" is refused. So
-none is costed if it has a machinist tending an operation for none of which they were clocked in. A
-sheet is also refused if it has a workweek and a shift in none of its weeks. The only other refusal
-is for an amount too large to count. A sheet never gets that if its total would be under 92
-quadrillion even with every clocked second, as the grace counts them, paid at its machinist's
-highest premium.
+none is costed if it has a machinist tending an operation for none of which they were clocked in. No
+shift is paid for 24 hours or more. A sheet is also refused if it has a workweek and a shift that
+starts in none of its weeks. The only other refusal is for an amount too large to count. A sheet
+never gets that if its total would be under 92 quadrillion even with every clocked second, as the
+grace counts them, paid at its machinist's highest premium.
 
 One thing is proved of the command: each time that `shop_clock.read` accepts was written in UTC, or
 is read as a moment at which the shop's clocks showed it. That goes by the time zone rules built into

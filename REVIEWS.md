@@ -1,4 +1,5 @@
 # Reviews
+The owner has since ruled on questions 1 to 14 below. README.md and NOTES.md say what holds today.
 
 ## 2027-01-08, after the grace at the time clock (ce8088a)
 **No bug found.**
