@@ -1,5 +1,5 @@
 #!/usr/bin/env python3
-"""Costs six large sheets with the built program, $PROGRAM, and checks their totals."""
+"""Costs seven large sheets with the built program, $PROGRAM, and checks their totals."""
 import json
 import os
 import subprocess
@@ -128,9 +128,20 @@ def a_hundred_and_fifty_weeks_of_punches_within_the_grace():
     assert rows["Idle"] == ["time", "1,080,000.00"], rows["Idle"]
 
 
+def a_run_of_a_hundred_thousand_shifts():
+    shifts = [{"machinist": "Ana", **span(hour * HOUR, (hour + 1) * HOUR)}
+              for hour in range(0, 200_000, 2)]
+
+    # All but the first 12 paid hours are double time.
+    rows = report_rows(["Ana"], shifts, [], double_time_after=12,
+                       workweek={"starts": "Friday", "hours": 40})
+    assert rows["Whole"] == ["shop", "7,199,568.00"], rows["Whole"]
+
+
 a_thousand_days_of_fifty_machinists()
 a_shift_with_a_new_operation_every_second()
 a_rush_job_in_the_way_two_seconds_in_three()
 a_hundred_and_fifty_long_weeks_of_fifty_machinists()
 a_shift_with_an_unpaid_break_every_other_second()
 a_hundred_and_fifty_weeks_of_punches_within_the_grace()
+a_run_of_a_hundred_thousand_shifts()
