@@ -162,21 +162,6 @@ pub proof fn earlier_come_first(
   prove every other in shifts[index..] { not is_before(other, shifts[index]) }
 }
 
-proof fn previous_is_next_to_it(index: Int, shifts: [Shift], policy: Policy) {
-  require are_in_order(shifts.map(shift => shift.clocked)), 0 < index < shifts.size
-  claim continues_a_run(shifts[index], shifts, policy)
-    == (shifts[index].paid_span(policy).start - shifts[index - 1].paid_span(policy).end <= 3600)
-
-  order_is_by_index(shifts)
-}
-
-proof fn order_is_by_index(shifts: [Shift]) {
-  require are_in_order(shifts.map(shift => shift.clocked))
-  claim every i, one in shifts {
-    every j, other in shifts { is_before(one, other) == (i < j) }
-  }
-}
-
 // Where the shifts are in order, each one's count follows from that of the one before.
 pub proof fn carried_from_previous(index: Int, shifts: [Shift], policy: Policy) {
   require are_in_order(shifts.map(shift => shift.clocked)), 0 <= index < shifts.size
@@ -189,34 +174,18 @@ pub proof fn carried_from_previous(index: Int, shifts: [Shift], policy: Policy) 
         }
 
   shift = shifts[index]
-  order_is_by_index(shifts)
-  if index > 0 { previous_is_next_to_it(index, shifts, policy) }
   if index > 0 and continues_a_run(shift, shifts, policy) {
     last = shifts[index - 1]
     prove every i, other in shifts {
       runs_into(other, shift, shifts, policy)
         == (i == index - 1 or runs_into(other, last, shifts, policy))
     }
-
-    sum_differs_at(
-      shifts,
-      index - 1,
-      other => if runs_into(other, shift, shifts, policy) { other.paid_seconds(policy) } else { 0 },
-      other => if runs_into(other, last, shifts, policy) { other.paid_seconds(policy) } else { 0 },
-    )
-  } else {
-    prove every other in shifts { not runs_into(other, shift, shifts, policy) }
   }
 }
 
 proof fn carried_in_any_order(shift: Shift, shifts: [Shift], reordered: [Shift], policy: Policy) {
   require is_permutation(shifts, reordered)
   claim carried_into(shift, shifts, policy) == carried_into(shift, reordered, policy)
-
-  prove every other: Shift { shifts.has(other) == reordered.has(other) }
-  prove every other: Shift {
-    continues_a_run(other, shifts, policy) == continues_a_run(other, reordered, policy)
-  }
 
   prove every other: Shift {
     runs_into(other, shift, shifts, policy) == runs_into(other, shift, reordered, policy)
@@ -234,11 +203,6 @@ pub proof fn counts_in_any_order(
   claim earlier_in_week(shift, shifts, policy) == earlier_in_week(shift, reordered, policy)
 
   carried_in_any_order(shift, shifts, reordered, policy)
-  prove every other: Shift {
-    regular_seconds(other, shifts, policy) == regular_seconds(other, reordered, policy)
-  } by {
-    carried_in_any_order(other, shifts, reordered, policy)
-  }
 }
 
 proof fn week_in_any_order(

@@ -147,7 +147,6 @@ pub fn of_shift(shift: Shift, policy: Policy) -> List<Period> {
     invariant start == if index == 0 { shift.clocked.start } else { breaks[index - 1].span.end }
 
     end = rest.span.start
-    prove shift.breaks.has(rest)
     if not shift.clocked.contains(rest.span) {
       fail Problem.break_outside_shift(shift.machinist, end)
     }

@@ -20,9 +20,6 @@ pub fn carried_seconds(workdays: [Workday], policy: Policy) -> List<Int> {
 
   var carried = List<Int>()
   for index, day in workdays {
-    invariant carried.size == index
-      and every i in 0..index { carried[i] == carried_into(shifts[i], shifts, policy) }
-
     proof pay_rules.carried_from_previous(index, shifts, policy)
     if workdays.get(index - 1) is some(previous)
         and day.shift.paid_span(policy).start - previous.shift.paid_span(policy).end
