@@ -5,6 +5,8 @@ import /src/main
 
 // --- Writing a sheet ---
 
+pub const example: Str = embed "../../examples/thursday.json"
+
 pub fn january(day: Int, time: Str) -> Text { "2027-01-{day.zero_pad(2)} {time}" }
 
 // Here and below, a time with no date is on Thursday 2027-01-07.
