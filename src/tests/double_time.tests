@@ -2,7 +2,7 @@
 import server/scenarios { CommandResult }
 import ./helpers {
   anas_shift, clock_in, clock_out, double_time, frame, grace, january, lunch, operation, punched,
-  row, run_sheet, setup, spool, table_of, workweek,
+  row, run_sheet, setup, shift_on, spool, table_of, workweek,
 }
 
 with scenarios
@@ -72,6 +72,21 @@ test "double time counts on through three shifts, but a delay stays in its own" 
     "Ana 2027-01-07 19:00 Spool pushed others 0:00:00 1:00:00 1:00:00 36.00",
     "Ana 2027-01-07 23:00 Frame own work 2:00:00 2:00:00 2:00:00 72.00",
   ]
+}
+
+test "an unpaid break at a shift's start doesn't widen the gap before it" {
+  second = anas_shift("16:00", "23:00", [lunch("16:00", "16:30")])
+  expect table_of(run_sheet([anas_shift(), second], policy: [double_time()]), "Overtime")
+    == ["Ana 2027-01-07 20:30 (shop) idle 2:30:00 2:30:00 2:30:00 90.00"]
+}
+
+test "double time counts on into a new week, however its midnight is written" {
+  sunday = shift_on(10, "16:00", each("24:00", "23:59:60"))
+  run = run_sheet([sunday, shift_on(11, "00:00", "08:00")], policy: [double_time(), workweek()])
+  expect table_of(run, "Overtime")
+    == ["Ana 2027-01-11 04:00 (shop) idle 4:00:00 4:00:00 4:00:00 144.00"]
+  expect table_of(run, "Payroll")
+    == ["Ana 2027-01-04 8:00:00 0:00:00 0:00:00", "Ana 2027-01-11 4:00:00 0:00:00 4:00:00"]
 }
 
 test "a late job gives up its double time first" {

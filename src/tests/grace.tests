@@ -83,6 +83,12 @@ test "operations and breaks may lie in minutes that are dropped" {
   expect row(across, "Ana") == "0:00:00 7:50:00 7:50:00 0:00:00 282.00 0.00"
 }
 
+test "minutes stay dropped even if a call-in follows at once" {
+  call_in = anas_shift("15:05", "15:05", [clock_out("17:00")])
+  run = run_sheet([anas_shift(others: [clock_out("15:05")]), call_in], policy: [grace()])
+  expect row(run, "Ana") == "0:00:00 9:55:00 9:55:00 1:55:00 357.00 34.50"
+}
+
 test "double time and a rush job's delay leave out minutes that are dropped" {
   day = [spool("06:55", "08:00"), frame("08:00", "20:00")]
   run = run_sheet([punched("06:55", "20:00")], day, policy: [grace(), double_time()])

@@ -1,7 +1,7 @@
-// Setups, tending and unattended cuts, and how each has to lie against its machinist's shifts.
+// Setups, tending and unattended cuts: when each needs a shift, and what it costs.
 import server/scenarios
 import ./helpers {
-  anas_shift, clock_out, frame, grace, lunch, refusal, row, run_sheet, shift_of, tending,
+  anas_shift, clock_out, frame, grace, lunch, refusal, row, run_sheet, setup, shift_of, tending,
   unattended,
 }
 
@@ -56,4 +56,22 @@ test "tending with no percentage is refused, and shown the right form" {
       `"operations[0].attention": `
         + `must be "setup", "unattended" or a percentage, as in {"tending": 25}`
     )
+}
+
+test "a setup's labor pauses for a break, and its machine's cost doesn't" {
+  run = run_sheet([anas_shift(others: [lunch("12:00", "12:30")])], [frame("11:00", "13:00", setup)])
+  expect row(run, "Frame") == "1:30:00 0:00:00 0:00:00 54.00 0.00 110.00 164.00"
+}
+
+test "machine cost is rounded for each operation" {
+  whole = run_sheet([anas_shift()], [frame("07:00", "07:01", unattended)])
+  expect row(whole, "Frame") == "0:00:00 0:00:00 0:01:00 0.00 0.00 0.92 0.92"
+
+  thirds = [
+    frame("07:00", "07:00:20", unattended),
+    frame("07:00:20", "07:00:40", unattended),
+    frame("07:00:40", "07:01", unattended),
+  ]
+  expect row(run_sheet([anas_shift()], thirds), "Frame")
+    == "0:00:00 0:00:00 0:01:00 0.00 0.00 0.93 0.93"
 }

@@ -1,6 +1,9 @@
 // The reason that a refused sheet is given.
 import server/scenarios
-import ./helpers { example, refusal, run_json }
+import ./helpers {
+  anas_shift, clock_in, clock_out, example, frame, lunch, punched, refusal, run_json, run_sheet,
+  setup,
+}
 
 with scenarios
 
@@ -27,4 +30,24 @@ test "a refused sheet exits with 1, and prints only the reason" {
   for (from, to, message) in mistakes {
     expect run_json(example.replace(from, to)) == refusal(message)
   }
+}
+
+test "a shift that's out of order is refused by the name of a field that it has" {
+  for (shift, reason) in [
+    (anas_shift(others: [clock_out("06:00")]), `"shifts[0].clock_out": must be after the start`),
+    (punched("07:00", "06:00"), `"shifts[0].clock_in": must be before clocking out`),
+    (anas_shift(end: "06:00"), `"shifts[0].end": must be after the start`),
+    (
+      anas_shift("07:00", "06:00", [clock_in("07:00")]),
+      `"shifts[0].end": can't be before the start`,
+    ),
+  ] {
+    expect run_sheet([shift]) == refusal(reason)
+  }
+}
+
+test "a setup that's outside its shift is named before a break that is" {
+  shift = anas_shift(others: [lunch("16:00", "16:30")])
+  expect run_sheet([shift], [frame("14:00", "17:00", setup)])
+    == refusal("Ana's setup at 2027-01-07 14:00 isn't within one shift")
 }

@@ -2,7 +2,9 @@
 import server/scenarios
 import /src/costing/costs
 import /src/sheet_file
-import ./helpers { example, run_json, unpadded }
+import ./helpers {
+  anas_shift, example, frame, operation, run_json, run_sheet, table_of, unattended, unpadded,
+}
 
 with scenarios
 
@@ -43,6 +45,23 @@ test "the report says why each premium is charged" {
 
   on_time = run_json(example.replace("15:30", "17:30"))
   expect on_time.stdout.ends_with("\nNo overtime.\n")
+}
+
+test "names that differ only by case or by a space are different names" {
+  machines: List<Text> = [`{"name": "Mill", "rate": 55.00}`, `{"name": "mill", "rate": 40.00}`]
+  jobs: List<Text> = [
+    `{"name": "Frame", "prototype": "Brook"}`,
+    `{"name": "Pawl", "prototype": "Brook "}`,
+  ]
+  day = [
+    frame("07:00", "08:00", unattended),
+    operation("Pawl", "mill", "07:00", "08:00", unattended),
+  ]
+  run = run_sheet([anas_shift()], day, machines: machines, jobs: jobs)
+  expect table_of(run, "Prototype").filter(line => line.starts_with("Brook")) == [
+    "Brook 0:00:00 0:00:00 1:00:00 0.00 0.00 55.00 55.00",
+    "Brook 0:00:00 0:00:00 1:00:00 0.00 0.00 40.00 40.00",
+  ]
 }
 
 test "a sheet with a wrong digit is refused or still balances" (position: u16, digit: u8) {

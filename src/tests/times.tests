@@ -13,6 +13,13 @@ fn time_paid(start: Str, end: Str, zone: Str = "America/Denver") -> Text? {
   line.words().get(2)
 }
 
+test "the night that the clocks go back is an hour longer, unless the zone has no summer time" {
+  night = anas_shift("2027-11-06 22:00", "2027-11-07 06:00")
+  expect row(run_sheet([night]), "Ana") == "0:00:00 9:00:00 9:00:00 0:00:00 324.00 0.00"
+  expect row(run_sheet([night], zone: "MST"), "Ana")
+    == "0:00:00 8:00:00 8:00:00 0:00:00 288.00 0.00"
+}
+
 test "a time may be in UTC, or have the shop's own offset" {
   expect time_paid("07:00-07:00", "22:00Z") == "8:00:00"
   expect time_paid("07:00-07:00", "22:00+00:00") == "8:00:00"
