@@ -1,14 +1,10 @@
 import ./costs
-import ./samples { at, between, day_shift, early_shift, hour, lunch, shop }
+import ./samples { at, between, day_shift, early_shift, hour, lunch, shift_from, shop }
 import ./sheets { Hours, Sheet }
 
 // Weeks are short here: each has two days, and the first begins at 0:00.
 const first_week = Span { start: 0, end: 48 * hour }
 const second_week = Span { start: 48 * hour, end: 96 * hour }
-
-fn shift_from(start: Int, end: Int) -> Shift {
-  Shift { machinist: "Ana", clocked: between(start, end), scheduled_end: at(end) }
-}
 
 fn with_weeks_of(hours: Hours, shifts: [Shift]) -> Sheet {
   workweek = Workweek { hours, weeks: [first_week, second_week] }

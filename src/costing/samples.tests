@@ -28,6 +28,11 @@ pub fn early_shift(clock_in: Int, clock_out: Int = 1500, breaks: [Break] = []) -
   }
 }
 
+// A shift of Ana's that's worked just as it was scheduled.
+pub fn shift_from(start: Int, end: Int) -> Shift {
+  Shift { machinist: "Ana", clocked: between(start, end), scheduled_end: at(end) }
+}
+
 // One of Ana's operations. Each job has a machine of its own.
 pub fn work(job: Str, start: Int, end: Int, attention: Attention) -> Operation {
   Operation { job, machine: "{job} mill", machinist: "Ana", span: between(start, end), attention }
