@@ -1,222 +1,16 @@
-// Compares the library with a slow model on generated sheets. The model walks through time a tick
-// at a time, and shares none of the library's logic.
-import ./accounts { Labor, OvertimeCharge }
-import ./costs { Cost, Report }
-import ./payroll { PaidTime }
-import ./problems { Problem }
-import ./samples { shop, work }
-import ./sheets { Attention, Break, Hours, Job, Machine, Operation, Policy, Sheet, Shift, Workweek }
-import ./spans { Span }
-
-const ticks = 24
-
-// Up to three machines need 1 to 12 quarters of a person, though never 11. A tick of this many
-// seconds divides evenly by all of those, so the model has nothing to round.
-const tick = 2520
-
-table Person | text: Str {
-  ana        | "Ana"
-  ben        | "Ben"
+// Tries the library on generated sheets, and on all the small ones of several kinds.
+import ../accounts { Labor, OvertimeCharge }
+import ../costs
+import ../payroll { PaidTime }
+import ../samples { shop, work }
+import ../sheets { Break, Hours, Job, Machine, Operation, Policy, Sheet, Shift, Workweek }
+import ../spans { Span }
+import ./comparisons { expect_costed_if_possible }
+import ./generators {
+  Ticket, LooseShift, Need, Part, SlottedShift, every_span_until, extend_if_possible, late_day,
+  loose_sheet, span_of, tick,
 }
-
-table Part | text: Str {
-  spool    | "Spool"
-  frame    | "Frame"
-  crank    | "Crank"
-}
-
-table Need | attention: Attention {
-  setup    | :setup
-  quarter  | :tending(25)
-  half     | :tending(50)
-  full     | :tending(100)
-  nobody   | :unattended
-}
-
-// The numbers count ticks, and are brought into range where they're used.
-data Card { person: Person, start: u8, length: u8, regular: u8, breaks: List<(u8, Bool)> }
-data Ticket { person: Person, job: Part, machine: Part, start: u8, length: u8, need: Need }
-
-fn span_of(start: Int, length: Int, unit: Int) -> Span {
-  Span { start: start * unit, end: (start + length) * unit }
-}
-
-fn Card.shift(self, unit: Int) -> Shift {
-  start = Int(@start) % 12
-  length = 12 - Int(@length) % 12
-  Shift {
-    machinist: @person.text,
-    clocked: span_of(start, length, unit),
-    scheduled_end: (start + (Int(@regular) + 4) % 12) * unit,
-    breaks: @breaks.first_items(2).map(((offset, is_paid)) => Break {
-      span: span_of(start + Int(offset) % 12, 1, unit),
-      is_paid,
-    }),
-  }
-}
-
-fn Ticket.operation(self, unit: Int) -> Operation {
-  Operation {
-    job: @job.text,
-    machine: "{@machine.text} mill",
-    machinist: @person.text,
-    span: span_of(Int(@start) % 16, 1 + Int(@length) % 8, unit),
-    attention: @need.attention,
-  }
-}
-
-fn covers(span: Span, time: Int) -> Bool { span.start <= time < span.end }
-
-fn is_on_duty(shift: Shift, time: Int) -> Bool {
-  covers(shift.clocked, time) and not shift.breaks.any(rest => covers(rest.span, time))
-}
-
-fn time_paid(shift: Shift, grace_minutes: Int, unit: Int) -> Span {
-  (start, end) = (shift.scheduled_start else shift.clocked.start, shift.scheduled_end)
-  var was_there = false
-  for time in Int(start)..Int(end) by unit { was_there = was_there or covers(shift.clocked, time) }
-
-  grace = if was_there { grace_minutes * 60 } else { 0 }
-  (clock_in, clock_out) = (shift.clocked.start, shift.clocked.end)
-  Span {
-    start: if start - grace <= clock_in <= start + grace { start } else { clock_in },
-    end: if end - grace <= clock_out <= end + grace { end } else { clock_out },
-  }
-}
-
-fn is_paid_twice(who: Str, time: Int, sheet: Sheet, unit: Int) -> Bool {
-  sheet.shifts.count(
-    shift => shift.machinist == who
-      and covers(time_paid(shift, sheet.policy.grace_minutes, unit), time)
-  ) > 1
-}
-
-fn is_possible(sheet: Sheet, unit: Int) -> Bool {
-  times = List.filled_by(ticks, i => i * unit)
-  for time in times {
-    present = sheet.shifts.filter(shift => covers(shift.clocked, time))
-    running = sheet.operations.filter(operation => covers(operation.span, time))
-    setups = running.filter(operation => operation.attention is :setup)
-    if Set.of(present.map(shift => shift.machinist)).size < present.size { return false }
-    if Set.of(running.map(operation => operation.machine)).size < running.size { return false }
-    if Set.of(setups.map(setup => setup.machinist)).size < setups.size { return false }
-    if Person.all.any(person => is_paid_twice(person.text, time, sheet, unit)) { return false }
-    for shift in sheet.shifts {
-      allowed = if covers(shift.clocked, time) { 1 } else { 0 }
-      if shift.breaks.count(rest => covers(rest.span, time)) > allowed { return false }
-    }
-  }
-
-  if sheet.operations.any(operation => is_tended_by_absentee(operation, sheet, unit)) {
-    return false
-  }
-
-  sheet.operations.filter(operation => operation.attention is :setup).all(setup => {
-    during = times.filter(time => covers(setup.span, time))
-    sheet.shifts.any(
-      shift => shift.machinist == setup.machinist
-        and during.all(time => covers(shift.clocked, time))
-        and during.any(time => is_on_duty(shift, time))
-    )
-  })
-}
-
-// Whether the sheet has the fault that a refusal names, at the time that it gives.
-fn has_fault(sheet: Sheet, problem: Problem, unit: Int) -> Bool {
-  match problem {
-    :shifts_overlap(who, at) => shifts_by(who, sheet).count(shift => covers(shift.clocked, at)) > 1
-      or is_paid_twice(who, at, sheet, unit)
-    :breaks_overlap(who, at) =>
-      shifts_by(who, sheet).any(shift => shift.breaks.count(rest => covers(rest.span, at)) > 1)
-    :break_outside_shift(who, at) => shifts_by(who, sheet).any(
-      shift => shift.breaks.any(rest => rest.span.start == at and not is_clocked(rest.span, shift))
-    )
-    :setups_overlap(who, at) => setups_by(who, sheet).count(setup => covers(setup, at)) > 1
-    :setup_outside_shift(who, at) => setups_by(who, sheet).any(
-      setup => setup.start == at
-        and not shifts_by(who, sheet).any(shift => is_clocked(setup, shift))
-    )
-    :setup_inside_break(who, at) => setups_by(who, sheet).any(
-      setup => setup.start == at
-        and shifts_by(who, sheet).any(shift => is_all_break(setup, shift, unit))
-    )
-    :tending_outside_shift(who, at) => sheet.operations.any(
-      cut => cut.machinist == who
-        and cut.span.start == at
-        and is_tended_by_absentee(cut, sheet, unit)
-    )
-    :machine_double_booked(machine, at) =>
-      sheet.operations.count(booked => booked.machine == machine and covers(booked.span, at)) > 1
-
-    // No generated sheet has these faults.
-    :listed_twice(_, _)
-      | :not_listed(_, _)
-      | :shift_too_long(_, _)
-      | :shift_ends_before_start(_, _)
-      | :clock_in_after_end(_, _)
-      | :shift_outside_weeks(_, _)
-      | :amount_too_large => false
-  }
-}
-
-fn shifts_by(machinist: Str, sheet: Sheet) -> List<Shift> {
-  sheet.shifts.filter(shift => shift.machinist == machinist)
-}
-
-fn setups_by(machinist: Str, sheet: Sheet) -> List<Span> {
-  own = sheet.operations.filter(operation => operation.machinist == machinist)
-  own.filter(operation => operation.attention is :setup).map(setup => setup.span)
-}
-
-fn is_clocked(span: Span, shift: Shift) -> Bool {
-  covers(shift.clocked, span.start) and covers(shift.clocked, span.end - 1)
-}
-
-fn is_all_break(span: Span, shift: Shift, unit: Int) -> Bool {
-  times = List.filled_by(ticks, i => i * unit).filter(time => covers(span, time))
-  times.all(time => shift.breaks.any(rest => covers(rest.span, time)))
-}
-
-fn is_tended_by_absentee(operation: Operation, sheet: Sheet, unit: Int) -> Bool {
-  if operation.attention is not :tending(_) { return false }
-
-  shifts = shifts_by(operation.machinist, sheet)
-  times = List.filled_by(ticks, i => i * unit).filter(time => covers(operation.span, time))
-  not times.any(time => shifts.any(shift => covers(shift.clocked, time)))
-}
-
-fn expect_true_refusal(sheet: Sheet, unit: Int) {
-  expect costs.of_sheet(sheet) fails _
-  _ = costs.of_sheet(sheet) catch problem { expect has_fault(sheet, problem, unit) }
-}
-
-// Takes the longer sheet if it's possible, and otherwise expects the library to refuse it.
-fn extend_if_possible(edit sheet: Sheet, take longer: Sheet, unit: Int) {
-  if is_possible(longer, unit) { sheet = longer } else { expect_true_refusal(longer, unit) }
-}
-
-fn sheet_of(cards: [Card], tickets: [Ticket], unit: Int) -> Sheet {
-  var sheet = shop([], [])
-  for card in cards {
-    extend_if_possible(edit sheet, shop(sheet.shifts + [card.shift(unit)], []), unit)
-  }
-
-  for ticket in tickets {
-    longer = shop(sheet.shifts, sheet.operations + [ticket.operation(unit)])
-    extend_if_possible(edit sheet, longer, unit)
-  }
-
-  sheet
-}
-
-fn every_span_until(end: Int) -> List<Span> {
-  var found = List<Span>()
-  for start in 0..end {
-    for length in 1..=end - start { found.push(span_of(start, length, 1)) }
-  }
-
-  found
-}
+import ./slow_model { covers, is_on_duty, ticks, time_paid }
 
 // A generated sheet gets its faults one at a time, so this tries them together.
 test "any two breaks and a setup are costed, or refused for a fault that they have" {
@@ -224,7 +18,7 @@ test "any two breaks and a setup are costed, or refused for a fault that they ha
   breaks = [each(choices), each(choices)].map(span => Break { span, is_paid: false })
   shift = Shift { machinist: "Ana", clocked: span_of(1, 4, 1), scheduled_end: 5, breaks }
   sheet = shop([shift], [Operation { ..work("Frame", 0, 1, :setup), span: each(choices) }])
-  if is_possible(sheet, 1) { _ = costs.of_sheet(sheet) } else { expect_true_refusal(sheet, 1) }
+  expect_costed_if_possible(sheet, 1)
 }
 
 // The cut comes before, between, after and across the shifts, of which one may be Ben's.
@@ -236,7 +30,7 @@ test "any two shifts and a cut are costed, or refused for a fault that they have
   for need in [Need.quarter, :nobody] {
     for span in choices {
       sheet = shop(shifts, [Operation { ..work("Frame", 0, 1, need.attention), span }])
-      if is_possible(sheet, 1) { _ = costs.of_sheet(sheet) } else { expect_true_refusal(sheet, 1) }
+      expect_costed_if_possible(sheet, 1)
     }
   }
 }
@@ -254,7 +48,7 @@ test "with a grace, any two shifts are costed, or refused for a fault that they 
   (first, policy) = (each(shifts), Policy { grace_minutes: each(1, 2) })
   for second in shifts {
     sheet = Sheet { ..shop([first, second], []), policy }
-    if is_possible(sheet, 60) { _ = costs.of_sheet(sheet) } else { expect_true_refusal(sheet, 60) }
+    expect_costed_if_possible(sheet, 60)
   }
 }
 
@@ -302,8 +96,8 @@ fn tally_of(shift: Shift, operations: [Operation], unit: Int = tick) -> Tally {
   tally
 }
 
-test "each job's time matches the model" (cards: [Card; 4], tickets: [Ticket; 16]) {
-  sheet = sheet_of(cards, tickets, tick)
+test "each job's time matches the model" (shifts: [LooseShift; 4], tickets: [Ticket; 16]) {
+  sheet = loose_sheet(shifts, tickets, tick)
   tallies = sheet.shifts.map(shift => tally_of(shift, sheet.operations))
   for line in costs.of_sheet(sheet).prototypes.flat_map(prototype => prototype.jobs) {
     (job, cost) = (line.job.name, line.cost)
@@ -376,33 +170,10 @@ fn expect_model_overtime(sheet: Sheet) {
   }
 }
 
-test "a shift's overtime matches the model" (card: Card, tickets: [Ticket; 16]) {
-  sheet = sheet_of([card], tickets.map(ticket => Ticket { ..ticket, person: card.person }), tick)
+test "a shift's overtime matches the model" (shift: LooseShift, tickets: [Ticket; 16]) {
+  sheet =
+    loose_sheet([shift], tickets.map(ticket => Ticket { ..ticket, person: shift.person }), tick)
   if sheet.shifts.size == 1 { expect_model_overtime(sheet) }
-}
-
-// Ana's shift of five ticks and five more of overtime, with short operations on shared machines.
-// Some of them are Ben's, and some start before she clocks in or as she clocks out.
-fn late_day(breaks: [(u8, Bool)], tickets: [Ticket], unit: Int) -> Sheet {
-  shift = Shift {
-    machinist: "Ana",
-    clocked: span_of(1, 10, unit),
-    scheduled_end: 6 * unit,
-    breaks: breaks.first_items(1)
-      .map(((offset, is_paid)) => Break { span: span_of(1 + Int(offset) % 10, 1, unit), is_paid }),
-  }
-
-  // Ben is clocked in throughout, so that he can tend at any time.
-  bens = Shift { machinist: "Ben", clocked: span_of(0, ticks, unit), scheduled_end: ticks * unit }
-  var sheet = shop([shift, bens], [])
-  for index, ticket in tickets {
-    person = if index % 3 == 0 { ticket.person } else { Person.ana }
-    short = Ticket { ..ticket, person, start: ticket.start % 12, length: ticket.length % 4 }
-    longer = shop(sheet.shifts, sheet.operations + [short.operation(unit)])
-    extend_if_possible(edit sheet, longer, unit)
-  }
-
-  sheet
 }
 
 test "a late day on shared machines matches the model" (
@@ -524,11 +295,11 @@ test "every operation before the shift's end, with every one after it, matches t
 
 // Ticks of a few odd seconds make nearly every share need rounding.
 test "rounding loses no second and no cent, and the sheet's order changes nothing" (
-  cards: [Card; 4],
+  shifts: [LooseShift; 4],
   tickets: [Ticket; 16],
   seconds: u8,
 ) {
-  var sheet = sheet_of(cards, tickets, Int(seconds) + 1)
+  var sheet = loose_sheet(shifts, tickets, Int(seconds) + 1)
   report = costs.of_sheet(sheet)
   totals = report.prototypes.map(prototype => prototype.cost())
 
@@ -544,10 +315,10 @@ test "rounding loses no second and no cent, and the sheet's order changes nothin
 }
 
 test "the premium is paid on every paid second after a shift's end" (
-  cards: [Card; 4],
+  shifts: [LooseShift; 4],
   tickets: [Ticket; 16],
 ) {
-  sheet = sheet_of(cards, tickets, tick)
+  sheet = loose_sheet(shifts, tickets, tick)
   var late = 0
   for shift in sheet.shifts.filter(shift => shift.machinist == "Ana") {
     for time in Int(shift.scheduled_end)..ticks * tick by tick {
@@ -559,30 +330,6 @@ test "the premium is paid on every paid second after a shift's end" (
   // Ana's premium is half a cent a second.
   ana = costs.of_sheet(sheet).accounts[0]
   expect ana.overtime_seconds() == late and ana.premium.units == late / 2
-}
-
-// A shift in one of three days of eight ticks. The machinist may come early or late, and leave
-// before the start or after the end. Some shifts are call-ins, which end as they start.
-data Day { clock_in: u8, start: u8, end: u8, clock_out: u8, rest: (u8, Bool)? }
-
-fn Day.shift(self, first_tick: Int, unit: Int) -> Shift {
-  (clock_in, start) = (Int(@clock_in) % 3, Int(@start) % 4)
-  end = if @end % 7 == 6 { start } else { max(clock_in, start) + (Int(@end) + 3) % 6 }
-  longest = 8 - clock_in
-  length = longest - if @clock_out % 2 == 0 { 0 } else { Int(@clock_out) / 2 % longest }
-  var shift = Shift {
-    machinist: "Ana",
-    clocked: span_of(first_tick + clock_in, length, unit),
-    scheduled_start: (first_tick + start) * unit,
-    scheduled_end: (first_tick + end) * unit,
-  }
-
-  if @rest is some((offset, is_paid)) {
-    span = span_of(first_tick + clock_in + Int(offset) % length, 1, unit)
-    shift.breaks.push(Break { span, is_paid })
-  }
-
-  shift
 }
 
 // The limits count ticks, of `unit` seconds each. The second week begins at `new_week`, which may
@@ -714,13 +461,13 @@ fn expect_premiums(
 }
 
 fn expect_model_pay(
-  days: [Day],
+  shifts: [SlottedShift],
   tickets: [Ticket],
   limits: (u8, u8, u8),
   grace_minutes: Int,
   unit: Int,
 ) {
-  var sheet = shop(List.filled_by(days.size, i => days[i].shift(8 * i, unit)), [])
+  var sheet = shop(List.filled_by(shifts.size, i => shifts[i].shift(8 * i, unit)), [])
   for index, ticket in tickets {
     span = span_of((index + Int(ticket.start)) % (ticks - 2), 1 + Int(ticket.length) % 3, unit)
     operation = Operation { ..ticket.operation(unit), machinist: "Ana", span }
@@ -772,21 +519,25 @@ fn expect_model_pay(
 }
 
 test "early hours, weeks and double time match the model" (
-  days: [Day; 3],
+  shifts: [SlottedShift; 3],
   tickets: [Ticket; 24],
   limits: (u8, u8, u8),
 ) {
-  expect_model_pay(days, tickets, limits, grace_minutes: 0, unit: tick)
+  expect_model_pay(shifts, tickets, limits, grace_minutes: 0, unit: tick)
 }
 
 // The usual tick is longer than any grace. Those of 6 and 30 minutes divide evenly if nothing needs
 // less than half a person. With the longer, the grace can decide whether a gap is over an hour.
-test "the grace matches the model" (days: [Day; 3], tickets: [Ticket; 24], limits: (u8, u8, u8)) {
+test "the grace matches the model" (
+  shifts: [SlottedShift; 3],
+  tickets: [Ticket; 24],
+  limits: (u8, u8, u8),
+) {
   halves = tickets.map(ticket => Ticket {
     ..ticket,
     need: if ticket.need is :quarter { :half } else { ticket.need },
   })
 
   (grace_minutes, unit) = each((6, 360), (17, 360), (30, 360), (30, 1800))
-  expect_model_pay(days, halves, limits, grace_minutes, unit)
+  expect_model_pay(shifts, halves, limits, grace_minutes, unit)
 }
