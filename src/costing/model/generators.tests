@@ -1,7 +1,7 @@
 // Builds sheets from generated values. Their numbers count ticks, and are brought into range where
 // they're used.
 import ../samples { shop }
-import ../sheets { Attention, Break, Operation, Sheet, Shift }
+import ../sheets { Attention, Break, Hours, Operation, Policy, Sheet, Shift, Workweek }
 import ../spans { Span }
 import ./comparisons { expect_true_refusal }
 import ./slow_model { is_possible, ticks }
@@ -56,7 +56,7 @@ pub fn Ticket.operation(self, unit: Int) -> Operation {
 }
 
 // Takes the longer sheet if it's possible, and otherwise expects the library to refuse it.
-pub fn extend_if_possible(edit sheet: Sheet, take longer: Sheet, unit: Int) {
+fn extend_if_possible(edit sheet: Sheet, take longer: Sheet, unit: Int) {
   if is_possible(longer, unit) { sheet = longer } else { expect_true_refusal(longer, unit) }
 }
 
@@ -120,7 +120,7 @@ pub fn late_day(breaks: [(u8, Bool)], tickets: [Ticket], unit: Int) -> Sheet {
 // and leave before the start or after the end. Some shifts are call-ins, which end as they start.
 pub data SlottedShift { clock_in: u8, start: u8, end: u8, clock_out: u8, rest: (u8, Bool)? }
 
-pub fn SlottedShift.shift(self, first_tick: Int, unit: Int) -> Shift {
+fn SlottedShift.shift(self, first_tick: Int, unit: Int) -> Shift {
   (clock_in, start) = (Int(@clock_in) % 3, Int(@start) % 4)
   end = if @end % 7 == 6 { start } else { max(clock_in, start) + (Int(@end) + 3) % 6 }
   longest = 8 - clock_in
@@ -139,3 +139,36 @@ pub fn SlottedShift.shift(self, first_tick: Int, unit: Int) -> Shift {
 
   shift
 }
+
+// Ana's shifts in slots that follow each other, with short operations of hers spread over them.
+pub fn slotted_sheet(shifts: [SlottedShift], tickets: [Ticket], unit: Int) -> Sheet {
+  var sheet = shop(List.filled_by(shifts.size, i => shifts[i].shift(8 * i, unit)), [])
+  for index, ticket in tickets {
+    span = span_of((index + Int(ticket.start)) % (ticks - 2), 1 + Int(ticket.length) % 3, unit)
+    operation = Operation { ..ticket.operation(unit), machinist: "Ana", span }
+    extend_if_possible(edit sheet, shop(sheet.shifts, sheet.operations + [operation]), unit)
+  }
+
+  sheet
+}
+
+// A week's hours, the hours before double time, and when a second week begins, which may be within
+// a shift.
+pub data Limits { week: u8, double_after: u8, new_week: u8 }
+
+// Tries each of the two limits both on and off.
+pub fn Limits.each_policy(self, grace_minutes: Int, unit: Int) -> Policy {
+  new_week = ticks - Int(@new_week) % ticks
+  workweek = Workweek {
+    hours: hours_in(1 + Int(@week) % 10, unit),
+    weeks: [span_of(new_week - ticks, ticks, unit), span_of(new_week, ticks, unit)],
+  }
+
+  Policy {
+    workweek: each(none, workweek),
+    double_time_after: each(none, hours_in(1 + Int(@double_after) % 7, unit)),
+    grace_minutes,
+  }
+}
+
+fn hours_in(count: Int, unit: Int) -> Hours { Hours.units(count * unit / 36) }
