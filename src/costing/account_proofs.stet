@@ -44,7 +44,7 @@ proof fn shared_by_worth(
 proof fn overtime_is_limited(
   sliced: [TimeSlice],
   shift: Shift,
-  limits: Thresholds,
+  thresholds: Thresholds,
   operations: [Operation],
   shifts: [Shift],
   policy: Policy,
@@ -53,8 +53,8 @@ proof fn overtime_is_limited(
   spec plain = paid_overtime(sliced, :early, false) + paid_overtime(sliced, :late, false)
   spec paid = sliced.sum(slice => slice.period.paid_seconds())
 
-  require are_slices_of(sliced, shift, policy, limits, operations),
-    are_thresholds_among(limits, shift, shifts, policy)
+  require are_slices_of(sliced, shift, policy, thresholds, operations),
+    are_thresholds_among(thresholds, shift, shifts, policy)
 
   claim 0 <= plain + double <= paid
   claim if policy.double_time_after is none { double == 0 }

@@ -320,14 +320,14 @@ internal fn of_schedule(schedule: Schedule, rush_jobs: Set<Text>, policy: Policy
       )
 
     prove if is_possible { is_possible_shift(day.shift) }
-    limits = counted.thresholds[index]
-    sliced = slices.of_shift(day.shift, policy, limits, day.operations)
+    thresholds = counted.thresholds[index]
+    sliced = slices.of_shift(day.shift, policy, thresholds, day.operations)
     account.add_slices(sliced)
-    proof overtime_is_limited(sliced, day.shift, limits, day.operations, shifts, policy)
+    proof overtime_is_limited(sliced, day.shift, thresholds, day.operations, shifts, policy)
     early = overtime.of_shift(sliced, :early, rush_jobs)
     late = overtime.of_shift(sliced, :late, rush_jobs)
     early_lines = lines_of(early, day.shift, day.shift.clocked.start, is_early: true)
-    late_lines = lines_of(late, day.shift, limits.end, is_early: false)
+    late_lines = lines_of(late, day.shift, thresholds.end, is_early: false)
     spec unpriced = (early_lines, late_lines)
     prove day.shift.paid_seconds(policy) <= day.shift.paid_span(policy).seconds()
     prove (early_lines + late_lines).sum(line => line.charged_seconds)
@@ -344,7 +344,7 @@ internal fn of_schedule(schedule: Schedule, rush_jobs: Set<Text>, policy: Policy
     spec days = days + [
       Day {
         shift: day.shift,
-        thresholds: limits,
+        thresholds: thresholds,
         slices: sliced,
         early,
         late,

@@ -29,6 +29,8 @@ test "seconds that don't divide evenly are still all charged" {
 }
 
 test "a paid break is idle, and an unpaid one doesn't count" {
-  expect divided(900, [:setup, :tending(50)], :paid_break) == Division { labor: [0, 0], idle: 900 }
-  expect divided(900, [:setup, :tending(50)], :unpaid_break) == Division { labor: [0, 0], idle: 0 }
+  expect divided(900, [:setup, :tending(50)], :off_duty_paid)
+    == Division { labor: [0, 0], idle: 900 }
+  expect divided(900, [:setup, :tending(50)], :off_duty_unpaid)
+    == Division { labor: [0, 0], idle: 0 }
 }

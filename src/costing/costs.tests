@@ -1,5 +1,5 @@
 import ./problems { Problem }
-import ./samples { at, day_shift, early_shift, hour, lunch, shop, work }
+import ./samples { at, day_shift, hour, lunch, punched_shift, shop, work }
 import ./sheets { Shift }
 import ./spans { Span }
 
@@ -83,17 +83,17 @@ test "a huge premium on a tiny wage is costed, since the amount fits" {
 }
 
 test "a shift can't end before its start or its clock-in, whichever comes first" {
-  backward = Shift { ..early_shift(500), scheduled_end: at(700) - 1 }
+  backward = Shift { ..punched_shift(500), scheduled_end: at(700) - 1 }
   expect of_sheet(shop([backward], [])) fails Problem.shift_ends_before_start("Ana", at(700))
-  expect of_sheet(shop([early_shift(1501, 1700)], [])) fails Problem.clock_in_after_end(
+  expect of_sheet(shop([punched_shift(1501, 1700)], [])) fails Problem.clock_in_after_end(
     "Ana",
     at(1501),
   )
-  expect of_sheet(shop([early_shift(1500, 1700)], [])).accounts[0].premium == 36
+  expect of_sheet(shop([punched_shift(1500, 1700)], [])).accounts[0].premium == 36
 }
 
 test "a shift's early and late overtime are rounded together" {
-  var shift = early_shift(700)
+  var shift = punched_shift(700)
   shift.clocked = Span { start: at(700) - 1, end: at(1500) + 1 }
 
   // Each second's premium is half a cent.

@@ -1,4 +1,4 @@
-import ./samples { at, coffee, day_shift, early_shift, hour, lunch, minute, on, work }
+import ./samples { at, coffee, day_shift, hour, lunch, minute, on, punched_shift, work }
 import ./sheets { Break, Operation, Policy, Shift }
 import ./slices as slicing
 import ./spans { Span }
@@ -233,5 +233,5 @@ test "a job that only had early overtime isn't late, so a rush job isn't in its 
     on("Mill", "Crank", 1400, 1500, :tending(10)),
     on("Lathe", "Frame", 1500, 1700, :setup),
   ]
-  expect minutes_charged(day, early_shift(500, 1700)) == "Frame 120"
+  expect minutes_charged(day, punched_shift(500, 1700)) == "Frame 120"
 }

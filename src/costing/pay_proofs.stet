@@ -1,4 +1,5 @@
-// Lemmas on counting paid seconds, for the claims in thresholds.stet and payroll.stet.
+// Lemmas about the rules in pay_rules.stet: how paid seconds add up over a period, a shift, a run
+// and a week, and that the order in which shifts are listed changes none of it.
 part of pay_rules
 
 import ./periods { Period, is_possible_shift }
@@ -22,10 +23,10 @@ pub proof fn paid_in_period(start: Int, end: Int, period: Period, shift: Shift, 
 
   claim paid_between(start, end, shift, policy)
     == paid_between(start, min(span.start, end), shift, policy)
-      + if period.duty is :unpaid_break { 0 } else { max(end - max(span.start, start), 0) }
+      + if period.duty is :off_duty_unpaid { 0 } else { max(end - max(span.start, start), 0) }
 
   prove every time in span.start..span.end {
-    is_paid_at(time, shift, policy) == (period.duty is not :unpaid_break)
+    is_paid_at(time, shift, policy) == (period.duty is not :off_duty_unpaid)
   }
 }
 

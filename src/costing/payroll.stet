@@ -60,27 +60,27 @@ fn seconds_between(start: Time, end: Time, span: Span) -> Int {
   max(min(span.end, end) - max(span.start, start), 0)
 }
 
-fn PaidTime.add_shift(edit self, shift: Shift, limits: Thresholds, policy: Policy) {
+fn PaidTime.add_shift(edit self, shift: Shift, thresholds: Thresholds, policy: Policy) {
   claim succeeds == is_possible_shift(shift)
   claim if succeeds {
-    has_gained(self, old self, shift.extent(policy).end, shift, limits, policy)
+    has_gained(self, old self, shift.extent(policy).end, shift, thresholds, policy)
   }
 
   parts = periods.of_shift(shift, policy)
   for index, period in parts {
     spec reached = if index == 0 { shift.extent(policy).start } else { parts[index - 1].span.end }
 
-    invariant has_gained(self, old self, reached, shift, limits, policy)
+    invariant has_gained(self, old self, reached, shift, thresholds, policy)
 
     // The period adds to the straight time, to the double time and to all that's paid.
     proof pay_rules.paid_in_period(
-      limits.start,
-      min(limits.end, period.span.end),
+      thresholds.start,
+      min(thresholds.end, period.span.end),
       period,
       shift,
       policy,
     )
-    proof pay_rules.paid_in_period(limits.double_from, period.span.end, period, shift, policy)
+    proof pay_rules.paid_in_period(thresholds.double_from, period.span.end, period, shift, policy)
     proof pay_rules.paid_in_period(
       shift.extent(policy).start,
       period.span.end,
@@ -88,10 +88,10 @@ fn PaidTime.add_shift(edit self, shift: Shift, limits: Thresholds, policy: Polic
       shift,
       policy,
     )
-    if period.duty is :unpaid_break { continue }
+    if period.duty is :off_duty_unpaid { continue }
 
-    straight = seconds_between(limits.start, limits.end, period.span)
-    double = seconds_between(limits.double_from, period.span.end, period.span)
+    straight = seconds_between(thresholds.start, thresholds.end, period.span)
+    double = seconds_between(thresholds.double_from, period.span.end, period.span)
     @straight_seconds += straight
     @overtime_seconds += period.span.seconds() - straight - double
     @double_seconds += double
@@ -152,10 +152,10 @@ internal fn of_workdays(workdays: [Workday], policy: Policy) -> Payroll {
     own = week_of(day.shift, workweek)
     proof pay_rules.earlier_come_first(index, own, shifts, policy, workweek)
     edit week = payroll.weeks[own]
-    limits = thresholds.of_shift(day.shift, policy, week.straight_seconds, carried[index])
-    week.add_shift(day.shift, limits, policy)
-    proof pay_rules.counts_of_shift(limits, day.shift, shifts, policy, workweek)
-    payroll.thresholds.push(limits)
+    thresholds = thresholds.of_shift(day.shift, policy, week.straight_seconds, carried[index])
+    week.add_shift(day.shift, thresholds, policy)
+    proof pay_rules.counts_of_shift(thresholds, day.shift, shifts, policy, workweek)
+    payroll.thresholds.push(thresholds)
   }
 
   payroll

@@ -1,5 +1,5 @@
 import ./costs
-import ./samples { at, between, day_shift, early_shift, hour, lunch, shift_from, shop }
+import ./samples { at, between, day_shift, hour, lunch, punched_shift, shift_from, shop }
 import ./sheets { Hours, Sheet }
 
 // Weeks are short here: each has two days, and the first begins at 0:00.
@@ -32,7 +32,7 @@ test "straight time stops at the week's hours, and starts again in the next week
 }
 
 test "early, late and double time don't count toward the week's hours" {
-  var sheet = with_weeks_of(16, [early_shift(500, 2000), shift_from(3100, 3900)])
+  var sheet = with_weeks_of(16, [punched_shift(500, 2000), shift_from(3100, 3900)])
   sheet.policy.double_time_after = 12
   expect anas_weeks(sheet) == [(first_week, 16.0, 4.0, 3.0)]
 }

@@ -7,13 +7,13 @@ spec fn has_gained(
   was: PaidTime,
   until: Int,
   shift: Shift,
-  limits: Thresholds,
+  thresholds: Thresholds,
   policy: Policy,
 ) -> Bool {
   straight = now.straight_seconds - was.straight_seconds
   double = now.double_seconds - was.double_seconds
-  straight == paid_between(limits.start, min(until, limits.end), shift, policy)
-    and double == paid_between(limits.double_from, until, shift, policy)
+  straight == paid_between(thresholds.start, min(until, thresholds.end), shift, policy)
+    and double == paid_between(thresholds.double_from, until, shift, policy)
     and straight + double + now.overtime_seconds - was.overtime_seconds
       == paid_between(shift.extent(policy).start, until, shift, policy)
 }

@@ -1,24 +1,27 @@
-// Divides a shift into its breaks and the time on duty between them.
+// Divides a shift into its time on duty and its time off duty.
 import ./problems { Problem }
 import ./sheets { Policy, Shift }
 import ./spans { Span, apart_in_any_order, are_apart, fill }
 
-// Minutes that the grace adds count as a paid break, since the machinist isn't there, and those
-// that it drops count as an unpaid one.
-pub type Duty = on_duty | paid_break | unpaid_break
+// A machinist is off duty in a break, in minutes that the grace adds, which are paid, and in those
+// that it drops, which aren't.
+pub type Duty = on_duty | off_duty_paid | off_duty_unpaid
 
 pub data Period { span: Span, duty: Duty }
 
 pub fn Period.paid_seconds(self) -> Int {
-  if @duty is :unpaid_break { 0 } else { @span.seconds() }
+  if @duty is :off_duty_unpaid { 0 } else { @span.seconds() }
 }
 
 // The time card agrees with the period's duty, all through it.
 pub spec fn Period.is_true_to(self, shift: Shift, policy: Policy) -> Bool {
   paid = shift.paid_span(policy)
-  if not @span.is_within(paid) { return @duty is :unpaid_break and not @span.overlaps(paid) }
+  if not @span.is_within(paid) {
+    return @duty is :off_duty_unpaid and not @span.overlaps(paid)
+  }
+
   if not @span.is_within(shift.clocked) {
-    return @duty is :paid_break and not @span.overlaps(shift.clocked)
+    return @duty is :off_duty_paid and not @span.overlaps(shift.clocked)
   }
 
   if @duty is :on_duty {
@@ -26,7 +29,7 @@ pub spec fn Period.is_true_to(self, shift: Shift, policy: Policy) -> Bool {
   }
 
   any rest in shift.breaks {
-    @span.is_within(rest.span) and rest.is_paid == (@duty is :paid_break)
+    @span.is_within(rest.span) and rest.is_paid == (@duty is :off_duty_paid)
   }
 }
 
@@ -49,7 +52,7 @@ spec fn Period.is_part_of(self, whole: Span, duty: Duty, paid: Span) -> Bool {
     and if @span.is_within(paid) {
       @duty == duty
     } else {
-      @duty is :unpaid_break and not @span.overlaps(paid)
+      @duty is :off_duty_unpaid and not @span.overlaps(paid)
     }
 }
 
@@ -57,7 +60,7 @@ spec fn Period.is_part_of(self, whole: Span, duty: Duty, paid: Span) -> Bool {
 fn add_clocked(edit periods: List<Period>, span: Span, duty: Duty, paid: Span) {
   claim periods.sum(period => period.paid_seconds())
     == (old periods).sum(period => period.paid_seconds())
-      + if duty is :unpaid_break { 0 } else { span.seconds_shared_with(paid) }
+      + if duty is :off_duty_unpaid { 0 } else { span.seconds_shared_with(paid) }
   claim every start: Int {
     if fill((old periods).map(period => period.span), start, span.start) {
       fill(periods.map(period => period.span), start, span.end)
@@ -79,7 +82,7 @@ fn add_clocked(edit periods: List<Period>, span: Span, duty: Duty, paid: Span) {
 
     invariant periods.sum(period => period.paid_seconds())
       == (old periods).sum(period => period.paid_seconds())
-        + if duty is :unpaid_break {
+        + if duty is :off_duty_unpaid {
           0
         } else {
           max(min(reached, paid.end) - max(span.start, paid.start), 0)
@@ -93,7 +96,7 @@ fn add_clocked(edit periods: List<Period>, span: Span, duty: Duty, paid: Span) {
 
     periods.push(Period {
       span: piece,
-      duty: if paid.contains(piece) { duty } else { :unpaid_break },
+      duty: if paid.contains(piece) { duty } else { :off_duty_unpaid },
     })
   }
 }
@@ -129,7 +132,7 @@ pub fn of_shift(shift: Shift, policy: Policy) -> List<Period> {
   paid = shift.paid_span(policy)
   var periods = List<Period>(), start = shift.clocked.start
   if paid.start < start {
-    periods.push(Period { span: Span { start: paid.start, end: start }, duty: :paid_break })
+    periods.push(Period { span: Span { start: paid.start, end: start }, duty: :off_duty_paid })
   }
 
   for index, rest in breaks {
@@ -157,7 +160,7 @@ pub fn of_shift(shift: Shift, policy: Policy) -> List<Period> {
       add_clocked(edit periods, Span { start, end }, :on_duty, paid)
     }
 
-    duty: Duty = if rest.is_paid { :paid_break } else { :unpaid_break }
+    duty: Duty = if rest.is_paid { :off_duty_paid } else { :off_duty_unpaid }
     add_clocked(edit periods, rest.span, duty, paid)
     start = rest.span.end
   }
@@ -168,7 +171,7 @@ pub fn of_shift(shift: Shift, policy: Policy) -> List<Period> {
   }
 
   if clock_out < paid.end {
-    periods.push(Period { span: Span { start: clock_out, end: paid.end }, duty: :paid_break })
+    periods.push(Period { span: Span { start: clock_out, end: paid.end }, duty: :off_duty_paid })
   }
 
   periods

@@ -84,7 +84,7 @@ proof fn nothing_changes_in(
     == (day.shift.clocked.covers(time)
       and day.shift.paid_span(sheet.policy).covers(time)
       and not day.shift.breaks.any(rest => rest.span.covers(time)))
-  prove is_paid_at(time, day.shift, sheet.policy) == (slice.period.duty is not :unpaid_break)
+  prove is_paid_at(time, day.shift, sheet.policy) == (slice.period.duty is not :off_duty_unpaid)
   prove activity.seconds_in_slice(slice)
       == if activity.happens_at(time, day.shift, sheet) {
         slice.period.span.seconds()

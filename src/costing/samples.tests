@@ -19,8 +19,8 @@ pub fn day_shift(clock_out: Int = 1500, breaks: [Break] = []) -> Shift {
   Shift { machinist: "Ana", clocked: between(700, clock_out), scheduled_end: at(1500), breaks }
 }
 
-// The same shift, with another time of clocking in.
-pub fn early_shift(clock_in: Int, clock_out: Int = 1500, breaks: [Break] = []) -> Shift {
+// The same shift, with punches that may be early or late.
+pub fn punched_shift(clock_in: Int, clock_out: Int = 1500, breaks: [Break] = []) -> Shift {
   Shift {
     ..day_shift(breaks: breaks),
     clocked: between(clock_in, clock_out),

@@ -1,4 +1,4 @@
-import ./samples { between, day_shift, early_shift, lunch, work }
+import ./samples { between, day_shift, lunch, punched_shift, work }
 import ./sheets { Policy }
 
 fn slices_of(shift: Shift, operations: [Operation], policy: Policy = Policy {}) -> List<TimeSlice> {
@@ -16,7 +16,7 @@ test "a shift is sliced at each operation, each break and its scheduled end" {
     (between(700, 800), :on_duty, :straight),
     (between(800, 900), :on_duty, :straight),
     (between(900, 1200), :on_duty, :straight),
-    (between(1200, 1230), :unpaid_break, :straight),
+    (between(1200, 1230), :off_duty_unpaid, :straight),
     (between(1230, 1500), :on_duty, :straight),
     (between(1500, 1600), :on_duty, :late),
   ]
@@ -30,7 +30,7 @@ test "clocking out early ends the shift" {
 }
 
 test "a shift is sliced at its start, if the machinist clocked in before it" {
-  expect slices_of(early_shift(500), []).map(slice => (slice.period.span, slice.stage))
+  expect slices_of(punched_shift(500), []).map(slice => (slice.period.span, slice.stage))
     == [(between(500, 700), :early), (between(700, 1500), :straight)]
 }
 

@@ -46,7 +46,7 @@ fn time_when_paid(seconds: Int, start: Time, shift: Shift, policy: Policy) -> Ti
       paid_between(start, time, shift, policy)
         == seconds
           - left
-          + if period.duty is :unpaid_break {
+          + if period.duty is :off_duty_unpaid {
             0
           } else {
             max(time - max(period.span.start, start), 0)
@@ -56,7 +56,7 @@ fn time_when_paid(seconds: Int, start: Time, shift: Shift, policy: Policy) -> Ti
     }
 
     from = max(period.span.start, start)
-    if period.duty is :unpaid_break or period.span.end <= from { continue }
+    if period.duty is :off_duty_unpaid or period.span.end <= from { continue }
     if left <= period.span.end - from { return from + left }
     left -= period.span.end - from
   }
