@@ -84,9 +84,9 @@ proof fn premium_is_limited(
 proof fn premiums_are_part_of_pay(schedule: Schedule, index: Int, policy: Policy) {
   spec machinist = schedule.machinist
 
-  require 0 <= index < schedule.workdays.size
+  require 0 <= index < schedule.worked_shifts.size
 
-  claim schedule.workdays[..index].sum(day => most_premium(machinist, day.shift, policy))
-      + most_premium(machinist, schedule.workdays[index].shift, policy)
-    <= most_pay(machinist, schedule.workdays.map(day => day.shift), policy)
+  claim schedule.worked_shifts[..index].sum(worked => most_premium(machinist, worked.shift, policy))
+      + most_premium(machinist, schedule.worked_shifts[index].shift, policy)
+    <= most_pay(machinist, schedule.worked_shifts.map(worked => worked.shift), policy)
 }

@@ -96,7 +96,7 @@ pub spec fn are_priced(
 }
 
 // What's worked out for one shift. Of this, an account keeps only the lines.
-pub spec data Day {
+pub spec data CostedShift {
   shift: Shift,
   thresholds: Thresholds,
   slices: List<TimeSlice>,
@@ -107,7 +107,7 @@ pub spec data Day {
   lines: List<OvertimeCharge>,
 }
 
-pub spec fn Day.follows_rules(self, machinist: Machinist, rush_jobs: Set<Text>) -> Bool {
+pub spec fn CostedShift.follows_rules(self, machinist: Machinist, rush_jobs: Set<Text>) -> Bool {
   opaque
 
   is_overtime_of(@early, @slices, :early, rush_jobs)
@@ -121,7 +121,7 @@ pub spec fn operations_in(shift: Shift, sheet: Sheet) -> [Operation] {
   overlapping(sheet.operations_of(shift.machinist), shift.clocked)
 }
 
-pub spec fn Day.is_true_to(self, sheet: Sheet) -> Bool {
+pub spec fn CostedShift.is_true_to(self, sheet: Sheet) -> Bool {
   are_thresholds_among(@thresholds, @shift, sheet.shifts_of(@shift.machinist), sheet.policy)
     and are_slices_of(@slices, @shift, sheet.policy, @thresholds, operations_in(@shift, sheet))
 }
@@ -138,11 +138,11 @@ pub spec fn seconds_charged(jobs: Map<Text, Labor>, work: Work, job: Text) -> In
   }
 }
 
-pub spec fn has_work_of(jobs: Map<Text, Labor>, days: [Day], work: Work) -> Bool {
+pub spec fn has_work_of(jobs: Map<Text, Labor>, costed_shifts: [CostedShift], work: Work) -> Bool {
   every job: Text {
-    days.sum(day => work_due_in(day.slices, work, job, :down))
+    costed_shifts.sum(costed => work_due_in(costed.slices, work, job, :down))
       <= seconds_charged(jobs, work, job)
-      <= days.sum(day => work_due_in(day.slices, work, job, :up))
+      <= costed_shifts.sum(costed => work_due_in(costed.slices, work, job, :up))
   }
 }
 
@@ -156,10 +156,10 @@ pub spec fn seconds_tended(job: Text, slice: TimeSlice) -> Int {
 }
 
 // Rounding each of a job's shares up never gives it more than the time that it was tended.
-pub spec fn has_no_extra_tending(jobs: Map<Text, Labor>, days: [Day]) -> Bool {
+pub spec fn has_no_extra_tending(jobs: Map<Text, Labor>, costed_shifts: [CostedShift]) -> Bool {
   every job: Text {
     seconds_charged(jobs, :tending, job)
-      <= days.sum(day => day.slices.sum(slice => seconds_tended(job, slice)))
+      <= costed_shifts.sum(costed => costed.slices.sum(slice => seconds_tended(job, slice)))
   }
 }
 
@@ -196,25 +196,25 @@ pub spec fn most_pay(machinist: Machinist, shifts: [Shift], policy: Policy) -> I
     + shifts.sum(shift => most_premium(machinist, shift, policy))
 }
 
-pub spec data History { days: List<Day>, rush_jobs: Set<Text> }
+pub spec data History { costed_shifts: List<CostedShift>, rush_jobs: Set<Text> }
 
 pub spec fn History.is_true_to(self, sheet: Sheet, machinist: Text) -> Bool {
   (every name: Text { @rush_jobs.has(name) == sheet.is_rush(name) })
-    and is_permutation(@days.map(day => day.shift), sheet.shifts_of(machinist))
-    and every day in @days { day.is_true_to(sheet) }
+    and is_permutation(@costed_shifts.map(costed => costed.shift), sheet.shifts_of(machinist))
+    and every costed in @costed_shifts { costed.is_true_to(sheet) }
 }
 
 pub spec fn History.explains(self, account: Account) -> Bool {
   opaque
 
-  has_work_of(account.jobs, @days, :setup)
-    and has_work_of(account.jobs, @days, :tending)
-    and has_no_extra_tending(account.jobs, @days)
+  has_work_of(account.jobs, @costed_shifts, :setup)
+    and has_work_of(account.jobs, @costed_shifts, :tending)
+    and has_no_extra_tending(account.jobs, @costed_shifts)
     and account.paid_seconds
-      == @days.sum(day => day.slices.sum(slice => slice.period.paid_seconds()))
+      == @costed_shifts.sum(costed => costed.slices.sum(slice => slice.period.paid_seconds()))
     and has_fair_wages(account)
-    and account.overtime == @days.flat_map(day => day.lines)
-    and every day in @days { day.follows_rules(account.machinist, @rush_jobs) }
+    and account.overtime == @costed_shifts.flat_map(costed => costed.lines)
+    and every costed in @costed_shifts { costed.follows_rules(account.machinist, @rush_jobs) }
 }
 
 pub spec fn follows_rules(account: Account, sheet: Sheet) -> Bool {

@@ -4,9 +4,9 @@ pub module
 part account_proofs
 
 import ./account_rules {
-  Day, History, Work, are_lines_of, are_priced, has_fair_wages, has_no_extra_tending, has_work_of,
-  most_pay, most_premium, premium_due, seconds_charged, seconds_of, seconds_tended, work_due,
-  work_due_in,
+  CostedShift, History, Work, are_lines_of, are_priced, has_fair_wages, has_no_extra_tending,
+  has_work_of, most_pay, most_premium, premium_due, seconds_charged, seconds_of, seconds_tended,
+  work_due, work_due_in,
 }
 import ./attention
 import ./money
@@ -14,7 +14,7 @@ import ./overtime { Overtime }
 import ./pay_rules { are_thresholds_among, are_weeks_of, has_a_week }
 import ./payroll { PaidTime }
 import ./periods { is_possible_shift }
-import ./schedules { Schedule, Workday }
+import ./schedules { Schedule, WorkedShift }
 import ./shares { apportion }
 import ./sheets { Machinist, Money, Policy, Shift }
 import ./slices { TimeSlice, are_slices_of }
@@ -253,30 +253,37 @@ fn Account.share_wages(edit self) {
   @wages += wages
 }
 
-internal spec fn are_days_of(
-  days: [Day],
-  workdays: [Workday],
+internal spec fn are_costed_from(
+  costed_shifts: [CostedShift],
+  worked_shifts: [WorkedShift],
   shifts: [Shift],
   policy: Policy,
 ) -> Bool {
-  days.size == workdays.size and every i, day in days {
-    day.shift == workdays[i].shift
-      and are_thresholds_among(day.thresholds, day.shift, shifts, policy)
-      and are_slices_of(day.slices, day.shift, policy, day.thresholds, workdays[i].operations)
+  costed_shifts.size == worked_shifts.size and every i, costed in costed_shifts {
+    costed.shift == worked_shifts[i].shift
+      and are_thresholds_among(costed.thresholds, costed.shift, shifts, policy)
+      and are_slices_of(
+        costed.slices,
+        costed.shift,
+        policy,
+        costed.thresholds,
+        worked_shifts[i].operations,
+      )
   }
 }
 
 internal fn of_schedule(schedule: Schedule, rush_jobs: Set<Text>, policy: Policy) -> Account {
   claim if succeeds {
     result.machinist == schedule.machinist
-      and result.paid_seconds == schedule.workdays.sum(day => day.shift.paid_seconds(policy))
+      and result.paid_seconds
+        == schedule.worked_shifts.sum(worked => worked.shift.paid_seconds(policy))
   }
 
-  spec shifts = schedule.workdays.map(day => day.shift)
+  spec shifts = schedule.worked_shifts.map(worked => worked.shift)
   proved require are_in_order(shifts.map(shift => shift.clocked))
 
-  spec is_possible = every day in schedule.workdays {
-    is_possible_shift(day.shift) and has_a_week(day.shift, policy)
+  spec is_possible = every worked in schedule.worked_shifts {
+    is_possible_shift(worked.shift) and has_a_week(worked.shift, policy)
   }
 
   claim if is_possible { succeeds or fails :amount_too_large } else { fails }
@@ -292,58 +299,59 @@ internal fn of_schedule(schedule: Schedule, rush_jobs: Set<Text>, policy: Policy
   claim if succeeds {
     any history: History {
       identical(history.rush_jobs, rush_jobs)
-        and are_days_of(history.days, schedule.workdays, shifts, policy)
+        and are_costed_from(history.costed_shifts, schedule.worked_shifts, shifts, policy)
         and history.explains(result)
     }
   }
 
-  counted = payroll.of_workdays(schedule.workdays, policy)
+  counted = payroll.of_shifts(schedule.worked_shifts, policy)
   var account = Account { machinist: schedule.machinist, weeks: take counted.weeks }
-  spec var days: List<Day> = []
-  for index, day in schedule.workdays {
+  spec var costed_shifts: List<CostedShift> = []
+  for index, worked in schedule.worked_shifts {
     invariant account.paid_seconds
-      == schedule.workdays[..index].sum(done => done.shift.paid_seconds(policy))
-    invariant are_days_of(days, schedule.workdays[..index], shifts, policy)
+      == schedule.worked_shifts[..index].sum(done => done.shift.paid_seconds(policy))
+    invariant are_costed_from(costed_shifts, schedule.worked_shifts[..index], shifts, policy)
     invariant account.paid_seconds
-      == days.sum(done => done.slices.sum(slice => slice.period.paid_seconds()))
-    invariant has_work_of(account.jobs, days, :setup) and has_work_of(account.jobs, days, :tending)
-    invariant has_no_extra_tending(account.jobs, days)
-    invariant account.overtime == days.flat_map(done => done.lines)
-    invariant every done in days { done.follows_rules(schedule.machinist, rush_jobs) }
+      == costed_shifts.sum(done => done.slices.sum(slice => slice.period.paid_seconds()))
+    invariant has_work_of(account.jobs, costed_shifts, :setup)
+      and has_work_of(account.jobs, costed_shifts, :tending)
+    invariant has_no_extra_tending(account.jobs, costed_shifts)
+    invariant account.overtime == costed_shifts.flat_map(done => done.lines)
+    invariant every done in costed_shifts { done.follows_rules(schedule.machinist, rush_jobs) }
     invariant 0
       <= account.paid_seconds
-      <= schedule.workdays[..index].sum(done => done.shift.paid_span(policy).seconds())
+      <= schedule.worked_shifts[..index].sum(done => done.shift.paid_span(policy).seconds())
     invariant 0
       <= account.premium.units
-      <= schedule.workdays[..index].sum(
+      <= schedule.worked_shifts[..index].sum(
         done => most_premium(schedule.machinist, done.shift, policy)
       )
 
-    prove if is_possible { is_possible_shift(day.shift) }
+    prove if is_possible { is_possible_shift(worked.shift) }
     thresholds = counted.thresholds[index]
-    sliced = slices.of_shift(day.shift, policy, thresholds, day.operations)
+    sliced = slices.of_shift(worked.shift, policy, thresholds, worked.operations)
     account.add_slices(sliced)
-    proof overtime_is_limited(sliced, day.shift, thresholds, day.operations, shifts, policy)
+    proof overtime_is_limited(sliced, worked.shift, thresholds, worked.operations, shifts, policy)
     early = overtime.of_shift(sliced, :early, rush_jobs)
     late = overtime.of_shift(sliced, :late, rush_jobs)
-    early_lines = lines_of(early, day.shift, day.shift.clocked.start, is_early: true)
-    late_lines = lines_of(late, day.shift, thresholds.end, is_early: false)
+    early_lines = lines_of(early, worked.shift, worked.shift.clocked.start, is_early: true)
+    late_lines = lines_of(late, worked.shift, thresholds.end, is_early: false)
     spec unpriced = (early_lines, late_lines)
-    prove day.shift.paid_seconds(policy) <= day.shift.paid_span(policy).seconds()
+    prove worked.shift.paid_seconds(policy) <= worked.shift.paid_span(policy).seconds()
     prove (early_lines + late_lines).sum(line => line.charged_seconds)
       == seconds_of(early) + seconds_of(late)
-    proof premium_is_limited(early_lines + late_lines, day.shift, schedule.machinist, policy)
-    prove schedule.workdays[..index].sum(
+    proof premium_is_limited(early_lines + late_lines, worked.shift, schedule.machinist, policy)
+    prove schedule.worked_shifts[..index].sum(
       done => most_premium(schedule.machinist, done.shift, policy)
-    ) + most_premium(schedule.machinist, day.shift, policy) <= most by {
+    ) + most_premium(schedule.machinist, worked.shift, policy) <= most by {
       premiums_are_part_of_pay(schedule, index, policy)
     }
 
     spec first_line = account.overtime.size
     account.add_overtime(early_lines + late_lines)
-    spec days = days + [
-      Day {
-        shift: day.shift,
+    spec costed_shifts = costed_shifts + [
+      CostedShift {
+        shift: worked.shift,
         thresholds: thresholds,
         slices: sliced,
         early,
@@ -357,11 +365,11 @@ internal fn of_schedule(schedule: Schedule, rush_jobs: Set<Text>, policy: Policy
 
   proof money.longer_costs_no_less(
     account.paid_seconds,
-    schedule.workdays.sum(day => day.shift.paid_span(policy).seconds()),
+    schedule.worked_shifts.sum(worked => worked.shift.paid_span(policy).seconds()),
     schedule.machinist.wage,
     100,
   )
   account.share_wages()
-  prove History { days, rush_jobs }.explains(account)
+  prove History { costed_shifts, rush_jobs }.explains(account)
   account
 }

@@ -11,16 +11,19 @@ proof fn schedules_have_the_shifts(sheet: Sheet, scheduled: [Schedule]) {
 
   require scheduled.size == sheet.machinists.size
   require every i, machinist in sheet.machinists {
-    is_permutation(scheduled[i].workdays.map(day => day.shift), sheet.shifts_of(machinist.name))
+    is_permutation(
+      scheduled[i].worked_shifts.map(worked => worked.shift),
+      sheet.shifts_of(machinist.name),
+    )
   }
 
   claim every schedule in scheduled {
-    every day in schedule.workdays { sheet.shifts.has(day.shift) }
+    every worked in schedule.worked_shifts { sheet.shifts.has(worked.shift) }
   }
 
   claim every shift in sheet.shifts {
     any schedule in scheduled {
-      any day in schedule.workdays { day.shift == shift }
+      any worked in schedule.worked_shifts { worked.shift == shift }
     }
   }
 }
@@ -29,45 +32,56 @@ proof fn history_is_the_sheets(history: History, schedule: Schedule, sheet: Shee
   spec name = schedule.machinist.name
 
   require schedule.is_made_of(sheet.shifts_of(name), sheet.operations_of(name))
-  require are_days_of(
-    history.days,
-    schedule.workdays,
-    schedule.workdays.map(day => day.shift),
+  require are_costed_from(
+    history.costed_shifts,
+    schedule.worked_shifts,
+    schedule.worked_shifts.map(worked => worked.shift),
     sheet.policy,
   )
   require every job: Text { history.rush_jobs.has(job) == sheet.is_rush(job) }
 
   claim history.is_true_to(sheet, name)
 
-  prove history.days.map(day => day.shift) == schedule.workdays.map(day => day.shift)
-  prove every day in history.days {
-    pay_rules.are_thresholds_among(day.thresholds, day.shift, sheet.shifts_of(name), sheet.policy)
+  prove history.costed_shifts.map(costed => costed.shift)
+    == schedule.worked_shifts.map(worked => worked.shift)
+  prove every costed in history.costed_shifts {
+    pay_rules.are_thresholds_among(
+      costed.thresholds,
+      costed.shift,
+      sheet.shifts_of(name),
+      sheet.policy,
+    )
   } by {
     pay_rules.counts_in_any_order(
-      day.shift,
-      schedule.workdays.map(workday => workday.shift),
+      costed.shift,
+      schedule.worked_shifts.map(worked => worked.shift),
       sheet.shifts_of(name),
       sheet.policy,
     )
   }
 
-  prove every i, day in history.days {
+  prove every i, costed in history.costed_shifts {
     are_slices_of(
-      day.slices,
-      day.shift,
+      costed.slices,
+      costed.shift,
       sheet.policy,
-      day.thresholds,
-      operations_in(day.shift, sheet),
+      costed.thresholds,
+      operations_in(costed.shift, sheet),
     )
   } by {
-    prove every slice in day.slices {
-      slice.is_cut_from(day.shift, sheet.policy, day.thresholds, operations_in(day.shift, sheet))
+    prove every slice in costed.slices {
+      slice.is_cut_from(
+        costed.shift,
+        sheet.policy,
+        costed.thresholds,
+        operations_in(costed.shift, sheet),
+      )
     } by {
       order_changes_nothing(
         slice,
-        day.thresholds,
-        schedule.workdays[i].operations,
-        operations_in(day.shift, sheet),
+        costed.thresholds,
+        schedule.worked_shifts[i].operations,
+        operations_in(costed.shift, sheet),
       )
     }
   }

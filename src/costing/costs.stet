@@ -4,7 +4,7 @@ pub module
 part cost_proofs
 
 import ./account_rules { History, follows_rules, most_pay }
-import ./accounts { Account, Labor, are_days_of, premium_cents }
+import ./accounts { Account, Labor, are_costed_from, premium_cents }
 import ./money
 import ./pay_rules { are_weeks_of, has_a_week }
 import ./payroll { PaidTime }
@@ -160,10 +160,10 @@ fn accounts_for(sheet: Sheet) -> List<Account> {
   prove every schedule in scheduled {
     every history: History {
       if identical(history.rush_jobs, rush_jobs)
-          and are_days_of(
-            history.days,
-            schedule.workdays,
-            schedule.workdays.map(day => day.shift),
+          and are_costed_from(
+            history.costed_shifts,
+            schedule.worked_shifts,
+            schedule.worked_shifts.map(worked => worked.shift),
             sheet.policy,
           ) {
         history.is_true_to(sheet, schedule.machinist.name)
@@ -174,24 +174,27 @@ fn accounts_for(sheet: Sheet) -> List<Account> {
   }
 
   prove every i, schedule in scheduled {
-    most_pay(schedule.machinist, schedule.workdays.map(day => day.shift), sheet.policy)
+    most_pay(schedule.machinist, schedule.worked_shifts.map(worked => worked.shift), sheet.policy)
         == most_pay(schedule.machinist, sheet.shifts_of(schedule.machinist.name), sheet.policy)
-      and most_pay(schedule.machinist, schedule.workdays.map(day => day.shift), sheet.policy)
-        <= most_cost(sheet)
+      and most_pay(
+        schedule.machinist,
+        schedule.worked_shifts.map(worked => worked.shift),
+        sheet.policy,
+      ) <= most_cost(sheet)
   } by {
-    pay_is_part_of_cost(sheet, i, schedule.workdays.map(day => day.shift))
+    pay_is_part_of_cost(sheet, i, schedule.worked_shifts.map(worked => worked.shift))
   }
 
   prove every schedule in scheduled {
     every rows: Map<Span, PaidTime> {
-      if are_weeks_of(rows, schedule.workdays.map(day => day.shift), sheet.policy) {
+      if are_weeks_of(rows, schedule.worked_shifts.map(worked => worked.shift), sheet.policy) {
         are_weeks_of(rows, sheet.shifts_of(schedule.machinist.name), sheet.policy)
       }
     }
   } by {
     pay_rules.weeks_in_any_order(
       rows,
-      schedule.workdays.map(day => day.shift),
+      schedule.worked_shifts.map(worked => worked.shift),
       sheet.shifts_of(schedule.machinist.name),
       sheet.policy,
     )

@@ -10,7 +10,7 @@ import ./pay_rules {
 import ./periods { is_possible_shift }
 import ./problems { Problem }
 import ./runs
-import ./schedules { Workday }
+import ./schedules { WorkedShift }
 import ./sheets { Policy, Shift, Workweek }
 import ./spans { Span, Time, are_in_order }
 import ./thresholds { Thresholds }
@@ -35,15 +35,16 @@ fn week_of(shift: Shift, workweek: Workweek) -> Span {
 }
 
 // The weeks need sorting, since a shift may be worked before one that belongs to an earlier week.
-fn empty_weeks(workdays: [Workday], workweek: Workweek) -> Map<Span, PaidTime> {
-  claim succeeds == every day in workdays {
-    any week in workweek.weeks { week.covers(day.shift.start()) }
+fn empty_weeks(worked_shifts: [WorkedShift], workweek: Workweek) -> Map<Span, PaidTime> {
+  claim succeeds == every worked in worked_shifts {
+    any week in workweek.weeks { week.covers(worked.shift.start()) }
   }
 
   claim if succeeds {
     every week: Span {
       result.has(week)
-        == (workweek.weeks.has(week) and any day in workdays { week.covers(day.shift.start()) })
+        == (workweek.weeks.has(week)
+          and any worked in worked_shifts { week.covers(worked.shift.start()) })
     }
   }
 
@@ -52,7 +53,7 @@ fn empty_weeks(workdays: [Workday], workweek: Workweek) -> Map<Span, PaidTime> {
   }
 
   proof pay_rules.weeks_are_in_order(workweek, workweek.weeks.size)
-  weeks = workdays.map(day => week_of(day.shift, workweek))
+  weeks = worked_shifts.map(worked => week_of(worked.shift, workweek))
   Map.of(weeks.sorted_by(week => week.start), week => (week, PaidTime {}))
 }
 
@@ -98,9 +99,9 @@ fn PaidTime.add_shift(edit self, shift: Shift, thresholds: Thresholds, policy: P
   }
 }
 
-// The workdays are one machinist's, earliest first.
-internal fn of_workdays(workdays: [Workday], policy: Policy) -> Payroll {
-  spec shifts = workdays.map(day => day.shift)
+// The shifts are one machinist's, earliest first.
+internal fn of_shifts(worked_shifts: [WorkedShift], policy: Policy) -> Payroll {
+  spec shifts = worked_shifts.map(worked => worked.shift)
 
   proved require are_in_order(shifts.map(shift => shift.clocked))
   claim if every shift in shifts { is_possible_shift(shift) } {
@@ -117,17 +118,17 @@ internal fn of_workdays(workdays: [Workday], policy: Policy) -> Payroll {
     }
   }
 
-  carried = runs.carried_seconds(workdays, policy)
+  carried = runs.carried_seconds(worked_shifts, policy)
   workweek = policy.workweek else return Payroll {
     thresholds: List.filled_by(
-      workdays.size,
-      i => thresholds.of_shift(workdays[i].shift, policy, earlier: 0, carried: carried[i]),
+      worked_shifts.size,
+      i => thresholds.of_shift(worked_shifts[i].shift, policy, earlier: 0, carried: carried[i]),
     ),
   }
 
-  var payroll = Payroll { weeks: empty_weeks(workdays, workweek) }
+  var payroll = Payroll { weeks: empty_weeks(worked_shifts, workweek) }
   proof pay_rules.weeks_are_in_order(workweek, workweek.weeks.size)
-  for index, day in workdays {
+  for index, worked in worked_shifts {
     invariant payroll.thresholds.size == index and every i, shift in shifts[..index] {
       has_a_week(shift, policy)
         and are_thresholds_among(payroll.thresholds[i], shift, shifts, policy)
@@ -149,12 +150,12 @@ internal fn of_workdays(workdays: [Workday], policy: Policy) -> Payroll {
       )
     }
 
-    own = week_of(day.shift, workweek)
+    own = week_of(worked.shift, workweek)
     proof pay_rules.earlier_come_first(index, own, shifts, policy, workweek)
     edit week = payroll.weeks[own]
-    thresholds = thresholds.of_shift(day.shift, policy, week.straight_seconds, carried[index])
-    week.add_shift(day.shift, thresholds, policy)
-    proof pay_rules.counts_of_shift(thresholds, day.shift, shifts, policy, workweek)
+    thresholds = thresholds.of_shift(worked.shift, policy, week.straight_seconds, carried[index])
+    week.add_shift(worked.shift, thresholds, policy)
+    proof pay_rules.counts_of_shift(thresholds, worked.shift, shifts, policy, workweek)
     payroll.thresholds.push(thresholds)
   }
 

@@ -2,7 +2,7 @@
 part of promises
 
 import ./account_rules {
-  Day, History, follows_rules, has_no_extra_tending, seconds_of, seconds_tended, work_due,
+  CostedShift, History, follows_rules, has_no_extra_tending, seconds_of, seconds_tended, work_due,
   work_due_in,
 }
 import ./attention { all_calls, call_of }
@@ -51,42 +51,43 @@ spec fn Activity.seconds_in_slices(self, slices: [TimeSlice]) -> Int {
   slices.sum(slice => @seconds_in_slice(slice))
 }
 
-proof fn pay_is_the_slices(slice: TimeSlice, time: Int, day: Day, sheet: Sheet) {
-  require day.is_true_to(sheet), day.slices.has(slice), slice.period.span.covers(time)
-  claim pay_in(slice) == pay_at(time, day.shift, sheet.shifts_of(day.shift.machinist), sheet.policy)
+proof fn pay_is_the_slices(slice: TimeSlice, time: Int, costed: CostedShift, sheet: Sheet) {
+  require costed.is_true_to(sheet), costed.slices.has(slice), slice.period.span.covers(time)
+  claim pay_in(slice)
+    == pay_at(time, costed.shift, sheet.shifts_of(costed.shift.machinist), sheet.policy)
 
-  prove day.shift.extent(sheet.policy).covers(time)
+  prove costed.shift.extent(sheet.policy).covers(time)
 }
 
 proof fn nothing_changes_in(
   slice: TimeSlice,
   activity: Activity,
   time: Int,
-  day: Day,
+  costed: CostedShift,
   sheet: Sheet,
 ) {
-  require day.is_true_to(sheet), is_possible_shift(day.shift)
-  require day.slices.has(slice), slice.period.span.covers(time)
+  require costed.is_true_to(sheet), is_possible_shift(costed.shift)
+  require costed.slices.has(slice), slice.period.span.covers(time)
   claim activity.seconds_in_slice(slice)
-    == if activity.happens_at(time, day.shift, sheet) { slice.period.span.seconds() } else { 0 }
+    == if activity.happens_at(time, costed.shift, sheet) { slice.period.span.seconds() } else { 0 }
 
   running =
-    sheet.operations_of(day.shift.machinist).filter(operation => operation.span.covers(time))
-  prove if day.shift.clocked.covers(time) {
+    sheet.operations_of(costed.shift.machinist).filter(operation => operation.span.covers(time))
+  prove if costed.shift.clocked.covers(time) {
     every operation in running { slice.operations.has(operation) }
   }
 
   prove every operation in slice.operations { running.has(operation) }
-  pay_is_the_slices(slice, time, day, sheet)
+  pay_is_the_slices(slice, time, costed, sheet)
 
   // These steps make the proof quick and steady.
   prove (slice.period.duty is :on_duty)
-    == (day.shift.clocked.covers(time)
-      and day.shift.paid_span(sheet.policy).covers(time)
-      and not day.shift.breaks.any(rest => rest.span.covers(time)))
-  prove is_paid_at(time, day.shift, sheet.policy) == (slice.period.duty is not :off_duty_unpaid)
+    == (costed.shift.clocked.covers(time)
+      and costed.shift.paid_span(sheet.policy).covers(time)
+      and not costed.shift.breaks.any(rest => rest.span.covers(time)))
+  prove is_paid_at(time, costed.shift, sheet.policy) == (slice.period.duty is not :off_duty_unpaid)
   prove activity.seconds_in_slice(slice)
-      == if activity.happens_at(time, day.shift, sheet) {
+      == if activity.happens_at(time, costed.shift, sheet) {
         slice.period.span.seconds()
       } else {
         0
@@ -95,41 +96,44 @@ proof fn nothing_changes_in(
   }
 }
 
-proof fn count_by_slices(count: Int, activity: Activity, day: Day, sheet: Sheet) {
-  require day.is_true_to(sheet), is_possible_shift(day.shift), 0 < count <= day.slices.size
+proof fn count_by_slices(count: Int, activity: Activity, costed: CostedShift, sheet: Sheet) {
+  require costed.is_true_to(sheet), is_possible_shift(costed.shift), 0 < count <= costed.slices.size
   decreases count
-  claim range_list(day.shift.extent(sheet.policy).start, day.slices[count - 1].period.span.end)
-      .count(time => activity.happens_at(time, day.shift, sheet))
-    == day.slices[..count].sum(slice => activity.seconds_in_slice(slice))
+  claim range_list(
+    costed.shift.extent(sheet.policy).start,
+    costed.slices[count - 1].period.span.end,
+  ).count(time => activity.happens_at(time, costed.shift, sheet))
+    == costed.slices[..count].sum(slice => activity.seconds_in_slice(slice))
 
-  last = day.slices[count - 1]
+  last = costed.slices[count - 1]
   span = last.period.span
   prove every time in span.start..span.end {
-    activity.happens_at(time, day.shift, sheet) == (activity.seconds_in_slice(last) > 0)
+    activity.happens_at(time, costed.shift, sheet) == (activity.seconds_in_slice(last) > 0)
   } by {
-    nothing_changes_in(last, activity, time, day, sheet)
+    nothing_changes_in(last, activity, time, costed, sheet)
   }
 
-  prove range_list(span.start, span.end).count(time => activity.happens_at(time, day.shift, sheet))
+  prove range_list(span.start, span.end)
+      .count(time => activity.happens_at(time, costed.shift, sheet))
     == activity.seconds_in_slice(last)
-  if count > 1 { count_by_slices(count - 1, activity, day, sheet) }
+  if count > 1 { count_by_slices(count - 1, activity, costed, sheet) }
 }
 
-proof fn count_by_days(activity: Activity, history: History, who: Text, sheet: Sheet) {
+proof fn count_by_shifts(activity: Activity, history: History, who: Text, sheet: Sheet) {
   require history.is_true_to(sheet, who), every shift in sheet.shifts { is_possible_shift(shift) }
   claim seconds_spent(activity, who, sheet)
-    == history.days.sum(day => activity.seconds_in_slices(day.slices))
+    == history.costed_shifts.sum(costed => activity.seconds_in_slices(costed.slices))
 
   permutation_sum(
-    history.days.map(day => day.shift),
+    history.costed_shifts.map(costed => costed.shift),
     sheet.shifts_of(who),
     shift => activity.seconds_in(shift, sheet),
   )
-  prove every day in history.days {
-    activity.seconds_in(day.shift, sheet)
-      == day.slices.sum(slice => activity.seconds_in_slice(slice))
+  prove every costed in history.costed_shifts {
+    activity.seconds_in(costed.shift, sheet)
+      == costed.slices.sum(slice => activity.seconds_in_slice(slice))
   } by {
-    count_by_slices(day.slices.size, activity, day, sheet)
+    count_by_slices(costed.slices.size, activity, costed, sheet)
   }
 }
 
@@ -152,16 +156,16 @@ proof fn setups_cover_the_start(operations: [Operation], span: Span) {
   }
 }
 
-proof fn one_setup_at_a_time(slice: TimeSlice, day: Day, operations: [Operation]) {
-  spec nearby = overlapping(operations, day.shift.clocked)
+proof fn one_setup_at_a_time(slice: TimeSlice, costed: CostedShift, operations: [Operation]) {
+  spec nearby = overlapping(operations, costed.shift.clocked)
 
-  require slice.is_true_to(day.thresholds, nearby), are_apart(setup_spans(operations))
+  require slice.is_true_to(costed.thresholds, nearby), are_apart(setup_spans(operations))
 
   claim slice.operations.count(operation => operation.attention is :setup) <= 1
 
   span = slice.period.span
   prove setup_spans(operations).count(setup => setup.covers(span.start)) <= 1
-  fewer_setups_nearby(operations, day.shift.clocked, span.start)
+  fewer_setups_nearby(operations, costed.shift.clocked, span.start)
   setups_cover_the_start(nearby, span)
 }
 
@@ -178,27 +182,27 @@ proof fn setup_takes_the_slice(job: Text, slice: TimeSlice, rounding: Rounding) 
 
 proof fn setups_take_their_slices(
   job: Text,
-  day: Day,
+  costed: CostedShift,
   policy: Policy,
   operations: [Operation],
   rounding: Rounding,
 ) {
   require are_slices_of(
-    day.slices,
-    day.shift,
+    costed.slices,
+    costed.shift,
     policy,
-    day.thresholds,
-    overlapping(operations, day.shift.clocked),
+    costed.thresholds,
+    overlapping(operations, costed.shift.clocked),
   ),
     are_apart(setup_spans(operations))
-  claim work_due_in(day.slices, :setup, job, rounding)
-    == day.slices.sum(slice => Activity.setting_up(job).seconds_in_slice(slice))
+  claim work_due_in(costed.slices, :setup, job, rounding)
+    == costed.slices.sum(slice => Activity.setting_up(job).seconds_in_slice(slice))
 
-  prove every slice in day.slices {
+  prove every slice in costed.slices {
     work_due(:setup, job, slice.operations, slice, rounding)
       == Activity.setting_up(job).seconds_in_slice(slice)
   } by {
-    one_setup_at_a_time(slice, day, operations)
+    one_setup_at_a_time(slice, costed, operations)
     setup_takes_the_slice(job, slice, rounding)
   }
 }
@@ -214,20 +218,20 @@ spec fn Part.limit(self, job: Text) -> Activity {
 
 proof fn stage_is_limited(
   job: Text,
-  day: Day,
+  costed: CostedShift,
   stage: Stage,
   machinist: Machinist,
   rush_jobs: Set<Text>,
 ) {
-  spec lines = if stage is :early { day.early_lines } else { day.late_lines }
-  spec double = overtime_needed(job, day.slices, stage, is_double: true)
-  spec plain = overtime_needed(job, day.slices, stage, is_double: false)
+  spec lines = if stage is :early { costed.early_lines } else { costed.late_lines }
+  spec double = overtime_needed(job, costed.slices, stage, is_double: true)
+  spec plain = overtime_needed(job, costed.slices, stage, is_double: false)
 
-  require day.follows_rules(machinist, rush_jobs), stage is not :straight
+  require costed.follows_rules(machinist, rush_jobs), stage is not :straight
 
   claim Part.for_others.paid_by(job, lines)
     <= if stage is :late and rush_jobs.has(job) {
-      day.slices.sum(slice => seconds_running(job, slice))
+      costed.slices.sum(slice => seconds_running(job, slice))
     } else {
       0
     }
@@ -236,7 +240,7 @@ proof fn stage_is_limited(
     or (Part.double.paid_by(job, lines) <= double
       and Part.whole.paid_by(job, lines) <= plain + double)
 
-  overtime = if stage is :early { day.early } else { day.late }
+  overtime = if stage is :early { costed.early } else { costed.late }
   prove overtime.charges.all_distinct(charge => charge.job)
 
   if lines.find_where(line => line.job == job) is some(at) {
@@ -247,41 +251,41 @@ proof fn stage_is_limited(
 proof fn pricing_keeps_seconds(
   job: Text,
   part: Part,
-  day: Day,
+  costed: CostedShift,
   machinist: Machinist,
   rush_jobs: Set<Text>,
 ) {
-  require day.follows_rules(machinist, rush_jobs)
-  claim part.paid_by(job, day.lines)
-    == part.paid_by(job, day.early_lines) + part.paid_by(job, day.late_lines)
+  require costed.follows_rules(machinist, rush_jobs)
+  claim part.paid_by(job, costed.lines)
+    == part.paid_by(job, costed.early_lines) + part.paid_by(job, costed.late_lines)
 
-  prove day.lines.map(line => if line.job == job { part.of(line) } else { 0 })
-    == (day.early_lines + day.late_lines).map(line => if line.job == job {
+  prove costed.lines.map(line => if line.job == job { part.of(line) } else { 0 })
+    == (costed.early_lines + costed.late_lines).map(line => if line.job == job {
       part.of(line)
     } else {
       0
     })
 }
 
-proof fn day_is_limited(
+proof fn shift_is_limited(
   job: Text,
   part: Part,
-  day: Day,
+  costed: CostedShift,
   machinist: Machinist,
   rush_jobs: Set<Text>,
 ) {
-  require day.follows_rules(machinist, rush_jobs), part is :for_others or not rush_jobs.has(job)
-  claim part.paid_by(job, day.lines)
+  require costed.follows_rules(machinist, rush_jobs), part is :for_others or not rush_jobs.has(job)
+  claim part.paid_by(job, costed.lines)
     <= if part is :for_others and not rush_jobs.has(job) {
       0
     } else {
-      part.limit(job).seconds_in_slices(day.slices)
+      part.limit(job).seconds_in_slices(costed.slices)
     }
 
-  pricing_keeps_seconds(job, part, day, machinist, rush_jobs)
-  stage_is_limited(job, day, :early, machinist, rush_jobs)
-  stage_is_limited(job, day, :late, machinist, rush_jobs)
-  needed_by_stages(job, day.slices)
+  pricing_keeps_seconds(job, part, costed, machinist, rush_jobs)
+  stage_is_limited(job, costed, :early, machinist, rush_jobs)
+  stage_is_limited(job, costed, :late, machinist, rush_jobs)
+  needed_by_stages(job, costed.slices)
 }
 
 proof fn needed_by_stages(job: Text, slices: [TimeSlice]) {
@@ -296,8 +300,9 @@ proof fn needed_by_stages(job: Text, slices: [TimeSlice]) {
   if slices.size > 0 { needed_by_stages(job, slices[..slices.size - 1]) }
 }
 
-proof fn sum_by_days(days: [Day], part: fn(OvertimeCharge) -> Int) {
-  claim days.flat_map(day => day.lines).sum(part) == days.sum(day => day.lines.sum(part))
+proof fn sum_by_shifts(costed_shifts: [CostedShift], part: fn(OvertimeCharge) -> Int) {
+  claim costed_shifts.flat_map(costed => costed.lines).sum(part)
+    == costed_shifts.sum(costed => costed.lines.sum(part))
 }
 
 spec fn is_history_of(history: History, account: Account, sheet: Sheet) -> Bool {
@@ -315,18 +320,18 @@ proof fn setups_are_whole(job: Text, history: History, account: Account, sheet: 
 
   claim account.labor_on(job).setup_seconds == seconds_spent(:setting_up(job), who, sheet)
 
-  count_by_days(:setting_up(job), history, who, sheet)
+  count_by_shifts(:setting_up(job), history, who, sheet)
   prove every rounding: Rounding {
-    every day in history.days {
-      work_due_in(day.slices, :setup, job, rounding)
-        == day.slices.sum(slice => Activity.setting_up(job).seconds_in_slice(slice))
+    every costed in history.costed_shifts {
+      work_due_in(costed.slices, :setup, job, rounding)
+        == costed.slices.sum(slice => Activity.setting_up(job).seconds_in_slice(slice))
     }
   } by {
-    setups_take_their_slices(job, day, sheet.policy, sheet.operations_of(who), rounding)
+    setups_take_their_slices(job, costed, sheet.policy, sheet.operations_of(who), rounding)
   }
 
   prove every rounding: Rounding {
-    history.days.sum(day => work_due_in(day.slices, :setup, job, rounding))
+    history.costed_shifts.sum(costed => work_due_in(costed.slices, :setup, job, rounding))
       == seconds_spent(:setting_up(job), who, sheet)
   }
 }
@@ -338,17 +343,20 @@ proof fn tending_is_limited(job: Text, history: History, account: Account, sheet
 
   claim account.labor_on(job).tending_seconds <= seconds_spent(:tending(job), who, sheet)
 
-  count_by_days(:tending(job), history, who, sheet)
-  prove every day in history.days {
-    day.slices.sum(slice => seconds_tended(job, slice))
-      == day.slices.sum(slice => Activity.tending(job).seconds_in_slice(slice))
+  count_by_shifts(:tending(job), history, who, sheet)
+  prove every costed in history.costed_shifts {
+    costed.slices.sum(slice => seconds_tended(job, slice))
+      == costed.slices.sum(slice => Activity.tending(job).seconds_in_slice(slice))
   }
 
-  prove has_no_extra_tending(account.jobs, history.days) by { unfold history.explains(account) }
+  prove has_no_extra_tending(account.jobs, history.costed_shifts) by {
+    unfold history.explains(account)
+  }
+
   sum_same(
-    history.days,
-    day => day.slices.sum(slice => seconds_tended(job, slice)),
-    day => day.slices.sum(slice => Activity.tending(job).seconds_in_slice(slice)),
+    history.costed_shifts,
+    costed => costed.slices.sum(slice => seconds_tended(job, slice)),
+    costed => costed.slices.sum(slice => Activity.tending(job).seconds_in_slice(slice)),
   )
 }
 
@@ -367,28 +375,29 @@ proof fn charges_are_limited(
   claim part.paid_by(job, account.overtime)
     <= if is_never_paid { 0 } else { seconds_spent(part.limit(job), who, sheet) }
 
-  count_by_days(part.limit(job), history, who, sheet)
-  sum_by_days(history.days, line => if line.job == job { part.of(line) } else { 0 })
+  count_by_shifts(part.limit(job), history, who, sheet)
+  sum_by_shifts(history.costed_shifts, line => if line.job == job { part.of(line) } else { 0 })
 
-  prove every day in history.days {
-    part.paid_by(job, day.lines)
-      <= if is_never_paid { 0 } else { part.limit(job).seconds_in_slices(day.slices) }
+  prove every costed in history.costed_shifts {
+    part.paid_by(job, costed.lines)
+      <= if is_never_paid { 0 } else { part.limit(job).seconds_in_slices(costed.slices) }
   } by {
-    day_is_limited(job, part, day, account.machinist, history.rush_jobs)
+    shift_is_limited(job, part, costed, account.machinist, history.rush_jobs)
   }
 
-  prove account.overtime == history.days.flat_map(day => day.lines) by {
+  prove account.overtime == history.costed_shifts.flat_map(costed => costed.lines) by {
     unfold history.explains(account)
   }
 
-  prove part.paid_by(job, account.overtime) == history.days.sum(day => part.paid_by(job, day.lines))
+  prove part.paid_by(job, account.overtime)
+    == history.costed_shifts.sum(costed => part.paid_by(job, costed.lines))
   if is_never_paid {
-    sum_le(history.days, day => part.paid_by(job, day.lines), _ => 0)
+    sum_le(history.costed_shifts, costed => part.paid_by(job, costed.lines), _ => 0)
   } else {
     sum_le(
-      history.days,
-      day => part.paid_by(job, day.lines),
-      day => part.limit(job).seconds_in_slices(day.slices),
+      history.costed_shifts,
+      costed => part.paid_by(job, costed.lines),
+      costed => part.limit(job).seconds_in_slices(costed.slices),
     )
   }
 }
@@ -405,24 +414,24 @@ proof fn paid_by_stages(slices: [TimeSlice]) {
   if slices.size > 0 { paid_by_stages(slices[..slices.size - 1]) }
 }
 
-proof fn day_is_paid_once(day: Day, machinist: Machinist, rush_jobs: Set<Text>) {
-  spec charged = day.lines.sum(line => line.charged_seconds)
-  spec double = day.lines.sum(line => line.double_seconds)
+proof fn shift_is_paid_once(costed: CostedShift, machinist: Machinist, rush_jobs: Set<Text>) {
+  spec charged = costed.lines.sum(line => line.charged_seconds)
+  spec double = costed.lines.sum(line => line.double_seconds)
 
-  require day.follows_rules(machinist, rush_jobs)
+  require costed.follows_rules(machinist, rush_jobs)
 
-  claim day.slices.sum(slice => slice.period.paid_seconds()) - charged
-    == Activity.paid_as(:straight).seconds_in_slices(day.slices)
-  claim charged - double == Activity.paid_as(:overtime).seconds_in_slices(day.slices)
-  claim double == Activity.paid_as(:double).seconds_in_slices(day.slices)
+  claim costed.slices.sum(slice => slice.period.paid_seconds()) - charged
+    == Activity.paid_as(:straight).seconds_in_slices(costed.slices)
+  claim charged - double == Activity.paid_as(:overtime).seconds_in_slices(costed.slices)
+  claim double == Activity.paid_as(:double).seconds_in_slices(costed.slices)
 
-  unpriced = day.early_lines + day.late_lines
-  prove day.lines.map(line => line.charged_seconds) == unpriced.map(line => line.charged_seconds)
-  paid_by_stages(day.slices)
-  stage_is_charged(day.early, day.slices, :early, rush_jobs)
-  stage_is_charged(day.late, day.slices, :late, rush_jobs)
-  sum_join(day.early_lines, day.late_lines, line => line.charged_seconds)
-  sum_join(day.early_lines, day.late_lines, line => line.double_seconds)
+  unpriced = costed.early_lines + costed.late_lines
+  prove costed.lines.map(line => line.charged_seconds) == unpriced.map(line => line.charged_seconds)
+  paid_by_stages(costed.slices)
+  stage_is_charged(costed.early, costed.slices, :early, rush_jobs)
+  stage_is_charged(costed.late, costed.slices, :late, rush_jobs)
+  sum_join(costed.early_lines, costed.late_lines, line => line.charged_seconds)
+  sum_join(costed.early_lines, costed.late_lines, line => line.double_seconds)
 }
 
 proof fn stage_is_charged(
@@ -446,30 +455,36 @@ proof fn all_is_paid_once(history: History, account: Account, sheet: Sheet) {
 
   claim is_each_second_paid_once(account, sheet)
 
-  // Each kind of pay is counted by slices, and then matched with the lines a day at a time.
-  count_by_days(:paid_as(:straight), history, who, sheet)
-  count_by_days(:paid_as(:overtime), history, who, sheet)
-  count_by_days(:paid_as(:double), history, who, sheet)
-  sum_by_days(history.days, line => line.charged_seconds)
-  sum_by_days(history.days, line => line.double_seconds)
-  days_are_paid_once(history.days, account.machinist, history.rush_jobs)
+  // Each kind of pay is counted by slices, and then matched with the lines a shift at a time.
+  count_by_shifts(:paid_as(:straight), history, who, sheet)
+  count_by_shifts(:paid_as(:overtime), history, who, sheet)
+  count_by_shifts(:paid_as(:double), history, who, sheet)
+  sum_by_shifts(history.costed_shifts, line => line.charged_seconds)
+  sum_by_shifts(history.costed_shifts, line => line.double_seconds)
+  shifts_are_paid_once(history.costed_shifts, account.machinist, history.rush_jobs)
 }
 
-proof fn days_are_paid_once(days: [Day], machinist: Machinist, rush_jobs: Set<Text>) {
-  spec charged = days.sum(day => day.lines.sum(line => line.charged_seconds))
-  spec double = days.sum(day => day.lines.sum(line => line.double_seconds))
+proof fn shifts_are_paid_once(
+  costed_shifts: [CostedShift],
+  machinist: Machinist,
+  rush_jobs: Set<Text>,
+) {
+  spec charged = costed_shifts.sum(costed => costed.lines.sum(line => line.charged_seconds))
+  spec double = costed_shifts.sum(costed => costed.lines.sum(line => line.double_seconds))
 
-  require every day in days { day.follows_rules(machinist, rush_jobs) }
+  require every costed in costed_shifts { costed.follows_rules(machinist, rush_jobs) }
 
-  claim days.sum(day => day.slices.sum(slice => slice.period.paid_seconds())) - charged
-    == days.sum(day => Activity.paid_as(:straight).seconds_in_slices(day.slices))
+  claim costed_shifts.sum(costed => costed.slices.sum(slice => slice.period.paid_seconds()))
+      - charged
+    == costed_shifts.sum(costed => Activity.paid_as(:straight).seconds_in_slices(costed.slices))
   claim charged - double
-    == days.sum(day => Activity.paid_as(:overtime).seconds_in_slices(day.slices))
-  claim double == days.sum(day => Activity.paid_as(:double).seconds_in_slices(day.slices))
+    == costed_shifts.sum(costed => Activity.paid_as(:overtime).seconds_in_slices(costed.slices))
+  claim double
+    == costed_shifts.sum(costed => Activity.paid_as(:double).seconds_in_slices(costed.slices))
 
-  if days.last() is some(last) {
-    day_is_paid_once(last, machinist, rush_jobs)
-    days_are_paid_once(days[..days.size - 1], machinist, rush_jobs)
+  if costed_shifts.last() is some(last) {
+    shift_is_paid_once(last, machinist, rush_jobs)
+    shifts_are_paid_once(costed_shifts[..costed_shifts.size - 1], machinist, rush_jobs)
   }
 }
 

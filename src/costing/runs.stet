@@ -1,15 +1,15 @@
 // Follows a machinist's paid time through shifts that are too close together to rest between.
 import ./pay_rules { carried_into }
 import ./periods { is_possible_shift }
-import ./schedules { Workday }
+import ./schedules { WorkedShift }
 import ./sheets { Policy, seconds_per_hour }
 import ./spans { are_in_order }
 
 const longest_gap = seconds_per_hour
 
-// Returns, for each workday, the seconds already paid in its run, which count toward double time.
-pub fn carried_seconds(workdays: [Workday], policy: Policy) -> List<Int> {
-  spec shifts = workdays.map(day => day.shift)
+// Returns, for each shift, the seconds already paid in its run, which count toward double time.
+pub fn carried_seconds(worked_shifts: [WorkedShift], policy: Policy) -> List<Int> {
+  spec shifts = worked_shifts.map(worked => worked.shift)
 
   proved require are_in_order(shifts.map(shift => shift.clocked))
   claim if every shift in shifts { is_possible_shift(shift) } { succeeds }
@@ -19,10 +19,10 @@ pub fn carried_seconds(workdays: [Workday], policy: Policy) -> List<Int> {
   }
 
   var carried = List<Int>()
-  for index, day in workdays {
+  for index, worked in worked_shifts {
     proof pay_rules.carried_from_previous(index, shifts, policy)
-    if workdays.get(index - 1) is some(previous)
-        and day.shift.paid_span(policy).start - previous.shift.paid_span(policy).end
+    if worked_shifts.get(index - 1) is some(previous)
+        and worked.shift.paid_span(policy).start - previous.shift.paid_span(policy).end
           <= longest_gap {
       paid = periods.of_shift(previous.shift, policy).sum(period => period.paid_seconds())
       carried.push(carried[index - 1] + paid)

@@ -1,4 +1,4 @@
-// Checks that a sheet could have happened, and sorts it into each machinist's working days.
+// Checks that a sheet could have happened, and sorts it into each machinist's shifts.
 import ./problems { Kind, Problem }
 import ./sheets {
   Machinist, Operation, Policy, Sheet, Shift, are_within_a_day, setup_spans, tended_spans,
@@ -7,17 +7,17 @@ import ./slices { are_sorted_by_start, operations_during, overlapping }
 import ./spans { Span, apart_in_any_order, are_apart, are_in_order, first_overlap }
 
 // A shift, and its machinist's operations that overlap it.
-pub type Workday { pub readonly shift: Shift, pub readonly operations: List<Operation> }
+pub type WorkedShift { pub readonly shift: Shift, pub readonly operations: List<Operation> }
   claim are_sorted_by_start(@operations)
 
-pub data Schedule { machinist: Machinist, workdays: List<Workday> }
+pub data Schedule { machinist: Machinist, worked_shifts: List<WorkedShift> }
 
-// The workdays are the machinist's shifts in order, each with the operations that overlap it.
+// The schedule has the machinist's shifts in order, each with the operations that overlap it.
 pub spec fn Schedule.is_made_of(self, shifts: [Shift], operations: [Operation]) -> Bool {
-  is_permutation(@workdays.map(day => day.shift), shifts)
-    and are_in_order(@workdays.map(day => day.shift).map(shift => shift.clocked))
-    and every day in @workdays {
-      is_permutation(day.operations, overlapping(operations, day.shift.clocked))
+  is_permutation(@worked_shifts.map(worked => worked.shift), shifts)
+    and are_in_order(@worked_shifts.map(worked => worked.shift).map(shift => shift.clocked))
+    and every worked in @worked_shifts {
+      is_permutation(worked.operations, overlapping(operations, worked.shift.clocked))
     }
 }
 
@@ -175,7 +175,7 @@ fn of_machinist(
 ) -> Schedule {
   claim if succeeds {
     result.machinist == machinist
-      and result.workdays.sum(day => day.shift.paid_seconds(policy))
+      and result.worked_shifts.sum(worked => worked.shift.paid_seconds(policy))
         == (old shifts).sum(shift => shift.paid_seconds(policy))
   }
 
@@ -201,23 +201,24 @@ fn of_machinist(
   operations.sort_by(operation => (operation.span.start, operation.machine[..]))
   active = operations_during(clocked, operations)
   prove every during in active { are_sorted_by_start(during) }
-  workdays = List.filled_by(shifts.size, i => Workday { shift: shifts[i], operations: active[i] })
-  prove workdays.map(day => day.shift) == shifts
+  worked_shifts =
+    List.filled_by(shifts.size, i => WorkedShift { shift: shifts[i], operations: active[i] })
+  prove worked_shifts.map(worked => worked.shift) == shifts
 
   // This step makes the proof of the paid seconds quick and steady.
-  prove workdays.sum(day => day.shift.paid_seconds(policy))
+  prove worked_shifts.sum(worked => worked.shift.paid_seconds(policy))
     == shifts.sum(shift => shift.paid_seconds(policy))
-  prove every day in workdays {
-    is_permutation(day.operations, overlapping(old operations, day.shift.clocked))
+  prove every worked in worked_shifts {
+    is_permutation(worked.operations, overlapping(old operations, worked.shift.clocked))
   } by {
     permutation_filter(
       operations,
       old operations,
-      operation => operation.span.overlaps(day.shift.clocked),
+      operation => operation.span.overlaps(worked.shift.clocked),
     )
   }
 
-  Schedule { machinist, workdays }
+  Schedule { machinist, worked_shifts }
 }
 
 // Returns a schedule for each machinist, in the sheet's order.
@@ -225,7 +226,7 @@ pub fn of_sheet(sheet: Sheet) -> List<Schedule> {
   claim if succeeds {
     result.size == sheet.machinists.size and every i, machinist in sheet.machinists {
       result[i].machinist == machinist
-        and result[i].workdays.sum(day => day.shift.paid_seconds(sheet.policy))
+        and result[i].worked_shifts.sum(worked => worked.shift.paid_seconds(sheet.policy))
           == sheet.paid_seconds(machinist.name)
     }
   }
@@ -251,7 +252,7 @@ pub fn of_sheet(sheet: Sheet) -> List<Schedule> {
     // This invariant makes the proof quick and steady.
     invariant schedules.size == index and every i, done in sheet.machinists[..index] {
       schedules[i].machinist == done
-        and schedules[i].workdays.sum(day => day.shift.paid_seconds(sheet.policy))
+        and schedules[i].worked_shifts.sum(worked => worked.shift.paid_seconds(sheet.policy))
           == sheet.paid_seconds(done.name)
         and schedules[i].is_made_of(sheet.shifts_of(done.name), sheet.operations_of(done.name))
         and can_be_worked(sheet.shifts_of(done.name), sheet.operations_of(done.name), sheet.policy)

@@ -8,17 +8,17 @@ fn night(clock_out: Int) -> Shift {
   Shift { machinist: "Ana", clocked: between(2300, clock_out), scheduled_end: at(3000) }
 }
 
-test "each shift gets its own machinist's operations, and an overnight run is in both days" {
+test "each shift gets its own machinist's operations, and an overnight run is in both shifts" {
   overnight = work("Frame", 1400, 3200, :tending(10))
   morning = work("Spool", 700, 800, :setup)
   bens = Operation { ..work("Crank", 700, 800, :unattended), machinist: "Ben" }
   schedules = of_sheet(shop([next_day(), day_shift()], [overnight, bens, morning]))
 
-  expect schedules[0].workdays == [
-    Workday { shift: day_shift(), operations: [morning, overnight] },
-    Workday { shift: next_day(), operations: [overnight] },
+  expect schedules[0].worked_shifts == [
+    WorkedShift { shift: day_shift(), operations: [morning, overnight] },
+    WorkedShift { shift: next_day(), operations: [overnight] },
   ]
-  expect schedules[1].machinist.name == "Ben" and schedules[1].workdays.is_empty()
+  expect schedules[1].machinist.name == "Ben" and schedules[1].worked_shifts.is_empty()
 }
 
 test "a name that's listed twice is refused" {
@@ -51,7 +51,7 @@ test "a stranger's shift is refused" {
 }
 
 test "shifts may touch but not overlap" {
-  expect of_sheet(shop([next_day(), night(3100)], []))[0].workdays.size == 2
+  expect of_sheet(shop([next_day(), night(3100)], []))[0].worked_shifts.size == 2
   expect of_sheet(shop([next_day(), night(3101)], [])) fails Problem.shifts_overlap("Ana", at(3100))
 }
 
@@ -81,7 +81,7 @@ test "a setup that runs straight into the next shift has to be entered as two" {
   expect of_sheet(whole) fails Problem.setup_outside_shift("Ana", at(3000))
 
   halves = shop(shifts, [work("Spool", 3000, 3100, :setup), work("Spool", 3100, 3200, :setup)])
-  expect of_sheet(halves)[0].workdays.map(day => day.operations.size) == [1, 1]
+  expect of_sheet(halves)[0].worked_shifts.map(worked => worked.operations.size) == [1, 1]
 }
 
 test "a setup may pause for a break, but can't be done during one" {
