@@ -13,9 +13,9 @@ import ./money
 import ./overtime { Overtime }
 import ./pay_rules { are_thresholds_among, are_weeks_of, has_a_week }
 import ./payroll { PaidTime }
-import ./periods { is_possible_shift }
 import ./schedules { Schedule, WorkedShift }
 import ./shares { apportion }
+import ./sheet_rules { is_possible_shift }
 import ./sheets { Machinist, Money, Policy, Shift }
 import ./slices { TimeSlice, are_slices_of }
 import ./spans { Span, Time, are_in_order }

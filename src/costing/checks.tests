@@ -1,8 +1,7 @@
 // Which reason a sheet gets when it has several faults.
 import ./costs
-import ./problems { Problem }
 import ./samples { at, between, day_shift, lunch, shift_from, shop, work }
-import ./sheets { Operation, Shift, Workweek }
+import ./sheets { Workweek }
 
 // A shift with a break that begins as it ends.
 fn faulty(start: Int, end: Int) -> Shift {

@@ -8,10 +8,10 @@ import ./accounts { Account, Labor, are_costed_from, premium_cents }
 import ./money
 import ./pay_rules { are_weeks_of, has_a_week }
 import ./payroll { PaidTime }
-import ./periods { is_possible_shift }
 import ./problems { Problem }
 import ./promises
-import ./schedules { Schedule, can_be_scheduled }
+import ./schedules { Schedule }
+import ./sheet_rules { can_be_scheduled, is_possible }
 import ./sheets { Job, Machine, Money, Operation, Sheet, Shift }
 import ./spans { Span, are_apart }
 
@@ -113,11 +113,6 @@ spec fn machine_cents(operation: Operation, machines: [Machine]) -> Int {
 
   used = machines.first_where(machine => machine.name == operation.machine) else return 0
   money.cents_for(operation.span.end - operation.span.start, used.rate, 100)
-}
-
-spec fn is_possible(sheet: Sheet) -> Bool {
-  can_be_scheduled(sheet)
-    and every shift in sheet.shifts { is_possible_shift(shift) and has_a_week(shift, sheet.policy) }
 }
 
 // What the sheet would cost, in cents, if all of each paid span were at the highest premium.

@@ -2,7 +2,8 @@
 // and a week, and that the order in which shifts are listed changes none of it.
 part of pay_rules
 
-import ./periods { Period, is_possible_shift }
+import ./periods { Period }
+import ./sheet_rules { is_possible_shift }
 import ./sheets { Workweek }
 import ./spans { are_in_order }
 

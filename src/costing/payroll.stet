@@ -7,10 +7,11 @@ import ./pay_rules {
   Pay, are_thresholds_among, are_weeks_of, has_a_week, paid_between, regular_in_week,
   seconds_paid_as,
 }
-import ./periods { is_possible_shift }
+import ./periods
 import ./problems { Problem }
 import ./runs
 import ./schedules { WorkedShift }
+import ./sheet_rules { is_possible_shift }
 import ./sheets { Policy, Shift, Workweek }
 import ./spans { Span, Time, are_in_order }
 import ./thresholds { Thresholds }

@@ -1,5 +1,6 @@
 // Divides a shift into its time on duty and its time off duty.
 import ./problems { Problem }
+import ./sheet_rules { is_possible_shift }
 import ./sheets { Policy, Shift }
 import ./spans { Span, apart_in_any_order, are_apart, fill }
 
@@ -37,13 +38,6 @@ pub spec fn duty_changes_at(time: Int, shift: Shift, policy: Policy) -> Bool {
   shift.clocked.has_edge(time)
     or shift.paid_span(policy).has_edge(time)
     or any rest in shift.breaks { rest.span.has_edge(time) }
-}
-
-pub spec fn is_possible_shift(shift: Shift) -> Bool {
-  (shift.clocked.start <= shift.scheduled_end or shift.start() == shift.scheduled_end)
-    and (if shift.scheduled_start is some(start) { start <= shift.scheduled_end })
-    and are_apart(shift.breaks.map(rest => rest.span))
-    and every rest in shift.breaks { rest.span.is_within(shift.clocked) }
 }
 
 spec fn Period.is_part_of(self, whole: Span, duty: Duty, paid: Span) -> Bool {

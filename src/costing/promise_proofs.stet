@@ -10,8 +10,8 @@ import ./overtime { Overtime }
 import ./overtime_rules {
   is_overtime_of, overtime_needed, paid_overtime, seconds_needed, seconds_running,
 }
-import ./periods { is_possible_shift }
 import ./shares { Rounding }
+import ./sheet_rules { is_possible_shift }
 import ./sheets { Machinist, Policy, setup_spans }
 import ./slices { TimeSlice, are_slices_of, overlapping }
 import ./spans { Span, are_apart, fill }

@@ -1,7 +1,8 @@
 // Follows a machinist's paid time through shifts that are too close together to rest between.
 import ./pay_rules { carried_into }
-import ./periods { is_possible_shift }
+import ./periods
 import ./schedules { WorkedShift }
+import ./sheet_rules { is_possible_shift }
 import ./sheets { Policy, seconds_per_hour }
 import ./spans { are_in_order }
 

@@ -1,3 +1,4 @@
+import ./problems { Kind, Problem }
 import ./samples { at, between, coffee, day_shift, lunch, shop, work }
 
 fn next_day() -> Shift {

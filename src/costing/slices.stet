@@ -1,5 +1,6 @@
 // Slices a shift wherever anything starts or stops.
 import ./periods { Period, duty_changes_at }
+import ./sheet_rules { is_possible_shift }
 import ./sheets { Operation, Policy, Shift }
 import ./spans { Span, Time, are_in_order, fill, fill_joins }
 import ./thresholds { Stage, Thresholds }
@@ -208,7 +209,7 @@ pub fn of_shift(
   operations: [Operation],
 ) -> List<TimeSlice> {
   proved require are_sorted_by_start(operations)
-  claim succeeds == periods.is_possible_shift(shift)
+  claim succeeds == is_possible_shift(shift)
   claim if succeeds { are_slices_of(result, shift, policy, thresholds, operations) }
   claim if succeeds {
     result.sum(slice => slice.period.paid_seconds()) == shift.paid_seconds(policy)

@@ -1,6 +1,7 @@
 // Finds the moments at which a shift's pay changes.
 import ./pay_rules { are_thresholds_of, paid_between }
-import ./periods { is_possible_shift }
+import ./periods
+import ./sheet_rules { is_possible_shift }
 import ./sheets { Policy, Shift, seconds_in }
 import ./spans { Time }
 
