@@ -9,6 +9,7 @@ import ./account_rules {
   work_due, work_due_in,
 }
 import ./attention
+import ./checks
 import ./money
 import ./overtime { Overtime }
 import ./pay_rules { are_thresholds_among, are_weeks_of, has_a_week }
@@ -304,6 +305,7 @@ internal fn of_schedule(schedule: Schedule, rush_jobs: Set<Text>, policy: Policy
     }
   }
 
+  checks.check_for_payroll(schedule.worked_shifts, policy)
   counted = payroll.of_shifts(schedule.worked_shifts, policy)
   var account = Account { machinist: schedule.machinist, weeks: take counted.weeks }
   spec var costed_shifts: List<CostedShift> = []
@@ -328,6 +330,7 @@ internal fn of_schedule(schedule: Schedule, rush_jobs: Set<Text>, policy: Policy
       )
 
     prove if is_possible { is_possible_shift(worked.shift) }
+    checks.check_shift(worked.shift)
     thresholds = counted.thresholds[index]
     sliced = slices.of_shift(worked.shift, policy, thresholds, worked.operations)
     account.add_slices(sliced)

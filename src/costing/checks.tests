@@ -1,7 +1,17 @@
-// Which reason a sheet gets when it has several faults.
 import ./costs
-import ./samples { at, between, day_shift, lunch, shift_from, shop, work }
-import ./sheets { Workweek }
+import ./samples { at, between, coffee, day_shift, lunch, shift_from, shop, work }
+
+test "a break that's off the clock or inside another is refused" {
+  for (start, end) in [(645, 715), (1445, 1501)] {
+    shift = day_shift(breaks: [lunch(start, end)])
+    expect check_shift(shift) fails Problem.break_outside_shift("Ana", at(start))
+  }
+
+  nested = day_shift(breaks: [lunch(1200, 1300), coffee(1215, 1230)])
+  expect check_shift(nested) fails Problem.breaks_overlap("Ana", at(1215))
+}
+
+// --- Which reason a sheet gets when it has several faults ---
 
 // A shift with a break that begins as it ends.
 fn faulty(start: Int, end: Int) -> Shift {

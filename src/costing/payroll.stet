@@ -4,17 +4,16 @@ pub module
 part payroll_proofs
 
 import ./pay_rules {
-  Pay, are_thresholds_among, are_weeks_of, has_a_week, paid_between, regular_in_week,
+  Pay, are_thresholds_among, are_weeks_of, carried_into, has_a_week, paid_between, regular_in_week,
   seconds_paid_as,
 }
 import ./periods
-import ./problems { Problem }
 import ./runs
 import ./schedules { WorkedShift }
 import ./sheet_rules { is_possible_shift }
 import ./sheets { Policy, Shift, Workweek }
 import ./spans { Span, Time, are_in_order }
-import ./thresholds { Thresholds }
+import ./thresholds { Thresholds, counts_hours }
 
 // Each paid second is in just one of these, so `overtime_seconds` leaves out double time.
 pub data PaidTime { straight_seconds: Int = 0, overtime_seconds: Int = 0, double_seconds: Int = 0 }
@@ -22,36 +21,35 @@ pub data PaidTime { straight_seconds: Int = 0, overtime_seconds: Int = 0, double
 // `thresholds` has one item for each shift, in the same order.
 internal data Payroll { thresholds: List<Thresholds> = [], weeks: Map<Span, PaidTime> = Map() }
 
-fn week_of(shift: Shift, workweek: Workweek) -> Span {
-  claim succeeds == any week in workweek.weeks { week.covers(shift.start()) }
-  claim if succeeds { workweek.weeks.has(result) and result.covers(shift.start()) }
+internal fn find_week(shift: Shift, workweek: Workweek) -> Span? {
+  claim (result is not none) == any week in workweek.weeks { week.covers(shift.start()) }
+  claim if result is some(week) { workweek.weeks.has(week) and week.covers(shift.start()) }
 
   start = shift.start()
-  index = workweek.weeks.partition_point(week => week.end <= start)
-  if index == workweek.weeks.size or start < workweek.weeks[index].start {
-    fail Problem.shift_outside_weeks(shift.machinist, start)
-  }
+  week = try workweek.weeks.get(workweek.weeks.partition_point(listed => listed.end <= start))
+  if week.start <= start { week } else { none }
+}
 
-  workweek.weeks[index]
+fn week_of(shift: Shift, workweek: Workweek) -> Span {
+  proved require any week in workweek.weeks { week.covers(shift.start()) }
+  claim workweek.weeks.has(result) and result.covers(shift.start())
+
+  find_week(shift, workweek) else panic("a shift that's been checked has a week")
 }
 
 // The weeks need sorting, since a shift may be worked before one that belongs to an earlier week.
 fn empty_weeks(worked_shifts: [WorkedShift], workweek: Workweek) -> Map<Span, PaidTime> {
-  claim succeeds == every worked in worked_shifts {
+  proved require every worked in worked_shifts {
     any week in workweek.weeks { week.covers(worked.shift.start()) }
   }
 
-  claim if succeeds {
-    every week: Span {
-      result.has(week)
-        == (workweek.weeks.has(week)
-          and any worked in worked_shifts { week.covers(worked.shift.start()) })
-    }
+  claim every week: Span {
+    result.has(week)
+      == (workweek.weeks.has(week)
+        and any worked in worked_shifts { week.covers(worked.shift.start()) })
   }
 
-  claim if succeeds {
-    every _, row in result { row == PaidTime {} }
-  }
+  claim every _, row in result { row == PaidTime {} }
 
   proof pay_rules.weeks_are_in_order(workweek, workweek.weeks.size)
   weeks = worked_shifts.map(worked => week_of(worked.shift, workweek))
@@ -63,10 +61,8 @@ fn seconds_between(start: Time, end: Time, span: Span) -> Int {
 }
 
 fn PaidTime.add_shift(edit self, shift: Shift, thresholds: Thresholds, policy: Policy) {
-  claim succeeds == is_possible_shift(shift)
-  claim if succeeds {
-    has_gained(self, old self, shift.extent(policy).end, shift, thresholds, policy)
-  }
+  proved require is_possible_shift(shift)
+  claim has_gained(self, old self, shift.extent(policy).end, shift, thresholds, policy)
 
   parts = periods.of_shift(shift, policy)
   for index, period in parts {
@@ -100,23 +96,24 @@ fn PaidTime.add_shift(edit self, shift: Shift, thresholds: Thresholds, policy: P
   }
 }
 
+// Each shift has a week, and is possible if its hours have to be counted.
+internal spec fn can_be_counted(shifts: [Shift], policy: Policy) -> Bool {
+  every shift in shifts {
+    has_a_week(shift, policy)
+      and (is_possible_shift(shift)
+        or not counts_hours(policy, carried_into(shift, shifts, policy)))
+  }
+}
+
 // The shifts are one machinist's, earliest first.
 internal fn of_shifts(worked_shifts: [WorkedShift], policy: Policy) -> Payroll {
   spec shifts = worked_shifts.map(worked => worked.shift)
 
   proved require are_in_order(shifts.map(shift => shift.clocked))
-  claim if every shift in shifts { is_possible_shift(shift) } {
-    succeeds == every shift in shifts { has_a_week(shift, policy) }
-  }
-
-  claim if succeeds {
-    result.thresholds.size == shifts.size and every shift in shifts { has_a_week(shift, policy) }
-  }
-
-  claim if succeeds {
-    are_weeks_of(result.weeks, shifts, policy) and every i, shift in shifts {
-      are_thresholds_among(result.thresholds[i], shift, shifts, policy)
-    }
+  proved require can_be_counted(shifts, policy)
+  claim result.thresholds.size == shifts.size
+  claim are_weeks_of(result.weeks, shifts, policy) and every i, shift in shifts {
+    are_thresholds_among(result.thresholds[i], shift, shifts, policy)
   }
 
   carried = runs.carried_seconds(worked_shifts, policy)
@@ -131,8 +128,7 @@ internal fn of_shifts(worked_shifts: [WorkedShift], policy: Policy) -> Payroll {
   proof pay_rules.weeks_are_in_order(workweek, workweek.weeks.size)
   for index, worked in worked_shifts {
     invariant payroll.thresholds.size == index and every i, shift in shifts[..index] {
-      has_a_week(shift, policy)
-        and are_thresholds_among(payroll.thresholds[i], shift, shifts, policy)
+      are_thresholds_among(payroll.thresholds[i], shift, shifts, policy)
     }
 
     invariant every span: Span {

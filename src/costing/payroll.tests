@@ -1,4 +1,5 @@
 import ./costs
+import ./problems { Problem }
 import ./samples { at, between, day_shift, hour, lunch, punched_shift, shift_from, shop }
 import ./sheets { Hours, Sheet }
 

@@ -1,8 +1,7 @@
 // Divides a shift into its time on duty and its time off duty.
-import ./problems { Problem }
 import ./sheet_rules { is_possible_shift }
 import ./sheets { Policy, Shift }
-import ./spans { Span, apart_in_any_order, are_apart, fill }
+import ./spans { Span, are_apart, fill }
 
 // A machinist is off duty in a break, in minutes that the grace adds, which are paid, and in those
 // that it drops, which aren't.
@@ -96,33 +95,22 @@ fn add_clocked(edit periods: List<Period>, span: Span, duty: Duty, paid: Span) {
 }
 
 pub fn of_shift(shift: Shift, policy: Policy) -> List<Period> {
-  claim succeeds == is_possible_shift(shift)
-  claim if succeeds {
-    result.sum(period => period.paid_seconds()) == shift.paid_seconds(policy)
-  }
+  proved require is_possible_shift(shift)
+  claim result.sum(period => period.paid_seconds()) == shift.paid_seconds(policy)
 
-  claim if succeeds {
-    fill(result.map(period => period.span), shift.extent(policy).start, shift.extent(policy).end)
-  }
+  claim fill(
+    result.map(period => period.span),
+    shift.extent(policy).start,
+    shift.extent(policy).end,
+  )
 
-  claim if succeeds {
-    every period in result {
-      period.is_true_to(shift, policy) and duty_changes_at(period.span.end, shift, policy)
-    }
-  }
-
-  // An end with the wrong date would otherwise make the whole shift overtime.
-  if shift.scheduled_end < shift.start() {
-    fail Problem.shift_ends_before_start(shift.machinist, shift.start())
-  }
-
-  // A call-in ends as it starts, so any late punch is after its end.
-  if shift.start() < shift.scheduled_end < shift.clocked.start {
-    fail Problem.clock_in_after_end(shift.machinist, shift.clocked.start)
+  claim every period in result {
+    period.is_true_to(shift, policy) and duty_changes_at(period.span.end, shift, policy)
   }
 
   breaks = shift.breaks.sorted_by(rest => rest.span.start)
   proof permutation_map(breaks, shift.breaks, rest => rest.span)
+  prove are_apart(breaks.map(rest => rest.span))
   paid = shift.paid_span(policy)
   var periods = List<Period>(), start = shift.clocked.start
   if paid.start < start {
@@ -140,16 +128,9 @@ pub fn of_shift(shift: Shift, policy: Policy) -> List<Period> {
       period.is_true_to(shift, policy) and duty_changes_at(period.span.end, shift, policy)
     }
 
-    invariant are_apart(breaks[..index].map(taken => taken.span))
     invariant start == if index == 0 { shift.clocked.start } else { breaks[index - 1].span.end }
 
     end = rest.span.start
-    if not shift.clocked.contains(rest.span) {
-      fail Problem.break_outside_shift(shift.machinist, end)
-    }
-
-    if end < start { fail Problem.breaks_overlap(shift.machinist, end) }
-
     if start < end {
       add_clocked(edit periods, Span { start, end }, :on_duty, paid)
     }

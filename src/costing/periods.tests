@@ -1,4 +1,4 @@
-import ./samples { at, between, coffee, day_shift, lunch, punched_shift }
+import ./samples { between, coffee, day_shift, lunch, punched_shift }
 
 test "breaks may be out of order, touch each other and end the shift" {
   shift = day_shift(breaks: [coffee(1445, 1500), lunch(1200, 1230), coffee(1145, 1200)])
@@ -9,21 +9,6 @@ test "breaks may be out of order, touch each other and end the shift" {
     Period { span: between(1230, 1445), duty: :on_duty },
     Period { span: between(1445, 1500), duty: :off_duty_paid },
   ]
-}
-
-test "a break that's off the clock or inside another is refused" {
-  expect of_shift(
-    day_shift(breaks: [lunch(645, 715)]),
-    Policy {},
-  ) fails Problem.break_outside_shift("Ana", at(645))
-  expect of_shift(
-    day_shift(breaks: [lunch(1445, 1501)]),
-    Policy {},
-  ) fails Problem.break_outside_shift("Ana", at(1445))
-  expect of_shift(
-    day_shift(breaks: [lunch(1200, 1300), coffee(1215, 1230)]),
-    Policy {},
-  ) fails Problem.breaks_overlap("Ana", at(1215))
 }
 
 test "minutes that the grace drops are unpaid, even in a paid break" {

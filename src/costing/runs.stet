@@ -1,32 +1,38 @@
 // Follows a machinist's paid time through shifts that are too close together to rest between.
 import ./pay_rules { carried_into }
-import ./periods
 import ./schedules { WorkedShift }
-import ./sheet_rules { is_possible_shift }
-import ./sheets { Policy, seconds_per_hour }
+import ./sheets { Policy, Shift, seconds_per_hour }
 import ./spans { are_in_order }
 
 const longest_gap = seconds_per_hour
+
+pub fn are_in_one_run(shift: Shift, next: Shift, policy: Policy) -> Bool {
+  next.paid_span(policy).start - shift.paid_span(policy).end <= longest_gap
+}
+
+fn seconds_paid(shift: Shift, policy: Policy) -> Int {
+  claim result == shift.paid_seconds(policy)
+
+  paid = shift.paid_span(policy)
+  unpaid =
+    shift.breaks.sum(rest => if rest.is_paid { 0 } else { rest.span.seconds_shared_with(paid) })
+  paid.seconds() - unpaid
+}
 
 // Returns, for each shift, the seconds already paid in its run, which count toward double time.
 pub fn carried_seconds(worked_shifts: [WorkedShift], policy: Policy) -> List<Int> {
   spec shifts = worked_shifts.map(worked => worked.shift)
 
   proved require are_in_order(shifts.map(shift => shift.clocked))
-  claim if every shift in shifts { is_possible_shift(shift) } { succeeds }
-  claim if succeeds {
-    result.size == shifts.size
-      and every i, shift in shifts { result[i] == carried_into(shift, shifts, policy) }
-  }
+  claim result.size == shifts.size
+    and every i, shift in shifts { result[i] == carried_into(shift, shifts, policy) }
 
   var carried = List<Int>()
   for index, worked in worked_shifts {
     proof pay_rules.carried_from_previous(index, shifts, policy)
     if worked_shifts.get(index - 1) is some(previous)
-        and worked.shift.paid_span(policy).start - previous.shift.paid_span(policy).end
-          <= longest_gap {
-      paid = periods.of_shift(previous.shift, policy).sum(period => period.paid_seconds())
-      carried.push(carried[index - 1] + paid)
+        and are_in_one_run(previous.shift, worked.shift, policy) {
+      carried.push(carried[index - 1] + seconds_paid(previous.shift, policy))
     } else {
       carried.push(0)
     }

@@ -209,11 +209,9 @@ pub fn of_shift(
   operations: [Operation],
 ) -> List<TimeSlice> {
   proved require are_sorted_by_start(operations)
-  claim succeeds == is_possible_shift(shift)
-  claim if succeeds { are_slices_of(result, shift, policy, thresholds, operations) }
-  claim if succeeds {
-    result.sum(slice => slice.period.paid_seconds()) == shift.paid_seconds(policy)
-  }
+  proved require is_possible_shift(shift)
+  claim are_slices_of(result, shift, policy, thresholds, operations)
+  claim result.sum(slice => slice.period.paid_seconds()) == shift.paid_seconds(policy)
 
   parts = periods.of_shift(shift, policy)
   active = operations_during(parts.map(period => period.span), operations)

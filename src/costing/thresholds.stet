@@ -19,8 +19,8 @@ pub fn Thresholds.stage_at(self, time: Time) -> Stage {
 // Returns the first moment at which that many seconds have been paid since `start`, or else the
 // end of the shift's extent.
 fn time_when_paid(seconds: Int, start: Time, shift: Shift, policy: Policy) -> Time {
-  claim succeeds == is_possible_shift(shift)
-  claim if succeeds and seconds > 0 {
+  proved require is_possible_shift(shift)
+  claim if seconds > 0 {
     every time in shift.extent(policy).start..shift.extent(policy).end {
       (result <= time) == (paid_between(start, time, shift, policy) >= seconds)
     }
@@ -65,11 +65,17 @@ fn time_when_paid(seconds: Int, start: Time, shift: Shift, policy: Policy) -> Ti
   shift.extent(policy).end
 }
 
+// Whether a shift's thresholds can depend on how many of its hours are paid.
+pub spec fn counts_hours(policy: Policy, carried: Int) -> Bool {
+  policy.workweek is not none
+    or (policy.double_time_after is some(hours) and carried < 36 * hours.units)
+}
+
 // `earlier` is the straight time that the machinist already has in the shift's week, and `carried`
 // is the paid time that they already have in its run.
 pub fn of_shift(shift: Shift, policy: Policy, earlier: Int = 0, carried: Int = 0) -> Thresholds {
-  claim if is_possible_shift(shift) { succeeds }
-  claim if succeeds { are_thresholds_of(result, shift, policy, earlier, carried) }
+  proved require is_possible_shift(shift) or not counts_hours(policy, carried)
+  claim are_thresholds_of(result, shift, policy, earlier, carried)
 
   double_from = if policy.double_time_after is some(hours) {
     (left, first) = (seconds_in(hours) - carried, shift.extent(policy).start)
