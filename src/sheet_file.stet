@@ -66,32 +66,48 @@ fn read_span(start_text: Str, end_text: Str, shop_zone: Zone, path: Str) -> Span
   Span { start, end }
 }
 
-fn ShiftEntry.shift(self, shop_zone: Zone, path: Str) -> Shift {
-  start = read_time(@start, shop_zone, "{path}.start")
-  out_path = if @clock_out is none { "{path}.end" } else { "{path}.clock_out" }
-  clock_out = read_time(@clock_out else @end, shop_zone, out_path)
-  end = read_time(@end, shop_zone, "{path}.end")
-  clock_in = if @clock_in is some(text) {
-    read_time(text, shop_zone, "{path}.clock_in")
-  } else {
-    start
-  }
+// A punch that's left out is at its scheduled time.
+data ShiftTimes { start: Time, end: Time, clock_in: Time, clock_out: Time }
 
-  // The library checks this too, but it never sees a shift whose wrong date puts it out of order.
+// If several times are wrong, the one that's read first is named.
+fn ShiftEntry.read_times(self, shop_zone: Zone, path: Str) -> ShiftTimes {
+  start = read_time(@start, shop_zone, "{path}.start")
+  clock_out = @clock_out.map(text => read_time(text, shop_zone, "{path}.clock_out"))
+  end = read_time(@end, shop_zone, "{path}.end")
+  clock_in = @clock_in.map(text => read_time(text, shop_zone, "{path}.clock_in"))
+  ShiftTimes { start, end, clock_in: clock_in else start, clock_out: clock_out else end }
+}
+
+// Only the command checks that the punches are in order, since a Shift can't be built otherwise.
+// costing/checks.stet makes the other checks again, for the library's own callers.
+fn ShiftEntry.check_times(self, times: ShiftTimes, shop_zone: Zone, path: Str) {
+  ShiftTimes { start, end, clock_in, clock_out } = times
+
+  // A wrong date gets this reason even if it puts the times out of order, so it can't be left to
+  // the library.
   if not are_within_a_day(start, end, clock_in, clock_out) {
     fail Unreadable { message: wording.of_problem(:shift_too_long(@machinist, start), shop_zone) }
   }
 
+  // A reason has to name a field that the foreman wrote. So with no `clock_in`, punches that are
+  // out of order are blamed on whichever field gave the time of clocking out.
   if @clock_in is none and clock_out <= start {
-    fail bad_value(out_path, "must be after the start")
+    field = if @clock_out is none { "end" } else { "clock_out" }
+    fail bad_value("{path}.{field}", "must be after the start")
   }
 
-  // A night shift whose end was given the wrong date would otherwise be all overtime.
+  // The library would refuse these two, but couldn't name the field.
   if end < start { fail bad_value("{path}.end", "can't be before the start") }
   if start < end < clock_in { fail bad_value("{path}.clock_in", "can't be after the end") }
+
   if clock_out <= clock_in {
     fail bad_value("{path}.clock_in", "must be before clocking out")
   }
+}
+
+fn ShiftEntry.shift(self, shop_zone: Zone, path: Str) -> Shift {
+  times = @read_times(shop_zone, path)
+  @check_times(times, shop_zone, path)
 
   var breaks = List<Break>()
   for index, entry in @breaks {
@@ -101,9 +117,9 @@ fn ShiftEntry.shift(self, shop_zone: Zone, path: Str) -> Shift {
 
   Shift {
     machinist: @machinist,
-    clocked: Span { start: clock_in, end: clock_out },
-    scheduled_start: start,
-    scheduled_end: end,
+    clocked: Span { start: times.clock_in, end: times.clock_out },
+    scheduled_start: times.start,
+    scheduled_end: times.end,
     breaks,
   }
 }
