@@ -1,15 +1,14 @@
 // Works out which jobs caused a shift's overtime.
 part overtime_proofs
 
-import ./attention { all_calls, call_of }
-import ./late_work { LateWork }
+import ./attention { all_calls }
+import ./delays { delays_at_shift_end }
+import ./job_seconds { add_seconds, sum_by_keys }
 import ./overtime_rules {
-  Findings, are_delays_left, are_settled, crowding, delay_after, delay_gained, double_given_up,
-  idle_overtime, is_double_settled, is_overtime_of, is_overtime_worked, most_delay, paid_overtime,
-  seconds_needed, seconds_running, stay_due, taken_over,
+  Findings, are_settled, double_given_up, idle_overtime, is_double_settled, is_overtime_of,
+  is_overtime_worked, paid_overtime, seconds_needed, seconds_running, stay_due, taken_over,
 }
 import ./shares { apportion, is_share }
-import ./sheets { whole_attention }
 import ./slices { TimeSlice }
 import ./thresholds { Stage }
 
@@ -24,180 +23,6 @@ pub data Charge { job: Text, worked: Int, charged: Int, double: Int = 0 }
 
 // `idle` is the overtime in which no job needed the machinist, and it includes `idle_double`.
 pub data Overtime { charges: List<Charge>, idle: Int, idle_double: Int = 0 }
-
-// Returns what a slice on duty adds to each rush job's delay. A job that's in the way gains the
-// whole slice, once. Any other gains its labor, if the machinist had no attention to spare.
-fn delays_during(slice: TimeSlice, rush_jobs: Set<Text>, late: LateWork) -> Map<Text, Int> {
-  claim every operation in slice.operations {
-    if rush_jobs.has(operation.job) and late.is_in_the_way(operation) {
-      result.get(operation.job) == slice.period.span.seconds()
-    }
-  }
-
-  claim every job, seconds in result {
-    seconds <= slice.period.span.seconds()
-      and slice.operations.any(operation => operation.job == job)
-  }
-
-  claim every job, seconds in result { rush_jobs.has(job) and seconds > 0 }
-  claim every job in rush_jobs {
-    slice.operations.any(operation => operation.job == job and late.is_in_the_way(operation))
-      or crowding(job, slice.operations, slice, :down)
-        <= (result.get(job) else 0)
-        <= crowding(job, slice.operations, slice, :up)
-  }
-
-  var in_the_way = Set<Text>(), gains = Map<Text, Int>()
-  for operation in slice.operations {
-    if rush_jobs.has(operation.job) and late.is_in_the_way(operation) {
-      in_the_way.add(operation.job)
-    }
-  }
-
-  prove every operation in slice.operations {
-    if rush_jobs.has(operation.job) and late.is_in_the_way(operation) {
-      in_the_way.has(operation.job)
-    }
-  }
-
-  prove every job in in_the_way {
-    rush_jobs.has(job)
-      and slice.operations.any(operation => operation.job == job and late.is_in_the_way(operation))
-  }
-
-  is_occupied = attention.demands(slice).sum() >= whole_attention
-  if in_the_way.is_empty() and not is_occupied { return gains }
-
-  labor = attention.divide(slice).labor
-  for index, seconds in labor {
-    invariant every operation in slice.operations[..index] {
-      if in_the_way.has(operation.job) { gains.has(operation.job) }
-    }
-
-    invariant every name, gain in gains {
-      slice.operations.any(operation => operation.job == name)
-        and if in_the_way.has(name) {
-          gain == slice.period.span.seconds()
-        } else {
-          gain <= labor[..index].sum()
-        }
-    }
-
-    invariant every name, gain in gains { rush_jobs.has(name) and gain > 0 }
-    invariant every name in rush_jobs {
-      in_the_way.has(name)
-        or crowding(name, slice.operations[..index], slice, :down)
-          <= (gains.get(name) else 0)
-          <= crowding(name, slice.operations[..index], slice, :up)
-    }
-
-    job = slice.operations[index].job
-    if in_the_way.has(job) {
-      gains[job] = slice.period.span.seconds()
-    } else if is_occupied and seconds > 0 and rush_jobs.has(job) {
-      gains.get_or_insert(job, 0) += seconds
-    }
-  }
-
-  gains
-}
-
-fn add_seconds(edit totals: Map<Text, Int>, more: Map<Text, Int>) {
-  claim every job: Text {
-    (totals.get(job) else 0) == ((old totals).get(job) else 0) + (more.get(job) else 0)
-  }
-
-  claim every job: Text { totals.has(job) == ((old totals).has(job) or more.has(job)) }
-  claim totals.values().sum() == (old totals).values().sum() + more.values().sum()
-
-  for job, seconds in more { totals.get_or_insert(job, 0) += seconds }
-}
-
-fn catch_up(edit delays: Map<Text, Int>, free_seconds: Size) {
-  proved require every _, seconds in delays { seconds > 0 }
-  claim every job, seconds in delays { (old delays).has(job) and 0 < seconds <= (old delays)[job] }
-  claim delays.values().sum() == max((old delays).values().sum() - free_seconds, 0)
-  claim every job, seconds in old delays { seconds - free_seconds <= (delays.get(job) else 0) }
-
-  // The rush jobs share the free time by their delays.
-  claim every job, seconds in old delays {
-    whole = (old delays).values().sum()
-    is_share(seconds - (delays.get(job) else 0), min(free_seconds, whole), seconds, whole)
-  }
-
-  if free_seconds == 0 { return }
-
-  behind = delays.values()
-  made_up = apportion(min(free_seconds, behind.sum()), behind)
-  for index, job in delays.keys() {
-    invariant delays.keys() == (old delays).keys()
-    invariant every i, name in (old delays).keys() {
-      delays.get(name) == behind[i] - if i < index { made_up[i] } else { 0 }
-    }
-
-    invariant delays.values().sum() == behind.sum() - made_up[..index].sum()
-
-    delays[job] -= made_up[index]
-  }
-
-  prove every _, seconds in delays { seconds >= 0 }
-  delays.retain((_, seconds) => seconds > 0)
-}
-
-fn delays_at_shift_end(
-  slices: [TimeSlice],
-  rush_jobs: Set<Text>,
-  late_jobs: Set<Text>,
-) -> Map<Text, Int> {
-  claim are_delays_left(result, slices, rush_jobs, late_jobs)
-  claim every job: Text {
-    (result.get(job) else 0) <= slices.sum(slice => seconds_running(job, slice))
-  }
-
-  late = LateWork(slices, late_jobs)
-
-  // A free stretch is shared out whole. If each of its slices were rounded, an unrelated cut could
-  // move the blame between rush jobs just by starting or stopping.
-  var delays = Map<Text, Int>(), free_seconds = 0
-  for index, slice in slices {
-    invariant every job in rush_jobs {
-      (delays.get(job) else 0) <= most_delay(index, job, slices, late_jobs)
-    }
-
-    invariant every job: Text {
-      (delays.get(job) else 0) <= slices[..index].sum(earlier => seconds_running(job, earlier))
-    }
-
-    invariant free_seconds >= 0
-      and every job, seconds in delays { rush_jobs.has(job) and seconds > 0 }
-    invariant delay_after(index, rush_jobs.keys(), slices, late_jobs, :down)
-      <= max(delays.values().sum() - free_seconds, 0)
-      <= delay_after(index, rush_jobs.keys(), slices, late_jobs, :up)
-    invariant every job in rush_jobs {
-      delay_after(index, [job], slices, late_jobs, :down)
-        <= max((delays.get(job) else 0) - free_seconds, 0)
-    }
-
-    prove late.is_free(slice) == overtime_rules.is_free(slice, slices, late_jobs)
-    if slice.stage is not :straight { continue }
-
-    if late.is_free(slice) {
-      free_seconds += slice.period.span.seconds()
-      continue
-    }
-
-    catch_up(edit delays, free_seconds)
-    free_seconds = 0
-    if slice.period.duty is :on_duty {
-      spec before = delays
-      add_seconds(edit delays, delays_during(slice, rush_jobs, late))
-      proof gains_add_up(before, delays, slice, slices, rush_jobs, late_jobs)
-    }
-  }
-
-  catch_up(edit delays, free_seconds)
-  delays
-}
 
 // The jobs that keep a machinist late answer for the whole slice, however little tending they need.
 // Returns the seconds that no job answers for.
