@@ -1,6 +1,7 @@
 // The README's rules on overtime, written for claims. The code can't call any of this.
 import ./attention { all_calls, call_of, labor_due }
-import ./overtime { Charge, Overtime }
+import ./charges { Charge }
+import ./overtime { Overtime }
 import ./shares { Rounding, is_share, share }
 import ./sheets { Operation }
 import ./slices { TimeSlice }

@@ -1,7 +1,10 @@
-// Lemmas for the claims in overtime.stet.
-part of overtime
+// Lemmas for the claims in charges.stet.
+part of charges
 
-spec fn differ_only_in_double(charges: [Charge], before: [Charge]) -> Bool {
+import ./job_seconds { sum_by_keys }
+import ./overtime_rules { double_given_up, taken_over }
+
+pub spec fn differ_only_in_double(charges: [Charge], before: [Charge]) -> Bool {
   charges.size == before.size and every i, charge in charges {
     charge.job == before[i].job
       and charge.worked == before[i].worked
@@ -9,7 +12,7 @@ spec fn differ_only_in_double(charges: [Charge], before: [Charge]) -> Bool {
   }
 }
 
-proof fn still_settled(
+pub proof fn still_settled(
   charges: [Charge],
   before: [Charge],
   worked: Map<Text, Int>,
