@@ -2,10 +2,10 @@
 part of accounts
 
 import ./account_rules { worth_of }
-import ./overtime_rules { paid_overtime }
+import ./overtime_rules { is_overtime_of, paid_overtime }
 import ./shares { is_share }
 import ./sheets { Operation }
-import ./thresholds { Thresholds }
+import ./thresholds { Stage, Thresholds }
 
 proof fn worth_adds_up(lines: [OvertimeCharge], machinist: Machinist) {
   claim lines.sum(line => worth_of(line, machinist)) == money.worth(
@@ -39,6 +39,21 @@ proof fn shared_by_worth(
   prove every i, line in lines { is_share(cents[i], total, worth_of(line, machinist), whole) } by {
     shares.scaling_changes_nothing(total, weights[i], weights.sum(), scale)
   }
+}
+
+// Every paid second of overtime is charged once.
+internal proof fn stage_is_charged(
+  overtime: Overtime,
+  slices: [TimeSlice],
+  stage: Stage,
+  rush_jobs: Set<Text>,
+) {
+  spec double = paid_overtime(slices, stage, true)
+
+  require is_overtime_of(overtime, slices, stage, rush_jobs)
+
+  claim seconds_of(overtime) == paid_overtime(slices, stage, false) + double
+  claim overtime.charges.sum(charge => charge.double) + overtime.idle_double == double
 }
 
 proof fn overtime_is_limited(

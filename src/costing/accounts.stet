@@ -337,6 +337,8 @@ internal fn of_schedule(schedule: Schedule, rush_jobs: Set<Text>, policy: Policy
     proof overtime_is_limited(sliced, worked.shift, thresholds, worked.operations, shifts, policy)
     early = overtime.of_shift(sliced, :early, rush_jobs)
     late = overtime.of_shift(sliced, :late, rush_jobs)
+    proof stage_is_charged(early, sliced, :early, rush_jobs)
+    proof stage_is_charged(late, sliced, :late, rush_jobs)
     early_lines = lines_of(early, worked.shift, worked.shift.clocked.start, is_early: true)
     late_lines = lines_of(late, worked.shift, thresholds.end, is_early: false)
     spec unpriced = (early_lines, late_lines)

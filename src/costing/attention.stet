@@ -63,6 +63,12 @@ pub fn divide(slice: TimeSlice) -> Division {
   claim result.labor.sum() + result.idle == slice.period.paid_seconds()
   claim result.idle >= 0 and every seconds in result.labor { seconds >= 0 }
 
+  // Each operation gets its due, to within the second that's rounded.
+  claim every i, operation in slice.operations {
+    labor_due(operation, slice, :down) <= result.labor[i] <= labor_due(operation, slice, :up)
+  }
+
+  // The next two say the brief's rules without `labor_due`, so they'd catch a mistake in it.
   // Unattended running carries no labor, and no job pays for a break.
   claim every i, operation in slice.operations {
     if operation.attention is :unattended or slice.period.duty is not :on_duty {
@@ -76,11 +82,6 @@ pub fn divide(slice: TimeSlice) -> Division {
     result.idle == 0 and every i, operation in slice.operations {
       operation.attention is :setup or result.labor[i] == 0
     }
-  }
-
-  // Each operation gets its due, to within the second that's rounded.
-  claim every i, operation in slice.operations {
-    labor_due(operation, slice, :down) <= result.labor[i] <= labor_due(operation, slice, :up)
   }
 
   needed = demands(slice)

@@ -20,6 +20,8 @@ pub fn charges_for(
 ) -> List<Charge> {
   proved require every job, _ in delays { rush_jobs.has(job) }
   claim are_settled(result, old worked, delays, rush_jobs)
+
+  // That's the rule. The rest are steps, which `settle_double` and `is_overtime_of` need.
   claim every charge in result { charge.double == 0 }
   claim every job, seconds in old worked {
     if seconds > 0 {

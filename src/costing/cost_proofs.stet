@@ -28,6 +28,18 @@ proof fn schedules_have_the_shifts(sheet: Sheet, scheduled: [Schedule]) {
   }
 }
 
+proof fn paid_time_is_the_sheets(schedule: Schedule, sheet: Sheet) {
+  spec name = schedule.machinist.name
+
+  require schedule.is_made_of(sheet.shifts_of(name), sheet.operations_of(name))
+
+  claim schedule.worked_shifts.sum(worked => worked.shift.paid_seconds(sheet.policy))
+    == sheet.paid_seconds(name)
+
+  shifts = schedule.worked_shifts.map(worked => worked.shift)
+  permutation_sum(shifts, sheet.shifts_of(name), shift => shift.paid_seconds(sheet.policy))
+}
+
 proof fn history_is_the_sheets(history: History, schedule: Schedule, sheet: Sheet) {
   spec name = schedule.machinist.name
 

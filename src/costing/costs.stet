@@ -195,6 +195,13 @@ fn accounts_for(sheet: Sheet) -> List<Account> {
     )
   }
 
+  prove every schedule in scheduled {
+    schedule.worked_shifts.sum(worked => worked.shift.paid_seconds(sheet.policy))
+      == sheet.paid_seconds(schedule.machinist.name)
+  } by {
+    paid_time_is_the_sheets(schedule, sheet)
+  }
+
   scheduled.map(schedule => accounts.of_schedule(schedule, rush_jobs, sheet.policy))
 }
 
@@ -331,6 +338,9 @@ pub fn of_sheet(sheet: Sheet) -> Report fails Problem {
   claim if is_possible(sheet) { succeeds or fails :amount_too_large } else { fails }
   claim if is_possible(sheet) and money.fits(most_cost(sheet)) { succeeds }
 
+  // The next three follow from the first. They stay because they state a harm without
+  // `is_possible`, so they'd catch a mistake in it.
+  //
   // A sheet is never costed if someone tends an operation for none of which they were clocked in.
   claim if succeeds {
     every operation in sheet.operations {

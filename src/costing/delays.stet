@@ -15,6 +15,9 @@ pub fn delays_at_shift_end(
   late_jobs: Set<Text>,
 ) -> Map<Text, Int> {
   claim are_delays_left(result, slices, rush_jobs, late_jobs)
+
+  // No delay is longer than its job ran. The rule doesn't imply that, as it lets every share round
+  // up.
   claim every job: Text {
     (result.get(job) else 0) <= slices.sum(slice => seconds_running(job, slice))
   }

@@ -2,7 +2,7 @@
 import ./charges { Charge, charges_for, settle_double, still_settled }
 import ./delays { delays_at_shift_end }
 import ./job_seconds { add_seconds }
-import ./overtime_rules { Findings, is_overtime_of, paid_overtime, seconds_running }
+import ./overtime_rules { Findings, is_overtime_of }
 import ./overtime_worked { overtime_worked }
 import ./slices { TimeSlice }
 import ./thresholds { Stage }
@@ -13,36 +13,12 @@ pub data Overtime { charges: List<Charge>, idle: Int, idle_double: Int = 0 }
 // Returns a shift's early overtime or its late overtime. The slices are the whole shift's, in
 // order.
 pub fn of_shift(slices: [TimeSlice], stage: Stage, rush_jobs: Set<Text>) -> Overtime {
+  // This is the whole rule.
   claim is_overtime_of(result, slices, stage, rush_jobs)
 
-  // Every paid second of overtime is charged once.
-  claim result.charges.sum(charge => charge.charged) + result.idle
-    == paid_overtime(slices, stage, is_double: false)
-      + paid_overtime(slices, stage, is_double: true)
-  claim result.charges.sum(charge => charge.double) + result.idle_double
-    == paid_overtime(slices, stage, is_double: true)
-
-  // Blame only ever moves from ordinary jobs to rush jobs.
-  claim every charge in result.charges {
-    if rush_jobs.has(charge.job) {
-      charge.charged >= charge.worked
-    } else {
-      0 <= charge.charged <= charge.worked
-    }
-  }
-
-  // No job pays for more of the others' overtime than the time that it ran in the shift.
-  claim every charge in result.charges {
-    charge.charged - charge.worked <= slices.sum(slice => seconds_running(charge.job, slice))
-  }
-
+  // These two follow from it. They stay so that pricing the lines needn't look inside the rule.
   claim every charge in result.charges { 0 <= charge.double <= charge.charged }
   claim 0 <= result.idle_double <= result.idle
-
-  // Early overtime is never pushed.
-  claim if stage is :early {
-    every charge in result.charges { charge.charged == charge.worked }
-  }
 
   (plain, idle_plain) = overtime_worked(slices, stage, is_double: false)
   (double, idle_double) = overtime_worked(slices, stage, is_double: true)

@@ -5,11 +5,9 @@ import ./account_rules {
   CostedShift, History, follows_rules, has_no_extra_tending, seconds_of, seconds_tended, work_due,
   work_due_in,
 }
+import ./accounts { stage_is_charged }
 import ./attention { all_calls, call_of }
-import ./overtime { Overtime }
-import ./overtime_rules {
-  is_overtime_of, overtime_needed, paid_overtime, seconds_needed, seconds_running,
-}
+import ./overtime_rules { overtime_needed, paid_overtime, seconds_needed, seconds_running }
 import ./shares { Rounding }
 import ./sheet_rules { is_possible_shift }
 import ./sheets { Machinist, Policy, setup_spans }
@@ -432,20 +430,6 @@ proof fn shift_is_paid_once(costed: CostedShift, machinist: Machinist, rush_jobs
   stage_is_charged(costed.late, costed.slices, :late, rush_jobs)
   sum_join(costed.early_lines, costed.late_lines, line => line.charged_seconds)
   sum_join(costed.early_lines, costed.late_lines, line => line.double_seconds)
-}
-
-proof fn stage_is_charged(
-  overtime: Overtime,
-  slices: [TimeSlice],
-  stage: Stage,
-  rush_jobs: Set<Text>,
-) {
-  spec double = paid_overtime(slices, stage, true)
-
-  require is_overtime_of(overtime, slices, stage, rush_jobs)
-
-  claim seconds_of(overtime) == paid_overtime(slices, stage, false) + double
-  claim overtime.charges.sum(charge => charge.double) + overtime.idle_double == double
 }
 
 proof fn all_is_paid_once(history: History, account: Account, sheet: Sheet) {

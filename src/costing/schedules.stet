@@ -27,12 +27,9 @@ fn of_machinist(
   policy: Policy,
 ) -> Schedule {
   claim if succeeds {
-    result.machinist == machinist
-      and result.worked_shifts.sum(worked => worked.shift.paid_seconds(policy))
-        == (old shifts).sum(shift => shift.paid_seconds(policy))
+    result.machinist == machinist and result.is_made_of(old shifts, old operations)
   }
 
-  claim if succeeds { result.is_made_of(old shifts, old operations) }
   claim succeeds == can_be_worked(old shifts, old operations, policy)
 
   shifts.sort_by(shift => shift.clocked.start)
@@ -46,10 +43,6 @@ fn of_machinist(
   worked_shifts =
     List.filled_by(shifts.size, i => WorkedShift { shift: shifts[i], operations: active[i] })
   prove worked_shifts.map(worked => worked.shift) == shifts
-
-  // This step makes the proof of the paid seconds quick and steady.
-  prove worked_shifts.sum(worked => worked.shift.paid_seconds(policy))
-    == shifts.sum(shift => shift.paid_seconds(policy))
   prove every worked in worked_shifts {
     is_permutation(worked.operations, overlapping(old operations, worked.shift.clocked))
   } by {
@@ -68,14 +61,10 @@ pub fn of_sheet(sheet: Sheet) -> List<Schedule> {
   claim if succeeds {
     result.size == sheet.machinists.size and every i, machinist in sheet.machinists {
       result[i].machinist == machinist
-        and result[i].worked_shifts.sum(worked => worked.shift.paid_seconds(sheet.policy))
-          == sheet.paid_seconds(machinist.name)
-    }
-  }
-
-  claim if succeeds {
-    every i, machinist in sheet.machinists {
-      result[i].is_made_of(sheet.shifts_of(machinist.name), sheet.operations_of(machinist.name))
+        and result[i].is_made_of(
+          sheet.shifts_of(machinist.name),
+          sheet.operations_of(machinist.name),
+        )
     }
   }
 
@@ -90,8 +79,6 @@ pub fn of_sheet(sheet: Sheet) -> List<Schedule> {
     // This invariant makes the proof quick and steady.
     invariant schedules.size == index and every i, done in sheet.machinists[..index] {
       schedules[i].machinist == done
-        and schedules[i].worked_shifts.sum(worked => worked.shift.paid_seconds(sheet.policy))
-          == sheet.paid_seconds(done.name)
         and schedules[i].is_made_of(sheet.shifts_of(done.name), sheet.operations_of(done.name))
         and can_be_worked(sheet.shifts_of(done.name), sheet.operations_of(done.name), sheet.policy)
     }
