@@ -5,7 +5,8 @@ import ./attention { call_of, labor_due }
 import ./money { cents_for, worth }
 import ./overtime { Overtime }
 import ./overtime_rules { is_overtime_of }
-import ./pay_rules { are_thresholds_among }
+import ./pay_rules { are_thresholds_among, are_weeks_of }
+import ./schedules { Schedule, WorkedShift }
 import ./shares { Rounding, is_share }
 import ./sheets { Machinist, Operation, Policy, Sheet, Shift }
 import ./slices { TimeSlice, are_slices_of, overlapping }
@@ -104,7 +105,7 @@ pub spec data CostedShift {
   late: Overtime,
   early_lines: List<OvertimeCharge>,
   late_lines: List<OvertimeCharge>,
-  lines: List<OvertimeCharge>,
+  lines: List<OvertimeCharge> = [],
 }
 
 pub spec fn CostedShift.follows_rules(self, machinist: Machinist, rush_jobs: Set<Text>) -> Bool {
@@ -115,6 +116,26 @@ pub spec fn CostedShift.follows_rules(self, machinist: Machinist, rush_jobs: Set
     and are_lines_of(@early_lines, @early, @shift, @shift.clocked.start, is_early: true)
     and are_lines_of(@late_lines, @late, @shift, @thresholds.end, is_early: false)
     and are_priced(@lines, @early_lines + @late_lines, machinist)
+}
+
+// `shifts` are all those of the machinist.
+pub spec fn are_costed_from(
+  costed_shifts: [CostedShift],
+  worked_shifts: [WorkedShift],
+  shifts: [Shift],
+  policy: Policy,
+) -> Bool {
+  costed_shifts.size == worked_shifts.size and every i, costed in costed_shifts {
+    costed.shift == worked_shifts[i].shift
+      and are_thresholds_among(costed.thresholds, costed.shift, shifts, policy)
+      and are_slices_of(
+        costed.slices,
+        costed.shift,
+        policy,
+        costed.thresholds,
+        worked_shifts[i].operations,
+      )
+  }
 }
 
 pub spec fn operations_in(shift: Shift, sheet: Sheet) -> [Operation] {
@@ -215,6 +236,28 @@ pub spec fn History.explains(self, account: Account) -> Bool {
     and has_fair_wages(account)
     and account.overtime == @costed_shifts.flat_map(costed => costed.lines)
     and every costed in @costed_shifts { costed.follows_rules(account.machinist, @rush_jobs) }
+}
+
+// All that's known of an account, in terms of its schedule. costs.stet restates it for the sheet.
+pub spec fn is_account_of(
+  account: Account,
+  schedule: Schedule,
+  rush_jobs: Set<Text>,
+  policy: Policy,
+) -> Bool {
+  shifts = schedule.worked_shifts.map(worked => worked.shift)
+  account.machinist == schedule.machinist
+    and account.paid_seconds
+      == schedule.worked_shifts.sum(worked => worked.shift.paid_seconds(policy))
+    and are_weeks_of(account.weeks, shifts, policy)
+    and account.wages >= 0
+    and account.premium >= 0
+    and account.wages.units + account.premium.units <= most_pay(schedule.machinist, shifts, policy)
+    and any history: History {
+      identical(history.rush_jobs, rush_jobs)
+        and are_costed_from(history.costed_shifts, schedule.worked_shifts, shifts, policy)
+        and history.explains(account)
+    }
 }
 
 pub spec fn follows_rules(account: Account, sheet: Sheet) -> Bool {

@@ -3,8 +3,8 @@ pub module
 
 part cost_proofs
 
-import ./account_rules { History, follows_rules, most_pay }
-import ./accounts { Account, Labor, are_costed_from, premium_cents }
+import ./account_rules { History, are_costed_from, follows_rules, most_pay }
+import ./accounts { Account, Labor, premium_cents }
 import ./money
 import ./pay_rules { are_weeks_of, has_a_week }
 import ./payroll { PaidTime }
