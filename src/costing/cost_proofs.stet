@@ -126,3 +126,93 @@ proof fn tending_has_its_machinist(sheet: Sheet, operation: Operation) {
     }
   }
 }
+
+// What `is_account_of` says in terms of a schedule holds in terms of the sheet.
+proof fn accounts_are_the_sheets(sheet: Sheet, scheduled: [Schedule], rush_jobs: Set<Text>) {
+  require every job: Text { rush_jobs.has(job) == sheet.is_rush(job) }
+  require scheduled.size == sheet.machinists.size
+  require every i, machinist in sheet.machinists {
+    scheduled[i].machinist == machinist
+      and scheduled[i].is_made_of(
+        sheet.shifts_of(machinist.name),
+        sheet.operations_of(machinist.name),
+      )
+  }
+
+  claim every schedule in scheduled {
+    every history: History {
+      if identical(history.rush_jobs, rush_jobs)
+          and are_costed_from(
+            history.costed_shifts,
+            schedule.worked_shifts,
+            schedule.worked_shifts.map(worked => worked.shift),
+            sheet.policy,
+          ) {
+        history.is_true_to(sheet, schedule.machinist.name)
+      }
+    }
+  } by {
+    history_is_the_sheets(history, schedule, sheet)
+  }
+
+  claim every i, schedule in scheduled {
+    most_pay(schedule.machinist, schedule.worked_shifts.map(worked => worked.shift), sheet.policy)
+        == most_pay(schedule.machinist, sheet.shifts_of(schedule.machinist.name), sheet.policy)
+      and most_pay(
+        schedule.machinist,
+        schedule.worked_shifts.map(worked => worked.shift),
+        sheet.policy,
+      ) <= most_cost(sheet)
+  } by {
+    pay_is_part_of_cost(sheet, i, schedule.worked_shifts.map(worked => worked.shift))
+  }
+
+  claim every schedule in scheduled {
+    every rows: Map<Span, PaidTime> {
+      if are_weeks_of(rows, schedule.worked_shifts.map(worked => worked.shift), sheet.policy) {
+        are_weeks_of(rows, sheet.shifts_of(schedule.machinist.name), sheet.policy)
+      }
+    }
+  } by {
+    pay_rules.weeks_in_any_order(
+      rows,
+      schedule.worked_shifts.map(worked => worked.shift),
+      sheet.shifts_of(schedule.machinist.name),
+      sheet.policy,
+    )
+  }
+
+  claim every schedule in scheduled {
+    schedule.worked_shifts.sum(worked => worked.shift.paid_seconds(sheet.policy))
+      == sheet.paid_seconds(schedule.machinist.name)
+  } by {
+    paid_time_is_the_sheets(schedule, sheet)
+  }
+}
+
+proof fn promises_are_kept(staff: [Account], sheet: Sheet) {
+  require is_possible(sheet)
+  require every account in staff {
+    sheet.machinists.has(account.machinist) and follows_rules(account, sheet)
+  }
+
+  claim every account in staff { promises.are_kept(account, sheet) } by {
+    promises.follow_from_rules(account, sheet)
+  }
+
+  claim every operation in sheet.operations {
+    if operation.attention is :tending(_) { promises.has_its_machinist(operation, sheet) }
+  } by {
+    tending_has_its_machinist(sheet, operation)
+  }
+}
+
+proof fn total_is_limited(prices: [Money], staff: [Account], sheet: Sheet) {
+  require are_machine_prices(prices, sheet), staff.size == sheet.machinists.size
+  require every i, machinist in sheet.machinists {
+    staff[i].wages.units + staff[i].premium.units
+      <= most_pay(machinist, sheet.shifts_of(machinist.name), sheet.policy)
+  }
+
+  claim prices.sum(price => price.units) + paid_cents(staff) <= most_cost(sheet)
+}

@@ -1,7 +1,7 @@
 // The library's entry point: `of_sheet` works out what each prototype cost.
 pub module
 
-part cost_proofs
+part cost_proofs, job_costs
 
 import ./account_rules { History, are_costed_from, follows_rules, most_pay }
 import ./accounts { Account, Labor, premium_cents }
@@ -115,222 +115,17 @@ spec fn machine_cents(operation: Operation, machines: [Machine]) -> Int {
   money.cents_for(operation.span.end - operation.span.start, used.rate, 100)
 }
 
+spec fn are_machine_prices(prices: [Money], sheet: Sheet) -> Bool {
+  prices.size == sheet.operations.size and every i, operation in sheet.operations {
+    prices[i].units == machine_cents(operation, sheet.machines)
+  }
+}
+
 // What the sheet would cost, in cents, if all of each paid span were at the highest premium.
 spec fn most_cost(sheet: Sheet) -> Int {
   sheet.machinists.sum(
     machinist => most_pay(machinist, sheet.shifts_of(machinist.name), sheet.policy)
   ) + sheet.operations.sum(operation => machine_cents(operation, sheet.machines))
-}
-
-fn accounts_for(sheet: Sheet) -> List<Account> {
-  claim if succeeds {
-    result.size == sheet.machinists.size and every i, machinist in sheet.machinists {
-      result[i].machinist == machinist
-        and result[i].paid_seconds == sheet.paid_seconds(machinist.name)
-    }
-  }
-
-  claim if is_possible(sheet) { succeeds or fails :amount_too_large } else { fails }
-  claim if succeeds {
-    every account in result {
-      follows_rules(account, sheet)
-        and are_weeks_of(account.weeks, sheet.shifts_of(account.machinist.name), sheet.policy)
-    }
-  }
-
-  claim if is_possible(sheet) and money.fits(most_cost(sheet)) { succeeds }
-  claim if succeeds {
-    every account in result {
-      account.wages >= 0
-        and account.premium >= 0
-        and account.wages.units + account.premium.units
-          <= most_pay(account.machinist, sheet.shifts_of(account.machinist.name), sheet.policy)
-    }
-  }
-
-  rush_jobs = Set.of(sheet.jobs.filter(job => job.is_rush).map(job => job.name))
-  prove every job: Text { rush_jobs.has(job) == sheet.is_rush(job) }
-  scheduled = schedules.of_sheet(sheet)
-  proof schedules_have_the_shifts(sheet, scheduled)
-  prove every schedule in scheduled {
-    every history: History {
-      if identical(history.rush_jobs, rush_jobs)
-          and are_costed_from(
-            history.costed_shifts,
-            schedule.worked_shifts,
-            schedule.worked_shifts.map(worked => worked.shift),
-            sheet.policy,
-          ) {
-        history.is_true_to(sheet, schedule.machinist.name)
-      }
-    }
-  } by {
-    history_is_the_sheets(history, schedule, sheet)
-  }
-
-  prove every i, schedule in scheduled {
-    most_pay(schedule.machinist, schedule.worked_shifts.map(worked => worked.shift), sheet.policy)
-        == most_pay(schedule.machinist, sheet.shifts_of(schedule.machinist.name), sheet.policy)
-      and most_pay(
-        schedule.machinist,
-        schedule.worked_shifts.map(worked => worked.shift),
-        sheet.policy,
-      ) <= most_cost(sheet)
-  } by {
-    pay_is_part_of_cost(sheet, i, schedule.worked_shifts.map(worked => worked.shift))
-  }
-
-  prove every schedule in scheduled {
-    every rows: Map<Span, PaidTime> {
-      if are_weeks_of(rows, schedule.worked_shifts.map(worked => worked.shift), sheet.policy) {
-        are_weeks_of(rows, sheet.shifts_of(schedule.machinist.name), sheet.policy)
-      }
-    }
-  } by {
-    pay_rules.weeks_in_any_order(
-      rows,
-      schedule.worked_shifts.map(worked => worked.shift),
-      sheet.shifts_of(schedule.machinist.name),
-      sheet.policy,
-    )
-  }
-
-  prove every schedule in scheduled {
-    schedule.worked_shifts.sum(worked => worked.shift.paid_seconds(sheet.policy))
-      == sheet.paid_seconds(schedule.machinist.name)
-  } by {
-    paid_time_is_the_sheets(schedule, sheet)
-  }
-
-  scheduled.map(schedule => accounts.of_schedule(schedule, rush_jobs, sheet.policy))
-}
-
-fn machine_prices(sheet: Sheet) -> List<Money> {
-  proved require sheet.machines.all_distinct(machine => machine.name)
-  claim succeeds or fails :amount_too_large
-  claim if money.fits(most_cost(sheet)) { succeeds }
-  claim if succeeds {
-    result.size == sheet.operations.size and every i, operation in sheet.operations {
-      result[i].units == machine_cents(operation, sheet.machines)
-    }
-  }
-
-  rates = Map.of(sheet.machines, machine => (machine.name, machine.rate))
-  sheet.operations.map(operation => money.price(operation.span.seconds(), rates[operation.machine]))
-}
-
-fn total_of(prices: [Money], staff: [Account]) -> Money {
-  proved require every price in prices { price >= 0 }
-  proved require every account in staff { account.wages >= 0 and account.premium >= 0 }
-
-  spec cents = prices.sum(price => price.units) + paid_cents(staff)
-  claim if money.fits(cents) { succeeds and result.units == cents } else { fails :amount_too_large }
-
-  var total: Money = 0
-  for price in prices { total = money.add(total, price) }
-
-  for account in staff {
-    total = money.add(total, money.add(account.wages, account.premium))
-  }
-
-  total
-}
-
-// A cut counts as unattended until `charge_labor` takes off the time that it was watched.
-fn Cost.charge_machine(edit self, operation: Operation, price: Money) {
-  @machines += price
-  @machine_seconds += operation.span.seconds()
-  if operation.attention is not :setup { @unattended_seconds += operation.span.seconds() }
-}
-
-fn charge_labor(edit costs: Map<Text, Cost>, account: Account) {
-  claim costs.keys() == (old costs).keys()
-  claim costs.values().sum(cost => cost.pay_cents())
-      + account.idle_wages.units
-      + premium_cents(account.overtime, none)
-    == (old costs).values().sum(cost => cost.pay_cents())
-      + account.wages.units
-      + account.premium.units
-  claim costs.values().sum(cost => cost.labor_seconds()) + account.idle_seconds
-    == (old costs).values().sum(cost => cost.labor_seconds()) + account.paid_seconds
-  claim costs.values().sum(cost => cost.machines.units)
-    == (old costs).values().sum(cost => cost.machines.units)
-
-  claim every job, cost in costs {
-    (was, labor) = ((old costs)[job], account.labor_on(job))
-    cost.setup_seconds == was.setup_seconds + labor.setup_seconds
-      and cost.tending_seconds == was.tending_seconds + labor.tending_seconds
-      and cost.wages.units == was.wages.units + labor.wages.units
-      and cost.premium.units == was.premium.units + premium_cents(account.overtime, job)
-      and cost.machine_seconds == was.machine_seconds
-      and cost.machines == was.machines
-  }
-
-  spec entries = account.jobs.entry_list()
-  spec var done = 0
-  for job, labor in account.jobs {
-    invariant 0 <= done <= entries.size and _rest.entry_list() == entries[done..]
-    invariant costs.values().sum(cost => cost.pay_cents())
-      == (old costs).values().sum(cost => cost.pay_cents())
-        + entries[..done].sum(entry => entry.value.wages.units)
-    invariant costs.values().sum(cost => cost.labor_seconds())
-      == (old costs).values().sum(cost => cost.labor_seconds())
-        + entries[..done].sum(entry => entry.value.setup_seconds + entry.value.tending_seconds)
-    invariant every name, now in costs {
-      added = if _rest.has(name) { Labor {} } else { account.labor_on(name) }
-      (old costs).get(name) is some(was)
-        and now.setup_seconds == was.setup_seconds + added.setup_seconds
-        and now.tending_seconds == was.tending_seconds + added.tending_seconds
-        and now.wages.units == was.wages.units + added.wages.units
-        and now.premium == was.premium
-        and now.machine_seconds == was.machine_seconds
-        and now.machines == was.machines
-    }
-
-    spec done += 1
-    edit cost = costs[job]
-    cost.setup_seconds += labor.setup_seconds
-    cost.tending_seconds += labor.tending_seconds
-    cost.unattended_seconds -= labor.watched_seconds
-    cost.wages += labor.wages
-  }
-
-  spec with_wages = costs
-  for index, charge in account.overtime {
-    invariant costs.values().sum(cost => cost.pay_cents())
-        + premium_cents(account.overtime[..index], none)
-      == with_wages.values().sum(cost => cost.pay_cents())
-        + account.overtime[..index].sum(each => each.premium.units)
-    invariant every name, now in costs {
-      with_wages.get(name) is some(was)
-        and now == Cost { ..was, premium: now.premium }
-        and now.premium.units == was.premium.units + premium_cents(account.overtime[..index], name)
-    }
-
-    if charge.job is some(job) { costs[job].premium += charge.premium }
-  }
-}
-
-fn by_prototype(lines: [JobCost]) -> List<Prototype> {
-  claim sum_over_jobs(result, cost => cost.pay_cents()) == lines.sum(line => line.cost.pay_cents())
-  claim sum_over_jobs(result, cost => cost.labor_seconds())
-    == lines.sum(line => line.cost.labor_seconds())
-  claim sum_over_jobs(result, cost => cost.machines.units)
-    == lines.sum(line => line.cost.machines.units)
-
-  claim every prototype in result {
-    every line in prototype.jobs { lines.has(line) and line.job.prototype == prototype.name }
-  }
-
-  claim every line in lines {
-    any prototype in result { prototype.jobs.has(line) }
-  }
-
-  groups = lines.group_by(line => line.job.prototype)
-  proof sum_by_groups(lines, line => line.job.prototype, groups, line => line.cost.pay_cents())
-  proof sum_by_groups(lines, line => line.job.prototype, groups, line => line.cost.labor_seconds())
-  proof sum_by_groups(lines, line => line.job.prototype, groups, line => line.cost.machines.units)
-  groups.map((name, jobs) => Prototype { name, jobs })
 }
 
 pub fn of_sheet(sheet: Sheet) -> Report fails Problem {
@@ -423,56 +218,72 @@ pub fn of_sheet(sheet: Sheet) -> Report fails Problem {
   }
 
   staff = accounts_for(sheet)
-  prove every account in staff { promises.are_kept(account, sheet) } by {
-    promises.follow_from_rules(account, sheet)
-  }
-
-  prove every operation in sheet.operations {
-    if operation.attention is :tending(_) { promises.has_its_machinist(operation, sheet) }
-  } by {
-    tending_has_its_machinist(sheet, operation)
-  }
-
+  proof promises_are_kept(staff, sheet)
   prices = machine_prices(sheet)
+  proof total_is_limited(prices, staff, sheet)
 
   // Every other amount in the report is a part of this one, so none can overflow if this doesn't.
-  prove prices.sum(price => price.units) + paid_cents(staff) <= most_cost(sheet)
   total = total_of(prices, staff)
-
-  var costs = Map.of(sheet.jobs, job => (job.name, Cost {}))
-  for index, operation in sheet.operations {
-    invariant costs.keys() == sheet.jobs.map(job => job.name)
-    invariant costs.values().sum(cost => cost.pay_cents()) == 0
-    invariant costs.values().sum(cost => cost.labor_seconds()) == 0
-    invariant costs.values().sum(cost => cost.machines.units)
-      == prices[..index].sum(price => price.units)
-    invariant every job, cost in costs { cost.is_charged_by([], job) }
-    invariant every job, cost in costs {
-      cost.has_machines_of(job, sheet.operations[..index], sheet.machines)
-    }
-
-    costs[operation.job].charge_machine(operation, prices[index])
-  }
-
-  for index, account in staff {
-    invariant costs.keys() == sheet.jobs.map(job => job.name)
-    invariant costs.values().sum(cost => cost.pay_cents()) + idle_cents(staff[..index])
-      == paid_cents(staff[..index])
-    invariant costs.values().sum(cost => cost.labor_seconds())
-      == staff[..index].sum(done => done.paid_seconds - done.idle_seconds)
-    invariant costs.values().sum(cost => cost.machines.units) == prices.sum(price => price.units)
-    invariant every job, cost in costs { cost.is_charged_by(staff[..index], job) }
-    invariant every job, cost in costs {
-      cost.has_machines_of(job, sheet.operations, sheet.machines)
-    }
-
-    charge_labor(edit costs, account)
-  }
-
-  lines = sheet.jobs.map(job => JobCost { job, cost: costs[job.name] })
-  prove lines.map(line => line.cost) == costs.values()
-  prove lines.sum(line => line.cost.pay_cents()) == costs.values().sum(cost => cost.pay_cents())
-  prove lines.sum(line => line.cost.machines.units)
-    == costs.values().sum(cost => cost.machines.units)
+  lines = job_costs(sheet, prices, staff)
   Report { prototypes: by_prototype(lines), accounts: staff, total }
+}
+
+fn accounts_for(sheet: Sheet) -> List<Account> {
+  claim if succeeds {
+    result.size == sheet.machinists.size and every i, machinist in sheet.machinists {
+      result[i].machinist == machinist
+        and result[i].paid_seconds == sheet.paid_seconds(machinist.name)
+    }
+  }
+
+  claim if is_possible(sheet) { succeeds or fails :amount_too_large } else { fails }
+  claim if succeeds {
+    every account in result {
+      follows_rules(account, sheet)
+        and are_weeks_of(account.weeks, sheet.shifts_of(account.machinist.name), sheet.policy)
+    }
+  }
+
+  claim if is_possible(sheet) and money.fits(most_cost(sheet)) { succeeds }
+  claim if succeeds {
+    every account in result {
+      account.wages >= 0
+        and account.premium >= 0
+        and account.wages.units + account.premium.units
+          <= most_pay(account.machinist, sheet.shifts_of(account.machinist.name), sheet.policy)
+    }
+  }
+
+  rush_jobs = Set.of(sheet.jobs.filter(job => job.is_rush).map(job => job.name))
+  scheduled = schedules.of_sheet(sheet)
+  proof schedules_have_the_shifts(sheet, scheduled)
+  proof accounts_are_the_sheets(sheet, scheduled, rush_jobs)
+  scheduled.map(schedule => accounts.of_schedule(schedule, rush_jobs, sheet.policy))
+}
+
+fn machine_prices(sheet: Sheet) -> List<Money> {
+  proved require sheet.machines.all_distinct(machine => machine.name)
+  claim succeeds or fails :amount_too_large
+  claim if money.fits(most_cost(sheet)) { succeeds }
+  claim if succeeds { are_machine_prices(result, sheet) }
+
+  rates = Map.of(sheet.machines, machine => (machine.name, machine.rate))
+  sheet.operations.map(operation => money.price(operation.span.seconds(), rates[operation.machine]))
+}
+
+fn total_of(prices: [Money], staff: [Account]) -> Money {
+  proved require every price in prices { price >= 0 }
+  proved require every account in staff { account.wages >= 0 and account.premium >= 0 }
+
+  spec cents = prices.sum(price => price.units) + paid_cents(staff)
+  claim if money.fits(cents) { succeeds and result.units == cents } else { fails :amount_too_large }
+
+  var total: Money = 0
+  for price in prices { total = money.add(total, price) }
+
+  for account in staff {
+    total = money.add(total, money.add(account.wages, account.premium))
+  }
+
+  total
 }
