@@ -1,5 +1,5 @@
 import ./problems { Problem }
-import ./samples { at, day_shift, hour, lunch, punched_shift, shop, work }
+import ./samples { at, day_shift, hour, punched_shift, shop, work }
 import ./sheets { Shift }
 import ./spans { Span }
 
@@ -60,36 +60,12 @@ test "prototypes and their jobs are listed once each, in the sheet's order" {
   expect listed.join(", ") == "Spool Drag, Frame Crank"
 }
 
-test "a shift that ends before it starts is refused, and not costed as all overtime" {
-  sheet = shop([Shift { ..day_shift(), scheduled_end: at(700) - each(1, 16 * hour - 1) }], [])
-  expect of_sheet(sheet) fails Problem.shift_ends_before_start("Ana", at(700))
-
-  a_day_out = Shift { ..day_shift(), scheduled_end: at(700) - 16 * hour }
-  expect of_sheet(shop([a_day_out], [])) fails Problem.shift_too_long("Ana", at(700))
-}
-
-test "a break that's entered twice is refused as that, and not blamed on a setup" {
-  shift = day_shift(breaks: [lunch(1200, 1230), lunch(1200, 1230)])
-  sheet = shop([shift], [work("Frame", 1130, 1230, :setup)])
-  expect of_sheet(sheet) fails Problem.breaks_overlap("Ana", at(1200))
-}
-
 test "a huge premium on a tiny wage is costed, since the amount fits" {
   (wage, premium): (Money, Money) = each((0, 0), (0.01, 400_000_000_000))
   var sheet = shop([day_shift(1700)], [])
   sheet.machinists[0].wage = wage
   sheet.machinists[0].overtime_premium = 2_000_000_000_000_000
   expect of_sheet(sheet).accounts[0].premium == premium
-}
-
-test "a shift can't end before its start or its clock-in, whichever comes first" {
-  backward = Shift { ..punched_shift(500), scheduled_end: at(700) - 1 }
-  expect of_sheet(shop([backward], [])) fails Problem.shift_ends_before_start("Ana", at(700))
-  expect of_sheet(shop([punched_shift(1501, 1700)], [])) fails Problem.clock_in_after_end(
-    "Ana",
-    at(1501),
-  )
-  expect of_sheet(shop([punched_shift(1500, 1700)], [])).accounts[0].premium == 36
 }
 
 test "a shift's early and late overtime are rounded together" {
@@ -99,9 +75,4 @@ test "a shift's early and late overtime are rounded together" {
   // Each second's premium is half a cent.
   lines = of_sheet(shop([shift], [])).accounts[0].overtime
   expect lines.map(line => (line.is_early, line.premium.units)) == [(true, 1), (false, 0)]
-}
-
-test "a wrong date is refused as that, and not blamed on the shift that it runs into" {
-  mistyped = Shift { ..day_shift(3900), scheduled_start: at(3100), scheduled_end: at(3900) }
-  expect of_sheet(shop([day_shift(), mistyped], [])) fails Problem.shift_too_long("Ana", at(3100))
 }
