@@ -27,8 +27,8 @@ pub data Labor {
 
 // A job's part in the overtime of the shift that was to end at `scheduled_end`. With no job, it's
 // the overtime that was idle, which the shop pays for. Early overtime was worked `after` clocking
-// in, and the rest `after` the moment that stands for the shift's end. `double_seconds` is the part
-// of `charged_seconds` that's double time.
+// in, and the rest `after` the shift's straight time ended. `double_seconds` is the part of
+// `charged_seconds` that's double time.
 pub data OvertimeCharge {
   scheduled_end: Time,
   after: Time,
@@ -109,7 +109,8 @@ internal fn of_schedule(schedule: Schedule, rush_jobs: Set<Text>, policy: Policy
   account
 }
 
-// What it returns is only for the proofs.
+// Slices a shift, finds who caused its overtime, and enters both. What it returns is only for the
+// proofs.
 fn Account.add_shift(
   edit self,
   worked: WorkedShift,

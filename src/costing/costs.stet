@@ -1,4 +1,5 @@
-// The library's entry point: `of_sheet` works out what each prototype cost.
+// The library's entry point: `of_sheet` works out what each prototype cost. It makes each
+// machinist's account, prices the machine time, and then charges both to the jobs.
 pub module
 
 part cost_proofs, job_costs
@@ -6,7 +7,7 @@ part cost_proofs, job_costs
 import ./account_rules { History, are_costed_from, follows_rules, most_pay }
 import ./accounts { Account, Labor, premium_cents }
 import ./money
-import ./pay_rules { are_weeks_of, has_a_week }
+import ./pay_rules { are_weeks_of }
 import ./payroll { PaidTime }
 import ./problems { Problem }
 import ./promises
@@ -181,7 +182,8 @@ pub fn of_sheet(sheet: Sheet) -> Report fails Problem {
     }
   }
 
-  // Counted second by second, no job is charged for time that it can't have taken.
+  // Counted second by second, no job is charged for time that it can't have taken. This follows
+  // from `follows_rules`, and stays as a check on those rules.
   claim if succeeds {
     every account in result.accounts { promises.are_kept(account, sheet) }
   }

@@ -2,17 +2,15 @@
 part of promises
 
 import ./account_rules {
-  CostedShift, History, follows_rules, has_no_extra_tending, seconds_of, seconds_tended, work_due,
-  work_due_in,
+  CostedShift, History, follows_rules, has_no_extra_tending, seconds_tended, work_due, work_due_in,
 }
 import ./accounts { stage_is_charged }
-import ./attention { all_calls, call_of }
 import ./overtime_rules { overtime_needed, paid_overtime, seconds_needed, seconds_running }
 import ./shares { Rounding }
 import ./sheet_rules { is_possible_shift }
 import ./sheets { Machinist, Policy, setup_spans }
 import ./slices { TimeSlice, are_slices_of, overlapping }
-import ./spans { Span, are_apart, fill }
+import ./spans { Span, are_apart }
 import ./thresholds { Stage }
 
 spec fn Activity.seconds_in_slice(self, slice: TimeSlice) -> Int {

@@ -8,8 +8,9 @@ import ./spans { Time }
 // The time before a shift's straight time and after it is overtime.
 pub type Stage = early | straight | late
 
-// Straight time runs from `start` to `end`, as far as the machinist is paid. That `end` stands for
-// the shift's own. A shift with no double time has `double_from` at the end of its extent.
+// Straight time runs from `start` to `end`, as far as the machinist is paid. The week's hours or
+// double time can bring that `end` before the shift's own. A shift with no double time has
+// `double_from` at the end of its extent.
 pub data Thresholds { start: Time, end: Time, double_from: Time }
 
 pub fn Thresholds.stage_at(self, time: Time) -> Stage {
