@@ -22,7 +22,10 @@ import ./schedules { WorkedShift }
 import ./sheet_rules {
   are_booked_apart, can_be_done_in, can_be_worked, has_known_names, is_possible_shift,
 }
-import ./sheets { Operation, Policy, Sheet, Shift, Workweek, are_within_a_day, seconds_in }
+import ./sheets {
+  Operation, Policy, Sheet, Shift, Workweek, are_within_a_day, seconds_in, setup_spans,
+  tended_spans,
+}
 import ./spans { Span, are_apart, are_in_order, first_overlap }
 
 pub fn check_sheet(sheet: Sheet) {
@@ -111,10 +114,17 @@ pub fn check_machinist(machinist: Str, shifts: [Shift], operations: [Operation],
   paid = shifts.map(shift => shift.paid_span(policy))
   if first_overlap(paid) is some(at) { fail Problem.shifts_overlap(machinist, at) }
 
-  setups = operations.filter(operation => operation.attention is :setup)
-  check_setups(machinist, setups.map(setup => setup.span), shifts)
-  tended = operations.filter(operation => operation.attention is :tending(_))
-  check_tending(machinist, tended.map(cut => cut.span), shifts)
+  var setups = List<Span>(), cuts = List<Span>()
+  for index, operation in operations {
+    invariant setups == setup_spans(operations[..index])
+      and cuts == tended_spans(operations[..index])
+
+    if operation.attention is :setup { setups.push(operation.span) }
+    if operation.attention is :tending(_) { cuts.push(operation.span) }
+  }
+
+  check_setups(machinist, setups, shifts)
+  check_tending(machinist, cuts, shifts)
 }
 
 // A machine can cut with nobody there, but a setup with nobody there would be unpaid work.
@@ -203,6 +213,8 @@ pub fn check_shift(shift: Shift) {
   if shift.start() < shift.scheduled_end < shift.clocked.start {
     fail Problem.clock_in_after_end(shift.machinist, shift.clocked.start)
   }
+
+  if shift.breaks.is_empty() { return }
 
   breaks = shift.breaks.sorted_by(rest => rest.span.start)
   proof permutation_map(breaks, shift.breaks, rest => rest.span)
