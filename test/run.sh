@@ -22,6 +22,16 @@ examples=$(dirname "$0")/../examples
 expect_exit 0 "$PROGRAM" "$examples/thursday.json"
 diff "$examples/thursday.txt" out
 
+# Prints README.md's first block of one kind.
+readme_block() {
+  awk -v fence='```'"$1" '$0 == fence { on = 1; next } on && /^```/ { exit } on' \
+    "$examples/../README.md"
+}
+
+expect_exit 0 "$PROGRAM" "$examples/rush_job.json"
+readme_block json | diff - "$examples/rush_job.json"
+readme_block text | diff - out
+
 sed 's/11:00/08:30/' "$examples/thursday.json" > clash.json
 expect_exit 1 "$PROGRAM" < clash.json
 expect_text err 'Ana has two setups at 2027-01-07 08:30'
