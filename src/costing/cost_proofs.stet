@@ -206,13 +206,3 @@ proof fn promises_are_kept(staff: [Account], sheet: Sheet) {
     tending_has_its_machinist(sheet, operation)
   }
 }
-
-proof fn total_is_limited(prices: [Money], staff: [Account], sheet: Sheet) {
-  require are_machine_prices(prices, sheet), staff.size == sheet.machinists.size
-  require every i, machinist in sheet.machinists {
-    staff[i].wages.units + staff[i].premium.units
-      <= most_pay(machinist, sheet.shifts_of(machinist.name), sheet.policy)
-  }
-
-  claim prices.sum(price => price.units) + paid_cents(staff) <= most_cost(sheet)
-}

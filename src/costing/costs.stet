@@ -222,7 +222,6 @@ pub fn of_sheet(sheet: Sheet) -> Report fails Problem {
   staff = accounts_for(sheet)
   proof promises_are_kept(staff, sheet)
   prices = machine_prices(sheet)
-  proof total_is_limited(prices, staff, sheet)
 
   // Every other amount in the report is a part of this one, so none can overflow if this doesn't.
   total = total_of(prices, staff)

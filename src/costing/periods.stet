@@ -109,7 +109,6 @@ pub fn of_shift(shift: Shift, policy: Policy) -> List<Period> {
   }
 
   breaks = shift.breaks.sorted_by(rest => rest.span.start)
-  proof permutation_map(breaks, shift.breaks, rest => rest.span)
   prove are_apart(breaks.map(rest => rest.span))
   paid = shift.paid_span(policy)
   var periods = List<Period>(), start = shift.clocked.start

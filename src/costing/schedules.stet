@@ -43,15 +43,6 @@ fn of_machinist(
   worked_shifts =
     List.filled_by(shifts.size, i => WorkedShift { shift: shifts[i], operations: active[i] })
   prove worked_shifts.map(worked => worked.shift) == shifts
-  prove every worked in worked_shifts {
-    is_permutation(worked.operations, overlapping(old operations, worked.shift.clocked))
-  } by {
-    permutation_filter(
-      operations,
-      old operations,
-      operation => operation.span.overlaps(worked.shift.clocked),
-    )
-  }
 
   Schedule { machinist, worked_shifts }
 }

@@ -77,6 +77,7 @@ pub proof fn workable_in_any_order(
   require is_permutation(shifts, reordered)
   claim can_be_worked(shifts, operations, policy) == can_be_worked(reordered, operations, policy)
 
+  // Only `are_apart` looks at the order: once for the punches, and once for the pay.
   permutation_map(shifts, reordered, shift => shift.clocked)
   apart_in_any_order(shifts.map(shift => shift.clocked), reordered.map(shift => shift.clocked))
   permutation_map(shifts, reordered, shift => shift.paid_span(policy))
