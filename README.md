@@ -63,8 +63,8 @@ each machinist's paid time went. The third shows who pays for the overtime. Ana 
 Frame, but Spool had put her an hour and a half behind, so Spool pays the premium on that much.
 
 With no file, the command reads standard input. It exits with 1 if the sheet is refused, 2 if the
-arguments are wrong or the file can't be read, and 3 if the report can't be written. If it's piped to
-a program that stops reading, it exits with 141.
+arguments are wrong or the file can't be read, and 3 if the report can't be written. If it's piped
+to a program that stops reading, it exits with 141.
 
 The library is proved to charge every paid second and every cent just once, to give a setup the
 machinist's whole attention, and to charge no labor for unattended running. Reading the JSON and
@@ -93,12 +93,12 @@ needs, and is `"setup"`, `"unattended"` or a percentage, as in `{"tending": 25}`
 A shift's *punches* are its `clock_in` and `clock_out`, which are its `start` and `end` unless you
 give them. Pay, breaks, operations and overlaps go by the punches, though a grace may move the pay.
 
-A *call-in* is work outside any scheduled shift, and is all overtime. Enter it as a shift whose `end`
-equals its `start`, and give a `clock_out`. It's paid from its clock-in, early or late.
+A *call-in* is work outside any scheduled shift, and is all overtime. Enter it as a shift whose
+`end` equals its `start`, and give a `clock_out`. It's paid from its clock-in, early or late.
 
-Times are written as `2027-01-07 15:30`, with seconds if you like. Any time may have an offset, which
-must be zero, such as `Z` or `+00:00`, or the one that the shop's zone had at that moment. A time
-that the clocks show twice needs one, as in Denver's `2027-11-07 01:30-06:00`.
+Times are written as `2027-01-07 15:30`, with seconds if you like. Any time may have an offset,
+which must be zero, such as `Z` or `+00:00`, or the one that the shop's zone had at that moment. A
+time that the clocks show twice needs one, as in Denver's `2027-11-07 01:30-06:00`.
 
 ## How time is shared
 Each shift is sliced wherever anything starts or stops, including a break or a rate of pay. Each
@@ -112,8 +112,8 @@ slice is then shared by `attention`:
 The rest is idle time, as are paid breaks, and the shop pays for it.
 
 ## What's overtime
-*Straight time* is paid time that isn't overtime. It runs from a shift's `start` to its `end`, unless
-the week's hours or double time end it sooner.
+*Straight time* is paid time that isn't overtime. It runs from a shift's `start` to its `end`,
+unless the week's hours or double time end it sooner.
 
 **Staying late.** Paid time after straight time ends is overtime. The report's After column shows
 when it ended.
@@ -134,11 +134,11 @@ Ana      2027-01-04  40:00:00   8:00:00  0:00:00
 ```
 
 **Double time.** A *run* is one or more of a machinist's shifts, call-ins included, where each one's
-pay begins at most an hour after the last one's ended. It may cross a week's end, and its gaps aren't
-paid or counted. In all else they remain separate shifts.
+pay begins at most an hour after the last one's ended. It may cross a week's end, and its gaps
+aren't paid or counted. In all else they remain separate shifts.
 
-With `"double_time_after": 12`, paid time beyond a run's first 12 paid hours, early ones included, is
-overtime at a premium of 100%, or the machinist's own if that's higher. Premiums never stack. The
+With `"double_time_after": 12`, paid time beyond a run's first 12 paid hours, early ones included,
+is overtime at a premium of 100%, or the machinist's own if that's higher. Premiums never stack. The
 report's Double column then shows how much of Charged is double time.
 
 If the week's hours are reached or double time begins before a shift's `end`, its straight time ends
@@ -210,8 +210,8 @@ The command also refuses a bad value, and names its field:
 
 - A break or an operation must end after it starts, and clocking out must come after clocking in.
 - A time must be in UTC, or be one that the shop's clocks showed. If they showed it twice and it has
-  no offset, the refusal gives your zone's two offsets. An offset of minus zero, as in `15:00-00:00`,
-  is always refused.
+  no offset, the refusal gives your zone's two offsets. An offset of minus zero, as in
+  `15:00-00:00`, is always refused.
 - The week's `hours` and `double_time_after` go from 0.01 to 168, with two decimals at most. The
   grace goes from 0 to 30 minutes, and tending from 1% to 100%. No wage, rate or premium may be
   negative.
@@ -236,8 +236,8 @@ None of these gets a warning:
 
 ## The library
 Build a `Sheet` (src/costing/sheets.stet) and pass it to `costs.of_sheet`, which returns a `Report`
-or fails with a `Problem`. [examples/library.stet](examples/library.stet) is a short program to start
-from. The library reads no files and no clock.
+or fails with a `Problem`. [examples/library.stet](examples/library.stet) is a short program to
+start from. The library reads no files and no clock.
 
 A sheet's `policy` holds `grace_minutes`, `double_time_after` and the `workweek`. The library has no
 calendar, so a `Workweek` lists its `weeks` as spans, earliest first and not overlapping. A sheet is
@@ -245,9 +245,9 @@ refused if a shift's scheduled start is outside them. Each account's `weeks` has
 Payroll table. A `Shift` has a `scheduled_start` if that differs from clocking in. With none, it's
 scheduled to start at the punch.
 
-The types of a sheet's values hold the ranges of times, hours, the grace, rates and percentages. They
-also require that a span ends after it starts, and that the weeks are in order. Check your own values
-first, since building a sheet with a bad one is a panic, and not a `Problem`.
+The types of a sheet's values hold the ranges of times, hours, the grace, rates and percentages.
+They also require that a span ends after it starts, and that the weeks are in order. Check your own
+values first, since building a sheet with a bad one is a panic, and not a `Problem`.
 
 To use the library in another project, run this there, where DIR is this project's folder:
 
@@ -284,14 +284,15 @@ These are proved of `costs.of_sheet`, for every sheet, whenever it returns a rep
   on duty in straight time.
 
 **Shares.** Each job's share is proved to be its exact proportion, rounded either down or up, and
-idle time is what's left. So a sum of shares may be off by a second for each of them. These rules are
-stated in account_rules.stet and overtime_rules.stet.
+idle time is what's left. So a sum of shares may be off by a second for each of them. These rules
+are stated in account_rules.stet and overtime_rules.stet.
 
 - Each shift is sliced just where something starts or stops, and each job's labor and overtime
   worked follow "How time is shared" and "Who pays for overtime".
 - The late jobs, the operations in the way and the free time are those described above, and the rush
   jobs' delays add up to the delay that's left when straight time ends. Each has at least the delay
-  that it would have had with all the free time set against it, and at most the delay that it gained.
+  that it would have had with all the free time set against it, and at most the delay that it
+  gained.
 - Rush jobs take over as much ordinary overtime as those delays explain. They share it by their
   delays, and the late jobs are relieved of it by their overtime. Early overtime is never pushed.
 - Each late job gives up its double time first, and the rush jobs share that by the seconds that
@@ -306,20 +307,21 @@ stated in account_rules.stet and overtime_rules.stet.
 - The prototypes' labor and premiums, with the idle cost, add up to what the machinists are paid.
   With the machines, they add up to the report's total.
 
-**Refusals.** A sheet with any of the faults in the first list of "Why a sheet is refused" is refused.
-So none is costed if it has a machinist tending an operation for none of which they were clocked in,
-and no shift is paid for 24 hours or more. A sheet is also refused if it has a workweek and a shift
-that starts in none of its weeks. The library's only other refusal is for an amount too large to
-count. A sheet never gets that if its total would be under 92 quadrillion even with every clocked
-second, as the grace counts them, paid at its machinist's highest premium.
+**Refusals.** A sheet with any of the faults in the first list of "Why a sheet is refused" is
+refused. So none is costed if it has a machinist tending an operation for none of which they were
+clocked in, and no shift is paid for 24 hours or more. A sheet is also refused if it has a workweek
+and a shift that starts in none of its weeks. The library's only other refusal is for an amount too
+large to count. A sheet never gets that if its total would be under 92 quadrillion even with every
+clocked second, as the grace counts them, paid at its machinist's highest premium.
 
 One thing is proved of the command: each time that `shop_clock.read` accepts was written in UTC, or
-is read as a moment at which the shop's clocks showed it. That goes by the time zone rules built into
-the program, which won't know of a later change in the law.
+is read as a moment at which the shop's clocks showed it. That goes by the time zone rules built
+into the program, which won't know of a later change in the law.
 
 These are only tested:
 
-- Which share gets an odd second or cent, and that the order of shifts and operations doesn't matter.
+- Which share gets an odd second or cent, and that the order of shifts and operations doesn't
+  matter.
 - Where each of several rush jobs' delays falls between its two limits. Sharing one free stretch by
   their delays is proved, but finding those stretches isn't.
 - The Unattended column, and adding up the machinists' On jobs and Overtime columns.
